@@ -1,0 +1,23 @@
+# Notes
+
+## Open questions about the spec
+
+- **Which fields are "eligible"?** The spec doesn't say. Here a field is eligible if its weight is
+  above 0 and the same sample hasn't picked it yet. A sample can ask for repeats instead. Either
+  way, a picked field stays in the list, and a later sample may pick it again.
+- **What names a field?** Here it's a whole number, so that every record has the same size. A survey
+  whose fields have names has to number them.
+
+## Rules that must always hold
+
+1. Given uniform random numbers, an eligible field's chance in a draw is exactly its weight over the
+   total weight of the eligible fields, and those are the odds that are printed.
+2. A pick that has been announced is never redrawn or changed, whether by a kill, a power cut or a
+   later correction.
+3. A sample's picks and the generator's state are saved together or not at all.
+4. Every field sits once in the one class that its weight calls for, with no holes, and the index
+   says where. Each class's total is exact.
+5. A correction is saved whole or not at all, changes no other field, and isn't lost once the
+   command has succeeded.
+6. A draw or a change of weight touches only a few pages, however long the list is.
+7. A damaged file is reported, and never drawn from.
