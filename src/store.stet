@@ -1,0 +1,129 @@
+// Keeps numbered pages in a folder, and changes any number of them all at once or not at all.
+//
+// The file `pages` has the pages in order. A commit first saves the changed ones as the file
+// `journal`, which appears whole or not at all, and that is the moment when it takes effect. It
+// then copies them into `pages`, and removes the journal. If it's stopped on the way, readers
+// prefer the journal's pages to the file's, and the next commit takes them into its own journal.
+import io
+import ./page { Damaged, Page, page_bytes }
+
+// The journal begins with a page of this number, which holds `settled_count` and the number of
+// pages that follow.
+const heading_number = -1
+
+pub type Access = reading | writing
+pub type FolderError = has_no_list | has_list
+
+pub type Store {
+  folder: Path,
+  lock: io.Lock,
+  file: io.File,
+  // How many pages the file had when it was last synced.
+  settled_count: Int,
+  // Pages that are committed, and may not have reached the file.
+  journal: Map<Int, Page>,
+}
+
+pub fn create(folder: Path, first_page: [Int]) {
+  io.make_folders(folder)
+  _lock = io.lock("{folder}/")
+  if io.exists("{folder}/pages") or io.exists("{folder}/journal") { fail FolderError.has_list }
+  io.save("{folder}/pages", page.encode(0, first_page))
+}
+
+// Waits for its turn. Readers share the folder, and a writer has it alone until the Store is
+// dropped.
+pub fn open(folder: Path, access: Access) -> Store {
+  if not io.exists("{folder}/pages") { fail FolderError.has_no_list }
+  lock = io.lock("{folder}/", shared: access is :reading)
+  file = match access {
+    :reading => io.open("{folder}/pages")
+    :writing => io.open_to_write("{folder}/pages", create: false, durable: false)
+  }
+
+  var store = Store { folder, lock, settled_count: file.size() / page_bytes, file, journal: Map() }
+  if io.exists("{folder}/journal") { store.read_journal() }
+  store
+}
+
+fn Store.read_journal(edit self) {
+  // Its writer may have been killed before the journal's name was durable, and nothing may be
+  // announced from it until then.
+  io.sync(@folder)
+
+  journal = io.open("{@folder}/journal")
+  (number, heading) = read_page(journal, 0)
+  [settled_count, count] = heading else fail Damaged { what: "the journal has no heading" }
+  if number != heading_number { fail Damaged { what: "the journal has no heading" } }
+  if settled_count > @settled_count { fail Damaged { what: "the file of pages is cut short" } }
+
+  @settled_count = settled_count
+  for position in 1..=count {
+    (changed_number, words) = read_page(journal, position)
+    @journal[changed_number] = words
+  }
+}
+
+fn read_page(file: io.File, position: Int) -> (Int, Page) {
+  bytes = file.read_exact(position * page_bytes, page_bytes)
+    else fail Damaged { what: "{file.name} ends before page {position}" }
+  page.decode(bytes) else fail Damaged { what: "page {position} of {file.name} fails its checksum" }
+}
+
+pub fn Store.page_count(self) -> Int {
+  @settled_count + @journal.count((number, _) => number >= @settled_count)
+}
+
+pub fn Store.read(self, number: Int) -> Page {
+  if @journal.get(number) is some(words) { return words }
+  (found, words) = read_page(@file, number)
+  if found != number {
+    fail Damaged { what: "page {found} is where page {number} should be" }
+  }
+
+  words
+}
+
+// If this returns, the changes are durable. If it fails, all or none of them have been made.
+pub fn Store.commit(edit self, take changes: Map<Int, Page>) {
+  // The file is only touched once a journal that can repair it is durable.
+  claim before io.File.write_at(_, _, _) { Store.save_journal returned _ }
+  claim before io.File.resize(_, _) { Store.save_journal returned _ }
+
+  // The journal stays until the file has been synced.
+  claim before io.remove(_, _) { io.File.sync returned _ }
+  claim if succeeds { Store.save_journal returned _ }
+
+  for number, words in take changes { @journal[number] = words }
+  @save_journal()
+  @settle() catch e {
+    Log.line("the change is saved, but stays in the journal for now: {e}")
+  }
+}
+
+fn Store.save_journal(self) {
+  io.save_with("{@folder}/journal", add => {
+    add(page.encode(heading_number, [@settled_count, @journal.size]))
+    for number, words in @journal { add(page.encode(number, words)) }
+  })
+}
+
+// Copies the journal's pages into the file.
+fn Store.settle(edit self) {
+  // Space that a file gained before a failed sync can stay lost until it's cut off.
+  settled_bytes = @settled_count * page_bytes
+  if @file.size() > settled_bytes { @file.resize(settled_bytes) }
+
+  for number in @journal.keys().sorted() {
+    words = @journal.get(number) else panic("a key of the journal has a page")
+    @file.write_at(number * page_bytes, page.encode(number, words))
+  }
+
+  @file.sync()
+
+  // A power cut may bring this journal back, which does no harm: the file can't change again until
+  // another journal has durably replaced it.
+  io.remove("{@folder}/journal", durable: false)
+  @settled_count = @page_count()
+  @journal.clear()
+}

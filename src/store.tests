@@ -1,0 +1,91 @@
+import system { FakeDisk }
+
+with Fs, Disk, FileInfo, FileControl = FakeDisk.new()
+
+// Version n of the data has n + 1 pages, each of which holds n.
+fn commit_version(version: Int) {
+  var store = open("list", :writing)
+  store.commit(
+    Map.of_pairs(List.filled_by(version + 1, number => (number, List.filled(1, version))))
+  )
+}
+
+// Returns the version that's stored, and expects all of its pages to agree.
+fn stored_version() -> Int {
+  store = open("list", :reading)
+  version = store.read(0)[0]
+  expect store.page_count() == version + 1
+  for number in 0..=version { expect store.read(number) == [version] }
+  version
+}
+
+test "a commit is read back, and leaves no journal" {
+  create("list", [0])
+  commit_version(2)
+  expect stored_version() == 2
+  expect io.list_names("list") == ["pages"]
+}
+
+test "a list has to be created, and only once" {
+  expect open("list", :reading) fails FolderError.has_no_list
+  create("list", [0])
+  expect create("list", [1]) fails FolderError.has_list
+  expect stored_version() == 0
+}
+
+test "a power cut leaves a whole version, and no older than the last that was committed" {
+  create("list", [0])
+  Disk.garbles_torn_writes = true
+  Disk.power_loss_after = each(0..30)
+  var committed = 0
+  for version in 1..=2 {
+    commit_version(version) catch _ { break }
+    committed = version
+  }
+
+  Disk.restart(each(0..8))
+  expect committed <= stored_version() <= committed + 1
+}
+
+test "a commit after a failed one survives a power cut" {
+  create("list", [0])
+  Disk.failing_changes = [each(0..14)]
+  commit_version(2) catch _ {}
+  Disk.failing_changes = []
+  seen = stored_version()
+  expect seen == 0 or seen == 2
+
+  // This changes no page, so whatever the failed commit left has to be carried along.
+  var store = open("list", :writing)
+  store.commit(Map())
+  _ = take store
+  Disk.restart(each(0..4))
+  expect stored_version() == seen
+}
+
+test "what a reader has seen after a failed commit survives a power cut" {
+  create("list", [0])
+  Disk.failing_changes = [each(0..14)]
+  commit_version(2) catch _ {}
+  Disk.failing_changes = []
+  seen = stored_version()
+  Disk.restart(each(0..4))
+  expect stored_version() == seen
+}
+
+test "a page that is changed, misplaced or missing is damage" {
+  create("list", [0])
+  commit_version(2)
+  good = io.read("list/pages")
+  Fs.files["list/pages"] = concat([good[..page_bytes], good[..page_bytes], good[page_bytes + 1..]])
+  store = open("list", :reading)
+  expect store.read(1) fails Damaged { what: "page 0 is where page 1 should be" }
+  expect store.read(2) fails Damaged { what: "page 2 of list/pages fails its checksum" }
+  expect store.read(3) fails Damaged { what: "list/pages ends before page 3" }
+}
+
+test "a journal that is cut short is damage" {
+  create("list", [0])
+  Fs.files["list/journal"] = page.encode(heading_number, [1, 1])
+  expect open("list", :reading) fails Damaged { what: "list/journal ends before page 1" }
+}
