@@ -96,6 +96,18 @@ pub fn Pager.free(edit self, number: Int) {
   @first_free = number
 }
 
+// Returns the numbers of the free pages.
+pub fn Pager.free_pages(edit self) -> List<Int> {
+  var numbers = List<Int>(), number = @first_free
+  while number != no_page {
+    if numbers.size == @page_count { fail Damaged { what: "its free pages form a circle" } }
+    numbers.push(number)
+    number = @read(number, free => free[0])
+  }
+
+  numbers
+}
+
 // Saves every change, and the catalog with them, all at once.
 pub fn Pager.commit(take self, catalog: [Int]) -> Traffic {
   @changed[0] = header(@page_count, @first_free, catalog)
