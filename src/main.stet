@@ -6,6 +6,7 @@ import cli
 import io
 import system
 import ./classes { Whole }
+import ./corrections { BadLine }
 import ./fields { Field, NoSuchField, TooHeavy }
 import ./page { Damaged }
 import ./pager { Traffic }
@@ -21,12 +22,13 @@ data Options {
 }
 
 type Command =
-  | init                              // make an empty list
+  | init  // make an empty list
   | set(field: Whole, weight: Whole)  // add a field, or change its weight
-  | remove(field: Whole)              // take a field off the list
-  | get(field: Whole)                 // print a field's weight
-  | list                              // print every field
-  | classes                           // print each weight class's size and total
+  | remove(field: Whole)  // take a field off the list
+  | apply(file: cli.File?)  // make all the corrections in a file or standard input, or none
+  | get(field: Whole)  // print a field's weight
+  | list  // print every field
+  | classes  // print each weight class's size and total
 
 Options is cli.Cli { folder as "DIR", command as "COMMAND" }
 
@@ -44,6 +46,16 @@ fn change<E>(folder: Path, work: fn(edit Survey) fails E) -> Outcome {
   Outcome { output: "", traffic: opened.commit() }
 }
 
+fn read_corrections(path: Path?) -> List<corrections.Line> {
+  var lines = List<corrections.Line>(), number = 0
+  io.reader_or_stdin(path).each_line(text => {
+    number += 1
+    if corrections.parse_line(number, text) is some(line) { lines.push(line) }
+  })
+
+  lines
+}
+
 fn run(folder: Path, command: Command) -> Outcome {
   match command {
     :init => {
@@ -52,6 +64,12 @@ fn run(folder: Path, command: Command) -> Outcome {
     }
     :set(id, weight) => change(folder, (edit list) => list.set(Field { id, weight }))
     :remove(id) => change(folder, (edit list) => list.remove(id))
+    :apply(file) => {
+      // The input is read before the lock is taken, since it may be piped from a reader of this
+      // list.
+      lines = read_corrections(file?.path())
+      change(folder, (edit list) => corrections.apply(edit list, lines))
+    }
     :get(id) => look(folder, (edit list) => "{list.weight_of(id) else fail NoSuchField { id }}\n")
     :list => look(folder, (edit list) => reports.field_table(list.all_fields()))
     :classes => look(folder, (edit list) => reports.class_table(list.catalog))
@@ -67,6 +85,14 @@ fn complain(exit_code: u8, message: Str) -> u8 {
   io.report(exit_code, "fielddraw: {system.unquoted_line(message)}")
 }
 
+fn describe(problem: corrections.Problem) -> Text {
+  match problem {
+    :unreadable => "expected `set FIELD WEIGHT` or `remove FIELD`, with whole numbers below 2^63"
+    :no_such_field(missing) => "there's no field {missing.id}"
+    :too_heavy(_) => "the total weight would be above {Int.max_value()}"
+  }
+}
+
 fn main() -> u8 {
   options = cli.read<Options>("fielddraw") catch e { return cli.report(e) }
   name = options.folder.text()
@@ -74,8 +100,9 @@ fn main() -> u8 {
     return match e {
       FolderError(:has_no_list) => complain(refused, "{name} has no list; make one with init")
       FolderError(:has_list) => complain(refused, "{name} already has a list")
-      NoSuchField(missing) => complain(refused, "there's no field {missing.id}")
-      TooHeavy(_) => complain(refused, "the total weight would be above {Int.max_value()}")
+      NoSuchField(missing) => complain(refused, describe(:no_such_field(missing)))
+      TooHeavy(heavy) => complain(refused, describe(:too_heavy(heavy)))
+      BadLine(line) => complain(refused, "line {line.number}: {describe(line.problem)}")
       Damaged(damage) => complain(damaged, "{name} is damaged: {damage.what}")
       io.Error(error) => complain(io_failed, "{error.unquoted()}")
     }

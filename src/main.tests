@@ -55,6 +55,32 @@ test "what can't be done is refused, and changes nothing" with scenarios {
   })
 }
 
+test "a batch is made in order, from a file or standard input" with scenarios {
+  with_farm(() => {
+    scenarios.write_file(
+      "spring",
+      "# Remeasured\r\nset 7 44\r\n\r\nset 5 1\r\nremove 5\r\nset 7 45",
+    )
+    expect farm("apply spring") == "" and farm("apply", input: "remove 3\n") == ""
+    expect farm("list") == "field\tweight\n7\t45\n12\t10\n"
+    expect run_command("farm apply fall") == failure(3, "fall: no such file or folder")
+  })
+}
+
+test "a batch with a bad line changes nothing" with scenarios {
+  (line, message) = each(
+    ("remove 4", "there's no field 4"),
+    ("set 4 9223372036854775807", "the total weight would be above 9223372036854775807"),
+    ("set 4", "expected `set FIELD WEIGHT` or `remove FIELD`, with whole numbers below 2^63"),
+  )
+  with_farm(() => {
+    before = farm("list")
+    expect run_command("farm apply", input: "remove 7\n\n{line}\n")
+      == failure(1, "line 3: {message}")
+    expect farm("list") == before
+  })
+}
+
 test "a change says how many pages it touched" with scenarios {
   with_farm(() => {
     expect run_command("farm set 7 41 --stats")

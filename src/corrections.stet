@@ -1,0 +1,62 @@
+// A batch of corrections. Each line is `set FIELD WEIGHT` or `remove FIELD`, or else it's blank or
+// begins with #.
+import ./classes { Whole }
+import ./fields { Field, NoSuchField, TooHeavy }
+import ./survey { Survey }
+
+pub type Correction = set(Field) | remove(id: Whole)
+pub data Line { number: Int, correction: Correction }
+
+pub type Problem = unreadable | no_such_field(NoSuchField) | too_heavy(TooHeavy)
+pub data BadLine { number: Int, problem: Problem }
+
+fn whole(word: [u8]) -> Whole? { Whole.of(try word.parse_digits(10)) }
+
+fn parse(words: [[u8]]) -> Correction? {
+  match words {
+    [verb, id, weight] if verb == "set" =>
+      :set(Field { id: try whole(id), weight: try whole(weight) })
+    [verb, id] if verb == "remove" => :remove(try whole(id))
+    else => none
+  }
+}
+
+// Returns none for a line that has nothing to do.
+pub fn parse_line(number: Int, text: [u8]) -> Line? {
+  words = text.words().list()
+  if words.is_empty() or words[0].starts_with("#") { return none }
+  Line { number, correction: parse(words) else fail BadLine { number, problem: :unreadable } }
+}
+
+// Makes the corrections in order. After a failure, the survey mustn't be committed.
+pub fn apply(edit survey: Survey, lines: [Line]) {
+  for line in lines {
+    match line.correction {
+      :set(field) => survey.set(field) catch TooHeavy(e) {
+        fail BadLine { number: line.number, problem: :too_heavy(e) }
+      }
+      :remove(id) => survey.remove(id) catch NoSuchField(e) {
+        fail BadLine { number: line.number, problem: :no_such_field(e) }
+      }
+    }
+  }
+}
+
+test "lines are read" {
+  expect parse_line(1, " set\t7  40 ")?.correction == Correction.set(Field { id: 7, weight: 40 })
+  expect parse_line(1, "remove 007")?.correction == Correction.remove(7)
+  expect parse_line(1, each("", "  ", "# set 7 40")) is none
+}
+
+test "anything else is refused" {
+  text = each(
+    "set 7",
+    "set 7 40 1",
+    "set 7 -1",
+    "set 7 4.5",
+    "set 9223372036854775808 1",
+    "remove",
+    "7 40",
+  )
+  expect parse_line(5, text) fails BadLine { number: 5, problem: :unreadable }
+}
