@@ -1,0 +1,125 @@
+import ./plain_tables { PlainTables }
+
+// Gives these rolls and then zeros, which any class accepts. It notes the limit of each roll.
+type Script { rolls: List<Int>, limits: List<Int> = [] }
+
+Script is Dice {
+  fn below(edit self, limit: Int) -> Whole {
+    @limits.push(limit)
+    @rolls.get(@limits.size - 1) else 0
+  }
+}
+
+with Tables = PlainTables.new()
+
+// A field's id is its position.
+fn list_fields(weights: [Int]) {
+  for id, weight in weights { fields.set(Field { id, weight }) }
+}
+
+// Returns the last pick of a sample, and the limits of all the rolls that it took.
+fn play(request: Request, rolls: [Int]) -> (Pick, List<Int>) {
+  var script = Script { rolls }
+  picks = with Dice = edit script { draw_sample(request) }
+  (picks[picks.size - 1], script.limits)
+}
+
+// Tries every way to roll a sample's last draw, after the rolls of its earlier ones, and expects
+// each field's chance to be exactly its share of `weights`. Returns some rolls that lead to each
+// field.
+fn expect_exact_odds(request: Request, earlier: [Int], weights: [Int]) -> Map<Int, List<Int>> {
+  total = play(request, earlier).1[earlier.size]
+  expect total == weights.sum()
+
+  // For each first roll, how many of a try's outcomes pick each field.
+  var tallies = List<List<Int>>(), ways = Map<Int, List<Int>>()
+  for first in 0..total {
+    var tally = List.filled(weights.size, 0)
+    start = earlier + [first]
+    (_, limits) = play(request, start)
+    for slot in 0..limits[start.size] {
+      for ticket in 0..limits[start.size + 1] {
+        rolls = start + [slot, ticket]
+        (pick, used) = play(request, rolls)
+        if used.size == rolls.size {
+          expect pick.field.weight == weights[pick.field.id] and pick.total == total
+          tally[pick.field.id] += 1
+          ways[pick.field.id] = rolls
+        } else {
+          // A refusal leads back to the same try.
+          expect used == limits + limits[start.size..] and pick == play(request, start).0
+        }
+      }
+    }
+
+    tallies.push(tally)
+  }
+
+  // The chances are added up over a common denominator.
+  var common = 1
+  for tally in tallies { common = common / common.gcd(tally.sum()) * tally.sum() }
+  for id, weight in weights {
+    expect tallies.sum(tally => tally[id] * (common / tally.sum())) == weight * common
+  }
+
+  ways
+}
+
+// Checks every draw of every order in which the fields can be picked.
+fn expect_exact_samples(count: Int, earlier: [Int], weights: [Int]) {
+  if weights.sum() == 0 { return }
+  for id, rolls in expect_exact_odds(Request { count, allows_repeats: false }, earlier, weights) {
+    var rest = copy weights
+    rest[id] = 0
+    expect_exact_samples(count + 1, rolls, rest)
+  }
+}
+
+type SmallWeight = Int where 0 <= it <= 9
+type SmallList = List<SmallWeight> where it.size <= 6
+
+test "every roll of a first draw adds up to exact odds" (small: SmallList) {
+  weights = small.map(weight => Int(weight)) + [1]
+  list_fields(weights)
+  _ = expect_exact_odds(Request { count: 1, allows_repeats: false }, [], weights)
+}
+
+test "later draws have exact odds among the fields that are left" {
+  weights: List<Int> = each([2, 3, 3, 2], [4, 0, 1, 7, 5])
+  list_fields(weights)
+  expect_exact_samples(1, [], weights)
+}
+
+test "with repeats, an earlier pick changes nobody's odds" {
+  list_fields([4, 0, 1, 7])
+  _ = expect_exact_odds(Request { count: 2, allows_repeats: true }, [5, 1, 0], [4, 0, 1, 7])
+}
+
+test "the largest weights are drawn to their last ticket" {
+  heavy = Int.max_value() - 1
+  list_fields([heavy, 1])
+  one = Request { count: 1, allows_repeats: false }
+  expect play(one, [0]).0.field.id == 1
+  expect play(one, [heavy, 0, heavy, 0, heavy - 1])
+    == (
+      Pick { field: Field { id: 0, weight: heavy }, total: heavy + 1 },
+      [heavy + 1, 1, heavy + 1, 1, heavy + 1],
+    )
+}
+
+test "a sample needs enough fields that weigh something" {
+  list_fields([0])
+  expect play(Request { count: 1, allows_repeats: each(true, false) }, []) fails TooFewFields {
+    eligible: 0,
+  }
+
+  list_fields([0, 5, 9])
+  expect play(Request { count: 3, allows_repeats: false }, []) fails TooFewFields { eligible: 2 }
+  expect play(Request { count: 3, allows_repeats: true }, []).0.total == 14
+}
+
+test "a member in the wrong class is damage, and isn't tried forever" {
+  list_fields([5])
+  Tables.put_member(Place { class: 3, slot: 0 }, Field { id: 0, weight: 0 })
+  expect play(Request { count: 1, allows_repeats: false }, []) fails Damaged { .. }
+}
