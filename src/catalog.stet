@@ -1,4 +1,5 @@
 // Everything that leads into the other pages. It's kept in page 0.
+import random
 import ./classes { Whole, class_count }
 import ./fields { Totals }
 import ./page { Damaged }
@@ -11,17 +12,32 @@ pub data Catalog {
   totals: Totals = [0; class_count],
   // From a field's id to its place.
   index: Tree = Tree {},
+  generator: random.Rng,
+  log: Rows<3> = Rows<3> {},
+  // From a sample's number to where it begins in the log.
+  sample_starts: Tree = Tree {},
 }
 
 pub fn Catalog.words(self) -> List<Int> {
-  var words: List<Int> = [@index.root, @index.height]
+  (a, b, c, d) = @generator.stand_in()
+  var words = [a, b, c, d].map(bits => Int.wrap(bits))
+  words.extend([@index.root, @index.height])
+  words.extend([@log.root, @log.count])
+  words.extend([@sample_starts.root, @sample_starts.height])
   for class, rows in @members { words.extend([rows.root, rows.count, @totals[class]]) }
   words
 }
 
 pub fn Catalog.from_words(words: [Int]) -> Catalog {
   var reader = Reader { rest: words }
-  var catalog = Catalog { index: Tree { root: reader.whole(), height: reader.whole() } }
+  state = (reader.bits(), reader.bits(), reader.bits(), reader.bits())
+  var catalog = Catalog {
+    generator: random.Rng.from_stand_in(state) else fail Damaged { what: "its generator is stuck" },
+    index: Tree { root: reader.whole(), height: reader.whole() },
+    log: Rows { root: reader.whole(), count: reader.whole() },
+    sample_starts: Tree { root: reader.whole(), height: reader.whole() },
+  }
+
   for class in 0..class_count {
     catalog.members[class] = Rows { root: reader.whole(), count: reader.whole() }
     catalog.totals[class] = reader.whole()
@@ -38,14 +54,26 @@ fn Reader.word(edit self) -> Int {
   word
 }
 
+fn Reader.bits(edit self) -> u64 { u64.wrap(@word()) }
+
 fn Reader.whole(edit self) -> Whole {
   Whole.of(@word()) else fail Damaged { what: "its catalog has a negative number" }
 }
 
-test "a catalog reads back" {
-  var catalog = Catalog { index: Tree { root: 1, height: 2 } }
+test "a catalog reads back" (seed: Int) {
+  var catalog = Catalog {
+    generator: random.new(seed),
+    index: Tree { root: 1, height: 2 },
+    log: Rows { root: 5, count: 6 },
+    sample_starts: Tree { root: 7, height: 8 },
+  }
+
   catalog.members[63] = Rows { root: 3, count: 4 }
   catalog.totals[63] = Int.max_value()
-  expect Catalog.from_words(catalog.words()) == catalog
-  expect Catalog.from_words(catalog.words()[1..]) fails Damaged { .. }
+  back = Catalog.from_words(catalog.words())
+  expect back.generator.stand_in() == catalog.generator.stand_in()
+  expect back.members == catalog.members and back.totals == catalog.totals
+  expect back.index == catalog.index
+  expect back.log == catalog.log and back.sample_starts == catalog.sample_starts
+  expect Catalog.from_words(catalog.words()[..200]) fails Damaged { .. }
 }

@@ -7,10 +7,12 @@ import io
 import system
 import ./classes { Whole }
 import ./corrections { BadLine }
+import ./draws { Count, Request, TooFewFields }
 import ./fields { Field, NoSuchField, TooHeavy }
 import ./page { Damaged }
 import ./pager { Traffic }
 import ./reports
+import ./samples { AlreadyDrawn, NoSuchSample }
 import ./store { FolderError }
 import ./survey { Survey }
 
@@ -22,15 +24,32 @@ data Options {
 }
 
 type Command =
-  | init  // make an empty list
+  | init(Init)  // make an empty list
   | set(field: Whole, weight: Whole)  // add a field, or change its weight
   | remove(field: Whole)  // take a field off the list
   | apply(file: cli.File?)  // make all the corrections in a file or standard input, or none
+  | draw(sample: Whole, count: Count, Draw)  // draw a numbered sample, unless it has been drawn
+  | picks(sample: Whole?)  // print one sample's picks, or every sample's
   | get(field: Whole)  // print a field's weight
   | list  // print every field
   | classes  // print each weight class's size and total
 
+data Init {
+  seed: Whole?,  // start the generator from this number, and not from a random one
+}
+
+data Draw {
+  repeats: Bool,  // let the sample pick a field more than once
+}
+
 Options is cli.Cli { folder as "DIR", command as "COMMAND" }
+
+// Nothing is printed until whatever was drawn has been committed.
+claim before io.with_stdout(_) {
+  after draws.draw_sample returned _ { Survey.commit returned _ }
+}
+
+claim never uses Stdout except [io.with_stdout, cli.read, cli.report]
 
 data Outcome { output: Text, traffic: Traffic }
 
@@ -46,6 +65,12 @@ fn change<E>(folder: Path, work: fn(edit Survey) fails E) -> Outcome {
   Outcome { output: "", traffic: opened.commit() }
 }
 
+fn draw(folder: Path, number: Whole, request: Request) -> Outcome {
+  var opened = survey.open(folder, :writing)
+  sample = samples.find_or_draw(edit opened, number, request)
+  Outcome { traffic: opened.commit(), output: reports.pick_table([sample]) }
+}
+
 fn read_corrections(path: Path?) -> List<corrections.Line> {
   var lines = List<corrections.Line>(), number = 0
   io.reader_or_stdin(path).each_line(text => {
@@ -58,8 +83,11 @@ fn read_corrections(path: Path?) -> List<corrections.Line> {
 
 fn run(folder: Path, command: Command) -> Outcome {
   match command {
-    :init => {
-      survey.create(folder)
+    :init(Init { seed }) => {
+      survey.create(
+        folder,
+        if seed is some(given) { u64(given) } else { Random.bytes(8).load_le64(0) },
+      )
       Outcome { output: "", traffic: Traffic { pages_written: 1 } }
     }
     :set(id, weight) => change(folder, (edit list) => list.set(Field { id, weight }))
@@ -70,6 +98,12 @@ fn run(folder: Path, command: Command) -> Outcome {
       lines = read_corrections(file?.path())
       change(folder, (edit list) => corrections.apply(edit list, lines))
     }
+    :draw(number, count, Draw { repeats }) =>
+      draw(folder, number, Request { count, allows_repeats: repeats })
+    :picks(some(number)) => look(folder, (edit list) => {
+      reports.pick_table([samples.find(edit list, number) else fail NoSuchSample { number }])
+    })
+    :picks(none) => look(folder, (edit list) => reports.pick_table(samples.all(edit list)))
     :get(id) => look(folder, (edit list) => "{list.weight_of(id) else fail NoSuchField { id }}\n")
     :list => look(folder, (edit list) => reports.field_table(list.all_fields()))
     :classes => look(folder, (edit list) => reports.class_table(list.catalog))
@@ -93,6 +127,11 @@ fn describe(problem: corrections.Problem) -> Text {
   }
 }
 
+fn already_drawn(drawn: AlreadyDrawn) -> Text {
+  repeats = if drawn.request.allows_repeats { "with" } else { "without" }
+  "sample {drawn.number} was already drawn, with a count of {drawn.request.count} and {repeats} --repeats"
+}
+
 fn main() -> u8 {
   options = cli.read<Options>("fielddraw") catch e { return cli.report(e) }
   name = options.folder.text()
@@ -103,6 +142,10 @@ fn main() -> u8 {
       NoSuchField(missing) => complain(refused, describe(:no_such_field(missing)))
       TooHeavy(heavy) => complain(refused, describe(:too_heavy(heavy)))
       BadLine(line) => complain(refused, "line {line.number}: {describe(line.problem)}")
+      TooFewFields(few) =>
+        complain(refused, "too few fields weigh more than 0: there are {few.eligible}")
+      NoSuchSample(missing) => complain(refused, "there's no sample {missing.number}")
+      AlreadyDrawn(drawn) => complain(refused, already_drawn(drawn))
       Damaged(damage) => complain(damaged, "{name} is damaged: {damage.what}")
       io.Error(error) => complain(io_failed, "{error.unquoted()}")
     }

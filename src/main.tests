@@ -15,7 +15,10 @@ fn failure(exit_code: Int, message: Str) -> CommandResult {
 // Runs a test's commands on a machine whose list has three fields.
 fn with_farm(scene: fn()) {
   scenarios.run(main, autostart: false, () => {
-    for command in ["init", "set 7 40", "set 3 50", "set 12 10"] { expect farm(command) == "" }
+    for command in ["init --seed 1", "set 7 40", "set 3 50", "set 12 10"] {
+      expect farm(command) == ""
+    }
+
     scene()
   })
 }
@@ -79,6 +82,58 @@ test "a batch with a bad line changes nothing" with scenarios {
       == failure(1, "line 3: {message}")
     expect farm("list") == before
   })
+}
+
+const heading = "sample\tdraw\tfield\todds\n"
+
+test "a sample lists each draw's odds, among the fields that were still eligible" with scenarios {
+  with_farm(() => {
+    expect farm("set 9 0") == ""
+    before = farm("list")
+    expect farm("draw 5 3") == heading + "5\t1\t3\t50/100\n5\t2\t7\t40/50\n5\t3\t12\t10/10\n"
+    expect farm("draw 2 4 --repeats")
+      == heading + "2\t1\t7\t40/100\n2\t2\t12\t10/100\n2\t3\t3\t50/100\n2\t4\t7\t40/100\n"
+    expect farm("list") == before
+  })
+}
+
+test "a sample never changes, whatever happens to the list" with scenarios {
+  with_farm(() => {
+    first = farm("draw 5 2")
+    second = farm("draw 2 1 --repeats")
+    expect farm("apply", input: "remove 3\nremove 7\nset 12 999\n") == ""
+    expect farm("draw 5 2") == first and farm("picks 5") == first
+    expect farm("picks") == first + second.trim_prefix(heading)
+    expect run_command("farm draw 5 2 --stats").stderr == "pages read: 3, written: 0\n"
+
+    for other in ["draw 5 1", "draw 5 2 --repeats"] {
+      expect run_command("farm {other}")
+        == failure(1, "sample 5 was already drawn, with a count of 2 and without --repeats")
+    }
+  })
+}
+
+test "the generator goes on from where the last sample left it" with scenarios {
+  var together = "", apart = ""
+  with_farm(() => {
+    for command in ["init --seed 1", "set 7 40", "set 3 50", "set 12 10"] {
+      _ = run_command("twin {command}")
+    }
+
+    together = run_command("twin draw 1 20 --repeats").stdout
+    apart = farm("draw 1 9 --repeats")
+
+    // A refused draw uses up no random numbers.
+    expect run_command("farm draw 2 4")
+      == failure(1, "too few fields weigh more than 0: there are 3")
+    expect run_command("farm picks 2") == failure(1, "there's no sample 2")
+    expect run_command("farm draw 2 0").exit_code == 2
+    apart += farm("draw 2 11 --repeats").trim_prefix(heading)
+  })
+
+  expect together.lines().size == 21
+  expect together.lines().map(line => line.split('\t').get(2))
+    == apart.lines().map(line => line.split('\t').get(2))
 }
 
 test "a change says how many pages it touched" with scenarios {

@@ -108,8 +108,9 @@ pub fn Pager.free_pages(edit self) -> List<Int> {
   numbers
 }
 
-// Saves every change, and the catalog with them, all at once.
+// Saves every change, and the catalog with them, all at once. If there's none, it writes nothing.
 pub fn Pager.commit(take self, catalog: [Int]) -> Traffic {
+  if @changed.is_empty() and @catalog == catalog { return @traffic }
   @changed[0] = header(@page_count, @first_free, catalog)
   traffic = Traffic { ..@traffic, pages_written: @changed.size }
   @store.commit(take @changed)

@@ -2,10 +2,23 @@
 import ./catalog { Catalog }
 import ./classes { heaviest, lightest }
 import ./fields { Field }
+import ./samples { Sample }
 
 pub fn field_table(fields: [Field]) -> Text {
   var text = "field\tweight\n"
   for field in fields { text.add("{field.id}\t{field.weight}\n") }
+  text
+}
+
+// The odds aren't reduced, so that they show the field's weight and the eligible fields' total.
+pub fn pick_table(samples: [Sample]) -> Text {
+  var text = "sample\tdraw\tfield\todds\n"
+  for sample in samples {
+    for at, pick in sample.picks {
+      text.add("{sample.number}\t{at + 1}\t{pick.field.id}\t{pick.field.weight}/{pick.total}\n")
+    }
+  }
+
   text
 }
 

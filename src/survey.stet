@@ -1,4 +1,5 @@
 // A survey's list, open for one transaction. It provides the tables that fields.stet works on.
+import random
 import ./catalog { Catalog }
 import ./classes { Class, Whole, class_count }
 import ./fields { Field, Place, Tables, Totals }
@@ -8,7 +9,9 @@ import ./store { Access }
 
 pub data Survey { pages: Pager, catalog: Catalog }
 
-pub fn create(folder: Path) { pager.create(folder, Catalog {}.words()) }
+pub fn create(folder: Path, seed: u64) {
+  pager.create(folder, Catalog { generator: random.new(seed) }.words())
+}
 
 pub fn open(folder: Path, access: Access, room: Int = page_words) -> Survey {
   pages = pager.open(folder, access, room)

@@ -17,7 +17,7 @@ fn expect_same(edit survey: Survey, plain: PlainTables, ids: Int) {
 }
 
 test "the paged tables match the plain ones that the proofs are about" (seed: u8) {
-  create("list")
+  create("list", 0)
   var rng = random.new(seed), plain = PlainTables.new()
   for round in 0..4 {
     var survey = open("list", :writing, small_room)
