@@ -5,6 +5,7 @@
 import cli
 import io
 import system
+import ./audit
 import ./classes { Whole }
 import ./corrections { BadLine }
 import ./draws { Count, Request, TooFewFields }
@@ -33,6 +34,7 @@ type Command =
   | get(field: Whole)  // print a field's weight
   | list  // print every field
   | classes  // print each weight class's size and total
+  | check  // read every page, and verify the classes, the totals and the indexes
 
 data Init {
   seed: Whole?,  // start the generator from this number, and not from a random one
@@ -107,6 +109,7 @@ fn run(folder: Path, command: Command) -> Outcome {
     :get(id) => look(folder, (edit list) => "{list.weight_of(id) else fail NoSuchField { id }}\n")
     :list => look(folder, (edit list) => reports.field_table(list.all_fields()))
     :classes => look(folder, (edit list) => reports.class_table(list.catalog))
+    :check => look(folder, (edit list) => reports.summary_table(audit.check(edit list)))
   }
 }
 

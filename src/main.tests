@@ -136,6 +136,24 @@ test "the generator goes on from where the last sample left it" with scenarios {
     == apart.lines().map(line => line.split('\t').get(2))
 }
 
+test "damage to any page is reported, and nothing is drawn from it" with scenarios {
+  with_farm(() => {
+    _ = farm("draw 1 1")
+    expect farm("check") == "fields\ttotal\tsamples\tpages\n3\t100\t1\t6\n"
+    good = scenarios.read_file_bytes("farm/pages") else panic("the list has a file")
+    for number in 0..6 {
+      var bad = copy good
+      bad[4096 * number + 8] ^= 1
+      scenarios.write_file("farm/pages", bad)
+      damage = failure(4, "farm is damaged: page {number} of farm/pages fails its checksum")
+      expect run_command("farm check") == damage
+
+      // Page 1 is the index of fields, which a draw doesn't need.
+      if number != 1 { expect run_command("farm draw 2 3") == damage }
+    }
+  })
+}
+
 test "a change says how many pages it touched" with scenarios {
   with_farm(() => {
     expect run_command("farm set 7 41 --stats")

@@ -1,9 +1,10 @@
 // One transaction on a store. It keeps changed pages in memory until the commit, and hands out
 // pages and takes them back.
 //
-// Page 0 holds the format's mark, the number of pages, the first free page, and then the caller's
-// catalog. A free page holds the number of the next free one.
+// Page 0 holds the format's mark, the number of pages, the first free page, a digest of the other
+// pages, and then the caller's catalog. A free page holds the number of the next free one.
 import io
+import splitmix
 import ./page { Damaged, Page, page_words }
 import ./store { Store }
 
@@ -26,26 +27,37 @@ pub type Pager {
   pub readonly page_count: Int,
   pub readonly traffic: Traffic = Traffic { pages_read: 1 },
   first_free: Int,
+  // The wrapping sum of the digests of all the pages that aren't in `changed`, apart from page 0.
+  digest: u64,
   cached: Map<Int, Page> = Map(),
   changed: Map<Int, Page> = Map(),
 }
 
-fn header(page_count: Int, first_free: Int, catalog: [Int]) -> Page {
-  [format_mark, page_count, first_free] + catalog
+fn header(page_count: Int, first_free: Int, digest: u64, catalog: [Int]) -> Page {
+  [format_mark, page_count, first_free, Int.wrap(digest)] + catalog
 }
 
-pub fn create(folder: Path, catalog: [Int]) { store.create(folder, header(1, no_page, catalog)) }
+fn digest_of(number: Int, words: [Int]) -> u64 {
+  var digest = splitmix.mix(u64.wrap(number))
+  for word in words {
+    digest = splitmix.mix(digest +% splitmix.increment) ^ u64.wrap(word)
+  }
+
+  splitmix.mix(digest)
+}
+
+pub fn create(folder: Path, catalog: [Int]) { store.create(folder, header(1, no_page, 0, catalog)) }
 
 pub fn open(folder: Path, access: store.Access, room: Int = page_words) -> Pager {
   opened = store.open(folder, access)
   words = opened.read(0)
-  if words.size < 3 or words[0] != format_mark { fail Damaged { what: "its format is unknown" } }
-  (page_count, first_free) = (words[1], words[2])
+  if words.size < 4 or words[0] != format_mark { fail Damaged { what: "its format is unknown" } }
+  (page_count, first_free, digest) = (words[1], words[2], u64.wrap(words[3]))
   if page_count != opened.page_count() {
     fail Damaged { what: "it has {opened.page_count()} pages, and should have {page_count}" }
   }
 
-  Pager { store: opened, room, catalog: words[3..], page_count, first_free }
+  Pager { store: opened, room, catalog: words[4..], page_count, first_free, digest }
 }
 
 // Lends a page to `look`, and returns its answer.
@@ -66,6 +78,7 @@ pub fn Pager.copy_of(edit self, number: Int) -> Page { @read(number, words => co
 pub fn Pager.change(edit self, number: Int) -> edit Page fails Damaged | io.Error {
   if not @changed.has(number) {
     words = @cached.swap_remove(number) else @fetch(number)
+    @digest = @digest -% digest_of(number, words)
     @changed[number] = words
   }
 
@@ -84,7 +97,7 @@ pub fn Pager.allocate(edit self, take words: Page) -> Int {
     number = @page_count
     @page_count += 1
   } else {
-    @first_free = @read(number, free => free[0])
+    @first_free = @change(number)[0]
   }
 
   @changed[number] = words
@@ -92,8 +105,8 @@ pub fn Pager.allocate(edit self, take words: Page) -> Int {
 }
 
 pub fn Pager.free(edit self, number: Int) {
-  @changed[number] = [@first_free]
-  @first_free = number
+  next = replace(edit @first_free, number)
+  @change(number) = [next]
 }
 
 // Returns the numbers of the free pages.
@@ -108,10 +121,23 @@ pub fn Pager.free_pages(edit self) -> List<Int> {
   numbers
 }
 
+// Reads every page. A checksum passes a page that's out of date, as after a write that the disk
+// lost, but this doesn't.
+pub fn Pager.verify(edit self) {
+  require @changed.is_empty()
+
+  var digest = u64(0)
+  for number in 1..@page_count { digest = digest +% digest_of(number, @fetch(number)) }
+  if digest != @digest {
+    fail Damaged { what: "its pages aren't all from the same commit" }
+  }
+}
+
 // Saves every change, and the catalog with them, all at once. If there's none, it writes nothing.
 pub fn Pager.commit(take self, catalog: [Int]) -> Traffic {
   if @changed.is_empty() and @catalog == catalog { return @traffic }
-  @changed[0] = header(@page_count, @first_free, catalog)
+  for number, words in @changed { @digest = @digest +% digest_of(number, words) }
+  @changed[0] = header(@page_count, @first_free, @digest, catalog)
   traffic = Traffic { ..@traffic, pages_written: @changed.size }
   @store.commit(take @changed)
   traffic

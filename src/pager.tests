@@ -47,6 +47,6 @@ test "a file that has lost its last page is damaged" {
 }
 
 test "another format is refused" {
-  store.create("list", [1, 1, 0])
+  store.create("list", [1, 1, 0, 0])
   expect open("list", :reading) fails Damaged { what: "its format is unknown" }
 }

@@ -1,4 +1,5 @@
 // What the commands print: tables with a heading, and tabs between the columns.
+import ./audit { Summary }
 import ./catalog { Catalog }
 import ./classes { heaviest, lightest }
 import ./fields { Field }
@@ -31,4 +32,8 @@ pub fn class_table(catalog: Catalog) -> Text {
   }
 
   text
+}
+
+pub fn summary_table(summary: Summary) -> Text {
+  "fields\ttotal\tsamples\tpages\n{summary.fields}\t{summary.total}\t{summary.samples}\t{summary.pages}\n"
 }

@@ -1,0 +1,83 @@
+import io
+import system { FakeDisk }
+import ./draws { Request }
+import ./fields { Field }
+import ./page { page_bytes }
+
+with Fs, Disk, FileInfo, FileControl = FakeDisk.new()
+
+const small_room = 6
+
+fn open() -> Survey { survey.open("list", :writing, small_room) }
+
+fn audit() -> Summary {
+  var opened = open()
+  check(edit opened)
+}
+
+// Field n weighs n, and sample 1 has four picks.
+fn make_list() {
+  survey.create("list", 1)
+  var opened = open()
+  for id in 0..20 { opened.set(Field { id, weight: id }) }
+  _ = samples.find_or_draw(edit opened, 1, Request { count: 4, allows_repeats: false })
+  _ = opened.commit()
+}
+
+test "a sound store passes" {
+  make_list()
+  expect audit() == Summary {
+    fields: 20,
+    total: 190,
+    samples: 1,
+    pages: io.read("list/pages").size / page_bytes,
+  }
+}
+
+table Mistake | message: Str {
+  wrong_class | "field 4 is in the wrong class"
+  wrong_total | "class 3 has the wrong total"
+  wrong_place | "the index is wrong about field 4"
+  twin        | "the index is wrong about field 0"
+  stray       | "the index has a field that no class has"
+  lost_page   | "a page is lost, or used twice"
+  lost_sample | "the index is wrong about sample 1"
+}
+
+test "each broken rule is found" {
+  make_list()
+  mistake = each(Mistake.all)
+  var opened = open()
+  match mistake {
+    :wrong_class => with Tables = edit opened {
+      Tables.put_member(Place { class: 3, slot: 0 }, Field { id: 4, weight: 8 })
+    }
+    :wrong_total => with Tables = edit opened { Tables.put_total(3, 21) }
+    :wrong_place => with Tables = edit opened { Tables.put_place(4, Place { class: 3, slot: 1 }) }
+    :twin => with Tables = edit opened { Tables.push_member(0, Field { id: 0, weight: 0 }) }
+    :stray => with Tables = edit opened { Tables.put_place(99, Place { class: 3, slot: 1 }) }
+    :lost_page => _ = opened.pages.allocate([])
+    :lost_sample => opened.catalog.sample_starts.remove(edit opened.pages, 1)
+  }
+
+  _ = opened.commit()
+  expect audit() fails Damaged { what: mistake.message }
+}
+
+test "a page that's intact but out of date is found" {
+  make_list()
+  before = io.read("list/pages")
+  var opened = open()
+  for id in 0..10 { opened.remove(id) }
+  for id in 30..34 { opened.set(Field { id, weight: id }) }
+  _ = opened.commit()
+  after = io.read("list/pages")
+  expect audit().fields == 14
+
+  for start in 0..before.size by page_bytes {
+    end = start + page_bytes
+    if before[start..end] == after[start..end] { continue }
+    Fs.files["list/pages"] = concat([after[..start], before[start..end], after[end..]])
+    expect audit() fails Damaged { what: "its pages aren't all from the same commit" }
+  }
+}
