@@ -1,5 +1,8 @@
 // These tests run the real main on a simulated machine.
-import server/scenarios { CommandResult, run_command, start_command }
+import sim
+import server/scenarios {
+  CommandResult, check_all_or_nothing, check_concurrent, run_command, start_command,
+}
 
 // Runs a command on the list in the folder `farm`, expects it to succeed, and returns its output.
 fn farm(command: Str, input: Str = "") -> Text {
@@ -166,5 +169,80 @@ test "a reader that goes away ends the tool with 141" with scenarios {
     process = start_command("farm list")
     process.close_output()
     expect process.wait_for_exit(1m) == 141
+  })
+}
+
+// Commands that print all that's stored, apart from the generator's state.
+const state: List<Text> = ["farm list", "farm classes", "farm picks", "farm check"]
+
+table Change | arguments: Str    | input: Str {
+  reweigh    | "farm set 7 41"   | ""
+  move       | "farm set 7 1000" | ""
+  remove     | "farm remove 12"  | ""
+  batch      | "farm apply"      | "set 1 1\nset 12 60\nset 2 2\n"
+  draw       | "farm draw 1 2"   | ""
+}
+
+test "whatever fails, a change is made whole or not at all" with scenarios {
+  change = each(Change.all)
+  with_farm(() => check_all_or_nothing(change.arguments, input: change.input, reads: state))
+}
+
+test "whatever fails, a list is made whole or not at all" with scenarios {
+  scenarios.run(
+    main,
+    autostart: false,
+    () => check_all_or_nothing("farm init --seed 1", reads: state),
+  )
+}
+
+test "whatever fails, the picks and the generator are saved together" with scenarios {
+  with_farm(() => {
+    for command in ["init --seed 1", "set 7 40", "set 3 50", "set 12 10"] {
+      _ = run_command("twin {command}")
+    }
+
+    undisturbed = ["1", "2"].map(number => run_command("twin draw {number} 12 --repeats").stdout)
+
+    simulate(() => _ = run_command("farm draw 1 12 --repeats"))
+    expect farm("draw 1 12 --repeats") == undisturbed[0]
+    expect farm("draw 2 12 --repeats") == undisturbed[1]
+  })
+}
+
+test "whatever fails, an announced pick stands" with scenarios {
+  with_farm(() => {
+    // The picks may be announced by the draw, or by a reader that comes after it was stopped.
+    drawn = simulate(() => run_command("farm draw 1 2").stdout)
+    announced = run_command("farm picks 1").stdout
+    expect announced.starts_with(drawn)
+
+    // No redraw from the corrected list could give the same picks.
+    scenarios.power_loss()
+    _ = farm("apply", input: "remove 3\nremove 7\nremove 12\nset 1 1\nset 2 1\n")
+    if announced != "" { expect farm("draw 1 2") == announced }
+    expect farm("check").starts_with("fields\ttotal\tsamples\tpages\n2\t2\t")
+  })
+}
+
+table Concurrent | arguments: Str {
+  set            | "farm set 7 1000"
+  remove         | "farm remove 3"
+  draw           | "farm draw 1 2"
+  other_draw     | "farm draw 2 2"
+  picks          | "farm picks"
+  check          | "farm check"
+}
+
+test "two commands at once act as if one ran after the other" (
+  first: Concurrent,
+  second: Concurrent,
+) with scenarios {
+  with_farm(() => check_concurrent(first.arguments, second.arguments, reads: state))
+}
+
+test "only one of two inits at once makes the list" with scenarios {
+  scenarios.run(main, autostart: false, () => {
+    check_concurrent("farm init --seed 1", "farm init --seed 2")
   })
 }
