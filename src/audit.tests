@@ -20,8 +20,7 @@ fn make_list() {
   survey.create("list", 1)
   var opened = open()
   for id in 0..20 { opened.set(Field { id, weight: id }) }
-  _ = samples.find_or_draw(edit opened, 1, Request { count: 4, allows_repeats: false })
-  _ = opened.commit()
+  _ = samples.find_or_draw(opened, 1, Request { count: 4, allows_repeats: false })
 }
 
 test "a sound store passes" {

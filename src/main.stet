@@ -46,9 +46,9 @@ data Draw {
 
 Options is cli.Cli { folder as "DIR", command as "COMMAND" }
 
-// Nothing is printed until whatever was drawn has been committed.
+// Nothing is printed until whatever was drawn is in a durable journal.
 claim before io.with_stdout(_) {
-  after draws.draw_sample returned _ { Survey.commit returned _ }
+  after draws.draw_sample returned _ { store.Store.save_journal returned _ }
 }
 
 claim never uses Stdout except [io.with_stdout, cli.read, cli.report]
@@ -68,9 +68,8 @@ fn change<E>(folder: Path, work: fn(edit Survey) fails E) -> Outcome {
 }
 
 fn draw(folder: Path, number: Whole, request: Request) -> Outcome {
-  var opened = survey.open(folder, :writing)
-  sample = samples.find_or_draw(edit opened, number, request)
-  Outcome { traffic: opened.commit(), output: reports.pick_table([sample]) }
+  (sample, traffic) = samples.find_or_draw(survey.open(folder, :writing), number, request)
+  Outcome { output: reports.pick_table([sample]), traffic }
 }
 
 fn read_corrections(path: Path?) -> List<corrections.Line> {

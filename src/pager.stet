@@ -133,9 +133,8 @@ pub fn Pager.verify(edit self) {
   }
 }
 
-// Saves every change, and the catalog with them, all at once. If there's none, it writes nothing.
+// Saves every change, and the catalog with them, all at once.
 pub fn Pager.commit(take self, catalog: [Int]) -> Traffic {
-  if @changed.is_empty() and @catalog == catalog { return @traffic }
   for number, words in @changed { @digest = @digest +% digest_of(number, words) }
   @changed[0] = header(@page_count, @first_free, @digest, catalog)
   traffic = Traffic { ..@traffic, pages_written: @changed.size }

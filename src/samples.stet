@@ -6,6 +6,7 @@ import random
 import ./classes { Whole }
 import ./draws { Dice, Pick, Request }
 import ./fields { Field, Tables }
+import ./pager { Traffic }
 import ./survey { Survey }
 
 pub data Sample { number: Whole, request: Request, picks: List<Pick> }
@@ -49,9 +50,8 @@ fn read_sample(edit survey: Survey, start: Int) -> Sample {
   Sample { number, request: Request { count, allows_repeats: repeats == 1 }, picks }
 }
 
-// Returns the sample of this number, and draws it if there's none yet. A new one mustn't be
-// announced until the survey has been committed.
-pub fn find_or_draw(edit survey: Survey, number: Whole, request: Request) -> Sample {
+// Returns the sample of this number. If there's none yet, it draws one and commits it.
+pub fn find_or_draw(take survey: Survey, number: Whole, request: Request) -> (Sample, Traffic) {
   // A sample that has been saved is never drawn again.
   claim before draws.draw_sample(_) {
     last find(_, sought) returned saved and sought == number and saved is none
@@ -59,14 +59,14 @@ pub fn find_or_draw(edit survey: Survey, number: Whole, request: Request) -> Sam
 
   if find(edit survey, number) is some(saved) {
     if saved.request != request { fail AlreadyDrawn { number, request: saved.request } }
-    return saved
+    return (saved, survey.pages.traffic)
   }
 
   var generator = Generator { state: survey.catalog.generator }
   picks = with Tables = edit survey, Dice = edit generator { draws.draw_sample(request) }
   sample = Sample { number, request, picks }
   record(edit survey, sample, generator.state)
-  sample
+  (sample, survey.commit())
 }
 
 // The picks and the generator's next state go into the same transaction.
