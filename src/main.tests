@@ -246,3 +246,70 @@ test "only one of two inits at once makes the list" with scenarios {
     check_concurrent("farm init --seed 1", "farm init --seed 2")
   })
 }
+
+type Id = Int where 0 <= it <= 4
+type Weight = Int where 0 <= it <= 20
+type SampleNumber = Int where 1 <= it <= 3
+type SmallCount = Int where 1 <= it <= 4
+type Action = set(Id, Weight) | remove(Id) | draw(SampleNumber, SmallCount, repeats: Bool)
+type Actions = List<Action> where it.size <= 16
+
+// Expects each pick to be of an eligible field, with its weight over their total as its odds.
+fn expect_fair(output: Str, number: Int, count: Int, repeats: Bool, weights: Map<Int, Int>) {
+  var eligible = copy weights
+  lines = output.lines()
+  expect lines.size == 1 + count
+  for draw in 1..=count {
+    id = lines[draw].split('\t').get(2)?.to_int() else panic("a pick has a field")
+    weight = eligible.get(id) else 0
+    expect weight > 0
+      and lines[draw] == "{number}\t{draw}\t{id}\t{weight}/{eligible.values().sum()}"
+    if not repeats { _ = eligible.swap_remove(id) }
+  }
+}
+
+test "the tool agrees with a plain map of weights" (actions: Actions) with scenarios {
+  with_farm(() => {
+    var weights = Map<Int, Int>.of_pairs([(7, 40), (3, 50), (12, 10)])
+    var drawn = Map<Int, (Text, Text)>()  // A sample's command and output.
+    for action in actions {
+      match action {
+        :set(id, weight) => {
+          _ = farm("set {id} {weight}")
+          weights[id] = weight
+        }
+        :remove(id) => {
+          is_listed = weights.swap_remove(id) is not none
+          expect run_command("farm remove {id}").exit_code == if is_listed { 0 } else { 1 }
+        }
+        :draw(number, count, repeats) => {
+          command = "draw {number} {count}{if repeats { " --repeats" } else { "" }}"
+          if drawn.get(number) is some((first_command, output)) {
+            if command == first_command {
+              expect farm(command) == output
+            } else {
+              expect run_command("farm {command}").exit_code == 1
+            }
+          } else if repeats or count <= weights.count((_, weight) => weight > 0) {
+            output = farm(command)
+            expect_fair(output, number, count, repeats, weights)
+            drawn[number] = (command, output)
+          } else {
+            expect run_command("farm {command}").exit_code == 1
+          }
+        }
+      }
+    }
+
+    expect farm("list")
+      == "field\tweight\n"
+        + weights
+          .map((id, weight) => (id, weight))
+          .sorted()
+          .map(((id, weight)) => "{id}\t{weight}\n")
+          .join("")
+    expect farm("picks")
+      == heading + drawn.values().map(((_, output)) => output.trim_prefix(heading)).join("")
+    expect farm("check").contains("\n{weights.size}\t{weights.values().sum()}\t{drawn.size}\t")
+  })
+}
