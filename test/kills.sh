@@ -1,0 +1,37 @@
+#!/bin/sh
+# Kills real draws at many moments, and compares the samples with those of an undisturbed twin.
+set -e
+set -u
+
+awk 'BEGIN { for (i = 1; i <= 50000; i++) print "set", i, 1 + i * 7919 % 5000 }' > fields
+for list in farm twin; do
+  "$PROGRAM" $list init --seed 7
+  "$PROGRAM" $list apply fields
+done
+
+for sample in $(seq 1 30); do
+  "$PROGRAM" twin draw "$sample" 20000 > expected
+  : > announced
+  "$PROGRAM" farm draw "$sample" 20000 > announced &
+  sleep "$(printf '0.%03d' "$sample")"
+  kill -9 $! 2> /dev/null || true  # It may have finished.
+  wait $! 2> /dev/null || true
+
+  # Whatever was announced has been saved.
+  if [ -s announced ]; then
+    "$PROGRAM" farm picks "$sample" | cmp - expected
+    head -c "$(wc -c < announced)" expected | cmp - announced
+  fi
+
+  "$PROGRAM" farm draw "$sample" 20000 | cmp - expected
+  for list in farm twin; do "$PROGRAM" $list set "$sample" 100000; done
+done
+
+"$PROGRAM" twin check > expected
+"$PROGRAM" farm check | cmp - expected
+
+# Several runs that ask for one sample at the same time all announce the same picks.
+"$PROGRAM" twin draw 99 100 > expected
+for run in 1 2 3 4; do "$PROGRAM" farm draw 99 100 > "run$run" & done
+wait
+for run in 1 2 3 4; do cmp "run$run" expected; done

@@ -1,0 +1,59 @@
+#!/bin/sh
+# Runs every command on a list of a million fields, and counts the pages that each one touches.
+set -e
+set -u
+
+die() { echo "$*"; exit 1; }
+
+# Runs a command, and expects it to read at most $1 pages and write at most $2.
+expect_pages() {
+  most_read=$1
+  most_written=$2
+  shift 2
+  "$PROGRAM" farm "$@" --stats > out 2> stats
+  awk -F '[:,]' -v r="$most_read" -v w="$most_written" '{ exit !(NF == 4 && $2 <= r && $4 <= w) }' stats \
+    || die "$*: $(cat stats)"
+}
+
+# The ids come out of order, and the weights are spread over 20 classes.
+awk 'BEGIN {
+  for (i = 0; i < 1000000; i++) {
+    lightest = 2 ^ (i % 20)
+    printf "set %d %d\n", i * 7919 % 1000000, lightest + i * 31 % lightest
+  }
+}' > fields
+"$PROGRAM" farm init --seed 1
+"$PROGRAM" farm apply fields
+awk '{ print $2 "\t" $3 }' fields | sort -n > expected
+"$PROGRAM" farm list | sed 1d | cmp - expected
+
+for n in $(seq 1 25); do
+  expect_pages 6 0 get $((n * 39001))
+  expect_pages 16 10 set $((n * 39001)) $((n * n * n * 17))
+  expect_pages 16 10 remove $((n * 39002))
+  expect_pages 16 10 set $((1000000 + n)) "$n"
+  expect_pages 12 4 draw "$n" 1
+done
+
+# Each pick's odds are its listed weight over the total of the fields that hadn't been picked yet,
+# all the way to the last field.
+"$PROGRAM" farm list > listed
+"$PROGRAM" farm draw 100 1000000 > drawn
+awk -F '[\t/]' '
+  FNR == 1 { next }
+  NR == FNR { weight[$1] = $2; total += $2; next }
+  $4 != weight[$3] || $5 != total { print "wrong odds: " $0; exit 1 }
+  { total -= $4; delete weight[$3] }
+  END { exit total != 0 }
+' listed drawn
+"$PROGRAM" farm picks 100 | cmp - drawn
+"$PROGRAM" farm classes > out
+"$PROGRAM" farm check > out
+
+# A reader can feed a writer, and the pages that it frees are used again.
+size=$(wc -c < farm/pages)
+"$PROGRAM" farm list | awk 'NR > 1 { print "remove", $1 }' | "$PROGRAM" farm apply
+[ "$("$PROGRAM" farm list | wc -l)" -eq 1 ] || die "fields are left"
+sed 500000q fields | "$PROGRAM" farm apply
+[ "$(wc -c < farm/pages)" -eq "$size" ] || die "the file grew"
+"$PROGRAM" farm check > out
