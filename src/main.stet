@@ -28,7 +28,7 @@ type Command =
   | init(Init)  // make an empty list
   | set(field: Whole, weight: Whole)  // add a field, or change its weight
   | remove(field: Whole)  // take a field off the list
-  | apply(file: cli.File?)  // make all the corrections in a file or standard input, or none
+  | apply(file: cli.FileOrDash?)  // make all the corrections in a file or standard input, or none
   | draw(sample: Whole, count: Count, Draw)  // draw a numbered sample, unless it has been drawn
   | picks(sample: Whole?)  // print one sample's picks, or every sample's
   | get(field: Whole)  // print a field's weight

@@ -68,7 +68,8 @@ test "a batch is made in order, from a file or standard input" with scenarios {
       "# Remeasured\r\nset 7 44\r\n\r\nset 5 1\r\nremove 5\r\nset 7 45",
     )
     expect farm("apply spring") == "" and farm("apply", input: "remove 3\n") == ""
-    expect farm("list") == "field\tweight\n7\t45\n12\t10\n"
+    expect farm("apply -", input: "set 12 11\n") == ""
+    expect farm("list") == "field\tweight\n7\t45\n12\t11\n"
     expect run_command("farm apply fall") == failure(3, "fall: no such file or folder")
   })
 }
