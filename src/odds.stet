@@ -33,8 +33,6 @@ pub proof fn chance_is_weight_over_total(
   prove every member in members { accepting_tickets(class, member) == member.weight } by {
     member_has_its_weight(class, member)
   }
-
-  sum_same(members, member => accepting_tickets(class, member), member => member.weight)
 }
 
 proof fn class_has_its_total(totals: Totals, class: Class) {
@@ -54,11 +52,6 @@ proof fn member_has_its_weight(class: Class, field: Field) {
   claim accepting_tickets(class, field) == field.weight
 
   run_size(heaviest(class), 0, field.weight)
-  count_same(
-    range_list(0, heaviest(class)),
-    ticket => accepts(field.weight, ticket),
-    ticket => 0 <= ticket < field.weight,
-  )
 }
 
 proof fn run_size(limit: Int, start: Int, end: Int) {
