@@ -20,4 +20,20 @@
 5. A correction is saved whole or not at all, changes no other field, and isn't lost once the
    command has succeeded.
 6. A draw or a change of weight touches only a few pages, however long the list is.
-7. A damaged file is reported, and never drawn from.
+7. A page that fails its checksum is reported, and never drawn from.
+
+## Other rules
+
+- A sample's number can't be used again. Asking for it with another count, or with `--repeats`
+  changed, is refused.
+- A sample with too few eligible fields is refused whole, and uses up no random numbers.
+- `picks` lists the samples in the order that they were drawn, with the odds that they had then.
+- The same seed, and the same corrections and draws in the same order, give the same picks.
+- Removing a field that isn't listed is refused, even in a batch. So a batch with removals that is
+  run twice is refused the second time, unless it also adds those fields.
+- A batch's lines take effect in order. Blank lines, and those that begin with `#`, are skipped.
+- Commands that change the list take turns, and wait for as long as that takes.
+- A change has succeeded once its journal is saved. If the pages then can't be written, as on a full
+  disk, the command warns and exits with 0, and the next change finishes the work.
+- The file `journal` is part of the list while it exists, so copy the whole folder, and never remove it.
+- The file of pages never shrinks. Freed pages are used again.
