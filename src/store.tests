@@ -89,3 +89,14 @@ test "a journal that is cut short is damage" {
   Fs.files["list/journal"] = page.encode(heading_number, [1, 1])
   expect open("list", :reading) fails Damaged { what: "list/journal ends before page 1" }
 }
+
+test "a commit stands if only its journal fits on the disk, and the next one finishes it" {
+  create("list", [0])
+  Fs.free_bytes = 5 * page_bytes
+  commit_version(2)
+  expect io.exists("list/journal") and stored_version() == 2
+
+  Fs.free_bytes = 100 * page_bytes
+  commit_version(3)
+  expect not io.exists("list/journal") and stored_version() == 3
+}
