@@ -158,6 +158,49 @@ test "damage to any page is reported, and nothing is drawn from it" with scenari
   })
 }
 
+// Folders that earlier builds wrote, with what those builds printed. See saved_folders/make.sh.
+const saved_folders = embed "saved_folders/"
+
+fn saved_file(format: Int, name: Str) -> [u8] {
+  (_, bytes) = saved_folders.first_where(((path, _)) => path == "format_{format}/{name}")
+    else panic("the saved folder has this file")
+  bytes
+}
+
+fn with_saved_farm(format: Int, scene: fn()) {
+  scenarios.run(main, autostart: false, () => {
+    for name in ["pages", "journal"] {
+      scenarios.write_file("farm/{name}", saved_file(format, name))
+    }
+
+    scene()
+  })
+}
+
+test "a folder from an earlier build keeps its list, its picks and its generator" with scenarios {
+  format = 1
+  with_saved_farm(format, () => {
+    for report in ["list", "classes", "picks"] {
+      expect farm(report).bytes == saved_file(format, "{report}.tsv")
+    }
+
+    expect farm("get 9223372036854775807") == "1000\n"
+    expect farm("check").contains("\n600\t30995\t3\t")
+    earlier = farm("picks")
+    expect earlier.ends_with(farm("draw 5 3").trim_prefix(heading))
+    expect run_command("farm draw 3 2").exit_code == 1
+
+    next = farm("draw 8 10")
+    expect next.bytes == saved_file(format, "next.tsv")
+    expect farm("list").bytes == saved_file(format, "list.tsv")
+
+    // This takes one of the free pages.
+    expect farm("apply", input: "set 1 2\nremove 3\n") == ""
+    expect farm("picks") == earlier + next.trim_prefix(heading)
+    expect farm("check").contains("\n600\t30930\t4\t")
+  })
+}
+
 test "a change says how many pages it touched" with scenarios {
   with_farm(() => {
     expect run_command("farm set 7 41 --stats")
