@@ -3,19 +3,38 @@
 set -e
 set -u
 
-# These are at both ends of their classes, where a member's chance of being accepted differs most.
-"$PROGRAM" farm init --seed 2027
-for weight in 1 2 3 4 7 8 8 9 15 31 32 64 127; do
-  id=$((${id:-0} + 1))
-  echo "set $id $weight"
-done | "$PROGRAM" farm apply
+# Draws a million times from fields of these weights. The first argument is the chi-squared that a
+# fair draw is above once in a thousand seeds.
+expect_fair() {
+  limit=$1
+  shift
+  rm -rf farm
+  "$PROGRAM" farm init --seed 2027
+  printf '%s\n' "$@" | awk '{ print "set", NR, $1 }' > fields
+  "$PROGRAM" farm apply fields
+  "$PROGRAM" farm draw 1 1000000 --repeats | awk -v limit="$limit" '
+    NR == FNR { weight[$2] = $3; total += $3; next }
+    FNR > 1 { seen[$3]++; picks++ }
+    END {
+      for (id in weight) {
+        expected = 1000000 * weight[id] / total
+        chi += (seen[id] - expected) ^ 2 / expected
+      }
+      print "total " total ", chi-squared " chi
+      exit !(picks == 1000000 && chi < limit)
+    }
+  ' fields -
+}
 
-# With 12 degrees of freedom, a fair draw's chi-squared is above 33 once in a thousand seeds.
-"$PROGRAM" farm draw 1 1000000 --repeats | awk -F '[\t/]' '
-  NR > 1 { seen[$3]++; expected[$3] = 1000000 * $4 / $5 }
-  END {
-    for (id in seen) { fields++; chi += (seen[id] - expected[id]) ^ 2 / expected[id] }
-    print fields " fields, chi-squared " chi
-    exit !(fields == 13 && chi < 33)
-  }
-'
+# These are at both ends of their classes, where a member's chance of being accepted differs most.
+expect_fair 33 1 2 3 4 7 8 8 9 15 31 32 64 127
+
+# The total is about 2/5 of 2^64, so the remainder of a 64-bit number would favor the light classes.
+expect_fair 22.5 $((1 << 58)) $(((1 << 59) - 1)) $((1 << 60)) $((3 << 59)) $(((1 << 61) - 1)) \
+  $((1 << 55)) $((1289 << 50))
+
+# The total is about 2/3 of 2^63, which does the same for a 63-bit number.
+expect_fair 16.3 $((1 << 59)) $((1 << 61)) $((3 << 60)) $((1 << 57))
+
+# The total is the largest that's allowed, and the heaviest class is in use.
+expect_fair 16.3 $((1 << 62)) $((1 << 61)) $((1 << 60)) $(((1 << 60) - 1))
