@@ -20,7 +20,8 @@
 5. A correction is saved whole or not at all, changes no other field, and isn't lost once the
    command has succeeded.
 6. A draw or a change of weight touches only a few pages, however long the list is.
-7. A page that fails its checksum is reported, and never drawn from.
+7. A page that fails its checksum, or is out of date, is reported and never drawn from.
+8. A folder that an earlier build wrote keeps its list, its picks and its generator's state.
 
 ## Other rules
 
@@ -37,3 +38,5 @@
   disk, the command warns and exits with 0, and the next change finishes the work.
 - The file `journal` is part of the list while it exists, so copy the whole folder, and never remove it.
 - The file of pages never shrinks. Freed pages are used again.
+- A folder from before the ledger is read whole by every command, until its first change or new
+  sample saves a ledger. The builds from before the ledger then refuse it, as an unknown format.

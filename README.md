@@ -44,9 +44,12 @@ random members of it, each of which is accepted more than half of the time (src/
 picks, the generator's state and any other changed pages are committed by one journal
 (src/store.stet), and only then is anything printed.
 
-Ten million fields take 390 MB, and about 10 s to load. A change of weight then reads about 16 pages
-and writes 6, and a sample of one reads about 4 and writes 3, each once to the journal and once in
-place. A command holds its changes and its output in memory, which was 600 MB for that load.
+A ledger keeps a digest of every page's checksum, so that a page that's intact but out of date
+is refused as damage (src/ledger.stet).
+
+Ten million fields take 390 MB, and about 15 s to load. A change of weight then reads about 26 pages
+and writes 12, and a sample of one reads about 16 and writes 6, each once to the journal and once in
+place. About half of those are the ledger's. A command holds its changes and its output in memory, which was 600 MB for that load.
 
 ## What's proved
 
@@ -75,5 +78,4 @@ place. A command holds its changes and its output in memory, which was 600 MB fo
 - The generator, xoshiro256**, only by its frequencies. The exact odds suppose uniform numbers. It
   isn't cryptographic, so anyone who has the seed or the files can foresee the picks.
 - How few pages a command touches, on a million fields.
-- Each page's checksum is checked whenever it's read. A page that's intact but out of date, as after
-  a write that the disk lost, is reliably found only by `check`.
+- Each page's checksum is checked whenever it's read, against its words and against the ledger.

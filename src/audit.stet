@@ -8,9 +8,7 @@ import ./survey { Survey }
 pub data Summary { fields: Int, total: Int, samples: Int, pages: Int }
 
 pub fn check(edit survey: Survey) -> Summary {
-  // This comes first, since the rest follows page numbers that it finds in the pages.
   survey.pages.verify()
-
   check_page_use(edit survey)
   fields = with Tables = edit survey { check_classes() }
   if survey.catalog.index.entries(edit survey.pages).size != fields {
@@ -28,7 +26,7 @@ pub fn check(edit survey: Survey) -> Summary {
 fn check_page_use(edit survey: Survey) {
   catalog = survey.catalog
   edit pages = survey.pages
-  var numbers = pages.free_pages()
+  var numbers = pages.free_pages() + pages.ledger_pages()
   numbers.append(catalog.index.page_numbers(edit pages))
   numbers.append(catalog.log.page_numbers(edit pages))
   numbers.append(catalog.sample_starts.page_numbers(edit pages))

@@ -10,6 +10,7 @@ import ./classes { Whole }
 import ./corrections { BadLine }
 import ./draws { Count, Request, TooFewFields }
 import ./fields { Field, NoSuchField, TooHeavy }
+import ./ledger
 import ./page { Damaged }
 import ./pager { Traffic }
 import ./reports
@@ -51,6 +52,15 @@ claim before io.with_stdout(_) {
   after draws.draw_sample returned _ { store.Store.save_journal returned _ }
 }
 
+// A page is only read by way of the ledger, apart from page 0 and a store that has no ledger yet.
+claim never uses store.Store.read_with_checksum except [
+  ledger.Ledger.read_version,
+  ledger.adopt,
+  store.Store.read,
+]
+
+claim never uses store.Store.read except [pager.open]
+
 claim never uses Stdout except [io.with_stdout, cli.read, cli.report]
 
 data Outcome { output: Text, traffic: Traffic }
@@ -58,7 +68,7 @@ data Outcome { output: Text, traffic: Traffic }
 fn look<E>(folder: Path, work: fn(edit Survey) -> Text fails E) -> Outcome {
   var opened = survey.open(folder, :reading)
   output = work(edit opened)
-  Outcome { output, traffic: opened.pages.traffic }
+  Outcome { output, traffic: opened.pages.traffic() }
 }
 
 fn change<E>(folder: Path, work: fn(edit Survey) fails E) -> Outcome {

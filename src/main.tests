@@ -108,7 +108,7 @@ test "a sample never changes, whatever happens to the list" with scenarios {
     expect farm("apply", input: "remove 3\nremove 7\nset 12 999\n") == ""
     expect farm("draw 5 2") == first and farm("picks 5") == first
     expect farm("picks") == first + second.trim_prefix(heading)
-    expect run_command("farm draw 5 2 --stats").stderr == "pages read: 3, written: 0\n"
+    expect run_command("farm draw 5 2 --stats").stderr == "pages read: 4, written: 0\n"
 
     for other in ["draw 5 1", "draw 5 2 --repeats"] {
       expect run_command("farm {other}")
@@ -143,9 +143,9 @@ test "the generator goes on from where the last sample left it" with scenarios {
 test "damage to any page is reported, and nothing is drawn from it" with scenarios {
   with_farm(() => {
     _ = farm("draw 1 1")
-    expect farm("check") == "fields\ttotal\tsamples\tpages\n3\t100\t1\t6\n"
-    good = scenarios.read_file_bytes("farm/pages") else panic("the list has a file")
-    for number in 0..6 {
+    expect farm("check") == "fields\ttotal\tsamples\tpages\n3\t100\t1\t7\n"
+    good = pages_of_farm()
+    for number in 0..7 {
       var bad = copy good
       bad[4096 * number + 8] ^= 1
       scenarios.write_file("farm/pages", bad)
@@ -154,6 +154,58 @@ test "damage to any page is reported, and nothing is drawn from it" with scenari
 
       // Page 1 is the index of fields, which a draw doesn't need.
       if number != 1 { expect run_command("farm draw 2 3") == damage }
+    }
+  })
+}
+
+fn pages_of_farm() -> List<u8> {
+  scenarios.read_file_bytes("farm/pages") else panic("the list has a file")
+}
+
+// Returns the file as it would be if the disk had lost the writes to one page.
+fn with_old_page(now: [u8], before: [u8], number: Int) -> List<u8> {
+  (start, end) = (4096 * number, 4096 * (number + 1))
+  concat([now[..start], before[start..end], now[end..]])
+}
+
+const out_of_date = "farm is damaged: its pages aren't all from the same commit"
+
+test "a removed field isn't drawn from a page that's out of date" with scenarios {
+  scenarios.run(main, autostart: false, () => {
+    _ = farm("init --seed 1")
+    _ = farm("apply", input: "set 1 40\nset 2 50\nset 3 10\n")
+    before = pages_of_farm()
+    _ = farm("remove 1")
+    scenarios.write_file("farm/pages", with_old_page(pages_of_farm(), before, 2))
+    expect run_command("farm draw 1 2") == failure(4, out_of_date)
+  })
+}
+
+test "with any page out of date, a command reports damage or does just what it should"
+    with scenarios {
+  lost = each("remove 7", "set 7 41", "set 7 10", "set 5 33", "draw 1 2")
+  with_farm(() => {
+    _ = farm("draw 9 1")
+    before = pages_of_farm()
+    _ = farm(lost)
+    now = pages_of_farm()
+    for command in [
+      "draw 1 2", "draw 2 9 --repeats", "picks", "list", "classes", "get 7", "remove 3",
+    ] {
+      scenarios.write_file("farm/pages", now)
+      right = run_command("farm {command}")
+      for number in 0..before.size / 4096 {
+        stale = with_old_page(now, before, number)
+        if stale == now { continue }
+        scenarios.write_file("farm/pages", stale)
+        result = run_command("farm {command}")
+        if result != right {
+          expect result == failure(4, out_of_date) and pages_of_farm() == stale
+        }
+
+        // A command that didn't need the page hasn't hidden the damage.
+        expect run_command("farm check") == failure(4, out_of_date)
+      }
     }
   })
 }
@@ -178,7 +230,7 @@ fn with_saved_farm(format: Int, scene: fn()) {
 }
 
 test "a folder from an earlier build keeps its list, its picks and its generator" with scenarios {
-  format = 1
+  format = each(1, 2)
   with_saved_farm(format, () => {
     for report in ["list", "classes", "picks"] {
       expect farm(report).bytes == saved_file(format, "{report}.tsv")
@@ -201,10 +253,25 @@ test "a folder from an earlier build keeps its list, its picks and its generator
   })
 }
 
+test "a page that was out of date before there was a ledger isn't entered in one" with scenarios {
+  with_saved_farm(1, () => {
+    // Only the journal has the latest version of page 15, which ends the log.
+    journal = saved_file(1, "journal")
+    (_, heading_words) = page.decode(journal[..4096]) else panic("the journal has a heading")
+    var kept = page.encode(-1, [heading_words[0], heading_words[1] - 1])
+    for saved in journal[4096..].chunks(4096) {
+      if page.decode(saved)?.0 != 15 { kept.extend(saved) }
+    }
+
+    scenarios.write_file("farm/journal", kept)
+    expect run_command("farm {each("set 1 1", "draw 5 3", "picks")}") == failure(4, out_of_date)
+  })
+}
+
 test "a change says how many pages it touched" with scenarios {
   with_farm(() => {
     expect run_command("farm set 7 41 --stats")
-      == CommandResult { stderr: "pages read: 3, written: 2\n" }
+      == CommandResult { stderr: "pages read: 4, written: 3\n" }
   })
 }
 
@@ -230,6 +297,13 @@ table Change | arguments: Str    | input: Str {
 test "whatever fails, a change is made whole or not at all" with scenarios {
   change = each(Change.all)
   with_farm(() => check_all_or_nothing(change.arguments, input: change.input, reads: state))
+}
+
+test "whatever fails, an earlier build's folder gains its ledger whole or not at all"
+    with scenarios {
+  with_saved_farm(1, () => check_all_or_nothing("farm set 1 2", reads: [
+    "farm get 1", "farm check",
+  ]))
 }
 
 test "whatever fails, a list is made whole or not at all" with scenarios {

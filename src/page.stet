@@ -11,6 +11,9 @@ const checksum_at = count_at + 4
 
 pub type Page = List<Int>
 
+// Nothing refers to page 0, so its number can stand for none.
+pub const no_page = 0
+
 // The files hold something that this program can't have written.
 pub data Damaged { what: Text }
 
@@ -24,6 +27,10 @@ pub fn encode(number: Int, words: [Int]) -> List<u8> {
   bytes.store_le32(checksum_at, crc.crc32c(0, bytes[..checksum_at]))
   bytes
 }
+
+pub fn checksum_in(bytes: [u8]) -> Int { bytes.load_le32(checksum_at) }
+
+pub fn checksum(number: Int, words: [Int]) -> Int { checksum_in(encode(number, words)) }
 
 // Returns the page's number and its words, or none if the bytes are damaged.
 pub fn decode(bytes: [u8]) -> (Int, Page)? {

@@ -1,17 +1,15 @@
 // One transaction on a store. It keeps changed pages in memory until the commit, and hands out
 // pages and takes them back.
 //
-// Page 0 holds the format's mark, the number of pages, the first free page, a digest of the other
-// pages, and then the caller's catalog. A free page holds the number of the next free one.
+// Page 0 holds the format's mark, the number of pages, the first free page, the top of the ledger,
+// and then the caller's catalog. A free page holds the number of the next free one.
 import io
-import splitmix
-import ./page { Damaged, Page, page_words }
-import ./store { Store }
+import ./first_format
+import ./ledger { Ledger, Stamp, Top }
+import ./page { Damaged, Page, no_page, page_words }
+import ./store
 
-const format_mark = 0x3130_5344_4c45_4946  // "FIELDS01"
-
-// Nothing refers to page 0, so its number can stand for none.
-pub const no_page = 0
+const format_mark = 0x3230_5344_4c45_4946  // "FIELDS02"
 
 // 16 MB. Unchanged pages beyond this are read again when they're needed.
 const max_cached_pages = 4096
@@ -20,45 +18,49 @@ const max_cached_pages = 4096
 pub data Traffic { pages_read: Int = 0, pages_written: Int = 0 }
 
 pub type Pager {
-  store: Store,
+  ledger: Ledger,
   // How many words a page may be filled with. Tests lower it, to get deep trees from little data.
   pub readonly room: Int,
   pub readonly catalog: List<Int>,
   pub readonly page_count: Int,
-  pub readonly traffic: Traffic = Traffic { pages_read: 1 },
   first_free: Int,
-  // The wrapping sum of the digests of all the pages that aren't in `changed`, apart from page 0.
-  digest: u64,
   cached: Map<Int, Page> = Map(),
   changed: Map<Int, Page> = Map(),
 }
 
-fn header(page_count: Int, first_free: Int, digest: u64, catalog: [Int]) -> Page {
-  [format_mark, page_count, first_free, Int.wrap(digest)] + catalog
+fn header(page_count: Int, first_free: Int, top: Top, catalog: [Int]) -> Page {
+  [format_mark, page_count, first_free, top.root.number, top.root.digest, top.height] + catalog
 }
 
-fn digest_of(number: Int, words: [Int]) -> u64 {
-  var digest = splitmix.mix(u64.wrap(number))
-  for word in words {
-    digest = splitmix.mix(digest +% splitmix.increment) ^ u64.wrap(word)
-  }
-
-  splitmix.mix(digest)
+pub fn create(folder: Path, catalog: [Int]) {
+  store.create(folder, header(1, no_page, Top {}, catalog))
 }
-
-pub fn create(folder: Path, catalog: [Int]) { store.create(folder, header(1, no_page, 0, catalog)) }
 
 pub fn open(folder: Path, access: store.Access, room: Int = page_words) -> Pager {
   opened = store.open(folder, access)
   words = opened.read(0)
-  if words.size < 4 or words[0] != format_mark { fail Damaged { what: "its format is unknown" } }
-  (page_count, first_free, digest) = (words[1], words[2], u64.wrap(words[3]))
+  header_size = if words.first() == first_format.mark { first_format.header_size } else { 6 }
+  if words.size < header_size or not [format_mark, first_format.mark].has(words[0]) {
+    fail Damaged { what: "its format is unknown" }
+  }
+
+  (page_count, first_free) = (words[1], words[2])
   if page_count != opened.page_count() {
     fail Damaged { what: "it has {opened.page_count()} pages, and should have {page_count}" }
   }
 
-  Pager { store: opened, room, catalog: words[4..], page_count, first_free, digest }
+  checked = if words[0] == first_format.mark {
+    first_format.open(opened, room, words)
+  } else {
+    top = Top { root: Stamp { number: words[3], digest: words[4] }, height: words[5] }
+    ledger.open(opened, room, top)
+  }
+
+  Pager { ledger: checked, room, catalog: words[header_size..], page_count, first_free }
 }
+
+// Page 0 was read before the ledger was opened.
+pub fn Pager.traffic(self) -> Traffic { Traffic { pages_read: 1 + @ledger.pages_read } }
 
 // Lends a page to `look`, and returns its answer.
 pub fn Pager.read<R: Owned>(edit self, number: Int, look: fn([Int]) -> R) -> R {
@@ -77,18 +79,13 @@ pub fn Pager.copy_of(edit self, number: Int) -> Page { @read(number, words => co
 // Returns the page to edit in place. It's written at the commit.
 pub fn Pager.change(edit self, number: Int) -> edit Page fails Damaged | io.Error {
   if not @changed.has(number) {
-    words = @cached.swap_remove(number) else @fetch(number)
-    @digest = @digest -% digest_of(number, words)
-    @changed[number] = words
+    @changed[number] = @cached.swap_remove(number) else @fetch(number)
   }
 
   @changed.get(number) else panic("the page has just been marked as changed")
 }
 
-fn Pager.fetch(edit self, number: Int) -> Page {
-  @traffic.pages_read += 1
-  @store.read(number)
-}
+fn Pager.fetch(edit self, number: Int) -> Page { @ledger.read(number) }
 
 // Puts the words in an unused page, and returns its number.
 pub fn Pager.allocate(edit self, take words: Page) -> Int {
@@ -121,23 +118,23 @@ pub fn Pager.free_pages(edit self) -> List<Int> {
   numbers
 }
 
-// Reads every page. A checksum passes a page that's out of date, as after a write that the disk
-// lost, but this doesn't.
+pub fn Pager.ledger_pages(edit self) -> List<Int> { @ledger.page_numbers() }
+
+// Reads every page.
 pub fn Pager.verify(edit self) {
   require @changed.is_empty()
 
-  var digest = u64(0)
-  for number in 1..@page_count { digest = digest +% digest_of(number, @fetch(number)) }
-  if digest != @digest {
-    fail Damaged { what: "its pages aren't all from the same commit" }
+  ledger_pages = Set.of(@ledger_pages())
+  for number in 1..@page_count {
+    if not ledger_pages.has(number) { _ = @fetch(number) }
   }
 }
 
 // Saves every change, and the catalog with them, all at once.
 pub fn Pager.commit(take self, catalog: [Int]) -> Traffic {
-  for number, words in @changed { @digest = @digest +% digest_of(number, words) }
-  @changed[0] = header(@page_count, @first_free, @digest, catalog)
-  traffic = Traffic { ..@traffic, pages_written: @changed.size }
-  @store.commit(take @changed)
+  @ledger.enter(edit @changed, edit @page_count)
+  @changed[0] = header(@page_count, @first_free, @ledger.top, catalog)
+  traffic = Traffic { ..@traffic(), pages_written: @changed.size }
+  @ledger.commit(take @changed)
   traffic
 }

@@ -13,7 +13,7 @@ test "changes are seen at once, and kept only if they're committed" {
   number = first.allocate([1, 2])
   first.change(number).push(3)
   expect first.copy_of(number) == [1, 2, 3]
-  expect first.commit([number]) == Traffic { pages_read: 1, pages_written: 2 }
+  expect first.commit([number]) == Traffic { pages_read: 1, pages_written: 3 }
 
   var abandoned = open("list", :writing)
   expect abandoned.copy_of(number) == [1, 2, 3]
@@ -33,8 +33,9 @@ test "free pages are used again before the file grows" {
   first.free(3)
   _ = first.commit([])
 
+  // The ledger has page 4.
   var second = open("list", :writing)
-  expect List.filled_by(3, _ => second.allocate([9])) == [3, 1, 4]
+  expect List.filled_by(3, _ => second.allocate([9])) == [3, 1, 5]
   expect second.copy_of(2) == [2] and second.copy_of(3) == [9]
 }
 
@@ -42,8 +43,8 @@ test "a file that has lost its last page is damaged" {
   var pages = scratch()
   _ = pages.allocate([1])
   _ = pages.commit([])
-  Fs.files["list/pages"] = io.read("list/pages")[..page.page_bytes]
-  expect open("list", :reading) fails Damaged { what: "it has 1 pages, and should have 2" }
+  Fs.files["list/pages"] = io.read("list/pages")[..2 * page.page_bytes]
+  expect open("list", :reading) fails Damaged { what: "it has 2 pages, and should have 3" }
 }
 
 test "another format is refused" {

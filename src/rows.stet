@@ -3,7 +3,8 @@
 // The rows are in leaves, all full but the last. If there are several, directories above them list
 // their children's page numbers. The count alone decides the shape, so a row's position gives the
 // way to it.
-import ./pager { Pager, no_page }
+import ./page { no_page }
+import ./pager { Pager }
 
 // Each row has `width` words.
 pub data Rows<width> { root: Int = no_page, count: Int = 0 }

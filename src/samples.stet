@@ -59,7 +59,7 @@ pub fn find_or_draw(take survey: Survey, number: Whole, request: Request) -> (Sa
 
   if find(edit survey, number) is some(saved) {
     if saved.request != request { fail AlreadyDrawn { number, request: saved.request } }
-    return (saved, survey.pages.traffic)
+    return (saved, survey.pages.traffic())
   }
 
   var generator = Generator { state: survey.catalog.generator }

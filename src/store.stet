@@ -52,36 +52,41 @@ fn Store.read_journal(edit self) {
   io.sync(@folder)
 
   journal = io.open("{@folder}/journal")
-  (number, heading) = read_page(journal, 0)
+  (number, heading, _) = read_page(journal, 0)
   [settled_count, count] = heading else fail Damaged { what: "the journal has no heading" }
   if number != heading_number { fail Damaged { what: "the journal has no heading" } }
   if settled_count > @settled_count { fail Damaged { what: "the file of pages is cut short" } }
 
   @settled_count = settled_count
   for position in 1..=count {
-    (changed_number, words) = read_page(journal, position)
+    (changed_number, words, _) = read_page(journal, position)
     @journal[changed_number] = words
   }
 }
 
-fn read_page(file: io.File, position: Int) -> (Int, Page) {
+// Returns the page's number, its words and its checksum.
+fn read_page(file: io.File, position: Int) -> (Int, Page, Int) {
   bytes = file.read_exact(position * page_bytes, page_bytes)
     else fail Damaged { what: "{file.name} ends before page {position}" }
-  page.decode(bytes) else fail Damaged { what: "page {position} of {file.name} fails its checksum" }
+  (number, words) = page.decode(bytes)
+    else fail Damaged { what: "page {position} of {file.name} fails its checksum" }
+  (number, words, page.checksum_in(bytes))
 }
 
 pub fn Store.page_count(self) -> Int {
   @settled_count + @journal.count((number, _) => number >= @settled_count)
 }
 
-pub fn Store.read(self, number: Int) -> Page {
-  if @journal.get(number) is some(words) { return words }
-  (found, words) = read_page(@file, number)
+pub fn Store.read(self, number: Int) -> Page { @read_with_checksum(number).0 }
+
+pub fn Store.read_with_checksum(self, number: Int) -> (Page, Int) {
+  if @journal.get(number) is some(words) { return (words, page.checksum(number, words)) }
+  (found, words, checksum) = read_page(@file, number)
   if found != number {
     fail Damaged { what: "page {found} is where page {number} should be" }
   }
 
-  words
+  (words, checksum)
 }
 
 // If this returns, the changes are durable. If it fails, all or none of them have been made.

@@ -3,8 +3,8 @@
 // Every node is a page of pairs, in the order of their keys. A leaf's pairs are a key and its
 // value. A branch's are the least key that a child may hold and the child's page, except that its
 // first key is ignored. Nodes aren't merged: one is freed when it becomes empty.
-import ./page { Page }
-import ./pager { Pager, no_page }
+import ./page { Page, no_page }
+import ./pager { Pager }
 
 // `height` is the number of branches on the way to a leaf.
 pub data Tree { root: Int = no_page, height: Int = 0 }

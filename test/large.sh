@@ -27,12 +27,13 @@ awk 'BEGIN {
 awk '{ print $2 "\t" $3 }' fields | sort -n > expected
 "$PROGRAM" farm list | sed 1d | cmp - expected
 
+# About half of these pages are the ledger's: its root, and at most one leaf for each other page.
 for n in $(seq 1 25); do
-  expect_pages 6 0 get $((n * 39001))
-  expect_pages 16 10 set $((n * 39001)) $((n * n * n * 17))
-  expect_pages 16 10 remove $((n * 39002))
-  expect_pages 16 10 set $((1000000 + n)) "$n"
-  expect_pages 12 4 draw "$n" 1
+  expect_pages 11 0 get $((n * 39001))
+  expect_pages 22 14 set $((n * 39001)) $((n * n * n * 17))
+  expect_pages 22 14 remove $((n * 39002))
+  expect_pages 22 14 set $((1000000 + n)) "$n"
+  expect_pages 21 8 draw "$n" 1
 done
 
 # Each pick's odds are its listed weight over the total of the fields that hadn't been picked yet,
