@@ -91,13 +91,23 @@ pub fn Store.read_with_checksum(self, number: Int) -> (Page, Int) {
 
 // If this returns, the changes are durable. If it fails, all or none of them have been made.
 pub fn Store.commit(edit self, take changes: Map<Int, Page>) {
+  // The journal has every change, and every other page that an earlier commit left in it.
+  claim before Store.save_journal(saved) {
+    every number: Int {
+      saved.journal.get(number) == (changes.get(number) else (old @journal).get(number))
+    }
+  }
+
+  claim if succeeds { Store.save_journal returned _ }
+
   // The file is only touched once a journal that can repair it is durable.
   claim before io.File.write_at(_, _, _) { Store.save_journal returned _ }
   claim before io.File.resize(_, _) { Store.save_journal returned _ }
+  claim before Store.settle(store) {
+    last Store.save_journal(saved) returned _ and identical(saved.journal, store.journal)
+  }
 
-  // The journal stays until the file has been synced.
-  claim before io.remove(_, _) { io.File.sync returned _ }
-  claim if succeeds { Store.save_journal returned _ }
+  claim never uses files except [Store.save_journal, Store.settle]
 
   for number, words in take changes { @journal[number] = words }
   @save_journal()
@@ -107,19 +117,59 @@ pub fn Store.commit(edit self, take changes: Map<Int, Page>) {
 }
 
 fn Store.save_journal(self) {
+  claim if succeeds { io.save_with returned _ }
+  claim before io.save_with(_, durable) { durable }
+
   io.save_with("{@folder}/journal", add => {
     add(page.encode(heading_number, [@settled_count, @journal.size]))
     for number, words in @journal { add(page.encode(number, words)) }
   })
 }
 
+spec fn is_written(number: Int) -> Bool {
+  any io.File.write_at(_, at, _) returned _ { at == number * page_bytes }
+}
+
 // Copies the journal's pages into the file.
 fn Store.settle(edit self) {
+  // Each write is of one of the journal's pages, to its own place in the file.
+  claim before io.File.write_at(file, at, bytes) {
+    file.name == (old @file).name and any number, words in old @journal {
+      at == number * page_bytes and bytes == page.encode(number, words)
+    }
+  }
+
+  // The journal stays until they have all been written, and the file has been synced after that.
+  claim before io.remove(_, _) {
+    io.File.sync returned _ and every number, _ in old @journal { is_written(number) }
+  }
+
+  claim before io.File.sync(file) { file.name == (old @file).name }
+  claim before io.File.write_at(_, _, _) { io.File.sync never called }
+
+  // Nothing that's been written or settled is cut off, and nothing else touches the file.
+  claim before io.File.resize(_, size) {
+    size == old @settled_count * page_bytes
+      and io.File.write_at never called
+      and io.File.sync never called
+  }
+
+  claim never uses files except [
+    io.File.size,
+    io.File.resize,
+    io.File.write_at,
+    io.File.sync,
+    io.remove,
+  ]
+
   // Space that a file gained before a failed sync can stay lost until it's cut off.
   settled_bytes = @settled_count * page_bytes
   if @file.size() > settled_bytes { @file.resize(settled_bytes) }
 
-  for number in @journal.keys().sorted() {
+  numbers = @journal.keys().sorted()
+  for done, number in numbers {
+    invariant every at in 0..done { is_written(numbers[at]) }
+
     words = @journal.get(number) else panic("a key of the journal has a page")
     @file.write_at(number * page_bytes, page.encode(number, words))
   }
