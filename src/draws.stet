@@ -1,8 +1,11 @@
 // Weighted draws. One roll picks a class by its total, and further rolls try random members of that
 // class until one is accepted. odds.stet counts the rolls that lead to each field.
+part proofs/urn
+
 import ./classes { Class, Whole, class_count, class_of, heaviest }
 import ./fields { Field, Place, Tables, Totals }
 import ./page { Damaged }
+import ./plain_tables { PlainTables }
 
 pub port Dice {
   // Each number below `limit` has to be as likely as any other.
@@ -39,17 +42,91 @@ pub fn class_for(totals: Totals, ticket: Whole) -> Class {
 pub fn accepts(weight: Whole, ticket: Int) -> Bool { ticket < weight }
 
 // The fields that a sample can still pick. Taking one out leaves the list itself as it is.
-type Urn {
-  totals: Totals,
+pub type Urn {
+  pub readonly totals: Totals,
   counts: [Whole; class_count],
   // For each hole that a pick has left, the slot in the list of the member that fills it.
   fillers: Map<Place, Whole> = Map(),
 }
 
+// Every answer of Tables so far has been what this list would give.
+spec fn is_list_read(list: PlainTables) -> Bool {
+  list.is_sound()
+    and (every Tables.class_totals() returned totals { totals == list.totals })
+    and (every Tables.member_count(class) returned count { count == list.members[class].size })
+    and every Tables.member(place) returned field {
+      list.members[place.class].get(place.slot) == field
+    }
+}
+
+spec fn Urn.field_at(self, members: [Field], class: Class, slot: Int) -> Field {
+  in_list = @slot_in_list(Place { class, slot: Whole.of(slot) else 0 })
+  members.get(in_list) else Field { id: 0, weight: 0 }
+}
+
+// The fields that a try in this class chooses among, in the order of the rolls that choose them.
+pub spec fn Urn.left(self, list: PlainTables, class: Class) -> [Field] {
+  range_list(0, @counts[class]).map(slot => @field_at(list.members[class], class, slot))
+}
+
+// Apart from the taken fields, the class has each of the list's members once, and their total.
+pub spec fn Urn.has_class_without(self, list: PlainTables, class: Class, taken: [Field]) -> Bool {
+  left = @left(list, class)
+  @totals[class] == left.sum(field => field.weight)
+    and (every field in left {
+      class > 0 and list.members[class].has(field) and not taken.has(field)
+    })
+    and (every field in list.members[class] { class == 0 or taken.has(field) or left.has(field) })
+    and every later in 0..left.size {
+      every earlier in 0..later { left[earlier] != left[later] }
+    }
+}
+
+pub spec fn Urn.is_list_without(self, list: PlainTables, taken: [Field]) -> Bool {
+  @totals.sum() == list.totals.sum() - taken.sum(field => field.weight)
+    and every class in 0..class_count { @has_class_without(list, class, taken) }
+}
+
+// Class 0 has the fields that weigh nothing.
+spec fn eligible_count(list: PlainTables) -> Int { list.members[1..].sum(members => members.size) }
+
 fn full_urn() -> Urn {
+  claim every list: PlainTables {
+    if is_list_read(list) { result.counts.sum() == eligible_count(list) }
+  }
+
+  claim every list: PlainTables {
+    if is_list_read(list) { result.is_list_without(list, []) }
+  }
+
   var counts: [Whole; class_count] = [0; class_count]
-  for class in 1..class_count { counts[class] = Tables.member_count(class) }
-  Urn { totals: Tables.class_totals(), counts }
+  for class in 1..class_count {
+    invariant counts[0] == 0
+    invariant every list: PlainTables {
+      if is_list_read(list) {
+        every done in 1..class { counts[done] == list.members[done].size }
+      }
+    }
+
+    counts[class] = Tables.member_count(class)
+  }
+
+  urn = Urn { totals: Tables.class_totals(), counts }
+  prove every list: PlainTables {
+    if is_list_read(list) { urn.is_list_without(list, []) }
+  } by {
+    if is_list_read(list) { starts_full(urn, list) }
+  }
+
+  prove every list: PlainTables {
+    if is_list_read(list) { counts.sum() == eligible_count(list) }
+  } by {
+    if is_list_read(list) {
+      prove counts[1..] == list.members[1..].map(members => members.size)
+    }
+  }
+
+  urn
 }
 
 fn Urn.slot_in_list(self, place: Place) -> Whole { @fillers.get(place) else place.slot }
@@ -66,6 +143,8 @@ fn Urn.member(self, place: Place) -> Field {
 }
 
 fn Urn.take_out(edit self, place: Place, weight: Whole) {
+  claim @follows(old self, place, weight)
+
   @totals[place.class] -= weight
   @counts[place.class] -= 1
   @fillers[place] = @slot_in_list(Place { class: place.class, slot: @counts[place.class] })
@@ -111,6 +190,12 @@ fn Urn.draw(self) -> (Place, Pick) {
       and result.1.total == @totals.sum()
   }
 
+  claim every list: PlainTables {
+    if succeeds and is_list_read(list) {
+      @left(list, result.0.class).get(result.0.slot) == result.1.field
+    }
+  }
+
   total = @totals.sum()
   class = class_for(@totals, Dice.below(total))
   loop {
@@ -120,9 +205,45 @@ fn Urn.draw(self) -> (Place, Pick) {
   }
 }
 
+// The fields that a sample can't pick again, after these picks.
+spec fn taken_by(picks: [Pick], request: Request) -> [Field] {
+  if request.allows_repeats { [] } else { picks.map(pick => pick.field) }
+}
+
+// The pick is of an eligible field, and its odds are out of all the eligible fields' weight.
+spec fn Pick.is_fair(self, list: PlainTables, taken: [Field]) -> Bool {
+  @field.weight > 0
+    and list.listed_weight(@field.id) == @field.weight
+    and (every other in taken { other.id != @field.id })
+    and @total == list.totals.sum() - taken.sum(other => other.weight)
+}
+
+spec fn drawn_so_far() -> [Pick] { Urn.draw.calls.filter_map(call => call.result?.1) }
+
 pub fn draw_sample(request: Request) -> List<Pick> {
   claim never uses Tables except [Tables.class_totals, Tables.member_count, Tables.member]
-  claim if succeeds { result.size == request.count }
+  claim if succeeds { result.size == request.count and result == drawn_so_far() }
+
+  // Every draw is from just the eligible fields, which is what odds.stet needs.
+  claim before Urn.draw(urn) {
+    every list: PlainTables {
+      if is_list_read(list) { urn.is_list_without(list, taken_by(drawn_so_far(), request)) }
+    }
+  }
+
+  // It's refused just when too few fields weigh anything.
+  claim every list: PlainTables {
+    if is_list_read(list) {
+      (fails TooFewFields)
+        == (eligible_count(list) < if request.allows_repeats { 1 } else { request.count })
+    }
+  }
+
+  claim every list: PlainTables {
+    if succeeds and is_list_read(list) {
+      every at, pick in result { pick.is_fair(list, taken_by(result[..at], request)) }
+    }
+  }
 
   var urn = full_urn()
   eligible = urn.counts.sum()
@@ -131,8 +252,28 @@ pub fn draw_sample(request: Request) -> List<Pick> {
 
   var picks = List<Pick>()
   for _ in 0..request.count {
+    invariant picks == drawn_so_far()
+    invariant every list: PlainTables {
+      if is_list_read(list) {
+        urn.is_list_without(list, taken_by(picks, request))
+          and every at, pick in picks { pick.is_fair(list, taken_by(picks[..at], request)) }
+      }
+    }
+
     (place, pick) = urn.draw()
+    spec (before, taken) = (urn, taken_by(picks, request))
     if not request.allows_repeats { urn.take_out(place, pick.field.weight) }
+    prove every list: PlainTables {
+      if is_list_read(list) {
+        pick.is_fair(list, taken) and urn.is_list_without(list, taken_by(picks + [pick], request))
+      }
+    } by {
+      if is_list_read(list) {
+        draw_is_fair(before, list, taken, place, pick)
+        if not request.allows_repeats { loses_one(before, urn, list, taken, place, pick.field) }
+      }
+    }
+
     picks.push(pick)
   }
 
