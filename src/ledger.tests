@@ -16,7 +16,7 @@ fn commit_round(edit latest: Map<Int, Int>, edit rng: random.Rng, round: Int) {
   var pages = open_pages()
   for number, edit word in latest {
     if rng.below(4) > 0 { continue }
-    pages.change(number) = [round]
+    pages.splice(number, 0, 1, [round])
     word = round
   }
 
@@ -80,7 +80,7 @@ test "a page 0 that's out of date is found before anything is read" {
   before = io.read("list/pages")
 
   var second = open_pages()
-  second.change(1) = [99]
+  second.splice(1, 0, 1, [99])
   _ = second.commit([])
   Fs.files["list/pages"] = concat([before[..page_bytes], io.read("list/pages")[page_bytes..]])
   expect open_pages() fails Damaged { what: "its pages aren't all from the same commit" }

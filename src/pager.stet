@@ -26,6 +26,43 @@ pub type Pager {
   first_free: Int,
   cached: Map<Int, Page> = Map(),
   changed: Map<Int, Page> = Map(),
+
+  // The rest is only for proofs, which hold whatever these begin as. `saved` stands for the store's
+  // pages, and `is_faithful` says that every page that's been fetched has agreed with it.
+  saved: ProofOnly<Pages> = proof_only(SpecMap()),
+  pub readonly is_faithful: ProofOnly<Bool> = proof_only(true),
+  // The pages that have been handed out, as this transaction sees them.
+  pub readonly used: ProofOnly<Pages> = proof_only(SpecMap()),
+  // The free pages. The last of them is the next to be used.
+  unused: ProofOnly<List<Int>> = proof_only([]),
+}
+
+pub type Pages = SpecMap<Int, Page>
+
+spec fn Pager.latest(self, number: Int) -> Page? { @changed.get(number) else @saved.get(number) }
+
+// The pages in use hold what `used` says, and the free ones form a chain that has none of those.
+pub spec fn Pager.is_sound(self) -> Bool {
+  opaque
+
+  @is_faithful
+    and @page_count > 0
+    and (every number, words in @cached { @saved.get(number) == words })
+    and (every number, words in @used { 0 < number < @page_count and @latest(number) == words })
+    and @first_free == (@unused.last() else no_page)
+    and (every at, number in @unused {
+      0 < number < @page_count
+        and not @used.has(number)
+        and @latest(number) is some(words)
+        and words == [if at == 0 { no_page } else { @unused[at - 1] }]
+    })
+    and every later in 0..@unused.size {
+      every earlier in 0..later { @unused[earlier] != @unused[later] }
+    }
+}
+
+pub spec fn differ_only_at(after: Pages, before: Pages, number: Int) -> Bool {
+  every other: Int { other == number or after.get(other) == before.get(other) }
 }
 
 fn header(page_count: Int, first_free: Int, top: Top, catalog: [Int]) -> Page {
@@ -64,6 +101,11 @@ pub fn Pager.traffic(self) -> Traffic { Traffic { pages_read: 1 + @ledger.pages_
 
 // Lends a page to `look`, and returns its answer.
 pub fn Pager.read<R: Owned>(edit self, number: Int, look: fn([Int]) -> R) -> R {
+  claim identical(@used, old @used) and (old @is_faithful or not @is_faithful)
+  claim if succeeds and @is_faithful and (old self).is_sound() {
+    @is_sound() and if @used.get(number) is some(words) { identical(result, look(words)) }
+  }
+
   if @changed.get(number) is some(words) { return look(words) }
   if @cached.get(number) is some(words) { return look(words) }
 
@@ -76,8 +118,33 @@ pub fn Pager.read<R: Owned>(edit self, number: Int, look: fn([Int]) -> R) -> R {
 
 pub fn Pager.copy_of(edit self, number: Int) -> Page { @read(number, words => copy words) }
 
-// Returns the page to edit in place. It's written at the commit.
-pub fn Pager.change(edit self, number: Int) -> edit Page fails Damaged | io.Error {
+pub fn Pager.size_of(edit self, number: Int) -> Int { @read(number, words => words.size) }
+
+// Replaces the page's words from `start` to `end`. It's written at the commit.
+pub fn Pager.splice(edit self, number: Int, start: Int, end: Int, words: [Int]) {
+  claim old @is_faithful or not @is_faithful
+  claim if succeeds
+      and @is_faithful
+      and (old self).is_sound()
+      and (old @used).get(number) is some(had) {
+    @is_sound()
+      and differ_only_at(@used, old @used, number)
+      and 0 <= start <= end <= had.size
+      and @used.get(number) is some(has)
+      and has == had[..start] + words + had[end..]
+  }
+
+  edit page = @change(number)
+  if end - start == words.size {
+    page[start..end].copy_from(words)
+  } else {
+    page.replace_range(start, end, words)
+  }
+
+  @used = proof_only(@used.with_entry(number, @changed[number]))
+}
+
+fn Pager.change(edit self, number: Int) -> edit Page fails Damaged | io.Error {
   if not @changed.has(number) {
     @changed[number] = @cached.swap_remove(number) else @fetch(number)
   }
@@ -85,25 +152,51 @@ pub fn Pager.change(edit self, number: Int) -> edit Page fails Damaged | io.Erro
   @changed.get(number) else panic("the page has just been marked as changed")
 }
 
-fn Pager.fetch(edit self, number: Int) -> Page { @ledger.read(number) }
+fn Pager.fetch(edit self, number: Int) -> Page {
+  claim if succeeds {
+    @is_faithful == (old @is_faithful and @saved.get(number) == result)
+  }
+
+  words = @ledger.read(number)
+  @is_faithful = proof_only(@is_faithful and @saved.get(number) == words)
+  words
+}
 
 // Puts the words in an unused page, and returns its number.
 pub fn Pager.allocate(edit self, take words: Page) -> Int {
+  claim old @is_faithful or not @is_faithful
+  claim if succeeds and @is_faithful and (old self).is_sound() {
+    @is_sound()
+      and differ_only_at(@used, old @used, result)
+      and result != no_page
+      and not (old @used).has(result)
+      and @used.get(result) == words
+  }
+
   var number = @first_free
   if number == no_page {
     number = @page_count
     @page_count += 1
   } else {
     @first_free = @change(number)[0]
+    @unused = proof_only(@unused[..max(@unused.size - 1, 0)])
   }
 
+  @used = proof_only(@used.with_entry(number, words))
   @changed[number] = words
   number
 }
 
 pub fn Pager.free(edit self, number: Int) {
+  claim old @is_faithful or not @is_faithful
+  claim if succeeds and @is_faithful and (old self).is_sound() and (old @used).has(number) {
+    @is_sound() and differ_only_at(@used, old @used, number) and not @used.has(number)
+  }
+
   next = replace(edit @first_free, number)
   @change(number) = [next]
+  @used = proof_only(@used.without(number))
+  @unused = proof_only(@unused + [number])
 }
 
 // Returns the numbers of the free pages.

@@ -11,13 +11,13 @@ pub fn scratch(room: Int = page_words) -> Pager {
 test "changes are seen at once, and kept only if they're committed" {
   var first = scratch()
   number = first.allocate([1, 2])
-  first.change(number).push(3)
+  first.splice(number, 2, 2, [3])
   expect first.copy_of(number) == [1, 2, 3]
   expect first.commit([number]) == Traffic { pages_read: 1, pages_written: 3 }
 
   var abandoned = open("list", :writing)
   expect abandoned.copy_of(number) == [1, 2, 3]
-  abandoned.change(number).clear()
+  abandoned.splice(number, 0, 3, [])
   expect abandoned.copy_of(number) == []
   _ = take abandoned
 

@@ -34,14 +34,16 @@ fn Rows.locate(self, edit pages: Pager, position: Int) -> (Int, Int) {
 
 pub fn Rows.get(self, edit pages: Pager, position: Int) -> [Int; width] {
   (leaf, start) = @locate(edit pages, position)
-  var row = [0; width]
-  pages.read(leaf, words => row.copy_from(words[start..start + width]))
-  row
+  pages.read(leaf, words => {
+    var row = [0; width]
+    row.copy_from(words[start..start + width])
+    row
+  })
 }
 
 pub fn Rows.put(self, edit pages: Pager, position: Int, row: [Int; width]) {
   (leaf, start) = @locate(edit pages, position)
-  pages.change(leaf)[start..start + width].copy_from(row)
+  pages.splice(leaf, start, start + width, row)
 }
 
 pub fn Rows.push(edit self, edit pages: Pager, row: [Int; width]) {
@@ -58,13 +60,13 @@ pub fn Rows.push(edit self, edit pages: Pager, row: [Int; width]) {
     span /= pages.room
     if position % span == 0 {
       child = pages.allocate([])
-      pages.change(number).push(child)
+      lengthen(edit pages, number, [child])
     }
 
     number = last_child(edit pages, number)
   }
 
-  pages.change(number).extend(row)
+  lengthen(edit pages, number, row)
 }
 
 // Removes the last row, and frees the pages that held nothing else.
@@ -95,11 +97,19 @@ fn last_child(edit pages: Pager, directory: Int) -> Int {
   pages.read(directory, children => children[children.size - 1])
 }
 
+fn lengthen(edit pages: Pager, number: Int, words: [Int]) {
+  size = pages.size_of(number)
+  pages.splice(number, size, size, words)
+}
+
 // Cuts words off the end of a page, and frees it if they were all that it had.
 fn shorten(edit pages: Pager, number: Int, word_count: Int) {
-  edit words = pages.change(number)
-  words.truncate(words.size - word_count)
-  if words.is_empty() { pages.free(number) }
+  size = pages.size_of(number)
+  if size == word_count {
+    pages.free(number)
+  } else {
+    pages.splice(number, size - word_count, size, [])
+  }
 }
 
 // Returns the numbers of all the pages that it takes up.

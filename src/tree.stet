@@ -70,13 +70,12 @@ fn put_below(
     return insert(edit pages, number, is_rightmost, way.at + 2, sibling.least_key, sibling.number)
   }
 
-  edit leaf = pages.change(number)
-  if find(leaf, key) is some(at) {
-    leaf[at + 1] = value
+  if pages.read(number, leaf => find(leaf, key)) is some(at) {
+    pages.splice(number, at + 1, at + 2, [value])
     return none
   }
 
-  at = end_of(leaf, key, 0)
+  at = pages.read(number, leaf => end_of(leaf, key, 0))
   insert(edit pages, number, is_rightmost, at, key, value)
 }
 
@@ -89,15 +88,15 @@ fn insert(
   key: Int,
   value: Int,
 ) -> Sibling? {
-  room = pages.room
-  edit node = pages.change(number)
-  node.insert(at, key)
-  node.insert(at + 1, value)
-  if node.size <= room { return none }
+  pages.splice(number, at, at, [key, value])
+  size = pages.size_of(number)
+  if size <= pages.room { return none }
 
   // Keys that arrive in rising order leave full nodes behind them, and not half-full ones.
-  is_greatest = is_rightmost and at + 2 == node.size
-  upper = node.split_off(if is_greatest { at } else { node.size / 4 * 2 })
+  is_greatest = is_rightmost and at + 2 == size
+  cut = if is_greatest { at } else { size / 4 * 2 }
+  upper = pages.read(number, node => copy node[cut..])
+  pages.splice(number, cut, size, [])
   least_key = upper[0]
   Sibling { least_key, number: pages.allocate(upper) }
 }
@@ -126,11 +125,9 @@ fn remove_below(edit pages: Pager, number: Int, height: Int, key: Int) -> Bool {
     way.at
   }
 
-  edit node = pages.change(number)
-  node.remove_range(at, at + 2)
-  is_empty = node.is_empty()
-  if is_empty { pages.free(number) }
-  is_empty
+  is_last = pages.size_of(number) == 2
+  if is_last { pages.free(number) } else { pages.splice(number, at, at + 2, []) }
+  is_last
 }
 
 // Returns the numbers of its pages, a level at a time, from the root to the leaves.
