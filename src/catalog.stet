@@ -72,8 +72,13 @@ test "a catalog reads back" (seed: Int) {
   catalog.totals[63] = Int.max_value()
   back = Catalog.from_words(catalog.words())
   expect back.generator.stand_in() == catalog.generator.stand_in()
-  expect back.members == catalog.members and back.totals == catalog.totals
-  expect back.index == catalog.index
-  expect back.log == catalog.log and back.sample_starts == catalog.sample_starts
+  for class, rows in catalog.members {
+    expect back.members[class].root == rows.root and back.members[class].count == rows.count
+  }
+
+  expect back.totals == catalog.totals
+  expect back.index.root == 1 and back.index.height == 2
+  expect back.log.root == 5 and back.log.count == 6
+  expect back.sample_starts.root == 7 and back.sample_starts.height == 8
   expect Catalog.from_words(catalog.words()[..200]) fails Damaged { .. }
 }

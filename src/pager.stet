@@ -65,6 +65,19 @@ pub spec fn differ_only_at(after: Pages, before: Pages, number: Int) -> Bool {
   every other: Int { other == number or after.get(other) == before.get(other) }
 }
 
+// A structure that had one set of pages now has another. Every other page that was in use is still
+// in use, with the same words, and isn't one of its own.
+pub spec fn spares_others<T>(
+  after: Pages,
+  before: Pages,
+  has: SpecMap<Int, T>,
+  had: SpecMap<Int, T>,
+) -> Bool {
+  every number, words in before {
+    had.has(number) or (after.get(number) == words and not has.has(number))
+  }
+}
+
 fn header(page_count: Int, first_free: Int, top: Top, catalog: [Int]) -> Page {
   [format_mark, page_count, first_free, top.root.number, top.root.digest, top.height] + catalog
 }
