@@ -5,9 +5,9 @@
 // way to it.
 //
 // The claims say that it acts as the plain list `items` does.
-part proofs/rows_layout
+part proofs/rows_layout, proofs/rows_resizing
 
-import ./page { no_page }
+import ./page { Page, no_page }
 import ./pager { Pager, Pages, differ_only_at, spares_others }
 
 // Each row has `width` words.
@@ -146,66 +146,234 @@ pub fn Rows.put(edit self, edit pages: Pager, position: Int, row: [Int; width]) 
 }
 
 pub fn Rows.push(edit self, edit pages: Pager, row: [Int; width]) {
+  claim old pages.is_faithful or not pages.is_faithful
+  claim if succeeds and pages.is_faithful and (old self).is_sound(old pages) {
+    @follows(pages, old self, old pages) and @items == old @items + [row]
+  }
+
   position = @count
-  if position == 0 {
-    @root = pages.allocate([])
-  } else if position == @span(pages) {
-    @root = pages.allocate([@root])
+  @make_room(edit pages)
+  var number = @root, span = @span(pages)
+  while span > @per_leaf(pages) {
+    invariant old pages.is_faithful or not pages.is_faithful
+    invariant @count == position + 1 and @items == old @items
+    invariant if pages.is_faithful and (old self).is_sound(old pages) {
+      @is_growing(pages, position, number, span)
+        and spares_others(pages.used, old pages.used, @nodes, old @nodes)
+    }
+
+    number = @grow_directory(edit pages, position, number, span)
+    span /= pages.room
+  }
+
+  spec (was, before) = (self, pages)
+  lengthen(edit pages, number, row)
+  @items = proof_only(@items + [row])
+  proof if pages.is_faithful and (old self).is_sound(old pages) {
+    ends_growing(was, before, self, pages.used, position, number, span, row)
+  }
+}
+
+// Counts one more row, and adds a level if the root has no room for it.
+fn Rows.make_room(edit self, edit pages: Pager) {
+  claim old pages.is_faithful or not pages.is_faithful
+  claim if succeeds { @count == old @count + 1 and @items == old @items }
+  claim if succeeds and pages.is_faithful and (old self).is_sound(old pages) {
+    @is_growing(pages, old @count, @root, span_at(pages.room, width, @height))
+      and spares_others(pages.used, old pages.used, @nodes, old @nodes)
+  }
+
+  if @count == 0 {
+    @root = @add_page(edit pages, [], proof_only(Node { level: 0, index: 0 }))
+  } else if @count == @span(pages) {
+    @height = proof_only(min(@height, Int.max_value() - 1) + 1)
+    @root = @add_page(edit pages, [@root], proof_only(Node { level: @height, index: 0 }))
   }
 
   @count += 1
-  var number = @root, span = @span(pages)
-  while span > @per_leaf(pages) {
-    span /= pages.room
-    if position % span == 0 {
-      child = pages.allocate([])
-      lengthen(edit pages, number, [child])
-    }
+  proof if pages.is_faithful and (old self).is_sound(old pages) {
+    starts_growing(old self, old pages.used, self, pages.used, pages.room)
+  }
+}
 
-    number = last_child(edit pages, number)
+// Returns the child that a new last row goes below, which may have to be added.
+fn Rows.grow_directory(edit self, edit pages: Pager, position: Int, number: Int, span: Int) -> Int {
+  claim old pages.is_faithful or not pages.is_faithful
+  claim @count == old @count and @items == old @items
+  claim if succeeds
+      and pages.is_faithful
+      and (old self).is_growing(old pages, position, number, span)
+      and span > pages.room / width {
+    @is_growing(pages, position, result, span / pages.room)
+      and spares_others(pages.used, old pages.used, @nodes, old @nodes)
   }
 
-  lengthen(edit pages, number, row)
+  spec was_growing = @is_growing(pages, position, number, span) and span > pages.room / width
+  spec level = @level_of(number)
+  proof if was_growing {
+    counts_children(self, pages.used, pages.room, position, number, span, position + 1, position)
+  }
+
+  if position % (span / pages.room) != 0 {
+    child = last_child(edit pages, number)
+    proof if was_growing {
+      keeps_directory(self, pages.used, pages.room, position, number, span, position + 1, position)
+    }
+
+    return child
+  }
+
+  child = @add_page(
+    edit pages,
+    [],
+    proof_only(Node { level: level - 1, index: index_at(pages.room, width, level - 1, position) }),
+  )
+  lengthen(edit pages, number, [child])
+  proof if pages.is_faithful and was_growing {
+    adds_child(
+      old self,
+      old pages.used,
+      self,
+      pages.used,
+      pages.room,
+      position,
+      number,
+      span,
+      child,
+    )
+  }
+
+  child
 }
 
 // Removes the last row, and frees the pages that held nothing else.
 pub fn Rows.drop_last(edit self, edit pages: Pager) {
   require @count > 0
+  claim old pages.is_faithful or not pages.is_faithful
+  claim if succeeds and pages.is_faithful and (old self).is_sound(old pages) {
+    @follows(pages, old self, old pages) and @items + [(old @items)[old @count - 1]] == old @items
+  }
 
   (position, old_span) = (@count - 1, @span(pages))
   var number = @root, span = old_span
+  proof if @is_sound(pages) { starts_shrinking(self, pages.used, pages.room) }
   while span > @per_leaf(pages) {
-    child = last_child(edit pages, number)
-    if position % (span / pages.room) == 0 { shorten(edit pages, number, 1) }
+    invariant old pages.is_faithful or not pages.is_faithful
+    invariant identical(self, Rows { ..old self, nodes: @nodes })
+    invariant if pages.is_faithful and (old self).is_sound(old pages) {
+      @is_shrinking(pages, position, number, span)
+        and spares_others(pages.used, old pages.used, @nodes, old @nodes)
+    }
+
+    number = @shrink_directory(edit pages, position, number, span)
     span /= pages.room
-    number = child
   }
 
-  shorten(edit pages, number, width)
+  spec (was, before) = (self, pages)
+  @shorten(edit pages, number, width)
   @count -= 1
+  @items = proof_only(@items[..min(@count, @items.size)])
+  proof if pages.is_faithful and (old self).is_sound(old pages) {
+    ends_shrinking(was, before, self, pages.used, position, number, span)
+  }
+
+  spec (tall, tall_pages) = (self, pages.used)
   if @count == 0 {
     @root = no_page
   } else if @span(pages) < old_span {
     only_child = last_child(edit pages, @root)
-    pages.free(@root)
+    @free_page(edit pages, @root)
     @root = only_child
+    @height = proof_only(max(@height, 1) - 1)
+    proof if pages.is_faithful and (old self).is_sound(old pages) {
+      loses_root(tall, tall_pages, self, pages.used, pages.room)
+    }
   }
+}
+
+// Returns the child that the last row is below, and forgets it if that's its only row.
+fn Rows.shrink_directory(
+  edit self,
+  edit pages: Pager,
+  position: Int,
+  number: Int,
+  span: Int,
+) -> Int {
+  claim old pages.is_faithful or not pages.is_faithful
+  claim identical(self, Rows { ..old self, nodes: @nodes })
+  claim if succeeds
+      and pages.is_faithful
+      and (old self).is_shrinking(old pages, position, number, span)
+      and span > pages.room / width {
+    @is_shrinking(pages, position, result, span / pages.room)
+      and spares_others(pages.used, old pages.used, @nodes, old @nodes)
+  }
+
+  spec was_shrinking = @is_shrinking(pages, position, number, span) and span > pages.room / width
+  proof if was_shrinking {
+    counts_children(self, pages.used, pages.room, position, number, span, position, position + 1)
+  }
+
+  child = last_child(edit pages, number)
+  if position % (span / pages.room) == 0 {
+    @shorten(edit pages, number, 1)
+    proof if pages.is_faithful and was_shrinking {
+      drops_child(old self, old pages.used, self, pages.used, pages.room, position, number, span)
+    }
+  } else {
+    proof if was_shrinking {
+      keeps_directory(self, pages.used, pages.room, position, number, span, position, position + 1)
+    }
+  }
+
+  child
 }
 
 fn last_child(edit pages: Pager, directory: Int) -> Int {
   pages.read(directory, children => children[children.size - 1])
 }
 
+fn Rows.add_page(edit self, edit pages: Pager, take words: Page, node: ProofOnly<Node>) -> Int {
+  number = pages.allocate(words)
+  @nodes = proof_only(@nodes.with_entry(number, node))
+  number
+}
+
+fn Rows.free_page(edit self, edit pages: Pager, number: Int) {
+  pages.free(number)
+  @nodes = proof_only(@nodes.without(number))
+}
+
 fn lengthen(edit pages: Pager, number: Int, words: [Int]) {
+  claim old pages.is_faithful or not pages.is_faithful
+  claim if succeeds
+      and pages.is_faithful
+      and (old pages).is_sound()
+      and (old pages.used).get(number) is some(had) {
+    pages.is_sound()
+      and differ_only_at(pages.used, old pages.used, number)
+      and pages.used.get(number) is some(has)
+      and has == had + words
+  }
+
   size = pages.size_of(number)
   pages.splice(number, size, size, words)
 }
 
 // Cuts words off the end of a page, and frees it if they were all that it had.
-fn shorten(edit pages: Pager, number: Int, word_count: Int) {
+fn Rows.shorten(edit self, edit pages: Pager, number: Int, word_count: Int) {
+  claim old pages.is_faithful or not pages.is_faithful
+  claim identical(self, Rows { ..old self, nodes: @nodes })
+  claim if succeeds
+      and pages.is_faithful
+      and (old pages).is_sound()
+      and (old pages.used).has(number) {
+    pages.is_sound() and @is_shortened(pages.used, old self, old pages.used, number, word_count)
+  }
+
   size = pages.size_of(number)
   if size == word_count {
-    pages.free(number)
+    @free_page(edit pages, number)
   } else {
     pages.splice(number, size - word_count, size, [])
   }

@@ -7,7 +7,7 @@ spec fn has_room(room: Int, width: Int) -> Bool { 1 <= width <= room and room >=
 spec fn span_at(room: Int, width: Int, level: Int) -> Int {
   opaque
 
-  claim result >= 1
+  claim result >= 1 and (result > level or not has_room(room, width))
 
   if not has_room(room, width) { return 1 }
   if level <= 0 { room / width } else { span_at(room, width, level - 1) * room }
