@@ -33,7 +33,7 @@ test "a tree agrees with a map as it fills and empties" (seed: u8) {
   }
 
   for key in 0..60 { tree.remove(edit pages, key) }
-  expect tree == Tree {}
+  expect tree.root == no_page and tree.height == 0
   expect_same(tree, edit pages, Map(), 60)
 }
 
