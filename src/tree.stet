@@ -5,7 +5,7 @@
 // first key is ignored. Nodes aren't merged: one is freed when it becomes empty.
 //
 // The claims say that it acts as the plain map `values` does.
-part proofs/tree_layout
+part proofs/tree_layout, proofs/tree_removal
 
 import ./page { Page, no_page }
 import ./pager { Pager, Pages, differ_only_at, spares_others }
@@ -288,13 +288,45 @@ fn Tree.add_page(edit self, edit pages: Pager, take words: Page, node: ProofOnly
   number
 }
 
+pub spec fn lacks_only(after: SpecMap<Int, Int>, before: SpecMap<Int, Int>, key: Int) -> Bool {
+  not after.has(key) and every other: Int { other == key or after.get(other) == before.get(other) }
+}
+
 // Does nothing if the key isn't there.
 pub fn Tree.remove(edit self, edit pages: Pager, key: Int) {
+  claim old pages.is_faithful or not pages.is_faithful
+  claim if succeeds and pages.is_faithful and (old self).is_sound(old pages) {
+    @is_sound(pages)
+      and spares_others(pages.used, old pages.used, @nodes, old @nodes)
+      and lacks_only(@values, old @values, key)
+  }
+
   if @root == no_page { return }
-  if remove_below(edit pages, @root, @height, key) { self = Tree {} }
-  while @height > 0 and pages.read(@root, node => only_child(node)) is some(child) {
-    pages.free(@root)
-    self = Tree { root: child, height: @height - 1 }
+  is_empty = @remove_below(edit pages, @root, @height, key)
+  if is_empty { (@root, @height) = (no_page, 0) }
+  proof if pages.is_faithful and (old self).is_sound(old pages) {
+    ends_removing(old self, old pages.used, self, pages.used, is_empty)
+  }
+
+  while @height > 0 {
+    invariant old pages.is_faithful or not pages.is_faithful
+    invariant if pages.is_faithful and (old self).is_sound(old pages) {
+      @is_sound(pages)
+        and spares_others(pages.used, old pages.used, @nodes, old @nodes)
+        and lacks_only(@values, old @values, key)
+    }
+
+    spec (tall, tall_pages) = (self, pages.used)
+    prove if pages.is_faithful and (old self).is_sound(old pages) {
+      @nodes.has(@root) and pages.used.has(@root)
+    }
+
+    child = pages.read(@root, node => only_child(node)) else return
+    @free_page(edit pages, @root)
+    (@root, @height) = (child, @height - 1)
+    proof if pages.is_faithful and (old self).is_sound(old pages) {
+      loses_root(tall, tall_pages, self, pages.used)
+    }
   }
 }
 
@@ -303,18 +335,79 @@ fn only_child(branch: [Int]) -> Int? {
 }
 
 // Returns true if the node became empty, and was freed.
-fn remove_below(edit pages: Pager, number: Int, height: Int, key: Int) -> Bool {
-  at = if height == 0 {
-    pages.read(number, leaf => find(leaf, key)) else return false
-  } else {
-    way = pages.read(number, node => way_in(node, key))
-    if not remove_below(edit pages, way.child, height - 1, key) { return false }
-    way.at
+fn Tree.remove_below(edit self, edit pages: Pager, number: Int, height: Int, key: Int) -> Bool {
+  spec was_sound = (old self).is_sound(old pages)
+    and (old self).covers(number, key)
+    and (old self).level_of(number) == height
+  claim old pages.is_faithful or not pages.is_faithful
+  claim @root == old @root and @height == old @height
+  claim if succeeds and pages.is_faithful and was_sound {
+    pages.is_sound()
+      and @is_removed_below(pages.used, old self, old pages.used, number, result)
+      and spares_others(pages.used, old pages.used, @nodes, old @nodes)
+      and lacks_only(@values, old @values, key)
+  }
+
+  proof if was_sound { node_fits(self, pages.used, number) }
+  if height == 0 {
+    at = pages.read(number, leaf => find(leaf, key)) else return false
+    @values = proof_only(@values.without(key))
+    is_freed = @remove_pair(edit pages, number, at)
+    proof if pages.is_faithful and was_sound {
+      removes_value(old self, old pages.used, self, pages.used, number, at, key, is_freed)
+    }
+
+    return is_freed
+  }
+
+  way = @way_to(edit pages, number, key)
+  is_child_freed = @remove_below(edit pages, way.child, height - 1, key)
+  spec (below, middle) = (self, pages.used)
+  proof if pages.is_faithful and was_sound {
+    keeps_child(old self, old pages.used, self, middle, number, way, is_child_freed)
+  }
+
+  if not is_child_freed { return false }
+  is_freed = @remove_pair(edit pages, number, way.at)
+  spec gap = (old self).node_of(way.child)
+  @nodes = proof_only(if is_freed { @nodes } else { all_widened(@nodes, gap, way.at == 0) })
+  proof if pages.is_faithful and was_sound {
+    if is_freed {
+      frees_branch(old self, old pages.used, below, middle, self, pages.used, number, way)
+    } else {
+      closes_gap(old self, old pages.used, below, middle, self, pages.used, number, way)
+    }
+  }
+
+  is_freed
+}
+
+// Frees the node if that's its only pair, and then returns true.
+fn Tree.remove_pair(edit self, edit pages: Pager, number: Int, at: Int) -> Bool {
+  claim old pages.is_faithful or not pages.is_faithful
+  claim if succeeds {
+    identical(self, Tree {
+      ..old self,
+      nodes: if result { (old @nodes).without(number) } else { old @nodes },
+    })
+  }
+
+  claim @root == old @root and @height == old @height
+  claim if succeeds
+      and pages.is_faithful
+      and (old pages).is_sound()
+      and (old pages.used).has(number) {
+    pages.is_sound() and lacks_pair(pages.used, old pages.used, number, at, result)
   }
 
   is_last = pages.size_of(number) == 2
-  if is_last { pages.free(number) } else { pages.splice(number, at, at + 2, []) }
+  if is_last { @free_page(edit pages, number) } else { pages.splice(number, at, at + 2, []) }
   is_last
+}
+
+fn Tree.free_page(edit self, edit pages: Pager, number: Int) {
+  pages.free(number)
+  @nodes = proof_only(@nodes.without(number))
 }
 
 // Returns the numbers of its pages, a level at a time, from the root to the leaves.
