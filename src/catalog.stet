@@ -1,8 +1,11 @@
 // Everything that leads into the other pages. It's kept in page 0.
+part proofs/catalog_parts
+
 import random
-import ./classes { Whole, class_count }
+import ./classes { Class, Whole, class_count }
 import ./fields { Totals }
-import ./page { Damaged }
+import ./page { Damaged, no_page }
+import ./pager { Pages }
 import ./rows { Rows }
 import ./tree { Tree }
 
@@ -18,6 +21,13 @@ pub data Catalog {
   sample_starts: Tree = Tree {},
 }
 
+// As it is in a new store.
+pub spec fn Catalog.is_blank(self) -> Bool {
+  (every class in 0..class_count { @members[class].count == 0 and @totals[class] == 0 })
+    and @log.count == 0
+    and every tree in [@index, @sample_starts] { tree.root == no_page and tree.height == 0 }
+}
+
 pub fn Catalog.words(self) -> List<Int> {
   (a, b, c, d) = @generator.stand_in()
   var words = [a, b, c, d].map(bits => Int.wrap(bits))
@@ -29,6 +39,8 @@ pub fn Catalog.words(self) -> List<Int> {
 }
 
 pub fn Catalog.from_words(words: [Int]) -> Catalog {
+  claim if succeeds { result.knows_no_pages() }
+
   var reader = Reader { rest: words }
   state = (reader.bits(), reader.bits(), reader.bits(), reader.bits())
   var catalog = Catalog {
@@ -39,6 +51,8 @@ pub fn Catalog.from_words(words: [Int]) -> Catalog {
   }
 
   for class in 0..class_count {
+    invariant catalog.knows_no_pages()
+
     catalog.members[class] = Rows { root: reader.whole(), count: reader.whole() }
     catalog.totals[class] = reader.whole()
   }

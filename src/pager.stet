@@ -86,7 +86,13 @@ pub fn create(folder: Path, catalog: [Int]) {
   store.create(folder, header(1, no_page, Top {}, catalog))
 }
 
+pub spec fn Pager.is_blank(self) -> Bool { @page_count == 1 and @first_free == no_page }
+
 pub fn open(folder: Path, access: store.Access, room: Int = page_words) -> Pager {
+  claim if succeeds {
+    result.room == room and if result.is_blank() { result.is_sound() }
+  }
+
   opened = store.open(folder, access)
   words = opened.read(0)
   header_size = if words.first() == first_format.mark { first_format.header_size } else { 6 }

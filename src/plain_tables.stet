@@ -11,6 +11,9 @@ pub data PlainTables {
 
 pub fn PlainTables.new() -> PlainTables {
   claim result.is_sound() and result.places.size == 0
+  claim every class in 0..class_count {
+    result.members[class].is_empty() and result.totals[class] == 0
+  }
 
   PlainTables { members: [[]; class_count], totals: [0; class_count], places: Map() }
 }

@@ -1,21 +1,39 @@
 // A survey's list, open for one transaction. It provides the tables that fields.stet works on.
+part proofs/survey_list
+
 import random
-import ./catalog { Catalog }
+import ./catalog { Catalog, Part }
 import ./classes { Class, Whole, class_count }
 import ./fields { Field, Place, Tables, Totals }
 import ./page { page_words }
 import ./pager { Pager, Traffic }
+import ./plain_tables { PlainTables }
 import ./store { Access }
 
-pub data Survey { pages: Pager, catalog: Catalog }
+pub data Survey {
+  pages: Pager,
+  catalog: Catalog,
+  // The list that the pages stand for. Proofs hold whatever it begins as.
+  list: ProofOnly<PlainTables> = proof_only(PlainTables.new()),
+}
 
 pub fn create(folder: Path, seed: u64) {
   pager.create(folder, Catalog { generator: random.new(seed) }.words())
 }
 
 pub fn open(folder: Path, access: Access, room: Int = page_words) -> Survey {
+  // A new store is sound, and the claims below keep it so.
+  claim if succeeds and room >= 3 and result.pages.is_blank() and result.catalog.is_blank() {
+    result.is_sound() and result.list.places.is_empty()
+  }
+
   pages = pager.open(folder, access, room)
-  Survey { catalog: Catalog.from_words(pages.catalog), pages }
+  opened = Survey { catalog: Catalog.from_words(pages.catalog), pages }
+  proof if room >= 3 and opened.catalog.is_blank() {
+    catalog.starts_in(opened.catalog, opened.pages.used, room)
+  }
+
+  opened
 }
 
 pub fn Survey.commit(take self) -> Traffic { @pages.commit(@catalog.words()) }
@@ -27,44 +45,181 @@ fn unpacked(number: Int) -> Place {
   Place { class: number % class_count, slot: number / class_count }
 }
 
+// Each structure is laid out in pages of its own, and the classes and the index hold just `list`.
+pub spec fn Survey.is_stored(self) -> Bool {
+  opaque
+
+  @pages.is_sound() and @catalog.is_in(@pages.used, @pages.room) and holds_list(@catalog, @list)
+}
+
+pub spec fn Survey.is_sound(self) -> Bool { @is_stored() and @list.is_sound() }
+
+// It's still stored after a step that has left the samples and the generator alone.
+spec fn Survey.follows(self, was: Survey) -> Bool {
+  @is_stored()
+    and identical(@catalog.log, was.catalog.log)
+    and identical(@catalog.sample_starts, was.catalog.sample_starts)
+    and identical(@catalog.generator, was.catalog.generator)
+}
+
+// Each operation keeps the pages in step with `list`.
 pub Survey is Tables {
-  fn class_totals(self) -> Totals { @catalog.totals }
-  fn put_total(edit self, class: Class, total: Whole) { @catalog.totals[class] = total }
-  fn member_count(self, class: Class) -> Whole { @catalog.members[class].count }
+  fn class_totals(self) -> Totals {
+    claim if @is_stored() { result == @list.totals }
+
+    @catalog.totals
+  }
+
+  fn put_total(edit self, class: Class, total: Whole) {
+    claim if (old self).is_stored() { @follows(old self) }
+    claim identical(@list, with_total(old @list, class, total)) and identical(@pages, old @pages)
+
+    @catalog.totals[class] = total
+    @list = proof_only(with_total(@list, class, total))
+  }
+
+  fn member_count(self, class: Class) -> Whole {
+    claim if @is_stored() { result == @list.members[class].size }
+
+    @catalog.members[class].count
+  }
 
   fn member(edit self, place: Place) -> Field {
+    claim old @pages.is_faithful or not @pages.is_faithful
+    claim identical(@list, old @list) and identical(@catalog, old @catalog)
+    claim if succeeds and @pages.is_faithful and (old self).is_stored() {
+      @is_stored() and @list.members[place.class].get(place.slot) == result
+    }
+
     row = @catalog.members[place.class].get(edit @pages, place.slot)
     Field { id: row[0], weight: row[1] }
   }
 
   fn put_member(edit self, place: Place, field: Field) {
+    claim old @pages.is_faithful or not @pages.is_faithful
+    claim if succeeds and @pages.is_faithful and (old self).is_stored() {
+      @follows(old self)
+        and place.slot < (old @list).members[place.class].size
+        and identical(@list, with_member(old @list, place, field))
+    }
+
     @catalog.members[place.class].put(edit @pages, place.slot, [field.id, field.weight])
+    @list = proof_only(with_member(@list, place, field))
+    proof if @pages.is_faithful and (old self).is_stored() {
+      changes_one(old self, self, :members(place.class))
+    }
   }
 
   fn push_member(edit self, class: Class, field: Field) {
+    claim old @pages.is_faithful or not @pages.is_faithful
+    claim if succeeds
+        and @pages.is_faithful
+        and (old self).is_stored()
+        and (old @list).members[class].size < max_plain_size {
+      @follows(old self) and identical(@list, with_last(old @list, class, field))
+    }
+
     @catalog.members[class].push(edit @pages, [field.id, field.weight])
+    @list = proof_only(with_last(@list, class, field))
+    proof if @pages.is_faithful and (old self).is_stored() {
+      changes_one(old self, self, :members(class))
+    }
   }
 
-  fn drop_last_member(edit self, class: Class) { @catalog.members[class].drop_last(edit @pages) }
+  fn drop_last_member(edit self, class: Class) {
+    claim old @pages.is_faithful or not @pages.is_faithful
+    claim if succeeds and @pages.is_faithful and (old self).is_stored() {
+      @follows(old self) and identical(@list, without_last(old @list, class))
+    }
 
-  fn place_of(edit self, id: Whole) -> Place? { unpacked(try @catalog.index.get(edit @pages, id)) }
+    @catalog.members[class].drop_last(edit @pages)
+    @list = proof_only(without_last(@list, class))
+    proof if @pages.is_faithful and (old self).is_stored() {
+      changes_one(old self, self, :members(class))
+    }
+  }
+
+  fn place_of(edit self, id: Whole) -> Place? {
+    claim old @pages.is_faithful or not @pages.is_faithful
+    claim identical(@list, old @list) and identical(@catalog, old @catalog)
+    claim if succeeds and @pages.is_faithful and (old self).is_stored() {
+      @is_stored() and result == @list.places.get(id)
+    }
+
+    unpacked(try @catalog.index.get(edit @pages, id))
+  }
 
   fn put_place(edit self, id: Whole, place: Place) {
+    claim old @pages.is_faithful or not @pages.is_faithful
+    claim if succeeds
+        and @pages.is_faithful
+        and (old self).is_stored()
+        and (old @list).places.size < max_plain_size {
+      @follows(old self) and identical(@list, with_place(old @list, id, place))
+    }
+
     @catalog.index.put(edit @pages, id, packed(place))
+    @list = proof_only(with_place(@list, id, place))
+    proof if @pages.is_faithful and (old self).is_stored() { changes_one(old self, self, :index) }
   }
 
-  fn remove_place(edit self, id: Whole) { @catalog.index.remove(edit @pages, id) }
+  fn remove_place(edit self, id: Whole) {
+    claim old @pages.is_faithful or not @pages.is_faithful
+    claim if succeeds and @pages.is_faithful and (old self).is_stored() {
+      @follows(old self) and identical(@list, without_place(old @list, id))
+    }
+
+    @catalog.index.remove(edit @pages, id)
+    @list = proof_only(without_place(@list, id))
+    proof if @pages.is_faithful and (old self).is_stored() { changes_one(old self, self, :index) }
+  }
+}
+
+// A plain list has a limit that the pages don't, so the claims below stop there.
+pub spec fn Survey.is_correctable(self) -> Bool {
+  @is_sound()
+    and @list.places.size < 4_000_000_000
+    and every class in 0..class_count { @list.members[class].size < 4_000_000_000 }
 }
 
 pub fn Survey.set(edit self, field: Field) {
+  spec applies = (old self).is_correctable()
+  claim old @pages.is_faithful or not @pages.is_faithful
+  claim if succeeds and @pages.is_faithful and applies { @follows(old self) }
+  claim if succeeds and @pages.is_faithful and applies { @list.is_sound() }
+  claim if succeeds and @pages.is_faithful and applies {
+    @list.listed_weight(field.id) == field.weight
+  }
+
+  claim if succeeds and @pages.is_faithful and applies {
+    every other: Whole {
+      other == field.id or @list.listed_weight(other) == (old @list).listed_weight(other)
+    }
+  }
+
   with Tables = edit self { fields.set(field) }
 }
 
 pub fn Survey.remove(edit self, id: Whole) {
+  spec applies = (old self).is_correctable()
+  claim old @pages.is_faithful or not @pages.is_faithful
+  claim if succeeds and @pages.is_faithful and applies { @follows(old self) }
+  claim if succeeds and @pages.is_faithful and applies { @list.is_sound() }
+  claim if succeeds and @pages.is_faithful and applies { @list.listed_weight(id) is none }
+  claim if succeeds and @pages.is_faithful and applies {
+    every other: Whole {
+      other == id or @list.listed_weight(other) == (old @list).listed_weight(other)
+    }
+  }
+
   with Tables = edit self { fields.remove(id) }
 }
 
 pub fn Survey.weight_of(edit self, id: Whole) -> Whole? {
+  claim if succeeds and @pages.is_faithful and (old self).is_sound() {
+    result == (old @list).listed_weight(id)
+  }
+
   with Tables = edit self { fields.weight_of(id) }
 }
 

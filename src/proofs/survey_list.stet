@@ -1,0 +1,71 @@
+// How a survey's pages stand for a plain list, and what each operation does to that list.
+part of survey
+
+// The most that a Map can hold.
+const max_plain_size = (1 << 32) - 1
+
+spec fn holds_list(catalog: Catalog, list: PlainTables) -> Bool {
+  catalog.totals == list.totals
+    and (every class in 0..class_count {
+      rows = catalog.members[class]
+      rows.count == list.members[class].size
+        and rows.items.size == rows.count
+        and every slot, field in list.members[class] {
+          rows.items[slot] == [field.id, field.weight]
+        }
+    })
+    and every id: Whole {
+      match list.places.get(id) {
+        some(place) => catalog.index.values.get(id) == place.slot * class_count + place.class
+        none => not catalog.index.values.has(id)
+      }
+    }
+}
+
+spec fn with_total(list: PlainTables, class: Class, total: Whole) -> PlainTables {
+  var next = list
+  next.totals[class] = total
+  next
+}
+
+spec fn with_member(list: PlainTables, place: Place, field: Field) -> PlainTables {
+  var next = list
+  if place.slot < list.members[place.class].size { next.members[place.class][place.slot] = field }
+  next
+}
+
+spec fn with_last(list: PlainTables, class: Class, field: Field) -> PlainTables {
+  var next = list
+  if list.members[class].size < max_plain_size { next.members[class].push(field) }
+  next
+}
+
+spec fn without_last(list: PlainTables, class: Class) -> PlainTables {
+  var next = list
+  _ = next.members[class].pop()
+  next
+}
+
+spec fn with_place(list: PlainTables, id: Whole, place: Place) -> PlainTables {
+  var next = list
+  if list.places.size < max_plain_size { _ = next.places.put(id, place) }
+  next
+}
+
+spec fn without_place(list: PlainTables, id: Whole) -> PlainTables {
+  var next = list
+  _ = next.places.swap_remove(id)
+  next
+}
+
+pub proof fn changes_one(was: Survey, survey: Survey, part: Part) {
+  require was.catalog.is_in(was.pages.used, was.pages.room), survey.pages.room == was.pages.room
+  require survey.catalog.is_changed_in(
+    survey.pages.used, was.catalog, was.pages.used, was.pages.room, part,
+  )
+  claim survey.catalog.is_in(survey.pages.used, survey.pages.room)
+
+  catalog.others_stay_in(
+    was.catalog, was.pages.used, survey.catalog, survey.pages.used, was.pages.room, part,
+  )
+}
