@@ -2,6 +2,7 @@
 // class until one is accepted. odds.stet counts the rolls that lead to each field.
 part proofs/urn
 
+import io
 import ./classes { Class, Whole, class_count, class_of, heaviest }
 import ./fields { Field, Place, Tables, Totals }
 import ./page { Damaged }
@@ -12,6 +13,13 @@ pub port Dice {
   below(limit: Int) -> Whole
     require limit >= 1
     guarded claim result < limit
+}
+
+// The part of Tables that a draw needs. It can only read.
+pub port Members {
+  class_totals() -> Totals
+  member_count(class: Class) -> Whole
+  member(place: Place) -> Field fails Damaged | io.Error
 }
 
 // A field that was drawn. Its chance was `field.weight` in `total`.
@@ -49,12 +57,12 @@ pub type Urn {
   fillers: Map<Place, Whole> = Map(),
 }
 
-// Every answer of Tables so far has been what this list would give.
+// Every answer of Members so far has been what this list would give.
 spec fn is_list_read(list: PlainTables) -> Bool {
   list.is_sound()
-    and (every Tables.class_totals() returned totals { totals == list.totals })
-    and (every Tables.member_count(class) returned count { count == list.members[class].size })
-    and every Tables.member(place) returned field {
+    and (every Members.class_totals() returned totals { totals == list.totals })
+    and (every Members.member_count(class) returned count { count == list.members[class].size })
+    and every Members.member(place) returned field {
       list.members[place.class].get(place.slot) == field
     }
 }
@@ -108,10 +116,10 @@ fn full_urn() -> Urn {
       }
     }
 
-    counts[class] = Tables.member_count(class)
+    counts[class] = Members.member_count(class)
   }
 
-  urn = Urn { totals: Tables.class_totals(), counts }
+  urn = Urn { totals: Members.class_totals(), counts }
   prove every list: PlainTables {
     if is_list_read(list) { urn.is_list_without(list, []) }
   } by {
@@ -134,7 +142,7 @@ fn Urn.slot_in_list(self, place: Place) -> Whole { @fillers.get(place) else plac
 fn Urn.member(self, place: Place) -> Field {
   claim if succeeds { class_of(result.weight) == place.class }
 
-  field = Tables.member(Place { class: place.class, slot: @slot_in_list(place) })
+  field = Members.member(Place { class: place.class, slot: @slot_in_list(place) })
   if class_of(field.weight) != place.class {
     fail Damaged { what: "field {field.id} is in the wrong class" }
   }

@@ -10,6 +10,14 @@ Script is Dice {
   }
 }
 
+type FromTables {}
+
+FromTables is Members {
+  fn class_totals(self) -> Totals { Tables.class_totals() }
+  fn member_count(self, class: Class) -> Whole { Tables.member_count(class) }
+  fn member(self, place: Place) -> Field { Tables.member(place) }
+}
+
 with Tables = PlainTables.new()
 
 // A field's id is its position.
@@ -20,7 +28,7 @@ fn list_fields(weights: [Int]) {
 // Returns the last pick of a sample, and the limits of all the rolls that it took.
 fn play(request: Request, rolls: [Int]) -> (Pick, List<Int>) {
   var script = Script { rolls }
-  picks = with Dice = edit script { draw_sample(request) }
+  picks = with Dice = edit script, Members = FromTables {} { draw_sample(request) }
   (picks[picks.size - 1], script.limits)
 }
 

@@ -121,8 +121,9 @@ pub fn Pager.traffic(self) -> Traffic { Traffic { pages_read: 1 + @ledger.pages_
 // Lends a page to `look`, and returns its answer.
 pub fn Pager.read<R: Owned>(edit self, number: Int, look: fn([Int]) -> R) -> R {
   claim identical(@used, old @used) and (old @is_faithful or not @is_faithful)
-  claim if succeeds and @is_faithful and (old self).is_sound() {
-    @is_sound() and if @used.get(number) is some(words) { identical(result, look(words)) }
+  claim if @is_faithful and (old self).is_sound() {
+    @is_sound()
+      and if succeeds and @used.get(number) is some(words) { identical(result, look(words)) }
   }
 
   if @changed.get(number) is some(words) { return look(words) }
@@ -172,6 +173,7 @@ fn Pager.change(edit self, number: Int) -> edit Page fails Damaged | io.Error {
 }
 
 fn Pager.fetch(edit self, number: Int) -> Page {
+  claim if fails { @is_faithful == old @is_faithful }
   claim if succeeds {
     @is_faithful == (old @is_faithful and @saved.get(number) == result)
   }

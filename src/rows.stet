@@ -83,8 +83,11 @@ fn Rows.span(self, pages: Pager) -> Int {
 fn Rows.locate(self, edit pages: Pager, position: Int) -> (Int, Int) {
   require 0 <= position < @count
   claim identical(pages.used, old pages.used) and (old pages.is_faithful or not pages.is_faithful)
-  claim if succeeds and pages.is_faithful and @is_sound(old pages) {
-    pages.is_sound() and @has_row_at(pages.used, pages.room, position, result.0, result.1)
+  claim if pages.is_faithful and @is_sound(old pages) {
+    pages.is_sound()
+      and if succeeds {
+        @has_row_at(pages.used, pages.room, position, result.0, result.1)
+      }
   }
 
   (per_leaf, room) = (@per_leaf(pages), pages.room)
@@ -116,8 +119,8 @@ fn Rows.locate(self, edit pages: Pager, position: Int) -> (Int, Int) {
 
 pub fn Rows.get(self, edit pages: Pager, position: Int) -> [Int; width] {
   claim identical(pages.used, old pages.used) and (old pages.is_faithful or not pages.is_faithful)
-  claim if succeeds and pages.is_faithful and @is_sound(old pages) {
-    pages.is_sound() and @items.get(position) == result
+  claim if pages.is_faithful and @is_sound(old pages) {
+    pages.is_sound() and if succeeds { @items.get(position) == result }
   }
 
   (leaf, start) = @locate(edit pages, position)

@@ -3,11 +3,12 @@
 // They're kept in a log that only grows. A sample is a row of its number, its count of picks and
 // whether it allows repeats, and then a row for each pick: the field, its weight and the total.
 import random
+import ./catalog { Catalog }
 import ./classes { Whole }
-import ./draws { Dice, Pick, Request }
-import ./fields { Field, Tables }
+import ./draws { Dice, Members, Pick, Request }
+import ./fields { Field }
 import ./pager { Traffic }
-import ./survey { Survey }
+import ./survey { Lent, Survey }
 
 pub data Sample { number: Whole, request: Request, picks: List<Pick> }
 
@@ -22,7 +23,32 @@ Generator is Dice {
   fn below(edit self, limit: Int) -> Whole { @state.below(limit) }
 }
 
+// The log has the sample's rows from `start` on.
+spec fn is_at(log: [[Int; 3]], start: Int, sample: Sample) -> Bool {
+  sample.request.count == sample.picks.size
+    and 0 <= start < log.size - sample.picks.size
+    and log[start] == [sample.number, sample.request.count, Int(sample.request.allows_repeats)]
+    and every at, pick in sample.picks {
+      log[start + 1 + at] == [pick.field.id, pick.field.weight, pick.total]
+    }
+}
+
+// It depends only on the log and its index, which a correction is proved to leave alone.
+pub spec fn is_saved(catalog: Catalog, sample: Sample) -> Bool {
+  catalog.sample_starts.values.get(sample.number) is some(start)
+    and is_at(catalog.log.items, start, sample)
+}
+
 pub fn find(edit survey: Survey, number: Whole) -> Sample? {
+  claim survey.is_only_read(old survey)
+  claim if succeeds and survey.pages.is_faithful and (old survey).is_stored() {
+    survey.is_stored()
+      and (result is none) == not survey.catalog.sample_starts.values.has(number)
+      and every sample: Sample {
+        if sample.number == number and is_saved(survey.catalog, sample) { result == sample }
+      }
+  }
+
   start = try survey.catalog.sample_starts.get(edit survey.pages, number)
   read_sample(edit survey, start)
 }
@@ -40,9 +66,26 @@ pub fn all(edit survey: Survey) -> List<Sample> {
 }
 
 fn read_sample(edit survey: Survey, start: Int) -> Sample {
+  claim survey.is_only_read(old survey)
+  claim if succeeds and survey.pages.is_faithful and (old survey).is_stored() {
+    survey.is_stored() and every sample: Sample {
+      if is_at(survey.catalog.log.items, start, sample) { result == sample }
+    }
+  }
+
   [number, count, repeats] = survey.catalog.log.get(edit survey.pages, start)
   var picks = List<Pick>()
-  for position in start + 1..=start + count {
+  for position in start + 1..start + 1 + count {
+    invariant survey.is_only_read(old survey) and picks.size == position - start - 1
+    invariant if survey.pages.is_faithful and (old survey).is_stored() {
+      survey.is_stored()
+        and survey.catalog.log.items.get(start) == [number, count, repeats]
+        and every at, pick in picks {
+          survey.catalog.log.items.get(start + 1 + at)
+            == [pick.field.id, pick.field.weight, pick.total]
+        }
+    }
+
     [id, weight, total] = survey.catalog.log.get(edit survey.pages, position)
     picks.push(Pick { field: Field { id, weight }, total })
   }
@@ -57,29 +100,81 @@ pub fn find_or_draw(take survey: Survey, number: Whole, request: Request) -> (Sa
     last find(_, sought) returned saved and sought == number and saved is none
   }
 
+  // The answer is what was found, or else the picks that were drawn and then committed.
+  claim if succeeds {
+    (last find returned saved and saved == result.0 and Survey.commit never called)
+      or (last record(_, recorded) returned _ and recorded == result.0 and Survey.commit returned _)
+  }
+
+  claim before record(_, sample) {
+    sample.number == number
+      and sample.request == request
+      and last draws.draw_sample returned picks
+      and picks == sample.picks
+  }
+
+  // The commit saves that sample. The list stays as it was, and so does every earlier sample.
+  claim before Survey.commit(committed) {
+    last record(_, sample) returned _
+      and if committed.pages.is_faithful and survey.is_stored() {
+        committed.is_stored()
+          and is_saved(committed.catalog, sample)
+          and keeps_samples(committed.catalog, survey.catalog)
+          and identical(committed.list, survey.list)
+      }
+  }
+
   if find(edit survey, number) is some(saved) {
     if saved.request != request { fail AlreadyDrawn { number, request: saved.request } }
     return (saved, survey.pages.traffic())
   }
 
-  var generator = Generator { state: survey.catalog.generator }
-  picks = with Tables = edit survey, Dice = edit generator { draws.draw_sample(request) }
+  var generator = Generator { state: survey.catalog.generator }, lent = Lent(survey)
+  picks = with Members = edit lent, Dice = edit generator { draws.draw_sample(request) }
   sample = Sample { number, request, picks }
-  record(edit survey, sample, generator.state)
-  (sample, survey.commit())
+
+  // The picks and the generator's next state go into the same transaction.
+  var changed = lent.give_back()
+  changed.catalog.generator = generator.state
+  record(edit changed, sample)
+  (sample, changed.commit())
 }
 
-// The picks and the generator's next state go into the same transaction.
-fn record(edit survey: Survey, sample: Sample, generator: random.Rng) {
-  edit catalog = survey.catalog
-  catalog.generator = generator
-  catalog.sample_starts.put(edit survey.pages, sample.number, catalog.log.count)
-  catalog.log.push(edit survey.pages, [
-    sample.number,
-    sample.picks.size,
-    Int(sample.request.allows_repeats),
-  ])
-  for pick in sample.picks {
-    catalog.log.push(edit survey.pages, [pick.field.id, pick.field.weight, pick.total])
+spec fn keeps_samples(catalog: Catalog, was: Catalog) -> Bool {
+  every sample: Sample { not is_saved(was, sample) or is_saved(catalog, sample) }
+}
+
+fn record(edit survey: Survey, sample: Sample) {
+  spec log = old survey.catalog.log.items
+  spec starts = old survey.catalog.sample_starts.values
+  claim old survey.pages.is_faithful or not survey.pages.is_faithful
+  claim identical(survey.list, old survey.list)
+  claim identical(survey.catalog.generator, old survey.catalog.generator)
+  claim if succeeds
+      and survey.pages.is_faithful
+      and (old survey).is_stored()
+      and sample.request.count == sample.picks.size {
+    survey.is_stored()
+      and is_saved(survey.catalog, sample)
+      and (starts.has(sample.number) or keeps_samples(survey.catalog, old survey.catalog))
+  }
+
+  survey.start_sample(sample.number)
+  survey.log([sample.number, sample.picks.size, Int(sample.request.allows_repeats)])
+  for done, pick in sample.picks {
+    invariant old survey.pages.is_faithful or not survey.pages.is_faithful
+    invariant if survey.pages.is_faithful and (old survey).is_stored() {
+      survey.is_stored()
+        and identical(
+          survey.catalog.sample_starts.values,
+          starts.with_entry(sample.number, log.size),
+        )
+        and survey.catalog.log.items
+          == log
+            + [[sample.number, sample.picks.size, Int(sample.request.allows_repeats)]]
+            + sample.picks[..done].map(made => [made.field.id, made.field.weight, made.total])
+    }
+
+    survey.log([pick.field.id, pick.field.weight, pick.total])
   }
 }

@@ -4,6 +4,7 @@ part proofs/survey_list
 import random
 import ./catalog { Catalog, Part }
 import ./classes { Class, Whole, class_count }
+import ./draws { Members }
 import ./fields { Field, Place, Tables, Totals }
 import ./page { page_words }
 import ./pager { Pager, Traffic }
@@ -62,6 +63,12 @@ spec fn Survey.follows(self, was: Survey) -> Bool {
     and identical(@catalog.generator, was.catalog.generator)
 }
 
+pub spec fn Survey.is_only_read(self, was: Survey) -> Bool {
+  identical(@list, was.list)
+    and identical(@catalog, was.catalog)
+    and (was.pages.is_faithful or not @pages.is_faithful)
+}
+
 // Each operation keeps the pages in step with `list`.
 pub Survey is Tables {
   fn class_totals(self) -> Totals {
@@ -85,10 +92,9 @@ pub Survey is Tables {
   }
 
   fn member(edit self, place: Place) -> Field {
-    claim old @pages.is_faithful or not @pages.is_faithful
-    claim identical(@list, old @list) and identical(@catalog, old @catalog)
-    claim if succeeds and @pages.is_faithful and (old self).is_stored() {
-      @is_stored() and @list.members[place.class].get(place.slot) == result
+    claim @is_only_read(old self)
+    claim if @pages.is_faithful and (old self).is_stored() {
+      @is_stored() and if succeeds { @list.members[place.class].get(place.slot) == result }
     }
 
     row = @catalog.members[place.class].get(edit @pages, place.slot)
@@ -140,8 +146,7 @@ pub Survey is Tables {
   }
 
   fn place_of(edit self, id: Whole) -> Place? {
-    claim old @pages.is_faithful or not @pages.is_faithful
-    claim identical(@list, old @list) and identical(@catalog, old @catalog)
+    claim @is_only_read(old self)
     claim if succeeds and @pages.is_faithful and (old self).is_stored() {
       @is_stored() and result == @list.places.get(id)
     }
@@ -221,6 +226,66 @@ pub fn Survey.weight_of(edit self, id: Whole) -> Whole? {
   }
 
   with Tables = edit self { fields.weight_of(id) }
+}
+
+// A survey that's lent to a draw. `was` is how it began.
+pub type Lent { pub readonly survey: Survey, pub readonly was: ProofOnly<Survey> }
+  claim @survey.is_only_read(@was)
+  claim if @survey.pages.is_faithful and @was.is_stored() { @survey.is_stored() }
+
+pub fn Lent.new(take survey: Survey) -> Lent { Lent { was: proof_only(survey), survey } }
+
+pub fn Lent.give_back(take self) -> Survey { take @survey }
+
+// Each answer is the list's, as the claims about a draw's odds suppose.
+pub Lent is Members {
+  fn class_totals(self) -> Totals {
+    claim if @survey.is_stored() { result == @was.list.totals }
+
+    @survey.class_totals()
+  }
+
+  fn member_count(self, class: Class) -> Whole {
+    claim if @survey.is_stored() { result == @was.list.members[class].size }
+
+    @survey.member_count(class)
+  }
+
+  fn member(edit self, place: Place) -> Field {
+    claim if succeeds and @survey.pages.is_faithful and @was.is_stored() {
+      @was.list.members[place.class].get(place.slot) == result
+    }
+
+    @survey.member(place)
+  }
+}
+
+// Notes that the log's next row begins this sample.
+pub fn Survey.start_sample(edit self, number: Whole) {
+  claim old @pages.is_faithful or not @pages.is_faithful
+  claim if succeeds and @pages.is_faithful and (old self).is_stored() {
+    @is_stored()
+      and @catalog.log.items.size == @catalog.log.count
+      and identical(
+        @catalog.sample_starts.values,
+        (old @catalog.sample_starts.values).with_entry(number, @catalog.log.count),
+      )
+  }
+
+  @catalog.sample_starts.put(edit @pages, number, @catalog.log.count)
+  proof if @pages.is_faithful and (old self).is_stored() {
+    changes_one(old self, self, :sample_starts)
+  }
+}
+
+pub fn Survey.log(edit self, row: [Int; 3]) {
+  claim old @pages.is_faithful or not @pages.is_faithful
+  claim if succeeds and @pages.is_faithful and (old self).is_stored() {
+    @is_stored() and @catalog.log.items == old @catalog.log.items + [row]
+  }
+
+  @catalog.log.push(edit @pages, row)
+  proof if @pages.is_faithful and (old self).is_stored() { changes_one(old self, self, :log) }
 }
 
 // Returns every field, in the order of their ids. It reads each class straight through, which is
