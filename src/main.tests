@@ -253,6 +253,15 @@ test "a folder from an earlier build keeps its list, its picks and its generator
   })
 }
 
+test "a folder from before the ledger is read whole only until its first change" with scenarios {
+  with_saved_farm(1, () => {
+    expect run_command("farm get 3 --stats").stderr == "pages read: 22, written: 0\n"
+    expect farm("apply") == ""
+    expect run_command("farm get 3 --stats").stderr == "pages read: 6, written: 0\n"
+    expect farm("picks").bytes == saved_file(1, "picks.tsv")
+  })
+}
+
 test "a page that was out of date before there was a ledger isn't entered in one" with scenarios {
   with_saved_farm(1, () => {
     // Only the journal has the latest version of page 15, which ends the log.
