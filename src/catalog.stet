@@ -51,8 +51,6 @@ pub fn Catalog.from_words(words: [Int]) -> Catalog {
   }
 
   for class in 0..class_count {
-    invariant catalog.knows_no_pages()
-
     catalog.members[class] = Rows { root: reader.whole(), count: reader.whole() }
     catalog.totals[class] = reader.whole()
   }

@@ -55,7 +55,6 @@ pub proof fn odds_stay_exact(urn: Urn, list: PlainTables, taken: [Field], field:
       == field.weight * urn.left(list, class).sum(member => accepting_tickets(class, member))
   }
 
-  prove urn.has_class_without(list, class, taken)
   if is_eligible {
     chance_is_weight_over_total(urn.totals, class, urn.left(list, class), field)
   }

@@ -95,8 +95,6 @@ fn Rows.locate(self, edit pages: Pager, position: Int) -> (Int, Int) {
   spec var level = @height
   proof if @is_sound(pages) { starts_at_root(self, pages.used, room, position) }
   while span > per_leaf {
-    invariant identical(pages.used, old pages.used)
-      and (old pages.is_faithful or not pages.is_faithful)
     invariant if pages.is_faithful and @is_sound(old pages) {
       pages.is_sound() and @is_on_way(room, position, number, level, span)
     }
@@ -159,7 +157,6 @@ pub fn Rows.push(edit self, edit pages: Pager, row: [Int; width]) {
   var number = @root, span = @span(pages)
   while span > @per_leaf(pages) {
     invariant old pages.is_faithful or not pages.is_faithful
-    invariant @count == position + 1 and @items == old @items
     invariant if pages.is_faithful and (old self).is_sound(old pages) {
       @is_growing(pages, position, number, span)
         and spares_others(pages.used, old pages.used, @nodes, old @nodes)

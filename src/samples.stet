@@ -76,7 +76,6 @@ fn read_sample(edit survey: Survey, start: Int) -> Sample {
   [number, count, repeats] = survey.catalog.log.get(edit survey.pages, start)
   var picks = List<Pick>()
   for position in start + 1..start + 1 + count {
-    invariant survey.is_only_read(old survey) and picks.size == position - start - 1
     invariant if survey.pages.is_faithful and (old survey).is_stored() {
       survey.is_stored()
         and survey.catalog.log.items.get(start) == [number, count, repeats]

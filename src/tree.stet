@@ -51,12 +51,6 @@ fn end_of(node: [Int], key: Int, first_pair: Int) -> Int {
 
   var low = first_pair, high = node.size / 2
   while low < high {
-    invariant if is_in_order(node, first_pair) {
-      first_pair <= low <= high <= node.size / 2
-        and (every pair in first_pair..low { key_of(node, pair) <= key })
-        and every pair in high..node.size / 2 { key < key_of(node, pair) }
-    }
-
     middle = (low + high) / 2
     if node[2 * middle] <= key { low = middle + 1 } else { high = middle }
   }
@@ -113,8 +107,6 @@ pub fn Tree.get(self, edit pages: Pager, key: Int) -> Int? {
   if @root == no_page { return none }
   var number = @root
   for depth in 0..@height {
-    invariant identical(pages.used, old pages.used)
-      and (old pages.is_faithful or not pages.is_faithful)
     invariant if pages.is_faithful and @is_sound(old pages) {
       pages.is_sound() and @covers(number, key) and @level_of(number) == @height - depth
     }
@@ -309,7 +301,6 @@ pub fn Tree.remove(edit self, edit pages: Pager, key: Int) {
   }
 
   while @height > 0 {
-    invariant old pages.is_faithful or not pages.is_faithful
     invariant if pages.is_faithful and (old self).is_sound(old pages) {
       @is_sound(pages)
         and spares_others(pages.used, old pages.used, @nodes, old @nodes)
@@ -317,10 +308,6 @@ pub fn Tree.remove(edit self, edit pages: Pager, key: Int) {
     }
 
     spec (tall, tall_pages) = (self, pages.used)
-    prove if pages.is_faithful and (old self).is_sound(old pages) {
-      @nodes.has(@root) and pages.used.has(@root)
-    }
-
     child = pages.read(@root, node => only_child(node)) else return
     @free_page(edit pages, @root)
     (@root, @height) = (child, @height - 1)

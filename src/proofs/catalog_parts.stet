@@ -63,7 +63,11 @@ proof fn part_stays_in(catalog: Catalog, part: Part, before: Pages, after: Pages
 
   if part is :members(class) { rows.stays_in(catalog.members[class], before, after, room) }
   if part is :index { tree.stays_in(catalog.index, before, after) }
+
+  // The log is another array.
   if part is :log { rows.stays_in(catalog.log, before, after, room) }
+
+  // Its index is another tree.
   if part is :sample_starts { tree.stays_in(catalog.sample_starts, before, after) }
 }
 
@@ -107,7 +111,6 @@ pub proof fn others_stay_in(
   prove catalog.has_in(:index, after, room)
     and catalog.has_in(:log, after, room)
     and catalog.has_in(:sample_starts, after, room)
-  prove catalog.shares_no_page()
 }
 
 // The fields that are only for proofs are as they begin.

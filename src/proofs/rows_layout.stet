@@ -102,10 +102,7 @@ proof fn spans_grow(room: Int, width: Int, low: Int, high: Int) {
   decreases high
   claim if low < high { span_at(room, width, low) < span_at(room, width, high) }
 
-  if low < high {
-    spans_grow(room, width, low, high - 1)
-    unfold span_at(room, width, high)
-  }
+  if low < high { spans_grow(room, width, low, high - 1) }
 }
 
 proof fn has_one_height(room: Int, width: Int, count: Int, one: Int, other: Int) {
@@ -142,9 +139,6 @@ proof fn steps_down(room: Int, width: Int, level: Int, position: Int) {
     index_at(room, width, 0, position) == position / (room / width)
   }
 
-  spans_grow(room, width, 0, level)
-  unfold span_at(room, width, level)
-  unfold span_at(room, width, 0)
   if level > 0 {
     divides_twice(position, span_at(room, width, level - 1), room)
   }
@@ -197,8 +191,6 @@ proof fn ends_at_row<width>(
     rows.is_on_way(room, position, number, level, span),
     span <= room / width
   claim rows.has_row_at(pages, room, position, number, position % (room / width) * width)
-
-  steps_down(room, width, level, position)
 }
 
 proof fn replaces_row<width>(

@@ -127,7 +127,6 @@ proof fn keeps_directory<width>(
   steps_down(room, width, level, position)
   counts_pages(room, width, level, position)
   counts_pages(room, width, level - 1, position)
-  prove rows.is_laid_out(pages, room, level - 1, upper, lower)
 }
 
 proof fn starts_growing<width>(
@@ -215,6 +214,28 @@ proof fn adds_child<width>(
     steps_down(room, width, 0, position)
   }
 
+  added = rows.nodes[child]
+
+  // No other page has the child's place.
+  prove every _, node in was.nodes { node != added }
+
+  // The new child is empty, as it should be before the row arrives.
+  prove rows.fills([], room, added, position)
+
+  // The directory is now laid out for one more row.
+  prove rows.fills(after[number], room, was.nodes[number], position + 1)
+
+  // No other page has to change.
+  prove every other, node in was.nodes {
+    other == number
+      or rows.fills(
+        before[other],
+        room,
+        node,
+        if node.level >= level { position + 1 } else { position },
+      )
+  }
+
   prove rows.is_laid_out(after, room, level - 1, position + 1, position)
 }
 
@@ -251,8 +272,6 @@ proof fn starts_shrinking<width>(rows: Rows<width>, pages: Pages, room: Int) {
     rows.count - 1,
     rows.count,
   )
-
-  starts_at_root(rows, pages, room, rows.count - 1)
 }
 
 proof fn drops_child<width>(
