@@ -7,6 +7,9 @@
   way, a picked field stays in the list, and a later sample may pick it again.
 - **What names a field?** Here it's a whole number, so that every record has the same size. A survey
   whose fields have names has to number them.
+- **How many pages are "a few"?** Refusing pages that are out of date nearly doubles the count, to
+  about 26 read and 12 written for a change among ten million fields. Here that's taken to be better
+  than a wrong pick.
 
 ## Rules that must always hold
 
@@ -38,5 +41,6 @@
   disk, the command warns and exits with 0, and the next change finishes the work.
 - The file `journal` is part of the list while it exists, so copy the whole folder, and never remove it.
 - The file of pages never shrinks. Freed pages are used again.
+- A command reports damage only in the pages that it needs. `check` reads them all.
 - A folder from before the ledger is read whole by every command, until its first change or new
   sample saves a ledger. The builds from before the ledger then refuse it, as an unknown format.

@@ -44,38 +44,67 @@ random members of it, each of which is accepted more than half of the time (src/
 picks, the generator's state and any other changed pages are committed by one journal
 (src/store.stet), and only then is anything printed.
 
-A ledger keeps a digest of every page's checksum, so that a page that's intact but out of date
-is refused as damage (src/ledger.stet).
+A ledger keeps a digest of every page's checksum, so that a page that's intact but out of date is
+refused as damage (src/ledger.stet). A folder from before the ledger gains one at its next change,
+and `fielddraw DIR apply < /dev/null` is enough for that.
 
-Ten million fields take 390 MB, and about 15 s to load. A change of weight then reads about 26 pages
-and writes 12, and a sample of one reads about 16 and writes 6, each once to the journal and once in
-place. About half of those are the ledger's. A command holds its changes and its output in memory, which was 600 MB for that load.
+Ten million fields with scattered ids take 450 MB, and about 17 s to load. A change of weight then
+reads about 26 pages and writes 12, and a sample of one reads about 16 and writes 6, each once to
+the journal and once in place. About half of those are the ledger's. A command holds its changes and
+its output in memory, which was 720 MB for that load.
 
 ## What's proved
 
+**The list and the samples, in their pages.** These proofs are of the real pager, arrays and trees,
+with the longer steps in src/proofs/. Each is about one transaction. It supposes that the store
+begins sound, as a blank one is proved to be, and that the pages that are read are that store's
+(`is_faithful` in src/pager.stet). It says what's true if the step succeeds. That steps do succeed,
+and that the next command reads back what this one committed, are only tested.
+
 - Each weight belongs to exactly one class.
+- A paged array acts as a plain list does, with no holes, and a tree finds, puts and removes keys as
+  a plain map does. No page is handed out twice, and no structure changes another's pages.
 - Setting or removing a field keeps every field in its one class, the index right and the class
-  totals exact. It has the effect that was asked for and changes no other field, and it's refused
-  only for a total that's too large or a field that isn't there. This is proved of the program's own
-  rules, run on plain lists. That the paged arrays and the tree behave as those lists do is only
-  tested.
-- A draw chooses its class once, and retries within it, with a fresh roll for each choice. If the
-  class's members and total are right, the rolls that lead to a field are exactly its weight's share
+  totals exact. It has the effect that was asked for, and changes no other field, no sample and not
+  the generator. This covers lists of under four billion fields. That it's refused only for a total
+  that's too large or a field that isn't there is proved of the same rules, run on plain lists.
+- The search for a sample's number finds every saved sample, with just the picks and odds that were
+  saved. A sample is drawn only after that search has found nothing. The picks that were drawn are
+  the ones that are logged and returned, and logging them changes no earlier sample and no field.
+
+**The odds.** These suppose that the draw reads a sound list. That the paged list gives such answers
+is proved apart from them, one operation at a time.
+
+- Every draw of a sample is from just the eligible fields, each once, with exact class totals. So
+  without `--repeats` no field is picked twice, and a pick's odds are its listed weight over the
+  list's total, less the earlier picks. A sample is refused as too large just when it is.
+- A draw chooses its class once, and retries within it, with a fresh roll for each choice. The rolls
+  that lead to an eligible field are exactly its weight's share, and none leads to any other field
   (src/odds.stet). That was proved by counting rolls, and the short step from those counts to a
-  chance is argued in that file's first comment. Leaving out a sample's earlier picks is only tested.
-- A sample is drawn only after a search for its number has found nothing, and nothing is printed
-  after a draw until a journal has been saved. The search, and what's in the journal, are only tested.
-- A commit writes to the file of pages only after its journal is saved, and removes the journal only
-  after it has synced that file.
+  chance is argued in that file's first comment.
+
+**The order of a commit.**
+
+- Nothing is printed after a draw until a journal has been saved.
+- The store journals every page that it's given, along with any that an earlier commit left. It
+  touches the file of pages only after the journal is saved, and writes only those pages, each in
+  its own place. It removes the journal only after it has written them all, and then synced the
+  file. The journal's bytes, and that the pager gives the store all its changes, are only tested.
 
 ## What's only tested, or checked at run time
 
 - Kills, power cuts and disk errors at each file operation, and commands that run at once, on a
   simulated machine: a change is whole or absent, the picks and the generator are saved together,
   and an announced pick stands. A script also kills the real program.
-- The odds of every draw of whole samples, by trying every roll on small lists, and the printed odds
-  of a million picks.
-- The generator, xoshiro256**, only by its frequencies. The exact odds suppose uniform numbers. It
-  isn't cryptographic, so anyone who has the seed or the files can foresee the picks.
-- How few pages a command touches, on a million fields.
-- Each page's checksum is checked whenever it's read, against its words and against the ledger.
+- Reading commands and batches, the printed tables, `list`, `check`, and `picks` with no number.
+- The generator, xoshiro256**, only by its frequencies, with totals up to 2^63 - 1. The exact odds
+  suppose uniform numbers. It isn't cryptographic, so anyone who has the seed or the files can
+  foresee the picks.
+- How few pages a command touches, on a million fields, and that freed pages are used again.
+- That a folder of each earlier format keeps its list, its picks and its generator. A new format
+  should add its own folder to src/saved_folders/.
+- Each page is checked whenever it's read, against its own checksum and against the ledger. The
+  ledger itself is only tested, by putting old pages back. The checksums have 32 bits, so they guard
+  against accidents, and not against tampering. If both page 0 and the ledger's root are put back,
+  the store looks as it did then until a newer page is read, and nothing can tell that a whole
+  folder is an old copy.
