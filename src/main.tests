@@ -210,6 +210,39 @@ test "with any page out of date, a command reports damage or does just what it s
   })
 }
 
+// Returns the journal that a commit leaves, if it's stopped on its way from one file to the other.
+fn journal_between(before: [u8], after: [u8]) -> List<u8> {
+  var changed = List<u8>()
+  for start in 0..after.size by 4096 {
+    bytes = after[start..start + 4096]
+    if start == 0 or before.slice(start, start + 4096) != bytes { changed.extend(bytes) }
+  }
+
+  page.encode(-1, [before.size / 4096, changed.size / 4096]) + changed
+}
+
+const old_journal = "farm is damaged: its journal is older than its file of pages"
+
+// A backup comes to be like this if it's made while there's a journal, and is later copied over.
+test "an old journal doesn't undo what was done after it" with scenarios {
+  scenarios.run(main, autostart: false, () => {
+    _ = farm("init --seed 1")
+    blank = pages_of_farm()
+    _ = farm("apply", input: "set 7 40\nset 3 50\nset 12 10\n")
+    journal = journal_between(blank, pages_of_farm())
+    _ = farm("remove 3")
+    _ = farm("draw 1 2")
+    now = pages_of_farm()
+
+    scenarios.write_file("farm/journal", journal)
+    for command in ["draw 1 2", "picks", "get 3", "check", "set 7 41"] {
+      expect run_command("farm {command}") == failure(4, old_journal)
+    }
+
+    expect pages_of_farm() == now
+  })
+}
+
 // Folders that earlier builds wrote, with what those builds printed. See saved_folders/make.sh.
 const saved_folders = embed "saved_folders/"
 
