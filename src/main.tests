@@ -443,7 +443,7 @@ test "the tool agrees with a plain map of weights" (actions: Actions) with scena
           expect run_command("farm remove {id}").exit_code == if is_listed { 0 } else { 1 }
         }
         :draw(number, count, repeats) => {
-          command = "draw {number} {count}{if repeats { " --repeats" } else { "" }}"
+          command = action.command()
           if drawn.get(number) is some((first_command, output)) {
             if command == first_command {
               expect farm(command) == output
@@ -471,5 +471,61 @@ test "the tool agrees with a plain map of weights" (actions: Actions) with scena
     expect farm("picks")
       == heading + drawn.values().map(((_, output)) => output.trim_prefix(heading)).join("")
     expect farm("check").contains("\n{weights.size}\t{weights.values().sum()}\t{drawn.size}\t")
+  })
+}
+
+fn Action.command(self) -> Text {
+  match self {
+    :set(id, weight) => "set {id} {weight}"
+    :remove(id) => "remove {id}"
+    :draw(number, count, repeats) =>
+      "draw {number} {count}{if repeats { " --repeats" } else { "" }}"
+  }
+}
+
+type FewActions = List<Action> where it.size <= 4
+
+// Returns the file of pages as it was at first, and after each commit that changed it.
+fn history_of(actions: [Action]) -> List<List<u8>> {
+  _ = farm("init --seed 1")
+  var history: List<List<u8>> = [pages_of_farm()]
+  for command in ["set 1 9"] + actions.map(action => action.command()) {
+    _ = run_command("farm {command}")
+    history.push(pages_of_farm())
+  }
+
+  history.dedup()
+  history
+}
+
+test "with files from two moments, a command reports damage or acts as at the later one" (
+  actions: FewActions,
+  next: Action,
+) with scenarios {
+  scenarios.run(main, autostart: false, () => {
+    history = history_of(actions)
+    for command in ["list", "picks", next.command()] {
+      right = history.map(pages => {
+        scenarios.remove_file("farm/journal")
+        scenarios.write_file("farm/pages", pages)
+        run_command("farm {command}")
+      })
+
+      for commit in 1..history.size {
+        for moment, pages in history {
+          scenarios.write_file("farm/pages", pages)
+          scenarios.write_file(
+            "farm/journal",
+            journal_between(history[commit - 1], history[commit]),
+          )
+          result = run_command("farm {command}")
+          if result != right[max(commit, moment)] {
+            // A kill leaves a journal beside the pages from just before or just after its commit.
+            expect moment != commit - 1 and moment != commit
+            expect result.exit_code == 4 and pages_of_farm() == pages
+          }
+        }
+      }
+    }
   })
 }
