@@ -23,7 +23,7 @@
 5. A correction is saved whole or not at all, changes no other field, and isn't lost once the
    command has succeeded.
 6. A draw or a change of weight touches only a few pages, however long the list is.
-7. A page that fails its checksum, or is out of date, is reported and never drawn from.
+7. A page or a journal that fails its checksum, or is out of date, is reported and never drawn from.
 8. A folder that an earlier build wrote keeps its list, its picks and its generator's state.
 
 ## Other rules
@@ -39,8 +39,11 @@
 - Commands that change the list take turns, and wait for as long as that takes.
 - A change has succeeded once its journal is saved. If the pages then can't be written, as on a full
   disk, the command warns and exits with 0, and the next change finishes the work.
-- The file `journal` is part of the list while it exists, so copy the whole folder, and never remove it.
+- The file `journal` is part of the list while it exists, so copy the whole folder, and to a new
+  place. Remove a journal only if it's reported as older than the file of pages, and then run `check`.
 - The file of pages never shrinks. Freed pages are used again.
 - A command reports damage only in the pages that it needs. `check` reads them all.
 - A folder from before the ledger is read whole by every command, until its first change or new
-  sample saves a ledger. The builds from before the ledger then refuse it, as an unknown format.
+  sample saves a ledger.
+- A change or a new sample brings a folder to the latest format, which earlier builds refuse. Until
+  then, an old journal in it isn't noticed.

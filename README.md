@@ -46,7 +46,8 @@ picks, the generator's state and any other changed pages are committed by one jo
 
 A ledger keeps a digest of every page's checksum, so that a page that's intact but out of date is
 refused as damage (src/ledger.stet). A folder from before the ledger gains one at its next change,
-and `fielddraw DIR apply < /dev/null` is enough for that.
+and `fielddraw DIR apply < /dev/null` is enough for that. Page 0 counts the commits, so a journal
+that's older than the file of pages is refused too.
 
 Ten million fields with scattered ids take 450 MB, and about 17 s to load. A change of weight then
 reads about 26 pages and writes 12, and a sample of one reads about 16 and writes 6, each once to

@@ -5,7 +5,6 @@ import ./ledger { Ledger }
 import ./store { Store }
 
 pub const mark = 0x3130_5344_4c45_4946  // "FIELDS01"
-pub const header_size = 4
 const digest_at = 3
 
 pub fn open(take store: Store, room: Int, header: [Int]) -> Ledger {

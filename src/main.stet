@@ -60,6 +60,7 @@ claim never uses store.Store.read_with_checksum except [
 ]
 
 claim never uses store.Store.read except [pager.open]
+claim never uses store.Store.read_replaced except [pager.open]
 
 claim never uses Stdout except [io.with_stdout, cli.read, cli.report]
 

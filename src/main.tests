@@ -263,7 +263,7 @@ fn with_saved_farm(format: Int, scene: fn()) {
 }
 
 test "a folder from an earlier build keeps its list, its picks and its generator" with scenarios {
-  format = each(1, 2)
+  format = each(1, 2, 3)
   with_saved_farm(format, () => {
     for report in ["list", "classes", "picks"] {
       expect farm(report).bytes == saved_file(format, "{report}.tsv")
@@ -283,6 +283,15 @@ test "a folder from an earlier build keeps its list, its picks and its generator
     expect farm("apply", input: "set 1 2\nremove 3\n") == ""
     expect farm("picks") == earlier + next.trim_prefix(heading)
     expect farm("check").contains("\n600\t30930\t4\t")
+  })
+}
+
+test "an earlier build's journal is out of date once this one has made a change" with scenarios {
+  format = each(1, 2, 3)
+  with_saved_farm(format, () => {
+    expect farm("set 1 2") == ""
+    scenarios.write_file("farm/journal", saved_file(format, "journal"))
+    expect run_command("farm get 1") == failure(4, old_journal)
   })
 }
 

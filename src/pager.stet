@@ -2,14 +2,18 @@
 // pages and takes them back.
 //
 // Page 0 holds the format's mark, the number of pages, the first free page, the top of the ledger,
-// and then the caller's catalog. A free page holds the number of the next free one.
+// the number of commits, and then the caller's catalog. A free page holds the number of the next
+// free one.
 import io
 import ./first_format
 import ./ledger { Ledger, Stamp, Top }
 import ./page { Damaged, Page, no_page, page_words }
 import ./store
 
-const format_mark = 0x3230_5344_4c45_4946  // "FIELDS02"
+const format_mark = 0x3330_5344_4c45_4946  // "FIELDS03"
+
+// This format had a ledger, but didn't count its commits.
+const second_format_mark = 0x3230_5344_4c45_4946  // "FIELDS02"
 
 // 16 MB. Unchanged pages beyond this are read again when they're needed.
 const max_cached_pages = 4096
@@ -24,6 +28,7 @@ pub type Pager {
   pub readonly catalog: List<Int>,
   pub readonly page_count: Int,
   first_free: Int,
+  commit_count: Int,
   cached: Map<Int, Page> = Map(),
   changed: Map<Int, Page> = Map(),
 
@@ -78,12 +83,28 @@ pub spec fn spares_others<T>(
   }
 }
 
-fn header(page_count: Int, first_free: Int, top: Top, catalog: [Int]) -> Page {
-  [format_mark, page_count, first_free, top.root.number, top.root.digest, top.height] + catalog
+fn header(page_count: Int, first_free: Int, top: Top, commit_count: Int, catalog: [Int]) -> Page {
+  [format_mark, page_count, first_free, top.root.number, top.root.digest, top.height, commit_count]
+    + catalog
+}
+
+// How much of page 0 comes before the catalog, and the number of commits that it records.
+data Header { size: Int, commit_count: Int = 0 }
+
+fn read_header(words: [Int]) -> Header {
+  match words {
+    [mark, _, _, _, _, _, commit_count, ..] if mark == format_mark => Header {
+      size: 7,
+      commit_count,
+    }
+    [mark, _, _, _, _, _, ..] if mark == second_format_mark => Header { size: 6 }
+    [mark, _, _, _, ..] if mark == first_format.mark => Header { size: 4 }
+    else => fail Damaged { what: "its format is unknown" }
+  }
 }
 
 pub fn create(folder: Path, catalog: [Int]) {
-  store.create(folder, header(1, no_page, Top {}, catalog))
+  store.create(folder, header(1, no_page, Top {}, 0, catalog))
 }
 
 pub spec fn Pager.is_blank(self) -> Bool { @page_count == 1 and @first_free == no_page }
@@ -95,9 +116,11 @@ pub fn open(folder: Path, access: store.Access, room: Int = page_words) -> Pager
 
   opened = store.open(folder, access)
   words = opened.read(0)
-  header_size = if words.first() == first_format.mark { first_format.header_size } else { 6 }
-  if words.size < header_size or not [format_mark, first_format.mark].has(words[0]) {
-    fail Damaged { what: "its format is unknown" }
+  Header { size, commit_count } = read_header(words)
+
+  // A journal brings its own page 0 and ledger, so only the file can show that it's out of date.
+  if opened.read_replaced(0) is some(in_file) and read_header(in_file).commit_count > commit_count {
+    fail Damaged { what: "its journal is older than its file of pages" }
   }
 
   (page_count, first_free) = (words[1], words[2])
@@ -112,7 +135,7 @@ pub fn open(folder: Path, access: store.Access, room: Int = page_words) -> Pager
     ledger.open(opened, room, top)
   }
 
-  Pager { ledger: checked, room, catalog: words[header_size..], page_count, first_free }
+  Pager { ledger: checked, room, catalog: words[size..], page_count, first_free, commit_count }
 }
 
 // Page 0 was read before the ledger was opened.
@@ -247,7 +270,7 @@ pub fn Pager.verify(edit self) {
 // Saves every change, and the catalog with them, all at once.
 pub fn Pager.commit(take self, catalog: [Int]) -> Traffic {
   @ledger.enter(edit @changed, edit @page_count)
-  @changed[0] = header(@page_count, @first_free, @ledger.top, catalog)
+  @changed[0] = header(@page_count, @first_free, @ledger.top, @commit_count + 1, catalog)
   traffic = Traffic { ..@traffic(), pages_written: @changed.size }
   @ledger.commit(take @changed)
   traffic

@@ -89,6 +89,13 @@ pub fn Store.read_with_checksum(self, number: Int) -> (Page, Int) {
   (words, checksum)
 }
 
+// Returns the file's version of a page that the journal replaces, if the file has one that's whole.
+pub fn Store.read_replaced(self, number: Int) -> Page? {
+  if not @journal.has(number) { return none }
+  (_, words, _) = read_page(@file, number) catch Damaged(_) { return none }
+  words
+}
+
 // If this returns, the changes are durable. If it fails, all or none of them have been made.
 pub fn Store.commit(edit self, take changes: Map<Int, Page>) {
   // The journal has every change, and every other page that an earlier commit left in it.
