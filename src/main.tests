@@ -37,6 +37,17 @@ test "fields are added, changed, removed and listed" with scenarios {
   })
 }
 
+test "a folder can be named in any of the usual ways" with scenarios {
+  with_farm(() => {
+    for folder in ["farm/", "./farm", "farm/."] {
+      expect run_command("{folder} set 7 41") == CommandResult {}
+      expect run_command("{folder} get 7") == CommandResult { stdout: "41\n" }
+    }
+
+    expect run_command("barn/. init") == CommandResult {}
+  })
+}
+
 test "what can't be done is refused, and changes nothing" with scenarios {
   with_farm(() => {
     before = scenarios.read_file_bytes("farm/pages")

@@ -3,11 +3,13 @@ import system { FakeDisk }
 with Fs, Disk, FileInfo, FileControl = FakeDisk.new()
 
 // Version n of the data has n + 1 pages, each of which holds n.
+fn version_pages(version: Int) -> Map<Int, Page> {
+  Map.of_pairs(List.filled_by(version + 1, number => (number, List.filled(1, version))))
+}
+
 fn commit_version(version: Int) {
   var store = open("list", :writing)
-  store.commit(
-    Map.of_pairs(List.filled_by(version + 1, number => (number, List.filled(1, version))))
-  )
+  store.commit(version_pages(version))
 }
 
 // Returns the version that's stored, and expects all of its pages to agree.
@@ -99,4 +101,18 @@ test "a commit stands if only its journal fits on the disk, and the next one fin
   Fs.free_bytes = 100 * page_bytes
   commit_version(3)
   expect not io.exists("list/journal") and stored_version() == 3
+}
+
+test "a commit goes to the folder that was opened, even if another has taken its name" {
+  create("list", [0])
+  var store = open("list", :writing)
+  io.rename("list", "archive")
+  create("list", [7])
+
+  // There's only room for the journal, so the commit stops there, as it might at a kill.
+  Fs.free_bytes = 4 * page_bytes
+  store.commit(version_pages(2))
+  _ = take store
+  expect open("list", :reading).read(0) == [7]
+  expect open("archive", :reading).read(0) == [2]
 }
