@@ -62,6 +62,27 @@ claim never uses store.Store.read_with_checksum except [
 claim never uses store.Store.read except [pager.open]
 claim never uses store.Store.read_replaced except [pager.open]
 
+// A store's files are only reached through its open folder. Its path may come to name another one.
+claim never uses files except [
+  io.Folder.open_or_create,
+  io.Folder.open_to_edit,
+  io.Folder.open_to_read,
+  io.Folder.exists,
+  io.Folder.lock,
+  io.Folder.open,
+  io.Folder.open_to_write,
+  io.Folder.remove,
+  io.Folder.save,
+  io.Folder.save_with,
+  io.Folder.sync,
+  io.File.read_exact,
+  io.File.resize,
+  io.File.size,
+  io.File.sync,
+  io.File.write_at,
+  read_corrections,
+]
+
 claim never uses Stdout except [io.with_stdout, cli.read, cli.report]
 
 data Outcome { output: Text, traffic: Traffic }
