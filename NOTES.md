@@ -37,6 +37,8 @@
   run twice is refused the second time, unless it also adds those fields.
 - A batch's lines take effect in order. Blank lines, and those that begin with `#`, are skipped.
 - Commands that change the list take turns, and wait for as long as that takes.
+- A command keeps to the folder that it opened, even if that's renamed. The folder may be a link, but
+  the files in it may not.
 - A change has succeeded once its journal is saved. If the pages then can't be written, as on a full
   disk, the command warns and exits with 0, and the next change finishes the work.
 - The file `journal` is part of the list while it exists, so copy the whole folder, and to a new

@@ -15,7 +15,7 @@ pub type Access = reading | writing
 pub type FolderError = has_no_list | has_list
 
 pub type Store {
-  folder: Path,
+  folder: io.Folder,
   lock: io.Lock,
   file: io.File,
   // How many pages the file had when it was last synced.
@@ -24,34 +24,45 @@ pub type Store {
   journal: Map<Int, Page>,
 }
 
-pub fn create(folder: Path, first_page: [Int]) {
-  io.make_folders(folder)
-  _lock = io.lock("{folder}/")
-  if io.exists("{folder}/pages") or io.exists("{folder}/journal") { fail FolderError.has_list }
-  io.save("{folder}/pages", page.encode(0, first_page))
+pub fn create(path: Path, first_page: [Int]) {
+  folder = io.Folder.open_or_create(path)
+  _lock = folder.lock()
+  if folder.exists("pages") or folder.exists("journal") { fail FolderError.has_list }
+  folder.save("pages", page.encode(0, first_page))
 }
 
 // Waits for its turn. Readers share the folder, and a writer has it alone until the Store is
 // dropped.
-pub fn open(folder: Path, access: Access) -> Store {
-  if not io.exists("{folder}/pages") { fail FolderError.has_no_list }
-  lock = io.lock("{folder}/", shared: access is :reading)
+pub fn open(path: Path, access: Access) -> Store {
+  folder = open_folder(path, access) catch io.Error { reason: :missing | :not_folder, .. } {
+    fail FolderError.has_no_list
+  }
+
+  lock = folder.lock(shared: access is :reading)
+  if not folder.exists("pages") { fail FolderError.has_no_list }
   file = match access {
-    :reading => io.open("{folder}/pages")
-    :writing => io.open_to_write("{folder}/pages", create: false, durable: false)
+    :reading => folder.open("pages")
+    :writing => folder.open_to_write("pages", create: false, durable: false)
   }
 
   var store = Store { folder, lock, settled_count: file.size() / page_bytes, file, journal: Map() }
-  if io.exists("{folder}/journal") { store.read_journal() }
+  if store.folder.exists("journal") { store.read_journal() }
   store
+}
+
+fn open_folder(path: Path, access: Access) -> io.Folder {
+  match access {
+    :reading => io.Folder.open_to_read(path)
+    :writing => io.Folder.open_to_edit(path)
+  }
 }
 
 fn Store.read_journal(edit self) {
   // Its writer may have been killed before the journal's name was durable, and nothing may be
   // announced from it until then.
-  io.sync(@folder)
+  @folder.sync()
 
-  journal = io.open("{@folder}/journal")
+  journal = @folder.open("journal")
   (number, heading, _) = read_page(journal, 0)
   [settled_count, count] = heading else fail Damaged { what: "the journal has no heading" }
   if number != heading_number { fail Damaged { what: "the journal has no heading" } }
@@ -124,10 +135,10 @@ pub fn Store.commit(edit self, take changes: Map<Int, Page>) {
 }
 
 fn Store.save_journal(self) {
-  claim if succeeds { io.save_with returned _ }
-  claim before io.save_with(_, durable) { durable }
+  claim if succeeds { io.Folder.save_with returned _ }
+  claim before io.Folder.save_with(_, _, _, durable) { durable }
 
-  io.save_with("{@folder}/journal", add => {
+  @folder.save_with("journal", add => {
     add(page.encode(heading_number, [@settled_count, @journal.size]))
     for number, words in @journal { add(page.encode(number, words)) }
   })
@@ -147,7 +158,7 @@ fn Store.settle(edit self) {
   }
 
   // The journal stays until they have all been written, and the file has been synced after that.
-  claim before io.remove(_, _) {
+  claim before io.Folder.remove(_, _, _) {
     io.File.sync returned _ and every number, _ in old @journal { is_written(number) }
   }
 
@@ -166,7 +177,7 @@ fn Store.settle(edit self) {
     io.File.resize,
     io.File.write_at,
     io.File.sync,
-    io.remove,
+    io.Folder.remove,
   ]
 
   // Space that a file gained before a failed sync can stay lost until it's cut off.
@@ -185,7 +196,7 @@ fn Store.settle(edit self) {
 
   // A power cut may bring this journal back, which does no harm: the file can't change again until
   // another journal has durably replaced it.
-  io.remove("{@folder}/journal", durable: false)
+  @folder.remove("journal", durable: false)
   @settled_count = @page_count()
   @journal.clear()
 }

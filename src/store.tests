@@ -116,3 +116,10 @@ test "a commit goes to the folder that was opened, even if another has taken its
   expect open("list", :reading).read(0) == [7]
   expect open("archive", :reading).read(0) == [2]
 }
+
+test "a list that's made in a folder that was never synced survives a power cut" {
+  io.make_folders("list", durable: false)
+  create("list", [0])
+  Disk.restart(each(0..8))
+  expect stored_version() == 0
+}
