@@ -99,6 +99,13 @@ test "a batch with a bad line changes nothing" with scenarios {
   })
 }
 
+test "a comment that ends with a bare CR doesn't hide the lines after it" with scenarios {
+  with_farm(() => {
+    expect run_command("farm apply", input: "# Remeasured\rset 7 44\rremove 3\r")
+      == failure(1, "line 1: a line has to end with LF or CR LF, and not with CR alone")
+  })
+}
+
 const heading = "sample\tdraw\tfield\todds\n"
 
 test "a sample lists each draw's odds, among the fields that were still eligible" with scenarios {
