@@ -106,6 +106,43 @@ test "a comment that ends with a bare CR doesn't hide the lines after it" with s
   })
 }
 
+table Ending | text: Str {
+  lf         | "\n"
+  cr_lf      | "\r\n"
+  cr_cr_lf   | "\r\r\n"
+  cr         | "\r"
+}
+
+type LineKind = correction | comment | blank
+type Batch = List<(LineKind, Ending)> where it.size <= 6
+
+test "however its lines end, a batch is made whole or refused" (batch: Batch) with scenarios {
+  with_farm(() => {
+    before = farm("list")
+    var input = "", added = ""
+    for at, (kind, ending) in batch {
+      match kind {
+        :correction => {
+          input.add("set {100 + at} 1")
+          added.add("{100 + at}\t1\n")
+        }
+        :comment => input.add("# set 7 0")
+        :blank => {}
+      }
+
+      input.add(ending.text)
+    }
+
+    exit_code = run_command("farm apply", input: input).exit_code
+    if exit_code == 0 {
+      expect farm("list") == before + added
+    } else {
+      expect exit_code == 1 and farm("list") == before
+      expect batch.any(((_, ending)) => ending is :cr)
+    }
+  })
+}
+
 const heading = "sample\tdraw\tfield\todds\n"
 
 test "a sample lists each draw's odds, among the fields that were still eligible" with scenarios {
