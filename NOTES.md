@@ -36,6 +36,7 @@
 - Removing a field that isn't listed is refused, even in a batch. So a batch with removals that is
   run twice is refused the second time, unless it also adds those fields.
 - A batch's lines take effect in order. Blank lines, and those that begin with `#`, are skipped.
+  Lines end with LF or CR LF, and a batch with a CR in the middle of a line is refused.
 - Commands that change the list take turns, and wait for as long as that takes.
 - A command keeps to the folder that it opened, even if that's renamed. The folder may be a link, but
   the files in it may not.

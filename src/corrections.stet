@@ -7,7 +7,7 @@ import ./survey { Survey }
 pub type Correction = set(Field) | remove(id: Whole)
 pub data Line { number: Int, correction: Correction }
 
-pub type Problem = unreadable | no_such_field(NoSuchField) | too_heavy(TooHeavy)
+pub type Problem = unreadable | bare_cr | no_such_field(NoSuchField) | too_heavy(TooHeavy)
 pub data BadLine { number: Int, problem: Problem }
 
 fn whole(word: [u8]) -> Whole? { Whole.of(try word.parse_digits(10)) }
@@ -23,6 +23,9 @@ fn parse(words: [[u8]]) -> Correction? {
 
 // Returns none for a line that has nothing to do.
 pub fn parse_line(number: Int, text: [u8]) -> Line? {
+  // It would be several lines to its author, and a comment would hide those after it.
+  if text.trim().has('\r') { fail BadLine { number, problem: :bare_cr } }
+
   words = text.words().list()
   if words.is_empty() or words[0].starts_with("#") { return none }
   Line { number, correction: parse(words) else fail BadLine { number, problem: :unreadable } }

@@ -156,6 +156,7 @@ fn complain(exit_code: u8, message: Str) -> u8 {
 fn describe(problem: corrections.Problem) -> Text {
   match problem {
     :unreadable => "expected `set FIELD WEIGHT` or `remove FIELD`, with whole numbers below 2^63"
+    :bare_cr => "a line has to end with LF or CR LF, and not with CR alone"
     :no_such_field(missing) => "there's no field {missing.id}"
     :too_heavy(_) => "the total weight would be above {Int.max_value()}"
   }
