@@ -381,6 +381,18 @@ test "a change says how many pages it touched" with scenarios {
   })
 }
 
+test "a command counts the pages of a journal that was left" with scenarios {
+  scenarios.run(main, autostart: false, () => {
+    _ = farm("init --seed 1")
+    blank = pages_of_farm()
+    _ = farm("apply", input: "set 1 1\nset 2 2\nset 3 4\nset 4 8\nset 5 16\n")
+    scenarios.write_file("farm/journal", journal_between(blank, pages_of_farm()))
+
+    // It reads the journal's heading and eight pages, and the file's page 0.
+    expect run_command("farm set 5 17 --stats").stderr == "pages read: 10, written: 8\n"
+  })
+}
+
 test "a reader that goes away ends the tool with 141" with scenarios {
   with_farm(() => {
     process = start_command("farm list")
