@@ -51,3 +51,38 @@ test "another format is refused" {
   store.create("list", [1, 1, 0, 0])
   expect open("list", :reading) fails Damaged { what: "its format is unknown" }
 }
+
+// How many pages' worth of bytes the disk has read, and written.
+fn disk_traffic() -> Traffic {
+  Traffic {
+    pages_read: Disk.read_at.calls.sum(call => if call.result is :ok(size) { size } else { 0 })
+      / page.page_bytes,
+    pages_written: Disk.write_at.calls.sum(call => call.args.data.size) / page.page_bytes,
+  }
+}
+
+type PageNumber = Int where 1 <= it <= 8
+
+test "the counts of pages are the disk's" (
+  is_journal_left: Bool,
+  seen: List<PageNumber>,
+  changed: List<PageNumber>,
+) {
+  var first = scratch()
+  for word in 1..=8 { _ = first.allocate([word]) }
+  if is_journal_left { Fs.free_bytes = 12 * page.page_bytes }
+  _ = first.commit([])
+  expect io.exists("list/journal") == is_journal_left
+  Fs.free_bytes = 100 * page.page_bytes
+
+  before = disk_traffic()
+  var second = open("list", :writing)
+  for number in seen { _ = second.copy_of(number) }
+  for number in changed { second.splice(number, 0, 1, [0]) }
+  counted = second.commit([])
+  after = disk_traffic()
+  expect after.pages_read - before.pages_read == counted.pages_read
+
+  // Each page is written to the journal, after its heading, and then in place.
+  expect after.pages_written - before.pages_written == 1 + 2 * counted.pages_written
+}
