@@ -6,7 +6,7 @@
 // children, and page 0 has the root's.
 import splitmix
 import ./page { Damaged, Page, no_page }
-import ./store { Store }
+import ./store { Store, Traffic }
 
 // One version of one page.
 pub data Stamp { number: Int = no_page, digest: Int = 0 }
@@ -21,7 +21,6 @@ pub type Ledger {
   store: Store,
   room: Int,
   pub readonly top: Top = Top {},
-  pub readonly pages_read: Int = 0,
   // Its own pages, once they have been read and checked.
   nodes: Map<Int, Page> = Map(),
   // The digests that aren't in the tree yet.
@@ -50,7 +49,7 @@ pub fn adopt(take store: Store, room: Int, look: fn(Int, [Int])) -> Ledger {
     unfiled[number] = digest_of(checksum)
   }
 
-  Ledger { store, room, pages_read: unfiled.size, unfiled }
+  Ledger { store, room, unfiled }
 }
 
 // Returns the page as it was last committed, or fails.
@@ -60,7 +59,6 @@ pub fn Ledger.read(edit self, number: Int) -> Page {
 }
 
 fn Ledger.read_version(edit self, stamp: Stamp) -> Page {
-  @pages_read += 1
   (words, checksum) = @store.read_with_checksum(stamp.number)
   if digest_of(checksum) != stamp.digest { fail mixed_commits() }
   words
@@ -160,6 +158,8 @@ fn Ledger.write_node(
 }
 
 pub fn Ledger.commit(edit self, take changes: Map<Int, Page>) { @store.commit(changes) }
+
+pub fn Ledger.traffic(self) -> Traffic { @store.traffic }
 
 // Reads all of its own pages, and returns their numbers.
 pub fn Ledger.page_numbers(edit self) -> List<Int> {

@@ -12,11 +12,11 @@ import ./draws { Count, Request, TooFewFields }
 import ./fields { Field, NoSuchField, TooHeavy }
 import ./ledger
 import ./page { Damaged }
-import ./pager { Traffic }
 import ./reports
 import ./samples { AlreadyDrawn, NoSuchSample }
-import ./store { FolderError }
+import ./store { FolderError, Traffic }
 import ./survey { Survey }
+import ./pager
 
 // Keeps a list of fields, and draws from it with chances proportional to their weights.
 data Options {

@@ -352,7 +352,7 @@ test "an earlier build's journal is out of date once this one has made a change"
 
 test "a folder from before the ledger is read whole only until its first change" with scenarios {
   with_saved_farm(1, () => {
-    expect run_command("farm get 3 --stats").stderr == "pages read: 22, written: 0\n"
+    expect run_command("farm get 3 --stats").stderr == "pages read: 24, written: 0\n"
     expect farm("apply") == ""
     expect run_command("farm get 3 --stats").stderr == "pages read: 6, written: 0\n"
     expect farm("picks").bytes == saved_file(1, "picks.tsv")

@@ -8,7 +8,7 @@ import io
 import ./first_format
 import ./ledger { Ledger, Stamp, Top }
 import ./page { Damaged, Page, no_page, page_words }
-import ./store
+import ./store { Traffic }
 
 const format_mark = 0x3330_5344_4c45_4946  // "FIELDS03"
 
@@ -17,9 +17,6 @@ const second_format_mark = 0x3230_5344_4c45_4946  // "FIELDS02"
 
 // 16 MB. Unchanged pages beyond this are read again when they're needed.
 const max_cached_pages = 4096
-
-// How many times a page was read from the store, and how many pages were committed.
-pub data Traffic { pages_read: Int = 0, pages_written: Int = 0 }
 
 pub type Pager {
   ledger: Ledger,
@@ -114,7 +111,7 @@ pub fn open(folder: Path, access: store.Access, room: Int = page_words) -> Pager
     result.room == room and if result.is_blank() { result.is_sound() }
   }
 
-  opened = store.open(folder, access)
+  var opened = store.open(folder, access)
   words = opened.read(0)
   Header { size, commit_count } = read_header(words)
 
@@ -138,8 +135,7 @@ pub fn open(folder: Path, access: store.Access, room: Int = page_words) -> Pager
   Pager { ledger: checked, room, catalog: words[size..], page_count, first_free, commit_count }
 }
 
-// Page 0 was read before the ledger was opened.
-pub fn Pager.traffic(self) -> Traffic { Traffic { pages_read: 1 + @ledger.pages_read } }
+pub fn Pager.traffic(self) -> Traffic { @ledger.traffic() }
 
 // Lends a page to `look`, and returns its answer.
 pub fn Pager.read<R: Owned>(edit self, number: Int, look: fn([Int]) -> R) -> R {
@@ -271,7 +267,6 @@ pub fn Pager.verify(edit self) {
 pub fn Pager.commit(take self, catalog: [Int]) -> Traffic {
   @ledger.enter(edit @changed, edit @page_count)
   @changed[0] = header(@page_count, @first_free, @ledger.top, @commit_count + 1, catalog)
-  traffic = Traffic { ..@traffic(), pages_written: @changed.size }
   @ledger.commit(take @changed)
-  traffic
+  @ledger.traffic()
 }

@@ -7,7 +7,7 @@ import ./catalog { Catalog }
 import ./classes { Whole }
 import ./draws { Dice, Members, Pick, Request }
 import ./fields { Field }
-import ./pager { Traffic }
+import ./store { Traffic }
 import ./survey { Lent, Survey }
 
 pub data Sample { number: Whole, request: Request, picks: List<Pick> }

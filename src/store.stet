@@ -14,6 +14,9 @@ const heading_number = -1
 pub type Access = reading | writing
 pub type FolderError = has_no_list | has_list
 
+// How many pages were read from the files, and how many were committed.
+pub data Traffic { pages_read: Int = 0, pages_written: Int = 0 }
+
 pub type Store {
   folder: io.Folder,
   lock: io.Lock,
@@ -22,6 +25,7 @@ pub type Store {
   settled_count: Int,
   // Pages that are committed, and may not have reached the file.
   journal: Map<Int, Page>,
+  pub readonly traffic: Traffic = Traffic {},
 }
 
 pub fn create(path: Path, first_page: [Int]) {
@@ -63,20 +67,21 @@ fn Store.read_journal(edit self) {
   @folder.sync()
 
   journal = @folder.open("journal")
-  (number, heading, _) = read_page(journal, 0)
+  (number, heading, _) = read_page(journal, 0, edit @traffic)
   [settled_count, count] = heading else fail Damaged { what: "the journal has no heading" }
   if number != heading_number { fail Damaged { what: "the journal has no heading" } }
   if settled_count > @settled_count { fail Damaged { what: "the file of pages is cut short" } }
 
   @settled_count = settled_count
   for position in 1..=count {
-    (changed_number, words, _) = read_page(journal, position)
+    (changed_number, words, _) = read_page(journal, position, edit @traffic)
     @journal[changed_number] = words
   }
 }
 
 // Returns the page's number, its words and its checksum.
-fn read_page(file: io.File, position: Int) -> (Int, Page, Int) {
+fn read_page(file: io.File, position: Int, edit traffic: Traffic) -> (Int, Page, Int) {
+  traffic.pages_read += 1
   bytes = file.read_exact(position * page_bytes, page_bytes)
     else fail Damaged { what: "{file.name} ends before page {position}" }
   (number, words) = page.decode(bytes)
@@ -88,11 +93,11 @@ pub fn Store.page_count(self) -> Int {
   @settled_count + @journal.count((number, _) => number >= @settled_count)
 }
 
-pub fn Store.read(self, number: Int) -> Page { @read_with_checksum(number).0 }
+pub fn Store.read(edit self, number: Int) -> Page { @read_with_checksum(number).0 }
 
-pub fn Store.read_with_checksum(self, number: Int) -> (Page, Int) {
+pub fn Store.read_with_checksum(edit self, number: Int) -> (Page, Int) {
   if @journal.get(number) is some(words) { return (words, page.checksum(number, words)) }
-  (found, words, checksum) = read_page(@file, number)
+  (found, words, checksum) = read_page(@file, number, edit @traffic)
   if found != number {
     fail Damaged { what: "page {found} is where page {number} should be" }
   }
@@ -101,9 +106,9 @@ pub fn Store.read_with_checksum(self, number: Int) -> (Page, Int) {
 }
 
 // Returns the file's version of a page that the journal replaces, if the file has one that's whole.
-pub fn Store.read_replaced(self, number: Int) -> Page? {
+pub fn Store.read_replaced(edit self, number: Int) -> Page? {
   if not @journal.has(number) { return none }
-  (_, words, _) = read_page(@file, number) catch Damaged(_) { return none }
+  (_, words, _) = read_page(@file, number, edit @traffic) catch Damaged(_) { return none }
   words
 }
 
@@ -128,6 +133,7 @@ pub fn Store.commit(edit self, take changes: Map<Int, Page>) {
   claim never uses files except [Store.save_journal, Store.settle]
 
   for number, words in take changes { @journal[number] = words }
+  @traffic.pages_written += @journal.size
   @save_journal()
   @settle() catch e {
     Log.line("the change is saved, but stays in the journal for now: {e}")

@@ -14,7 +14,7 @@ fn commit_version(version: Int) {
 
 // Returns the version that's stored, and expects all of its pages to agree.
 fn stored_version() -> Int {
-  store = open("list", :reading)
+  var store = open("list", :reading)
   version = store.read(0)[0]
   expect store.page_count() == version + 1
   for number in 0..=version { expect store.read(number) == [version] }
@@ -80,7 +80,7 @@ test "a page that is changed, misplaced or missing is damage" {
   commit_version(2)
   good = io.read("list/pages")
   Fs.files["list/pages"] = concat([good[..page_bytes], good[..page_bytes], good[page_bytes + 1..]])
-  store = open("list", :reading)
+  var store = open("list", :reading)
   expect store.read(1) fails Damaged { what: "page 0 is where page 1 should be" }
   expect store.read(2) fails Damaged { what: "page 2 of list/pages fails its checksum" }
   expect store.read(3) fails Damaged { what: "list/pages ends before page 3" }
@@ -113,8 +113,8 @@ test "a commit goes to the folder that was opened, even if another has taken its
   Fs.free_bytes = 4 * page_bytes
   store.commit(version_pages(2))
   _ = take store
-  expect open("list", :reading).read(0) == [7]
-  expect open("archive", :reading).read(0) == [2]
+  var new = open("list", :reading), moved = open("archive", :reading)
+  expect new.read(0) == [7] and moved.read(0) == [2]
 }
 
 test "a list that's made in a folder that was never synced survives a power cut" {

@@ -7,9 +7,9 @@ import ./classes { Class, Whole, class_count }
 import ./draws { Members }
 import ./fields { Field, Place, Tables, Totals }
 import ./page { page_words }
-import ./pager { Pager, Traffic }
+import ./pager { Pager }
 import ./plain_tables { PlainTables }
-import ./store { Access }
+import ./store { Access, Traffic }
 
 pub data Survey {
   pages: Pager,
