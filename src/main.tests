@@ -298,6 +298,16 @@ test "an old journal doesn't undo what was done after it" with scenarios {
   })
 }
 
+test "a list that has lost its file of pages is damaged" with scenarios {
+  with_farm(() => {
+    before = pages_of_farm()
+    _ = farm("set 7 41")
+    scenarios.write_file("farm/journal", journal_between(before, pages_of_farm()))
+    scenarios.remove_file("farm/pages")
+    expect run_command("farm list") == failure(4, "farm is damaged: its file of pages is missing")
+  })
+}
+
 // Folders that earlier builds wrote, with what those builds printed. See saved_folders/make.sh.
 const saved_folders = embed "saved_folders/"
 
