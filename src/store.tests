@@ -35,6 +35,17 @@ test "a list has to be created, and only once" {
   expect stored_version() == 0
 }
 
+test "whatever a folder holds, it has no list just when one can be made there" {
+  io.make_folders("list")
+  for name in ["pages", "journal", "notes"] {
+    if each(false, true) { io.save("list/{name}", page.encode(0, [0])) }
+  }
+
+  var has_no_list = false
+  _ = open("list", each(Access.all)) catch e { has_no_list = e is FolderError(:has_no_list) }
+  if has_no_list { create("list", [0]) } else { expect create("list", [0]) fails :has_list }
+}
+
 test "a power cut leaves a whole version, and no older than the last that was committed" {
   create("list", [0])
   Disk.garbles_torn_writes = true
