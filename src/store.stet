@@ -28,10 +28,12 @@ pub type Store {
   pub readonly traffic: Traffic = Traffic {},
 }
 
+fn has_list(folder: io.Folder) -> Bool { folder.exists("pages") or folder.exists("journal") }
+
 pub fn create(path: Path, first_page: [Int]) {
   folder = io.Folder.open_or_create(path)
   _lock = folder.lock()
-  if folder.exists("pages") or folder.exists("journal") { fail FolderError.has_list }
+  if has_list(folder) { fail FolderError.has_list }
   folder.save("pages", page.encode(0, first_page))
 }
 
@@ -43,7 +45,8 @@ pub fn open(path: Path, access: Access) -> Store {
   }
 
   lock = folder.lock(shared: access is :reading)
-  if not folder.exists("pages") { fail FolderError.has_no_list }
+  if not has_list(folder) { fail FolderError.has_no_list }
+  if not folder.exists("pages") { fail Damaged { what: "its file of pages is missing" } }
   file = match access {
     :reading => folder.open("pages")
     :writing => folder.open_to_write("pages", create: false, durable: false)
