@@ -10,6 +10,14 @@
 - **How many pages are "a few"?** Refusing pages that are out of date nearly doubles the count, to
   about 26 read and 12 written for a change among ten million fields. Here that's taken to be better
   than a wrong pick.
+- **Should a batch have to mark its end?** Here it needn't, and its last line needs no line ending.
+  So if a pipe's writer dies, what has arrived is applied, and `set 7 4000` can become `set 7 4`.
+  Requiring a last line ending would stop that one, and refuse some files that were typed by hand.
+- **Is there a largest sample?** Here there's none with `--repeats`, and a pick takes about 65 bytes
+  of memory. So a mistyped count of billions holds up other commands until memory runs out.
+- **Does a list have to survive two lost writes at once?** If a disk loses the writes to both page 0
+  and the ledger's root, a draw that reads no newer page announces its pick with the old odds. Here
+  that's accepted, and `check` is the way to find it. Ruling it out needs a record kept elsewhere.
 
 ## Rules that must always hold
 
@@ -41,9 +49,11 @@
 - A command keeps to the folder that it opened, even if that's renamed. The folder may be a link, but
   the files in it may not.
 - A change has succeeded once its journal is saved. If the pages then can't be written, as on a full
-  disk, the command warns and exits with 0, and the next change finishes the work.
+  disk, the command warns and exits with 0, and the next change finishes the work. That needs room
+  for a second copy of the journal, and until then every command reads the whole journal.
 - The file `journal` is part of the list while it exists, so copy the whole folder, and to a new
   place. Remove a journal only if it's reported as older than the file of pages, and then run `check`.
+- A journal doesn't take the permissions of `pages`. To keep a list private, protect its folder.
 - The file of pages never shrinks. Freed pages are used again.
 - A command reports damage only in the pages that it needs. `check` reads them all.
 - A folder from before the ledger is read whole by every command, until its first change or new

@@ -60,7 +60,8 @@ its output in memory, which was 720 MB for that load.
 with the longer steps in src/proofs/. Each is about one transaction. It supposes that the store
 begins sound, as a blank one is proved to be, and that the pages that are read are that store's
 (`is_faithful` in src/pager.stet). It says what's true if the step succeeds. That steps do succeed,
-and that the next command reads back what this one committed, are only tested.
+and that the next command reads back what this one committed, are only tested. So is the ledger,
+including how it finds room for its own pages.
 
 - Each weight belongs to exactly one class.
 - A paged array acts as a plain list does, with no holes, and a tree finds, puts and removes keys as
@@ -91,13 +92,15 @@ is proved apart from them, one operation at a time.
   touches the file of pages only after the journal is saved, and writes only those pages, each in
   its own place. It removes the journal only after it has written them all, and then synced the
   file. The journal's bytes, and that the pager gives the store all its changes, are only tested.
+- A store's files are only reached through an open folder, and never by their paths.
 
 ## What's only tested, or checked at run time
 
 - Kills, power cuts and disk errors at each file operation, and commands that run at once, on a
   simulated machine: a change is whole or absent, the picks and the generator are saved together,
   and an announced pick stands. A script also kills the real program.
-- Reading commands and batches, the printed tables, `list`, `check`, and `picks` with no number.
+- Reading commands and batches, that a refused batch saves nothing, the printed tables, `list`,
+  `check`, `--stats`, and `picks` with no number.
 - The generator, xoshiro256**, only by its frequencies, with totals up to 2^63 - 1. The exact odds
   suppose uniform numbers. It isn't cryptographic, so anyone who has the seed or the files can
   foresee the picks.
@@ -107,5 +110,7 @@ is proved apart from them, one operation at a time.
 - Each page is checked whenever it's read, against its own checksum and against the ledger. The
   ledger itself is only tested, by putting old pages back. The checksums have 32 bits, so they guard
   against accidents, and not against tampering. If both page 0 and the ledger's root are put back,
-  the store looks as it did then until a newer page is read, and nothing can tell that a whole
-  folder is an old copy.
+  the store looks as it did then until a newer page is read, so a draw can print the old odds.
+  Nothing can tell that a whole folder is an old copy.
+- That an old journal is refused, by mixing the files from each two moments of a list's history. A
+  journal from some other list isn't always noticed.
