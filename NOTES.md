@@ -2,27 +2,17 @@
 
 ## Open questions about the spec
 
-- **Which fields are "eligible"?** The spec doesn't say. Here a field is eligible if its weight is
-  above 0 and the same sample hasn't picked it yet. A sample can ask for repeats instead. Either
-  way, a picked field stays in the list, and a later sample may pick it again.
-- **What names a field?** Here it's a whole number, so that every record has the same size. A survey
-  whose fields have names has to number them.
-- **How many pages are "a few"?** Refusing pages that are out of date nearly doubles the count, to
-  about 26 read and 12 written for a change among ten million fields. Here that's taken to be better
-  than a wrong pick.
 - **Should a batch have to mark its end?** Here it needn't, and its last line needs no line ending.
   So if a pipe's writer dies, what has arrived is applied, and `set 7 4000` can become `set 7 4`.
   Requiring a last line ending would stop that one, and refuse some files that were typed by hand.
 - **Is there a largest sample?** Here there's none with `--repeats`, and a pick takes about 65 bytes
   of memory. So a mistyped count of billions holds up other commands until memory runs out.
-- **Does a list have to survive two lost writes at once?** If a disk loses the writes to both page 0
-  and the ledger's root, a draw that reads no newer page announces its pick with the old odds. Here
-  that's accepted, and `check` is the way to find it. Ruling it out needs a record kept elsewhere.
 
 ## Rules that must always hold
 
 1. Given uniform random numbers, an eligible field's chance in a draw is exactly its weight over the
-   total weight of the eligible fields, and those are the odds that are printed.
+   total weight of the eligible fields, and those are the odds that are printed. A field is
+   eligible if it weighs more than 0 and, without `--repeats`, this sample hasn't picked it.
 2. A pick that has been announced is never redrawn or changed, whether by a kill, a power cut or a
    later correction.
 3. A sample's picks and the generator's state are saved together or not at all.
@@ -30,12 +20,17 @@
    says where. Each class's total is exact.
 5. A correction is saved whole or not at all, changes no other field, and isn't lost once the
    command has succeeded.
-6. A draw or a change of weight touches only a few pages, however long the list is.
+6. A draw or a change of weight touches only a few pages, however long the list is. Today's counts
+   are "a few", and mustn't rise: about 26 read and 12 written for a change among ten million fields.
 7. A page or a journal that fails its checksum, or is out of date, is reported and never drawn from.
+   The exception is a disk that loses the writes to both page 0 and the ledger's root. A draw that
+   reads no newer page then announces its pick with the old odds, and `check` is the way to find it.
 8. A folder that an earlier build wrote keeps its list, its picks and its generator's state.
 
 ## Other rules
 
+- Fields are named by whole numbers, so a survey whose fields have names has to number them.
+- A picked field stays in the list, and a later sample may pick it again.
 - A sample's number can't be used again. Asking for it with another count, or with `--repeats`
   changed, is refused.
 - A sample with too few eligible fields is refused whole, and uses up no random numbers.
