@@ -106,6 +106,21 @@ test "a comment that ends with a bare CR doesn't hide the lines after it" with s
   })
 }
 
+fn cut_short(line: Int) -> CommandResult {
+  failure(1, "line {line}: it has no line ending (LF or CR LF), and may have been cut short")
+}
+
+test "a batch that's cut short is refused" with scenarios {
+  with_farm(() => {
+    expect farm("apply", input: "set 7 4000\r\nset 3 0\n") == ""
+    expect run_command("farm apply", input: "set 3 50\nset 7 4") == cut_short(2)
+    scenarios.write_file("batch", "remove 7\n# the northern fie")
+    expect run_command("farm apply batch") == cut_short(2)
+    expect farm("apply", input: "") == ""
+    expect farm("list") == "field\tweight\n3\t0\n7\t4000\n12\t10\n"
+  })
+}
+
 table Ending | text: Str {
   lf         | "\n"
   cr_lf      | "\r\n"
