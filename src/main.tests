@@ -158,6 +158,31 @@ test "however its lines end, a batch is made whole or refused" (batch: Batch) wi
   })
 }
 
+test "wherever a batch stops, only whole lines are made, or else nothing is" with scenarios {
+  mark = each("", "\u{feff}")
+  ending = each("\n", "\r\n")
+  source = each("-", "batch")
+  lines = ["set 7 4000", "# set 7 0", "  ", "", "remove 12"].map(line => line + ending)
+  batch = mark + lines.join("")
+  with_farm(() => {
+    before = pages_of_farm()
+    for size in 0..=batch.size {
+      scenarios.write_file("farm/pages", before)
+      arrived = batch.bytes[..size]
+      scenarios.write_file("batch", arrived)
+      result = run_command("farm apply {source}", input: arrived)
+      whole = arrived.count(byte => byte == '\n')
+      if size == 0 or size == mark.size + lines[..whole].sum(line => line.size) {
+        expect result == CommandResult {}
+        expect farm("get 7") == if whole > 0 { "4000\n" } else { "40\n" }
+        expect farm("list").contains("12\t") == (whole < lines.size)
+      } else {
+        expect result == cut_short(whole + 1) and pages_of_farm() == before
+      }
+    }
+  })
+}
+
 const heading = "sample\tdraw\tfield\todds\n"
 
 test "a sample lists each draw's odds, among the fields that were still eligible" with scenarios {
