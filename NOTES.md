@@ -2,9 +2,6 @@
 
 ## Open questions about the spec
 
-- **Should a batch have to mark its end?** Here it needn't, and its last line needs no line ending.
-  So if a pipe's writer dies, what has arrived is applied, and `set 7 4000` can become `set 7 4`.
-  Requiring a last line ending would stop that one, and refuse some files that were typed by hand.
 - **Is there a largest sample?** Here there's none with `--repeats`, and a pick takes about 65 bytes
   of memory. So a mistyped count of billions holds up other commands until memory runs out.
 
@@ -26,6 +23,7 @@
    The exception is a disk that loses the writes to both page 0 and the ledger's root. A draw that
    reads no newer page then announces its pick with the old odds, and `check` is the way to find it.
 8. A folder that an earlier build wrote keeps its list, its picks and its generator's state.
+9. A batch that stops in the middle of a line changes nothing.
 
 ## Other rules
 
@@ -39,7 +37,10 @@
 - Removing a field that isn't listed is refused, even in a batch. So a batch with removals that is
   run twice is refused the second time, unless it also adds those fields.
 - A batch's lines take effect in order. Blank lines, and those that begin with `#`, are skipped.
-  Lines end with LF or CR LF, and a batch with a CR in the middle of a line is refused.
+  A batch with a CR in the middle of a line is refused. A byte-order mark at the start isn't part of
+  a line, so a batch that has nothing else is empty.
+- A batch is read to its end before it's tried, so a line that's unreadable or cut short is reported
+  ahead of an earlier one that the list would refuse.
 - Commands that change the list take turns, and wait for as long as that takes.
 - A command keeps to the folder that it opened, even if that's renamed. The folder may be a link, but
   the files in it may not.

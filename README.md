@@ -31,6 +31,10 @@ are the field's weight over the total of the fields that were still eligible: wi
 sample doesn't pick a field twice. They are the odds of that one draw, and not the chance of being
 somewhere in the sample. `--stats` says how many pages a command read and wrote.
 
+Every line of a batch has to end with LF or CR LF, even a last one that's a comment or only spaces.
+Otherwise the batch may have been cut short, and is refused. There's no end marker, so a cut exactly
+between two lines can't be noticed, and the lines before it are made.
+
 The exit code is 1 if the request was refused, 2 for a wrong command line, 3 if a file or the output
 failed, and 4 if the store is damaged. After a kill or a 3, the change was made whole or not at all,
 so just run the `draw` again to get its picks.
@@ -99,7 +103,7 @@ is proved apart from them, one operation at a time.
 - Kills, power cuts and disk errors at each file operation, and commands that run at once, on a
   simulated machine: a change is whole or absent, the picks and the generator are saved together,
   and an announced pick stands. A script also kills the real program.
-- Reading commands and batches, that a refused batch saves nothing, the printed tables, `list`,
+- Reading commands and batches, that a batch that's refused or cut short saves nothing, the printed tables, `list`,
   `check`, `--stats`, and `picks` with no number.
 - The generator, xoshiro256**, only by its frequencies, with totals up to 2^63 - 1. The exact odds
   suppose uniform numbers. It isn't cryptographic, so anyone who has the seed or the files can

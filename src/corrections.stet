@@ -1,5 +1,5 @@
 // A batch of corrections. Each line is `set FIELD WEIGHT` or `remove FIELD`, or else it's blank or
-// begins with #.
+// begins with #. Every line ends with LF or CR LF, so that one that was cut short can be told.
 import ./classes { Whole }
 import ./fields { Field, NoSuchField, TooHeavy }
 import ./survey { Survey }
@@ -7,8 +7,16 @@ import ./survey { Survey }
 pub type Correction = set(Field) | remove(id: Whole)
 pub data Line { number: Int, correction: Correction }
 
-pub type Problem = unreadable | bare_cr | no_such_field(NoSuchField) | too_heavy(TooHeavy)
+pub type Problem =
+  | unreadable
+  | bare_cr
+  | no_ending
+  | no_such_field(NoSuchField)
+  | too_heavy(TooHeavy)
+
 pub data BadLine { number: Int, problem: Problem }
+
+const byte_order_mark = "\u{feff}"
 
 fn whole(word: [u8]) -> Whole? { Whole.of(try word.parse_digits(10)) }
 
@@ -21,8 +29,12 @@ fn parse(words: [[u8]]) -> Correction? {
   }
 }
 
-// Returns none for a line that has nothing to do.
-pub fn parse_line(number: Int, text: [u8]) -> Line? {
+// Returns none for a line that has nothing to do. `is_ended` says whether an LF came after the
+// bytes.
+pub fn parse_line(number: Int, bytes: [u8], is_ended: Bool) -> Line? {
+  text = if number == 1 { bytes.strip_prefix(byte_order_mark) else bytes } else { bytes }
+  if not is_ended and not text.is_empty() { fail BadLine { number, problem: :no_ending } }
+
   // It would be several lines to its author, and a comment would hide those after it.
   if text.trim().has('\r') { fail BadLine { number, problem: :bare_cr } }
 
@@ -46,9 +58,10 @@ pub fn apply(edit survey: Survey, lines: [Line]) {
 }
 
 test "lines are read" {
-  expect parse_line(1, " set\t7  40 ")?.correction == Correction.set(Field { id: 7, weight: 40 })
-  expect parse_line(1, "remove 007")?.correction == Correction.remove(7)
-  expect parse_line(1, each("", "  ", "# set 7 40")) is none
+  expect parse_line(1, " set\t7  40 ", true)?.correction
+    == Correction.set(Field { id: 7, weight: 40 })
+  expect parse_line(1, "remove 007", true)?.correction == Correction.remove(7)
+  expect parse_line(1, each("", "  ", "# set 7 40"), true) is none
 }
 
 test "anything else is refused" {
@@ -61,5 +74,5 @@ test "anything else is refused" {
     "remove",
     "7 40",
   )
-  expect parse_line(5, text) fails BadLine { number: 5, problem: :unreadable }
+  expect parse_line(5, text, true) fails BadLine { number: 5, problem: :unreadable }
 }

@@ -105,13 +105,16 @@ fn draw(folder: Path, number: Whole, request: Request) -> Outcome {
 }
 
 fn read_corrections(path: Path?) -> List<corrections.Line> {
-  var lines = List<corrections.Line>(), number = 0
-  io.reader_or_stdin(path).each_line(text => {
+  var input = io.reader_or_stdin(path), lines = List<corrections.Line>(), number = 0
+  loop {
+    start = input.position()
+    text = input.read_until('\n') else return lines
     number += 1
-    if corrections.parse_line(number, text) is some(line) { lines.push(line) }
-  })
 
-  lines
+    // The LF is read but isn't returned, so only the position shows that there was one.
+    is_ended = input.position() > start + text.size
+    if corrections.parse_line(number, text, is_ended) is some(line) { lines.push(line) }
+  }
 }
 
 fn run(folder: Path, command: Command) -> Outcome {
@@ -157,6 +160,7 @@ fn describe(problem: corrections.Problem) -> Text {
   match problem {
     :unreadable => "expected `set FIELD WEIGHT` or `remove FIELD`, with whole numbers below 2^63"
     :bare_cr => "a line has to end with LF or CR LF, and not with CR alone"
+    :no_ending => "it has no line ending (LF or CR LF), and may have been cut short"
     :no_such_field(missing) => "there's no field {missing.id}"
     :too_heavy(_) => "the total weight would be above {Int.max_value()}"
   }

@@ -76,7 +76,7 @@ test "a batch is made in order, from a file or standard input" with scenarios {
   with_farm(() => {
     scenarios.write_file(
       "spring",
-      "# Remeasured\r\nset 7 44\r\n\r\nset 5 1\r\nremove 5\r\nset 7 45",
+      "# Remeasured\r\nset 7 44\r\n\r\nset 5 1\r\nremove 5\r\nset 7 45\r\n",
     )
     expect farm("apply spring") == "" and farm("apply", input: "remove 3\n") == ""
     expect farm("apply -", input: "set 12 11\n") == ""
@@ -101,7 +101,9 @@ test "a batch with a bad line changes nothing" with scenarios {
 
 test "a comment that ends with a bare CR doesn't hide the lines after it" with scenarios {
   with_farm(() => {
-    expect run_command("farm apply", input: "# Remeasured\rset 7 44\rremove 3\r")
+    batch = "# Remeasured\rset 7 44\rremove 3\r"
+    expect run_command("farm apply", input: batch) == cut_short(1)
+    expect run_command("farm apply", input: batch + "\n")
       == failure(1, "line 1: a line has to end with LF or CR LF, and not with CR alone")
   })
 }
@@ -118,6 +120,13 @@ test "a batch that's cut short is refused" with scenarios {
     expect run_command("farm apply batch") == cut_short(2)
     expect farm("apply", input: "") == ""
     expect farm("list") == "field\tweight\n3\t0\n7\t4000\n12\t10\n"
+  })
+}
+
+test "an unreadable line is reported before a later one that's cut short" with scenarios {
+  with_farm(() => {
+    expect run_command("farm apply", input: "set 3\nset 7 4")
+      == failure(1, "line 1: {describe(:unreadable)}")
   })
 }
 
