@@ -244,6 +244,21 @@ test "the generator goes on from where the last sample left it" with scenarios {
     == apart.lines().map(line => line.split('\t').get(2))
 }
 
+test "a sample of more than a million repeats is refused, and uses nothing up" with scenarios {
+  with_farm(() => {
+    before = pages_of_farm()
+    expect run_command("farm draw 1 {each(1_000_001, 2_027_000_000, Int.max_value())} --repeats")
+      == failure(1, "a sample with --repeats may have at most 1000000 picks")
+    expect pages_of_farm() == before
+    expect farm("apply", input: "set 7 4000\nset 3 0\nremove 12\n") == ""
+    expect farm("draw 1 2 --repeats") == heading + "1\t1\t7\t4000/4000\n1\t2\t7\t4000/4000\n"
+
+    // Without repeats, only the list limits a sample.
+    expect run_command("farm draw 2 1000001")
+      == failure(1, "too few fields weigh more than 0: there are 1")
+  })
+}
+
 test "damage to any page is reported, and nothing is drawn from it" with scenarios {
   with_farm(() => {
     _ = farm("draw 1 1")
