@@ -52,6 +52,9 @@ claim before io.with_stdout(_) {
   after draws.draw_sample returned _ { store.Store.save_journal returned _ }
 }
 
+// No count makes a draw run on: a sample is limited by the list's size, or else to a million picks.
+claim before draws.draw_sample(request) { not request.allows_repeats or request.count <= 1_000_000 }
+
 // A page is only read by way of the ledger, apart from page 0 and a store that has no ledger yet.
 claim never uses store.Store.read_with_checksum except [
   ledger.Ledger.read_version,
