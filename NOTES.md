@@ -2,8 +2,7 @@
 
 ## Open questions about the spec
 
-- **Is there a largest sample?** Here there's none with `--repeats`, and a pick takes about 65 bytes
-  of memory. So a mistyped count of billions holds up other commands until memory runs out.
+None.
 
 ## Rules that must always hold
 
@@ -32,6 +31,8 @@
 - A sample's number can't be used again. Asking for it with another count, or with `--repeats`
   changed, is refused.
 - A sample with too few eligible fields is refused whole, and uses up no random numbers.
+- A sample that's refused for its count uses up neither its number nor any random numbers. One that
+  an earlier build saved with more than 1000000 repeats is still printed by `draw` and `picks`.
 - `picks` lists the samples in the order that they were drawn, with the odds that they had then.
 - The same seed, and the same corrections and draws in the same order, give the same picks.
 - Removing a field that isn't listed is refused, even in a batch. So a batch with removals that is

@@ -29,7 +29,8 @@ Build it with `stet release -o out/fielddraw`, and put `out` on your PATH.
 Fields, weights and samples are whole numbers below 2^63, and so is the total weight. A draw's odds
 are the field's weight over the total of the fields that were still eligible: without `--repeats`, a
 sample doesn't pick a field twice. They are the odds of that one draw, and not the chance of being
-somewhere in the sample. `--stats` says how many pages a command read and wrote.
+somewhere in the sample. A new sample with `--repeats` may have at most 1000000 picks. `--stats` says
+how many pages a command read and wrote.
 
 Every line of a batch has to end with LF or CR LF, even a last one that's a comment or only spaces.
 Otherwise the batch may have been cut short, and is refused. There's no end marker, so a cut exactly
@@ -83,7 +84,9 @@ is proved apart from them, one operation at a time.
 
 - Every draw of a sample is from just the eligible fields, each once, with exact class totals. So
   without `--repeats` no field is picked twice, and a pick's odds are its listed weight over the
-  list's total, less the earlier picks. A sample is refused as too large just when it is.
+  list's total, less the earlier picks. A sample is refused for too few fields just when there are.
+- No new sample with `--repeats` has more than 1000000 picks. Only a larger new one is refused for
+  that, and then nothing is drawn or saved.
 - A draw chooses its class once, and retries within it, with a fresh roll for each choice. The rolls
   that lead to an eligible field are exactly its weight's share, and none leads to any other field
   (src/odds.stet). That was proved by counting rolls, and the short step from those counts to a

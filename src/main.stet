@@ -13,7 +13,7 @@ import ./fields { Field, NoSuchField, TooHeavy }
 import ./ledger
 import ./page { Damaged }
 import ./reports
-import ./samples { AlreadyDrawn, NoSuchSample }
+import ./samples { AlreadyDrawn, NoSuchSample, TooManyPicks, max_picks_with_repeats }
 import ./store { FolderError, Traffic }
 import ./survey { Survey }
 import ./pager
@@ -186,6 +186,8 @@ fn main() -> u8 {
       BadLine(line) => complain(refused, "line {line.number}: {describe(line.problem)}")
       TooFewFields(few) =>
         complain(refused, "too few fields weigh more than 0: there are {few.eligible}")
+      TooManyPicks(_) =>
+        complain(refused, "a sample with --repeats may have at most {max_picks_with_repeats} picks")
       NoSuchSample(missing) => complain(refused, "there's no sample {missing.number}")
       AlreadyDrawn(drawn) => complain(refused, already_drawn(drawn))
       Damaged(damage) => complain(damaged, "{name} is damaged: {damage.what}")

@@ -17,6 +17,10 @@ pub data NoSuchSample { number: Whole }
 // The sample's number is taken, by one that was drawn for this other request.
 pub data AlreadyDrawn { number: Whole, request: Request }
 
+// This limits only new samples. An earlier build may have saved a larger one.
+pub const max_picks_with_repeats = 1_000_000
+pub data TooManyPicks {}
+
 data Generator { state: random.Rng }
 
 Generator is Dice {
@@ -99,6 +103,13 @@ pub fn find_or_draw(take survey: Survey, number: Whole, request: Request) -> (Sa
     last find(_, sought) returned saved and sought == number and saved is none
   }
 
+  // Just a new sample of over a million repeats is refused for its count, and that uses nothing up.
+  claim (fails TooManyPicks)
+    == (request.allows_repeats and request.count > 1_000_000 and find returned none)
+  claim if fails TooManyPicks(_) {
+    draws.draw_sample never called and Survey.commit never called
+  }
+
   // The answer is what was found, or else the picks that were drawn and then committed.
   claim if succeeds {
     (last find returned saved and saved == result.0 and Survey.commit never called)
@@ -127,6 +138,8 @@ pub fn find_or_draw(take survey: Survey, number: Whole, request: Request) -> (Sa
     if saved.request != request { fail AlreadyDrawn { number, request: saved.request } }
     return (saved, survey.pages.traffic())
   }
+
+  if request.allows_repeats and request.count > max_picks_with_repeats { fail TooManyPicks {} }
 
   var generator = Generator { state: survey.catalog.generator }, lent = Lent(survey)
   picks = with Members = edit lent, Dice = edit generator { draws.draw_sample(request) }

@@ -1,3 +1,5 @@
+import system { FakeDisk }
+
 // With 11 degrees of freedom, a fair tally is above this once in a thousand seeds.
 const unlikely_chi_squared = 31.3
 
@@ -18,4 +20,16 @@ test "rolls below a limit near 2^63 are even, in their high digits and in their 
   }
 
   expect chi_squared(high) < unlikely_chi_squared and chi_squared(low) < unlikely_chi_squared
+}
+
+test "a larger sample that an earlier build saved is still found"
+    with Fs, Disk, FileInfo, FileControl = FakeDisk.new() {
+  set_time_limit(120s)
+  request = Request { count: 1_000_001, allows_repeats: true }
+  pick = Pick { field: Field { id: 7, weight: 40 }, total: 40 }
+  sample = Sample { number: 50, request, picks: List.filled(request.count, pick) }
+  survey.create("list", 1)
+  var opened = survey.open("list", :writing)
+  record(edit opened, sample)
+  expect find_or_draw(opened, 50, request).0 == sample
 }
