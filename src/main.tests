@@ -362,6 +362,33 @@ test "an old journal doesn't undo what was done after it" with scenarios {
   })
 }
 
+const other_journal = "farm is damaged: its journal doesn't belong with these pages"
+
+test "another list's journal doesn't replace this one's fields and picks" with scenarios {
+  scenarios.run(main, autostart: false, () => {
+    for command in ["init --seed 1", "set 3 50", "set 3 51"] { _ = farm(command) }
+    before = pages_of_farm()
+    _ = farm("set 3 52")
+    journal = journal_between(before, pages_of_farm())
+
+    scenarios.remove_file("farm/pages")
+    for command in ["init --seed 1", "set 7 40"] { _ = farm(command) }
+    announced = farm("draw 1 1")
+    pages = pages_of_farm()
+    scenarios.write_file("farm/journal", journal)
+    for command in [
+      "list", "picks", "picks 1", "draw 1 1", "draw 2 1", "get 3", "classes", "check", "set 7 41",
+      "remove 3", "apply",
+    ] {
+      expect run_command("farm {command}") == failure(4, other_journal)
+    }
+
+    expect pages_of_farm() == pages and scenarios.read_file_bytes("farm/journal") == journal
+    scenarios.remove_file("farm/journal")
+    expect farm("list") == "field\tweight\n7\t40\n" and farm("draw 1 1") == announced
+  })
+}
+
 test "a list that has lost its file of pages is damaged" with scenarios {
   with_farm(() => {
     before = pages_of_farm()
