@@ -86,3 +86,103 @@ test "the counts of pages are the disk's" (
   // Each page is written to the journal, after its heading, and then in place.
   expect after.pages_written - before.pages_written == 1 + 2 * counted.pages_written
 }
+
+// Keeps a number in page 1 and adds a page, so that the file has to grow.
+fn save_number(folder: Path, number: Int) {
+  var pages = open(folder, :writing)
+  _ = pages.allocate([number])
+  pages.splice(1, 0, 1, [number])
+  _ = pages.commit([])
+}
+
+fn saved_number(folder: Path) -> Int {
+  var pages = open(folder, :reading)
+  pages.verify()
+  if pages.page_count == 1 { 0 } else { pages.copy_of(1)[0] }
+}
+
+type Few = Int where 0 <= it <= 14
+type Mishap = kill(after: Few) | disk_error(after: Few) | full_disk(free_pages: Few)
+type Mishaps = List<(Mishap, u8?)> where it.size <= 8
+
+// Each mishap may be followed by a power cut, whose seed says what's lost.
+test "a list's own journal is finished after any run of mishaps" (mishaps: Mishaps) {
+  create("list", [])
+  Disk.garbles_torn_writes = true
+  var last = 0
+  for at, (mishap, power_cut) in mishaps {
+    match mishap {
+      :kill(after) => Disk.failing_changes = [after] + List.filled(20, 0)
+      :disk_error(after) => Disk.failing_changes = [after]
+      :full_disk(free_pages) => Fs.free_bytes = free_pages * page.page_bytes
+    }
+
+    var is_saved = true
+    save_number("list", 100 + at) catch io.Error(_) { is_saved = false }
+    (Disk.failing_changes, Fs.free_bytes) = ([], 1000 * page.page_bytes)
+    if power_cut is some(seed) { Disk.restart(seed) }
+    found = saved_number("list")
+    expect found == 100 + at or (found == last and not is_saved)
+    last = found
+  }
+
+  save_number("list", 7)
+  expect saved_number("list") == 7 and not io.exists("list/journal")
+}
+
+// Where a commit stops: at its end, or with its journal still there and the pages new or old.
+type Stop = at_end | after_pages | before_pages
+type Number = Int where 1 <= it <= 2
+type Commits = List<(Number, Stop)> where it.size <= 3
+
+// A model of a folder. `history` names the list, and then has each number that was saved. The file
+// of pages has its first `written` items, and had `finished` of them when there last was no
+// journal.
+data Folder { history: List<Int>, written: Int = 1, finished: Int = 1 }
+
+fn Folder.commit(edit self, name: Str, commits: [(Number, Stop)]) {
+  for (number, stop) in commits {
+    before = io.read("./{name}/pages")
+    if stop is not :at_end { FileControl.remove_in.answer_next(:failed(:denied)) }
+    save_number("./{name}", number)
+    @history.push(number)
+    match stop {
+      :at_end => (@written, @finished) = (@history.size, @history.size)
+      :after_pages => @written = @history.size
+      :before_pages => Fs.files["{name}/pages"] = before
+    }
+  }
+}
+
+test "a journal is believed just beside the pages that it was written for" (
+  shared: Commits,
+  only_north: Commits,
+  only_south: Commits,
+) {
+  var north = Folder { history: [1] }, south = Folder { history: [2] }
+  create("north", [])
+  north.commit("north", shared)
+  if each(false, true) {
+    create("south", [])
+    south.commit("south", shared)
+  } else {
+    for name in io.list_names("north") { Fs.files["south/{name}"] = io.read("north/{name}") }
+    south = copy north
+  }
+
+  north.commit("north", only_north + [(1, each(Stop.after_pages, :before_pages))])
+  south.commit("south", only_south)
+  (pages, journal) = (io.read("south/pages"), io.read("north/journal"))
+  Fs.files["south/journal"] = journal
+
+  if south.written >= north.finished and north.history.starts_with(south.history[..south.written]) {
+    expect saved_number("south") == 1
+    save_number("south", 7)
+    expect saved_number("south") == 7 and not io.exists("south/journal")
+  } else {
+    var complaint = ""
+    save_number("south", 7) catch Damaged(damage) { complaint = damage.what }
+    expect complaint.starts_with("its journal doesn't belong with these pages")
+    expect io.read("south/pages") == pages and io.read("south/journal") == journal
+  }
+}
