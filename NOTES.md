@@ -2,7 +2,9 @@
 
 ## Open questions about the spec
 
-None.
+- **May a journal grow by a page for every 510 changes in a row that are left unfinished?** It keeps
+  a number for each, to tell its own pages from a copy's, so a command then reads one page more than
+  it did. Rule 6 says that the counts mustn't rise, but here rule 10 is taken to come first.
 
 ## Rules that must always hold
 
@@ -23,6 +25,9 @@ None.
    reads no newer page then announces its pick with the old odds, and `check` is the way to find it.
 8. A folder that an earlier build wrote keeps its list, its picks and its generator's state.
 9. A batch that stops in the middle of a line changes nothing.
+10. A journal never changes a list that it wasn't written for, within the limit that README.md gives.
+    A list's own journal is never refused, after any run of kills, power cuts and full disks, in a
+    folder that was moved or copied whole, or if an earlier build left it.
 
 ## Other rules
 
@@ -49,11 +54,12 @@ None.
   disk, the command warns and exits with 0, and the next change finishes the work. That needs room
   for a second copy of the journal, and until then every command reads the whole journal.
 - The file `journal` is part of the list while it exists, so copy the whole folder, and to a new
-  place. Remove a journal only if it's reported as older than the file of pages, and then run `check`.
+  place. Remove a journal only if it's reported as not belonging with the pages, and run `check`.
+- Beside a journal that doesn't belong, every command that opens the list exits with 4, prints
+  nothing on standard output, and changes neither file.
 - A journal doesn't take the permissions of `pages`. To keep a list private, protect its folder.
 - The file of pages never shrinks. Freed pages are used again.
 - A command reports damage only in the pages that it needs. `check` reads them all.
 - A folder from before the ledger is read whole by every command, until its first change or new
   sample saves a ledger.
-- A change or a new sample brings a folder to the latest format, which earlier builds refuse. Until
-  then, an old journal in it isn't noticed.
+- A change or a new sample brings a folder to the latest format, which earlier builds refuse.

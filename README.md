@@ -51,8 +51,24 @@ picks, the generator's state and any other changed pages are committed by one jo
 
 A ledger keeps a digest of every page's checksum, so that a page that's intact but out of date is
 refused as damage (src/ledger.stet). A folder from before the ledger gains one at its next change,
-and `fielddraw DIR apply < /dev/null` is enough for that. Page 0 counts the commits, so a journal
-that's older than the file of pages is refused too.
+and `fielddraw DIR apply < /dev/null` is enough for that.
+
+Page 0 has a digest of the page 0 before it, going back to a random number that `init` chose. A
+journal knows each page 0 that its own file could have, and beside any other it's refused as damage
+(src/lineage.stet). That covers an old journal, another list's, and one from a copy that has had
+different changes. Remove it, and the list is as it was.
+
+**The limit.** A journal is believed where the file's page 0 can't show whose it is:
+
+- That page is one that it was written for, as in a copy whose pages have had no changes of their
+  own, or just the same ones. Two lists that earlier builds made with one seed and the same changes
+  count as copies.
+- The file's page 0 fails its checksum, as it may after a power cut.
+- An earlier build wrote that page 0, and one also wrote the journal, or left a journal that this one
+  took over. It's then refused only if the formats, or the counts of commits or pages, rule it out.
+
+In the last two cases the ledger still refuses any page that's read and doesn't fit the journal, so
+run `check` on a folder that may have been mixed, before you change it.
 
 Ten million fields with scattered ids take 450 MB, and about 17 s to load. A change of weight then
 reads about 26 pages and writes 12, and a sample of one reads about 16 and writes 6, each once to
@@ -99,6 +115,9 @@ is proved apart from them, one operation at a time.
   touches the file of pages only after the journal is saved, and writes only those pages, each in
   its own place. It removes the journal only after it has written them all, and then synced the
   file. The journal's bytes, and that the pager gives the store all its changes, are only tested.
+- Each commit's list of the versions of page 0 that the file may have is the last one's, and its own.
+  It has no others, unless it goes back to an earlier build's journal. That the list is saved, read
+  back and consulted is only tested.
 - A store's files are only reached through an open folder, and never by their paths.
 
 ## What's only tested, or checked at run time
@@ -119,5 +138,6 @@ is proved apart from them, one operation at a time.
   against accidents, and not against tampering. If both page 0 and the ledger's root are put back,
   the store looks as it did then until a newer page is read, so a draw can print the old odds.
   Nothing can tell that a whole folder is an old copy.
-- That an old journal is refused, by mixing the files from each two moments of a list's history. A
-  journal from some other list isn't always noticed.
+- That a journal is believed just beside its own pages, by mixing the files of two lists, of a list
+  and its copy, and of each two moments of a list's history. That a list's own is always finished,
+  by generated runs of kills, power cuts, disk errors and full disks.

@@ -157,7 +157,9 @@ fn Ledger.write_node(
   Stamp { number, digest: digest_of(page.checksum(number, words)) }
 }
 
-pub fn Ledger.commit(edit self, take changes: Map<Int, Page>) { @store.commit(changes) }
+pub fn Ledger.commit(edit self, take changes: Map<Int, Page>, note: [Int]) {
+  @store.commit(changes, note)
+}
 
 pub fn Ledger.traffic(self) -> Traffic { @store.traffic }
 

@@ -340,7 +340,10 @@ fn journal_between(before: [u8], after: [u8]) -> List<u8> {
   page.encode(-1, [before.size / 4096, changed.size / 4096]) + changed
 }
 
-const old_journal = "farm is damaged: its journal is older than its file of pages"
+const other_journal = "farm is damaged: its journal doesn't belong with these pages"
+
+const old_journal =
+  "{other_journal}: it's older than its file of pages, or from another list or copy"
 
 // A backup comes to be like this if it's made while there's a journal, and is later copied over.
 test "an old journal doesn't undo what was done after it" with scenarios {
@@ -362,25 +365,28 @@ test "an old journal doesn't undo what was done after it" with scenarios {
   })
 }
 
-const other_journal = "farm is damaged: its journal doesn't belong with these pages"
-
 test "another list's journal doesn't replace this one's fields and picks" with scenarios {
+  (journal_format, pages_format) = (each(2, 3, 4), each(2, 3, 4))
   scenarios.run(main, autostart: false, () => {
     for command in ["init --seed 1", "set 3 50", "set 3 51"] { _ = farm(command) }
     before = pages_of_farm()
     _ = farm("set 3 52")
-    journal = journal_between(before, pages_of_farm())
+    journal = pager.in_format(journal_format, journal_between(before, pages_of_farm()))
 
     scenarios.remove_file("farm/pages")
     for command in ["init --seed 1", "set 7 40"] { _ = farm(command) }
     announced = farm("draw 1 1")
-    pages = pages_of_farm()
+    pages = pager.in_format(pages_format, pages_of_farm())
+    scenarios.write_file("farm/pages", pages)
     scenarios.write_file("farm/journal", journal)
+
+    // Format 2 doesn't count its commits, so its journal looks older.
+    message = if journal_format == 2 and pages_format > 2 { old_journal } else { other_journal }
     for command in [
       "list", "picks", "picks 1", "draw 1 1", "draw 2 1", "get 3", "classes", "check", "set 7 41",
       "remove 3", "apply",
     ] {
-      expect run_command("farm {command}") == failure(4, other_journal)
+      expect run_command("farm {command}") == failure(4, message)
     }
 
     expect pages_of_farm() == pages and scenarios.read_file_bytes("farm/journal") == journal
@@ -396,6 +402,16 @@ test "a list that has lost its file of pages is damaged" with scenarios {
     scenarios.write_file("farm/journal", journal_between(before, pages_of_farm()))
     scenarios.remove_file("farm/pages")
     expect run_command("farm list") == failure(4, "farm is damaged: its file of pages is missing")
+  })
+}
+
+test "a file of pages that's cut short beside its own journal is damaged" with scenarios {
+  with_farm(() => {
+    before = pages_of_farm()
+    _ = farm("set 7 41")
+    scenarios.write_file("farm/journal", journal_between(before, pages_of_farm()))
+    scenarios.write_file("farm/pages", before[..before.size - 4096])
+    expect run_command("farm list") == failure(4, "farm is damaged: the file of pages is cut short")
   })
 }
 
@@ -419,7 +435,7 @@ fn with_saved_farm(format: Int, scene: fn()) {
 }
 
 test "a folder from an earlier build keeps its list, its picks and its generator" with scenarios {
-  format = each(1, 2, 3)
+  format = each(1, 2, 3, 4)
   with_saved_farm(format, () => {
     for report in ["list", "classes", "picks"] {
       expect farm(report).bytes == saved_file(format, "{report}.tsv")
@@ -443,7 +459,7 @@ test "a folder from an earlier build keeps its list, its picks and its generator
 }
 
 test "an earlier build's journal is out of date once this one has made a change" with scenarios {
-  format = each(1, 2, 3)
+  format = each(1, 2, 3, 4)
   with_saved_farm(format, () => {
     expect farm("set 1 2") == ""
     scenarios.write_file("farm/journal", saved_file(format, "journal"))

@@ -1,6 +1,7 @@
 // A page is a short list of numbers, called words. In a file it takes 4,096 bytes: the words,
 // zeros, and a trailer with the page's number, its count of words and a checksum of all the rest.
 import crc
+import splitmix
 
 pub const page_bytes = 4096
 pub const page_words = 510
@@ -31,6 +32,16 @@ pub fn encode(number: Int, words: [Int]) -> List<u8> {
 pub fn checksum_in(bytes: [u8]) -> Int { bytes.load_le32(checksum_at) }
 
 pub fn checksum(number: Int, words: [Int]) -> Int { checksum_in(encode(number, words)) }
+
+// This has 64 bits, where a checksum has 32. Saved folders depend on it.
+pub fn digest(number: Int, words: [Int]) -> u64 {
+  var mixed = splitmix.mix(u64.wrap(number))
+  for word in words {
+    mixed = splitmix.mix(mixed +% splitmix.increment) ^ u64.wrap(word)
+  }
+
+  splitmix.mix(mixed)
+}
 
 // Returns the page's number and its words, or none if the bytes are damaged.
 pub fn decode(bytes: [u8]) -> (Int, Page)? {

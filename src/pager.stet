@@ -1,19 +1,15 @@
 // One transaction on a store. It keeps changed pages in memory until the commit, and hands out
 // pages and takes them back.
 //
-// Page 0 holds the format's mark, the number of pages, the first free page, the top of the ledger,
-// the number of commits, and then the caller's catalog. A free page holds the number of the next
+// Page 0 holds a header and then the caller's catalog. A free page holds the number of the next
 // free one.
 import io
 import ./first_format
+import ./header
 import ./ledger { Ledger, Stamp, Top }
+import ./lineage { Lineage }
 import ./page { Damaged, Page, no_page, page_words }
 import ./store { Traffic }
-
-const format_mark = 0x3330_5344_4c45_4946  // "FIELDS03"
-
-// This format had a ledger, but didn't count its commits.
-const second_format_mark = 0x3230_5344_4c45_4946  // "FIELDS02"
 
 // 16 MB. Unchanged pages beyond this are read again when they're needed.
 const max_cached_pages = 4096
@@ -25,7 +21,7 @@ pub type Pager {
   pub readonly catalog: List<Int>,
   pub readonly page_count: Int,
   first_free: Int,
-  commit_count: Int,
+  lineage: Lineage,
   cached: Map<Int, Page> = Map(),
   changed: Map<Int, Page> = Map(),
 
@@ -80,28 +76,9 @@ pub spec fn spares_others<T>(
   }
 }
 
-fn header(page_count: Int, first_free: Int, top: Top, commit_count: Int, catalog: [Int]) -> Page {
-  [format_mark, page_count, first_free, top.root.number, top.root.digest, top.height, commit_count]
-    + catalog
-}
-
-// How much of page 0 comes before the catalog, and the number of commits that it records.
-data Header { size: Int, commit_count: Int = 0 }
-
-fn read_header(words: [Int]) -> Header {
-  match words {
-    [mark, _, _, _, _, _, commit_count, ..] if mark == format_mark => Header {
-      size: 7,
-      commit_count,
-    }
-    [mark, _, _, _, _, _, ..] if mark == second_format_mark => Header { size: 6 }
-    [mark, _, _, _, ..] if mark == first_format.mark => Header { size: 4 }
-    else => fail Damaged { what: "its format is unknown" }
-  }
-}
-
 pub fn create(folder: Path, catalog: [Int]) {
-  store.create(folder, header(1, no_page, Top {}, 0, catalog))
+  identity = Int.wrap(Random.bytes(8).load_le64(0))
+  store.create(folder, header.words(1, no_page, Top {}, 0, identity, catalog))
 }
 
 pub spec fn Pager.is_blank(self) -> Bool { @page_count == 1 and @first_free == no_page }
@@ -113,26 +90,47 @@ pub fn open(folder: Path, access: store.Access, room: Int = page_words) -> Pager
 
   var opened = store.open(folder, access)
   words = opened.read(0)
-  Header { size, commit_count } = read_header(words)
-
-  // A journal brings its own page 0 and ledger, so only the file can show that it's out of date.
-  if opened.read_replaced(0) is some(in_file) and read_header(in_file).commit_count > commit_count {
-    fail Damaged { what: "its journal is older than its file of pages" }
+  latest = header.read(words)
+  versions = if opened.has_journal() {
+    lineage.of_journal(latest, opened.note)
+  } else {
+    Lineage { latest }
   }
 
-  (page_count, first_free) = (words[1], words[2])
+  // A power cut can tear the file's page 0, and then the journal has to be believed.
+  if opened.read_replaced(0) is some(replaced) {
+    in_file = header.read(replaced)
+    if not versions.admits(in_file, opened.settled_count) {
+      fail stray_journal(is_older: in_file.commit_count > latest.commit_count)
+    }
+  }
+
+  // Another list's journal may expect a longer file, so it has to be ruled out first.
+  opened.check_size()
+  (page_count, first_free) = (latest.page_count, words[2])
   if page_count != opened.page_count() {
     fail Damaged { what: "it has {opened.page_count()} pages, and should have {page_count}" }
   }
 
-  checked = if words[0] == first_format.mark {
+  checked = if latest.format == 1 {
     first_format.open(opened, room, words)
   } else {
     top = Top { root: Stamp { number: words[3], digest: words[4] }, height: words[5] }
     ledger.open(opened, room, top)
   }
 
-  Pager { ledger: checked, room, catalog: words[size..], page_count, first_free, commit_count }
+  catalog = words[latest.size..]
+  Pager { ledger: checked, room, catalog, page_count, first_free, lineage: versions }
+}
+
+fn stray_journal(is_older: Bool) -> Damaged {
+  why = if is_older {
+    ": it's older than its file of pages, or from another list or copy"
+  } else {
+    ""
+  }
+
+  Damaged { what: "its journal doesn't belong with these pages{why}" }
 }
 
 pub fn Pager.traffic(self) -> Traffic { @ledger.traffic() }
@@ -266,7 +264,8 @@ pub fn Pager.verify(edit self) {
 // Saves every change, and the catalog with them, all at once.
 pub fn Pager.commit(take self, catalog: [Int]) -> Traffic {
   @ledger.enter(edit @changed, edit @page_count)
-  @changed[0] = header(@page_count, @first_free, @ledger.top, @commit_count + 1, catalog)
-  @ledger.commit(take @changed)
+  (commit_count, parent) = (@lineage.latest.commit_count + 1, @lineage.latest.digest)
+  @changed[0] = header.words(@page_count, @first_free, @ledger.top, commit_count, parent, catalog)
+  @ledger.commit(take @changed, @lineage.note())
   @ledger.traffic()
 }

@@ -186,3 +186,62 @@ test "a journal is believed just beside the pages that it was written for" (
     expect io.read("south/pages") == pages and io.read("south/journal") == journal
   }
 }
+
+test "a run of commits that outgrows the journal's heading still knows each of its own" {
+  set_time_limit(120s)
+  create("list", [])
+  var versions: List<List<u8>> = [io.read("list/pages")]
+  for _ in 0..520 {
+    FileControl.remove_in.answer_next(:failed(:denied))
+    _ = open("list", :writing).commit([])
+    versions.push(io.read("list/pages"))
+  }
+
+  for pages in versions {
+    Fs.files["list/pages"] = pages
+    expect open("list", :reading).lineage.latest.commit_count == 520
+  }
+}
+
+// Returns a file of pages or a journal as a build of format 2, 3 or 4 would have written it.
+pub fn in_format(format: Int, bytes: [u8]) -> List<u8> {
+  if format == 4 { return bytes }
+  mark = Int.wrap("FIELDS0{format}".bytes.load_le64(0))
+  var file = List<u8>()
+  for saved in bytes.chunks(page.page_bytes) {
+    var (number, words) = page.decode(saved) else panic("the file is whole")
+    if number == -1 { words.truncate(2) }
+    if number == 0 { words = [mark] + words[1..4 + format] + words[8..] }
+    file.extend(page.encode(number, words))
+  }
+
+  file
+}
+
+test "an earlier build's journal is finished, whichever of its versions the file goes back to" (
+  finished: Commits,
+  unfinished: List<Number>,
+) {
+  format = each(2, 3)
+  var folder = Folder { history: [1] }, versions = List<List<u8>>()
+  create("list", [])
+  folder.commit("list", finished + [(1, :at_end)])
+  for number in unfinished.first_items(3) + [2] {
+    versions.push(in_format(format, io.read("list/pages")))
+    folder.commit("list", [(number, :after_pages)])
+  }
+
+  versions.push(in_format(format, io.read("list/pages")))
+  Fs.files["list/journal"] = in_format(format, io.read("list/journal"))
+  var last = 2
+  for number in [1, 2, 1] {
+    for pages in versions {
+      Fs.files["list/pages"] = pages
+      expect saved_number("list") == last
+    }
+
+    folder.commit("list", [(number, :after_pages)])
+    versions.push(io.read("list/pages"))
+    last = number
+  }
+}

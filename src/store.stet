@@ -5,10 +5,10 @@
 // then copies them into `pages`, and removes the journal. If it's stopped on the way, readers
 // prefer the journal's pages to the file's, and the next commit takes them into its own journal.
 import io
-import ./page { Damaged, Page, page_bytes }
+import ./page { Damaged, Page, page_bytes, page_words }
 
-// The journal begins with a page of this number, which holds `settled_count` and the number of
-// pages that follow.
+// The journal begins with a heading, which holds `settled_count`, the number of changed pages that
+// follow, and the note. It takes pages of this number, up to the first that isn't full.
 const heading_number = -1
 
 pub type Access = reading | writing
@@ -22,9 +22,11 @@ pub type Store {
   lock: io.Lock,
   file: io.File,
   // How many pages the file had when it was last synced.
-  settled_count: Int,
+  pub readonly settled_count: Int,
   // Pages that are committed, and may not have reached the file.
   journal: Map<Int, Page>,
+  // Words that the last commit gave to be kept with its journal, for as long as that lasts.
+  pub readonly note: List<Int> = [],
   pub readonly traffic: Traffic = Traffic {},
 }
 
@@ -70,15 +72,29 @@ fn Store.read_journal(edit self) {
   @folder.sync()
 
   journal = @folder.open("journal")
-  (number, heading, _) = read_page(journal, 0, edit @traffic)
-  [settled_count, count] = heading else fail Damaged { what: "the journal has no heading" }
-  if number != heading_number { fail Damaged { what: "the journal has no heading" } }
-  if settled_count > @settled_count { fail Damaged { what: "the file of pages is cut short" } }
+  var heading = List<Int>(), heading_pages = 0
+  while heading.size == heading_pages * page_words {
+    (number, words, _) = read_page(journal, heading_pages, edit @traffic)
+    if number != heading_number { fail Damaged { what: "the journal has no heading" } }
+    heading.extend(words)
+    heading_pages += 1
+  }
 
+  [settled_count, count, ..] = heading else fail Damaged { what: "the journal has no heading" }
   @settled_count = settled_count
-  for position in 1..=count {
+  @note = heading[2..]
+  for position in heading_pages..heading_pages + count {
     (changed_number, words, _) = read_page(journal, position, edit @traffic)
     @journal[changed_number] = words
+  }
+}
+
+pub fn Store.has_journal(self) -> Bool { not @journal.is_empty() }
+
+// Fails if the file has fewer pages than the journal relies on.
+pub fn Store.check_size(self) {
+  if @file.size() / page_bytes < @settled_count {
+    fail Damaged { what: "the file of pages is cut short" }
   }
 }
 
@@ -116,7 +132,7 @@ pub fn Store.read_replaced(edit self, number: Int) -> Page? {
 }
 
 // If this returns, the changes are durable. If it fails, all or none of them have been made.
-pub fn Store.commit(edit self, take changes: Map<Int, Page>) {
+pub fn Store.commit(edit self, take changes: Map<Int, Page>, note: [Int] = []) {
   // The journal has every change, and every other page that an earlier commit left in it.
   claim before Store.save_journal(saved) {
     every number: Int {
@@ -136,6 +152,7 @@ pub fn Store.commit(edit self, take changes: Map<Int, Page>) {
   claim never uses files except [Store.save_journal, Store.settle]
 
   for number, words in take changes { @journal[number] = words }
+  @note = note
   @traffic.pages_written += @journal.size
   @save_journal()
   @settle() catch e {
@@ -147,8 +164,12 @@ fn Store.save_journal(self) {
   claim if succeeds { io.Folder.save_with returned _ }
   claim before io.Folder.save_with(_, _, _, durable) { durable }
 
+  heading = [@settled_count, @journal.size] + @note
   @folder.save_with("journal", add => {
-    add(page.encode(heading_number, [@settled_count, @journal.size]))
+    for start in 0..=heading.size by page_words {
+      add(page.encode(heading_number, heading[start..].first_items(page_words)))
+    }
+
     for number, words in @journal { add(page.encode(number, words)) }
   })
 }
@@ -208,4 +229,5 @@ fn Store.settle(edit self) {
   @folder.remove("journal", durable: false)
   @settled_count = @page_count()
   @journal.clear()
+  @note.clear()
 }

@@ -134,3 +134,13 @@ test "a list that's made in a folder that was never synced survives a power cut"
   Disk.restart(each(0..8))
   expect stored_version() == 0
 }
+
+test "a note of any length is kept with the journal" {
+  note = List.filled_by(each(0, 1, 507, 508, 509, 1018, 1019), at => -at)
+  create("list", [0])
+  FileControl.remove_in.answer_next(:failed(:denied))
+  var first = open("list", :writing)
+  first.commit(version_pages(2), note)
+  _ = take first
+  expect open("list", :reading).note == note and stored_version() == 2
+}
