@@ -5,6 +5,9 @@
 - **May a journal grow by a page for every 510 changes in a row that are left unfinished?** It keeps
   a number for each, to tell its own pages from a copy's, so a command then reads one page more than
   it did. Rule 6 says that the counts mustn't rise, but here rule 10 is taken to come first.
+- **Should an earlier build's journal be tried against more than page 0?** Reading the file's ledger
+  too would catch more strangers, such as a copy's. It would raise the counts for a list's own
+  journal, and still miss some, so here it isn't done.
 
 ## Rules that must always hold
 

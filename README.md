@@ -65,7 +65,8 @@ different changes. Remove it, and the list is as it was.
   count as copies.
 - The file's page 0 fails its checksum, as it may after a power cut.
 - An earlier build wrote that page 0, and one also wrote the journal, or left a journal that this one
-  took over. It's then refused only if the formats, or the counts of commits or pages, rule it out.
+  took over. It's then refused only if the formats, the generators, or the counts of commits, pages
+  or picks rule it out.
 
 In the last two cases the ledger still refuses any page that's read and doesn't fit the journal, so
 run `check` on a folder that may have been mixed, before you change it.

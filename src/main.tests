@@ -395,6 +395,25 @@ test "another list's journal doesn't replace this one's fields and picks" with s
   })
 }
 
+// The counts of commits and pages are just as they would be for the list's own journal.
+test "an earlier build's journal is refused if it would undo a draw, or change the generator"
+    with scenarios {
+  format = each(2, 3)
+  (seed, last_change) = each((1, "draw 2 1"), (2, "set 3 51"))
+  scenarios.run(main, autostart: false, () => {
+    for command in ["init --seed 1", "set 3 50", "draw 1 1", "set 3 51"] { _ = farm(command) }
+    before = pages_of_farm()
+    _ = farm("set 3 52")
+    journal = journal_between(before, pages_of_farm())
+
+    scenarios.remove_file("farm/pages")
+    for command in ["init --seed {seed}", "set 3 50", "draw 1 1", last_change] { _ = farm(command) }
+    scenarios.write_file("farm/pages", pager.in_format(format, pages_of_farm()))
+    scenarios.write_file("farm/journal", pager.in_format(format, journal))
+    expect run_command("farm draw 2 1") == failure(4, other_journal)
+  })
+}
+
 test "a list that has lost its file of pages is damaged" with scenarios {
   with_farm(() => {
     before = pages_of_farm()

@@ -19,6 +19,8 @@ pub type Pager {
   // How many words a page may be filled with. Tests lower it, to get deep trees from little data.
   pub readonly room: Int,
   pub readonly catalog: List<Int>,
+  // The catalog in the file's own page 0, if a journal replaces that.
+  pub readonly replaced_catalog: List<Int>?,
   pub readonly page_count: Int,
   first_free: Int,
   lineage: Lineage,
@@ -98,11 +100,14 @@ pub fn open(folder: Path, access: store.Access, room: Int = page_words) -> Pager
   }
 
   // A power cut can tear the file's page 0, and then the journal has to be believed.
+  var replaced_catalog: List<Int>? = none
   if opened.read_replaced(0) is some(replaced) {
     in_file = header.read(replaced)
     if not versions.admits(in_file, opened.settled_count) {
       fail stray_journal(is_older: in_file.commit_count > latest.commit_count)
     }
+
+    replaced_catalog = replaced[in_file.size..]
   }
 
   // Another list's journal may expect a longer file, so it has to be ruled out first.
@@ -120,10 +125,18 @@ pub fn open(folder: Path, access: store.Access, room: Int = page_words) -> Pager
   }
 
   catalog = words[latest.size..]
-  Pager { ledger: checked, room, catalog, page_count, first_free, lineage: versions }
+  Pager {
+    ledger: checked,
+    room,
+    catalog,
+    replaced_catalog,
+    page_count,
+    first_free,
+    lineage: versions,
+  }
 }
 
-fn stray_journal(is_older: Bool) -> Damaged {
+pub fn stray_journal(is_older: Bool = false) -> Damaged {
   why = if is_older {
     ": it's older than its file of pages, or from another list or copy"
   } else {

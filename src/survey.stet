@@ -30,6 +30,13 @@ pub fn open(folder: Path, access: Access, room: Int = page_words) -> Survey {
 
   pages = pager.open(folder, access, room)
   opened = Survey { catalog: Catalog.from_words(pages.catalog), pages }
+
+  // The pager can't always tell whose an earlier build's journal is.
+  if opened.pages.replaced_catalog is some(words)
+      and not opened.catalog.can_follow(Catalog.from_words(words)) {
+    fail pager.stray_journal()
+  }
+
   proof if room >= 3 and opened.catalog.is_blank() {
     catalog.starts_in(opened.catalog, opened.pages.used, room)
   }
