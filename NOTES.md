@@ -26,6 +26,7 @@
 7. A page or a journal that fails its checksum, or is out of date, is reported and never drawn from.
    The exception is a disk that loses the writes to both page 0 and the ledger's root. A draw that
    reads no newer page then announces its pick with the old odds, and `check` is the way to find it.
+   For a journal, rule 10's limit applies too.
 8. A folder that an earlier build wrote keeps its list, its picks and its generator's state.
 9. A batch that stops in the middle of a line changes nothing.
 10. A journal never changes a list that it wasn't written for, within the limit that README.md gives.

@@ -29,8 +29,8 @@ Build it with `stet release -o out/fielddraw`, and put `out` on your PATH.
 Fields, weights and samples are whole numbers below 2^63, and so is the total weight. A draw's odds
 are the field's weight over the total of the fields that were still eligible: without `--repeats`, a
 sample doesn't pick a field twice. They are the odds of that one draw, and not the chance of being
-somewhere in the sample. A new sample with `--repeats` may have at most 1000000 picks. `--stats` says
-how many pages a command read and wrote.
+somewhere in the sample. A new sample with `--repeats` may have at most 1000000 picks. `--stats`
+says how many pages a command read and wrote.
 
 Every line of a batch has to end with LF or CR LF, even a last one that's a comment or only spaces.
 Otherwise the batch may have been cut short, and is refused. There's no end marker, so a cut exactly
@@ -101,7 +101,7 @@ is proved apart from them, one operation at a time.
 
 - Every draw of a sample is from just the eligible fields, each once, with exact class totals. So
   without `--repeats` no field is picked twice, and a pick's odds are its listed weight over the
-  list's total, less the earlier picks. A sample is refused for too few fields just when there are.
+  list's total, less the earlier picks. It's refused for too few fields just when there are too few.
 - No new sample with `--repeats` has more than 1000000 picks. Only a larger new one is refused for
   that, and then nothing is drawn or saved.
 - A draw chooses its class once, and retries within it, with a fresh roll for each choice. The rolls
@@ -116,9 +116,9 @@ is proved apart from them, one operation at a time.
   touches the file of pages only after the journal is saved, and writes only those pages, each in
   its own place. It removes the journal only after it has written them all, and then synced the
   file. The journal's bytes, and that the pager gives the store all its changes, are only tested.
-- Each commit's list of the versions of page 0 that the file may have is the last one's, and its own.
-  It has no others, unless it goes back to an earlier build's journal. That the list is saved, read
-  back and consulted is only tested.
+- The rule for whose a journal is: each unfinished commit keeps all the versions of page 0 that the
+  last one allowed, and adds its own. It adds no other, unless an earlier build began the run. That
+  commands save those versions, read them back and follow the rule is only tested.
 - A store's files are only reached through an open folder, and never by their paths.
 
 ## What's only tested, or checked at run time
@@ -126,8 +126,8 @@ is proved apart from them, one operation at a time.
 - Kills, power cuts and disk errors at each file operation, and commands that run at once, on a
   simulated machine: a change is whole or absent, the picks and the generator are saved together,
   and an announced pick stands. A script also kills the real program.
-- Reading commands and batches, that a batch that's refused or cut short saves nothing, the printed tables, `list`,
-  `check`, `--stats`, and `picks` with no number.
+- Reading commands and batches, that a batch that's refused or cut short saves nothing, the printed
+  tables, `list`, `check`, `--stats`, and `picks` with no number.
 - The generator, xoshiro256**, only by its frequencies, with totals up to 2^63 - 1. The exact odds
   suppose uniform numbers. It isn't cryptographic, so anyone who has the seed or the files can
   foresee the picks.
