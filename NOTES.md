@@ -2,12 +2,12 @@
 
 ## Open questions about the spec
 
-- **May a journal grow by a page for every 510 changes in a row that are left unfinished?** It keeps
-  a number for each, to tell its own pages from a copy's, so a command then reads one page more than
-  it did. Rule 6 says that the counts mustn't rise, but here rule 10 is taken to come first.
-- **Should an earlier build's journal be tried against more than page 0?** Reading the file's ledger
-  too would catch more strangers, such as a copy's. It would raise the counts for a list's own
-  journal, and still miss some, so here it isn't done.
+- **Should `districts` print `none` when every field has a district?** Here it doesn't, just as it
+  leaves out a district that has no field.
+- **May districts have a capacity?** The ticket gives none, but a district's records share 64-bit
+  keys with all the others, which is what keeps a small district from taking whole pages. So a list
+  can name 250000000 districts in its life, and a district can have that many fields in each weight
+  class. A correction that would pass either is refused.
 
 ## Rules that must always hold
 
@@ -23,6 +23,9 @@
    command has succeeded.
 6. A draw or a change of weight touches only a few pages, however long the list is. Today's counts
    are "a few", and mustn't rise: about 26 read and 12 written for a change among ten million fields.
+   A list that has named a district may touch three times as many for a correction or a pick,
+   however many fields and districts it has. The exception is a journal that's left: it grows by a
+   page for every 510 changes in a row that are unfinished, since rule 10 comes first.
 7. A page or a journal that fails its checksum, or is out of date, is reported and never drawn from.
    The exception is a disk that loses the writes to both page 0 and the ledger's root. A draw that
    reads no newer page then announces its pick with the old odds, and `check` is the way to find it.
@@ -31,14 +34,27 @@
 9. A batch that stops in the middle of a line changes nothing.
 10. A journal never changes a list that it wasn't written for, within the limit that README.md gives.
     A list's own journal is never refused, after any run of kills, power cuts and full disks, in a
-    folder that was moved or copied whole, or if an earlier build left it.
+    folder that was moved or copied whole, or if an earlier build left it. An earlier build's journal
+    is tried against the file's page 0 alone, and not against its ledger.
+11. In a survey, an eligible field's chance is exactly its weight over its district's eligible total,
+    as printed, and no field is picked for another district.
+12. A survey's picks in all its districts and the generator are saved together or not at all, and no
+    kill or later move changes an announced pick, or the district that it was drawn from.
+13. Every field counts in exactly one line of `districts`, and those totals are exact.
+14. A list that has never named a district gives the picks that earlier builds gave for its seed.
 
 ## Other rules
 
 - Fields are named by whole numbers, so a survey whose fields have names has to number them.
 - A picked field stays in the list, and a later sample may pick it again.
-- A sample's number can't be used again. Asking for it with another count, or with `--repeats`
-  changed, is refused.
+- A sample's number can't be used again. Asking for it with another count or plan, with `--repeats`
+  changed, or by the other of `draw` and `survey`, is refused.
+- A survey is judged in this order: its plan's lines from the top, whether its number is taken, the
+  limit on repeats, and then its districts from the lowest.
+- With `--repeats`, a district has enough eligible fields if it has one.
+- Only a new survey warns of the fields that were left out. Printing it again doesn't.
+- Districts make no difference to the picks of a `draw`.
+- A field leaves its district for none only by being removed and set again.
 - A sample with too few eligible fields is refused whole, and uses up no random numbers.
 - A sample that's refused for its count uses up neither its number nor any random numbers. One that
   an earlier build saved with more than 1000000 repeats is still printed by `draw` and `picks`.
