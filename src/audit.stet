@@ -31,6 +31,7 @@ fn check_page_use(edit survey: Survey) {
   numbers.append(catalog.log.page_numbers(edit pages))
   numbers.append(catalog.sample_starts.page_numbers(edit pages))
   for members in catalog.members { numbers.append(members.page_numbers(edit pages)) }
+  for tree in catalog.lookups { numbers.append(tree.page_numbers(edit pages)) }
   if numbers.sorted() != List.filled_by(pages.page_count - 1, at => at + 1) {
     fail Damaged { what: "a page is lost, or used twice" }
   }

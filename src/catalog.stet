@@ -9,6 +9,11 @@ import ./pager { Pages }
 import ./rows { Rows }
 import ./tree { Tree }
 
+// The trees that hold the districts. districts.stet says what's in each.
+pub type Lookup = ordinals | districts | homes | cells
+
+const lookup_count = 4
+
 pub data Catalog {
   // Each class's fields, as rows of an id and a weight.
   members: [Rows<2>; class_count] = [Rows<2> {}; class_count],
@@ -19,13 +24,19 @@ pub data Catalog {
   log: Rows<3> = Rows<3> {},
   // From a sample's number to where it begins in the log.
   sample_starts: Tree = Tree {},
+  lookups: [Tree; lookup_count] = [Tree {}; lookup_count],
+  // How many districts have ever been named.
+  district_count: Whole = 0,
+  // How many fields have a district and weigh more than 0.
+  eligible_in_districts: Whole = 0,
 }
 
 // As it is in a new store.
 pub spec fn Catalog.is_blank(self) -> Bool {
   (every class in 0..class_count { @members[class].count == 0 and @totals[class] == 0 })
     and @log.count == 0
-    and every tree in [@index, @sample_starts] { tree.root == no_page and tree.height == 0 }
+    and (every tree in [@index, @sample_starts] { tree.root == no_page and tree.height == 0 })
+    and every tree in @lookups { tree.root == no_page and tree.height == 0 }
 }
 
 // The log only grows, and the generator only moves when it does.
@@ -41,6 +52,8 @@ pub fn Catalog.words(self) -> List<Int> {
   words.extend([@log.root, @log.count])
   words.extend([@sample_starts.root, @sample_starts.height])
   for class, rows in @members { words.extend([rows.root, rows.count, @totals[class]]) }
+  for tree in @lookups { words.extend([tree.root, tree.height]) }
+  words.extend([@district_count, @eligible_in_districts])
   words
 }
 
@@ -61,6 +74,15 @@ pub fn Catalog.from_words(words: [Int]) -> Catalog {
     catalog.totals[class] = reader.whole()
   }
 
+  // The formats from before districts end here.
+  if reader.rest.is_empty() { return catalog }
+
+  for at in 0..lookup_count {
+    catalog.lookups[at] = Tree { root: reader.whole(), height: reader.whole() }
+  }
+
+  catalog.district_count = reader.whole()
+  catalog.eligible_in_districts = reader.whole()
   catalog
 }
 
@@ -84,8 +106,11 @@ test "a catalog reads back" (seed: Int) {
     index: Tree { root: 1, height: 2 },
     log: Rows { root: 5, count: 6 },
     sample_starts: Tree { root: 7, height: 8 },
+    district_count: 9,
+    eligible_in_districts: 10,
   }
 
+  catalog.lookups[3] = Tree { root: 11, height: 12 }
   catalog.members[63] = Rows { root: 3, count: 4 }
   catalog.totals[63] = Int.max_value()
   back = Catalog.from_words(catalog.words())
@@ -98,5 +123,8 @@ test "a catalog reads back" (seed: Int) {
   expect back.index.root == 1 and back.index.height == 2
   expect back.log.root == 5 and back.log.count == 6
   expect back.sample_starts.root == 7 and back.sample_starts.height == 8
-  expect Catalog.from_words(catalog.words()[..200]) fails Damaged { .. }
+  expect back.lookups[3].root == 11 and back.lookups[3].height == 12
+  expect back.district_count == 9 and back.eligible_in_districts == 10
+  expect Catalog.from_words(catalog.words()[..202]).district_count == 0
+  expect Catalog.from_words(catalog.words()[..each(200, 203, 211)]) fails Damaged { .. }
 }

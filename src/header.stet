@@ -6,9 +6,12 @@
 import ./ledger { Top }
 import ./page { Damaged, Page }
 
-const format_mark = 0x3430_5344_4c45_4946  // "FIELDS04"
+const format_mark = 0x3530_5344_4c45_4946  // "FIELDS05"
 
-// This format didn't name the page 0 before it.
+// This format had no districts. Its builds would change a field and not its district's copy.
+const fourth_mark = 0x3430_5344_4c45_4946  // "FIELDS04"
+
+// This one didn't name the page 0 before it either.
 const third_mark = 0x3330_5344_4c45_4946  // "FIELDS03"
 
 // This one didn't count its commits either.
@@ -43,14 +46,15 @@ pub fn words(
 pub fn read(page_0: [Int]) -> Header {
   digest = Int.wrap(page.digest(0, page_0))
   match page_0 {
-    [mark, page_count, _, _, _, _, commit_count, parent, ..] if mark == format_mark => Header {
-      format: 4,
-      size: 8,
-      page_count,
-      commit_count,
-      parent,
-      digest,
-    }
+    [mark, page_count, _, _, _, _, commit_count, parent, ..]
+      if mark == format_mark or mark == fourth_mark => Header {
+        format: if mark == format_mark { 5 } else { 4 },
+        size: 8,
+        page_count,
+        commit_count,
+        parent,
+        digest,
+      }
     [mark, page_count, _, _, _, _, commit_count, ..] if mark == third_mark => Header {
       format: 3,
       size: 7,

@@ -2,7 +2,7 @@
 part proofs/survey_list
 
 import random
-import ./catalog { Catalog, Part }
+import ./catalog { Catalog, Lookup, Part }
 import ./classes { Class, Whole, class_count }
 import ./draws { Members }
 import ./fields { Field, Place, Tables, Totals }
@@ -293,6 +293,23 @@ pub fn Survey.log(edit self, row: [Int; 3]) {
 
   @catalog.log.push(edit @pages, row)
   proof if @pages.is_faithful and (old self).is_stored() { changes_one(old self, self, :log) }
+}
+
+pub fn Survey.look_up(edit self, lookup: Lookup, key: Int) -> Int? {
+  @catalog.lookups[Int(lookup)].get(edit @pages, key)
+}
+
+pub fn Survey.enter(edit self, lookup: Lookup, key: Int, value: Int) {
+  @catalog.lookups[Int(lookup)].put(edit @pages, key, value)
+}
+
+pub fn Survey.erase(edit self, lookup: Lookup, key: Int) {
+  @catalog.lookups[Int(lookup)].remove(edit @pages, key)
+}
+
+// Returns every key with its value, in rising order.
+pub fn Survey.entries(edit self, lookup: Lookup) -> List<(Int, Int)> {
+  @catalog.lookups[Int(lookup)].entries(edit @pages)
 }
 
 // Returns every field, in the order of their ids. It reads each class straight through, which is

@@ -37,3 +37,19 @@ test "the paged tables match the plain ones that the proofs are about" (seed: u8
     _ = survey.commit()
   }
 }
+
+test "each lookup keeps its own entries from one transaction to the next" {
+  create("list", 0)
+  var first = open("list", :writing, small_room)
+  for lookup in Lookup.all {
+    for key in 0..9 { first.enter(lookup, key, 10 * key + Int(lookup)) }
+    for key in 1..8 { first.erase(lookup, key) }
+  }
+
+  _ = first.commit()
+  var second = open("list", :reading, small_room)
+  for lookup in Lookup.all {
+    expect second.entries(lookup) == [(0, Int(lookup)), (8, 80 + Int(lookup))]
+    expect second.look_up(lookup, 0) == Int(lookup) and second.look_up(lookup, 1) is none
+  }
+}
