@@ -13,8 +13,14 @@ Script is Dice {
 type FromTables {}
 
 FromTables is Members {
-  fn class_totals(self) -> Totals { Tables.class_totals() }
-  fn member_count(self, class: Class) -> Whole { Tables.member_count(class) }
+  fn class_totals(self) -> Totals {
+    Tables.class_totals() catch _ { panic("plain lists can't fail") }
+  }
+
+  fn member_count(self, class: Class) -> Whole {
+    Tables.member_count(class) catch _ { panic("plain lists can't fail") }
+  }
+
   fn member(self, place: Place) -> Field { Tables.member(place) }
 }
 

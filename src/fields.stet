@@ -10,10 +10,11 @@ pub type Totals = [Whole; class_count]
 
 // An array of members and a total for each class, and an index from a field's id to its place.
 pub port Tables {
-  class_totals() -> Totals
-  put_total(class: Class, total: Whole)
+  class_totals() -> Totals fails Damaged | io.Error
+  total(class: Class) -> Whole fails Damaged | io.Error
+  put_total(class: Class, total: Whole) fails Damaged | io.Error
 
-  member_count(class: Class) -> Whole
+  member_count(class: Class) -> Whole fails Damaged | io.Error
   member(place: Place) -> Field fails Damaged | io.Error
   put_member(place: Place, field: Field) fails Damaged | io.Error
   push_member(class: Class, field: Field) fails Damaged | io.Error
@@ -37,10 +38,15 @@ pub fn set(field: Field) {
   old_weight = if place is some(at) { Tables.member(at).weight } else { 0 }
   others = Tables.class_totals().sum() - old_weight
   if field.weight > Int.max_value() - others { fail TooHeavy {} }
+  put(field, place)
+}
 
+// Sets a field whose weight is known to fit. `place` is where it is now.
+pub fn put(field: Field, place: Place?) {
   class = class_of(field.weight)
   if place is some(at) {
     if at.class == class {
+      old_weight = Tables.member(at).weight
       Tables.put_member(at, field)
       return add_to_total(class, field.weight - old_weight)
     }
@@ -72,6 +78,4 @@ fn vacate(hole: Place) {
   Tables.drop_last_member(hole.class)
 }
 
-fn add_to_total(class: Class, change: Int) {
-  Tables.put_total(class, Tables.class_totals()[class] + change)
-}
+fn add_to_total(class: Class, change: Int) { Tables.put_total(class, Tables.total(class) + change) }

@@ -23,6 +23,13 @@ test "a change within a class moves nothing" {
   expect ids_in(3) == [1, 2, 3] and weight_of(1) == 7 and Tables.class_totals()[3] == 15
 }
 
+test "put makes a change without the sum of the totals" {
+  put(Field { id: 1, weight: 4 }, none)
+  put(Field { id: 1, weight: each(7, 8) }, Tables.place_of(1))
+  expect Tables.class_totals never called
+  expect weight_of(1) == Tables.class_totals().sum()
+}
+
 test "the total may reach the largest Int, and not pass it" {
   set(Field { id: 1, weight: Int.max_value() - 1 })
   set(Field { id: 2, weight: 1 })

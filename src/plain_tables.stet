@@ -20,6 +20,7 @@ pub fn PlainTables.new() -> PlainTables {
 
 pub PlainTables is Tables {
   fn class_totals(self) -> Totals { @totals }
+  fn total(self, class: Class) -> Whole { @totals[class] }
   fn put_total(edit self, class: Class, total: Whole) { @totals[class] = total }
   fn member_count(self, class: Class) -> Whole { @members[class].size }
   fn member(self, place: Place) -> Field { @members[place.class][place.slot] }

@@ -84,6 +84,12 @@ pub Survey is Tables {
     @catalog.totals
   }
 
+  fn total(self, class: Class) -> Whole {
+    claim if @is_stored() { result == @list.totals[class] }
+
+    @catalog.totals[class]
+  }
+
   fn put_total(edit self, class: Class, total: Whole) {
     claim if (old self).is_stored() { @follows(old self) }
     claim identical(@list, with_total(old @list, class, total)) and identical(@pages, old @pages)
