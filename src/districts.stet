@@ -1,0 +1,174 @@
+// A survey's list with its districts, open for one transaction.
+//
+// Each district has a list of its own, with a second copy of its fields. It's kept in classes by
+// the rules in fields.stet, so it can be drawn from just as the whole list can. Most of those
+// classes are far smaller than a page, so all the districts share four trees:
+//
+// - `ordinals` and `districts` turn a district into its ordinal and back. Ordinals count up from 0,
+//   in the order that the districts were first named, and are never taken back.
+// - `homes` has the ordinal and the place of each field that's in a district.
+// - `cells` has a run of keys for each ordinal: each class's count and total, and then each
+//   member's id and weight. A count or a total of 0 isn't stored.
+import ./classes { Class, Whole, class_count }
+import ./fields { Field, Place, Tables, Totals }
+import ./page { Damaged }
+import ./survey { Survey }
+
+pub type District = Whole
+
+// A key has to hold an ordinal, a class and a slot, so this limits both the districts and the
+// members of one's class.
+pub const capacity = 250_000_000
+pub data OverCapacity {}
+
+pub type Ordinal = Int where 0 <= it < capacity
+
+// A class may have one member too many, until its correction is refused.
+const slot_count = capacity + 1
+const cells_per_district = 2 * class_count * (1 + slot_count)
+
+// The class's total is in the next cell.
+fn count_cell(ordinal: Ordinal, class: Class) -> Int { ordinal * cells_per_district + 2 * class }
+
+// The member's weight is in the next cell.
+fn id_cell(ordinal: Ordinal, place: Place) -> Int {
+  require place.slot < slot_count
+
+  ordinal * cells_per_district + 2 * (class_count + place.class * slot_count + place.slot)
+}
+
+// Where a field is among the districts.
+data Home { ordinal: Ordinal, place: Place }
+
+fn packed(home: Home) -> Int {
+  require home.place.slot < slot_count
+
+  (home.ordinal * slot_count + home.place.slot) * class_count + home.place.class
+}
+
+fn unpacked(number: Int) -> Home {
+  Home {
+    ordinal: number / class_count / slot_count,
+    place: Place { class: number % class_count, slot: number / class_count % slot_count },
+  }
+}
+
+pub data Districts {
+  survey: Survey,
+  // The district whose tables it provides.
+  current: Ordinal = 0,
+}
+
+fn Districts.cell(edit self, key: Int) -> Whole {
+  @survey.look_up(:cells, key) else fail Damaged { what: "a district has lost one of its fields" }
+}
+
+fn Districts.amount(edit self, key: Int) -> Whole { @survey.look_up(:cells, key) else 0 }
+
+fn Districts.put_amount(edit self, key: Int, amount: Whole) {
+  if amount == 0 { @survey.erase(:cells, key) } else { @survey.enter(:cells, key, amount) }
+}
+
+fn Districts.home_of(edit self, id: Whole) -> Home? { unpacked(try @survey.look_up(:homes, id)) }
+
+pub Districts is Tables {
+  fn class_totals(edit self) -> Totals {
+    var totals: Totals = [0; class_count]
+    for class in 0..class_count { totals[class] = @total(class) }
+    totals
+  }
+
+  fn total(edit self, class: Class) -> Whole { @amount(count_cell(@current, class) + 1) }
+
+  fn put_total(edit self, class: Class, total: Whole) {
+    @put_amount(count_cell(@current, class) + 1, total)
+  }
+
+  fn member_count(edit self, class: Class) -> Whole { @amount(count_cell(@current, class)) }
+
+  fn member(edit self, place: Place) -> Field {
+    key = id_cell(@current, place)
+    Field { id: @cell(key), weight: @cell(key + 1) }
+  }
+
+  fn put_member(edit self, place: Place, field: Field) {
+    key = id_cell(@current, place)
+    @survey.enter(:cells, key, field.id)
+    @survey.enter(:cells, key + 1, field.weight)
+  }
+
+  fn push_member(edit self, class: Class, field: Field) {
+    count = @member_count(class)
+    @put_member(Place { class, slot: count }, field)
+    @put_amount(count_cell(@current, class), count + 1)
+    if class > 0 { @survey.catalog.eligible_in_districts += 1 }
+  }
+
+  fn drop_last_member(edit self, class: Class) {
+    slot = @member_count(class) - 1
+    key = id_cell(@current, Place { class, slot })
+    @survey.erase(:cells, key)
+    @survey.erase(:cells, key + 1)
+    @put_amount(count_cell(@current, class), slot)
+    if class > 0 { @survey.catalog.eligible_in_districts -= 1 }
+  }
+
+  fn place_of(edit self, id: Whole) -> Place? {
+    home = try @home_of(id)
+    if home.ordinal == @current { home.place } else { none }
+  }
+
+  fn put_place(edit self, id: Whole, place: Place) {
+    @survey.enter(:homes, id, packed(Home { ordinal: @current, place }))
+  }
+
+  fn remove_place(edit self, id: Whole) { @survey.erase(:homes, id) }
+}
+
+// Adds a field, or changes its weight. With no district, it stays where it is. After a failure, the
+// survey mustn't be committed.
+pub fn Districts.set(edit self, field: Field, district: District?) {
+  @survey.set(field)
+  home = @home_of(field.id)
+  ordinal = if district is some(named) { @ordinal_for(named) } else { (home else return).ordinal }
+  if home is some(had) and had.ordinal != ordinal { @leave(had.ordinal, field.id) }
+  @join(ordinal, field)
+}
+
+pub fn Districts.remove(edit self, id: Whole) {
+  @survey.remove(id)
+  if @home_of(id) is some(home) { @leave(home.ordinal, id) }
+}
+
+// Gives the district an ordinal, if it has none yet.
+fn Districts.ordinal_for(edit self, district: District) -> Ordinal {
+  if @survey.look_up(:ordinals, district) is some(known) { return known }
+  ordinal = Ordinal.of(@survey.catalog.district_count) else fail OverCapacity {}
+  @survey.catalog.district_count += 1
+  @survey.enter(:ordinals, district, ordinal)
+  @survey.enter(:districts, ordinal, district)
+  ordinal
+}
+
+// The field may be in this district already, but not in another.
+fn Districts.join(edit self, ordinal: Ordinal, field: Field) {
+  @current = ordinal
+  with Tables = edit self { fields.put(field, Tables.place_of(field.id)) }
+  if @member_count(classes.class_of(field.weight)) > capacity { fail OverCapacity {} }
+}
+
+fn Districts.leave(edit self, ordinal: Ordinal, id: Whole) {
+  @current = ordinal
+  with Tables = edit self { fields.remove(id) }
+}
+
+pub fn Districts.district_of(edit self, id: Whole) -> District? {
+  home = try @home_of(id)
+  @survey.look_up(:districts, home.ordinal)
+    else fail Damaged { what: "the district of field {id} has no number" }
+}
+
+// Returns every field with its district, in the order of their ids.
+pub fn Districts.all_fields(edit self) -> List<(Field, District?)> {
+  @survey.all_fields().map(field => (field, @district_of(field.id)))
+}

@@ -1,0 +1,89 @@
+import random
+import system { FakeDisk }
+import ./catalog { Lookup }
+import ./plain_tables { PlainTables }
+
+with Fs, Disk, FileInfo, FileControl = FakeDisk.new()
+
+const small_room = 6
+
+fn open() -> Districts {
+  Districts { survey: survey.open("list", :writing, small_room) }
+}
+
+fn blank() -> Districts {
+  survey.create("list", 0)
+  open()
+}
+
+const some_districts: [District; 4] = [Int.max_value(), 0, 20, 5]
+const id_count = 30
+
+// `plain` has the list of each of `some_districts`.
+fn expect_same(edit list: Districts, plain: [PlainTables]) {
+  for at, tables in plain {
+    list.current = list.ordinal_for(some_districts[at])
+    expect list.class_totals() == tables.totals
+    for class, members in tables.members {
+      expect members
+        == List.filled_by(list.member_count(class), slot => list.member(Place { class, slot }))
+    }
+
+    for id in 0..id_count {
+      expect list.place_of(id) == tables.places.get(id)
+      expect (list.district_of(id) == some_districts[at]) == tables.places.has(id)
+    }
+  }
+
+  expect list.survey.catalog.eligible_in_districts
+    == plain.sum(tables => tables.places.size - tables.members[0].size)
+}
+
+test "each district matches a plain list, as fields come, move and go" (seed: u8) {
+  survey.create("list", 0)
+  var rng = random.new(seed), plain = List.filled_by(4, _ => PlainTables.new())
+  for round in 0..3 {
+    var list = open()
+    for _ in 0..60 {
+      field = Field { id: rng.below(id_count), weight: rng.below(8) }
+      had = plain.find_where(tables => tables.places.has(field.id))
+      named = if rng.below(3) == 0 { none } else { some(rng.below(4)) }
+      is_removed = list.survey.weight_of(field.id) is not none and rng.below(3) < round
+      has = if is_removed { none } else { named else had }
+      if had is some(at) and has != at { plain_tables.remove(edit plain[at], field.id) }
+      if has is some(at) { plain_tables.set(edit plain[at], field) }
+      if is_removed {
+        list.remove(field.id)
+      } else {
+        list.set(field, named.map(at => some_districts[at]))
+      }
+    }
+
+    expect_same(edit list, plain)
+    _ = list.survey.commit()
+  }
+}
+
+test "a district that's emptied keeps nothing but its ordinal" {
+  var list = blank()
+  for id in 0..id_count { list.set(Field { id, weight: id }, id % 3) }
+  for id in 0..id_count { list.remove(id) }
+  expect list.survey.entries(each(Lookup.homes, :cells)) == []
+}
+
+test "the last district that there's room for works, and one more is refused" {
+  var list = blank()
+  list.survey.catalog.district_count = capacity - 1
+  list.set(Field { id: 1, weight: Int.max_value() }, 7)
+  expect list.district_of(1) == 7 and list.total(63) == Int.max_value()
+  expect list.set(Field { id: 2, weight: 0 }, 8) fails OverCapacity {}
+}
+
+test "the last member that there's room for works, and one more is refused" {
+  var list = blank()
+  list.set(Field { id: 1, weight: 4 }, 7)
+  list.put_amount(count_cell(0, 3), capacity - 1)
+  for weight in [5, 6] { list.set(Field { id: 2, weight }, 7) }
+  expect list.member(Place { class: 3, slot: capacity - 1 }) == Field { id: 2, weight: 6 }
+  expect list.set(Field { id: 3, weight: 4 }, 7) fails OverCapacity {}
+}
