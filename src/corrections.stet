@@ -1,10 +1,11 @@
-// A batch of corrections. Each line is `set FIELD WEIGHT` or `remove FIELD`, or else it's blank or
-// begins with #. Every line ends with LF or CR LF, so that one that was cut short can be told.
+// A batch of corrections. Each line is `set FIELD WEIGHT [DISTRICT]` or `remove FIELD`, or else
+// it's blank or begins with #. Every line ends with LF or CR LF, so that one that was cut short can
+// be told.
 import ./classes { Whole }
+import ./districts { District, Districts, OverCapacity }
 import ./fields { Field, NoSuchField, TooHeavy }
-import ./survey { Survey }
 
-pub type Correction = set(Field) | remove(id: Whole)
+pub type Correction = set(Field, District?) | remove(id: Whole)
 pub data Line { number: Int, correction: Correction }
 
 pub type Problem =
@@ -13,6 +14,7 @@ pub type Problem =
   | no_ending
   | no_such_field(NoSuchField)
   | too_heavy(TooHeavy)
+  | over_capacity
 
 pub data BadLine { number: Int, problem: Problem }
 
@@ -23,7 +25,9 @@ fn whole(word: [u8]) -> Whole? { Whole.of(try word.parse_digits(10)) }
 fn parse(words: [[u8]]) -> Correction? {
   match words {
     [verb, id, weight] if verb == "set" =>
-      :set(Field { id: try whole(id), weight: try whole(weight) })
+      :set(Field { id: try whole(id), weight: try whole(weight) }, none)
+    [verb, id, weight, district] if verb == "set" =>
+      :set(Field { id: try whole(id), weight: try whole(weight) }, try whole(district))
     [verb, id] if verb == "remove" => :remove(try whole(id))
     else => none
   }
@@ -44,13 +48,17 @@ pub fn parse_line(number: Int, bytes: [u8], is_ended: Bool) -> Line? {
 }
 
 // Makes the corrections in order. After a failure, the survey mustn't be committed.
-pub fn apply(edit survey: Survey, lines: [Line]) {
+pub fn apply(edit list: Districts, lines: [Line]) {
   for line in lines {
     match line.correction {
-      :set(field) => survey.set(field) catch TooHeavy(e) {
-        fail BadLine { number: line.number, problem: :too_heavy(e) }
+      :set(field, district) => list.set(field, district) catch e {
+        match e {
+          TooHeavy(heavy) => fail BadLine { number: line.number, problem: :too_heavy(heavy) }
+          OverCapacity(_) => fail BadLine { number: line.number, problem: :over_capacity }
+          else => fail e
+        }
       }
-      :remove(id) => survey.remove(id) catch NoSuchField(e) {
+      :remove(id) => list.remove(id) catch NoSuchField(e) {
         fail BadLine { number: line.number, problem: :no_such_field(e) }
       }
     }
@@ -59,7 +67,9 @@ pub fn apply(edit survey: Survey, lines: [Line]) {
 
 test "lines are read" {
   expect parse_line(1, " set\t7  40 ", true)?.correction
-    == Correction.set(Field { id: 7, weight: 40 })
+    == Correction.set(Field { id: 7, weight: 40 }, none)
+  expect parse_line(1, "set 7 40 0", true)?.correction
+    == Correction.set(Field { id: 7, weight: 40 }, 0)
   expect parse_line(1, "remove 007", true)?.correction == Correction.remove(7)
   expect parse_line(1, each("", "  ", "# set 7 40"), true) is none
 }
@@ -67,7 +77,10 @@ test "lines are read" {
 test "anything else is refused" {
   text = each(
     "set 7",
-    "set 7 40 1",
+    "set 7 40 1 1",
+    "set 7 40 -1",
+    "set 7 40 none",
+    "set 7 40 9223372036854775808",
     "set 7 -1",
     "set 7 4.5",
     "set 9223372036854775808 1",

@@ -8,6 +8,7 @@ import system
 import ./audit
 import ./classes { Whole }
 import ./corrections { BadLine }
+import ./districts { District, Districts, OverCapacity }
 import ./draws { Count, Request, TooFewFields }
 import ./fields { Field, NoSuchField, TooHeavy }
 import ./ledger
@@ -15,7 +16,7 @@ import ./page { Damaged }
 import ./reports
 import ./samples { AlreadyDrawn, NoSuchSample, TooManyPicks, max_picks_with_repeats }
 import ./store { FolderError, Traffic }
-import ./survey { Survey }
+import ./survey
 import ./pager
 
 // Keeps a list of fields, and draws from it with chances proportional to their weights.
@@ -27,13 +28,13 @@ data Options {
 
 type Command =
   | init(Init)  // make an empty list
-  | set(field: Whole, weight: Whole)  // add a field, or change its weight
+  | set(field: Whole, weight: Whole, district: District?)  // add a field, reweigh it or move it
   | remove(field: Whole)  // take a field off the list
   | apply(file: cli.FileOrDash?)  // make all the corrections in a file or standard input, or none
   | draw(sample: Whole, count: Count, Draw)  // draw a numbered sample, unless it has been drawn
   | picks(sample: Whole?)  // print one sample's picks, or every sample's
-  | get(field: Whole)  // print a field's weight
-  | list  // print every field
+  | get(field: Whole, Columns)  // print a field's weight
+  | list(Columns)  // print every field
   | classes  // print each weight class's size and total
   | check  // read every page, and verify the classes, the totals and the indexes
 
@@ -43,6 +44,10 @@ data Init {
 
 data Draw {
   repeats: Bool,  // let the sample pick a field more than once
+}
+
+data Columns {
+  districts: Bool,  // add a column for the district
 }
 
 Options is cli.Cli { folder as "DIR", command as "COMMAND" }
@@ -90,16 +95,16 @@ claim never uses Stdout except [io.with_stdout, cli.read, cli.report]
 
 data Outcome { output: Text, traffic: Traffic }
 
-fn look<E>(folder: Path, work: fn(edit Survey) -> Text fails E) -> Outcome {
-  var opened = survey.open(folder, :reading)
+fn look<E>(folder: Path, work: fn(edit Districts) -> Text fails E) -> Outcome {
+  var opened = Districts { survey: survey.open(folder, :reading) }
   output = work(edit opened)
-  Outcome { output, traffic: opened.pages.traffic() }
+  Outcome { output, traffic: opened.survey.pages.traffic() }
 }
 
-fn change<E>(folder: Path, work: fn(edit Survey) fails E) -> Outcome {
-  var opened = survey.open(folder, :writing)
+fn change<E>(folder: Path, work: fn(edit Districts) fails E) -> Outcome {
+  var opened = Districts { survey: survey.open(folder, :writing) }
   work(edit opened)
-  Outcome { output: "", traffic: opened.commit() }
+  Outcome { output: "", traffic: opened.survey.commit() }
 }
 
 fn draw(folder: Path, number: Whole, request: Request) -> Outcome {
@@ -129,7 +134,8 @@ fn run(folder: Path, command: Command) -> Outcome {
       )
       Outcome { output: "", traffic: Traffic { pages_written: 1 } }
     }
-    :set(id, weight) => change(folder, (edit list) => list.set(Field { id, weight }))
+    :set(id, weight, district) =>
+      change(folder, (edit list) => list.set(Field { id, weight }, district))
     :remove(id) => change(folder, (edit list) => list.remove(id))
     :apply(file) => {
       // The input is read before the lock is taken, since it may be piped from a reader of this
@@ -140,13 +146,20 @@ fn run(folder: Path, command: Command) -> Outcome {
     :draw(number, count, Draw { repeats }) =>
       draw(folder, number, Request { count, allows_repeats: repeats })
     :picks(some(number)) => look(folder, (edit list) => {
-      reports.pick_table([samples.find(edit list, number) else fail NoSuchSample { number }])
+      reports.pick_table([samples.find(edit list.survey, number) else fail NoSuchSample { number }])
     })
-    :picks(none) => look(folder, (edit list) => reports.pick_table(samples.all(edit list)))
-    :get(id) => look(folder, (edit list) => "{list.weight_of(id) else fail NoSuchField { id }}\n")
-    :list => look(folder, (edit list) => reports.field_table(list.all_fields()))
-    :classes => look(folder, (edit list) => reports.class_table(list.catalog))
-    :check => look(folder, (edit list) => reports.summary_table(audit.check(edit list)))
+    :picks(none) => look(folder, (edit list) => reports.pick_table(samples.all(edit list.survey)))
+    :get(id, columns) => look(folder, (edit list) => {
+      weight = list.survey.weight_of(id) else fail NoSuchField { id }
+      if not columns.districts { return "{weight}\n" }
+      "{weight}\t{reports.district_name(list.district_of(id))}\n"
+    })
+    :list(columns) => look(folder, (edit list) => {
+      if not columns.districts { return reports.field_table(list.survey.all_fields()) }
+      reports.field_table_with_districts(list.all_fields())
+    })
+    :classes => look(folder, (edit list) => reports.class_table(list.survey.catalog))
+    :check => look(folder, (edit list) => reports.summary_table(audit.check(edit list.survey)))
   }
 }
 
@@ -161,11 +174,14 @@ fn complain(exit_code: u8, message: Str) -> u8 {
 
 fn describe(problem: corrections.Problem) -> Text {
   match problem {
-    :unreadable => "expected `set FIELD WEIGHT` or `remove FIELD`, with whole numbers below 2^63"
+    :unreadable =>
+      "expected `set FIELD WEIGHT [DISTRICT]` or `remove FIELD`, with whole numbers below 2^63"
     :bare_cr => "a line has to end with LF or CR LF, and not with CR alone"
     :no_ending => "it has no line ending (LF or CR LF), and may have been cut short"
     :no_such_field(missing) => "there's no field {missing.id}"
     :too_heavy(_) => "the total weight would be above {Int.max_value()}"
+    :over_capacity =>
+      "there's room for {districts.capacity} districts, and for as many fields in each class of one"
   }
 }
 
@@ -183,6 +199,7 @@ fn main() -> u8 {
       FolderError(:has_list) => complain(refused, "{name} already has a list")
       NoSuchField(missing) => complain(refused, describe(:no_such_field(missing)))
       TooHeavy(heavy) => complain(refused, describe(:too_heavy(heavy)))
+      OverCapacity(_) => complain(refused, describe(:over_capacity))
       BadLine(line) => complain(refused, "line {line.number}: {describe(line.problem)}")
       TooFewFields(few) =>
         complain(refused, "too few fields weigh more than 0: there are {few.eligible}")

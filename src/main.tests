@@ -37,6 +37,23 @@ test "fields are added, changed, removed and listed" with scenarios {
   })
 }
 
+test "a field stays in its district until it's moved or removed" with scenarios {
+  with_farm(() => {
+    for command in ["set 7 40 5", "set 3 50 5", "set 9 0 9223372036854775807", "set 7 1000"] {
+      expect farm(command) == ""
+    }
+
+    expect farm("get 7 --districts") == "1000\t5\n" and farm("get 7") == "1000\n"
+    expect farm("get 12 --districts") == "10\tnone\n"
+    expect run_command("farm get 4 --districts") == failure(1, "there's no field 4")
+    expect farm("apply", input: "set 3 51 0\nremove 7\nset 7 44\n") == ""
+    expect farm("list") == "field\tweight\n3\t51\n7\t44\n9\t0\n12\t10\n"
+    expect farm("list --districts")
+      == "field\tweight\tdistrict\n3\t51\t0\n7\t44\tnone\n9\t0\t9223372036854775807\n12\t10\tnone\n"
+    expect farm("classes") == "weights\tfields\ttotal\n0-0\t1\t0\n8-15\t1\t10\n32-63\t2\t95\n"
+  })
+}
+
 test "a folder can be named in any of the usual ways" with scenarios {
   with_farm(() => {
     for folder in ["farm/", "./farm", "farm/."] {
@@ -63,6 +80,9 @@ test "what can't be done is refused, and changes nothing" with scenarios {
       "set 4 1.5",
       "set 4 9223372036854775808",
       "set 4",
+      "set 4 1 -1",
+      "set 4 1 none",
+      "set 4 1 9223372036854775808",
       "sow",
     ] {
       expect run_command("farm {wrong}").exit_code == 2
@@ -89,7 +109,10 @@ test "a batch with a bad line changes nothing" with scenarios {
   (line, message) = each(
     ("remove 4", "there's no field 4"),
     ("set 4 9223372036854775807", "the total weight would be above 9223372036854775807"),
-    ("set 4", "expected `set FIELD WEIGHT` or `remove FIELD`, with whole numbers below 2^63"),
+    (
+      "set 4",
+      "expected `set FIELD WEIGHT [DISTRICT]` or `remove FIELD`, with whole numbers below 2^63",
+    ),
   )
   with_farm(() => {
     before = farm("list")

@@ -2,12 +2,26 @@
 import ./audit { Summary }
 import ./catalog { Catalog }
 import ./classes { heaviest, lightest }
+import ./districts { District }
 import ./fields { Field }
 import ./samples { Sample }
 
 pub fn field_table(fields: [Field]) -> Text {
   var text = "field\tweight\n"
   for field in fields { text.add("{field.id}\t{field.weight}\n") }
+  text
+}
+
+pub fn district_name(district: District?) -> Text {
+  if district is some(number) { "{number}" } else { "none" }
+}
+
+pub fn field_table_with_districts(fields: [(Field, District?)]) -> Text {
+  var text = "field\tweight\tdistrict\n"
+  for (field, district) in fields {
+    text.add("{field.id}\t{field.weight}\t{district_name(district)}\n")
+  }
+
   text
 }
 
