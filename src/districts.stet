@@ -9,6 +9,7 @@
 // - `homes` has the ordinal and the place of each field that's in a district.
 // - `cells` has a run of keys for each ordinal: each class's count and total, and then each
 //   member's id and weight. A count or a total of 0 isn't stored.
+import arrays
 import ./classes { Class, Whole, class_count }
 import ./fields { Field, Place, Tables, Totals }
 import ./page { Damaged }
@@ -171,4 +172,47 @@ pub fn Districts.district_of(edit self, id: Whole) -> District? {
 // Returns every field with its district, in the order of their ids.
 pub fn Districts.all_fields(edit self) -> List<(Field, District?)> {
   @survey.all_fields().map(field => (field, @district_of(field.id)))
+}
+
+// Each class's count of members, and its total.
+data Sizes { counts: Totals = [0; class_count], totals: Totals = [0; class_count] }
+
+fn Districts.sizes_of(edit self, ordinal: Ordinal) -> Sizes {
+  @current = ordinal
+  var sizes = Sizes {}
+  for class in 0..class_count {
+    sizes.counts[class] = @member_count(class)
+    if sizes.counts[class] > 0 { sizes.totals[class] = @total(class) }
+  }
+
+  sizes
+}
+
+pub data Tally { district: District?, fields: Whole, eligible: Whole, total: Whole }
+
+// Class 0 has the fields that weigh nothing.
+fn Sizes.tally(self, district: District?) -> Tally {
+  Tally { district, fields: @counts.sum(), eligible: @counts[1..].sum(), total: @totals.sum() }
+}
+
+// Returns a tally for each district in rising order, and then one of the fields that have none. It
+// leaves out the empty ones.
+pub fn Districts.tallies(edit self) -> List<Tally> {
+  var tallies = List<Tally>()
+  var rest = Sizes {
+    counts: arrays.map(@survey.catalog.members, rows => rows.count),
+    totals: @survey.catalog.totals,
+  }
+
+  for (district, ordinal) in @survey.entries(:ordinals) {
+    sizes = @sizes_of(ordinal)
+    tallies.push(sizes.tally(district))
+    for class in 0..class_count {
+      rest.counts[class] -= sizes.counts[class]
+      rest.totals[class] -= sizes.totals[class]
+    }
+  }
+
+  tallies.push(rest.tally(none))
+  tallies.filter(tally => tally.fields > 0)
 }

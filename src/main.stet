@@ -36,6 +36,7 @@ type Command =
   | get(field: Whole, Columns)  // print a field's weight
   | list(Columns)  // print every field
   | classes  // print each weight class's size and total
+  | districts  // print each district's size and total
   | check  // read every page, and verify the classes, the totals and the indexes
 
 data Init {
@@ -159,6 +160,7 @@ fn run(folder: Path, command: Command) -> Outcome {
       reports.field_table_with_districts(list.all_fields())
     })
     :classes => look(folder, (edit list) => reports.class_table(list.survey.catalog))
+    :districts => look(folder, (edit list) => reports.district_table(list.tallies()))
     :check => look(folder, (edit list) => reports.summary_table(audit.check(edit list.survey)))
   }
 }

@@ -54,6 +54,27 @@ test "a field stays in its district until it's moved or removed" with scenarios 
   })
 }
 
+const district_heading = "district\tfields\teligible\ttotal\n"
+
+// Field 7 ends up alone in district 5, fields 3, 9 and 12 in district 20, and field 15 in none.
+const spring_batch = "set 3 50 20\nset 7 40 5\nset 12 10 5\nset 9 0 20\nset 15 8 5\n"
+  + "set 12 11 20\nset 3 0\nset 7 44\nremove 15\nset 15 6\n"
+
+test "every field counts in one line of the districts" with scenarios {
+  scenarios.run(main, autostart: false, () => {
+    _ = farm("init --seed 1")
+    expect farm("districts") == district_heading
+    _ = farm("apply", input: spring_batch)
+    expect farm("districts") == district_heading + "5\t1\t1\t44\n20\t3\t1\t11\nnone\t1\t1\t6\n"
+
+    // A line with no field is left out, and one whose fields weigh nothing isn't.
+    _ = farm("apply", input: "set 15 0 100\nset 7 9223372036854775796 20\n")
+    expect farm("districts") == district_heading + "20\t4\t2\t9223372036854775807\n100\t1\t0\t0\n"
+    expect run_command("farm set 15 1")
+      == failure(1, "the total weight would be above 9223372036854775807")
+  })
+}
+
 test "a folder can be named in any of the usual ways" with scenarios {
   with_farm(() => {
     for folder in ["farm/", "./farm", "farm/."] {
@@ -484,6 +505,7 @@ test "a folder from an earlier build keeps its list, its picks and its generator
     }
 
     expect farm("get 9223372036854775807") == "1000\n"
+    expect farm("districts") == district_heading + "none\t600\t500\t30995\n"
     expect farm("check").contains("\n600\t30995\t3\t")
     earlier = farm("picks")
     expect earlier.ends_with(farm("draw 5 3").trim_prefix(heading))

@@ -2,7 +2,7 @@
 import ./audit { Summary }
 import ./catalog { Catalog }
 import ./classes { heaviest, lightest }
-import ./districts { District }
+import ./districts { District, Tally }
 import ./fields { Field }
 import ./samples { Sample }
 
@@ -43,6 +43,15 @@ pub fn class_table(catalog: Catalog) -> Text {
   for class, members in catalog.members {
     if members.count == 0 { continue }
     text.add("{lightest(class)}-{heaviest(class)}\t{members.count}\t{catalog.totals[class]}\n")
+  }
+
+  text
+}
+
+pub fn district_table(tallies: [Tally]) -> Text {
+  var text = "district\tfields\teligible\ttotal\n"
+  for tally in tallies {
+    text.add("{district_name(tally.district)}\t{tally.fields}\t{tally.eligible}\t{tally.total}\n")
   }
 
   text
