@@ -1,20 +1,20 @@
 // Reads the whole store, and fails with the first thing in it that breaks a rule.
 import ./classes { class_count, class_of }
-import ./fields { Place, Tables }
+import ./districts { Districts, Ordinal }
+import ./fields { Field, Place, Tables }
 import ./page { Damaged }
 import ./samples
 import ./survey { Survey }
 
 pub data Summary { fields: Int, total: Int, samples: Int, pages: Int }
 
-pub fn check(edit survey: Survey) -> Summary {
-  survey.pages.verify()
-  check_page_use(edit survey)
-  fields = with Tables = edit survey { check_classes() }
-  if survey.catalog.index.entries(edit survey.pages).size != fields {
-    fail Damaged { what: "the index has a field that no class has" }
-  }
+pub fn check(edit list: Districts) -> Summary {
+  list.survey.pages.verify()
+  check_page_use(edit list.survey)
+  fields = check_fields(edit list.survey)
+  check_districts(edit list)
 
+  edit survey = list.survey
   Summary {
     fields,
     total: survey.catalog.totals.sum(),
@@ -37,33 +37,96 @@ fn check_page_use(edit survey: Survey) {
   }
 }
 
-// Returns the number of fields.
-fn check_classes() -> Int {
-  var places = List<(Int, Place)>()
+// Shows each member to `visit`. `within` ends a complaint.
+fn check_classes(within: Str, visit: fn(Field, Place)) {
   for class in 0..class_count {
     var total: i128 = 0
     for slot in 0..Tables.member_count(class) {
       field = Tables.member(Place { class, slot })
       if class_of(field.weight) != class {
-        fail Damaged { what: "field {field.id} is in the wrong class" }
+        fail Damaged { what: "field {field.id} is in the wrong class{within}" }
       }
 
       total += field.weight
-      places.push((field.id, Place { class, slot }))
+      visit(field, Place { class, slot })
     }
 
-    if total != Tables.class_totals()[class] {
-      fail Damaged { what: "class {class} has the wrong total" }
+    if total != Tables.total(class) {
+      fail Damaged { what: "class {class} has the wrong total{within}" }
     }
+  }
+}
+
+// Returns the number of fields.
+fn check_fields(edit survey: Survey) -> Int {
+  var places = List<(Int, Place)>()
+  with Tables = edit survey {
+    check_classes("", (field, place) => places.push((field.id, place)))
   }
 
   // In this order, each page of the index is read only once.
   places.sort_by_int(((id, _)) => id)
   for (id, place) in places {
-    if Tables.place_of(id) != place { fail Damaged { what: "the index is wrong about field {id}" } }
+    indexed = with Tables = edit survey { Tables.place_of(id) }
+    if indexed != place { fail Damaged { what: "the index is wrong about field {id}" } }
+  }
+
+  if survey.catalog.index.entries(edit survey.pages).size != places.size {
+    fail Damaged { what: "the index has a field that no class has" }
   }
 
   places.size
+}
+
+// Returns each ordinal with its district, in the order of the ordinals.
+fn check_ordinals(edit survey: Survey) -> List<(Int, Int)> {
+  named = survey.entries(:districts)
+  if named.map(((ordinal, _)) => ordinal) != List.filled_by(survey.catalog.district_count, at => at)
+      or named.map(((ordinal, district)) => (district, ordinal)).sorted()
+        != survey.entries(:ordinals) {
+    fail Damaged { what: "its lists of districts disagree" }
+  }
+
+  named
+}
+
+fn check_districts(edit list: Districts) {
+  var members = List<(Field, Ordinal, Place)>(), cell_count = 0
+  for (ordinal, district) in check_ordinals(edit list.survey) {
+    list.current = ordinal
+    with Tables = edit list {
+      check_classes(" in district {district}", (field, place) => {
+        members.push((field, ordinal, place))
+
+        // A class that has members has a cell for its count, and one for a total that isn't 0.
+        cell_count += 2 + if place.slot == 0 { 1 + Int(field.weight > 0) } else { 0 }
+      })
+    }
+  }
+
+  listed = if members.is_empty() { [] } else { list.survey.all_fields() }
+  members.sort_by_int(((field, _, _)) => field.id)
+  for (field, ordinal, place) in members {
+    list.current = ordinal
+    indexed = with Tables = edit list { Tables.place_of(field.id) }
+    if indexed != place {
+      fail Damaged { what: "the districts' index is wrong about field {field.id}" }
+    }
+
+    if listed.get(listed.partition_point(other => other.id < field.id)) != field {
+      fail Damaged { what: "field {field.id} isn't listed as its district has it" }
+    }
+  }
+
+  if list.survey.entries(:homes).size != members.size
+      or list.survey.entries(:cells).size != cell_count {
+    fail Damaged { what: "the districts have a record that belongs to no field" }
+  }
+
+  if list.survey.catalog.eligible_in_districts
+      != members.count(((field, _, _)) => field.weight > 0) {
+    fail Damaged { what: "the districts have the wrong count of eligible fields" }
+  }
 }
 
 // Returns the number of samples.

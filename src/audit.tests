@@ -1,7 +1,6 @@
 import io
 import system { FakeDisk }
 import ./draws { Request }
-import ./fields { Field }
 import ./page { page_bytes }
 
 with Fs, Disk, FileInfo, FileControl = FakeDisk.new()
@@ -11,7 +10,7 @@ const small_room = 6
 fn open() -> Survey { survey.open("list", :writing, small_room) }
 
 fn audit() -> Summary {
-  var opened = open()
+  var opened = Districts { survey: open() }
   check(edit opened)
 }
 
@@ -60,6 +59,56 @@ test "each broken rule is found" {
   }
 
   _ = opened.commit()
+  expect audit() fails Damaged { what: mistake.message }
+}
+
+table DistrictMistake | message: Str {
+  wrong_class         | "field 4 is in the wrong class in district 50"
+  wrong_total         | "class 3 has the wrong total in district 50"
+  idle_total          | "class 9 has the wrong total in district 50"
+  wrong_place         | "the districts' index is wrong about field 4"
+  in_two              | "the districts' index is wrong about field 0"
+  old_weight          | "field 4 isn't listed as its district has it"
+  not_listed          | "field 4 isn't listed as its district has it"
+  stray_home          | "the districts have a record that belongs to no field"
+  stray_member        | "the districts have a record that belongs to no field"
+  wrong_eligible      | "the districts have the wrong count of eligible fields"
+  wrong_name          | "its lists of districts disagree"
+  wrong_count         | "its lists of districts disagree"
+}
+
+test "each broken rule of the districts is found" {
+  make_list()
+  var list = Districts { survey: open() }
+  for id in 0..10 { list.set(Field { id, weight: id }, 50 - id % 2) }
+  _ = list.survey.commit()
+  expect audit().fields == 20
+
+  mistake = each(DistrictMistake.all)
+  var opened = Districts { survey: open(), current: 0 }
+  match mistake {
+    :wrong_class => with Tables = edit opened {
+      Tables.put_member(Place { class: 3, slot: 0 }, Field { id: 4, weight: 8 })
+    }
+    :wrong_total => with Tables = edit opened { Tables.put_total(3, 11) }
+    :idle_total => with Tables = edit opened { Tables.put_total(9, 300) }
+    :wrong_place => with Tables = edit opened { Tables.put_place(4, Place { class: 3, slot: 1 }) }
+    :in_two => {
+      opened.current = 1
+      with Tables = edit opened { Tables.push_member(0, Field { id: 0, weight: 0 }) }
+    }
+    :old_weight => opened.survey.set(Field { id: 4, weight: 5 })
+    :not_listed => opened.survey.remove(4)
+    :stray_home => with Tables = edit opened { Tables.put_place(15, Place { class: 3, slot: 1 }) }
+    :stray_member => with Tables = edit opened {
+      Tables.put_member(Place { class: 3, slot: 2 }, Field { id: 5, weight: 5 })
+    }
+    :wrong_eligible => opened.survey.catalog.eligible_in_districts += 1
+    :wrong_name => opened.survey.enter(:districts, 0, 51)
+    :wrong_count => opened.survey.catalog.district_count -= 1
+  }
+
+  _ = opened.survey.commit()
   expect audit() fails Damaged { what: mistake.message }
 }
 

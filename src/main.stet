@@ -37,7 +37,7 @@ type Command =
   | list(Columns)  // print every field
   | classes  // print each weight class's size and total
   | districts  // print each district's size and total
-  | check  // read every page, and verify the classes, the totals and the indexes
+  | check  // read every page, and verify the classes, the districts, the totals and the indexes
 
 data Init {
   seed: Whole?,  // start the generator from this number, and not from a random one
@@ -161,7 +161,7 @@ fn run(folder: Path, command: Command) -> Outcome {
     })
     :classes => look(folder, (edit list) => reports.class_table(list.survey.catalog))
     :districts => look(folder, (edit list) => reports.district_table(list.tallies()))
-    :check => look(folder, (edit list) => reports.summary_table(audit.check(edit list.survey)))
+    :check => look(folder, (edit list) => reports.summary_table(audit.check(edit list)))
   }
 }
 
