@@ -1,26 +1,11 @@
-// A batch of corrections. Each line is `set FIELD WEIGHT [DISTRICT]` or `remove FIELD`, or else
-// it's blank or begins with #. Every line ends with LF or CR LF, so that one that was cut short can
-// be told.
+// A batch of corrections. Each line is `set FIELD WEIGHT [DISTRICT]` or `remove FIELD`.
 import ./classes { Whole }
 import ./districts { District, Districts, OverCapacity }
 import ./fields { Field, NoSuchField, TooHeavy }
+import ./lines { BadLine, whole }
 
 pub type Correction = set(Field, District?) | remove(id: Whole)
 pub data Line { number: Int, correction: Correction }
-
-pub type Problem =
-  | unreadable
-  | bare_cr
-  | no_ending
-  | no_such_field(NoSuchField)
-  | too_heavy(TooHeavy)
-  | over_capacity
-
-pub data BadLine { number: Int, problem: Problem }
-
-const byte_order_mark = "\u{feff}"
-
-fn whole(word: [u8]) -> Whole? { Whole.of(try word.parse_digits(10)) }
 
 fn parse(words: [[u8]]) -> Correction? {
   match words {
@@ -33,23 +18,15 @@ fn parse(words: [[u8]]) -> Correction? {
   }
 }
 
-// Returns none for a line that has nothing to do. `is_ended` says whether an LF came after the
-// bytes.
+// Returns none for a line that has nothing to do.
 pub fn parse_line(number: Int, bytes: [u8], is_ended: Bool) -> Line? {
-  text = if number == 1 { bytes.strip_prefix(byte_order_mark) else bytes } else { bytes }
-  if not is_ended and not text.is_empty() { fail BadLine { number, problem: :no_ending } }
-
-  // It would be several lines to its author, and a comment would hide those after it.
-  if text.trim().has('\r') { fail BadLine { number, problem: :bare_cr } }
-
-  words = text.words().list()
-  if words.is_empty() or words[0].starts_with("#") { return none }
+  words = try lines.words_of(number, bytes, is_ended)
   Line { number, correction: parse(words) else fail BadLine { number, problem: :unreadable } }
 }
 
 // Makes the corrections in order. After a failure, the survey mustn't be committed.
-pub fn apply(edit list: Districts, lines: [Line]) {
-  for line in lines {
+pub fn apply(edit list: Districts, batch: [Line]) {
+  for line in batch {
     match line.correction {
       :set(field, district) => list.set(field, district) catch e {
         match e {

@@ -7,11 +7,12 @@ import io
 import system
 import ./audit
 import ./classes { Whole }
-import ./corrections { BadLine }
+import ./corrections
 import ./districts { District, Districts, OverCapacity }
 import ./draws { Count, Request, TooFewFields }
 import ./fields { Field, NoSuchField, TooHeavy }
 import ./ledger
+import ./lines { BadLine, Problem }
 import ./page { Damaged }
 import ./reports
 import ./samples { AlreadyDrawn, NoSuchSample, TooManyPicks, max_picks_with_repeats }
@@ -114,15 +115,15 @@ fn draw(folder: Path, number: Whole, request: Request) -> Outcome {
 }
 
 fn read_corrections(path: Path?) -> List<corrections.Line> {
-  var input = io.reader_or_stdin(path), lines = List<corrections.Line>(), number = 0
+  var input = io.reader_or_stdin(path), batch = List<corrections.Line>(), number = 0
   loop {
     start = input.position()
-    text = input.read_until('\n') else return lines
+    text = input.read_until('\n') else return batch
     number += 1
 
     // The LF is read but isn't returned, so only the position shows that there was one.
     is_ended = input.position() > start + text.size
-    if corrections.parse_line(number, text, is_ended) is some(line) { lines.push(line) }
+    if corrections.parse_line(number, text, is_ended) is some(line) { batch.push(line) }
   }
 }
 
@@ -141,8 +142,8 @@ fn run(folder: Path, command: Command) -> Outcome {
     :apply(file) => {
       // The input is read before the lock is taken, since it may be piped from a reader of this
       // list.
-      lines = read_corrections(file?.path())
-      change(folder, (edit list) => corrections.apply(edit list, lines))
+      batch = read_corrections(file?.path())
+      change(folder, (edit list) => corrections.apply(edit list, batch))
     }
     :draw(number, count, Draw { repeats }) =>
       draw(folder, number, Request { count, allows_repeats: repeats })
@@ -174,7 +175,7 @@ fn complain(exit_code: u8, message: Str) -> u8 {
   io.report(exit_code, "fielddraw: {system.unquoted_line(message)}")
 }
 
-fn describe(problem: corrections.Problem) -> Text {
+fn describe(problem: Problem) -> Text {
   match problem {
     :unreadable =>
       "expected `set FIELD WEIGHT [DISTRICT]` or `remove FIELD`, with whole numbers below 2^63"
@@ -184,6 +185,9 @@ fn describe(problem: corrections.Problem) -> Text {
     :too_heavy(_) => "the total weight would be above {Int.max_value()}"
     :over_capacity =>
       "there's room for {districts.capacity} districts, and for as many fields in each class of one"
+    :unreadable_quota =>
+      "expected `DISTRICT COUNT`, with whole numbers below 2^63 and a count of at least 1"
+    :second_mention(district) => "district {district} is already in the plan"
   }
 }
 
