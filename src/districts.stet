@@ -11,6 +11,7 @@
 //   member's id and weight. A count or a total of 0 isn't stored.
 import arrays
 import ./classes { Class, Whole, class_count }
+import ./draws { Members }
 import ./fields { Field, Place, Tables, Totals }
 import ./page { Damaged }
 import ./survey { Survey }
@@ -215,4 +216,27 @@ pub fn Districts.tallies(edit self) -> List<Tally> {
 
   tallies.push(rest.tally(none))
   tallies.filter(tally => tally.fields > 0)
+}
+
+// How many fields weigh more than 0 and have no district.
+pub fn Districts.left_out(self) -> Whole {
+  @survey.catalog.members[1..].sum(rows => rows.count) - @survey.catalog.eligible_in_districts
+}
+
+// One district that's lent to a draw.
+pub type Lent { list: Districts, sizes: Sizes }
+
+// A district that was never named has no members.
+pub fn Lent.new(take list: Districts, district: District) -> Lent {
+  ordinal = list.survey.look_up(:ordinals, district) else return Lent { list, sizes: Sizes {} }
+  sizes = list.sizes_of(ordinal)
+  Lent { list, sizes }
+}
+
+pub fn Lent.give_back(take self) -> Districts { take @list }
+
+pub Lent is Members {
+  fn class_totals(self) -> Totals { @sizes.totals }
+  fn member_count(self, class: Class) -> Whole { @sizes.counts[class] }
+  fn member(edit self, place: Place) -> Field { @list.member(place) }
 }

@@ -14,8 +14,11 @@ import ./fields { Field, NoSuchField, TooHeavy }
 import ./ledger
 import ./lines { BadLine, Problem }
 import ./page { Damaged }
+import ./plans { EmptyPlan, Plan, PlanReader }
 import ./reports
-import ./samples { AlreadyDrawn, NoSuchSample, TooManyPicks, max_picks_with_repeats }
+import ./samples {
+  AlreadyDrawn, NoSuchSample, TooFewInDistrict, TooManyPicks, max_picks_with_repeats,
+}
 import ./store { FolderError, Traffic }
 import ./survey
 import ./pager
@@ -33,7 +36,9 @@ type Command =
   | remove(field: Whole)  // take a field off the list
   | apply(file: cli.FileOrDash?)  // make all the corrections in a file or standard input, or none
   | draw(sample: Whole, count: Count, Draw)  // draw a numbered sample, unless it has been drawn
-  | picks(sample: Whole?)  // print one sample's picks, or every sample's
+  // draw one by a plan of districts and counts
+  | survey(sample: Whole, file: cli.FileOrDash?, Draw)
+  | picks(sample: Whole?, Columns)  // print one sample's picks, or every sample's
   | get(field: Whole, Columns)  // print a field's weight
   | list(Columns)  // print every field
   | classes  // print each weight class's size and total
@@ -90,12 +95,12 @@ claim never uses files except [
   io.File.size,
   io.File.sync,
   io.File.write_at,
-  read_corrections,
+  read_lines,
 ]
 
 claim never uses Stdout except [io.with_stdout, cli.read, cli.report]
 
-data Outcome { output: Text, traffic: Traffic }
+data Outcome { output: Text, traffic: Traffic, warning: Text? = none }
 
 fn look<E>(folder: Path, work: fn(edit Districts) -> Text fails E) -> Outcome {
   var opened = Districts { survey: survey.open(folder, :reading) }
@@ -114,17 +119,46 @@ fn draw(folder: Path, number: Whole, request: Request) -> Outcome {
   Outcome { output: reports.pick_table([sample]), traffic }
 }
 
-fn read_corrections(path: Path?) -> List<corrections.Line> {
-  var input = io.reader_or_stdin(path), batch = List<corrections.Line>(), number = 0
+fn draw_survey(folder: Path, number: Whole, plan: Plan, allows_repeats: Bool) -> Outcome {
+  opened = Districts { survey: survey.open(folder, :writing) }
+  done = samples.find_or_survey(opened, number, plan, allows_repeats)
+  Outcome {
+    output: reports.pick_table_with_districts([done.sample]),
+    traffic: done.traffic,
+    warning: if done.left_out == 0 {
+      none
+    } else {
+      "eligible fields with no district were left out: {done.left_out}"
+    },
+  }
+}
+
+// Gives `handle` each line's number, its bytes and whether it was ended.
+fn read_lines<E>(path: Path?, handle: fn(Int, [u8], Bool) fails E) {
+  var input = io.reader_or_stdin(path), number = 0
   loop {
     start = input.position()
-    text = input.read_until('\n') else return batch
+    text = input.read_until('\n') else return
     number += 1
 
     // The LF is read but isn't returned, so only the position shows that there was one.
-    is_ended = input.position() > start + text.size
-    if corrections.parse_line(number, text, is_ended) is some(line) { batch.push(line) }
+    handle(number, text, input.position() > start + text.size)
   }
+}
+
+fn read_corrections(path: Path?) -> List<corrections.Line> {
+  var batch = List<corrections.Line>()
+  read_lines(path, (number, text, is_ended) => {
+    if corrections.parse_line(number, text, is_ended) is some(line) { batch.push(line) }
+  })
+
+  batch
+}
+
+fn read_plan(path: Path?) -> Plan {
+  var reader = PlanReader()
+  read_lines(path, (number, text, is_ended) => reader.add_line(number, text, is_ended))
+  reader.plan()
 }
 
 fn run(folder: Path, command: Command) -> Outcome {
@@ -147,10 +181,17 @@ fn run(folder: Path, command: Command) -> Outcome {
     }
     :draw(number, count, Draw { repeats }) =>
       draw(folder, number, Request { count, allows_repeats: repeats })
-    :picks(some(number)) => look(folder, (edit list) => {
-      reports.pick_table([samples.find(edit list.survey, number) else fail NoSuchSample { number }])
+    :survey(number, file, Draw { repeats }) =>
+      draw_survey(folder, number, read_plan(file?.path()), repeats)
+    :picks(sought, columns) => look(folder, (edit list) => {
+      found: List<samples.Sample> = match sought {
+        some(number) => [samples.find(edit list.survey, number) else fail NoSuchSample { number }]
+        none => samples.all(edit list.survey)
+      }
+
+      if not columns.districts { return reports.pick_table(found) }
+      reports.pick_table_with_districts(found)
     })
-    :picks(none) => look(folder, (edit list) => reports.pick_table(samples.all(edit list.survey)))
     :get(id, columns) => look(folder, (edit list) => {
       weight = list.survey.weight_of(id) else fail NoSuchField { id }
       if not columns.districts { return "{weight}\n" }
@@ -193,7 +234,8 @@ fn describe(problem: Problem) -> Text {
 
 fn already_drawn(drawn: AlreadyDrawn) -> Text {
   repeats = if drawn.request.allows_repeats { "with" } else { "without" }
-  "sample {drawn.number} was already drawn, with a count of {drawn.request.count} and {repeats} --repeats"
+  how = if drawn.is_survey { " by a survey's plan" } else { "" }
+  "sample {drawn.number} was already drawn{how}, with a count of {drawn.request.count} and {repeats} --repeats"
 }
 
 fn main() -> u8 {
@@ -209,6 +251,11 @@ fn main() -> u8 {
       BadLine(line) => complain(refused, "line {line.number}: {describe(line.problem)}")
       TooFewFields(few) =>
         complain(refused, "too few fields weigh more than 0: there are {few.eligible}")
+      TooFewInDistrict(few) => complain(
+        refused,
+        "too few fields in district {few.district} weigh more than 0: there are {few.eligible}",
+      )
+      EmptyPlan(_) => complain(refused, "the plan is empty; each line should be `DISTRICT COUNT`")
       TooManyPicks(_) =>
         complain(refused, "a sample with --repeats may have at most {max_picks_with_repeats} picks")
       NoSuchSample(missing) => complain(refused, "there's no sample {missing.number}")
@@ -217,6 +264,8 @@ fn main() -> u8 {
       io.Error(error) => complain(io_failed, "{error.unquoted()}")
     }
   }
+
+  if outcome.warning is some(warning) { io.print_error("fielddraw: warning: {warning}") }
 
   io.with_stdout(add => add(outcome.output)) catch e {
     return complain(io_failed, "the output is incomplete: {e.unquoted()}")

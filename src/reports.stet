@@ -26,11 +26,30 @@ pub fn field_table_with_districts(fields: [(Field, District?)]) -> Text {
 }
 
 // The odds aren't reduced, so that they show the field's weight and the eligible fields' total.
+fn add_picks(edit text: Text, sample: Sample, start: Int, count: Int, ending: Str) {
+  for at in start..start + count {
+    pick = sample.picks[at]
+    text.add("{sample.number}\t{at + 1}\t{pick.field.id}\t{pick.field.weight}/{pick.total}{ending}")
+  }
+}
+
 pub fn pick_table(samples: [Sample]) -> Text {
   var text = "sample\tdraw\tfield\todds\n"
+  for sample in samples { add_picks(edit text, sample, 0, sample.picks.size, "\n") }
+  text
+}
+
+pub fn pick_table_with_districts(samples: [Sample]) -> Text {
+  var text = "sample\tdraw\tfield\todds\tdistrict\n"
   for sample in samples {
-    for at, pick in sample.picks {
-      text.add("{sample.number}\t{at + 1}\t{pick.field.id}\t{pick.field.weight}/{pick.total}\n")
+    if sample.plan.is_empty() {
+      add_picks(edit text, sample, 0, sample.picks.size, "\tall\n")
+    }
+
+    var start = 0
+    for quota in sample.plan {
+      add_picks(edit text, sample, start, quota.count, "\t{quota.district}\n")
+      start += quota.count
     }
   }
 

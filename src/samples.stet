@@ -1,21 +1,34 @@
 // Numbered samples. Each is drawn once, and asking for it again gives the picks that were saved.
 //
 // They're kept in a log that only grows. A sample is a row of its number, its count of picks and
-// whether it allows repeats, and then a row for each pick: the field, its weight and the total.
+// its kind, and then a row for each pick: the field, its weight and the total. A survey then has a
+// row for each district of its plan, with that district's count. The kind is twice the number of
+// those rows, plus 1 if the sample allows repeats.
 import random
 import ./catalog { Catalog }
 import ./classes { Whole }
-import ./draws { Dice, Members, Pick, Request }
+import ./districts { District, Districts }
+import ./draws { Dice, Members, Pick, Request, TooFewFields }
 import ./fields { Field }
+import ./plans { Plan, Quota }
 import ./store { Traffic }
 import ./survey { Lent, Survey }
 
-pub data Sample { number: Whole, request: Request, picks: List<Pick> }
+// A survey's picks are in the order of its plan. A draw from the whole list has an empty plan.
+pub data Sample { number: Whole, request: Request, picks: List<Pick>, plan: Plan = [] }
+
+fn Sample.kind(self) -> Int { 2 * @plan.size + Int(@request.allows_repeats) }
 
 pub data NoSuchSample { number: Whole }
 
 // The sample's number is taken, by one that was drawn for this other request.
-pub data AlreadyDrawn { number: Whole, request: Request }
+pub data AlreadyDrawn { number: Whole, request: Request, is_survey: Bool }
+
+fn Sample.already_drawn(self) -> AlreadyDrawn {
+  AlreadyDrawn { number: @number, request: @request, is_survey: not @plan.is_empty() }
+}
+
+pub data TooFewInDistrict { district: District, eligible: Whole }
 
 // This limits only new samples. An earlier build may have saved a larger one.
 pub const max_picks_with_repeats = 1_000_000
@@ -30,10 +43,13 @@ Generator is Dice {
 // The log has the sample's rows from `start` on.
 spec fn is_at(log: [[Int; 3]], start: Int, sample: Sample) -> Bool {
   sample.request.count == sample.picks.size
-    and 0 <= start < log.size - sample.picks.size
-    and log[start] == [sample.number, sample.request.count, Int(sample.request.allows_repeats)]
-    and every at, pick in sample.picks {
+    and 0 <= start < log.size - sample.picks.size - sample.plan.size
+    and log[start] == [sample.number, sample.request.count, sample.kind()]
+    and (every at, pick in sample.picks {
       log[start + 1 + at] == [pick.field.id, pick.field.weight, pick.total]
+    })
+    and every at, quota in sample.plan {
+      log[start + 1 + sample.picks.size + at] == [quota.district, quota.count, 0]
     }
 }
 
@@ -62,7 +78,7 @@ pub fn all(edit survey: Survey) -> List<Sample> {
   var found = List<Sample>(), start = 0
   while start < survey.catalog.log.count {
     sample = read_sample(edit survey, start)
-    start += 1 + sample.picks.size
+    start += 1 + sample.picks.size + sample.plan.size
     found.push(sample)
   }
 
@@ -77,12 +93,12 @@ fn read_sample(edit survey: Survey, start: Int) -> Sample {
     }
   }
 
-  [number, count, repeats] = survey.catalog.log.get(edit survey.pages, start)
+  [number, count, kind] = survey.catalog.log.get(edit survey.pages, start)
   var picks = List<Pick>()
   for position in start + 1..start + 1 + count {
     invariant if survey.pages.is_faithful and (old survey).is_stored() {
       survey.is_stored()
-        and survey.catalog.log.items.get(start) == [number, count, repeats]
+        and survey.catalog.log.items.get(start) == [number, count, kind]
         and every at, pick in picks {
           survey.catalog.log.items.get(start + 1 + at)
             == [pick.field.id, pick.field.weight, pick.total]
@@ -93,7 +109,13 @@ fn read_sample(edit survey: Survey, start: Int) -> Sample {
     picks.push(Pick { field: Field { id, weight }, total })
   }
 
-  Sample { number, request: Request { count, allows_repeats: repeats == 1 }, picks }
+  var plan = Plan()
+  for at in 0..kind / 2 {
+    [district, share, _] = survey.catalog.log.get(edit survey.pages, start + 1 + count + at)
+    plan.push(Quota { district, count: share })
+  }
+
+  Sample { number, request: Request { count, allows_repeats: kind % 2 == 1 }, picks, plan }
 }
 
 // Returns the sample of this number. If there's none yet, it draws one and commits it.
@@ -135,7 +157,7 @@ pub fn find_or_draw(take survey: Survey, number: Whole, request: Request) -> (Sa
   }
 
   if find(edit survey, number) is some(saved) {
-    if saved.request != request { fail AlreadyDrawn { number, request: saved.request } }
+    if saved.request != request or not saved.plan.is_empty() { fail saved.already_drawn() }
     return (saved, survey.pages.traffic())
   }
 
@@ -150,6 +172,52 @@ pub fn find_or_draw(take survey: Survey, number: Whole, request: Request) -> (Sa
   changed.catalog.generator = generator.state
   record(edit changed, sample)
   (sample, changed.commit())
+}
+
+// `left_out` counts the eligible fields that had no district. It's 0 unless the sample is new.
+pub data Surveyed { sample: Sample, traffic: Traffic, left_out: Whole = 0 }
+
+// Returns the sample of this number. If there's none yet, it draws one by the plan and commits it.
+pub fn find_or_survey(
+  take list: Districts,
+  number: Whole,
+  plan: Plan,
+  allows_repeats: Bool,
+) -> Surveyed {
+  require not plan.is_empty()
+
+  if find(edit list.survey, number) is some(saved) {
+    if saved.plan != plan or saved.request.allows_repeats != allows_repeats {
+      fail saved.already_drawn()
+    }
+
+    return Surveyed { sample: saved, traffic: list.survey.pages.traffic() }
+  }
+
+  if allows_repeats and plan.sum(quota => i128(quota.count)) > max_picks_with_repeats {
+    fail TooManyPicks {}
+  }
+
+  var generator = Generator { state: list.survey.catalog.generator }, picks = List<Pick>()
+  for quota in plan {
+    var lent = districts.Lent(list, quota.district)
+    drawn = with Members = edit lent, Dice = edit generator {
+      draws.draw_sample(Request { count: quota.count, allows_repeats }) catch TooFewFields(few) {
+        fail TooFewInDistrict { district: quota.district, eligible: few.eligible }
+      }
+    }
+
+    picks.append(drawn)
+    list = lent.give_back()
+  }
+
+  sample = Sample { number, request: Request { count: picks.size, allows_repeats }, picks, plan }
+  left_out = list.left_out()
+
+  // Every district's picks and the generator's next state go into the same transaction.
+  list.survey.catalog.generator = generator.state
+  record(edit list.survey, sample)
+  Surveyed { sample, traffic: list.survey.commit(), left_out }
 }
 
 spec fn keeps_samples(catalog: Catalog, was: Catalog) -> Bool {
@@ -172,7 +240,7 @@ fn record(edit survey: Survey, sample: Sample) {
   }
 
   survey.start_sample(sample.number)
-  survey.log([sample.number, sample.picks.size, Int(sample.request.allows_repeats)])
+  survey.log([sample.number, sample.picks.size, sample.kind()])
   for done, pick in sample.picks {
     invariant old survey.pages.is_faithful or not survey.pages.is_faithful
     invariant if survey.pages.is_faithful and (old survey).is_stored() {
@@ -183,10 +251,12 @@ fn record(edit survey: Survey, sample: Sample) {
         )
         and survey.catalog.log.items
           == log
-            + [[sample.number, sample.picks.size, Int(sample.request.allows_repeats)]]
+            + [[sample.number, sample.picks.size, sample.kind()]]
             + sample.picks[..done].map(made => [made.field.id, made.field.weight, made.total])
     }
 
     survey.log([pick.field.id, pick.field.weight, pick.total])
   }
+
+  for quota in sample.plan { survey.log([quota.district, quota.count, 0]) }
 }
