@@ -839,6 +839,131 @@ fn Action.command(self) -> Text {
   }
 }
 
+type SmallDistrict = Int where 0 <= it <= 2
+type SmallPlan = List<(SmallDistrict, SmallCount)> where 1 <= it.size <= 3
+
+type DistrictAction =
+  | set(Id, Weight, SmallDistrict?)
+  | remove(Id)
+  | survey(SampleNumber, SmallPlan, repeats: Bool)
+
+type DistrictActions = List<DistrictAction> where it.size <= 12
+
+// Each field's weight and district, and each survey's request and output.
+data Model { fields: Map<Int, (Int, Int?)> = Map(), surveys: Map<Int, (Text, Text)> = Map() }
+
+// Returns the ids and weights of the district's fields that weigh something.
+fn Model.eligible_in(self, district: Int?) -> Map<Int, Int> {
+  Map.of_pairs(@fields.filter_map((id, (weight, home)) => {
+    if home == district and weight > 0 { some((id, weight)) } else { none }
+  }))
+}
+
+fn Model.district_table(self) -> Text {
+  var text: Text = district_heading
+  for district in [some(0), some(1), some(2), none] {
+    count = @fields.count((_, (_, home)) => home == district)
+    weights = @eligible_in(district).values()
+    name = if district is some(number) { "{number}" } else { "none" }
+    if count > 0 {
+      text.add("{name}\t{count}\t{weights.size}\t{weights.sum()}\n")
+    }
+  }
+
+  text
+}
+
+fn Model.expect_survey(edit self, number: Int, plan: SmallPlan, repeats: Bool) {
+  result = run_command(
+    "farm survey {number}{if repeats { " --repeats" } else { "" }}",
+    input: plan.map(((district, count)) => "{district} {count}\n").join(""),
+  )
+  rising = plan.sorted()
+  request = "{rising} {repeats}"
+  if Set.of(plan.map(((district, _)) => district)).size < plan.size {
+    expect result.exit_code == 1 and result.stderr.contains("already in the plan")
+    return
+  }
+
+  if @surveys.get(number) is some((first_request, output)) {
+    if request == first_request {
+      expect result == CommandResult { stdout: output }
+    } else {
+      expect result.exit_code == 1 and result.stderr.contains("already drawn")
+    }
+
+    return
+  }
+
+  for (district, count) in rising {
+    has = @eligible_in(district).size
+    if has < if repeats { 1 } else { count } {
+      expect result == too_few(district, has)
+      return
+    }
+  }
+
+  var expected: Text = survey_heading, draw = 0
+  for (district, count) in rising {
+    var eligible = @eligible_in(district)
+    for _ in 0..count {
+      draw += 1
+      id = result.stdout.lines()[draw].split('\t').get(2)?.to_int() else panic("a pick has a field")
+      weight = eligible.get(id) else panic("field {id} isn't eligible in district {district}")
+      expected.add("{number}\t{draw}\t{id}\t{weight}/{eligible.values().sum()}\t{district}\n")
+      if not repeats { _ = eligible.swap_remove(id) }
+    }
+  }
+
+  missed = @eligible_in(none).size
+  expect result
+    == CommandResult { stdout: expected, stderr: if missed > 0 { left_out(missed) } else { "" } }
+  @surveys[number] = (request, expected)
+}
+
+test "surveys agree with a plain map of weights and districts" (actions: DistrictActions)
+    with scenarios {
+  scenarios.run(main, autostart: false, () => {
+    _ = farm("init --seed 1")
+    var model = Model {}
+    for id in 0..9 { model.fields[id] = (1 + id, id % 3) }
+    _ = farm("apply", input: List.filled_by(9, id => "set {id} {1 + id} {id % 3}\n").join(""))
+    for action in actions {
+      match action {
+        :set(id, weight, some(district)) => {
+          _ = farm("set {id} {weight} {district}")
+          model.fields[id] = (weight, district)
+        }
+        :set(id, weight, none) => {
+          _ = farm("set {id} {weight}")
+          model.fields[id] =
+            (weight, if model.fields.get(id) is some((_, home)) { home } else { none })
+        }
+        :remove(id) => {
+          is_listed = model.fields.swap_remove(id) is not none
+          expect run_command("farm remove {id}").exit_code == if is_listed { 0 } else { 1 }
+        }
+        :survey(number, plan, repeats) => model.expect_survey(number, plan, repeats)
+      }
+    }
+
+    expect farm("districts") == model.district_table()
+    expect farm("picks --districts")
+      == survey_heading
+        + model.surveys.values().map(((_, output)) => output.trim_prefix(survey_heading)).join("")
+    expect farm("check").contains("\n{model.fields.size}\t")
+  })
+}
+
+test "districts make no difference to a draw" with scenarios {
+  with_spring_farm(() => {
+    _ = run_command("twin init --seed 1")
+    plain = spring_batch.lines().map(line => line.words().list().first_items(3).join(" ") + "\n")
+    _ = run_command("twin apply", input: plain.join(""))
+    expect farm("draw 1 30 --repeats") == run_command("twin draw 1 30 --repeats").stdout
+  })
+}
+
 type FewActions = List<Action> where it.size <= 4
 
 // Returns the file of pages as it was at first, and after each commit that changed it.
