@@ -661,6 +661,15 @@ test "a change says how many pages it touched" with scenarios {
   })
 }
 
+test "even in a small list, districts don't treble the pages" with scenarios {
+  with_districted_farm(() => {
+    expect run_command("farm set 7 41 --stats").stderr == "pages read: 6, written: 4\n"
+    expect run_command("farm set 7 41 6 --stats").stderr == "pages read: 8, written: 7\n"
+    expect run_command("farm survey 1 --stats", input: "5 1\n").stderr
+      == "pages read: 4, written: 4\n"
+  })
+}
+
 test "a command counts the pages of a journal that was left" with scenarios {
   scenarios.run(main, autostart: false, () => {
     _ = farm("init --seed 1")
@@ -755,6 +764,97 @@ test "two commands at once act as if one ran after the other" (
   second: Concurrent,
 ) with scenarios {
   with_farm(() => check_concurrent(first.arguments, second.arguments, reads: state))
+}
+
+// District 5 has fields 3 and 7, and district 20 has 12 and 15.
+const districted_batch = "set 7 40 5\nset 3 50 5\nset 12 10 20\nset 15 12 20\n"
+
+fn with_districted_farm(scene: fn()) {
+  scenarios.run(main, autostart: false, () => {
+    for list in ["farm", "twin"] {
+      expect run_command("{list} init --seed 1") == CommandResult {}
+      expect run_command("{list} apply", input: districted_batch) == CommandResult {}
+    }
+
+    scenarios.write_file("plan", "20 2\n5 1\n")
+    scene()
+  })
+}
+
+const district_state: List<Text> = [
+  "farm list --districts",
+  "farm districts",
+  "farm picks --districts",
+  "farm check",
+]
+
+table DistrictChange | arguments: Str {
+  move               | "farm set 7 11 20"
+  new_district       | "farm set 12 10 6"
+  remove             | "farm remove 3"
+  survey             | "farm survey 1 plan"
+}
+
+test "whatever fails, a move or a survey is made whole or not at all" with scenarios {
+  change = each(DistrictChange.all)
+  with_districted_farm(() => check_all_or_nothing(change.arguments, reads: district_state))
+}
+
+test "a survey at the same time as another command acts as if they took turns" with scenarios {
+  other = each(
+    "farm set 7 11 20",
+    "farm remove 12",
+    "farm survey 1 plan",
+    "farm survey 2 plan",
+    "farm draw 1 3",
+  )
+  with_districted_farm(() => check_concurrent("farm survey 1 plan", other, reads: district_state))
+}
+
+test "whatever fails, every district's picks and the generator are saved together" with scenarios {
+  with_districted_farm(() => {
+    scenarios.write_file("plan", "20 9\n5 9\n")
+    undisturbed =
+      ["1", "2"].map(number => run_command("twin survey {number} plan --repeats").stdout)
+
+    simulate(() => _ = run_command("farm survey 1 plan --repeats"))
+    expect farm("survey 1 plan --repeats") == undisturbed[0]
+    expect farm("survey 2 plan --repeats") == undisturbed[1]
+  })
+}
+
+test "whatever fails, a survey's announced picks stand after their fields have moved"
+    with scenarios {
+  with_districted_farm(() => {
+    drawn = simulate(() => run_command("farm survey 1 plan").stdout)
+    announced = run_command("farm picks 1 --districts").stdout
+    expect announced.starts_with(drawn)
+
+    scenarios.power_loss()
+    _ = farm("apply", input: "set 7 1 20\nset 3 1 20\nset 12 1 5\nset 15 1 5\n")
+    if announced != "" { expect farm("survey 1 plan") == announced }
+  })
+}
+
+test "a survey reports a page that's out of date, or does just what it should" with scenarios {
+  lost = each(DistrictChange.all)
+  with_districted_farm(() => {
+    before = pages_of_farm()
+    _ = run_command(lost.arguments)
+    now = pages_of_farm()
+    right = run_command("farm survey 2 plan --repeats")
+    expect right.exit_code == 0
+    for number in 0..before.size / 4096 {
+      scenarios.write_file("farm/pages", with_old_page(now, before, number))
+      result = run_command("farm survey 2 plan --repeats")
+      if number == 0 and now.size > before.size {
+        counts = "it has {now.size / 4096} pages, and should have {before.size / 4096}"
+        expect result == failure(4, "farm is damaged: {counts}")
+      } else if result != right {
+        expect result == failure(4, out_of_date)
+      }
+    }
+  })
 }
 
 test "only one of two inits at once makes the list" with scenarios {
