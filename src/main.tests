@@ -597,15 +597,22 @@ fn with_saved_farm(format: Int, scene: fn()) {
 }
 
 test "a folder from an earlier build keeps its list, its picks and its generator" with scenarios {
-  format = each(1, 2, 3, 4)
+  format = each(1..=5)
+  sample_count = if format < 5 { 3 } else { 4 }
   with_saved_farm(format, () => {
     for report in ["list", "classes", "picks"] {
       expect farm(report).bytes == saved_file(format, "{report}.tsv")
     }
 
     expect farm("get 9223372036854775807") == "1000\n"
-    expect farm("districts") == district_heading + "none\t600\t500\t30995\n"
-    expect farm("check").contains("\n600\t30995\t3\t")
+    if format < 5 {
+      expect farm("districts") == district_heading + "none\t600\t500\t30995\n"
+    } else {
+      expect farm("districts").bytes == saved_file(format, "districts.tsv")
+      expect farm("survey 9", input: "0 3\n2000 2\n").bytes == saved_file(format, "survey.tsv")
+    }
+
+    expect farm("check").contains("\n600\t30995\t{sample_count}\t")
     earlier = farm("picks")
     expect earlier.ends_with(farm("draw 5 3").trim_prefix(heading))
     expect run_command("farm draw 3 2").exit_code == 1
@@ -617,12 +624,16 @@ test "a folder from an earlier build keeps its list, its picks and its generator
     // This takes one of the free pages.
     expect farm("apply", input: "set 1 2\nremove 3\n") == ""
     expect farm("picks") == earlier + next.trim_prefix(heading)
-    expect farm("check").contains("\n600\t30930\t4\t")
+    expect farm("check").contains("\n600\t30930\t{sample_count + 1}\t")
+
+    expect farm("set 1 2 77") == ""
+    expect run_command("farm survey 10", input: "77 1\n").stdout
+      == survey_heading + "10\t1\t1\t2/2\t77\n"
   })
 }
 
 test "an earlier build's journal is out of date once this one has made a change" with scenarios {
-  format = each(1, 2, 3, 4)
+  format = each(1..=5)
   with_saved_farm(format, () => {
     expect farm("set 1 2") == ""
     scenarios.write_file("farm/journal", saved_file(format, "journal"))

@@ -19,12 +19,18 @@ printf 'set 700 4611686018427387904\nset 701 300\n' | "$program" "$folder" apply
 "$program" "$folder" draw 3 2 --repeats > /dev/null
 printf 'remove 700\nremove 701\nremove 1\n' | "$program" "$folder" apply
 
+# These fields keep their weights, and the districts' cells need more than one page.
+awk 'BEGIN { for (id = 3; id <= 300; id += 2) print "set", id, 64 + id % 64, id % 3 * 1000 }' \
+  | "$program" "$folder" apply
+printf '2000 2\n0 3\n' | "$program" "$folder" survey 9 > "$folder/survey.tsv" 2> /dev/null
+
 # This sample is left in the journal, since the limit on a file's size keeps it out of `pages`.
 (trap '' XFSZ; ulimit -f 64; "$program" "$folder" draw 5 3 > /dev/null)
 [ -e "$folder/journal" ]
 
 "$program" "$folder" list > "$folder/list.tsv"
 "$program" "$folder" classes > "$folder/classes.tsv"
+"$program" "$folder" districts > "$folder/districts.tsv"
 "$program" "$folder" picks > "$folder/picks.tsv"
 
 # The next sample shows the generator's state.
