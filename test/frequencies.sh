@@ -38,3 +38,22 @@ expect_fair 16.3 $((1 << 59)) $((1 << 61)) $((3 << 60)) $((1 << 57))
 
 # The total is the largest that's allowed, and the heaviest class is in use.
 expect_fair 16.3 $((1 << 62)) $((1 << 61)) $((1 << 60)) $(((1 << 60) - 1))
+
+# Two districts have these weights in turn, so their fields share classes. This survey has as many
+# picks as one may, and each field's are compared with its share of its own district.
+rm -rf farm
+"$PROGRAM" farm init --seed 2027
+printf '%s\n' 1 2 3 4 7 8 8 9 15 31 32 64 127 | awk '{ print "set", NR, $1, NR % 2 }' > fields
+"$PROGRAM" farm apply fields
+printf '0 500000\n1 500000\n' | "$PROGRAM" farm survey 1 --repeats | awk '
+  NR == FNR { weight[$2] = $3; home[$2] = $4; total[$4] += $3; next }
+  FNR > 1 && $5 == home[$3] { seen[$3]++; picks++ }
+  END {
+    for (id in weight) {
+      expected = 500000 * weight[id] / total[home[id]]
+      chi += (seen[id] - expected) ^ 2 / expected
+    }
+    print "two districts, chi-squared " chi
+    exit !(picks == 1000000 && chi < 31.3)
+  }
+' fields -

@@ -27,6 +27,26 @@ for sample in $(seq 1 30); do
   for list in farm twin; do "$PROGRAM" $list set "$sample" 100000; done
 done
 
+# A survey is saved whole too, whichever district it had reached.
+awk '{ print $0, $2 % 100 }' fields > districted
+awk 'BEGIN { for (district = 0; district < 100; district++) print district, 200 }' > plan
+for list in farm twin; do "$PROGRAM" $list apply districted; done
+for sample in $(seq 31 50); do
+  "$PROGRAM" twin survey "$sample" plan > expected
+  : > announced
+  "$PROGRAM" farm survey "$sample" plan > announced &
+  sleep "$(printf '0.%03d' $((2 * (sample - 30))))"
+  kill -9 $! 2> /dev/null || true
+  wait $! 2> /dev/null || true
+  if [ -s announced ]; then
+    "$PROGRAM" farm picks "$sample" --districts | cmp - expected
+    head -c "$(wc -c < announced)" expected | cmp - announced
+  fi
+
+  "$PROGRAM" farm survey "$sample" plan | cmp - expected
+  for list in farm twin; do "$PROGRAM" $list set "$sample" 100000 7; done
+done
+
 "$PROGRAM" twin check > expected
 "$PROGRAM" farm check | cmp - expected
 
