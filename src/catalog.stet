@@ -12,7 +12,7 @@ import ./tree { Tree }
 // The trees that hold the districts. districts.stet says what's in each.
 pub type Lookup = ordinals | districts | homes | cells
 
-const lookup_count = 4
+pub const lookup_count = 4
 
 pub data Catalog {
   // Each class's fields, as rows of an id and a weight.

@@ -43,14 +43,17 @@ Generator is Dice {
 // The log has the sample's rows from `start` on.
 spec fn is_at(log: [[Int; 3]], start: Int, sample: Sample) -> Bool {
   sample.request.count == sample.picks.size
-    and 0 <= start < log.size - sample.picks.size - sample.plan.size
+    and 0 <= start < log.size - sample.picks.size
     and log[start] == [sample.number, sample.request.count, sample.kind()]
     and (every at, pick in sample.picks {
       log[start + 1 + at] == [pick.field.id, pick.field.weight, pick.total]
     })
-    and every at, quota in sample.plan {
-      log[start + 1 + sample.picks.size + at] == [quota.district, quota.count, 0]
-    }
+    and is_plan_at(log, start + 1 + sample.picks.size, sample.plan)
+}
+
+spec fn is_plan_at(log: [[Int; 3]], start: Int, plan: [Quota]) -> Bool {
+  0 <= start <= log.size - plan.size
+    and every at, quota in plan { log[start + at] == [quota.district, quota.count, 0] }
 }
 
 // It depends only on the log and its index, which a correction is proved to leave alone.
@@ -109,13 +112,36 @@ fn read_sample(edit survey: Survey, start: Int) -> Sample {
     picks.push(Pick { field: Field { id, weight }, total })
   }
 
-  var plan = Plan()
-  for at in 0..kind / 2 {
-    [district, share, _] = survey.catalog.log.get(edit survey.pages, start + 1 + count + at)
-    plan.push(Quota { district, count: share })
+  plan = read_plan(edit survey, start + 1 + count, kind / 2)
+  Sample { number, request: Request { count, allows_repeats: kind % 2 == 1 }, picks, plan }
+}
+
+fn read_plan(edit survey: Survey, start: Int, size: Int) -> Plan {
+  claim survey.is_only_read(old survey)
+  claim if succeeds and survey.pages.is_faithful and (old survey).is_stored() {
+    survey.is_stored() and every saved: Plan {
+      if saved.size == size and is_plan_at(survey.catalog.log.items, start, saved) {
+        result == saved
+      }
+    }
   }
 
-  Sample { number, request: Request { count, allows_repeats: kind % 2 == 1 }, picks, plan }
+  var plan = Plan()
+  for done in 0..size {
+    invariant plan.size == done
+    invariant if survey.pages.is_faithful and (old survey).is_stored() {
+      survey.is_stored() and every at, quota in plan {
+        survey.catalog.log.items.get(start + at) is some(row)
+          and row[0] == quota.district
+          and row[1] == quota.count
+      }
+    }
+
+    [district, count, _] = survey.catalog.log.get(edit survey.pages, start + done)
+    plan.push(Quota { district, count })
+  }
+
+  plan
 }
 
 // Returns the sample of this number. If there's none yet, it draws one and commits it.
@@ -258,5 +284,26 @@ fn record(edit survey: Survey, sample: Sample) {
     survey.log([pick.field.id, pick.field.weight, pick.total])
   }
 
-  for quota in sample.plan { survey.log([quota.district, quota.count, 0]) }
+  record_plan(edit survey, sample.plan)
+}
+
+fn record_plan(edit survey: Survey, plan: Plan) {
+  spec log = old survey.catalog.log.items
+  claim old survey.pages.is_faithful or not survey.pages.is_faithful
+  claim if succeeds and survey.pages.is_faithful and (old survey).is_stored() {
+    survey.is_stored()
+      and log.is_prefix_of(survey.catalog.log.items)
+      and is_plan_at(survey.catalog.log.items, log.size, plan)
+  }
+
+  for done, quota in plan {
+    invariant old survey.pages.is_faithful or not survey.pages.is_faithful
+    invariant if survey.pages.is_faithful and (old survey).is_stored() {
+      survey.is_stored()
+        and survey.catalog.log.items
+          == log + plan[..done].map(made => [made.district, made.count, 0])
+    }
+
+    survey.log([quota.district, quota.count, 0])
+  }
 }

@@ -10,6 +10,7 @@ import ./page { page_words }
 import ./pager { Pager }
 import ./plain_tables { PlainTables }
 import ./store { Access, Traffic }
+import ./tree
 
 pub data Survey {
   pages: Pager,
@@ -62,12 +63,13 @@ pub spec fn Survey.is_stored(self) -> Bool {
 
 pub spec fn Survey.is_sound(self) -> Bool { @is_stored() and @list.is_sound() }
 
-// It's still stored after a step that has left the samples and the generator alone.
-spec fn Survey.follows(self, was: Survey) -> Bool {
+// It's still stored after a step that has left the samples, the generator and the districts alone.
+pub spec fn Survey.follows(self, was: Survey) -> Bool {
   @is_stored()
     and identical(@catalog.log, was.catalog.log)
     and identical(@catalog.sample_starts, was.catalog.sample_starts)
     and identical(@catalog.generator, was.catalog.generator)
+    and identical(@catalog.lookups, was.catalog.lookups)
 }
 
 pub spec fn Survey.is_only_read(self, was: Survey) -> Bool {
@@ -301,16 +303,51 @@ pub fn Survey.log(edit self, row: [Int; 3]) {
   proof if @pages.is_faithful and (old self).is_stored() { changes_one(old self, self, :log) }
 }
 
+pub spec fn Survey.held(self, lookup: Lookup) -> SpecMap<Int, Int> {
+  @catalog.lookups[Int(lookup)].values
+}
+
+// It's still stored after a step that has changed only this lookup.
+pub spec fn Survey.differs_only_in(self, was: Survey, lookup: Lookup) -> Bool {
+  @is_stored()
+    and identical(@list, was.list)
+    and identical(@catalog, Catalog { ..was.catalog, lookups: @catalog.lookups })
+    and every other: Lookup { other == lookup or identical(@held(other), was.held(other)) }
+}
+
 pub fn Survey.look_up(edit self, lookup: Lookup, key: Int) -> Int? {
+  claim @is_only_read(old self)
+  claim if succeeds and @pages.is_faithful and (old self).is_stored() {
+    @is_stored() and result == @held(lookup).get(key)
+  }
+
   @catalog.lookups[Int(lookup)].get(edit @pages, key)
 }
 
 pub fn Survey.enter(edit self, lookup: Lookup, key: Int, value: Int) {
+  claim old @pages.is_faithful or not @pages.is_faithful
+  claim if succeeds and @pages.is_faithful and (old self).is_stored() {
+    @differs_only_in(old self, lookup)
+      and identical(@held(lookup), (old self).held(lookup).with_entry(key, value))
+  }
+
   @catalog.lookups[Int(lookup)].put(edit @pages, key, value)
+  proof if @pages.is_faithful and (old self).is_stored() {
+    changes_one(old self, self, :lookup(lookup))
+  }
 }
 
 pub fn Survey.erase(edit self, lookup: Lookup, key: Int) {
+  claim old @pages.is_faithful or not @pages.is_faithful
+  claim if succeeds and @pages.is_faithful and (old self).is_stored() {
+    @differs_only_in(old self, lookup)
+      and tree.lacks_only(@held(lookup), (old self).held(lookup), key)
+  }
+
   @catalog.lookups[Int(lookup)].remove(edit @pages, key)
+  proof if @pages.is_faithful and (old self).is_stored() {
+    changes_one(old self, self, :lookup(lookup))
+  }
 }
 
 // Returns every key with its value, in rising order.

@@ -1,7 +1,7 @@
 // Why a change to one of the structures in a store leaves the others as they were.
 part of catalog
 
-pub spec type Part = members(Class) | index | log | sample_starts
+pub spec type Part = members(Class) | index | log | sample_starts | lookup(Lookup)
 
 pub spec fn Catalog.owns(self, part: Part, number: Int) -> Bool {
   match part {
@@ -9,6 +9,7 @@ pub spec fn Catalog.owns(self, part: Part, number: Int) -> Bool {
     :index => @index.nodes.has(number)
     :log => @log.nodes.has(number)
     :sample_starts => @sample_starts.nodes.has(number)
+    :lookup(lookup) => @lookups[Int(lookup)].nodes.has(number)
   }
 }
 
@@ -18,6 +19,7 @@ pub spec fn Catalog.has_in(self, part: Part, pages: Pages, room: Int) -> Bool {
     :index => @index.is_in(pages)
     :log => @log.is_in(pages, room)
     :sample_starts => @sample_starts.is_in(pages)
+    :lookup(lookup) => @lookups[Int(lookup)].is_in(pages)
   }
 }
 
@@ -27,6 +29,7 @@ pub spec fn Catalog.has_same(self, was: Catalog, part: Part) -> Bool {
     :index => identical(@index, was.index)
     :log => identical(@log, was.log)
     :sample_starts => identical(@sample_starts, was.sample_starts)
+    :lookup(lookup) => identical(@lookups[Int(lookup)], was.lookups[Int(lookup)])
   }
 }
 
@@ -49,6 +52,7 @@ pub spec fn Catalog.is_in(self, pages: Pages, room: Int) -> Bool {
     and @index.is_in(pages)
     and @log.is_in(pages, room)
     and @sample_starts.is_in(pages)
+    and (every lookup: Lookup { @lookups[Int(lookup)].is_in(pages) })
     and @shares_no_page()
 }
 
@@ -69,6 +73,7 @@ proof fn part_stays_in(catalog: Catalog, part: Part, before: Pages, after: Pages
 
   // Its index is another tree.
   if part is :sample_starts { tree.stays_in(catalog.sample_starts, before, after) }
+  if part is :lookup(lookup) { tree.stays_in(catalog.lookups[Int(lookup)], before, after) }
 }
 
 pub spec fn Catalog.is_changed_in(
@@ -108,6 +113,7 @@ pub proof fn others_stay_in(
   }
 
   prove every class in 0..class_count { catalog.has_in(:members(class), after, room) }
+  prove every lookup: Lookup { catalog.has_in(:lookup(lookup), after, room) }
   prove catalog.has_in(:index, after, room)
     and catalog.has_in(:log, after, room)
     and catalog.has_in(:sample_starts, after, room)
@@ -123,7 +129,10 @@ pub spec fn Catalog.knows_no_pages(self) -> Bool {
     and @log.items.is_empty()
     and @log.nodes.is_empty()
     and @log.height == 0
-    and every tree in [@index, @sample_starts] { tree.values.is_empty() and tree.nodes.is_empty() }
+    and (every tree in [@index, @sample_starts] {
+      tree.values.is_empty() and tree.nodes.is_empty()
+    })
+    and every tree in @lookups { tree.values.is_empty() and tree.nodes.is_empty() }
 }
 
 pub proof fn starts_in(catalog: Catalog, pages: Pages, room: Int) {
