@@ -27,31 +27,34 @@ pub type Ordinal = Int where 0 <= it < capacity
 
 // A class may have one member too many, until its correction is refused.
 const slot_count = capacity + 1
+type Slot = Int where 0 <= it < slot_count
+
+type Cell = count(Class) | total(Class) | id(Class, Slot) | weight(Class, Slot)
+
 const cells_per_district = 2 * class_count * (1 + slot_count)
 
-// The class's total is in the next cell.
-fn count_cell(ordinal: Ordinal, class: Class) -> Int { ordinal * cells_per_district + 2 * class }
-
-// The member's weight is in the next cell.
-fn id_cell(ordinal: Ordinal, place: Place) -> Int {
-  require place.slot < slot_count
-
-  ordinal * cells_per_district + 2 * (class_count + place.class * slot_count + place.slot)
+fn key_of(ordinal: Ordinal, cell: Cell) -> Int {
+  ordinal * cells_per_district + match cell {
+    :count(class) => 2 * class
+    :total(class) => 2 * class + 1
+    :id(class, slot) => 2 * (class_count + class * slot_count + slot)
+    :weight(class, slot) => 2 * (class_count + class * slot_count + slot) + 1
+  }
 }
 
 // Where a field is among the districts.
-data Home { ordinal: Ordinal, place: Place }
+data Home { ordinal: Ordinal, class: Class, slot: Slot }
+type PackedHome = Int where 0 <= it < capacity * slot_count * class_count
 
-fn packed(home: Home) -> Int {
-  require home.place.slot < slot_count
-
-  (home.ordinal * slot_count + home.place.slot) * class_count + home.place.class
+fn packed(home: Home) -> PackedHome {
+  (home.ordinal * slot_count + home.slot) * class_count + home.class
 }
 
-fn unpacked(number: Int) -> Home {
+fn unpacked(number: PackedHome) -> Home {
   Home {
     ordinal: number / class_count / slot_count,
-    place: Place { class: number % class_count, slot: number / class_count % slot_count },
+    class: number % class_count,
+    slot: number / class_count % slot_count,
   }
 }
 
@@ -61,71 +64,80 @@ pub data Districts {
   current: Ordinal = 0,
 }
 
-fn Districts.cell(edit self, key: Int) -> Whole {
-  @survey.look_up(:cells, key) else fail Damaged { what: "a district has lost one of its fields" }
+fn Districts.read_cell(edit self, cell: Cell) -> Int? {
+  @survey.look_up(:cells, key_of(@current, cell))
 }
 
-fn Districts.amount(edit self, key: Int) -> Whole { @survey.look_up(:cells, key) else 0 }
-
-fn Districts.put_amount(edit self, key: Int, amount: Whole) {
-  if amount == 0 { @survey.erase(:cells, key) } else { @survey.enter(:cells, key, amount) }
+fn Districts.write_cell(edit self, cell: Cell, value: Int?) {
+  key = key_of(@current, cell)
+  if value is some(number) {
+    @survey.enter(:cells, key, number)
+  } else {
+    @survey.erase(:cells, key)
+  }
 }
 
 fn Districts.home_of(edit self, id: Whole) -> Home? { unpacked(try @survey.look_up(:homes, id)) }
 
-pub Districts is Tables {
-  fn class_totals(edit self) -> Totals {
-    var totals: Totals = [0; class_count]
-    for class in 0..class_count { totals[class] = @total(class) }
-    totals
-  }
+fn Districts.write_home(edit self, id: Whole, home: Home?) {
+  if home is some(at) { @survey.enter(:homes, id, packed(at)) } else { @survey.erase(:homes, id) }
+}
 
-  fn total(edit self, class: Class) -> Whole { @amount(count_cell(@current, class) + 1) }
+fn unless_zero(amount: Whole) -> Int? {
+  if amount == 0 { none } else { amount }
+}
+
+pub Districts is Tables {
+  fn class_totals(edit self) -> Totals { @sizes_of(@current).totals }
+
+  fn total(edit self, class: Class) -> Whole { @read_cell(:total(class)) else 0 }
 
   fn put_total(edit self, class: Class, total: Whole) {
-    @put_amount(count_cell(@current, class) + 1, total)
+    @write_cell(:total(class), unless_zero(total))
   }
 
-  fn member_count(edit self, class: Class) -> Whole { @amount(count_cell(@current, class)) }
+  fn member_count(edit self, class: Class) -> Whole { @read_cell(:count(class)) else 0 }
 
   fn member(edit self, place: Place) -> Field {
-    key = id_cell(@current, place)
-    Field { id: @cell(key), weight: @cell(key + 1) }
+    id = @read_cell(:id(place.class, place.slot))
+    weight = @read_cell(:weight(place.class, place.slot))
+    Field { id: id else fail lost_member(), weight: weight else fail lost_member() }
   }
 
   fn put_member(edit self, place: Place, field: Field) {
-    key = id_cell(@current, place)
-    @survey.enter(:cells, key, field.id)
-    @survey.enter(:cells, key + 1, field.weight)
+    @write_cell(:id(place.class, place.slot), field.id)
+    @write_cell(:weight(place.class, place.slot), field.weight)
   }
 
   fn push_member(edit self, class: Class, field: Field) {
-    count = @member_count(class)
-    @put_member(Place { class, slot: count }, field)
-    @put_amount(count_cell(@current, class), count + 1)
+    slot = @member_count(class)
+    @write_cell(:id(class, slot), field.id)
+    @write_cell(:weight(class, slot), field.weight)
+    @write_cell(:count(class), slot + 1)
     if class > 0 { @survey.catalog.eligible_in_districts += 1 }
   }
 
   fn drop_last_member(edit self, class: Class) {
     slot = @member_count(class) - 1
-    key = id_cell(@current, Place { class, slot })
-    @survey.erase(:cells, key)
-    @survey.erase(:cells, key + 1)
-    @put_amount(count_cell(@current, class), slot)
+    @write_cell(:id(class, slot), none)
+    @write_cell(:weight(class, slot), none)
+    @write_cell(:count(class), unless_zero(slot))
     if class > 0 { @survey.catalog.eligible_in_districts -= 1 }
   }
 
   fn place_of(edit self, id: Whole) -> Place? {
     home = try @home_of(id)
-    if home.ordinal == @current { home.place } else { none }
+    if home.ordinal == @current { Place { class: home.class, slot: home.slot } } else { none }
   }
 
   fn put_place(edit self, id: Whole, place: Place) {
-    @survey.enter(:homes, id, packed(Home { ordinal: @current, place }))
+    @write_home(id, Home { ordinal: @current, class: place.class, slot: place.slot })
   }
 
-  fn remove_place(edit self, id: Whole) { @survey.erase(:homes, id) }
+  fn remove_place(edit self, id: Whole) { @write_home(id, none) }
 }
+
+fn lost_member() -> Damaged { Damaged { what: "a district has lost one of its fields" } }
 
 // Adds a field, or changes its weight. With no district, it stays where it is. After a failure, the
 // survey mustn't be committed.

@@ -82,7 +82,7 @@ test "the last district that there's room for works, and one more is refused" {
 test "the last member that there's room for works, and one more is refused" {
   var list = blank()
   list.set(Field { id: 1, weight: 4 }, 7)
-  list.put_amount(count_cell(0, 3), capacity - 1)
+  list.write_cell(:count(3), capacity - 1)
   for weight in [5, 6] { list.set(Field { id: 2, weight }, 7) }
   expect list.member(Place { class: 3, slot: capacity - 1 }) == Field { id: 2, weight: 6 }
   expect list.set(Field { id: 3, weight: 4 }, 7) fails OverCapacity {}
