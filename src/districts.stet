@@ -9,12 +9,18 @@
 // - `homes` has the ordinal and the place of each field that's in a district.
 // - `cells` has a run of keys for each ordinal: each class's count and total, and then each
 //   member's id and weight. A count or a total of 0 isn't stored.
+part proofs/district_lists
+
 import arrays
 import ./classes { Class, Whole, class_count }
 import ./draws { Members }
 import ./fields { Field, Place, Tables, Totals }
 import ./page { Damaged }
-import ./survey { Survey }
+import ./plain_tables { PlainTables }
+import ./survey {
+  Survey, max_plain_size, with_last, with_member, with_place, with_total, without_last,
+  without_place,
+}
 
 pub type District = Whole
 
@@ -47,6 +53,8 @@ data Home { ordinal: Ordinal, class: Class, slot: Slot }
 type PackedHome = Int where 0 <= it < capacity * slot_count * class_count
 
 fn packed(home: Home) -> PackedHome {
+  claim unpacked(result) == home
+
   (home.ordinal * slot_count + home.slot) * class_count + home.class
 }
 
@@ -62,13 +70,36 @@ pub data Districts {
   survey: Survey,
   // The district whose tables it provides.
   current: Ordinal = 0,
+  // The list that the trees stand for, by ordinal. Proofs hold whatever these begin as.
+  lists: ProofOnly<SpecMap<Int, PlainTables>> = proof_only(SpecMap()),
 }
 
 fn Districts.read_cell(edit self, cell: Cell) -> Int? {
+  claim @is_only_read(old self)
+  claim if succeeds and @survey.pages.is_faithful and (old @survey).is_stored() {
+    @survey.is_stored() and result == (old self).cell_at(@current, cell)
+  }
+
   @survey.look_up(:cells, key_of(@current, cell))
 }
 
 fn Districts.write_cell(edit self, cell: Cell, value: Int?) {
+  claim @stays_faithful(old self)
+  claim if succeeds and @survey.pages.is_faithful and (old @survey).is_stored() {
+    @keeps_survey(old self)
+      and (every id: Whole { @home_at(id) == (old self).home_at(id) })
+      and every ordinal: Ordinal {
+        every other: Cell {
+          @cell_at(ordinal, other)
+            == if ordinal == @current and other == cell {
+              value
+            } else {
+              (old self).cell_at(ordinal, other)
+            }
+        }
+      }
+  }
+
   key = key_of(@current, cell)
   if value is some(number) {
     @survey.enter(:cells, key, number)
@@ -77,64 +108,157 @@ fn Districts.write_cell(edit self, cell: Cell, value: Int?) {
   }
 }
 
-fn Districts.home_of(edit self, id: Whole) -> Home? { unpacked(try @survey.look_up(:homes, id)) }
+fn Districts.home_of(edit self, id: Whole) -> Home? {
+  claim @is_only_read(old self)
+  claim if succeeds and @survey.pages.is_faithful and (old @survey).is_stored() {
+    @survey.is_stored() and result == (old self).home_at(id)
+  }
+
+  unpacked(try @survey.look_up(:homes, id))
+}
 
 fn Districts.write_home(edit self, id: Whole, home: Home?) {
+  claim @stays_faithful(old self)
+  claim if succeeds and @survey.pages.is_faithful and (old @survey).is_stored() {
+    @keeps_survey(old self)
+      and (every ordinal: Ordinal {
+        every cell: Cell { @cell_at(ordinal, cell) == (old self).cell_at(ordinal, cell) }
+      })
+      and every other: Whole {
+        @home_at(other) == if other == id { home } else { (old self).home_at(other) }
+      }
+  }
+
   if home is some(at) { @survey.enter(:homes, id, packed(at)) } else { @survey.erase(:homes, id) }
+}
+
+fn Districts.note(edit self, list: ProofOnly<PlainTables>) {
+  @lists = proof_only(@lists.with_entry(@current, list))
 }
 
 fn unless_zero(amount: Whole) -> Int? {
   if amount == 0 { none } else { amount }
 }
 
+// Each operation keeps the trees in step with the current district's list.
 pub Districts is Tables {
   fn class_totals(edit self) -> Totals { @sizes_of(@current).totals }
 
-  fn total(edit self, class: Class) -> Whole { @read_cell(:total(class)) else 0 }
+  fn total(edit self, class: Class) -> Whole {
+    claim @is_only_read(old self)
+    claim if succeeds and @survey.pages.is_faithful and (old self).is_stored() {
+      @is_stored() and result == @list().totals[class]
+    }
 
-  fn put_total(edit self, class: Class, total: Whole) {
-    @write_cell(:total(class), unless_zero(total))
+    @read_cell(:total(class)) else 0
   }
 
-  fn member_count(edit self, class: Class) -> Whole { @read_cell(:count(class)) else 0 }
+  fn put_total(edit self, class: Class, total: Whole) {
+    claim @stays_faithful(old self)
+    claim if succeeds and @survey.pages.is_faithful and (old self).is_stored() {
+      @follows(old self, with_total((old self).list(), class, total))
+    }
+
+    @write_cell(:total(class), unless_zero(total))
+    @note(proof_only(with_total(@list(), class, total)))
+  }
+
+  fn member_count(edit self, class: Class) -> Whole {
+    claim @is_only_read(old self)
+    claim if succeeds and @survey.pages.is_faithful and (old self).is_stored() {
+      @is_stored() and result == @list().members[class].size
+    }
+
+    @read_cell(:count(class)) else 0
+  }
 
   fn member(edit self, place: Place) -> Field {
+    claim @is_only_read(old self)
+    claim if succeeds and @survey.pages.is_faithful and (old self).is_stored() {
+      @is_stored()
+        and if @list().members[place.class].get(place.slot) is some(field) { result == field }
+    }
+
     id = @read_cell(:id(place.class, place.slot))
     weight = @read_cell(:weight(place.class, place.slot))
     Field { id: id else fail lost_member(), weight: weight else fail lost_member() }
   }
 
   fn put_member(edit self, place: Place, field: Field) {
+    claim @stays_faithful(old self)
+    claim if succeeds and @survey.pages.is_faithful and (old self).is_stored() {
+      @follows(old self, with_member((old self).list(), place, field))
+    }
+
     @write_cell(:id(place.class, place.slot), field.id)
     @write_cell(:weight(place.class, place.slot), field.weight)
+    @note(proof_only(with_member(@list(), place, field)))
   }
 
   fn push_member(edit self, class: Class, field: Field) {
+    claim @stays_faithful(old self)
+    claim if succeeds and @survey.pages.is_faithful and (old self).is_stored() {
+      @follows(old self, with_last((old self).list(), class, field))
+    }
+
     slot = @member_count(class)
     @write_cell(:id(class, slot), field.id)
     @write_cell(:weight(class, slot), field.weight)
     @write_cell(:count(class), slot + 1)
     if class > 0 { @survey.catalog.eligible_in_districts += 1 }
+    @note(proof_only(with_last(@list(), class, field)))
   }
 
   fn drop_last_member(edit self, class: Class) {
+    claim @stays_faithful(old self)
+    claim if succeeds and @survey.pages.is_faithful and (old self).is_stored() {
+      @follows(old self, without_last((old self).list(), class))
+    }
+
     slot = @member_count(class) - 1
     @write_cell(:id(class, slot), none)
     @write_cell(:weight(class, slot), none)
     @write_cell(:count(class), unless_zero(slot))
     if class > 0 { @survey.catalog.eligible_in_districts -= 1 }
+    @note(proof_only(without_last(@list(), class)))
   }
 
   fn place_of(edit self, id: Whole) -> Place? {
+    claim @is_only_read(old self)
+    claim if succeeds and @survey.pages.is_faithful and (old self).is_stored() {
+      @is_stored() and result == @list().places.get(id)
+    }
+
     home = try @home_of(id)
     if home.ordinal == @current { Place { class: home.class, slot: home.slot } } else { none }
   }
 
   fn put_place(edit self, id: Whole, place: Place) {
+    claim @stays_faithful(old self)
+    claim if succeeds
+        and @survey.pages.is_faithful
+        and (old self).is_stored()
+        and not (old self).is_elsewhere(id)
+        and (old self).list().places.size < max_plain_size {
+      @follows(old self, with_place((old self).list(), id, place))
+    }
+
     @write_home(id, Home { ordinal: @current, class: place.class, slot: place.slot })
+    @note(proof_only(with_place(@list(), id, place)))
   }
 
-  fn remove_place(edit self, id: Whole) { @write_home(id, none) }
+  fn remove_place(edit self, id: Whole) {
+    claim @stays_faithful(old self)
+    claim if succeeds
+        and @survey.pages.is_faithful
+        and (old self).is_stored()
+        and not (old self).is_elsewhere(id) {
+      @follows(old self, without_place((old self).list(), id))
+    }
+
+    @write_home(id, none)
+    @note(proof_only(without_place(@list(), id)))
+  }
 }
 
 fn lost_member() -> Damaged { Damaged { what: "a district has lost one of its fields" } }

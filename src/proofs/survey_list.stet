@@ -2,7 +2,7 @@
 part of survey
 
 // The most that a Map can hold.
-const max_plain_size = (1 << 32) - 1
+pub const max_plain_size = (1 << 32) - 1
 
 spec fn holds_list(catalog: Catalog, list: PlainTables) -> Bool {
   catalog.totals == list.totals
@@ -22,37 +22,37 @@ spec fn holds_list(catalog: Catalog, list: PlainTables) -> Bool {
     }
 }
 
-spec fn with_total(list: PlainTables, class: Class, total: Whole) -> PlainTables {
+pub spec fn with_total(list: PlainTables, class: Class, total: Whole) -> PlainTables {
   var next = list
   next.totals[class] = total
   next
 }
 
-spec fn with_member(list: PlainTables, place: Place, field: Field) -> PlainTables {
+pub spec fn with_member(list: PlainTables, place: Place, field: Field) -> PlainTables {
   var next = list
   if place.slot < list.members[place.class].size { next.members[place.class][place.slot] = field }
   next
 }
 
-spec fn with_last(list: PlainTables, class: Class, field: Field) -> PlainTables {
+pub spec fn with_last(list: PlainTables, class: Class, field: Field) -> PlainTables {
   var next = list
   if list.members[class].size < max_plain_size { next.members[class].push(field) }
   next
 }
 
-spec fn without_last(list: PlainTables, class: Class) -> PlainTables {
+pub spec fn without_last(list: PlainTables, class: Class) -> PlainTables {
   var next = list
   _ = next.members[class].pop()
   next
 }
 
-spec fn with_place(list: PlainTables, id: Whole, place: Place) -> PlainTables {
+pub spec fn with_place(list: PlainTables, id: Whole, place: Place) -> PlainTables {
   var next = list
   if list.places.size < max_plain_size { _ = next.places.put(id, place) }
   next
 }
 
-spec fn without_place(list: PlainTables, id: Whole) -> PlainTables {
+pub spec fn without_place(list: PlainTables, id: Whole) -> PlainTables {
   var next = list
   _ = next.places.swap_remove(id)
   next
