@@ -35,6 +35,7 @@ pub data Catalog {
 pub spec fn Catalog.is_blank(self) -> Bool {
   (every class in 0..class_count { @members[class].count == 0 and @totals[class] == 0 })
     and @log.count == 0
+    and @district_count == 0
     and (every tree in [@index, @sample_starts] { tree.root == no_page and tree.height == 0 })
     and every tree in @lookups { tree.root == no_page and tree.height == 0 }
 }

@@ -15,8 +15,9 @@ import arrays
 import ./classes { Class, Whole, class_count }
 import ./draws { Members }
 import ./fields { Field, Place, Tables, Totals }
-import ./page { Damaged }
+import ./page { Damaged, page_words }
 import ./plain_tables { PlainTables }
+import ./store { Access }
 import ./survey {
   Survey, max_plain_size, with_last, with_member, with_place, with_total, without_last,
   without_place,
@@ -70,33 +71,43 @@ pub data Districts {
   survey: Survey,
   // The district whose tables it provides.
   current: Ordinal = 0,
-  // The list that the trees stand for, by ordinal. Proofs hold whatever these begin as.
+  // The lists that the trees stand for: the current district's, and the others' by ordinal. Proofs
+  // hold whatever these begin as.
+  list: ProofOnly<PlainTables> = proof_only(PlainTables.new()),
   lists: ProofOnly<SpecMap<Int, PlainTables>> = proof_only(SpecMap()),
+}
+
+pub fn open(folder: Path, access: Access, room: Int = page_words) -> Districts {
+  // A new store is sound, and the claims below keep it so.
+  claim if succeeds
+      and room >= 3
+      and result.survey.pages.is_blank()
+      and result.survey.catalog.is_blank() {
+    result.is_sound()
+  }
+
+  Districts { survey: survey.open(folder, access, room) }
 }
 
 fn Districts.read_cell(edit self, cell: Cell) -> Int? {
   claim @is_only_read(old self)
   claim if succeeds and @survey.pages.is_faithful and (old @survey).is_stored() {
-    @survey.is_stored() and result == (old self).cell_at(@current, cell)
+    @survey.is_stored() and result == (old self).cell_at(cell)
   }
 
   @survey.look_up(:cells, key_of(@current, cell))
 }
 
 fn Districts.write_cell(edit self, cell: Cell, value: Int?) {
+  spec applies = (old @survey).is_stored() and (old self).has_others()
   claim @stays_faithful(old self)
-  claim if succeeds and @survey.pages.is_faithful and (old @survey).is_stored() {
-    @keeps_survey(old self)
-      and (every id: Whole { @home_at(id) == (old self).home_at(id) })
-      and every ordinal: Ordinal {
-        every other: Cell {
-          @cell_at(ordinal, other)
-            == if ordinal == @current and other == cell {
-              value
-            } else {
-              (old self).cell_at(ordinal, other)
-            }
-        }
+  claim if succeeds and @survey.pages.is_faithful and applies {
+    @survey.is_stored()
+      and @keeps_survey(old self)
+      and identical(@survey.held(:homes), (old @survey).held(:homes))
+      and @has_others()
+      and every other: Cell {
+        @cell_at(other) == if other == cell { value } else { (old self).cell_at(other) }
       }
   }
 
@@ -105,6 +116,19 @@ fn Districts.write_cell(edit self, cell: Cell, value: Int?) {
     @survey.enter(:cells, key, number)
   } else {
     @survey.erase(:cells, key)
+  }
+
+  prove if @survey.pages.is_faithful and applies {
+    every ordinal: Ordinal {
+      every other: Cell {
+        cell_in(@survey.held(:cells), ordinal, other)
+          == if ordinal == @current and other == cell {
+            value
+          } else {
+            cell_in((old @survey).held(:cells), ordinal, other)
+          }
+      }
+    }
   }
 }
 
@@ -117,23 +141,36 @@ fn Districts.home_of(edit self, id: Whole) -> Home? {
   unpacked(try @survey.look_up(:homes, id))
 }
 
-fn Districts.write_home(edit self, id: Whole, home: Home?) {
+fn Districts.write_home(edit self, id: Whole, place: Place?) {
+  spec applies = (old @survey).is_stored()
+    and (old self).has_others()
+    and is_in_no_other(old @lists, old @current, id)
   claim @stays_faithful(old self)
-  claim if succeeds and @survey.pages.is_faithful and (old @survey).is_stored() {
-    @keeps_survey(old self)
-      and (every ordinal: Ordinal {
-        every cell: Cell { @cell_at(ordinal, cell) == (old self).cell_at(ordinal, cell) }
-      })
+  claim if succeeds and @survey.pages.is_faithful and applies {
+    @survey.is_stored()
+      and @keeps_survey(old self)
+      and identical(@survey.held(:cells), (old @survey).held(:cells))
+      and @has_others()
       and every other: Whole {
-        @home_at(other) == if other == id { home } else { (old self).home_at(other) }
+        place_in(@survey.held(:homes), @current, other)
+          == if other == id { place } else { place_in((old @survey).held(:homes), @current, other) }
       }
   }
 
-  if home is some(at) { @survey.enter(:homes, id, packed(at)) } else { @survey.erase(:homes, id) }
-}
+  if place is some(at) {
+    @survey.enter(:homes, id, packed(Home { ordinal: @current, class: at.class, slot: at.slot }))
+  } else {
+    @survey.erase(:homes, id)
+  }
 
-fn Districts.note(edit self, list: ProofOnly<PlainTables>) {
-  @lists = proof_only(@lists.with_entry(@current, list))
+  prove if @survey.pages.is_faithful and applies {
+    every other: Whole { other == id or @home_at(other) == (old self).home_at(other) }
+  }
+
+  prove if @survey.pages.is_faithful and applies {
+    place_in(@survey.held(:homes), @current, id) == place
+      and (@ordinal_at(id) else @current) == @current
+  }
 }
 
 fn unless_zero(amount: Whole) -> Int? {
@@ -147,7 +184,7 @@ pub Districts is Tables {
   fn total(edit self, class: Class) -> Whole {
     claim @is_only_read(old self)
     claim if succeeds and @survey.pages.is_faithful and (old self).is_stored() {
-      @is_stored() and result == @list().totals[class]
+      @is_stored() and result == @list.totals[class]
     }
 
     @read_cell(:total(class)) else 0
@@ -156,17 +193,17 @@ pub Districts is Tables {
   fn put_total(edit self, class: Class, total: Whole) {
     claim @stays_faithful(old self)
     claim if succeeds and @survey.pages.is_faithful and (old self).is_stored() {
-      @follows(old self, with_total((old self).list(), class, total))
+      @follows(old self) and identical(@list, with_total((old @list), class, total))
     }
 
     @write_cell(:total(class), unless_zero(total))
-    @note(proof_only(with_total(@list(), class, total)))
+    @list = proof_only(with_total(@list, class, total))
   }
 
   fn member_count(edit self, class: Class) -> Whole {
     claim @is_only_read(old self)
     claim if succeeds and @survey.pages.is_faithful and (old self).is_stored() {
-      @is_stored() and result == @list().members[class].size
+      @is_stored() and result == @list.members[class].size
     }
 
     @read_cell(:count(class)) else 0
@@ -176,7 +213,8 @@ pub Districts is Tables {
     claim @is_only_read(old self)
     claim if succeeds and @survey.pages.is_faithful and (old self).is_stored() {
       @is_stored()
-        and if @list().members[place.class].get(place.slot) is some(field) { result == field }
+        and (place.slot >= @list.members[place.class].size
+          or @list.members[place.class].get(place.slot) == result)
     }
 
     id = @read_cell(:id(place.class, place.slot))
@@ -187,18 +225,18 @@ pub Districts is Tables {
   fn put_member(edit self, place: Place, field: Field) {
     claim @stays_faithful(old self)
     claim if succeeds and @survey.pages.is_faithful and (old self).is_stored() {
-      @follows(old self, with_member((old self).list(), place, field))
+      @follows(old self) and identical(@list, with_member((old @list), place, field))
     }
 
     @write_cell(:id(place.class, place.slot), field.id)
     @write_cell(:weight(place.class, place.slot), field.weight)
-    @note(proof_only(with_member(@list(), place, field)))
+    @list = proof_only(with_member(@list, place, field))
   }
 
   fn push_member(edit self, class: Class, field: Field) {
     claim @stays_faithful(old self)
     claim if succeeds and @survey.pages.is_faithful and (old self).is_stored() {
-      @follows(old self, with_last((old self).list(), class, field))
+      @follows(old self) and identical(@list, with_last((old @list), class, field))
     }
 
     slot = @member_count(class)
@@ -206,13 +244,13 @@ pub Districts is Tables {
     @write_cell(:weight(class, slot), field.weight)
     @write_cell(:count(class), slot + 1)
     if class > 0 { @survey.catalog.eligible_in_districts += 1 }
-    @note(proof_only(with_last(@list(), class, field)))
+    @list = proof_only(with_last(@list, class, field))
   }
 
   fn drop_last_member(edit self, class: Class) {
     claim @stays_faithful(old self)
     claim if succeeds and @survey.pages.is_faithful and (old self).is_stored() {
-      @follows(old self, without_last((old self).list(), class))
+      @follows(old self) and identical(@list, without_last((old @list), class))
     }
 
     slot = @member_count(class) - 1
@@ -220,13 +258,13 @@ pub Districts is Tables {
     @write_cell(:weight(class, slot), none)
     @write_cell(:count(class), unless_zero(slot))
     if class > 0 { @survey.catalog.eligible_in_districts -= 1 }
-    @note(proof_only(without_last(@list(), class)))
+    @list = proof_only(without_last(@list, class))
   }
 
   fn place_of(edit self, id: Whole) -> Place? {
     claim @is_only_read(old self)
     claim if succeeds and @survey.pages.is_faithful and (old self).is_stored() {
-      @is_stored() and result == @list().places.get(id)
+      @is_stored() and result == @list.places.get(id)
     }
 
     home = try @home_of(id)
@@ -238,13 +276,13 @@ pub Districts is Tables {
     claim if succeeds
         and @survey.pages.is_faithful
         and (old self).is_stored()
-        and not (old self).is_elsewhere(id)
-        and (old self).list().places.size < max_plain_size {
-      @follows(old self, with_place((old self).list(), id, place))
+        and is_in_no_other(old @lists, old @current, id)
+        and (old @list).places.size < max_plain_size {
+      @follows(old self) and identical(@list, with_place((old @list), id, place))
     }
 
-    @write_home(id, Home { ordinal: @current, class: place.class, slot: place.slot })
-    @note(proof_only(with_place(@list(), id, place)))
+    @write_home(id, place)
+    @list = proof_only(with_place(@list, id, place))
   }
 
   fn remove_place(edit self, id: Whole) {
@@ -252,12 +290,12 @@ pub Districts is Tables {
     claim if succeeds
         and @survey.pages.is_faithful
         and (old self).is_stored()
-        and not (old self).is_elsewhere(id) {
-      @follows(old self, without_place((old self).list(), id))
+        and is_in_no_other(old @lists, old @current, id) {
+      @follows(old self) and identical(@list, without_place((old @list), id))
     }
 
     @write_home(id, none)
-    @note(proof_only(without_place(@list(), id)))
+    @list = proof_only(without_place(@list, id))
   }
 }
 
@@ -266,20 +304,82 @@ fn lost_member() -> Damaged { Damaged { what: "a district has lost one of its fi
 // Adds a field, or changes its weight. With no district, it stays where it is. After a failure, the
 // survey mustn't be committed.
 pub fn Districts.set(edit self, field: Field, district: District?) {
+  spec applies = (old self).is_correctable()
+  claim @stays_faithful(old self)
+  claim if succeeds and @survey.pages.is_faithful and applies { @is_sound() }
+  claim if succeeds and @survey.pages.is_faithful and applies { @keeps_others(old self, field.id) }
+  claim if succeeds and @survey.pages.is_faithful and applies {
+    @survey.list.listed_weight(field.id) == field.weight
+      and @listed_district(field.id)
+        == if district is some(named) { named } else { (old self).listed_district(field.id) }
+  }
+
   @survey.set(field)
   home = @home_of(field.id)
+  proof if @survey.pages.is_faithful and applies {
+    begins_change(old self, self, field.id)
+    is_done(old self, self, field.id)
+  }
+
+  spec listed = self
   ordinal = if district is some(named) { @ordinal_for(named) } else { (home else return).ordinal }
-  if home is some(had) and had.ordinal != ordinal { @leave(had.ordinal, field.id) }
+  proof if @survey.pages.is_faithful and applies {
+    names_one(old self, listed, self, field.id)
+    is_done(old self, self, field.id)
+  }
+
+  if home is some(had) and had.ordinal != ordinal {
+    spec before = self
+    @leave(had.ordinal, field.id)
+    proof if @survey.pages.is_faithful and applies {
+      goes_on(old self, before, self, had.ordinal, field.id, none)
+      is_done(old self, self, field.id)
+    }
+  }
+
+  spec apart = self
   @join(ordinal, field)
+  proof if @survey.pages.is_faithful and applies {
+    goes_on(old self, apart, self, ordinal, field.id, field.weight)
+    is_done(old self, self, field.id)
+  }
 }
 
 pub fn Districts.remove(edit self, id: Whole) {
+  spec applies = (old self).is_correctable()
+  claim @stays_faithful(old self)
+  claim if succeeds and @survey.pages.is_faithful and applies { @is_sound() }
+  claim if succeeds and @survey.pages.is_faithful and applies { @keeps_others(old self, id) }
+  claim if succeeds and @survey.pages.is_faithful and applies {
+    @survey.list.listed_weight(id) is none and @listed_district(id) is none
+  }
+
   @survey.remove(id)
-  if @home_of(id) is some(home) { @leave(home.ordinal, id) }
+  home = @home_of(id)
+  proof if @survey.pages.is_faithful and applies {
+    begins_change(old self, self, id)
+    is_done(old self, self, id)
+  }
+
+  spec before = self
+  ordinal = (home else return).ordinal
+  @leave(ordinal, id)
+  proof if @survey.pages.is_faithful and applies {
+    goes_on(old self, before, self, ordinal, id, none)
+    is_done(old self, self, id)
+  }
 }
 
 // Gives the district an ordinal, if it has none yet.
 fn Districts.ordinal_for(edit self, district: District) -> Ordinal {
+  claim @stays_faithful(old self)
+  claim if succeeds
+      and @survey.pages.is_faithful
+      and (old @survey).is_stored()
+      and has_ordinals(old @survey) {
+    @only_adds_names(old self) and @survey.held(:districts).get(result) == district
+  }
+
   if @survey.look_up(:ordinals, district) is some(known) { return known }
   ordinal = Ordinal.of(@survey.catalog.district_count) else fail OverCapacity {}
   @survey.catalog.district_count += 1
@@ -288,19 +388,83 @@ fn Districts.ordinal_for(edit self, district: District) -> Ordinal {
   ordinal
 }
 
+fn Districts.turn_to(edit self, ordinal: Ordinal) {
+  claim @current == ordinal and identical(@survey, old @survey)
+  claim every other: Ordinal { identical(@list_of(other), (old self).list_of(other)) }
+  claim if (old self).is_stored() { @is_stored() }
+
+  @lists = proof_only(@lists.with_entry(@current, @list))
+  @list = proof_only(list_in(@lists, ordinal))
+  @current = ordinal
+}
+
 // The field may be in this district already, but not in another.
 fn Districts.join(edit self, ordinal: Ordinal, field: Field) {
-  @current = ordinal
-  with Tables = edit self { fields.put(field, Tables.place_of(field.id)) }
+  claim @stays_faithful(old self)
+  claim if succeeds
+      and @survey.pages.is_faithful
+      and (old self).can_change(ordinal)
+      and ((old self).ordinal_at(field.id) else ordinal) == ordinal {
+    @changes_one(old self, ordinal, field.id, field.weight)
+  }
+
+  @turn_to(ordinal)
+  proof if @is_stored() { has_own_fields(self) }
+  spec before = @list
+  @put_in_current(field)
+  proof if before.is_arranged()
+      and before.places.size < 4_000_000_000
+      and has_room_for(before, field) {
+    puts_one(before, field)
+  }
+
   if @member_count(classes.class_of(field.weight)) > capacity { fail OverCapacity {} }
 }
 
+fn Districts.put_in_current(edit self, field: Field) {
+  spec applies =
+    (old self).can_change(old @current) and is_in_no_other(old @lists, old @current, field.id)
+  claim @stays_faithful(old self)
+  claim if succeeds and @survey.pages.is_faithful and applies { @follows(old self) }
+  claim if succeeds and @survey.pages.is_faithful and applies {
+    identical(@list, after_put(old @list, field)) and has_room_for(old @list, field)
+  }
+
+  proof if applies { has_own_fields(self) }
+  with Tables = edit self { fields.put(field, Tables.place_of(field.id)) }
+}
+
 fn Districts.leave(edit self, ordinal: Ordinal, id: Whole) {
-  @current = ordinal
+  claim @stays_faithful(old self)
+  claim if succeeds and @survey.pages.is_faithful and (old self).can_change(ordinal) {
+    @changes_one(old self, ordinal, id, none)
+  }
+
+  @turn_to(ordinal)
+  @remove_from_current(id)
+}
+
+fn Districts.remove_from_current(edit self, id: Whole) {
+  spec applies = (old self).can_change(old @current)
+  claim @stays_faithful(old self)
+  claim if succeeds and @survey.pages.is_faithful and applies { @follows(old self) }
+  claim if succeeds and @survey.pages.is_faithful and applies { @list.is_arranged() }
+  claim if succeeds and @survey.pages.is_faithful and applies { not @list.places.has(id) }
+  claim if succeeds and @survey.pages.is_faithful and applies {
+    every other: Whole {
+      other == id or @list.listed_weight(other) == (old @list).listed_weight(other)
+    }
+  }
+
+  proof if applies { has_own_fields(self) }
   with Tables = edit self { fields.remove(id) }
 }
 
 pub fn Districts.district_of(edit self, id: Whole) -> District? {
+  claim if succeeds and @survey.pages.is_faithful and (old self).is_stored() {
+    result == (old self).listed_district(id)
+  }
+
   home = try @home_of(id)
   @survey.look_up(:districts, home.ordinal)
     else fail Damaged { what: "the district of field {id} has no number" }
@@ -315,7 +479,7 @@ pub fn Districts.all_fields(edit self) -> List<(Field, District?)> {
 data Sizes { counts: Totals = [0; class_count], totals: Totals = [0; class_count] }
 
 fn Districts.sizes_of(edit self, ordinal: Ordinal) -> Sizes {
-  @current = ordinal
+  @turn_to(ordinal)
   var sizes = Sizes {}
   for class in 0..class_count {
     sizes.counts[class] = @member_count(class)

@@ -7,13 +7,11 @@ with Fs, Disk, FileInfo, FileControl = FakeDisk.new()
 
 const small_room = 6
 
-fn open() -> Districts {
-  Districts { survey: survey.open("list", :writing, small_room) }
-}
+fn reopen() -> Districts { open("list", :writing, small_room) }
 
 fn blank() -> Districts {
   survey.create("list", 0)
-  open()
+  reopen()
 }
 
 const some_districts: [District; 4] = [Int.max_value(), 0, 20, 5]
@@ -43,7 +41,7 @@ test "each district matches a plain list, as fields come, move and go" (seed: u8
   survey.create("list", 0)
   var rng = random.new(seed), plain = List.filled_by(4, _ => PlainTables.new())
   for round in 0..3 {
-    var list = open()
+    var list = reopen()
     for _ in 0..60 {
       field = Field { id: rng.below(id_count), weight: rng.below(8) }
       had = plain.find_where(tables => tables.places.has(field.id))

@@ -103,13 +103,13 @@ claim never uses Stdout except [io.with_stdout, cli.read, cli.report]
 data Outcome { output: Text, traffic: Traffic, warning: Text? = none }
 
 fn look<E>(folder: Path, work: fn(edit Districts) -> Text fails E) -> Outcome {
-  var opened = Districts { survey: survey.open(folder, :reading) }
+  var opened = districts.open(folder, :reading)
   output = work(edit opened)
   Outcome { output, traffic: opened.survey.pages.traffic() }
 }
 
 fn change<E>(folder: Path, work: fn(edit Districts) fails E) -> Outcome {
-  var opened = Districts { survey: survey.open(folder, :writing) }
+  var opened = districts.open(folder, :writing)
   work(edit opened)
   Outcome { output: "", traffic: opened.survey.commit() }
 }
@@ -120,7 +120,7 @@ fn draw(folder: Path, number: Whole, request: Request) -> Outcome {
 }
 
 fn draw_survey(folder: Path, number: Whole, plan: Plan, allows_repeats: Bool) -> Outcome {
-  opened = Districts { survey: survey.open(folder, :writing) }
+  opened = districts.open(folder, :writing)
   done = samples.find_or_survey(opened, number, plan, allows_repeats)
   Outcome {
     output: reports.pick_table_with_districts([done.sample]),

@@ -59,12 +59,12 @@ spec fn PlainTables.has_exact_totals(self) -> Bool {
   every class in 0..class_count { @totals[class] == @members[class].sum(field => field.weight) }
 }
 
+pub spec fn PlainTables.is_arranged(self) -> Bool {
+  @is_classed() and @is_indexed() and @has_no_strays() and @has_exact_totals()
+}
+
 pub spec fn PlainTables.is_sound(self) -> Bool {
-  @is_classed()
-    and @is_indexed()
-    and @has_no_strays()
-    and @has_exact_totals()
-    and @totals.sum() <= Int.max_value()
+  @is_arranged() and @totals.sum() <= Int.max_value()
 }
 
 pub spec fn PlainTables.listed_weight(self, id: Whole) -> Whole? {

@@ -26,7 +26,9 @@ pub fn create(folder: Path, seed: u64) {
 pub fn open(folder: Path, access: Access, room: Int = page_words) -> Survey {
   // A new store is sound, and the claims below keep it so.
   claim if succeeds and room >= 3 and result.pages.is_blank() and result.catalog.is_blank() {
-    result.is_sound() and result.list.places.is_empty()
+    result.is_sound()
+      and result.list.places.is_empty()
+      and every lookup: Lookup { result.held(lookup).is_empty() }
   }
 
   pages = pager.open(folder, access, room)
@@ -70,6 +72,7 @@ pub spec fn Survey.follows(self, was: Survey) -> Bool {
     and identical(@catalog.sample_starts, was.catalog.sample_starts)
     and identical(@catalog.generator, was.catalog.generator)
     and identical(@catalog.lookups, was.catalog.lookups)
+    and @catalog.district_count == was.catalog.district_count
 }
 
 pub spec fn Survey.is_only_read(self, was: Survey) -> Bool {

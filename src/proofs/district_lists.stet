@@ -1,49 +1,90 @@
 // How the districts' trees stand for a plain list of each district.
 part of districts
 
-spec fn Districts.cell_at(self, ordinal: Ordinal, cell: Cell) -> Int? {
+type Entries = SpecMap<Int, Int>
+type Lists = SpecMap<Int, PlainTables>
+
+spec fn cell_in(cells: Entries, ordinal: Ordinal, cell: Cell) -> Int? {
   opaque
 
-  @survey.held(:cells).get(key_of(ordinal, cell))
+  cells.get(key_of(ordinal, cell))
 }
 
-spec fn Districts.home_at(self, id: Whole) -> Home? {
+spec fn home_in(homes: Entries, id: Whole) -> Home? {
   opaque
 
-  unpacked(try PackedHome.of(try @survey.held(:homes).get(id)))
+  unpacked(try PackedHome.of(try homes.get(id)))
 }
 
-spec fn Districts.list_of(self, ordinal: Ordinal) -> PlainTables {
-  @lists.get(ordinal) else PlainTables.new()
+spec fn list_in(lists: Lists, ordinal: Ordinal) -> PlainTables {
+  opaque
+
+  lists.get(ordinal) else PlainTables.new()
 }
 
-spec fn Districts.list(self) -> PlainTables { @list_of(@current) }
-
-spec fn Districts.has_members(self, ordinal: Ordinal, list: PlainTables) -> Bool {
+spec fn has_members(cells: Entries, ordinal: Ordinal, list: PlainTables) -> Bool {
   every class in 0..class_count {
     list.members[class].size <= slot_count
-      and (@cell_at(ordinal, :count(class)) else 0) == list.members[class].size
-      and (@cell_at(ordinal, :total(class)) else 0) == list.totals[class]
+      and (cell_in(cells, ordinal, :count(class)) else 0) == list.members[class].size
+      and (cell_in(cells, ordinal, :total(class)) else 0) == list.totals[class]
       and every slot, field in list.members[class] {
-        @cell_at(ordinal, :id(class, slot)) == field.id
-          and @cell_at(ordinal, :weight(class, slot)) == field.weight
+        cell_in(cells, ordinal, :id(class, slot)) == field.id
+          and cell_in(cells, ordinal, :weight(class, slot)) == field.weight
       }
   }
 }
 
-spec fn Districts.place_in(self, ordinal: Ordinal, id: Whole) -> Place? {
-  home = try @home_at(id)
+spec fn place_in(homes: Entries, ordinal: Ordinal, id: Whole) -> Place? {
+  home = try home_in(homes, id)
   if home.ordinal == ordinal { Place { class: home.class, slot: home.slot } } else { none }
 }
 
-// The trees hold just `lists`.
+spec fn has_places(homes: Entries, ordinal: Ordinal, list: PlainTables) -> Bool {
+  every id: Whole { list.places.get(id) == place_in(homes, ordinal, id) }
+}
+
+spec fn holds_others(cells: Entries, homes: Entries, lists: Lists, current: Ordinal) -> Bool {
+  opaque
+
+  every ordinal: Ordinal {
+    ordinal == current
+      or (has_members(cells, ordinal, list_in(lists, ordinal))
+        and has_places(homes, ordinal, list_in(lists, ordinal)))
+  }
+}
+
+spec fn Districts.has_others(self) -> Bool {
+  holds_others(@survey.held(:cells), @survey.held(:homes), @lists, @current)
+}
+
+// The trees hold just `list` for the current district, and `lists` for the others.
 spec fn Districts.is_stored(self) -> Bool {
   opaque
 
-  @survey.is_stored() and every ordinal: Ordinal {
-    @has_members(ordinal, @list_of(ordinal))
-      and every id: Whole { @list_of(ordinal).places.get(id) == @place_in(ordinal, id) }
+  @survey.is_stored()
+    and has_members(@survey.held(:cells), @current, @list)
+    and has_places(@survey.held(:homes), @current, @list)
+    and @has_others()
+}
+
+// No district but the current one has the field.
+spec fn is_in_no_other(lists: Lists, current: Ordinal, id: Whole) -> Bool {
+  opaque
+
+  every ordinal: Ordinal {
+    ordinal == current or not list_in(lists, ordinal).places.has(id)
   }
+}
+
+spec fn Districts.cell_at(self, cell: Cell) -> Int? {
+  cell_in(@survey.held(:cells), @current, cell)
+}
+
+spec fn Districts.home_at(self, id: Whole) -> Home? { home_in(@survey.held(:homes), id) }
+spec fn Districts.ordinal_at(self, id: Whole) -> Ordinal? { (try @home_at(id)).ordinal }
+
+spec fn Districts.list_of(self, ordinal: Ordinal) -> PlainTables {
+  if ordinal == @current { @list } else { list_in(@lists, ordinal) }
 }
 
 spec fn Districts.stays_faithful(self, was: Districts) -> Bool {
@@ -51,34 +92,271 @@ spec fn Districts.stays_faithful(self, was: Districts) -> Bool {
 }
 
 spec fn Districts.is_only_read(self, was: Districts) -> Bool {
-  @survey.is_only_read(was.survey) and identical(@lists, was.lists) and @current == was.current
+  @survey.is_only_read(was.survey)
+    and identical(@list, was.list)
+    and identical(@lists, was.lists)
+    and @current == was.current
 }
 
 // A step has left the whole list and the ordinals alone.
 spec fn Districts.keeps_survey(self, was: Districts) -> Bool {
-  @survey.is_stored()
-    and @current == was.current
-    and identical(@survey.list, was.survey.list)
-    and identical(@survey.catalog.log, was.survey.catalog.log)
-    and identical(@survey.catalog.sample_starts, was.survey.catalog.sample_starts)
-    and identical(@survey.catalog.generator, was.survey.catalog.generator)
+  identical(@survey.list, was.survey.list)
+    and @keeps_samples(was)
     and @survey.catalog.district_count == was.survey.catalog.district_count
     and identical(@survey.held(:ordinals), was.survey.held(:ordinals))
     and identical(@survey.held(:districts), was.survey.held(:districts))
 }
 
-// It's still stored after a step that has made `list` the current district's, and changed no other.
-spec fn Districts.follows(self, was: Districts, list: PlainTables) -> Bool {
-  @is_stored()
-    and @keeps_survey(was)
-    and identical(@list(), list)
-    and (every other: Ordinal {
-      other == @current or identical(@list_of(other), was.list_of(other))
-    })
-    and every id: Whole { @is_elsewhere(id) == was.is_elsewhere(id) }
+spec fn Districts.follows(self, was: Districts) -> Bool { @is_stored() and @keeps_survey(was) }
+
+spec fn Districts.weight_in(self, ordinal: Ordinal, id: Whole) -> Whole? {
+  @list_of(ordinal).listed_weight(id)
 }
 
-// The field is in a district other than the current one.
-spec fn Districts.is_elsewhere(self, id: Whole) -> Bool {
-  @home_at(id) is some(home) and home.ordinal != @current
+spec fn Districts.can_change(self, ordinal: Ordinal) -> Bool {
+  @is_stored() and @list_of(ordinal).is_arranged() and @list_of(ordinal).places.size < 4_000_000_000
+}
+
+proof fn has_own_fields(list: Districts) {
+  require list.is_stored()
+  claim every id: Whole {
+    if (list.ordinal_at(id) else list.current) == list.current {
+      is_in_no_other(list.lists, list.current, id)
+    }
+  }
+
+  claim every id: Whole {
+    if list.list.places.has(id) { is_in_no_other(list.lists, list.current, id) }
+  }
+}
+
+// The steps of fields.put, on a plain list. It's too long to follow on the trees all at once.
+spec fn plus(list: PlainTables, class: Class, change: Int) -> PlainTables {
+  with_total(list, class, Whole.of(list.totals[class] + change) else 0)
+}
+
+spec fn member_at(list: PlainTables, place: Place) -> Field {
+  list.members[place.class].get(place.slot) else Field { id: 0, weight: 0 }
+}
+
+spec fn after_vacating(list: PlainTables, hole: Place) -> PlainTables {
+  var next = plus(list, hole.class, -member_at(list, hole).weight)
+  last = Place { class: hole.class, slot: Whole.of(list.members[hole.class].size - 1) else 0 }
+  if hole != last {
+    moved = member_at(list, last)
+    next = with_place(with_member(next, hole, moved), moved.id, hole)
+  }
+
+  without_last(next, hole.class)
+}
+
+spec fn after_put(list: PlainTables, field: Field) -> PlainTables {
+  class = classes.class_of(field.weight)
+  var next = list
+  if list.places.get(field.id) is some(at) {
+    if at.class == class {
+      return plus(with_member(list, at, field), class, field.weight - member_at(list, at).weight)
+    }
+
+    next = after_vacating(list, at)
+  }
+
+  next = with_place(next, field.id, Place { class, slot: next.members[class].size })
+  plus(with_last(next, class, field), class, field.weight)
+}
+
+spec fn has_room_for(list: PlainTables, field: Field) -> Bool {
+  class = classes.class_of(field.weight)
+  freed = if list.places.get(field.id) is some(at) and at.class == class {
+    member_at(list, at).weight
+  } else {
+    0
+  }
+
+  list.totals[class] - freed + field.weight <= Int.max_value()
+    and list.members[class].size <= slot_count
+}
+
+proof fn puts_one(list: PlainTables, field: Field) {
+  require list.is_arranged(), list.places.size < 4_000_000_000, has_room_for(list, field)
+
+  spec next = after_put(list, field)
+  claim next.is_arranged()
+  claim next.listed_weight(field.id) == field.weight
+  claim every other: Whole {
+    other == field.id or next.listed_weight(other) == list.listed_weight(other)
+  }
+}
+
+// One field has been given this weight in the district, or has left it. Nothing else has changed.
+spec fn Districts.changes_one(
+  self,
+  was: Districts,
+  ordinal: Ordinal,
+  id: Whole,
+  weight: Whole?,
+) -> Bool {
+  @is_stored()
+    and @keeps_survey(was)
+    and @list_of(ordinal).is_arranged()
+    and @weight_in(ordinal, id) == weight
+    and (every other: Whole {
+      other == id or @weight_in(ordinal, other) == was.weight_in(ordinal, other)
+    })
+    and every other: Ordinal {
+      other == ordinal or identical(@list_of(other), was.list_of(other))
+    }
+}
+
+// The ordinals that have been handed out pair off with districts.
+spec fn pair_off(ordinals: Entries, districts: Entries, count: Int) -> Bool {
+  opaque
+
+  (every district, ordinal in ordinals {
+    0 <= ordinal < min(count, capacity) and districts.get(ordinal) == district
+  })
+    and every ordinal, district in districts { district >= 0 and ordinals.get(district) == ordinal }
+}
+
+spec fn has_ordinals(survey: Survey) -> Bool {
+  pair_off(survey.held(:ordinals), survey.held(:districts), survey.catalog.district_count)
+}
+
+spec fn Districts.only_adds_names(self, was: Districts) -> Bool {
+  @survey.is_stored()
+    and has_ordinals(@survey)
+    and @keeps_fields(was)
+    and identical(@survey.list, was.survey.list)
+    and every ordinal, district in was.survey.held(:districts) {
+      @survey.held(:districts).get(ordinal) == district
+    }
+}
+
+// The districts' lists, the samples and the generator are as they were.
+spec fn Districts.keeps_fields(self, was: Districts) -> Bool {
+  identical(self, Districts { ..was, survey: @survey })
+    and identical(@survey.held(:cells), was.survey.held(:cells))
+    and identical(@survey.held(:homes), was.survey.held(:homes))
+    and @keeps_samples(was)
+}
+
+spec fn Districts.keeps_samples(self, was: Districts) -> Bool {
+  identical(@survey.catalog.log, was.survey.catalog.log)
+    and identical(@survey.catalog.sample_starts, was.survey.catalog.sample_starts)
+    and identical(@survey.catalog.generator, was.survey.catalog.generator)
+}
+
+// The field is in no district, or in one that has a name and gives it its listed weight.
+spec fn Districts.agrees_on(self, id: Whole) -> Bool {
+  ordinal = @ordinal_at(id) else return true
+  @survey.held(:districts).has(ordinal)
+    and @weight_in(ordinal, id) == @survey.list.listed_weight(id)
+}
+
+spec fn Districts.is_arranged(self) -> Bool {
+  @is_stored()
+    and @survey.list.is_sound()
+    and has_ordinals(@survey)
+    and every ordinal: Ordinal { @list_of(ordinal).is_arranged() }
+}
+
+// Each list is in its classes, and has only fields of the whole list, with the same weights.
+pub spec fn Districts.is_sound(self) -> Bool {
+  opaque
+
+  @is_arranged() and every id: Whole { @agrees_on(id) }
+}
+
+// A plain list has a limit that the trees don't, so the claims about corrections stop there.
+pub spec fn Districts.is_correctable(self) -> Bool {
+  @is_sound()
+    and @survey.is_correctable()
+    and every ordinal: Ordinal { @list_of(ordinal).places.size < 4_000_000_000 }
+}
+
+pub spec fn Districts.listed_district(self, id: Whole) -> Int? {
+  @survey.held(:districts).get(try @ordinal_at(id))
+}
+
+// Every other field has the weight and the district that it had, and the samples and the generator
+// are as they were.
+spec fn Districts.keeps_others(self, was: Districts, id: Whole) -> Bool {
+  opaque
+
+  @keeps_samples(was) and every other: Whole {
+    other == id
+      or (@survey.list.listed_weight(other) == was.survey.list.listed_weight(other)
+        and @listed_district(other) == was.listed_district(other))
+  }
+}
+
+// A field's home names the one list that has it.
+proof fn has_one_home(list: Districts) {
+  require list.is_stored()
+  claim every ordinal: Ordinal {
+    every id: Whole {
+      list.list_of(ordinal).places.has(id) == (list.ordinal_at(id) == ordinal)
+    }
+  }
+}
+
+// Partway through a correction, only its own field may be out of step.
+spec fn Districts.is_midway(self, start: Districts, id: Whole) -> Bool {
+  opaque
+
+  @is_arranged()
+    and @keeps_others(start, id)
+    and every other: Whole { other == id or @agrees_on(other) }
+}
+
+proof fn is_done(start: Districts, list: Districts, id: Whole) {
+  require list.is_midway(start, id)
+  claim list.is_stored()
+    and list.survey.is_stored()
+    and has_ordinals(list.survey)
+    and list.keeps_others(start, id)
+  claim every ordinal: Ordinal { list.list_of(ordinal).is_arranged() }
+  claim if list.agrees_on(id) { list.is_sound() }
+}
+
+proof fn begins_change(start: Districts, list: Districts, id: Whole) {
+  require start.is_sound(), list.survey.follows(start.survey), list.survey.list.is_sound()
+  require identical(list, Districts { ..start, survey: list.survey })
+  require every other: Whole {
+    other == id or list.survey.list.listed_weight(other) == start.survey.list.listed_weight(other)
+  }
+
+  claim list.is_midway(start, id) and list.keeps_fields(start) and start.agrees_on(id)
+}
+
+proof fn names_one(start: Districts, was: Districts, list: Districts, id: Whole) {
+  require was.is_midway(start, id), list.only_adds_names(was)
+  claim list.is_midway(start, id)
+}
+
+proof fn goes_on(
+  start: Districts,
+  was: Districts,
+  list: Districts,
+  ordinal: Ordinal,
+  id: Whole,
+  weight: Whole?,
+) {
+  require was.is_midway(start, id), list.changes_one(was, ordinal, id, weight)
+  require (was.ordinal_at(id) else ordinal) == ordinal
+  claim list.is_midway(start, id)
+  claim list.ordinal_at(id) == if weight is none { none } else { ordinal }
+
+  has_one_home(was)
+  has_one_home(list)
+  prove every other: Whole {
+    was.list_of(ordinal).places.has(other) == (was.weight_in(ordinal, other) is not none)
+      and list.list_of(ordinal).places.has(other) == (list.weight_in(ordinal, other) is not none)
+  }
+
+  prove every other: Whole {
+    other == id or list.ordinal_at(other) == was.ordinal_at(other)
+  }
+
+  prove every other: Whole { other == id or list.agrees_on(other) }
 }
