@@ -9,7 +9,7 @@
 // - `homes` has the ordinal and the place of each field that's in a district.
 // - `cells` has a run of keys for each ordinal: each class's count and total, and then each
 //   member's id and weight. A count or a total of 0 isn't stored.
-part proofs/district_lists
+part proofs/district_lists, proofs/district_draws
 
 import arrays
 import ./classes { Class, Whole, class_count }
@@ -91,8 +91,8 @@ pub fn open(folder: Path, access: Access, room: Int = page_words) -> Districts {
 
 fn Districts.read_cell(edit self, cell: Cell) -> Int? {
   claim @is_only_read(old self)
-  claim if succeeds and @survey.pages.is_faithful and (old @survey).is_stored() {
-    @survey.is_stored() and result == (old self).cell_at(cell)
+  claim if @survey.pages.is_faithful and (old @survey).is_stored() {
+    @survey.is_stored() and if succeeds { result == (old self).cell_at(cell) }
   }
 
   @survey.look_up(:cells, key_of(@current, cell))
@@ -211,6 +211,7 @@ pub Districts is Tables {
 
   fn member(edit self, place: Place) -> Field {
     claim @is_only_read(old self)
+    claim if @survey.pages.is_faithful and (old self).is_stored() { @is_stored() }
     claim if succeeds and @survey.pages.is_faithful and (old self).is_stored() {
       @is_stored()
         and (place.slot >= @list.members[place.class].size
@@ -479,9 +480,27 @@ pub fn Districts.all_fields(edit self) -> List<(Field, District?)> {
 data Sizes { counts: Totals = [0; class_count], totals: Totals = [0; class_count] }
 
 fn Districts.sizes_of(edit self, ordinal: Ordinal) -> Sizes {
+  claim if succeeds { @is_only_turned(old self) and @current == ordinal }
+  claim if succeeds
+      and @survey.pages.is_faithful
+      and (old self).is_stored()
+      and (old self).list_of(ordinal).is_arranged() {
+    result.are_of(@list)
+  }
+
   @turn_to(ordinal)
+  spec turned = self
   var sizes = Sizes {}
   for class in 0..class_count {
+    invariant @is_only_read(turned)
+    invariant if @survey.pages.is_faithful and turned.is_stored() { @is_stored() }
+    invariant every later in class..class_count { sizes.totals[later] == 0 }
+    invariant if @survey.pages.is_faithful and turned.is_stored() and @list.is_arranged() {
+      every done in 0..class {
+        sizes.counts[done] == @list.members[done].size and sizes.totals[done] == @list.totals[done]
+      }
+    }
+
     sizes.counts[class] = @member_count(class)
     if sizes.counts[class] > 0 { sizes.totals[class] = @total(class) }
   }
@@ -523,20 +542,60 @@ pub fn Districts.left_out(self) -> Whole {
   @survey.catalog.members[1..].sum(rows => rows.count) - @survey.catalog.eligible_in_districts
 }
 
-// One district that's lent to a draw.
-pub type Lent { list: Districts, sizes: Sizes }
+// One district that's lent to a draw. `was` is how the list began, and `fields` is the district's.
+pub type Lent {
+  pub readonly list: Districts,
+  sizes: Sizes,
+  pub readonly was: ProofOnly<Districts>,
+  pub readonly fields: ProofOnly<PlainTables>,
+}
+  claim @list.is_only_turned(@was)
+  claim if @list.survey.pages.is_faithful and @was.is_sound() {
+    @sizes.are_of(@fields)
+      and (identical(@fields, @list.list)
+        or every members in @fields.members { members.is_empty() })
+  }
 
 // A district that was never named has no members.
 pub fn Lent.new(take list: Districts, district: District) -> Lent {
-  ordinal = list.survey.look_up(:ordinals, district) else return Lent { list, sizes: Sizes {} }
-  sizes = list.sizes_of(ordinal)
-  Lent { list, sizes }
+  claim if succeeds {
+    identical(result.was, list) and identical(result.fields, list.fields_in(district))
+  }
+
+  spec was = list
+  sizes = if list.survey.look_up(:ordinals, district) is some(ordinal) {
+    list.sizes_of(ordinal)
+  } else {
+    Sizes {}
+  }
+
+  Lent { list, sizes, was: proof_only(was), fields: proof_only(was.fields_in(district)) }
 }
 
 pub fn Lent.give_back(take self) -> Districts { take @list }
 
+// Each answer is the district's, as the claims about a draw's odds suppose.
 pub Lent is Members {
-  fn class_totals(self) -> Totals { @sizes.totals }
-  fn member_count(self, class: Class) -> Whole { @sizes.counts[class] }
-  fn member(edit self, place: Place) -> Field { @list.member(place) }
+  fn class_totals(self) -> Totals {
+    claim if @list.survey.pages.is_faithful and @was.is_sound() { result == @fields.totals }
+
+    @sizes.totals
+  }
+
+  fn member_count(self, class: Class) -> Whole {
+    claim if @list.survey.pages.is_faithful and @was.is_sound() {
+      result == @fields.members[class].size
+    }
+
+    @sizes.counts[class]
+  }
+
+  fn member(edit self, place: Place) -> Field {
+    claim if succeeds and @list.survey.pages.is_faithful and @was.is_sound() {
+      @fields.members[place.class].get(place.slot) == result
+    }
+
+    if place.slot >= @sizes.counts[place.class] { panic("a draw only asks for a class's members") }
+    @list.member(place)
+  }
 }

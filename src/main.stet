@@ -67,6 +67,10 @@ claim before io.with_stdout(_) {
 // No count makes a draw run on: a sample is limited by the list's size, or else to a million picks.
 claim before draws.draw_sample(request) { not request.allows_repeats or request.count <= 1_000_000 }
 
+// The whole list is never corrected without its districts.
+claim never uses survey.Survey.set except [Districts.set]
+claim never uses survey.Survey.remove except [Districts.remove]
+
 // A page is only read by way of the ledger, apart from page 0 and a store that has no ledger yet.
 claim never uses store.Store.read_with_checksum except [
   ledger.Ledger.read_version,

@@ -200,6 +200,10 @@ pub fn find_or_draw(take survey: Survey, number: Whole, request: Request) -> (Sa
   (sample, changed.commit())
 }
 
+spec fn drawn_so_far() -> [Pick] {
+  draws.draw_sample.calls.flat_map(call => call.result else [])
+}
+
 // `left_out` counts the eligible fields that had no district. It's 0 unless the sample is new.
 pub data Surveyed { sample: Sample, traffic: Traffic, left_out: Whole = 0 }
 
@@ -211,6 +215,62 @@ pub fn find_or_survey(
   allows_repeats: Bool,
 ) -> Surveyed {
   require not plan.is_empty()
+
+  // A sample that has been saved is never drawn again.
+  claim before draws.draw_sample(_) {
+    last find(_, sought) returned saved and sought == number and saved is none
+  }
+
+  // Just a new survey of over a million repeats is refused for its counts.
+  claim (fails TooManyPicks)
+    == (allows_repeats and plan.sum(quota => quota.count) > 1_000_000 and find returned none)
+
+  // The districts are drawn in the plan's order, each for its own count and from its own fields.
+  claim before districts.Lent.new(lender, district) {
+    plan.get(draws.draw_sample.calls.size)?.district == district
+      and if lender.survey.pages.is_faithful and list.is_sound() {
+        lender.is_sound() and identical(lender.fields_in(district), list.fields_in(district))
+      }
+  }
+
+  claim before draws.draw_sample(request) {
+    districts.Lent.new.calls.size == draws.draw_sample.calls.size + 1
+      and plan.get(draws.draw_sample.calls.size)?.count == request.count
+      and request.allows_repeats == allows_repeats
+  }
+
+  // Nothing is logged until every district has been drawn, and then just those picks are.
+  claim before record(_, sample) {
+    sample.number == number
+      and sample.plan == plan
+      and sample.request.allows_repeats == allows_repeats
+      and draws.draw_sample.calls.size == plan.size
+      and sample.picks == drawn_so_far()
+  }
+
+  // The answer is what was found, or else the picks that were drawn and then committed.
+  claim Survey.commit.calls.size <= 1
+  claim if succeeds {
+    (last find returned saved and saved == result.sample and Survey.commit never called)
+      or (last record(_, recorded) returned _
+        and recorded == result.sample
+        and Survey.commit returned _)
+  }
+
+  // The commit saves that sample. The fields stay as they were, and so does every earlier sample.
+  claim before Survey.commit(committed) {
+    last record(_, sample) returned _
+      and if committed.pages.is_faithful and list.is_sound() {
+        committed.is_stored()
+          and is_saved(committed.catalog, sample)
+          and keeps_samples(committed.catalog, list.survey.catalog)
+          and identical(committed.list, list.survey.list)
+          and identical(committed.catalog.lookups, list.survey.catalog.lookups)
+      }
+  }
+
+  spec was = list
+  prove if was.is_sound() { was.survey.is_stored() }
 
   if find(edit list.survey, number) is some(saved) {
     if saved.plan != plan or saved.request.allows_repeats != allows_repeats {
@@ -225,7 +285,12 @@ pub fn find_or_survey(
   }
 
   var generator = Generator { state: list.survey.catalog.generator }, picks = List<Pick>()
-  for quota in plan {
+  for done, quota in plan {
+    invariant list.is_only_turned(was)
+    invariant districts.Lent.new.calls.size == done
+    invariant draws.draw_sample.calls.size == done and picks == drawn_so_far()
+
+    proof if list.survey.pages.is_faithful and was.is_sound() { districts.stays_sound(was, list) }
     var lent = districts.Lent(list, quota.district)
     drawn = with Members = edit lent, Dice = edit generator {
       draws.draw_sample(Request { count: quota.count, allows_repeats }) catch TooFewFields(few) {
@@ -239,9 +304,14 @@ pub fn find_or_survey(
 
   sample = Sample { number, request: Request { count: picks.size, allows_repeats }, picks, plan }
   left_out = list.left_out()
+  proof if list.survey.pages.is_faithful and was.is_sound() { districts.stays_sound(was, list) }
 
   // Every district's picks and the generator's next state go into the same transaction.
   list.survey.catalog.generator = generator.state
+  prove if list.survey.pages.is_faithful and was.is_sound() {
+    list.survey.is_stored() and not list.survey.catalog.sample_starts.values.has(number)
+  }
+
   record(edit list.survey, sample)
   Surveyed { sample, traffic: list.survey.commit(), left_out }
 }

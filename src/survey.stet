@@ -320,8 +320,8 @@ pub spec fn Survey.differs_only_in(self, was: Survey, lookup: Lookup) -> Bool {
 
 pub fn Survey.look_up(edit self, lookup: Lookup, key: Int) -> Int? {
   claim @is_only_read(old self)
-  claim if succeeds and @pages.is_faithful and (old self).is_stored() {
-    @is_stored() and result == @held(lookup).get(key)
+  claim if @pages.is_faithful and (old self).is_stored() {
+    @is_stored() and if succeeds { result == @held(lookup).get(key) }
   }
 
   @catalog.lookups[Int(lookup)].get(edit @pages, key)

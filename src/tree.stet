@@ -100,8 +100,8 @@ fn Tree.way_to(self, edit pages: Pager, branch: Int, key: Int) -> Way {
 
 pub fn Tree.get(self, edit pages: Pager, key: Int) -> Int? {
   claim identical(pages.used, old pages.used) and (old pages.is_faithful or not pages.is_faithful)
-  claim if succeeds and pages.is_faithful and @is_sound(old pages) {
-    pages.is_sound() and result == @values.get(key)
+  claim if pages.is_faithful and @is_sound(old pages) {
+    pages.is_sound() and if succeeds { result == @values.get(key) }
   }
 
   if @root == no_page { return none }

@@ -58,7 +58,7 @@ spec fn Districts.has_others(self) -> Bool {
 }
 
 // The trees hold just `list` for the current district, and `lists` for the others.
-spec fn Districts.is_stored(self) -> Bool {
+pub spec fn Districts.is_stored(self) -> Bool {
   opaque
 
   @survey.is_stored()
