@@ -357,17 +357,13 @@ pub fn Districts.remove(edit self, id: Whole) {
 
   @survey.remove(id)
   home = @home_of(id)
-  proof if @survey.pages.is_faithful and applies {
-    begins_change(old self, self, id)
-    is_done(old self, self, id)
-  }
+  proof if @survey.pages.is_faithful and applies { begins_change(old self, self, id) }
 
   spec before = self
   ordinal = (home else return).ordinal
   @leave(ordinal, id)
   proof if @survey.pages.is_faithful and applies {
     goes_on(old self, before, self, ordinal, id, none)
-    is_done(old self, self, id)
   }
 }
 
@@ -492,9 +488,7 @@ fn Districts.sizes_of(edit self, ordinal: Ordinal) -> Sizes {
   spec turned = self
   var sizes = Sizes {}
   for class in 0..class_count {
-    invariant @is_only_read(turned)
     invariant if @survey.pages.is_faithful and turned.is_stored() { @is_stored() }
-    invariant every later in class..class_count { sizes.totals[later] == 0 }
     invariant if @survey.pages.is_faithful and turned.is_stored() and @list.is_arranged() {
       every done in 0..class {
         sizes.counts[done] == @list.members[done].size and sizes.totals[done] == @list.totals[done]

@@ -338,7 +338,6 @@ fn record(edit survey: Survey, sample: Sample) {
   survey.start_sample(sample.number)
   survey.log([sample.number, sample.picks.size, sample.kind()])
   for done, pick in sample.picks {
-    invariant old survey.pages.is_faithful or not survey.pages.is_faithful
     invariant if survey.pages.is_faithful and (old survey).is_stored() {
       survey.is_stored()
         and identical(
@@ -367,7 +366,6 @@ fn record_plan(edit survey: Survey, plan: Plan) {
   }
 
   for done, quota in plan {
-    invariant old survey.pages.is_faithful or not survey.pages.is_faithful
     invariant if survey.pages.is_faithful and (old survey).is_stored() {
       survey.is_stored()
         and survey.catalog.log.items

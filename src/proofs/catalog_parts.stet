@@ -73,6 +73,8 @@ proof fn part_stays_in(catalog: Catalog, part: Part, before: Pages, after: Pages
 
   // Its index is another tree.
   if part is :sample_starts { tree.stays_in(catalog.sample_starts, before, after) }
+
+  // So is each of the districts' lookups.
   if part is :lookup(lookup) { tree.stays_in(catalog.lookups[Int(lookup)], before, after) }
 }
 

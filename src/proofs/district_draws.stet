@@ -41,10 +41,7 @@ pub proof fn has_just_its_fields(list: Districts, district: District) {
   claim own.is_sound()
 
   has_one_home(list)
-  prove own.is_arranged()
-  prove every id: Whole { (own.listed_weight(id) is not none) == own.places.has(id) }
   prove every id: Whole { own.places.has(id) == (list.listed_district(id) == district) }
-  prove every id: Whole { list.agrees_on(id) }
   part_is_sound(own, list.survey.list)
 }
 
