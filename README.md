@@ -18,19 +18,21 @@ Build it with `stet release -o out/fielddraw`, and put `out` on your PATH.
 | `fielddraw DIR …` | What it does |
 |-|-|
 | `init [--seed N]` | Makes an empty list. With no seed, the generator starts from a random one |
-| `set FIELD WEIGHT` | Adds a field, or changes its weight. A field of weight 0 is never drawn |
+| `set FIELD WEIGHT [DISTRICT]` | Adds a field, or changes its weight or its district. A field of weight 0 is never drawn |
 | `remove FIELD` | Takes a field off the list |
 | `apply [FILE]` | Makes all the `set` and `remove` lines of a file or standard input, or none |
 | `draw SAMPLE COUNT [--repeats]` | Draws the sample of that number. If it has been drawn, prints it again |
-| `picks [SAMPLE]` | Prints one sample, or all of them |
-| `get FIELD`, `list`, `classes` | Prints a weight, every field, or each class's size and total |
-| `check` | Reads every page, and verifies the classes, the totals and the indexes |
+| `survey SAMPLE [FILE] [--repeats]` | The same, district by district, by the plan in a file or standard input |
+| `picks [SAMPLE] [--districts]` | Prints one sample, or all of them |
+| `get FIELD [--districts]`, `list [--districts]` | Prints a weight, or every field |
+| `classes`, `districts` | Prints each class's size and total, or each district's |
+| `check` | Reads every page, and verifies the classes, the districts, the totals and the indexes |
 
-Fields, weights and samples are whole numbers below 2^63, and so is the total weight. A draw's odds
-are the field's weight over the total of the fields that were still eligible: without `--repeats`, a
-sample doesn't pick a field twice. They are the odds of that one draw, and not the chance of being
-somewhere in the sample. A new sample with `--repeats` may have at most 1000000 picks. `--stats`
-says how many pages a command read and wrote.
+Fields, weights, districts and samples are whole numbers below 2^63, and so is the total weight. A
+draw's odds are the field's weight over the total of the fields that were still eligible: without
+`--repeats`, a sample doesn't pick a field twice. They are the odds of that one draw, and not the
+chance of being somewhere in the sample. A new sample with `--repeats` may have at most 1000000
+picks. `--stats` says how many pages a command read and wrote.
 
 Every line of a batch has to end with LF or CR LF, even a last one that's a comment or only spaces.
 Otherwise the batch may have been cut short, and is refused. There's no end marker, so a cut exactly
@@ -38,7 +40,32 @@ between two lines can't be noticed, and the lines before it are made.
 
 The exit code is 1 if the request was refused, 2 for a wrong command line, 3 if a file or the output
 failed, and 4 if the store is damaged. After a kill or a 3, the change was made whole or not at all,
-so just run the `draw` again to get its picks.
+so just run the `draw` or the `survey` again to get its picks.
+
+### A survey
+
+A field is in one district or in none. Without DISTRICT, `set` leaves a listed field where it is.
+
+    $ printf 'set 3 50 5\nset 7 40 5\nset 9 25 20\nset 15 8 20\n' | fielddraw farm apply
+    $ fielddraw farm districts
+    district	fields	eligible	total
+    5	2	2	90
+    20	2	2	33
+    none	1	1	10
+    $ printf '20 1\n5 2\n' | fielddraw farm survey 2028
+    fielddraw: warning: eligible fields with no district were left out: 1
+    sample	draw	field	odds	district
+    2028	1	7	40/90	5
+    2028	2	3	50/50	5
+    2028	3	15	8/33	20
+
+Each line of a plan is `DISTRICT COUNT`, with comments, blank lines and endings as in a batch. The
+districts are drawn in rising order, and a pick's odds are out of its own district's eligible total.
+If a district has too few eligible fields, the whole survey is refused. `survey` and `draw` share
+their sample numbers, and the same plan in any order prints the saved sample again.
+
+`--districts` adds a last column with the district, or `none`. For `picks` it's the district that
+the pick was drawn from at the time, or `all` for a `draw`, which still covers the whole list.
 
 ## How it works
 
@@ -48,6 +75,11 @@ B+ tree says where each field is (src/tree.stet). A draw picks a class by its to
 random members of it, each of which is accepted more than half of the time (src/draws.stet). The
 picks, the generator's state and any other changed pages are committed by one journal
 (src/store.stet), and only then is anything printed.
+
+Each district has a second copy of its fields, in classes of its own, which are corrected and drawn
+from by the same code (src/districts.stet). All the districts share four trees, so a small one takes
+no page of its own. The trees' keys have room for 250000000 districts in a list's life, and for as
+many fields in each class of a district.
 
 A ledger keeps a digest of every page's checksum, so that a page that's intact but out of date is
 refused as damage (src/ledger.stet). A folder from before the ledger gains one at its next change,
@@ -74,7 +106,24 @@ run `check` on a folder that may have been mixed, before you change it.
 Ten million fields with scattered ids take 450 MB, and about 17 s to load. A change of weight then
 reads about 26 pages and writes 12, and a sample of one reads about 16 and writes 6, each once to
 the journal and once in place. About half of those are the ledger's. A command holds its changes and
-its output in memory, which was 720 MB for that load.
+its output in memory, which was about 800 MB for that load.
+
+Five million fields with scattered ids, in 3000 uneven districts, take 600 MB and about 45 s to
+load. Without districts they take 200 MB and about 10 s. These are the pages that 100 commands of
+each kind touched there:
+
+| | Read, on average | At most | Written, on average | At most |
+|-|-:|-:|-:|-:|
+| A change of weight, in a list without districts | 22 | 24 | 10 | 11 |
+| A change of weight | 45 | 53 | 23 | 28 |
+| A move to another district, with a new weight | 51 | 57 | 25 | 30 |
+| A removal | 39 | 43 | 20 | 23 |
+| A draw of one, in a list without districts | 11 | 18 | 5 | 6 |
+| A survey of one | 22 | 29 | 6 | 7 |
+
+A survey of ten from each district reads about 14,600 pages and writes 200, in 0.1 s. With ten
+million fields, half in one district and the rest in one each, a correction read at most 74 pages
+and wrote 30. `districts` and `check` take about 10 s for each million districts.
 
 ## What's proved
 
@@ -92,18 +141,25 @@ including how it finds room for its own pages.
   totals exact. It has the effect that was asked for, and changes no other field, no sample and not
   the generator. This covers lists of under four billion fields. That it's refused only for a total
   that's too large or a field that isn't there is proved of the same rules, run on plain lists.
-- The search for a sample's number finds every saved sample, with just the picks and odds that were
-  saved. A sample is drawn only after that search has found nothing. The picks that were drawn are
-  the ones that are logged and returned, and logging them changes no earlier sample and no field.
+- A correction leaves its field in the district that it names, or else where it was, and moves no
+  other field. Each district's list has just the fields that are in it, each once, with their listed
+  weights and exact class totals. Adding those up for `districts`, with its `none` line, is only
+  tested, and so is the count in a survey's warning.
+- The search for a sample's number finds every saved sample, with just the picks, odds and plan that
+  were saved. A sample is drawn only after that search has found nothing. The picks that were drawn
+  are the ones that are logged and returned, and logging them changes no earlier sample and no field.
+- A survey draws its plan's districts in turn, each for its own count. It logs nothing until all are
+  drawn, and then commits once.
 
 **The odds.** These suppose that the draw reads a sound list. That the paged list gives such answers
-is proved apart from them, one operation at a time.
+is proved apart from them, one operation at a time. So is that a district gives the answers of a
+sound list of just its own fields. They then hold for each district of a survey.
 
 - Every draw of a sample is from just the eligible fields, each once, with exact class totals. So
   without `--repeats` no field is picked twice, and a pick's odds are its listed weight over the
   list's total, less the earlier picks. It's refused for too few fields just when there are too few.
-- No new sample with `--repeats` has more than 1000000 picks. Only a larger new one is refused for
-  that, and then nothing is drawn or saved.
+- No new sample with `--repeats` has more than 1000000 picks, in all its districts together. Only a
+  larger new one is refused for that, and then nothing is saved.
 - A draw chooses its class once, and retries within it, with a fresh roll for each choice. The rolls
   that lead to an eligible field are exactly its weight's share, and none leads to any other field
   (src/odds.stet). That was proved by counting rolls, and the short step from those counts to a
@@ -125,13 +181,15 @@ is proved apart from them, one operation at a time.
 
 - Kills, power cuts and disk errors at each file operation, and commands that run at once, on a
   simulated machine: a change is whole or absent, the picks and the generator are saved together,
-  and an announced pick stands. A script also kills the real program.
-- Reading commands and batches, that a batch that's refused or cut short saves nothing, the printed
-  tables, `list`, `check`, `--stats`, and `picks` with no number.
+  and an announced pick stands. That includes moves and surveys. A script also kills the real program.
+- Reading commands, batches and plans, that a batch that's refused or cut short saves nothing, the
+  printed tables with their districts, `list`, `check`, `--stats`, and `picks` with no number.
+- That a sample's number answers only to its own request, and which district a refusal names.
 - The generator, xoshiro256**, only by its frequencies, with totals up to 2^63 - 1. The exact odds
   suppose uniform numbers. It isn't cryptographic, so anyone who has the seed or the files can
   foresee the picks.
-- How few pages a command touches, on a million fields, and that freed pages are used again.
+- How few pages a command touches, on a million fields and on half a million in 50,000 districts,
+  and that freed pages are used again.
 - That a folder of each earlier format keeps its list, its picks and its generator. A new format
   should add its own folder to src/saved_folders/.
 - Each page is checked whenever it's read, against its own checksum and against the ledger. The
