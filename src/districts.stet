@@ -11,7 +11,6 @@
 //   member's id and weight. A count or a total of 0 isn't stored.
 part proofs/district_lists, proofs/district_draws
 
-import arrays
 import ./classes { Class, Whole, class_count }
 import ./draws { Members }
 import ./fields { Field, Place, Tables, Totals }
@@ -513,11 +512,8 @@ fn Sizes.tally(self, district: District?) -> Tally {
 // leaves out the empty ones.
 pub fn Districts.tallies(edit self) -> List<Tally> {
   var tallies = List<Tally>()
-  var rest = Sizes {
-    counts: arrays.map(@survey.catalog.members, rows => rows.count),
-    totals: @survey.catalog.totals,
-  }
-
+  var rest = Sizes { totals: @survey.catalog.totals }
+  for class, rows in @survey.catalog.members { rest.counts[class] = rows.count }
   for (district, ordinal) in @survey.entries(:ordinals) {
     sizes = @sizes_of(ordinal)
     tallies.push(sizes.tally(district))
