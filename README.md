@@ -143,8 +143,8 @@ including how it finds room for its own pages.
   that's too large or a field that isn't there is proved of the same rules, run on plain lists.
 - A correction leaves its field in the district that it names, or else where it was, and moves no
   other field. Each district's list has just the fields that are in it, each once, with their listed
-  weights and exact class totals. Adding those up for `districts`, with its `none` line, is only
-  tested, and so is the count in a survey's warning.
+  weights and exact class totals. This too stops at four billion fields. Adding those up for
+  `districts`, with its `none` line, is only tested, and so is the count in a survey's warning.
 - The search for a sample's number finds every saved sample, with just the picks, odds and plan that
   were saved. A sample is drawn only after that search has found nothing. The picks that were drawn
   are the ones that are logged and returned, and logging them changes no earlier sample and no field.
@@ -159,7 +159,7 @@ sound list of just its own fields. They then hold for each district of a survey.
   without `--repeats` no field is picked twice, and a pick's odds are its listed weight over the
   list's total, less the earlier picks. It's refused for too few fields just when there are too few.
 - No new sample with `--repeats` has more than 1000000 picks, in all its districts together. Only a
-  larger new one is refused for that, and then nothing is saved.
+  larger new one is refused for that, and then nothing is drawn or saved.
 - A draw chooses its class once, and retries within it, with a fresh roll for each choice. The rolls
   that lead to an eligible field are exactly its weight's share, and none leads to any other field
   (src/odds.stet). That was proved by counting rolls, and the short step from those counts to a

@@ -224,6 +224,9 @@ pub fn find_or_survey(
   // Just a new survey of over a million repeats is refused for its counts.
   claim (fails TooManyPicks)
     == (allows_repeats and plan.sum(quota => quota.count) > 1_000_000 and find returned none)
+  claim if fails TooManyPicks(_) {
+    draws.draw_sample never called and Survey.commit never called
+  }
 
   // The districts are drawn in the plan's order, each for its own count and from its own fields.
   claim before districts.Lent.new(lender, district) {
