@@ -22,22 +22,22 @@
 5. A correction is saved whole or not at all, changes no other field, and isn't lost once the
    command has succeeded.
 6. A draw or a change of weight touches only a few pages, however long the list is. Today's counts
-   are "a few", and mustn't rise: about 26 read and 12 written for a change among ten million fields.
-   A list that has named a district may touch three times as many for a correction or a pick,
-   however many fields and districts it has. The exception is a journal that's left: it grows by a
-   page for every 510 changes in a row that are unfinished, since rule 10 comes first.
+   are "a few", and mustn't rise: about 26 read and 12 written for a change among ten million
+   fields. A list that has named a district may touch three times as many for a correction or a
+   pick, however many fields and districts it has. The exception is a journal that's left: it grows
+   by a page for every 510 changes in a row that are unfinished, since rule 10 comes first.
 7. A page or a journal that fails its checksum, or is out of date, is reported and never drawn from.
    The exception is a disk that loses the writes to both page 0 and the ledger's root. A draw that
    reads no newer page then announces its pick with the old odds, and `check` is the way to find it.
    For a journal, rule 10's limit applies too.
 8. A folder that an earlier build wrote keeps its list, its picks and its generator's state.
 9. A batch that stops in the middle of a line changes nothing.
-10. A journal never changes a list that it wasn't written for, within the limit that README.md gives.
-    A list's own journal is never refused, after any run of kills, power cuts and full disks, in a
-    folder that was moved or copied whole, or if an earlier build left it. An earlier build's journal
-    is tried against the file's page 0 alone, and not against its ledger.
-11. In a survey, an eligible field's chance is exactly its weight over its district's eligible total,
-    as printed, and no field is picked for another district.
+10. A journal never changes a list that it wasn't written for, within the limit that README.md
+    gives. A list's own journal is never refused, after any run of kills, power cuts and full disks,
+    in a folder that was moved or copied whole, or if an earlier build left it. An earlier build's
+    journal is tried against the file's page 0 alone, and not against its ledger.
+11. In a survey, an eligible field's chance is exactly its weight over its district's eligible
+    total, as printed, and no field is picked for another district.
 12. A survey's picks in all its districts and the generator are saved together or not at all, and no
     kill or later move changes an announced pick, or the district that it was drawn from.
 13. Every field counts in exactly one line of `districts`, and those totals are exact.
@@ -68,8 +68,8 @@
 - A batch is read to its end before it's tried, so a line that's unreadable or cut short is reported
   ahead of an earlier one that the list would refuse.
 - Commands that change the list take turns, and wait for as long as that takes.
-- A command keeps to the folder that it opened, even if that's renamed. The folder may be a link, but
-  the files in it may not.
+- A command keeps to the folder that it opened, even if that's renamed. The folder may be a link,
+  but the files in it may not.
 - A change has succeeded once its journal is saved. If the pages then can't be written, as on a full
   disk, the command warns and exits with 0, and the next change finishes the work. That needs room
   for a second copy of the journal, and until then every command reads the whole journal.

@@ -96,9 +96,9 @@ different changes. Remove it, and the list is as it was.
   own, or just the same ones. Two lists that earlier builds made with one seed and the same changes
   count as copies.
 - The file's page 0 fails its checksum, as it may after a power cut.
-- An earlier build wrote that page 0, and one also wrote the journal, or left a journal that this one
-  took over. It's then refused only if the formats, the generators, or the counts of commits, pages
-  or picks rule it out.
+- An earlier build wrote that page 0, and one also wrote the journal, or left a journal that this
+  one took over. It's then refused only if the formats, the generators, or the counts of commits,
+  pages or picks rule it out.
 
 In the last two cases the ledger still refuses any page that's read and doesn't fit the journal, so
 run `check` on a folder that may have been mixed, before you change it.
@@ -147,7 +147,8 @@ including how it finds room for its own pages.
   `districts`, with its `none` line, is only tested, and so is the count in a survey's warning.
 - The search for a sample's number finds every saved sample, with just the picks, odds and plan that
   were saved. A sample is drawn only after that search has found nothing. The picks that were drawn
-  are the ones that are logged and returned, and logging them changes no earlier sample and no field.
+  are the ones that are logged and returned, and logging them changes no earlier sample and no
+  field.
 - A survey draws its plan's districts in turn, each for its own count. It logs nothing until all are
   drawn, and then commits once.
 
@@ -181,7 +182,8 @@ sound list of just its own fields. They then hold for each district of a survey.
 
 - Kills, power cuts and disk errors at each file operation, and commands that run at once, on a
   simulated machine: a change is whole or absent, the picks and the generator are saved together,
-  and an announced pick stands. That includes moves and surveys. A script also kills the real program.
+  and an announced pick stands. That includes moves and surveys. A script also kills the real
+  program.
 - Reading commands, batches and plans, that a batch that's refused or cut short saves nothing, the
   printed tables with their districts, `list`, `check`, `--stats`, and `picks` with no number.
 - That a sample's number answers only to its own request, and which district a refusal names.
