@@ -2,20 +2,19 @@
 
 ## Open questions about the spec
 
-- **Should `districts` print `none` when every field has a district?** Here it doesn't, just as it
-  leaves out a district that has no field.
-- **May districts have a capacity?** The ticket gives none, but a district's records share 64-bit
-  keys with all the others, which is what keeps a small district from taking whole pages. So a list
-  can name 250000000 districts in its life, and a district can have that many fields in each weight
-  class. A correction that would pass either is refused.
+- **May a top-up read a few pages for each pick that the sample already has?** Here it may. It has
+  to print them all, and its odds depend on what they weigh now and where they are. The other way is
+  for each correction to update the samples that have its field, which would raise rule 6's counts.
 
 ## Rules that must always hold
 
 1. Given uniform random numbers, an eligible field's chance in a draw is exactly its weight over the
    total weight of the eligible fields, and those are the odds that are printed. A field is
-   eligible if it weighs more than 0 and, without `--repeats`, this sample hasn't picked it.
-2. A pick that has been announced is never redrawn or changed, whether by a kill, a power cut or a
-   later correction.
+   eligible if it weighs more than 0 and, without `--repeats`, this sample hasn't picked it. In a
+   top-up that goes by the list as it is now, and covers every earlier pick, even one that has since
+   been reweighed, moved to another district, or removed and set again.
+2. A pick that has been announced is never redrawn or changed, whether by a kill, a power cut, a
+   later correction or a top-up. It keeps its number in the `draw` column too.
 3. A sample's picks and the generator's state are saved together or not at all.
 4. Every field sits once in the one class that its weight calls for, with no holes, and the index
    says where. Each class's total is exact.
@@ -25,7 +24,9 @@
    are "a few", and mustn't rise: about 26 read and 12 written for a change among ten million
    fields. A list that has named a district may touch three times as many for a correction or a
    pick, however many fields and districts it has. The exception is a journal that's left: it grows
-   by a page for every 510 changes in a row that are unfinished, since rule 10 comes first.
+   by a page for every 510 changes in a row that are unfinished, since rule 10 comes first. A top-up
+   writes only what it adds, however large the sample is, and may read a few pages for each earlier
+   pick.
 7. A page or a journal that fails its checksum, or is out of date, is reported and never drawn from.
    The exception is a disk that loses the writes to both page 0 and the ledger's root. A draw that
    reads no newer page then announces its pick with the old odds, and `check` is the way to find it.
@@ -42,23 +43,38 @@
     kill or later move changes an announced pick, or the district that it was drawn from.
 13. Every field counts in exactly one line of `districts`, and those totals are exact.
 14. A list that has never named a district gives the picks that earlier builds gave for its seed.
+15. A top-up is saved whole or not at all. Running it again, even after a kill, never makes the
+    sample larger than was asked.
+16. A refused top-up changes nothing, and uses up no random numbers.
 
 ## Other rules
 
 - Fields are named by whole numbers, so a survey whose fields have names has to number them.
 - A picked field stays in the list, and a later sample may pick it again.
-- A sample's number can't be used again. Asking for it with another count or plan, with `--repeats`
-  changed, or by the other of `draw` and `survey`, is refused.
+- A sample's number can't be used again. It answers only to its latest count or plan, and to a
+  top-up to at least that. Asking with `--repeats` changed, or by the other of `draw` and `survey`,
+  is always refused.
 - A survey is judged in this order: its plan's lines from the top, whether its number is taken, the
-  limit on repeats, and then its districts from the lowest.
+  limit on repeats, and then its districts from the lowest. So is a top-up, where the second step is
+  whether the saved sample can grow to the plan. That names the lowest district that would shrink.
+- A top-up's picks come after all the earlier ones, in rising order of their districts. So a survey
+  that has been topped up may list a district in several places.
+- A pick counts toward the district that it was drawn from, whatever has become of its field. A
+  district that's missing no picks needs no eligible fields.
 - With `--repeats`, a district has enough eligible fields if it has one.
-- Only a new survey warns of the fields that were left out. Printing it again doesn't.
+- Only a new survey, or a top-up that adds picks, warns of the fields that were left out. That
+  counts any that the sample picked while they had a district. Printing a survey again doesn't warn.
+- `districts` leaves out a district that has no field, and `none` when every field has a district.
+- A list can name 250000000 districts in its life, and a district can have that many fields in each
+  weight class. A correction that would pass either is refused.
 - Districts make no difference to the picks of a `draw`.
 - A field leaves its district for none only by being removed and set again.
 - A sample with too few eligible fields is refused whole, and uses up no random numbers.
 - A sample that's refused for its count uses up neither its number nor any random numbers. One that
-  an earlier build saved with more than 1000000 repeats is still printed by `draw` and `picks`.
-- `picks` lists the samples in the order that they were drawn, with the odds that they had then.
+  an earlier build saved with more than 1000000 repeats is still printed by `draw` and `picks`, and
+  by a top-up that adds nothing.
+- `picks` lists the samples in the order that they were first drawn, with the odds that they had
+  then.
 - The same seed, and the same corrections and draws in the same order, give the same picks.
 - Removing a field that isn't listed is refused, even in a batch. So a batch with removals that is
   run twice is refused the second time, unless it also adds those fields.
@@ -82,4 +98,5 @@
 - A command reports damage only in the pages that it needs. `check` reads them all.
 - A folder from before the ledger is read whole by every command, until its first change or new
   sample saves a ledger.
-- A change or a new sample brings a folder to the latest format, which earlier builds refuse.
+- A change, a new sample or a top-up that adds picks brings a folder to the latest format, which
+  earlier builds refuse.
