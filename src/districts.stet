@@ -535,6 +535,7 @@ pub fn Districts.left_out(self) -> Whole {
 // One district that's lent to a draw. `was` is how the list began, and `fields` is the district's.
 pub type Lent {
   pub readonly list: Districts,
+  is_named: Bool,
   sizes: Sizes,
   pub readonly was: ProofOnly<Districts>,
   pub readonly fields: ProofOnly<PlainTables>,
@@ -542,8 +543,7 @@ pub type Lent {
   claim @list.is_only_turned(@was)
   claim if @list.survey.pages.is_faithful and @was.is_sound() {
     @sizes.are_of(@fields)
-      and (identical(@fields, @list.list)
-        or every members in @fields.members { members.is_empty() })
+      and identical(@fields, if @is_named { @list.list } else { PlainTables.new() })
   }
 
 // A district that was never named has no members.
@@ -553,13 +553,15 @@ pub fn Lent.new(take list: Districts, district: District) -> Lent {
   }
 
   spec was = list
-  sizes = if list.survey.look_up(:ordinals, district) is some(ordinal) {
-    list.sizes_of(ordinal)
-  } else {
-    Sizes {}
+  named = list.survey.look_up(:ordinals, district)
+  sizes = if named is some(ordinal) { list.sizes_of(ordinal) } else { Sizes {} }
+  Lent {
+    list,
+    is_named: named is not none,
+    sizes,
+    was: proof_only(was),
+    fields: proof_only(was.fields_in(district)),
   }
-
-  Lent { list, sizes, was: proof_only(was), fields: proof_only(was.fields_in(district)) }
 }
 
 pub fn Lent.give_back(take self) -> Districts { take @list }
@@ -587,5 +589,13 @@ pub Lent is Members {
 
     if place.slot >= @sizes.counts[place.class] { panic("a draw only asks for a class's members") }
     @list.member(place)
+  }
+
+  fn place_of(edit self, id: Whole) -> Place? {
+    claim if succeeds and @list.survey.pages.is_faithful and @was.is_sound() {
+      result == @fields.places.get(id)
+    }
+
+    if @is_named { @list.place_of(id) } else { none }
   }
 }

@@ -20,6 +20,7 @@ pub port Members {
   class_totals() -> Totals
   member_count(class: Class) -> Whole
   member(place: Place) -> Field fails Damaged | io.Error
+  place_of(id: Whole) -> Place? fails Damaged | io.Error
 }
 
 // A field that was drawn. Its chance was `field.weight` in `total`.
@@ -62,6 +63,7 @@ spec fn is_list_read(list: PlainTables) -> Bool {
   list.is_sound()
     and (every Members.class_totals() returned totals { totals == list.totals })
     and (every Members.member_count(class) returned count { count == list.members[class].size })
+    and (every Members.place_of(id) returned place { place == list.places.get(id) })
     and every Members.member(place) returned field {
       list.members[place.class].get(place.slot) == field
     }
@@ -158,6 +160,30 @@ fn Urn.take_out(edit self, place: Place, weight: Whole) {
   @fillers[place] = @slot_in_list(Place { class: place.class, slot: @counts[place.class] })
 }
 
+// Those of the fields that are in the list and weigh something, with their listed weights.
+spec fn eligible_among(list: PlainTables, ids: [Whole]) -> [Field] {
+  ids
+    .map(id => Field { id, weight: list.listed_weight(id) else 0 })
+    .filter(field => field.weight > 0)
+}
+
+// Takes the fields out as if they had just been picked, in this order.
+fn urn_without(barred: Set<Whole>) -> Urn {
+  var urn = full_urn()
+
+  // For each member that has filled a hole, by its place in the list, its slot in the urn.
+  var moved = Map<Place, Whole>()
+  for id in barred.keys() {
+    listed = Members.place_of(id) else continue
+    if listed.class == 0 { continue }
+    place = Place { class: listed.class, slot: moved.get(listed) else listed.slot }
+    urn.take_out(place, urn.member(place).weight)
+    moved[Place { class: place.class, slot: urn.slot_in_list(place) }] = place.slot
+  }
+
+  urn
+}
+
 fn Urn.draw(self) -> (Place, Pick) {
   // The class is chosen once, by a roll below the total. Choosing it again after a refusal would
   // favor the classes whose members are accepted more often.
@@ -214,8 +240,14 @@ fn Urn.draw(self) -> (Place, Pick) {
 }
 
 // The fields that a sample can't pick again, after these picks.
-spec fn taken_by(picks: [Pick], request: Request) -> [Field] {
-  if request.allows_repeats { [] } else { picks.map(pick => pick.field) }
+spec fn taken_by(
+  list: PlainTables,
+  barred: Set<Whole>,
+  picks: [Pick],
+  request: Request,
+) -> [Field] {
+  eligible_among(list, barred.keys())
+    + if request.allows_repeats { [] } else { picks.map(pick => pick.field) }
 }
 
 // The pick is of an eligible field, and its odds are out of all the eligible fields' weight.
@@ -228,32 +260,50 @@ spec fn Pick.is_fair(self, list: PlainTables, taken: [Field]) -> Bool {
 
 spec fn drawn_so_far() -> [Pick] { Urn.draw.calls.filter_map(call => call.result?.1) }
 
-pub fn draw_sample(request: Request) -> List<Pick> {
-  claim never uses Tables except [Tables.class_totals, Tables.member_count, Tables.member]
+// The barred fields aren't eligible, and needn't be in the list.
+pub fn draw_sample(request: Request, barred: Set<Whole>) -> List<Pick> {
+  claim never uses Tables except [
+    Tables.class_totals,
+    Tables.member_count,
+    Tables.member,
+    Tables.place_of,
+  ]
   claim if succeeds { result.size == request.count and result == drawn_so_far() }
 
   // Every draw is from just the eligible fields, which is what odds.stet needs.
   claim before Urn.draw(urn) {
     every list: PlainTables {
-      if is_list_read(list) { urn.is_list_without(list, taken_by(drawn_so_far(), request)) }
+      if is_list_read(list) {
+        urn.is_list_without(list, taken_by(list, barred, drawn_so_far(), request))
+      }
     }
   }
 
-  // It's refused just when too few fields weigh anything.
+  // It's refused just when too few fields are eligible, and then says how many are.
   claim every list: PlainTables {
     if is_list_read(list) {
-      (fails TooFewFields)
-        == (eligible_count(list) < if request.allows_repeats { 1 } else { request.count })
+      left = eligible_count(list) - eligible_among(list, barred.keys()).size
+      (fails TooFewFields) == (left < if request.allows_repeats { 1 } else { request.count })
+        and if fails TooFewFields(few) { few.eligible == left }
+    }
+  }
+
+  // Nobody who was barred is picked.
+  claim every list: PlainTables {
+    if succeeds and is_list_read(list) {
+      every pick in result { not barred.has(pick.field.id) }
     }
   }
 
   claim every list: PlainTables {
     if succeeds and is_list_read(list) {
-      every at, pick in result { pick.is_fair(list, taken_by(result[..at], request)) }
+      every at, pick in result {
+        pick.is_fair(list, taken_by(list, barred, result[..at], request))
+      }
     }
   }
 
-  var urn = full_urn()
+  var urn = urn_without(barred)
   eligible = urn.counts.sum()
   needed = if request.allows_repeats { 1 } else { request.count }
   if eligible < needed { fail TooFewFields { eligible } }
@@ -263,20 +313,24 @@ pub fn draw_sample(request: Request) -> List<Pick> {
     invariant picks == drawn_so_far()
     invariant every list: PlainTables {
       if is_list_read(list) {
-        urn.is_list_without(list, taken_by(picks, request))
-          and every at, pick in picks { pick.is_fair(list, taken_by(picks[..at], request)) }
+        urn.is_list_without(list, taken_by(list, barred, picks, request))
+          and every at, pick in picks {
+            pick.is_fair(list, taken_by(list, barred, picks[..at], request))
+          }
       }
     }
 
     (place, pick) = urn.draw()
-    spec (before, taken) = (urn, taken_by(picks, request))
+    spec before = urn
     if not request.allows_repeats { urn.take_out(place, pick.field.weight) }
     prove every list: PlainTables {
       if is_list_read(list) {
-        pick.is_fair(list, taken) and urn.is_list_without(list, taken_by(picks + [pick], request))
+        pick.is_fair(list, taken_by(list, barred, picks, request))
+          and urn.is_list_without(list, taken_by(list, barred, picks + [pick], request))
       }
     } by {
       if is_list_read(list) {
+        spec taken = taken_by(list, barred, picks, request)
         draw_is_fair(before, list, taken, place, pick)
         if not request.allows_repeats { loses_one(before, urn, list, taken, place, pick.field) }
       }

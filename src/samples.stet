@@ -190,7 +190,7 @@ pub fn find_or_draw(take survey: Survey, number: Whole, request: Request) -> (Sa
   if request.allows_repeats and request.count > max_picks_with_repeats { fail TooManyPicks {} }
 
   var generator = Generator { state: survey.catalog.generator }, lent = Lent(survey)
-  picks = with Members = edit lent, Dice = edit generator { draws.draw_sample(request) }
+  picks = with Members = edit lent, Dice = edit generator { draws.draw_sample(request, Set()) }
   sample = Sample { number, request, picks }
 
   // The picks and the generator's next state go into the same transaction.
@@ -296,7 +296,10 @@ pub fn find_or_survey(
     proof if list.survey.pages.is_faithful and was.is_sound() { districts.stays_sound(was, list) }
     var lent = districts.Lent(list, quota.district)
     drawn = with Members = edit lent, Dice = edit generator {
-      draws.draw_sample(Request { count: quota.count, allows_repeats }) catch TooFewFields(few) {
+      draws.draw_sample(
+        Request { count: quota.count, allows_repeats },
+        Set(),
+      ) catch TooFewFields(few) {
         fail TooFewInDistrict { district: quota.district, eligible: few.eligible }
       }
     }

@@ -276,6 +276,14 @@ pub Lent is Members {
 
     @survey.member(place)
   }
+
+  fn place_of(edit self, id: Whole) -> Place? {
+    claim if succeeds and @survey.pages.is_faithful and @was.is_stored() {
+      result == @was.list.places.get(id)
+    }
+
+    @survey.place_of(id)
+  }
 }
 
 // Notes that the log's next row begins this sample.
