@@ -133,9 +133,7 @@ fn check_districts(edit list: Districts) {
 fn check_samples(edit survey: Survey) -> Int {
   logged = samples.all(edit survey)
   for sample in logged {
-    if samples.find(edit survey, sample.number) != sample {
-      fail Damaged { what: "the index is wrong about sample {sample.number}" }
-    }
+    if samples.find(edit survey, sample.number) != sample { fail samples.misplaced(sample.number) }
   }
 
   logged.size

@@ -22,7 +22,7 @@ pub data Catalog {
   index: Tree = Tree {},
   generator: random.Rng,
   log: Rows<3> = Rows<3> {},
-  // From a sample's number to where it begins in the log.
+  // From a sample's number to where its latest round begins in the log.
   sample_starts: Tree = Tree {},
   lookups: [Tree; lookup_count] = [Tree {}; lookup_count],
   // How many districts have ever been named.

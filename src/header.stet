@@ -6,9 +6,12 @@
 import ./ledger { Top }
 import ./page { Damaged, Page }
 
-const format_mark = 0x3530_5344_4c45_4946  // "FIELDS05"
+const format_mark = 0x3630_5344_4c45_4946  // "FIELDS06"
 
-// This format had no districts. Its builds would change a field and not its district's copy.
+// This format had no top-ups. Its builds would take a top-up's link for a sample.
+const fifth_mark = 0x3530_5344_4c45_4946  // "FIELDS05"
+
+// This one had no districts either. Its builds would change a field and not its district's copy.
 const fourth_mark = 0x3430_5344_4c45_4946  // "FIELDS04"
 
 // This one didn't name the page 0 before it either.
@@ -47,8 +50,8 @@ pub fn read(page_0: [Int]) -> Header {
   digest = Int.wrap(page.digest(0, page_0))
   match page_0 {
     [mark, page_count, _, _, _, _, commit_count, parent, ..]
-      if mark == format_mark or mark == fourth_mark => Header {
-        format: if mark == format_mark { 5 } else { 4 },
+      if mark == format_mark or mark == fifth_mark or mark == fourth_mark => Header {
+        format: if mark == format_mark { 6 } else if mark == fifth_mark { 5 } else { 4 },
         size: 8,
         page_count,
         commit_count,

@@ -237,9 +237,9 @@ fn describe(problem: Problem) -> Text {
 }
 
 fn already_drawn(drawn: AlreadyDrawn) -> Text {
-  repeats = if drawn.request.allows_repeats { "with" } else { "without" }
+  repeats = if drawn.allows_repeats { "with" } else { "without" }
   how = if drawn.is_survey { " by a survey's plan" } else { "" }
-  "sample {drawn.number} was already drawn{how}, with a count of {drawn.request.count} and {repeats} --repeats"
+  "sample {drawn.number} was already drawn{how}, with a count of {drawn.count} and {repeats} --repeats"
 }
 
 fn main() -> u8 {

@@ -509,7 +509,7 @@ test "an old journal doesn't undo what was done after it" with scenarios {
 }
 
 test "another list's journal doesn't replace this one's fields and picks" with scenarios {
-  (journal_format, pages_format) = (each(2..=5), each(2..=5))
+  (journal_format, pages_format) = (each(2..=6), each(2..=6))
   scenarios.run(main, autostart: false, () => {
     for command in ["init --seed 1", "set 3 50", "set 3 51"] { _ = farm(command) }
     before = pages_of_farm()

@@ -203,15 +203,15 @@ test "a run of commits that outgrows the journal's heading still knows each of i
   }
 }
 
-// Returns a file of pages or a journal as a build of format 2 to 5 would have written it.
+// Returns a file of pages or a journal as a build of format 2 to 6 would have written it.
 pub fn in_format(format: Int, bytes: [u8]) -> List<u8> {
-  if format == 5 { return bytes }
+  if format == 6 { return bytes }
   mark = Int.wrap("FIELDS0{format}".bytes.load_le64(0))
   var file = List<u8>()
   for saved in bytes.chunks(page.page_bytes) {
     var (number, words) = page.decode(saved) else panic("the file is whole")
     if number == -1 and format < 4 { words.truncate(2) }
-    if number == 0 { words = [mark] + words[1..4 + format] + words[8..] }
+    if number == 0 { words = [mark] + words[1..4 + min(format, 4)] + words[8..] }
     file.extend(page.encode(number, words))
   }
 

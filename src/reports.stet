@@ -3,6 +3,7 @@ import ./audit { Summary }
 import ./catalog { Catalog }
 import ./classes { heaviest, lightest }
 import ./districts { District, Tally }
+import ./draws { Pick }
 import ./fields { Field }
 import ./samples { Sample }
 
@@ -26,30 +27,41 @@ pub fn field_table_with_districts(fields: [(Field, District?)]) -> Text {
 }
 
 // The odds aren't reduced, so that they show the field's weight and the eligible fields' total.
-fn add_picks(edit text: Text, sample: Sample, start: Int, count: Int, ending: Str) {
-  for at in start..start + count {
-    pick = sample.picks[at]
-    text.add("{sample.number}\t{at + 1}\t{pick.field.id}\t{pick.field.weight}/{pick.total}{ending}")
+// `drawn` counts the sample's lines so far.
+fn add_picks(edit text: Text, number: Int, edit drawn: Int, picks: [Pick], ending: Str) {
+  for pick in picks {
+    drawn += 1
+    text.add("{number}\t{drawn}\t{pick.field.id}\t{pick.field.weight}/{pick.total}{ending}")
   }
 }
 
 pub fn pick_table(samples: [Sample]) -> Text {
   var text = "sample\tdraw\tfield\todds\n"
-  for sample in samples { add_picks(edit text, sample, 0, sample.picks.size, "\n") }
+  for sample in samples {
+    var drawn = 0
+    for round in sample.rounds {
+      add_picks(edit text, sample.number, edit drawn, round.picks, "\n")
+    }
+  }
+
   text
 }
 
 pub fn pick_table_with_districts(samples: [Sample]) -> Text {
   var text = "sample\tdraw\tfield\todds\tdistrict\n"
   for sample in samples {
-    if sample.plan.is_empty() {
-      add_picks(edit text, sample, 0, sample.picks.size, "\tall\n")
-    }
+    var drawn = 0
+    for round in sample.rounds {
+      if round.plan.is_empty() {
+        add_picks(edit text, sample.number, edit drawn, round.picks, "\tall\n")
+      }
 
-    var start = 0
-    for quota in sample.plan {
-      add_picks(edit text, sample, start, quota.count, "\t{quota.district}\n")
-      start += quota.count
+      var start = 0
+      for quota in round.plan {
+        picks = round.picks[start..start + quota.count]
+        add_picks(edit text, sample.number, edit drawn, picks, "\t{quota.district}\n")
+        start += quota.count
+      }
     }
   }
 

@@ -1,31 +1,49 @@
-// Numbered samples. Each is drawn once, and asking for it again gives the picks that were saved.
+// Numbered samples. Each is drawn once, and asking for it again gives the picks that were saved. A
+// top-up adds another round of picks to it.
 //
-// They're kept in a log that only grows. A sample is a row of its number, its count of picks and
-// its kind, and then a row for each pick: the field, its weight and the total. A survey then has a
-// row for each district of its plan, with that district's count. The kind is twice the number of
-// those rows, plus 1 if the sample allows repeats.
+// The rounds are kept in a log that only grows. A round is a row of its sample's number, its count
+// of picks and its kind, and then a row for each pick: the field, its weight and the total. A
+// survey then has a row for each district of the round's plan, with that district's count. The kind
+// is twice the number of those rows, plus 1 if the sample allows repeats.
+//
+// The index leads to a sample's latest round. A top-up's round begins with one more row, a link:
+// the sample's number, 0, and where the round before it begins.
 import random
 import ./catalog { Catalog }
 import ./classes { Whole }
 import ./districts { District, Districts }
 import ./draws { Dice, Members, Pick, Request, TooFewFields }
 import ./fields { Field }
+import ./page { Damaged }
 import ./plans { Plan, Quota }
 import ./store { Traffic }
 import ./survey { Lent, Survey }
 
-// A survey's picks are in the order of its plan. A draw from the whole list has an empty plan.
-pub data Sample { number: Whole, request: Request, picks: List<Pick>, plan: Plan = [] }
+// The picks that one command drew. A survey's are in the order of its plan, which counts just
+// these. A draw from the whole list has an empty plan.
+pub data Round { request: Request, picks: List<Pick>, plan: Plan = [] }
 
-fn Sample.kind(self) -> Int { 2 * @plan.size + Int(@request.allows_repeats) }
+fn Round.kind(self) -> Int { 2 * @plan.size + Int(@request.allows_repeats) }
+
+// It has no rounds until it's drawn.
+pub data Sample { number: Whole, rounds: List<Round> = [] }
+
+fn Sample.count(self) -> Whole { @rounds.sum(round => round.request.count) }
+fn Sample.allows_repeats(self) -> Bool { @rounds.any(round => round.request.allows_repeats) }
+fn Sample.is_survey(self) -> Bool { @rounds.any(round => not round.plan.is_empty()) }
 
 pub data NoSuchSample { number: Whole }
 
 // The sample's number is taken, by one that was drawn for this other request.
-pub data AlreadyDrawn { number: Whole, request: Request, is_survey: Bool }
+pub data AlreadyDrawn { number: Whole, count: Whole, allows_repeats: Bool, is_survey: Bool }
 
 fn Sample.already_drawn(self) -> AlreadyDrawn {
-  AlreadyDrawn { number: @number, request: @request, is_survey: not @plan.is_empty() }
+  AlreadyDrawn {
+    number: @number,
+    count: @count(),
+    allows_repeats: @allows_repeats(),
+    is_survey: @is_survey(),
+  }
 }
 
 pub data TooFewInDistrict { district: District, eligible: Whole }
@@ -40,15 +58,15 @@ Generator is Dice {
   fn below(edit self, limit: Int) -> Whole { @state.below(limit) }
 }
 
-// The log has the sample's rows from `start` on.
-spec fn is_at(log: [[Int; 3]], start: Int, sample: Sample) -> Bool {
-  sample.request.count == sample.picks.size
-    and 0 <= start < log.size - sample.picks.size
-    and log[start] == [sample.number, sample.request.count, sample.kind()]
-    and (every at, pick in sample.picks {
+// The log has the round's rows from `start` on.
+spec fn is_at(log: [[Int; 3]], start: Int, number: Int, round: Round) -> Bool {
+  round.request.count == round.picks.size
+    and 0 <= start < log.size - round.picks.size
+    and log[start] == [number, round.request.count, round.kind()]
+    and (every at, pick in round.picks {
       log[start + 1 + at] == [pick.field.id, pick.field.weight, pick.total]
     })
-    and is_plan_at(log, start + 1 + sample.picks.size, sample.plan)
+    and is_plan_at(log, start + 1 + round.picks.size, round.plan)
 }
 
 spec fn is_plan_at(log: [[Int; 3]], start: Int, plan: [Quota]) -> Bool {
@@ -56,10 +74,20 @@ spec fn is_plan_at(log: [[Int; 3]], start: Int, plan: [Quota]) -> Bool {
     and every at, quota in plan { log[start + at] == [quota.district, quota.count, 0] }
 }
 
+// The last of the rounds begins at `start`, and its links lead back through just the others.
+spec fn are_at(log: [[Int; 3]], start: Int, number: Int, rounds: [Round]) -> Bool {
+  latest = rounds.last() else return false
+  if rounds.size == 1 { return is_at(log, start, number, latest) }
+  link = log.get(start) else return false
+  link[1] == 0
+    and is_at(log, start + 1, number, latest)
+    and are_at(log, link[2], number, rounds[..rounds.size - 1])
+}
+
 // It depends only on the log and its index, which a correction is proved to leave alone.
 pub spec fn is_saved(catalog: Catalog, sample: Sample) -> Bool {
   catalog.sample_starts.values.get(sample.number) is some(start)
-    and is_at(catalog.log.items, start, sample)
+    and are_at(catalog.log.items, start, sample.number, sample.rounds)
 }
 
 pub fn find(edit survey: Survey, number: Whole) -> Sample? {
@@ -72,31 +100,57 @@ pub fn find(edit survey: Survey, number: Whole) -> Sample? {
       }
   }
 
-  start = try survey.catalog.sample_starts.get(edit survey.pages, number)
-  read_sample(edit survey, start)
+  var start = try survey.catalog.sample_starts.get(edit survey.pages, number)
+  var later = List<Round>()
+  while read_link(edit survey, start) is some(earlier) {
+    later.push(read_round(edit survey, start + 1, number))
+    start = earlier
+  }
+
+  later.push(read_round(edit survey, start, number))
+  later.reverse()
+  Sample { number, rounds: later }
 }
 
-// Returns every sample, in the order that they were drawn.
+// Returns every sample, in the order that they were first drawn.
 pub fn all(edit survey: Survey) -> List<Sample> {
-  var found = List<Sample>(), start = 0
+  var found = List<Sample>(), positions = Map<Whole, Int>(), start = 0
   while start < survey.catalog.log.count {
-    sample = read_sample(edit survey, start)
-    start += 1 + sample.picks.size + sample.plan.size
-    found.push(sample)
+    if read_link(edit survey, start) is not none { start += 1 }
+    [number, _, _] = survey.catalog.log.get(edit survey.pages, start)
+    round = read_round(edit survey, start, number)
+    start += 1 + round.picks.size + round.plan.size
+    at = positions.get_or_insert(number, found.size)
+    if at == found.size { found.push(Sample { number }) }
+    found[at].rounds.push(round)
   }
 
   found
 }
 
-fn read_sample(edit survey: Survey, start: Int) -> Sample {
+// If a top-up's round begins here, returns where the round before it does.
+fn read_link(edit survey: Survey, start: Int) -> Int? {
+  [number, count, earlier] = survey.catalog.log.get(edit survey.pages, start)
+  if count != 0 { return none }
+  if earlier >= start { fail misplaced(number) }
+  earlier
+}
+
+pub fn misplaced(number: Int) -> Damaged {
+  Damaged { what: "the index is wrong about sample {number}" }
+}
+
+fn read_round(edit survey: Survey, start: Int, number: Whole) -> Round {
   claim survey.is_only_read(old survey)
   claim if succeeds and survey.pages.is_faithful and (old survey).is_stored() {
-    survey.is_stored() and every sample: Sample {
-      if is_at(survey.catalog.log.items, start, sample) { result == sample }
+    survey.is_stored() and every round: Round {
+      if is_at(survey.catalog.log.items, start, number, round) { result == round }
     }
   }
 
-  [number, count, kind] = survey.catalog.log.get(edit survey.pages, start)
+  [owner, count, kind] = survey.catalog.log.get(edit survey.pages, start)
+  if owner != number { fail misplaced(number) }
+
   var picks = List<Pick>()
   for position in start + 1..start + 1 + count {
     invariant if survey.pages.is_faithful and (old survey).is_stored() {
@@ -113,7 +167,7 @@ fn read_sample(edit survey: Survey, start: Int) -> Sample {
   }
 
   plan = read_plan(edit survey, start + 1 + count, kind / 2)
-  Sample { number, request: Request { count, allows_repeats: kind % 2 == 1 }, picks, plan }
+  Round { request: Request { count, allows_repeats: kind % 2 == 1 }, picks, plan }
 }
 
 fn read_plan(edit survey: Survey, start: Int, size: Int) -> Plan {
@@ -161,29 +215,36 @@ pub fn find_or_draw(take survey: Survey, number: Whole, request: Request) -> (Sa
   // The answer is what was found, or else the picks that were drawn and then committed.
   claim if succeeds {
     (last find returned saved and saved == result.0 and Survey.commit never called)
-      or (last record(_, recorded) returned _ and recorded == result.0 and Survey.commit returned _)
+      or (last record(_, _, round) returned _
+        and result.0 == Sample { number, rounds: [round] }
+        and Survey.commit returned _)
   }
 
-  claim before record(_, sample) {
-    sample.number == number
-      and sample.request == request
+  claim before record(_, owner, round) {
+    owner == number
+      and round.request == request
       and last draws.draw_sample returned picks
-      and picks == sample.picks
+      and picks == round.picks
   }
 
   // The commit saves that sample. The list stays as it was, and so does every earlier sample.
   claim before Survey.commit(committed) {
-    last record(_, sample) returned _
+    last record(_, _, round) returned _
       and if committed.pages.is_faithful and survey.is_stored() {
         committed.is_stored()
-          and is_saved(committed.catalog, sample)
+          and is_saved(committed.catalog, Sample { number, rounds: [round] })
           and keeps_samples(committed.catalog, survey.catalog)
           and identical(committed.list, survey.list)
       }
   }
 
   if find(edit survey, number) is some(saved) {
-    if saved.request != request or not saved.plan.is_empty() { fail saved.already_drawn() }
+    if saved.is_survey()
+        or saved.allows_repeats() != request.allows_repeats
+        or saved.count() != request.count {
+      fail saved.already_drawn()
+    }
+
     return (saved, survey.pages.traffic())
   }
 
@@ -191,13 +252,13 @@ pub fn find_or_draw(take survey: Survey, number: Whole, request: Request) -> (Sa
 
   var generator = Generator { state: survey.catalog.generator }, lent = Lent(survey)
   picks = with Members = edit lent, Dice = edit generator { draws.draw_sample(request, Set()) }
-  sample = Sample { number, request, picks }
+  round = Round { request, picks }
 
   // The picks and the generator's next state go into the same transaction.
   var changed = lent.give_back()
   changed.catalog.generator = generator.state
-  record(edit changed, sample)
-  (sample, changed.commit())
+  record(edit changed, number, round)
+  (Sample { number, rounds: [round] }, changed.commit())
 }
 
 spec fn drawn_so_far() -> [Pick] {
@@ -243,29 +304,29 @@ pub fn find_or_survey(
   }
 
   // Nothing is logged until every district has been drawn, and then just those picks are.
-  claim before record(_, sample) {
-    sample.number == number
-      and sample.plan == plan
-      and sample.request.allows_repeats == allows_repeats
+  claim before record(_, owner, round) {
+    owner == number
+      and round.plan == plan
+      and round.request.allows_repeats == allows_repeats
       and draws.draw_sample.calls.size == plan.size
-      and sample.picks == drawn_so_far()
+      and round.picks == drawn_so_far()
   }
 
   // The answer is what was found, or else the picks that were drawn and then committed.
   claim Survey.commit.calls.size <= 1
   claim if succeeds {
     (last find returned saved and saved == result.sample and Survey.commit never called)
-      or (last record(_, recorded) returned _
-        and recorded == result.sample
+      or (last record(_, _, round) returned _
+        and result.sample == Sample { number, rounds: [round] }
         and Survey.commit returned _)
   }
 
   // The commit saves that sample. The fields stay as they were, and so does every earlier sample.
   claim before Survey.commit(committed) {
-    last record(_, sample) returned _
+    last record(_, _, round) returned _
       and if committed.pages.is_faithful and list.is_sound() {
         committed.is_stored()
-          and is_saved(committed.catalog, sample)
+          and is_saved(committed.catalog, Sample { number, rounds: [round] })
           and keeps_samples(committed.catalog, list.survey.catalog)
           and identical(committed.list, list.survey.list)
           and identical(committed.catalog.lookups, list.survey.catalog.lookups)
@@ -276,7 +337,8 @@ pub fn find_or_survey(
   prove if was.is_sound() { was.survey.is_stored() }
 
   if find(edit list.survey, number) is some(saved) {
-    if saved.plan != plan or saved.request.allows_repeats != allows_repeats {
+    if saved.rounds.flat_map(round => round.plan) != plan
+        or saved.allows_repeats() != allows_repeats {
       fail saved.already_drawn()
     }
 
@@ -308,7 +370,7 @@ pub fn find_or_survey(
     list = lent.give_back()
   }
 
-  sample = Sample { number, request: Request { count: picks.size, allows_repeats }, picks, plan }
+  round = Round { request: Request { count: picks.size, allows_repeats }, picks, plan }
   left_out = list.left_out()
   proof if list.survey.pages.is_faithful and was.is_sound() { districts.stays_sound(was, list) }
 
@@ -318,48 +380,59 @@ pub fn find_or_survey(
     list.survey.is_stored() and not list.survey.catalog.sample_starts.values.has(number)
   }
 
-  record(edit list.survey, sample)
-  Surveyed { sample, traffic: list.survey.commit(), left_out }
+  record(edit list.survey, number, round)
+  Surveyed { sample: Sample { number, rounds: [round] }, traffic: list.survey.commit(), left_out }
 }
 
 spec fn keeps_samples(catalog: Catalog, was: Catalog) -> Bool {
   every sample: Sample { not is_saved(was, sample) or is_saved(catalog, sample) }
 }
 
-fn record(edit survey: Survey, sample: Sample) {
-  spec log = old survey.catalog.log.items
-  spec starts = old survey.catalog.sample_starts.values
+// Adds a round to the sample of this number, which may be new.
+fn record(edit survey: Survey, number: Whole, round: Round) {
+  spec was = old survey.catalog
+  spec applies = (old survey).is_stored() and round.request.count == round.picks.size
   claim old survey.pages.is_faithful or not survey.pages.is_faithful
   claim identical(survey.list, old survey.list)
   claim identical(survey.catalog.generator, old survey.catalog.generator)
+  claim if succeeds and survey.pages.is_faithful and applies {
+    survey.is_stored()
+      and (was.sample_starts.values.has(number)
+        or is_saved(survey.catalog, Sample { number, rounds: [round] }))
+  }
+
+  earlier = survey.catalog.sample_starts.get(edit survey.pages, number)
+  survey.start_sample(number)
+  if earlier is some(start) { survey.log([number, 0, start]) }
+  record_round(edit survey, number, round)
+}
+
+fn record_round(edit survey: Survey, number: Whole, round: Round) {
+  spec log = old survey.catalog.log.items
+  claim old survey.pages.is_faithful or not survey.pages.is_faithful
   claim if succeeds
       and survey.pages.is_faithful
       and (old survey).is_stored()
-      and sample.request.count == sample.picks.size {
+      and round.request.count == round.picks.size {
     survey.is_stored()
-      and is_saved(survey.catalog, sample)
-      and (starts.has(sample.number) or keeps_samples(survey.catalog, old survey.catalog))
+      and log.is_prefix_of(survey.catalog.log.items)
+      and is_at(survey.catalog.log.items, log.size, number, round)
   }
 
-  survey.start_sample(sample.number)
-  survey.log([sample.number, sample.picks.size, sample.kind()])
-  for done, pick in sample.picks {
+  survey.log([number, round.picks.size, round.kind()])
+  for done, pick in round.picks {
     invariant if survey.pages.is_faithful and (old survey).is_stored() {
       survey.is_stored()
-        and identical(
-          survey.catalog.sample_starts.values,
-          starts.with_entry(sample.number, log.size),
-        )
         and survey.catalog.log.items
           == log
-            + [[sample.number, sample.picks.size, sample.kind()]]
-            + sample.picks[..done].map(made => [made.field.id, made.field.weight, made.total])
+            + [[number, round.picks.size, round.kind()]]
+            + round.picks[..done].map(made => [made.field.id, made.field.weight, made.total])
     }
 
     survey.log([pick.field.id, pick.field.weight, pick.total])
   }
 
-  record_plan(edit survey, sample.plan)
+  record_plan(edit survey, round.plan)
 }
 
 fn record_plan(edit survey: Survey, plan: Plan) {

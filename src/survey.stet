@@ -286,7 +286,7 @@ pub Lent is Members {
   }
 }
 
-// Notes that the log's next row begins this sample.
+// Notes that the log's next row begins this sample's latest round.
 pub fn Survey.start_sample(edit self, number: Whole) {
   claim old @pages.is_faithful or not @pages.is_faithful
   claim if succeeds and @pages.is_faithful and (old self).is_stored() {
