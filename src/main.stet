@@ -17,7 +17,7 @@ import ./page { Damaged }
 import ./plans { EmptyPlan, Plan, PlanReader }
 import ./reports
 import ./samples {
-  AlreadyDrawn, NoSuchSample, TooFewInDistrict, TooManyPicks, max_picks_with_repeats,
+  AlreadyDrawn, NoSuchSample, TooFewInDistrict, TooManyPicks, WouldShrink, max_picks_with_repeats,
 }
 import ./store { FolderError, Traffic }
 import ./survey
@@ -51,6 +51,7 @@ data Init {
 
 data Draw {
   repeats: Bool,  // let the sample pick a field more than once
+  top_up: Bool,   // bring a sample that has been drawn up to this size
 }
 
 data Columns {
@@ -118,8 +119,9 @@ fn change<E>(folder: Path, work: fn(edit Districts) fails E) -> Outcome {
   Outcome { output: "", traffic: opened.survey.commit() }
 }
 
-fn draw(folder: Path, number: Whole, request: Request) -> Outcome {
-  (sample, traffic) = samples.find_or_draw(survey.open(folder, :writing), number, request)
+fn draw(folder: Path, number: Whole, request: Request, is_top_up: Bool) -> Outcome {
+  (sample, traffic) =
+    samples.find_or_draw(survey.open(folder, :writing), number, request, is_top_up)
   Outcome { output: reports.pick_table([sample]), traffic }
 }
 
@@ -183,9 +185,9 @@ fn run(folder: Path, command: Command) -> Outcome {
       batch = read_corrections(file?.path())
       change(folder, (edit list) => corrections.apply(edit list, batch))
     }
-    :draw(number, count, Draw { repeats }) =>
-      draw(folder, number, Request { count, allows_repeats: repeats })
-    :survey(number, file, Draw { repeats }) =>
+    :draw(number, count, Draw { repeats, top_up }) =>
+      draw(folder, number, Request { count, allows_repeats: repeats }, top_up)
+    :survey(number, file, Draw { repeats, .. }) =>
       draw_survey(folder, number, read_plan(file?.path()), repeats)
     :picks(sought, columns) => look(folder, (edit list) => {
       found: List<samples.Sample> = match sought {
@@ -242,6 +244,19 @@ fn already_drawn(drawn: AlreadyDrawn) -> Text {
   "sample {drawn.number} was already drawn{how}, with a count of {drawn.count} and {repeats} --repeats"
 }
 
+fn would_shrink(shrink: WouldShrink) -> Text {
+  within = if shrink.district is some(district) { " in district {district}" } else { "" }
+  "a top-up can't drop picks, and sample {shrink.number} has a count of {shrink.count}{within}"
+}
+
+// What a field has to do to count toward a command's picks.
+fn Command.eligibility(self) -> Str {
+  match self {
+    :draw(_, _, how) | :survey(_, _, how) if how.top_up => "are left for the missing picks"
+    else => "weigh more than 0"
+  }
+}
+
 fn main() -> u8 {
   options = cli.read<Options>("fielddraw") catch e { return cli.report(e) }
   name = options.folder.text()
@@ -253,17 +268,20 @@ fn main() -> u8 {
       TooHeavy(heavy) => complain(refused, describe(:too_heavy(heavy)))
       OverCapacity(_) => complain(refused, describe(:over_capacity))
       BadLine(line) => complain(refused, "line {line.number}: {describe(line.problem)}")
-      TooFewFields(few) =>
-        complain(refused, "too few fields weigh more than 0: there are {few.eligible}")
+      TooFewFields(few) => complain(
+        refused,
+        "too few fields {options.command.eligibility()}: there are {few.eligible}",
+      )
       TooFewInDistrict(few) => complain(
         refused,
-        "too few fields in district {few.district} weigh more than 0: there are {few.eligible}",
+        "too few fields in district {few.district} {options.command.eligibility()}: there are {few.eligible}",
       )
       EmptyPlan(_) => complain(refused, "the plan is empty; each line should be `DISTRICT COUNT`")
       TooManyPicks(_) =>
         complain(refused, "a sample with --repeats may have at most {max_picks_with_repeats} picks")
       NoSuchSample(missing) => complain(refused, "there's no sample {missing.number}")
       AlreadyDrawn(drawn) => complain(refused, already_drawn(drawn))
+      WouldShrink(shrink) => complain(refused, would_shrink(shrink))
       Damaged(damage) => complain(damaged, "{name} is damaged: {damage.what}")
       io.Error(error) => complain(io_failed, "{error.unquoted()}")
     }

@@ -303,6 +303,77 @@ test "a sample of more than a million repeats is refused, and uses nothing up" w
   })
 }
 
+test "a top-up adds other fields, and the sample then answers only to its new count"
+    with scenarios {
+  with_farm(() => {
+    first = farm("draw 5 1")
+    expect first == heading + "5\t1\t3\t50/100\n"
+    other = farm("draw 2 1").trim_prefix(heading)
+    _ = farm("apply", input: "set 3 900\nset 7 0\n")
+    second = farm("draw 5 2 --top-up")
+    expect second == first + "5\t2\t12\t10/10\n"
+
+    // A field that's removed and set again is still the one that was picked.
+    _ = farm("apply", input: "remove 3\nremove 12\nset 12 70\nset 7 4\n")
+    whole = farm("draw 5 3 --top-up")
+    expect whole == second + "5\t3\t7\t4/4\n"
+
+    before = pages_of_farm()
+    for again in ["draw 5 3 --top-up", "draw 5 3", "picks 5"] { expect farm(again) == whole }
+    for count in [1, 2, 4] {
+      expect run_command("farm draw 5 {count}")
+        == failure(1, "sample 5 was already drawn, with a count of 3 and without --repeats")
+    }
+
+    expect pages_of_farm() == before
+    expect farm("picks") == whole + other
+    expect farm("check").contains("\n2\t74\t2\t")
+  })
+}
+
+test "a sample that's topped up at once is the one that a larger count would have given"
+    with scenarios {
+  flag = each("", " --repeats")
+  batch = List.filled_by(30, id => "set {id} {1 + id * id % 13}\n").join("")
+  scenarios.run(main, autostart: false, () => {
+    for list in ["farm", "twin"] {
+      _ = run_command("{list} init --seed 1")
+      _ = run_command("{list} apply", input: batch)
+    }
+
+    _ = farm("draw 1 5{flag}")
+    for count in [6, 7, 20] { _ = farm("draw 1 {count} --top-up{flag}") }
+    expect farm("draw 1 30 --top-up{flag}") == run_command("twin draw 1 30{flag}").stdout
+    expect farm("draw 2 9") == run_command("twin draw 2 9").stdout
+  })
+}
+
+test "a draw's top-up that's refused changes nothing" with scenarios {
+  with_farm(() => {
+    for command in ["draw 1 2", "draw 2 2 --repeats", "set 9 0"] { _ = farm(command) }
+    before = pages_of_farm()
+    for (request, message) in [
+      ("3 1", "there's no sample 3"),
+      ("1 1", "a top-up can't drop picks, and sample 1 has a count of 2"),
+      ("1 2 --repeats", "sample 1 was already drawn, with a count of 2 and without --repeats"),
+      ("2 3", "sample 2 was already drawn, with a count of 2 and with --repeats"),
+      ("2 1000001 --repeats", "a sample with --repeats may have at most 1000000 picks"),
+      ("1 4", "too few fields are left for the missing picks: there are 1"),
+      ("1 {Int.max_value()}", "too few fields are left for the missing picks: there are 1"),
+    ] {
+      expect run_command("farm draw {request} --top-up") == failure(1, message)
+    }
+
+    expect pages_of_farm() == before
+
+    // A sample that's missing nothing needs no fields.
+    _ = farm("apply", input: "remove 3\nremove 7\nremove 12\n")
+    expect farm("draw 2 2 --repeats --top-up") == farm("picks 2")
+    expect run_command("farm draw 2 3 --repeats --top-up")
+      == failure(1, "too few fields are left for the missing picks: there are 0")
+  })
+}
+
 const survey_heading = "sample\tdraw\tfield\todds\tdistrict\n"
 
 fn with_spring_farm(scene: fn()) {

@@ -28,9 +28,15 @@ fn Round.kind(self) -> Int { 2 * @plan.size + Int(@request.allows_repeats) }
 // It has no rounds until it's drawn.
 pub data Sample { number: Whole, rounds: List<Round> = [] }
 
-fn Sample.count(self) -> Whole { @rounds.sum(round => round.request.count) }
+fn Sample.count(self) -> Whole { @rounds.sum(round => round.picks.size) }
 fn Sample.allows_repeats(self) -> Bool { @rounds.any(round => round.request.allows_repeats) }
 fn Sample.is_survey(self) -> Bool { @rounds.any(round => not round.plan.is_empty()) }
+
+// The fields that its next round mustn't pick, in the order that they were picked.
+fn Sample.barred(self) -> Set<Whole> {
+  if @allows_repeats() { return Set() }
+  Set.of(@rounds.flat_map(round => round.picks).map(pick => pick.field.id))
+}
 
 pub data NoSuchSample { number: Whole }
 
@@ -46,9 +52,12 @@ fn Sample.already_drawn(self) -> AlreadyDrawn {
   }
 }
 
+// A top-up asked for less than the `count` that the sample has, in all or in one district.
+pub data WouldShrink { number: Whole, count: Whole, district: District? = none }
+
 pub data TooFewInDistrict { district: District, eligible: Whole }
 
-// This limits only new samples. An earlier build may have saved a larger one.
+// This limits only new samples, and those that grow. An earlier build may have saved a larger one.
 pub const max_picks_with_repeats = 1_000_000
 pub data TooManyPicks {}
 
@@ -84,10 +93,14 @@ spec fn are_at(log: [[Int; 3]], start: Int, number: Int, rounds: [Round]) -> Boo
     and are_at(log, link[2], number, rounds[..rounds.size - 1])
 }
 
+spec fn has_rounds(catalog: Catalog, number: Int, rounds: [Round]) -> Bool {
+  catalog.sample_starts.values.get(number) is some(start)
+    and are_at(catalog.log.items, start, number, rounds)
+}
+
 // It depends only on the log and its index, which a correction is proved to leave alone.
 pub spec fn is_saved(catalog: Catalog, sample: Sample) -> Bool {
-  catalog.sample_starts.values.get(sample.number) is some(start)
-    and are_at(catalog.log.items, start, sample.number, sample.rounds)
+  has_rounds(catalog, sample.number, sample.rounds)
 }
 
 pub fn find(edit survey: Survey, number: Whole) -> Sample? {
@@ -198,67 +211,129 @@ fn read_plan(edit survey: Survey, start: Int, size: Int) -> Plan {
   plan
 }
 
-// Returns the sample of this number. If there's none yet, it draws one and commits it.
-pub fn find_or_draw(take survey: Survey, number: Whole, request: Request) -> (Sample, Traffic) {
-  // A sample that has been saved is never drawn again.
-  claim before draws.draw_sample(_) {
-    last find(_, sought) returned saved and sought == number and saved is none
+// Returns what a command carries on from: the sample that was found, or else one with no rounds.
+fn so_far(
+  take found: Sample?,
+  number: Whole,
+  is_survey: Bool,
+  allows_repeats: Bool,
+  is_top_up: Bool,
+) -> Sample {
+  if found is none and is_top_up { fail NoSuchSample { number } }
+  sample = found else return Sample { number }
+  if sample.is_survey() != is_survey or sample.allows_repeats() != allows_repeats {
+    fail sample.already_drawn()
   }
 
-  // Just a new sample of over a million repeats is refused for its count, and that uses nothing up.
+  sample
+}
+
+// Returns the sample of this number. If there's none yet, it draws one and commits it. A top-up
+// does that for the picks that a saved sample is missing.
+pub fn find_or_draw(
+  take survey: Survey,
+  number: Whole,
+  request: Request,
+  is_top_up: Bool = false,
+) -> (Sample, Traffic) {
+  // A sample that has been saved is never drawn again. A top-up draws just what it's missing.
+  claim before draws.draw_sample(missing, barred) {
+    last find(_, sought) returned saved
+      and sought == number
+      and (saved is not none) == is_top_up
+      and missing.count == request.count - picks_of(saved).size
+      and missing.allows_repeats == request.allows_repeats
+      and every id: Whole {
+        barred.has(id) == (not request.allows_repeats and has_picked(saved, id))
+      }
+  }
+
+  // However often it's run, the sample has just as many picks as were asked for.
+  claim if succeeds { picks_of(result.0).size == request.count }
+
+  // Just a sample that would grow to over a million repeats is refused for its count.
   claim (fails TooManyPicks)
-    == (request.allows_repeats and request.count > 1_000_000 and find returned none)
-  claim if fails TooManyPicks(_) {
-    draws.draw_sample never called and Survey.commit never called
+    == (request.allows_repeats
+      and request.count > 1_000_000
+      and last find returned saved
+      and if saved is some(sample) {
+        is_top_up
+          and sample.allows_repeats()
+          and not sample.is_survey()
+          and picks_of(sample).size < request.count
+      } else {
+        not is_top_up
+      })
+
+  claim if fails TooManyPicks(_) { draws.draw_sample never called }
+
+  // No refusal saves anything, so none uses up the generator's numbers.
+  claim if fails NoSuchSample
+      or fails AlreadyDrawn
+      or fails WouldShrink
+      or fails TooManyPicks
+      or fails TooFewFields {
+    Survey.commit never called
   }
 
-  // The answer is what was found, or else the picks that were drawn and then committed.
+  // The answer is what was found, with any picks that were drawn and then committed after it.
+  claim Survey.commit.calls.size <= 1
   claim if succeeds {
-    (last find returned saved and saved == result.0 and Survey.commit never called)
-      or (last record(_, _, round) returned _
-        and result.0 == Sample { number, rounds: [round] }
-        and Survey.commit returned _)
+    last find returned saved
+      and ((saved == result.0 and Survey.commit never called)
+        or (last record(_, _, round) returned _
+          and result.0.number == number
+          and result.0.rounds == rounds_of(saved) + [round]
+          and Survey.commit returned _))
   }
 
   claim before record(_, owner, round) {
     owner == number
-      and round.request == request
-      and last draws.draw_sample returned picks
-      and picks == round.picks
+      and last draws.draw_sample(missing, _) returned picks
+      and round == Round { request: missing, picks }
   }
 
-  // The commit saves that sample. The list stays as it was, and so does every earlier sample.
+  // The commit saves that round. The list stays as it was, and so does every earlier pick.
   claim before Survey.commit(committed) {
     last record(_, _, round) returned _
       and if committed.pages.is_faithful and survey.is_stored() {
         committed.is_stored()
-          and is_saved(committed.catalog, Sample { number, rounds: [round] })
-          and keeps_samples(committed.catalog, survey.catalog)
+          and adds_round(committed.catalog, survey.catalog, number, round)
           and identical(committed.list, survey.list)
       }
   }
 
-  if find(edit survey, number) is some(saved) {
-    if saved.is_survey()
-        or saved.allows_repeats() != request.allows_repeats
-        or saved.count() != request.count {
-      fail saved.already_drawn()
-    }
-
-    return (saved, survey.pages.traffic())
-  }
-
+  found = find(edit survey, number)
+  may_grow = is_top_up or found is none
+  var sample = so_far(found, number, is_survey: false, request.allows_repeats, is_top_up)
+  had = sample.count()
+  if had == request.count { return (sample, survey.pages.traffic()) }
+  if not may_grow { fail sample.already_drawn() }
+  if had > request.count { fail WouldShrink { number, count: had } }
   if request.allows_repeats and request.count > max_picks_with_repeats { fail TooManyPicks {} }
 
+  missing = Request { ..request, count: request.count - had }
+  barred = sample.barred()
   var generator = Generator { state: survey.catalog.generator }, lent = Lent(survey)
-  picks = with Members = edit lent, Dice = edit generator { draws.draw_sample(request, Set()) }
-  round = Round { request, picks }
+  picks = with Members = edit lent, Dice = edit generator { draws.draw_sample(missing, barred) }
+  round = Round { request: missing, picks }
 
   // The picks and the generator's next state go into the same transaction.
   var changed = lent.give_back()
   changed.catalog.generator = generator.state
   record(edit changed, number, round)
-  (Sample { number, rounds: [round] }, changed.commit())
+  sample.rounds.push(round)
+  (sample, changed.commit())
+}
+
+spec fn rounds_of(sample: Sample?) -> [Round] {
+  if sample is some(drawn) { drawn.rounds } else { [] }
+}
+
+spec fn picks_of(sample: Sample?) -> [Pick] { rounds_of(sample).flat_map(round => round.picks) }
+
+spec fn has_picked(sample: Sample?, id: Whole) -> Bool {
+  any pick in picks_of(sample) { pick.field.id == id }
 }
 
 spec fn drawn_so_far() -> [Pick] {
@@ -326,8 +401,7 @@ pub fn find_or_survey(
     last record(_, _, round) returned _
       and if committed.pages.is_faithful and list.is_sound() {
         committed.is_stored()
-          and is_saved(committed.catalog, Sample { number, rounds: [round] })
-          and keeps_samples(committed.catalog, list.survey.catalog)
+          and adds_round(committed.catalog, list.survey.catalog, number, round)
           and identical(committed.list, list.survey.list)
           and identical(committed.catalog.lookups, list.survey.catalog.lookups)
       }
@@ -384,8 +458,18 @@ pub fn find_or_survey(
   Surveyed { sample: Sample { number, rounds: [round] }, traffic: list.survey.commit(), left_out }
 }
 
-spec fn keeps_samples(catalog: Catalog, was: Catalog) -> Bool {
-  every sample: Sample { not is_saved(was, sample) or is_saved(catalog, sample) }
+// The sample of this number has one more round, after any that it had. Every other is as it was.
+spec fn adds_round(catalog: Catalog, was: Catalog, number: Whole, round: Round) -> Bool {
+  (was.sample_starts.values.has(number) or has_rounds(catalog, number, [round]))
+    and every sample: Sample {
+      if is_saved(was, sample) {
+        has_rounds(
+          catalog,
+          sample.number,
+          if sample.number == number { sample.rounds + [round] } else { sample.rounds },
+        )
+      }
+    }
 }
 
 // Adds a round to the sample of this number, which may be new.
@@ -396,9 +480,7 @@ fn record(edit survey: Survey, number: Whole, round: Round) {
   claim identical(survey.list, old survey.list)
   claim identical(survey.catalog.generator, old survey.catalog.generator)
   claim if succeeds and survey.pages.is_faithful and applies {
-    survey.is_stored()
-      and (was.sample_starts.values.has(number)
-        or is_saved(survey.catalog, Sample { number, rounds: [round] }))
+    survey.is_stored() and adds_round(survey.catalog, was, number, round)
   }
 
   earlier = survey.catalog.sample_starts.get(edit survey.pages, number)

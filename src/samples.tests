@@ -31,7 +31,9 @@ test "a larger sample that an earlier build saved is still found"
   survey.create("list", 1)
   var opened = survey.open("list", :writing)
   record(edit opened, 50, round)
-  expect find_or_draw(opened, 50, request).0 == Sample { number: 50, rounds: [round] }
+  _ = opened.commit()
+  expect find_or_draw(survey.open("list", :writing), 50, request, is_top_up: each(false, true)).0
+    == Sample { number: 50, rounds: [round] }
 }
 
 type SmallNumber = Int where 0 <= it <= 2
