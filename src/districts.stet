@@ -466,6 +466,16 @@ pub fn Districts.district_of(edit self, id: Whole) -> District? {
     else fail Damaged { what: "the district of field {id} has no number" }
 }
 
+// Sorts these fields by the districts that they're in now, and keeps their order within each.
+pub fn Districts.group(edit self, ids: Set<Whole>) -> Map<District, Set<Whole>> {
+  var groups = Map<District, Set<Whole>>()
+  for id in ids.keys() {
+    if @district_of(id) is some(district) { groups.get_or_insert(district, Set()).add(id) }
+  }
+
+  groups
+}
+
 // Returns every field with its district, in the order of their ids.
 pub fn Districts.all_fields(edit self) -> List<(Field, District?)> {
   @survey.all_fields().map(field => (field, @district_of(field.id)))

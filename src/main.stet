@@ -125,9 +125,9 @@ fn draw(folder: Path, number: Whole, request: Request, is_top_up: Bool) -> Outco
   Outcome { output: reports.pick_table([sample]), traffic }
 }
 
-fn draw_survey(folder: Path, number: Whole, plan: Plan, allows_repeats: Bool) -> Outcome {
+fn draw_survey(folder: Path, number: Whole, plan: Plan, how: Draw) -> Outcome {
   opened = districts.open(folder, :writing)
-  done = samples.find_or_survey(opened, number, plan, allows_repeats)
+  done = samples.find_or_survey(opened, number, plan, how.repeats, how.top_up)
   Outcome {
     output: reports.pick_table_with_districts([done.sample]),
     traffic: done.traffic,
@@ -187,8 +187,7 @@ fn run(folder: Path, command: Command) -> Outcome {
     }
     :draw(number, count, Draw { repeats, top_up }) =>
       draw(folder, number, Request { count, allows_repeats: repeats }, top_up)
-    :survey(number, file, Draw { repeats, .. }) =>
-      draw_survey(folder, number, read_plan(file?.path()), repeats)
+    :survey(number, file, how) => draw_survey(folder, number, read_plan(file?.path()), how)
     :picks(sought, columns) => look(folder, (edit list) => {
       found: List<samples.Sample> = match sought {
         some(number) => [samples.find(edit list.survey, number) else fail NoSuchSample { number }]

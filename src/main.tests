@@ -473,6 +473,107 @@ test "a sample's number answers only to the request that drew it" with scenarios
   })
 }
 
+fn too_few_left(district: Int, left: Int) -> CommandResult {
+  failure(
+    1,
+    "too few fields in district {district} are left for the missing picks: there are {left}",
+  )
+}
+
+test "a survey and a draw are topped up, and keep their places among the samples" with scenarios {
+  scenarios.run(main, autostart: false, () => {
+    _ = farm("init --seed 1")
+    _ = farm(
+      "apply",
+      input: "set 3 50 5\nset 7 40 5\nset 9 25 20\nset 15 8 20\nset 12 10 31\nset 21 0 31\n",
+    )
+    drawn = "8\t1\t7\t40/133\n8\t2\t9\t25/93\n8\t3\t12\t10/68\n8\t4\t3\t50/58\n"
+    expect farm("draw 8 4") == heading + drawn
+    expect farm("survey 2", input: "5 1\n") == survey_heading + "2\t1\t3\t50/90\t5\n"
+    expect run_command("farm survey 2 --top-up", input: "5 2\n31 2\n") == too_few_left(31, 1)
+
+    scenarios.write_file("plan", "31 1\n5 2\n")
+    surveyed = "2\t1\t3\t50/90\t5\n2\t2\t7\t40/40\t5\n2\t3\t12\t10/10\t31\n"
+    expect farm("survey 2 plan --top-up") == survey_heading + surveyed
+    whole = drawn + "8\t5\t15\t8/8\n"
+    expect farm("draw 8 5 --top-up") == heading + whole
+    expect farm("picks --districts") == survey_heading + whole.replace("\n", "\tall\n") + surveyed
+  })
+}
+
+test "a top-up renumbers no pick, and doesn't pick one again in its new district" with scenarios {
+  with_spring_farm(() => {
+    first = run_command("farm survey 1", input: "5 1\n20 1\n").stdout
+    expect first == survey_heading + "1\t1\t7\t44/44\t5\n1\t2\t12\t11/11\t20\n"
+
+    // The two picks move to lower districts, and leave district 20 with no eligible field.
+    _ = farm("apply", input: "set 7 900 2\nset 12 800 5\nset 1 3 2\nset 2 4 5\n")
+    expect run_command("farm survey 1 --top-up", input: "2 2\n5 2\n20 1\n") == too_few_left(2, 1)
+    expect run_command("farm survey 1 --top-up", input: "2 1\n5 3\n20 1\n") == too_few_left(5, 1)
+    plan = "2 1\n5 2\n20 1\n"
+    whole = first + "1\t3\t1\t3/3\t2\n1\t4\t2\t4/4\t5\n"
+    expect run_command("farm survey 1 --top-up", input: plan)
+      == CommandResult { stdout: whole, stderr: left_out(1) }
+
+    // With nothing missing there's no warning, and the sample answers only to its new plan.
+    before = pages_of_farm()
+    for again in ["survey 1 --top-up", "survey 1"] { expect farm(again, input: plan) == whole }
+    for other in ["5 1\n20 1\n", "2 1\n5 1\n", "2 2\n5 2\n20 1\n"] {
+      expect run_command("farm survey 1", input: other) == failure(
+        1,
+        "sample 1 was already drawn by a survey's plan, with a count of 4 and without --repeats",
+      )
+    }
+
+    expect pages_of_farm() == before
+  })
+}
+
+fn shrinks(number: Int, count: Int, district: Int) -> CommandResult {
+  failure(
+    1,
+    "a top-up can't drop picks, and sample {number} has a count of {count} in district {district}",
+  )
+}
+
+test "a survey's top-up that's refused changes nothing" with scenarios {
+  most = Int.max_value()
+  too_many = failure(1, "a sample with --repeats may have at most 1000000 picks")
+  taken = failure(
+    1,
+    "sample 1 was already drawn by a survey's plan, with a count of 3 and with --repeats",
+  )
+  with_spring_farm(() => {
+    _ = farm("remove 15")
+    _ = farm("survey 1 --repeats", input: "5 1\n20 2\n")
+    _ = farm("survey 2", input: "5 1\n")
+    _ = farm("draw 3 1")
+    before = pages_of_farm()
+    for (command, plan, refusal) in [
+      ("survey 4", "5 1\n", failure(1, "there's no sample 4")),
+      ("survey 1 --repeats", "5 9\n20 1\n", shrinks(1, 2, 20)),
+      ("survey 1 --repeats", "20 9\n", shrinks(1, 1, 5)),
+      ("survey 1", "5 1\n20 2\n", taken),
+      ("draw 1 {each(3, 4)} --repeats", "", taken),
+      (
+        "survey 3",
+        "5 1\n",
+        failure(1, "sample 3 was already drawn, with a count of 1 and without --repeats"),
+      ),
+      ("survey 1 --repeats", "5 1\n20 1000000\n", too_many),
+      ("survey 1 --repeats", "5 {most}\n20 {most}\n", too_many),
+      ("survey 1 --repeats", "5 2\n20 2\n31 1\n32 1\n", too_few_left(31, 0)),
+      ("survey 2", "5 {most}\n20 {most}\n", too_few_left(5, 0)),
+      ("survey 2", "4 1\n5 2\n", too_few_left(4, 0)),
+      ("survey 2", "5 1\n20 1", cut_short(2)),
+    ] {
+      expect run_command("farm {command} --top-up", input: plan) == refusal
+    }
+
+    expect pages_of_farm() == before
+  })
+}
+
 test "damage to any page is reported, and nothing is drawn from it" with scenarios {
   with_farm(() => {
     _ = farm("draw 1 1")

@@ -1,4 +1,5 @@
 // A plan says how many fields to draw from each district. Each of its lines is `DISTRICT COUNT`.
+import ./classes { Whole }
 import ./districts { District }
 import ./draws { Count }
 import ./lines { BadLine, whole }
@@ -32,4 +33,40 @@ pub fn PlanReader.add_line(edit self, number: Int, bytes: [u8], is_ended: Bool) 
 pub fn PlanReader.plan(self) -> Plan {
   if @counts.is_empty() { fail EmptyPlan {} }
   @counts.map((district, count) => Quota { district, count }).sorted_by(quota => quota.district)
+}
+
+// A plan asks for fewer picks from this district than the `count` that have been drawn from it.
+pub data Excess { district: District, count: Whole }
+
+pub spec fn count_in(quotas: [Quota], district: District) -> Int {
+  quotas.sum(quota => if quota.district == district { quota.count } else { 0 })
+}
+
+// Returns what the plan asks for beyond what has been drawn, which may name a district many times.
+pub fn missing_from(drawn: [Quota], plan: Plan) -> Plan {
+  claim fails == any district: District { count_in(drawn, district) > count_in(plan, district) }
+  claim if succeeds {
+    every district: District {
+      count_in(drawn, district) + count_in(result, district) == count_in(plan, district)
+    }
+  }
+
+  claim if drawn.is_empty() { succeeds and result == plan }
+
+  // How many of each district's picks the plan hasn't asked for yet.
+  var unmatched = Map<District, Whole>()
+  for quota in drawn { unmatched.get_or_insert(quota.district, 0) += quota.count }
+
+  var missing = Plan()
+  for quota in plan {
+    had = unmatched.swap_remove(quota.district) else 0
+    if had > quota.count { unmatched[quota.district] = had - quota.count }
+    if had < quota.count { missing.push(Quota { ..quota, count: quota.count - had }) }
+  }
+
+  district = unmatched.keys().min() else return missing
+  fail Excess {
+    district,
+    count: drawn.filter(quota => quota.district == district).sum(quota => quota.count),
+  }
 }

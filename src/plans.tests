@@ -38,3 +38,18 @@ test "a plan needs a district" {
   expect plan_of([]) fails EmptyPlan {}
   expect plan_of(["# 5 1", " "]) fails EmptyPlan {}
 }
+
+fn quotas(pairs: [(Int, Int)]) -> Plan {
+  pairs.map(((district, count)) => Quota { district, count })
+}
+
+test "what's missing from a plan goes by each district's total so far" {
+  drawn = quotas([(5, 1), (20, 2), (3, 1), (5, 2)])
+  expect missing_from(drawn, quotas([(3, 1), (5, 3), (20, 2)])).is_empty()
+  expect missing_from(drawn, quotas([(1, 4), (3, 1), (5, Int.max_value()), (20, 2)]))
+    == quotas([(1, 4), (5, Int.max_value() - 3)])
+
+  // The lowest district is named, whether its count is too small or it's left out.
+  expect missing_from(drawn, quotas([(3, 9), (5, 2)])) fails Excess { district: 5, count: 3 }
+  expect missing_from(drawn, quotas([(5, 2), (20, 9)])) fails Excess { district: 3, count: 1 }
+}

@@ -15,7 +15,7 @@ import ./districts { District, Districts }
 import ./draws { Dice, Members, Pick, Request, TooFewFields }
 import ./fields { Field }
 import ./page { Damaged }
-import ./plans { Plan, Quota }
+import ./plans { Plan, Quota, count_in }
 import ./store { Traffic }
 import ./survey { Lent, Survey }
 
@@ -31,6 +31,8 @@ pub data Sample { number: Whole, rounds: List<Round> = [] }
 fn Sample.count(self) -> Whole { @rounds.sum(round => round.picks.size) }
 fn Sample.allows_repeats(self) -> Bool { @rounds.any(round => round.request.allows_repeats) }
 fn Sample.is_survey(self) -> Bool { @rounds.any(round => not round.plan.is_empty()) }
+
+fn Sample.quotas(self) -> List<Quota> { @rounds.flat_map(round => round.plan) }
 
 // The fields that its next round mustn't pick, in the order that they were picked.
 fn Sample.barred(self) -> Set<Whole> {
@@ -332,6 +334,8 @@ spec fn rounds_of(sample: Sample?) -> [Round] {
 
 spec fn picks_of(sample: Sample?) -> [Pick] { rounds_of(sample).flat_map(round => round.picks) }
 
+spec fn quotas_of(sample: Sample?) -> [Quota] { rounds_of(sample).flat_map(round => round.plan) }
+
 spec fn has_picked(sample: Sample?, id: Whole) -> Bool {
   any pick in picks_of(sample) { pick.field.id == id }
 }
@@ -340,33 +344,60 @@ spec fn drawn_so_far() -> [Pick] {
   draws.draw_sample.calls.flat_map(call => call.result else [])
 }
 
-// `left_out` counts the eligible fields that had no district. It's 0 unless the sample is new.
+// `left_out` counts the eligible fields that had no district. It's 0 unless picks were drawn.
 pub data Surveyed { sample: Sample, traffic: Traffic, left_out: Whole = 0 }
 
 // Returns the sample of this number. If there's none yet, it draws one by the plan and commits it.
+// A top-up does that for the picks that a saved sample is missing.
 pub fn find_or_survey(
   take list: Districts,
   number: Whole,
   plan: Plan,
   allows_repeats: Bool,
+  is_top_up: Bool = false,
 ) -> Surveyed {
   require not plan.is_empty()
 
-  // A sample that has been saved is never drawn again.
+  // A sample that has been saved is never drawn again, and only a top-up adds to it.
   claim before draws.draw_sample(_) {
-    last find(_, sought) returned saved and sought == number and saved is none
+    last find(_, sought) returned saved and sought == number and (saved is not none) == is_top_up
   }
 
-  // Just a new survey of over a million repeats is refused for its counts.
+  // However often it's run, the sample has just the plan's count from each district.
+  claim if succeeds {
+    every district: District {
+      count_in(quotas_of(result.sample), district) == count_in(plan, district)
+    }
+  }
+
+  // Just a survey that would grow to over a million repeats is refused for its counts.
   claim (fails TooManyPicks)
-    == (allows_repeats and plan.sum(quota => quota.count) > 1_000_000 and find returned none)
-  claim if fails TooManyPicks(_) {
-    draws.draw_sample never called and Survey.commit never called
+    == (allows_repeats
+      and plan.sum(quota => quota.count) > 1_000_000
+      and last find returned saved
+      and (saved is not none) == is_top_up
+      and last plans.missing_from returned missing
+      and not missing.is_empty())
+  claim if fails TooManyPicks(_) { draws.draw_sample never called }
+
+  // No refusal saves anything, so none uses up the generator's numbers.
+  claim if fails NoSuchSample
+      or fails AlreadyDrawn
+      or fails WouldShrink
+      or fails TooManyPicks
+      or fails TooFewInDistrict {
+    Survey.commit never called
   }
 
-  // The districts are drawn in the plan's order, each for its own count and from its own fields.
+  // What's missing is drawn in the plan's order, each district for its own count and from its own
+  // fields. For a new sample, that's the whole plan.
+  claim before plans.missing_from(drawn, asked) {
+    last find returned saved and drawn == quotas_of(saved) and asked == plan
+  }
+
   claim before districts.Lent.new(lender, district) {
-    plan.get(draws.draw_sample.calls.size)?.district == district
+    last plans.missing_from returned missing
+      and missing.get(draws.draw_sample.calls.size)?.district == district
       and if lender.survey.pages.is_faithful and list.is_sound() {
         lender.is_sound() and identical(lender.fields_in(district), list.fields_in(district))
       }
@@ -374,29 +405,33 @@ pub fn find_or_survey(
 
   claim before draws.draw_sample(request) {
     districts.Lent.new.calls.size == draws.draw_sample.calls.size + 1
-      and plan.get(draws.draw_sample.calls.size)?.count == request.count
+      and last plans.missing_from returned missing
+      and missing.get(draws.draw_sample.calls.size)?.count == request.count
       and request.allows_repeats == allows_repeats
   }
 
   // Nothing is logged until every district has been drawn, and then just those picks are.
   claim before record(_, owner, round) {
     owner == number
-      and round.plan == plan
+      and last plans.missing_from returned missing
+      and round.plan == missing
       and round.request.allows_repeats == allows_repeats
-      and draws.draw_sample.calls.size == plan.size
+      and draws.draw_sample.calls.size == missing.size
       and round.picks == drawn_so_far()
   }
 
-  // The answer is what was found, or else the picks that were drawn and then committed.
+  // The answer is what was found, with any picks that were drawn and then committed after it.
   claim Survey.commit.calls.size <= 1
   claim if succeeds {
-    (last find returned saved and saved == result.sample and Survey.commit never called)
-      or (last record(_, _, round) returned _
-        and result.sample == Sample { number, rounds: [round] }
-        and Survey.commit returned _)
+    last find returned saved
+      and ((saved == result.sample and Survey.commit never called)
+        or (last record(_, _, round) returned _
+          and result.sample.number == number
+          and result.sample.rounds == rounds_of(saved) + [round]
+          and Survey.commit returned _))
   }
 
-  // The commit saves that sample. The fields stay as they were, and so does every earlier sample.
+  // The commit saves that round. The fields stay as they were, and so does every earlier pick.
   claim before Survey.commit(committed) {
     last record(_, _, round) returned _
       and if committed.pages.is_faithful and list.is_sound() {
@@ -410,31 +445,38 @@ pub fn find_or_survey(
   spec was = list
   prove if was.is_sound() { was.survey.is_stored() }
 
-  if find(edit list.survey, number) is some(saved) {
-    if saved.rounds.flat_map(round => round.plan) != plan
-        or saved.allows_repeats() != allows_repeats {
-      fail saved.already_drawn()
-    }
-
-    return Surveyed { sample: saved, traffic: list.survey.pages.traffic() }
+  found = find(edit list.survey, number)
+  may_grow = is_top_up or found is none
+  var sample = so_far(found, number, is_survey: true, allows_repeats, is_top_up)
+  missing = plans.missing_from(sample.quotas(), plan) catch excess {
+    if not may_grow { fail sample.already_drawn() }
+    fail WouldShrink { number, count: excess.count, district: excess.district }
   }
 
+  if missing.is_empty() {
+    return Surveyed { sample, traffic: list.survey.pages.traffic() }
+  }
+
+  if not may_grow { fail sample.already_drawn() }
   if allows_repeats and plan.sum(quota => i128(quota.count)) > max_picks_with_repeats {
     fail TooManyPicks {}
   }
 
+  // An earlier pick is barred where it is now, which may not be where it was drawn from.
+  groups = list.group(sample.barred())
   var generator = Generator { state: list.survey.catalog.generator }, picks = List<Pick>()
-  for done, quota in plan {
+  for done, quota in missing {
     invariant list.is_only_turned(was)
     invariant districts.Lent.new.calls.size == done
     invariant draws.draw_sample.calls.size == done and picks == drawn_so_far()
 
     proof if list.survey.pages.is_faithful and was.is_sound() { districts.stays_sound(was, list) }
+    barred = groups.get(quota.district) else Set()
     var lent = districts.Lent(list, quota.district)
     drawn = with Members = edit lent, Dice = edit generator {
       draws.draw_sample(
         Request { count: quota.count, allows_repeats },
-        Set(),
+        barred,
       ) catch TooFewFields(few) {
         fail TooFewInDistrict { district: quota.district, eligible: few.eligible }
       }
@@ -444,18 +486,15 @@ pub fn find_or_survey(
     list = lent.give_back()
   }
 
-  round = Round { request: Request { count: picks.size, allows_repeats }, picks, plan }
+  round = Round { request: Request { count: picks.size, allows_repeats }, picks, plan: missing }
   left_out = list.left_out()
   proof if list.survey.pages.is_faithful and was.is_sound() { districts.stays_sound(was, list) }
 
   // Every district's picks and the generator's next state go into the same transaction.
   list.survey.catalog.generator = generator.state
-  prove if list.survey.pages.is_faithful and was.is_sound() {
-    list.survey.is_stored() and not list.survey.catalog.sample_starts.values.has(number)
-  }
-
   record(edit list.survey, number, round)
-  Surveyed { sample: Sample { number, rounds: [round] }, traffic: list.survey.commit(), left_out }
+  sample.rounds.push(round)
+  Surveyed { sample, traffic: list.survey.commit(), left_out }
 }
 
 // The sample of this number has one more round, after any that it had. Every other is as it was.
