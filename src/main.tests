@@ -1019,6 +1019,46 @@ test "whatever fails, a survey's announced picks stand after their fields have m
   })
 }
 
+// Samples 1 and 2 each have one pick, in both lists. The plan's survey has three.
+fn with_started_samples(scene: fn()) {
+  with_districted_farm(() => {
+    for list in ["farm", "twin"] {
+      expect run_command("{list} draw 1 1").exit_code == 0
+      expect run_command("{list} survey 2", input: "20 1\n").exit_code == 0
+    }
+
+    scene()
+  })
+}
+
+const top_ups: [Str; 2] = ["draw 1 3 --top-up", "survey 2 plan --top-up"]
+
+test "whatever fails, a top-up is saved whole or not at all" with scenarios {
+  top_up = top_ups[each(0, 1)]
+  with_started_samples(() => check_all_or_nothing("farm {top_up}", reads: district_state))
+}
+
+test "whatever fails, a top-up that's run again adds its picks just once" with scenarios {
+  top_up = top_ups[each(0, 1)]
+  with_started_samples(() => {
+    undisturbed = run_command("twin {top_up}").stdout
+    announced = simulate(() => run_command("farm {top_up}").stdout)
+    expect undisturbed.starts_with(announced) and undisturbed.lines().size == 4
+    expect farm(top_up) == undisturbed
+    for command in ["draw 3 12 --repeats", "picks --districts", "check"] {
+      expect farm(command) == run_command("twin {command}").stdout
+    }
+  })
+}
+
+test "a top-up at the same time as another command acts as if they took turns" with scenarios {
+  top_up = top_ups[each(0, 1)]
+  other = each(top_ups[0], top_ups[1], "draw 1 2 --top-up", "set 12 11 5", "picks")
+  with_started_samples(
+    () => check_concurrent("farm {top_up}", "farm {other}", reads: district_state)
+  )
+}
+
 test "a survey reports a page that's out of date, or does just what it should" with scenarios {
   lost = each(DistrictChange.all)
   with_districted_farm(() => {
@@ -1050,27 +1090,38 @@ type Id = Int where 0 <= it <= 4
 type Weight = Int where 0 <= it <= 20
 type SampleNumber = Int where 1 <= it <= 3
 type SmallCount = Int where 1 <= it <= 4
-type Action = set(Id, Weight) | remove(Id) | draw(SampleNumber, SmallCount, repeats: Bool)
+
+type Action =
+  | set(Id, Weight)
+  | remove(Id)
+  | draw(SampleNumber, SmallCount, repeats: Bool)
+  | top_up(SampleNumber, SmallCount, repeats: Bool)
+
 type Actions = List<Action> where it.size <= 16
 
-// Expects each pick to be of an eligible field, with its weight over their total as its odds.
-fn expect_fair(output: Str, number: Int, count: Int, repeats: Bool, weights: Map<Int, Int>) {
-  var eligible = copy weights
-  lines = output.lines()
-  expect lines.size == 1 + count
-  for draw in 1..=count {
-    id = lines[draw].split('\t').get(2)?.to_int() else panic("a pick has a field")
-    weight = eligible.get(id) else 0
-    expect weight > 0
-      and lines[draw] == "{number}\t{draw}\t{id}\t{weight}/{eligible.values().sum()}"
-    if not repeats { _ = eligible.swap_remove(id) }
-  }
+// A sample as it has been announced. Only a survey has counts for its districts.
+data Announced { repeats: Bool, output: Text, ids: List<Int> = [], counts: Map<Int, Int> = Map() }
+
+// Returns those of the fields that the sample may still pick.
+fn Announced.left_of(self, weights: Map<Int, Int>) -> Map<Int, Int> {
+  var left = copy weights
+  left.retain((id, weight) => weight > 0 and (@repeats or not @ids.has(id)))
+  left
+}
+
+// Takes the next pick's field from the output. It has to be eligible, and its line is worked out.
+fn Announced.add_pick(edit self, output: Str, number: Int, weights: Map<Int, Int>, ending: Str) {
+  (eligible, draw) = (@left_of(weights), @ids.size + 1)
+  id = output.lines()[draw].split('\t').get(2)?.to_int() else panic("a pick has a field")
+  weight = eligible.get(id) else panic("field {id} isn't eligible")
+  @output.add("{number}\t{draw}\t{id}\t{weight}/{eligible.values().sum()}{ending}")
+  @ids.push(id)
 }
 
 test "the tool agrees with a plain map of weights" (actions: Actions) with scenarios {
   with_farm(() => {
     var weights = Map<Int, Int>.of_pairs([(7, 40), (3, 50), (12, 10)])
-    var drawn = Map<Int, (Text, Text)>()  // A sample's command and output.
+    var drawn = Map<Int, Announced>()
     for action in actions {
       match action {
         :set(id, weight) => {
@@ -1081,20 +1132,23 @@ test "the tool agrees with a plain map of weights" (actions: Actions) with scena
           is_listed = weights.swap_remove(id) is not none
           expect run_command("farm remove {id}").exit_code == if is_listed { 0 } else { 1 }
         }
-        :draw(number, count, repeats) => {
-          command = action.command()
-          if drawn.get(number) is some((first_command, output)) {
-            if command == first_command {
-              expect farm(command) == output
-            } else {
-              expect run_command("farm {command}").exit_code == 1
-            }
-          } else if repeats or count <= weights.count((_, weight) => weight > 0) {
-            output = farm(command)
-            expect_fair(output, number, count, repeats, weights)
-            drawn[number] = (command, output)
+        :draw(number, count, repeats) | :top_up(number, count, repeats) => {
+          var sample = drawn.get(number) else Announced { repeats, output: heading }
+          missing = count - sample.ids.size
+          is_allowed = if action is :top_up(..) {
+            drawn.has(number) and missing >= 0
           } else {
-            expect run_command("farm {command}").exit_code == 1
+            not drawn.has(number) or missing == 0
+          }
+
+          needed = if repeats { min(missing, 1) } else { missing }
+          if is_allowed and sample.repeats == repeats and needed <= sample.left_of(weights).size {
+            output = farm(action.command())
+            for _ in 0..missing { sample.add_pick(output, number, weights, "\n") }
+            expect output == sample.output
+            drawn[number] = sample
+          } else {
+            expect run_command("farm {action.command()}").exit_code == 1
           }
         }
       }
@@ -1108,7 +1162,7 @@ test "the tool agrees with a plain map of weights" (actions: Actions) with scena
           .map(((id, weight)) => "{id}\t{weight}\n")
           .join("")
     expect farm("picks")
-      == heading + drawn.values().map(((_, output)) => output.trim_prefix(heading)).join("")
+      == heading + drawn.values().map(sample => sample.output.trim_prefix(heading)).join("")
     expect farm("check").contains("\n{weights.size}\t{weights.values().sum()}\t{drawn.size}\t")
   })
 }
@@ -1119,6 +1173,7 @@ fn Action.command(self) -> Text {
     :remove(id) => "remove {id}"
     :draw(number, count, repeats) =>
       "draw {number} {count}{if repeats { " --repeats" } else { "" }}"
+    :top_up(number, count, repeats) => Action.draw(number, count, repeats).command() + " --top-up"
   }
 }
 
@@ -1129,11 +1184,14 @@ type DistrictAction =
   | set(Id, Weight, SmallDistrict?)
   | remove(Id)
   | survey(SampleNumber, SmallPlan, repeats: Bool)
+  | top_up(SampleNumber, SmallPlan, repeats: Bool)
+  // Tops up every survey by one pick from this district, which a generated plan seldom does.
+  | replace(SmallDistrict)
 
 type DistrictActions = List<DistrictAction> where it.size <= 12
 
-// Each field's weight and district, and each survey's request and output.
-data Model { fields: Map<Int, (Int, Int?)> = Map(), surveys: Map<Int, (Text, Text)> = Map() }
+// Each field's weight and district, and each survey.
+data Model { fields: Map<Int, (Int, Int?)> = Map(), surveys: Map<Int, Announced> = Map() }
 
 // Returns the ids and weights of the district's fields that weigh something.
 fn Model.eligible_in(self, district: Int?) -> Map<Int, Int> {
@@ -1156,52 +1214,61 @@ fn Model.district_table(self) -> Text {
   text
 }
 
-fn Model.expect_survey(edit self, number: Int, plan: SmallPlan, repeats: Bool) {
+fn Model.expect_survey(edit self, number: Int, plan: [(Int, Int)], repeats: Bool, is_top_up: Bool) {
   result = run_command(
-    "farm survey {number}{if repeats { " --repeats" } else { "" }}",
+    "farm survey {number}{if repeats { " --repeats" } else { "" }}{if is_top_up { " --top-up" } else { "" }}",
     input: plan.map(((district, count)) => "{district} {count}\n").join(""),
   )
-  rising = plan.sorted()
-  request = "{rising} {repeats}"
-  if Set.of(plan.map(((district, _)) => district)).size < plan.size {
+  asked = Map<Int, Int>.of_pairs(plan)
+  if asked.size < plan.size {
     expect result.exit_code == 1 and result.stderr.contains("already in the plan")
     return
   }
 
-  if @surveys.get(number) is some((first_request, output)) {
-    if request == first_request {
-      expect result == CommandResult { stdout: output }
-    } else {
-      expect result.exit_code == 1 and result.stderr.contains("already drawn")
-    }
-
+  var sample = @surveys.get(number) else Announced { repeats, output: survey_heading }
+  if is_top_up and not @surveys.has(number) {
+    expect result == failure(1, "there's no sample {number}")
     return
   }
 
-  for (district, count) in rising {
-    has = @eligible_in(district).size
-    if has < if repeats { 1 } else { count } {
-      expect result == too_few(district, has)
+  if sample.repeats != repeats
+      or (@surveys.has(number) and not is_top_up and sample.counts != asked) {
+    expect result.exit_code == 1 and result.stderr.contains("already drawn")
+    return
+  }
+
+  for district in sample.counts.keys().sorted() {
+    if (asked.get(district) else 0) < sample.counts[district] {
+      expect result == shrinks(number, sample.counts[district], district)
       return
     }
   }
 
-  var expected: Text = survey_heading, draw = 0
-  for (district, count) in rising {
-    var eligible = @eligible_in(district)
-    for _ in 0..count {
-      draw += 1
-      id = result.stdout.lines()[draw].split('\t').get(2)?.to_int() else panic("a pick has a field")
-      weight = eligible.get(id) else panic("field {id} isn't eligible in district {district}")
-      expected.add("{number}\t{draw}\t{id}\t{weight}/{eligible.values().sum()}\t{district}\n")
-      if not repeats { _ = eligible.swap_remove(id) }
+  missing = plan.sorted()
+    .map(((district, count)) => (district, count - (sample.counts.get(district) else 0)))
+    .filter(((_, count)) => count > 0)
+  for (district, count) in missing {
+    has = sample.left_of(@eligible_in(district)).size
+    if has < if repeats { 1 } else { count } {
+      expect result == if is_top_up { too_few_left(district, has) } else { too_few(district, has) }
+      return
     }
   }
 
-  missed = @eligible_in(none).size
-  expect result
-    == CommandResult { stdout: expected, stderr: if missed > 0 { left_out(missed) } else { "" } }
-  @surveys[number] = (request, expected)
+  for (district, count) in missing {
+    for _ in 0..count {
+      sample.add_pick(result.stdout, number, @eligible_in(district), "\t{district}\n")
+    }
+  }
+
+  missed = if missing.is_empty() { 0 } else { @eligible_in(none).size }
+  expect result == CommandResult {
+    stdout: sample.output,
+    stderr: if missed > 0 { left_out(missed) } else { "" },
+  }
+
+  sample.counts = asked
+  @surveys[number] = sample
 }
 
 test "surveys agree with a plain map of weights and districts" (actions: DistrictActions)
@@ -1211,6 +1278,9 @@ test "surveys agree with a plain map of weights and districts" (actions: Distric
     var model = Model {}
     for id in 0..9 { model.fields[id] = (1 + id, id % 3) }
     _ = farm("apply", input: List.filled_by(9, id => "set {id} {1 + id} {id % 3}\n").join(""))
+
+    // This one has no generated number, so there's always a survey to replace a pick of.
+    model.expect_survey(9, [(0, 1), (2, 2)], false, false)
     for action in actions {
       match action {
         :set(id, weight, some(district)) => {
@@ -1226,14 +1296,24 @@ test "surveys agree with a plain map of weights and districts" (actions: Distric
           is_listed = model.fields.swap_remove(id) is not none
           expect run_command("farm remove {id}").exit_code == if is_listed { 0 } else { 1 }
         }
-        :survey(number, plan, repeats) => model.expect_survey(number, plan, repeats)
+        :survey(number, plan, repeats) | :top_up(number, plan, repeats) => model.expect_survey(
+          number,
+          plan.map(((district, count)) => (Int(district), Int(count))),
+          repeats,
+          action is :top_up(..),
+        )
+        :replace(district) => for number, sample in copy model.surveys {
+          var counts = copy sample.counts
+          counts.increment(district)
+          model.expect_survey(number, counts.into_list(), sample.repeats, true)
+        }
       }
     }
 
     expect farm("districts") == model.district_table()
     expect farm("picks --districts")
       == survey_heading
-        + model.surveys.values().map(((_, output)) => output.trim_prefix(survey_heading)).join("")
+        + model.surveys.values().map(sample => sample.output.trim_prefix(survey_heading)).join("")
     expect farm("check").contains("\n{model.fields.size}\t")
   })
 }
