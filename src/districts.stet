@@ -466,6 +466,36 @@ pub fn Districts.district_of(edit self, id: Whole) -> District? {
     else fail Damaged { what: "the district of field {id} has no number" }
 }
 
+// A member has two cells of two words each, and a page of them is at least about half full.
+const members_per_page = page_words / 8
+
+// Drops the fields that are in none of these districts, unless finding that out would take more
+// pages than looking each field up. It keeps the order of the rest.
+pub fn Districts.narrow(edit self, take ids: Set<Whole>, wanted: [District]) -> Set<Whole> {
+  if wanted.size >= ids.size { return ids }
+
+  var allowance = (ids.size - wanted.size) * members_per_page, inside = Set<Whole>()
+  for district in wanted {
+    ordinal = @survey.look_up(:ordinals, district) else continue
+    counts = @sizes_of(ordinal).counts
+    allowance -= counts.sum()
+    if allowance < 0 { return ids }
+    @note_members(counts, ids, edit inside)
+  }
+
+  ids.filter(id => inside.has(id))
+}
+
+// Adds to `inside` those of the fields that the current district has. `counts` are its classes'.
+fn Districts.note_members(edit self, counts: Totals, ids: Set<Whole>, edit inside: Set<Whole>) {
+  for class, count in counts {
+    for slot in 0..count {
+      id = @member(Place { class, slot }).id
+      if ids.has(id) { inside.add(id) }
+    }
+  }
+}
+
 // Sorts these fields by the districts that they're in now, and keeps their order within each.
 pub fn Districts.group(edit self, ids: Set<Whole>) -> Map<District, Set<Whole>> {
   var groups = Map<District, Set<Whole>>()

@@ -62,6 +62,20 @@ test "each district matches a plain list, as fields come, move and go" (seed: u8
   }
 }
 
+test "fields are narrowed to small districts and grouped, and keep their order" {
+  var list = blank()
+  for id in 0..id_count { list.set(Field { id, weight: id }, id % 3) }
+  list.set(Field { id: 50, weight: 1 }, none)
+  for id in 100..700 { list.set(Field { id, weight: id }, 8) }
+  ids = Set<Whole>.of([9, 50, 4, 0, 99, 200, 2, 27])
+  expect list.narrow(ids, [0, 2, 77]).keys() == [9, 0, 2, 27]
+
+  // District 8 has too many members to be worth reading.
+  expect list.narrow(ids, [0, 8]).keys() == ids.keys()
+  expect list.group(ids).map((district, own) => (district, own.keys()))
+    == [(0, [9, 0, 27]), (1, [4]), (8, [200]), (2, [2])]
+}
+
 test "a district that's emptied keeps nothing but its ordinal" {
   var list = blank()
   for id in 0..id_count { list.set(Field { id, weight: id }, id % 3) }

@@ -463,7 +463,8 @@ pub fn find_or_survey(
   }
 
   // An earlier pick is barred where it is now, which may not be where it was drawn from.
-  groups = list.group(sample.barred())
+  nearby = list.narrow(sample.barred(), missing.map(quota => quota.district))
+  groups = list.group(nearby)
   var generator = Generator { state: list.survey.catalog.generator }, picks = List<Pick>()
   for done, quota in missing {
     invariant list.is_only_turned(was)

@@ -41,6 +41,17 @@ for n in $(seq 1 25); do
   expect_pages 63 24 survey "$n" plan
 done
 
+# A top-up of one reads the sample and that district, and writes no more than a survey of one does.
+"$PROGRAM" farm districts | awk 'NR > 1 && $1 >= 30 && $1 <= 300 { print $1, 10 }' > plan
+"$PROGRAM" farm survey 50 plan > drawn
+for n in $(seq 1 25); do
+  awk -v district=$((30 + n * 10)) '{ print $1, $2 + ($1 == district) }' plan > larger
+  mv larger plan
+  expect_pages 130 8 survey 50 plan --top-up
+  sed '$d' out | cmp - drawn
+  mv out drawn
+done
+
 "$PROGRAM" farm list --districts > listed
 awk 'NR > 1 { count[$3]++; total[$3] += $2 }
   END { for (d in count) printf "%d\t%d\t%d\t%.0f\n", d, count[d], count[d], total[d] }' listed \
@@ -49,7 +60,8 @@ awk 'NR > 1 { count[$3]++; total[$3] += $2 }
 
 # Each pick is from its district, and its odds are out of what that district had left, all the way
 # to the last field.
-cut -f 1,3 expected | sort -r | "$PROGRAM" farm survey 100 > drawn
+cut -f 1,3 expected | sort -r > plan
+"$PROGRAM" farm survey 100 plan > drawn
 awk -F '[\t/]' '
   FNR == 1 { next }
   NR == FNR { weight[$1] = $2; home[$1] = $3; total[$3] += $2; next }
@@ -61,6 +73,18 @@ awk -F '[\t/]' '
   END { for (d in total) if (total[d] != 0) exit 1 }
 ' listed drawn
 "$PROGRAM" farm picks 100 --districts | cmp - drawn
+
+# So it is when a survey of half of the fields is topped up to all of them.
+awk '{ print $1, int(($2 + 1) / 2) }' plan | "$PROGRAM" farm survey 101 > out
+"$PROGRAM" farm survey 101 plan --top-up > drawn
+head -c "$(wc -c < out)" drawn | cmp - out
+awk -F '[\t/]' '
+  FNR == 1 { next }
+  NR == FNR { weight[$1] = $2; home[$1] = $3; total[$3] += $2; next }
+  $2 != FNR - 1 || $4 != weight[$3] || $6 != home[$3] || $5 != total[$6] { exit 1 }
+  { total[$6] -= $4; delete weight[$3] }
+  END { for (d in total) if (total[d] != 0) exit 1 }
+' listed drawn
 "$PROGRAM" farm check > out
 
 # The pages of districts that are emptied are used again.
