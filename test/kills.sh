@@ -47,11 +47,32 @@ for sample in $(seq 31 50); do
   for list in farm twin; do "$PROGRAM" $list set "$sample" 100000 7; done
 done
 
+# A top-up that's killed and run again adds its picks just once.
+for more in $(seq 1 20); do
+  awk -v more="$more" '{ print $1, $2 + more }' plan > larger
+  if [ $((more % 2)) -eq 0 ]; then set -- survey 31 larger; else set -- draw 1 $((20000 + more)); fi
+  "$PROGRAM" twin "$@" --top-up > expected
+  : > announced
+  "$PROGRAM" farm "$@" --top-up > announced &
+  sleep "$(printf '0.%03d' "$more")"
+  kill -9 $! 2> /dev/null || true
+  wait $! 2> /dev/null || true
+  head -c "$(wc -c < announced)" expected | cmp - announced
+  if [ -s announced ]; then "$PROGRAM" farm "$@" | cmp - expected; fi
+  "$PROGRAM" farm "$@" --top-up | cmp - expected
+done
+
 "$PROGRAM" twin check > expected
 "$PROGRAM" farm check | cmp - expected
 
 # Several runs that ask for one sample at the same time all announce the same picks.
 "$PROGRAM" twin draw 99 100 > expected
 for run in 1 2 3 4; do "$PROGRAM" farm draw 99 100 > "run$run" & done
+wait
+for run in 1 2 3 4; do cmp "run$run" expected; done
+
+# So do several that top it up.
+"$PROGRAM" twin draw 99 101 --top-up > expected
+for run in 1 2 3 4; do "$PROGRAM" farm draw 99 101 --top-up > "run$run" & done
 wait
 for run in 1 2 3 4; do cmp "run$run" expected; done

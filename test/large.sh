@@ -38,16 +38,31 @@ done
 
 # Each pick's odds are its listed weight over the total of the fields that hadn't been picked yet,
 # all the way to the last field.
+expect_all_drawn() {
+  awk -F '[\t/]' '
+    FNR == 1 { next }
+    NR == FNR { weight[$1] = $2; total += $2; next }
+    $4 != weight[$3] || $5 != total { print "wrong odds: " $0; exit 1 }
+    { total -= $4; delete weight[$3] }
+    END { exit total != 0 }
+  ' listed drawn
+  "$PROGRAM" farm picks "$1" | cmp - drawn
+}
+
 "$PROGRAM" farm list > listed
 "$PROGRAM" farm draw 100 1000000 > drawn
-awk -F '[\t/]' '
-  FNR == 1 { next }
-  NR == FNR { weight[$1] = $2; total += $2; next }
-  $4 != weight[$3] || $5 != total { print "wrong odds: " $0; exit 1 }
-  { total -= $4; delete weight[$3] }
-  END { exit total != 0 }
-' listed drawn
-"$PROGRAM" farm picks 100 | cmp - drawn
+expect_all_drawn 100
+
+# A top-up writes no more than a draw of one does, and reads a few pages for each earlier pick.
+"$PROGRAM" farm draw 101 1000 > out
+for n in $(seq 1 25); do expect_pages 2500 8 draw 101 $((1000 + n)) --top-up; done
+"$PROGRAM" farm draw 101 999999 --top-up > out
+"$PROGRAM" farm draw 101 1000000 --top-up > drawn
+expect_all_drawn 101
+
+# With repeats it may reach a million picks, and it reads little more than the sample itself.
+"$PROGRAM" farm draw 102 999999 --repeats > out
+expect_pages 6000 8 draw 102 1000000 --repeats --top-up
 "$PROGRAM" farm classes > out
 "$PROGRAM" farm check > out
 
