@@ -769,7 +769,7 @@ fn with_saved_farm(format: Int, scene: fn()) {
 }
 
 test "a folder from an earlier build keeps its list, its picks and its generator" with scenarios {
-  format = each(1..=5)
+  format = each(1..=6)
   sample_count = if format < 5 { 3 } else { 4 }
   with_saved_farm(format, () => {
     for report in ["list", "classes", "picks"] {
@@ -804,8 +804,20 @@ test "a folder from an earlier build keeps its list, its picks and its generator
   })
 }
 
+test "an earlier build's sample is topped up in its old place" with scenarios {
+  with_saved_farm(each(1..=6), () => {
+    (before, sample) = (farm("picks"), farm("picks 7"))
+    whole = farm("draw 7 500 --top-up")
+    expect whole.starts_with(sample) and farm("picks") == whole + before.trim_prefix(sample)
+
+    ids = Set.of(whole.lines()[1..].filter_map(line => line.split('\t').get(2)?.to_int()))
+    expect ids.size == 500
+    expect farm("check").contains("\n600\t30995\t")
+  })
+}
+
 test "an earlier build's journal is out of date once this one has made a change" with scenarios {
-  format = each(1..=5)
+  format = each(1..=6)
   with_saved_farm(format, () => {
     expect farm("set 1 2") == ""
     scenarios.write_file("farm/journal", saved_file(format, "journal"))

@@ -22,7 +22,11 @@ printf 'remove 700\nremove 701\nremove 1\n' | "$program" "$folder" apply
 # These fields keep their weights, and the districts' cells need more than one page.
 awk 'BEGIN { for (id = 3; id <= 300; id += 2) print "set", id, 64 + id % 64, id % 3 * 1000 }' \
   | "$program" "$folder" apply
-printf '2000 2\n0 3\n' | "$program" "$folder" survey 9 > "$folder/survey.tsv" 2> /dev/null
+printf '2000 2\n0 1\n' | "$program" "$folder" survey 9 > /dev/null 2>&1
+
+# Another sample's round comes between this survey's two.
+"$program" "$folder" draw 7 177 --top-up > /dev/null
+printf '2000 2\n0 3\n' | "$program" "$folder" survey 9 --top-up > "$folder/survey.tsv" 2> /dev/null
 
 # This sample is left in the journal, since the limit on a file's size keeps it out of `pages`.
 (trap '' XFSZ; ulimit -f 64; "$program" "$folder" draw 5 3 > /dev/null)
