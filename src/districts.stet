@@ -457,8 +457,9 @@ fn Districts.remove_from_current(edit self, id: Whole) {
 }
 
 pub fn Districts.district_of(edit self, id: Whole) -> District? {
+  claim @is_only_read(old self)
   claim if succeeds and @survey.pages.is_faithful and (old self).is_stored() {
-    result == (old self).listed_district(id)
+    @is_stored() and result == (old self).listed_district(id)
   }
 
   home = try @home_of(id)
@@ -466,16 +467,54 @@ pub fn Districts.district_of(edit self, id: Whole) -> District? {
     else fail Damaged { what: "the district of field {id} has no number" }
 }
 
+// Returns those of the fields that each wanted district has now, in their order. It may cover other
+// districts too.
+pub fn Districts.find_in(
+  edit self,
+  wanted: [District],
+  ids: Set<Whole>,
+) -> Map<District, Set<Whole>> {
+  claim if succeeds { @is_only_turned(old self) }
+  claim if succeeds and @survey.pages.is_faithful and (old self).is_sound() {
+    every district in wanted {
+      (old self).has_just(district, ids, result.get(district) else Set())
+    }
+  }
+
+  nearby = @narrow(ids, wanted)
+  proof if @survey.pages.is_faithful and (old self).is_sound() { stays_sound(old self, self) }
+  @group(nearby)
+}
+
 // A member has two cells of two words each, and a page of them is at least about half full.
 const members_per_page = page_words / 8
 
 // Drops the fields that are in none of these districts, unless finding that out would take more
 // pages than looking each field up. It keeps the order of the rest.
-pub fn Districts.narrow(edit self, take ids: Set<Whole>, wanted: [District]) -> Set<Whole> {
+fn Districts.narrow(edit self, take ids: Set<Whole>, wanted: [District]) -> Set<Whole> {
+  claim if succeeds {
+    @is_only_turned(old self) and every id in result { ids.has(id) }
+  }
+
+  claim if succeeds and @survey.pages.is_faithful and (old self).is_sound() {
+    every district in wanted { (old self).notes_all(district, ids, result) }
+  }
+
+  spec was = self
   if wanted.size >= ids.size { return ids }
 
   var allowance = (ids.size - wanted.size) * members_per_page, inside = Set<Whole>()
-  for district in wanted {
+  for done, district in wanted {
+    invariant @is_only_turned(was)
+    invariant if @survey.pages.is_faithful and was.is_sound() {
+      every earlier in wanted[..done] { was.notes_all(earlier, ids, inside) }
+    }
+
+    proof if @survey.pages.is_faithful and was.is_sound() {
+      stays_sound(was, self)
+      knows_its_members(was, district)
+    }
+
     ordinal = @survey.look_up(:ordinals, district) else continue
     counts = @sizes_of(ordinal).counts
     allowance -= counts.sum()
@@ -488,8 +527,26 @@ pub fn Districts.narrow(edit self, take ids: Set<Whole>, wanted: [District]) -> 
 
 // Adds to `inside` those of the fields that the current district has. `counts` are its classes'.
 fn Districts.note_members(edit self, counts: Totals, ids: Set<Whole>, edit inside: Set<Whole>) {
+  spec applies = (old self).is_stored()
+    and (old @list).is_arranged()
+    and every class in 0..class_count { counts[class] == (old @list).members[class].size }
+  claim @is_only_read(old self)
+  claim if @survey.pages.is_faithful and (old self).is_stored() { @is_stored() }
+  claim every id in old inside { inside.has(id) }
+  claim if succeeds and @survey.pages.is_faithful and applies {
+    every id in ids { inside.has(id) or not @list.places.has(id) }
+  }
+
   for class, count in counts {
+    invariant if @survey.pages.is_faithful and (old self).is_stored() { @is_stored() }
+    invariant if @survey.pages.is_faithful and applies { has_noted(@list, class, 0, ids, inside) }
+
     for slot in 0..count {
+      invariant if @survey.pages.is_faithful and (old self).is_stored() { @is_stored() }
+      invariant if @survey.pages.is_faithful and applies {
+        has_noted(@list, class, slot, ids, inside)
+      }
+
       id = @member(Place { class, slot }).id
       if ids.has(id) { inside.add(id) }
     }
@@ -497,9 +554,20 @@ fn Districts.note_members(edit self, counts: Totals, ids: Set<Whole>, edit insid
 }
 
 // Sorts these fields by the districts that they're in now, and keeps their order within each.
-pub fn Districts.group(edit self, ids: Set<Whole>) -> Map<District, Set<Whole>> {
+fn Districts.group(edit self, ids: Set<Whole>) -> Map<District, Set<Whole>> {
+  claim if succeeds { @is_only_turned(old self) }
+  claim if succeeds and @survey.pages.is_faithful and (old self).is_stored() {
+    (old self).groups(ids.keys(), result)
+  }
+
   var groups = Map<District, Set<Whole>>()
-  for id in ids.keys() {
+  keys = ids.keys()
+  for done, id in keys {
+    invariant @is_only_read(old self)
+    invariant if @survey.pages.is_faithful and (old self).is_stored() {
+      @is_stored() and (old self).groups(keys[..done], groups)
+    }
+
     if @district_of(id) is some(district) { groups.get_or_insert(district, Set()).add(id) }
   }
 

@@ -101,6 +101,7 @@ pub spec fn Urn.is_list_without(self, list: PlainTables, taken: [Field]) -> Bool
 spec fn eligible_count(list: PlainTables) -> Int { list.members[1..].sum(members => members.size) }
 
 fn full_urn() -> Urn {
+  claim result.fillers.is_empty()
   claim every list: PlainTables {
     if is_list_read(list) { result.counts.sum() == eligible_count(list) }
   }
@@ -169,16 +170,49 @@ spec fn eligible_among(list: PlainTables, ids: [Whole]) -> [Field] {
 
 // Takes the fields out as if they had just been picked, in this order.
 fn urn_without(barred: Set<Whole>) -> Urn {
+  claim succeeds or not barred.is_empty()
+  claim every list: PlainTables {
+    if succeeds and is_list_read(list) {
+      result.lacks_just(list, eligible_among(list, barred.keys()))
+    }
+  }
+
   var urn = full_urn()
 
   // For each member that has filled a hole, by its place in the list, its slot in the urn.
   var moved = Map<Place, Whole>()
-  for id in barred.keys() {
-    listed = Members.place_of(id) else continue
-    if listed.class == 0 { continue }
-    place = Place { class: listed.class, slot: moved.get(listed) else listed.slot }
-    urn.take_out(place, urn.member(place).weight)
-    moved[Place { class: place.class, slot: urn.slot_in_list(place) }] = place.slot
+  ids = barred.keys()
+  for done, id in ids {
+    invariant every list: PlainTables {
+      if is_list_read(list) {
+        urn.lacks_just(list, eligible_among(list, ids[..done])) and urn.is_tracked_by(moved)
+      }
+    }
+
+    spec before = urn
+    spec was_moved = moved
+    found = Members.place_of(id)
+    if found is some(listed) and listed.class > 0 {
+      place = Place { class: listed.class, slot: moved.get(listed) else listed.slot }
+      field = urn.member(place)
+      urn.take_out(place, field.weight)
+      moved[Place { class: place.class, slot: urn.slot_in_list(place) }] = place.slot
+      prove every list: PlainTables {
+        if is_list_read(list) {
+          urn.lacks_just(list, eligible_among(list, ids[..done + 1])) and urn.is_tracked_by(moved)
+        }
+      } by {
+        if is_list_read(list) {
+          bars_one(before, urn, was_moved, moved, list, ids, done, place, field)
+        }
+      }
+    } else {
+      prove every list: PlainTables {
+        if is_list_read(list) { urn.lacks_just(list, eligible_among(list, ids[..done + 1])) }
+      } by {
+        adds_one(list, ids, done)
+      }
+    }
   }
 
   urn
@@ -279,9 +313,10 @@ pub fn draw_sample(request: Request, barred: Set<Whole>) -> List<Pick> {
     }
   }
 
-  // It's refused just when too few fields are eligible, and then says how many are.
+  // It's refused just when too few fields are eligible, and then says how many are. Looking up the
+  // barred ones may fail before that's known.
   claim every list: PlainTables {
-    if is_list_read(list) {
+    if is_list_read(list) and (succeeds or fails TooFewFields or barred.is_empty()) {
       left = eligible_count(list) - eligible_among(list, barred.keys()).size
       (fails TooFewFields) == (left < if request.allows_repeats { 1 } else { request.count })
         and if fails TooFewFields(few) { few.eligible == left }
@@ -331,12 +366,21 @@ pub fn draw_sample(request: Request, barred: Set<Whole>) -> List<Pick> {
     } by {
       if is_list_read(list) {
         spec taken = taken_by(list, barred, picks, request)
+        lists_its_eligible(list, barred.keys())
         draw_is_fair(before, list, taken, place, pick)
         if not request.allows_repeats { loses_one(before, urn, list, taken, place, pick.field) }
       }
     }
 
     picks.push(pick)
+  }
+
+  prove every list: PlainTables {
+    if is_list_read(list) {
+      every pick in picks { not barred.has(pick.field.id) }
+    }
+  } by {
+    lists_its_eligible(list, barred.keys())
   }
 
   picks

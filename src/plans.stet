@@ -39,26 +39,55 @@ pub fn PlanReader.plan(self) -> Plan {
 pub data Excess { district: District, count: Whole }
 
 pub spec fn count_in(quotas: [Quota], district: District) -> Int {
+  claim result >= 0
+
   quotas.sum(quota => if quota.district == district { quota.count } else { 0 })
 }
 
 // Returns what the plan asks for beyond what has been drawn, which may name a district many times.
 pub fn missing_from(drawn: [Quota], plan: Plan) -> Plan {
-  claim fails == any district: District { count_in(drawn, district) > count_in(plan, district) }
+  claim if fails Excess(excess) {
+    excess.count == count_in(drawn, excess.district)
+      and excess.count > count_in(plan, excess.district)
+  }
+
   claim if succeeds {
     every district: District {
       count_in(drawn, district) + count_in(result, district) == count_in(plan, district)
     }
   }
 
+  claim if succeeds {
+    result.sum(quota => quota.count) <= plan.sum(quota => quota.count)
+  }
+
   claim if drawn.is_empty() { succeeds and result == plan }
 
   // How many of each district's picks the plan hasn't asked for yet.
   var unmatched = Map<District, Whole>()
-  for quota in drawn { unmatched.get_or_insert(quota.district, 0) += quota.count }
+  for done, quota in drawn {
+    invariant every district: District {
+      (unmatched.get(district) else 0) == count_in(drawn[..done], district)
+    }
+
+    invariant every _, count in unmatched { count > 0 }
+    invariant done > 0 or unmatched.is_empty()
+
+    unmatched.get_or_insert(quota.district, 0) += quota.count
+  }
 
   var missing = Plan()
-  for quota in plan {
+  for done, quota in plan {
+    invariant every district: District {
+      beyond = count_in(drawn, district) - count_in(plan[..done], district)
+      (unmatched.get(district) else 0) == max(beyond, 0)
+        and count_in(missing, district) == max(-beyond, 0)
+    }
+
+    invariant every _, count in unmatched { count > 0 }
+    invariant missing.sum(made => made.count) <= plan[..done].sum(made => made.count)
+    invariant if drawn.is_empty() { unmatched.is_empty() and missing == plan[..done] }
+
     had = unmatched.swap_remove(quota.district) else 0
     if had > quota.count { unmatched[quota.district] = had - quota.count }
     if had < quota.count { missing.push(Quota { ..quota, count: quota.count - had }) }
@@ -67,6 +96,6 @@ pub fn missing_from(drawn: [Quota], plan: Plan) -> Plan {
   district = unmatched.keys().min() else return missing
   fail Excess {
     district,
-    count: drawn.filter(quota => quota.district == district).sum(quota => quota.count),
+    count: drawn.sum(quota => if quota.district == district { quota.count } else { 0 }),
   }
 }

@@ -8,6 +8,8 @@
 //
 // The index leads to a sample's latest round. A top-up's round begins with one more row, a link:
 // the sample's number, 0, and where the round before it begins.
+part proofs/sample_log
+
 import random
 import ./catalog { Catalog }
 import ./classes { Whole }
@@ -36,6 +38,10 @@ fn Sample.quotas(self) -> List<Quota> { @rounds.flat_map(round => round.plan) }
 
 // The fields that its next round mustn't pick, in the order that they were picked.
 fn Sample.barred(self) -> Set<Whole> {
+  claim every id: Whole {
+    result.has(id) == (not @allows_repeats() and has_picked(self, id))
+  }
+
   if @allows_repeats() { return Set() }
   Set.of(@rounds.flat_map(round => round.picks).map(pick => pick.field.id))
 }
@@ -107,6 +113,10 @@ pub spec fn is_saved(catalog: Catalog, sample: Sample) -> Bool {
 
 pub fn find(edit survey: Survey, number: Whole) -> Sample? {
   claim survey.is_only_read(old survey)
+  claim if succeeds and result is some(sample) {
+    sample.number == number and not sample.rounds.is_empty()
+  }
+
   claim if succeeds and survey.pages.is_faithful and (old survey).is_stored() {
     survey.is_stored()
       and (result is none) == not survey.catalog.sample_starts.values.has(number)
@@ -115,15 +125,34 @@ pub fn find(edit survey: Survey, number: Whole) -> Sample? {
       }
   }
 
-  var start = try survey.catalog.sample_starts.get(edit survey.pages, number)
-  var later = List<Round>()
-  while read_link(edit survey, start) is some(earlier) {
+  latest = try survey.catalog.sample_starts.get(edit survey.pages, number)
+  spec log = survey.catalog.log.items
+  var start = latest, later = List<Round>()
+  loop {
+    invariant survey.is_only_read(old survey)
+    invariant if survey.pages.is_faithful and (old survey).is_stored() {
+      survey.catalog.sample_starts.values.get(number) == latest
+    }
+
+    invariant if survey.pages.is_faithful and (old survey).is_stored() {
+      survey.is_stored() and every rounds: List<Round> {
+        if are_at(log, latest, number, rounds) { is_partly_read(log, start, number, rounds, later) }
+      }
+    }
+
+    earlier = read_link(edit survey, start) else break
     later.push(read_round(edit survey, start + 1, number))
     start = earlier
   }
 
   later.push(read_round(edit survey, start, number))
   later.reverse()
+  prove if survey.pages.is_faithful and (old survey).is_stored() {
+    every rounds: List<Round> {
+      if are_at(log, latest, number, rounds) { later == rounds }
+    }
+  }
+
   Sample { number, rounds: later }
 }
 
@@ -145,6 +174,13 @@ pub fn all(edit survey: Survey) -> List<Sample> {
 
 // If a top-up's round begins here, returns where the round before it does.
 fn read_link(edit survey: Survey, start: Int) -> Int? {
+  claim survey.is_only_read(old survey)
+  claim if succeeds and survey.pages.is_faithful and (old survey).is_stored() {
+    survey.is_stored()
+      and survey.catalog.log.items.get(start) is some(row)
+      and result == if row[1] == 0 { some(row[2]) } else { none }
+  }
+
   [number, count, earlier] = survey.catalog.log.get(edit survey.pages, start)
   if count != 0 { return none }
   if earlier >= start { fail misplaced(number) }
@@ -243,7 +279,7 @@ pub fn find_or_draw(
     last find(_, sought) returned saved
       and sought == number
       and (saved is not none) == is_top_up
-      and missing.count == request.count - picks_of(saved).size
+      and missing.count == request.count - count_of(saved)
       and missing.allows_repeats == request.allows_repeats
       and every id: Whole {
         barred.has(id) == (not request.allows_repeats and has_picked(saved, id))
@@ -251,7 +287,7 @@ pub fn find_or_draw(
   }
 
   // However often it's run, the sample has just as many picks as were asked for.
-  claim if succeeds { picks_of(result.0).size == request.count }
+  claim if succeeds { count_of(result.0) == request.count }
 
   // Just a sample that would grow to over a million repeats is refused for its count.
   claim (fails TooManyPicks)
@@ -262,7 +298,7 @@ pub fn find_or_draw(
         is_top_up
           and sample.allows_repeats()
           and not sample.is_survey()
-          and picks_of(sample).size < request.count
+          and count_of(sample) < request.count
       } else {
         not is_top_up
       })
@@ -332,12 +368,12 @@ spec fn rounds_of(sample: Sample?) -> [Round] {
   if sample is some(drawn) { drawn.rounds } else { [] }
 }
 
-spec fn picks_of(sample: Sample?) -> [Pick] { rounds_of(sample).flat_map(round => round.picks) }
+spec fn count_of(sample: Sample?) -> Int { rounds_of(sample).sum(round => round.picks.size) }
 
 spec fn quotas_of(sample: Sample?) -> [Quota] { rounds_of(sample).flat_map(round => round.plan) }
 
 spec fn has_picked(sample: Sample?, id: Whole) -> Bool {
-  any pick in picks_of(sample) { pick.field.id == id }
+  any pick in rounds_of(sample).flat_map(round => round.picks) { pick.field.id == id }
 }
 
 spec fn drawn_so_far() -> [Pick] {
@@ -410,6 +446,20 @@ pub fn find_or_survey(
       and request.allows_repeats == allows_repeats
   }
 
+  // Without repeats, each district's draw is barred from just the earlier picks that it has now.
+  claim before draws.draw_sample(_, barred) {
+    last find returned saved
+      and last districts.Lent.new(lender, district) returned _
+      and if lender.survey.pages.is_faithful and list.is_sound() {
+        every id: Whole {
+          barred.has(id)
+            == (not allows_repeats
+              and has_picked(saved, id)
+              and list.listed_district(id) == district)
+        }
+      }
+  }
+
   // Nothing is logged until every district has been drawn, and then just those picks are.
   claim before record(_, owner, round) {
     owner == number
@@ -463,16 +513,30 @@ pub fn find_or_survey(
   }
 
   // An earlier pick is barred where it is now, which may not be where it was drawn from.
-  nearby = list.narrow(sample.barred(), missing.map(quota => quota.district))
-  groups = list.group(nearby)
+  growing = missing.map(quota => quota.district)
+  picked = sample.barred()
+  proof if list.survey.pages.is_faithful and was.is_sound() { districts.stays_sound(was, list) }
+  groups = list.find_in(growing, picked)
   var generator = Generator { state: list.survey.catalog.generator }, picks = List<Pick>()
   for done, quota in missing {
     invariant list.is_only_turned(was)
+    invariant if list.survey.pages.is_faithful and was.is_sound() {
+      every district in growing {
+        was.has_just(district, picked, groups.get(district) else Set())
+      }
+    }
+
     invariant districts.Lent.new.calls.size == done
     invariant draws.draw_sample.calls.size == done and picks == drawn_so_far()
 
     proof if list.survey.pages.is_faithful and was.is_sound() { districts.stays_sound(was, list) }
     barred = groups.get(quota.district) else Set()
+    prove if list.survey.pages.is_faithful and was.is_sound() {
+      was.has_just(quota.district, picked, barred)
+    } by {
+      prove growing[done] == quota.district
+    }
+
     var lent = districts.Lent(list, quota.district)
     drawn = with Members = edit lent, Dice = edit generator {
       draws.draw_sample(
@@ -493,6 +557,8 @@ pub fn find_or_survey(
 
   // Every district's picks and the generator's next state go into the same transaction.
   list.survey.catalog.generator = generator.state
+  prove if list.survey.pages.is_faithful and was.is_sound() { list.survey.is_stored() }
+
   record(edit list.survey, number, round)
   sample.rounds.push(round)
   Surveyed { sample, traffic: list.survey.commit(), left_out }
@@ -527,6 +593,7 @@ fn record(edit survey: Survey, number: Whole, round: Round) {
   survey.start_sample(number)
   if earlier is some(start) { survey.log([number, 0, start]) }
   record_round(edit survey, number, round)
+  proof if survey.pages.is_faithful and applies { links_round(survey.catalog, was, number, round) }
 }
 
 fn record_round(edit survey: Survey, number: Whole, round: Round) {

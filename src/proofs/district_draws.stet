@@ -75,3 +75,65 @@ proof fn weighs_no_more(part: [Field], whole: [Field]) {
     weighs_no_more(part[..part.size - 1], whole.without(at))
   }
 }
+
+// `found` is those of the fields that are in this district.
+pub spec fn Districts.has_just(
+  self,
+  district: District,
+  ids: Set<Whole>,
+  found: Set<Whole>,
+) -> Bool {
+  opaque
+
+  every id: Whole {
+    found.has(id) == (ids.has(id) and @listed_district(id) == district)
+  }
+}
+
+// `noted` has all of the fields that are in this district.
+pub spec fn Districts.notes_all(
+  self,
+  district: District,
+  ids: Set<Whole>,
+  noted: Set<Whole>,
+) -> Bool {
+  every id in ids { noted.has(id) or @listed_district(id) != district }
+}
+
+// It has all of the fields that come before this slot of this class.
+spec fn has_noted(
+  list: PlainTables,
+  class: Int,
+  slot: Int,
+  ids: Set<Whole>,
+  noted: Set<Whole>,
+) -> Bool {
+  every id in ids {
+    if list.places.get(id) is some(place)
+        and (place.class < class or (place.class == class and place.slot < slot)) {
+      noted.has(id)
+    }
+  }
+}
+
+pub spec fn Districts.groups(self, ids: [Whole], groups: Map<District, Set<Whole>>) -> Bool {
+  every district: District {
+    every id: Whole {
+      (groups.get(district) is some(own) and own.has(id))
+        == (ids.has(id) and @listed_district(id) == district)
+    }
+  }
+}
+
+proof fn knows_its_members(list: Districts, district: District) {
+  require list.is_sound()
+  claim every id: Whole {
+    list.fields_in(district).places.has(id) == (list.listed_district(id) == district)
+  }
+
+  claim list.is_stored() and list.fields_in(district).is_arranged()
+  claim list.survey.held(:ordinals).get(district) is none
+    or Ordinal.of(list.survey.held(:ordinals).get(district) else 0) is not none
+
+  has_one_home(list)
+}
