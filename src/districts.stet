@@ -538,7 +538,6 @@ fn Districts.note_members(edit self, counts: Totals, ids: Set<Whole>, edit insid
   }
 
   for class, count in counts {
-    invariant if @survey.pages.is_faithful and (old self).is_stored() { @is_stored() }
     invariant if @survey.pages.is_faithful and applies { has_noted(@list, class, 0, ids, inside) }
 
     for slot in 0..count {
@@ -563,7 +562,6 @@ fn Districts.group(edit self, ids: Set<Whole>) -> Map<District, Set<Whole>> {
   var groups = Map<District, Set<Whole>>()
   keys = ids.keys()
   for done, id in keys {
-    invariant @is_only_read(old self)
     invariant if @survey.pages.is_faithful and (old self).is_stored() {
       @is_stored() and (old self).groups(keys[..done], groups)
     }

@@ -129,7 +129,6 @@ pub fn find(edit survey: Survey, number: Whole) -> Sample? {
   spec log = survey.catalog.log.items
   var start = latest, later = List<Round>()
   loop {
-    invariant survey.is_only_read(old survey)
     invariant if survey.pages.is_faithful and (old survey).is_stored() {
       survey.catalog.sample_starts.values.get(number) == latest
     }
@@ -147,11 +146,6 @@ pub fn find(edit survey: Survey, number: Whole) -> Sample? {
 
   later.push(read_round(edit survey, start, number))
   later.reverse()
-  prove if survey.pages.is_faithful and (old survey).is_stored() {
-    every rounds: List<Round> {
-      if are_at(log, latest, number, rounds) { later == rounds }
-    }
-  }
 
   Sample { number, rounds: later }
 }

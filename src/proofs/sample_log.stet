@@ -46,7 +46,6 @@ proof fn links_round(catalog: Catalog, was: Catalog, number: Whole, round: Round
   } by {
     if is_saved(was, sample) and was.sample_starts.values.get(sample.number) is some(start) {
       stay_at(was.log.items, log, start, sample.number, sample.rounds)
-      prove (sample.rounds + [round])[..sample.rounds.size] == sample.rounds
     }
   }
 }

@@ -103,12 +103,6 @@ proof fn finds_slot(
   require list.places.get(id) == listed, listed.class > 0, every other in taken { other.id != id }
   claim urn.left(list, listed.class).get(moved.get(listed) else listed.slot)
     == list.members[listed.class][listed.slot]
-
-  field = list.members[listed.class][listed.slot]
-  prove urn.left(list, listed.class).has(field)
-  if urn.left(list, listed.class).find(field) is some(slot) {
-    prove urn.slot_in_list(Place { class: listed.class, slot }) == listed.slot
-  }
 }
 
 proof fn bars_one(
