@@ -21,8 +21,8 @@ Build it with `stet release -o out/fielddraw`, and put `out` on your PATH.
 | `set FIELD WEIGHT [DISTRICT]` | Adds a field, or changes its weight or its district. A field of weight 0 is never drawn |
 | `remove FIELD` | Takes a field off the list |
 | `apply [FILE]` | Makes all the `set` and `remove` lines of a file or standard input, or none |
-| `draw SAMPLE COUNT [--repeats]` | Draws the sample of that number. If it has been drawn, prints it again |
-| `survey SAMPLE [FILE] [--repeats]` | The same, district by district, by the plan in a file or standard input |
+| `draw SAMPLE COUNT [--repeats] [--top-up]` | Draws the sample of that number. If it has been drawn, prints it again |
+| `survey SAMPLE [FILE] [--repeats] [--top-up]` | The same, district by district, by the plan in a file or standard input |
 | `picks [SAMPLE] [--districts]` | Prints one sample, or all of them |
 | `get FIELD [--districts]`, `list [--districts]` | Prints a weight, or every field |
 | `classes`, `districts` | Prints each class's size and total, or each district's |
@@ -31,8 +31,8 @@ Build it with `stet release -o out/fielddraw`, and put `out` on your PATH.
 Fields, weights, districts and samples are whole numbers below 2^63, and so is the total weight. A
 draw's odds are the field's weight over the total of the fields that were still eligible: without
 `--repeats`, a sample doesn't pick a field twice. They are the odds of that one draw, and not the
-chance of being somewhere in the sample. A new sample with `--repeats` may have at most 1000000
-picks. `--stats` says how many pages a command read and wrote.
+chance of being somewhere in the sample. A sample with `--repeats` may be drawn or topped up to at
+most 1000000 picks. `--stats` says how many pages a command read and wrote.
 
 Every line of a batch has to end with LF or CR LF, even a last one that's a comment or only spaces.
 Otherwise the batch may have been cut short, and is refused. There's no end marker, so a cut exactly
@@ -67,6 +67,33 @@ their sample numbers, and the same plan in any order prints the saved sample aga
 `--districts` adds a last column with the district, or `none`. For `picks` it's the district that
 the pick was drawn from at the time, or `all` for a `draw`, which still covers the whole list.
 
+### A top-up
+
+When a farmer refuses a visit, ask for the same sample with its new size and `--top-up`. Just the
+missing picks are drawn, and without `--repeats` they're other fields.
+
+    $ fielddraw farm draw 2027 3 --top-up
+    sample	draw	field	odds
+    2027	1	3	50/100
+    2027	2	7	40/50
+    2027	3	9	25/43
+    $ fielddraw farm set 21 30 5
+    $ printf '20 1\n5 3\n' | fielddraw farm survey 2028 --top-up
+    fielddraw: warning: eligible fields with no district were left out: 1
+    sample	draw	field	odds	district
+    2028	1	7	40/90	5
+    2028	2	3	50/50	5
+    2028	3	15	8/33	20
+    2028	4	21	30/30	5
+
+The earlier picks keep their lines, and the new ones come after them, with odds from the list as it
+is now. A plan has to name every district that the sample has, with at least its present count, and
+may add others. If nothing is missing, the sample is only printed, so it's safe to run a top-up
+again. From then on the sample answers to its new count or plan alone.
+
+A top-up is refused if the sample hasn't been drawn, would shrink, came from the other command or
+had `--repeats` the other way, or if too few fields are left for the missing picks.
+
 ## How it works
 
 Weights from 2^(k-1) to 2^k - 1 make up class k. Each class is an array of records with no holes
@@ -80,6 +107,11 @@ Each district has a second copy of its fields, in classes of its own, which are 
 from by the same code (src/districts.stet). All the districts share four trees, so a small one takes
 no page of its own. The trees' keys have room for 250000000 districts in a list's life, and for as
 many fields in each class of a district.
+
+A top-up adds its picks to the end of the log of samples, with a link to the sample's earlier ones
+(src/samples.stet). Without `--repeats` it first finds the fields that were picked, to leave them
+out. A survey's does that by reading the districts that grow, if that takes fewer pages than looking
+up each pick.
 
 A ledger keeps a digest of every page's checksum, so that a page that's intact but out of date is
 refused as damage (src/ledger.stet). A folder from before the ledger gains one at its next change,
@@ -125,6 +157,10 @@ A survey of ten from each district reads about 14,600 pages and writes 200, in 0
 million fields, half in one district and the rest in one each, a correction read at most 74 pages
 and wrote 30. `districts` and `check` take about 10 s for each million districts.
 
+Topping that survey up 3000 times, a field at a time, took 9 ms each and 300 KB in all. A top-up
+read 335 pages on average, of which over 200 are the sample itself, and wrote 7. One of a `draw`
+without `--repeats` reads about two pages for each earlier pick, and takes 5 s after a million.
+
 ## What's proved
 
 **The list and the samples, in their pages.** These proofs are of the real pager, arrays and trees,
@@ -146,21 +182,27 @@ including how it finds room for its own pages.
   weights and exact class totals. This too stops at four billion fields. Adding those up for
   `districts`, with its `none` line, is only tested, and so is the count in a survey's warning.
 - The search for a sample's number finds every saved sample, with just the picks, odds and plan that
-  were saved. A sample is drawn only after that search has found nothing. The picks that were drawn
-  are the ones that are logged and returned, and logging them changes no earlier sample and no
+  were saved, and those of each top-up. A new sample is drawn only after that search has found
+  nothing, and only a top-up adds to one that was found. The picks that were drawn are the ones that
+  are logged and returned, after any earlier ones. Logging them changes no earlier pick and no
   field.
-- A survey draws its plan's districts in turn, each for its own count. It logs nothing until all are
-  drawn, and then commits once.
+- A survey draws its plan's districts in turn, each for the count that it's missing. It logs nothing
+  until all are drawn, and then commits once.
+- The sample that a `draw` or a `survey` returns has just the count that was asked for, in each
+  district, so a top-up that's run again adds nothing. One that's refused commits nothing.
+- Without `--repeats`, a top-up leaves out just the fields that the sample has picked, in whichever
+  districts they are now.
 
 **The odds.** These suppose that the draw reads a sound list. That the paged list gives such answers
 is proved apart from them, one operation at a time. So is that a district gives the answers of a
 sound list of just its own fields. They then hold for each district of a survey.
 
 - Every draw of a sample is from just the eligible fields, each once, with exact class totals. So
-  without `--repeats` no field is picked twice, and a pick's odds are its listed weight over the
-  list's total, less the earlier picks. It's refused for too few fields just when there are too few.
-- No new sample with `--repeats` has more than 1000000 picks, in all its districts together. Only a
-  larger new one is refused for that, and then nothing is drawn or saved.
+  without `--repeats` no field is picked twice, even by a top-up, and a pick's odds are its listed
+  weight over the list's total, less what the earlier picks weigh in that list now. Unless a read
+  fails first, it's refused for too few fields just when there are too few, and with their count.
+- No sample with `--repeats` is drawn or topped up to more than 1000000 picks, in all its districts
+  together. Only one that would be is refused for that, and then nothing is drawn or saved.
 - A draw chooses its class once, and retries within it, with a fresh roll for each choice. The rolls
   that lead to an eligible field are exactly its weight's share, and none leads to any other field
   (src/odds.stet). That was proved by counting rolls, and the short step from those counts to a
@@ -182,11 +224,12 @@ sound list of just its own fields. They then hold for each district of a survey.
 
 - Kills, power cuts and disk errors at each file operation, and commands that run at once, on a
   simulated machine: a change is whole or absent, the picks and the generator are saved together,
-  and an announced pick stands. That includes moves and surveys. A script also kills the real
-  program.
+  and an announced pick stands. That includes moves, surveys and top-ups. A script also kills the
+  real program.
 - Reading commands, batches and plans, that a batch that's refused or cut short saves nothing, the
   printed tables with their districts, `list`, `check`, `--stats`, and `picks` with no number.
-- That a sample's number answers only to its own request, and which district a refusal names.
+- That a sample's number answers only to its own request, which top-ups are allowed, and which
+  district a refusal names.
 - The generator, xoshiro256**, only by its frequencies, with totals up to 2^63 - 1. The exact odds
   suppose uniform numbers. It isn't cryptographic, so anyone who has the seed or the files can
   foresee the picks.
