@@ -133,7 +133,9 @@ different changes. Remove it, and the list is as it was.
   pages or picks rule it out.
 
 In the last two cases the ledger still refuses any page that's read and doesn't fit the journal, so
-run `check` on a folder that may have been mixed, before you change it.
+run `check` on a folder that may have been mixed, before you change it. See that its counts are your
+list's, too: a journal that holds the whole of another list passes, and the next change keeps only
+that list.
 
 Ten million fields with scattered ids take 450 MB, and about 17 s to load. A change of weight then
 reads about 26 pages and writes 12, and a sample of one reads about 16 and writes 6, each once to
@@ -163,73 +165,75 @@ without `--repeats` reads about two pages for each earlier pick, and takes 5 s a
 
 ## What's proved
 
-**The list and the samples, in their pages.** These proofs are of the real pager, arrays and trees,
-with the longer steps in src/proofs/. Each is about one transaction. It supposes that the store
-begins sound, as a blank one is proved to be, and that the pages that are read are that store's
-(`is_faithful` in src/pager.stet). It says what's true if the step succeeds. That steps do succeed,
-and that the next command reads back what this one committed, are only tested. So is the ledger,
-including how it finds room for its own pages.
+The proofs cover the parts below, each within one command. They suppose that the store begins sound,
+as a blank one is proved to be, and that each page that's read is the one that was saved
+(`is_faithful` in src/pager.stet). Unless a rule speaks of a refusal, it says what's true when a
+step succeeds. It's only tested that steps do succeed, that the next command reads back what this
+one did, and that the answers are printed rightly. The longer proofs are in src/proofs/.
+
+**The list.** The rules for corrections cover lists of under four billion fields.
 
 - Each weight belongs to exactly one class.
-- A paged array acts as a plain list does, with no holes, and a tree finds, puts and removes keys as
-  a plain map does. No page is handed out twice, and no structure changes another's pages.
-- Setting or removing a field keeps every field in its one class, the index right and the class
-  totals exact. It has the effect that was asked for, and changes no other field, no sample and not
-  the generator. This covers lists of under four billion fields. That it's refused only for a total
-  that's too large or a field that isn't there is proved of the same rules, run on plain lists.
+- The arrays and trees in the pages act as plain lists and maps do. None is given a page that's in
+  use, or changes another's pages.
+- Setting or removing a field does what was asked, and changes no other field, no sample and not the
+  generator. Every field stays in its one class, with the index right and the class totals exact.
 - A correction leaves its field in the district that it names, or else where it was, and moves no
-  other field. Each district's list has just the fields that are in it, each once, with their listed
-  weights and exact class totals. This too stops at four billion fields. Adding those up for
-  `districts`, with its `none` line, is only tested, and so is the count in a survey's warning.
-- The search for a sample's number finds every saved sample, with just the picks, odds and plan that
-  were saved, and those of each top-up. A new sample is drawn only after that search has found
-  nothing, and only a top-up adds to one that was found. The picks that were drawn are the ones that
-  are logged and returned, after any earlier ones. Logging them changes no earlier pick and no
-  field.
-- A survey draws its plan's districts in turn, each for the count that it's missing. It logs nothing
-  until all are drawn, and then commits once.
-- The sample that a `draw` or a `survey` returns has just the count that was asked for, in each
-  district, so a top-up that's run again adds nothing. One that's refused commits nothing.
+  other field. Each district has just its own fields, each once, with their listed weights and exact
+  class totals.
+- Leaving aside the limits on districts, a correction is refused only for a total that's too large
+  or a field that isn't there. This is proved of the same code run on plain lists, and not on pages.
+
+**The samples.**
+
+- A saved sample is always found by its number, with just the picks, odds and plan that were saved,
+  top-ups included. It's never drawn again, and only a top-up adds to it.
+- The picks that were drawn are the ones that are saved and returned, after any earlier ones. Saving
+  them changes no earlier pick and no field.
+- A sample ends with just the count that was asked for, in each district, so a top-up that's run
+  again adds nothing. A survey saves all its districts in one commit.
+- A refused draw, survey or top-up saves nothing.
 - Without `--repeats`, a top-up leaves out just the fields that the sample has picked, in whichever
   districts they are now.
-
-**The odds.** These suppose that the draw reads a sound list. That the paged list gives such answers
-is proved apart from them, one operation at a time. So is that a district gives the answers of a
-sound list of just its own fields. They then hold for each district of a survey.
-
-- Every draw of a sample is from just the eligible fields, each once, with exact class totals. So
-  without `--repeats` no field is picked twice, even by a top-up, and a pick's odds are its listed
-  weight over the list's total, less what the earlier picks weigh in that list now. Unless a read
-  fails first, it's refused for too few fields just when there are too few, and with their count.
 - No sample with `--repeats` is drawn or topped up to more than 1000000 picks, in all its districts
-  together. Only one that would be is refused for that, and then nothing is drawn or saved.
-- A draw chooses its class once, and retries within it, with a fresh roll for each choice. The rolls
-  that lead to an eligible field are exactly its weight's share, and none leads to any other field
-  (src/odds.stet). That was proved by counting rolls, and the short step from those counts to a
-  chance is argued in that file's first comment.
+  together. No smaller one is refused for that.
+
+**The odds.** These are proved of a draw from any sound list, with uniform random numbers. The whole
+list and each district are proved to be such lists. That a command hands the draw the right one is
+only tested, and so is that a survey picks no field for another district.
+
+- Each pick is an eligible field, and its odds are its weight over the total of the fields that are
+  still eligible. Without `--repeats` no field is picked twice, even by a top-up.
+- Those odds are its exact chance. What's proved is that the random numbers that lead to a field are
+  just its weight's share of them. The short step from that count to a chance is argued at the top
+  of src/odds.stet.
+- A draw is refused for too few fields just when there are too few, unless a read fails first.
 
 **The order of a commit.**
 
-- Nothing is printed after a draw until a journal has been saved.
-- The store journals every page that it's given, along with any that an earlier commit left. It
-  touches the file of pages only after the journal is saved, and writes only those pages, each in
-  its own place. It removes the journal only after it has written them all, and then synced the
-  file. The journal's bytes, and that the pager gives the store all its changes, are only tested.
-- The rule for whose a journal is: each unfinished commit keeps all the versions of page 0 that the
-  last one allowed, and adds its own. It adds no other, unless an earlier build began the run. That
-  commands save those versions, read them back and follow the rule is only tested.
-- A store's files are only reached through an open folder, and never by their paths.
+- No new pick is printed until a journal has been saved.
+- The journal has every page that the store was given, and any that an earlier commit left. Only
+  after it's saved are those pages written to `pages`, each in its own place. It's removed only
+  after they have all been written and synced. The journal's bytes, and that the store is given all
+  of a command's changes, are only tested.
+- The rule for whose a journal is accepts every page 0 that its own file could have, however many
+  commits in a row were unfinished. It accepts no other, unless an earlier build left the first of
+  those. That commands follow this rule is only tested.
+- A store's files are only reached through its open folder, and never by their paths.
 
 ## What's only tested, or checked at run time
 
 - Kills, power cuts and disk errors at each file operation, and commands that run at once, on a
-  simulated machine: a change is whole or absent, the picks and the generator are saved together,
-  and an announced pick stands. That includes moves, surveys and top-ups. A script also kills the
-  real program.
+  simulated machine: a change is whole or absent, and an announced pick stands. That includes
+  moves, surveys and top-ups. A script also kills the real program.
+- That a `draw` saves the generator's new state with its picks, so that the next sample gets fresh
+  random numbers. A survey does so too, but no proof or test would notice if it didn't.
 - Reading commands, batches and plans, that a batch that's refused or cut short saves nothing, the
-  printed tables with their districts, `list`, `check`, `--stats`, and `picks` with no number.
-- That a sample's number answers only to its own request, which top-ups are allowed, and which
-  district a refusal names.
+  printed tables with their districts, `list`, `districts`, `check`, `--stats`, `picks` with no
+  number, and the count in a survey's warning.
+- That a sample's number answers only to its own request, and which top-ups are allowed. The proved
+  rules on repeats rely on this, since a top-up mustn't change `--repeats`.
+- The district and the count that a survey's refusal gives.
 - The generator, xoshiro256**, only by its frequencies, with totals up to 2^63 - 1. The exact odds
   suppose uniform numbers. It isn't cryptographic, so anyone who has the seed or the files can
   foresee the picks.
@@ -238,10 +242,10 @@ sound list of just its own fields. They then hold for each district of a survey.
 - That a folder of each earlier format keeps its list, its picks and its generator. A new format
   should add its own folder to src/saved_folders/.
 - Each page is checked whenever it's read, against its own checksum and against the ledger. The
-  ledger itself is only tested, by putting old pages back. The checksums have 32 bits, so they guard
-  against accidents, and not against tampering. If both page 0 and the ledger's root are put back,
-  the store looks as it did then until a newer page is read, so a draw can print the old odds.
-  Nothing can tell that a whole folder is an old copy.
+  ledger itself is only tested, by putting old pages back, and so is how it finds room for its own
+  pages. The checksums have 32 bits, so they guard against accidents, and not against tampering. If
+  both page 0 and the ledger's root are put back, the store looks as it did then until a newer page
+  is read, so a draw can print the old odds. Nothing can tell that a whole folder is an old copy.
 - That a journal is believed just beside its own pages, by mixing the files of two lists, of a list
   and its copy, and of each two moments of a list's history. That a list's own is always finished,
   by generated runs of kills, power cuts, disk errors and full disks.
