@@ -50,3 +50,53 @@ The program gets each of these right. They were found by making the slip in a sc
   `stet test --thorough` and the scripts passed. For a `draw`, tests catch it and claims don't.
 - The claims of `find_or_survey` were also still proved when each district was drawn from the whole
   list, and when a refusal gave the wrong count of fields. Tests catch both.
+
+## 2027-01-09, at 398771a
+
+**No bug was found.** This review looked where the one above didn't, using the `stet release` build:
+
+- 240 random upgrades through real builds of all six formats, with 9,300 commands, 4,100 kills, and
+  disk errors, full disks and unsynced writes lost or torn. After each command, the list and the
+  picks matched a twin that had no faults. An older build either refused the folder or kept it
+  whole. Also 1100 unfinished commits in a row, and the files that a killed commit leaves behind.
+- Rule 6 on ten million fields, and on five million in 3000 districts: new, after heavy turnover, and
+  with 99% removed. A correction read at most 30 pages and wrote 14, or 59 and 30 with districts.
+  A change of weight among the ten million averaged 27 and 11 at worst.
+- Nine patterns of ids and districts, such as falling ones and multiples of 2^44, on 400,000 fields.
+  No command took over 6 s. With 110 samples of a million picks, `picks` printed 4.7 GB in 37 s.
+- That picks are independent between a survey's districts, between successive surveys, and between
+  neighboring seeds, by their frequencies in pairs.
+- Odd paths and orders of options, signals while a batch is read, read errors, terminals, sockets,
+  non-blocking pipes and UTF-16. Six `init`s at once. `pages` replaced, cut or removed during a
+  draw, which later commands reported as damage.
+
+### For the owner to decide
+
+Each of these was seen, and could hurt a user, but breaks no rule in SPEC.md, README.md or NOTES.md.
+The worst is first.
+
+1. **A batch line with a blank weight takes its district for its weight.** `set<TAB>7<TAB><TAB>5`,
+   as a spreadsheet with an empty cell gives, exits with 0 and lists field 7 with weight 5 and no
+   district. Likewise `set 8 1 200`, meant as 1200, gives weight 1 in district 200. Should an empty
+   column between tabs be refused?
+2. **A survey that's killed can lose its warning for good.** Apply `set 1 10 5` and `set 2 9000`, and
+   kill `survey 1`, with the plan `5 1`, once its journal is saved. Run again, as README.md advises,
+   it prints the pick and exits with 0, and never says that field 2 was left out. NOTES.md says that
+   printing again doesn't warn. Should the count be saved with the sample?
+3. **A backup that's taken while corrections run is damaged, and no document warns of it.** With a
+   million fields and a `set` every 50 ms, `cp -r farm backup` exited with 0 in all 20 tries, and
+   `check` on the copy with 4. All 20 were sound with `flock -s farm cp -r farm backup`. Should
+   README.md give that command?
+4. **Readers that overlap can keep a change out for as long as they go on.** With a million fields
+   and three loops of `check`, or of `list --districts`, a `set` that takes 2 ms alone was still
+   waiting after 180 s. Four loops of `list` held it for 95 s. Even a `draw` that only prints a saved
+   sample waits. NOTES.md says that changes wait as long as it takes. Should they go ahead of
+   readers that come later?
+5. **A stranger's journal from an earlier build is drawn from** (README.md's third limit). With a
+   build of format 2 or 3 and seed 1, give `north` `set 3 50`, `set 3 51`, and a `set 3 52` that's
+   killed once its journal is saved. Give `south` `set 7 40`, and copy its `pages` into `north`.
+   Today's `draw 1 1` there exits with 0 and announces field 3 at 52/52. `check` exits with 4.
+6. **A damaged journal has no documented way out, and removing it can undo an announced pick.** On a
+   full disk, `draw 1 1` announced field 2 and left its journal. With one byte of that changed,
+   commands exit with 4. Once it's removed, which NOTES.md advises against, `check` passes and the
+   sample is gone: after `set 4 500`, `draw 1 1` announced field 4. What should the user do?
