@@ -236,6 +236,34 @@ test "wherever a batch stops, only whole lines are made, or else nothing is" wit
   })
 }
 
+fn empty_column(line: Int) -> CommandResult {
+  failure(1, "line {line}: a column is empty, since there's more than one tab between two words")
+}
+
+test "an empty cell is refused, and tabs around a line's words aren't" with scenarios {
+  scenarios.run(main, autostart: false, () => {
+    _ = farm("init --seed 1")
+    batch = "set\t3\t50\t5\nset 7\t40\t5\t\t\r\n\t\t\t\n#\t\tthe east\n\t\tset\t9 \t 25\t5\n"
+      + "set  15  8  5\nset\t12\t10\t5\nset\t12\t10\t\n"
+    expect farm("apply", input: batch) == ""
+
+    before = pages_of_farm()
+    expect run_command("farm apply", input: "set\t3\t51\t5\nset\t7\t\t5\n") == empty_column(2)
+    scenarios.write_file("batch", "set\t \t4000\t5\n")
+    expect run_command("farm apply batch") == empty_column(1)
+    expect run_command("farm survey 1", input: "5\t\t2\n") == empty_column(1)
+    expect pages_of_farm() == before
+
+    expect farm("survey 1", input: "5\t3\t\n")
+      == survey_heading + "1\t1\t7\t40/133\t5\n1\t2\t9\t25/93\t5\n1\t3\t12\t10/68\t5\n"
+    expect farm("survey 002", input: "5 3\n")
+      == survey_heading + "2\t1\t3\t50/133\t5\n2\t2\t15\t8/83\t5\n2\t3\t7\t40/75\t5\n"
+
+    // Spaces can't show an empty column, or that one number was meant.
+    expect farm("apply", input: "set 8 1 200\n") == "" and farm("get 8 --districts") == "1\t200\n"
+  })
+}
+
 const heading = "sample\tdraw\tfield\todds\n"
 
 test "a sample lists each draw's odds, among the fields that were still eligible" with scenarios {
