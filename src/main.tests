@@ -264,6 +264,37 @@ test "an empty cell is refused, and tabs around a line's words aren't" with scen
   })
 }
 
+table Padding | text: Str {
+  bare        | ""
+  space       | " "
+  form_feed   | " \u{c}"
+}
+
+// A spreadsheet's row. Each cell is filled or empty.
+type Row = List<(Bool, Padding)> where it.size <= 6
+
+test "a row's words are read in their own columns, or it's refused" (row: Row) with scenarios {
+  (command, words) =
+    each(("apply", "set 7 5 20 1 1"), ("apply", "remove 7 3 1 1 1"), ("survey 1", "5 2 1 1 1 1"))
+  columns = List.filled_by(row.size, at => at).filter(at => row[at].0)
+  filled = words.words().list()[..columns.size]
+  var cells = row.map(((_, padding)) => "{padding.text}")
+  for at, column in columns { cells[column].add(filled[at] + row[column].1.text) }
+
+  with_districted_farm(() => {
+    result = run_command("farm {command}", input: "#\t\t7\n" + cells.join("\t") + "\n")
+    if columns.is_empty() or columns[columns.size - 1] - columns[0] < columns.size {
+      expect result == run_command("twin {command}", input: "\n" + filled.join(" ") + "\n")
+    } else {
+      expect result == empty_column(2)
+    }
+
+    for report in ["list --districts", "picks"] {
+      expect farm(report) == run_command("twin {report}").stdout
+    }
+  })
+}
+
 const heading = "sample\tdraw\tfield\todds\n"
 
 test "a sample lists each draw's odds, among the fields that were still eligible" with scenarios {
