@@ -46,6 +46,7 @@
 15. A top-up is saved whole or not at all. Running it again, even after a kill, never makes the
     sample larger than was asked.
 16. A refused top-up changes nothing, and uses up no random numbers.
+17. An empty column between tabs never lets a number slide into another's place.
 
 ## Other rules
 
@@ -81,8 +82,8 @@
 - A batch's lines take effect in order. Blank lines, and those that begin with `#`, are skipped.
   A batch with a CR in the middle of a line is refused. A byte-order mark at the start isn't part of
   a line, so a batch that has nothing else is empty.
-- A batch is read to its end before it's tried, so a line that's unreadable or cut short is reported
-  ahead of an earlier one that the list would refuse.
+- A batch is read to its end before it's tried, so a line that's unreadable, cut short or has an
+  empty column is reported ahead of an earlier one that the list would refuse.
 - Commands that change the list take turns, and wait for as long as that takes.
 - A command keeps to the folder that it opened, even if that's renamed. The folder may be a link,
   but the files in it may not.

@@ -38,6 +38,11 @@ Every line of a batch has to end with LF or CR LF, even a last one that's a comm
 Otherwise the batch may have been cut short, and is refused. There's no end marker, so a cut exactly
 between two lines can't be noticed, and the lines before it are made.
 
+A line's words are parted by spaces or tabs. A line with more than one tab between two words is
+refused, even with spaces among the tabs, since that's a spreadsheet's empty cell. Tabs before the
+first word or after the last are fine. Spaces can't show a missing or a split number, so
+`set 8 1 200` is weight 1 in district 200, and never 1200.
+
 The exit code is 1 if the request was refused, 2 for a wrong command line, 3 if a file or the output
 failed, and 4 if the store is damaged. After a kill or a 3, the change was made whole or not at all,
 so just run the `draw` or the `survey` again to get its picks.
@@ -59,10 +64,10 @@ A field is in one district or in none. Without DISTRICT, `set` leaves a listed f
     2028	2	3	50/50	5
     2028	3	15	8/33	20
 
-Each line of a plan is `DISTRICT COUNT`, with comments, blank lines and endings as in a batch. The
-districts are drawn in rising order, and a pick's odds are out of its own district's eligible total.
-If a district has too few eligible fields, the whole survey is refused. `survey` and `draw` share
-their sample numbers, and the same plan in any order prints the saved sample again.
+Each line of a plan is `DISTRICT COUNT`, with tabs, comments, blank lines and endings as in a batch.
+The districts are drawn in rising order, and a pick's odds are out of its own district's eligible
+total. If a district has too few eligible fields, the whole survey is refused. `survey` and `draw`
+share their sample numbers, and the same plan in any order prints the saved sample again.
 
 `--districts` adds a last column with the district, or `none`. For `picks` it's the district that
 the pick was drawn from at the time, or `all` for a `draw`, which still covers the whole list.

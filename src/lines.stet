@@ -1,5 +1,6 @@
 // The lines of a batch or a plan. One that's blank or begins with # is skipped. Every line ends
-// with LF or CR LF, so that one that was cut short can be told.
+// with LF or CR LF, so that one that was cut short can be told. Two words have at most one tab
+// between them, so that a spreadsheet's empty cell can't shift the words after it.
 import ./classes { Whole }
 import ./districts { District }
 import ./fields { NoSuchField, TooHeavy }
@@ -8,6 +9,7 @@ pub type Problem =
   | unreadable
   | bare_cr
   | no_ending
+  | empty_column
   | no_such_field(NoSuchField)
   | too_heavy(TooHeavy)
   | over_capacity
@@ -29,5 +31,10 @@ pub fn words_of(number: Int, bytes: [u8], is_ended: Bool) -> List<[u8]>? {
   if text.trim().has('\r') { fail BadLine { number, problem: :bare_cr } }
 
   words = text.words().list()
-  if words.is_empty() or words[0].starts_with("#") { none } else { words }
+  if words.is_empty() or words[0].starts_with("#") { return none }
+  if text.trim().split('\t').any(column => column.trim().is_empty()) {
+    fail BadLine { number, problem: :empty_column }
+  }
+
+  words
 }

@@ -227,6 +227,7 @@ fn describe(problem: Problem) -> Text {
       "expected `set FIELD WEIGHT [DISTRICT]` or `remove FIELD`, with whole numbers below 2^63"
     :bare_cr => "a line has to end with LF or CR LF, and not with CR alone"
     :no_ending => "it has no line ending (LF or CR LF), and may have been cut short"
+    :empty_column => "a column is empty, since there's more than one tab between two words"
     :no_such_field(missing) => "there's no field {missing.id}"
     :too_heavy(_) => "the total weight would be above {Int.max_value()}"
     :over_capacity =>
