@@ -788,6 +788,37 @@ test "an earlier build's journal is refused if it would undo a draw, or change t
   })
 }
 
+test "a smaller list's journal is refused beside a damaged page 0, and the list's own mends it"
+    with scenarios {
+  scenarios.run(main, autostart: false, () => {
+    _ = farm("init --seed 1")
+    blank = pages_of_farm()
+    _ = farm("apply", input: "set 8 100\n")
+    stranger = journal_between(blank, pages_of_farm())
+
+    scenarios.remove_file("farm/pages")
+    _ = farm("init --seed 1")
+    _ = farm("apply", input: List.filled_by(3000, id => "set {id} {1 + id}\n").join(""))
+    before = pages_of_farm()
+    announced = farm("draw 1 1")
+    var pages = pages_of_farm()
+    own = journal_between(before, pages)
+    pages[100] ^= 1
+    scenarios.write_file("farm/pages", pages)
+
+    scenarios.write_file("farm/journal", stranger)
+    for command in ["check", "draw 1 1", "list", "picks", "set 7 41", "apply"] {
+      expect run_command("farm {command}") == failure(4, other_journal)
+    }
+
+    expect pages_of_farm() == pages and scenarios.read_file_bytes("farm/journal") == stranger
+
+    scenarios.write_file("farm/journal", own)
+    expect farm("apply") == "" and scenarios.read_file_bytes("farm/journal") is none
+    expect farm("draw 1 1") == announced and farm("check").contains("\n3000\t")
+  })
+}
+
 test "a list that has lost its file of pages is damaged" with scenarios {
   with_farm(() => {
     before = pages_of_farm()
