@@ -90,6 +90,12 @@ pub fn open(folder: Path, access: store.Access, room: Int = page_words) -> Pager
     result.room == room and if result.is_blank() { result.is_sound() }
   }
 
+  // Whatever a journal says, the list has at least as many pages as its file.
+  claim if succeeds {
+    io.File.size returned _
+      and every io.File.size(_) returned size { size / page.page_bytes <= result.page_count }
+  }
+
   var opened = store.open(folder, access)
   words = opened.read(0)
   latest = header.read(words)

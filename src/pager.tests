@@ -154,11 +154,9 @@ fn Folder.commit(edit self, name: Str, commits: [(Number, Stop)]) {
   }
 }
 
-test "a journal is believed just beside the pages that it was written for" (
-  shared: Commits,
-  only_north: Commits,
-  only_south: Commits,
-) {
+// Leaves north's journal in south, which is another list or a copy. Returns whether it was written
+// for the pages there.
+fn mix_folders(shared: Commits, only_north: Commits, only_south: [(Number, Stop)]) -> Bool {
   var north = Folder { history: [1] }, south = Folder { history: [2] }
   create("north", [])
   north.commit("north", shared)
@@ -172,19 +170,59 @@ test "a journal is believed just beside the pages that it was written for" (
 
   north.commit("north", only_north + [(1, each(Stop.after_pages, :before_pages))])
   south.commit("south", only_south)
-  (pages, journal) = (io.read("south/pages"), io.read("north/journal"))
-  Fs.files["south/journal"] = journal
+  Fs.files["south/journal"] = io.read("north/journal")
+  south.written >= north.finished and north.history.starts_with(south.history[..south.written])
+}
 
-  if south.written >= north.finished and north.history.starts_with(south.history[..south.written]) {
-    expect saved_number("south") == 1
-    save_number("south", 7)
-    expect saved_number("south") == 7 and not io.exists("south/journal")
+fn expect_journal_finished() {
+  expect saved_number("south") == 1
+  save_number("south", 7)
+  expect saved_number("south") == 7 and not io.exists("south/journal")
+}
+
+fn expect_journal_refused() {
+  (pages, journal) = (io.read("south/pages"), io.read("south/journal"))
+  var complaint = ""
+  save_number("south", 7) catch Damaged(damage) { complaint = damage.what }
+  expect complaint.starts_with("its journal doesn't belong with these pages")
+  expect io.read("south/pages") == pages and io.read("south/journal") == journal
+}
+
+test "a journal is believed just beside the pages that it was written for" (
+  shared: Commits,
+  only_north: Commits,
+  only_south: Commits,
+) {
+  belongs = mix_folders(shared, only_north, only_south)
+  if belongs { expect_journal_finished() } else { expect_journal_refused() }
+}
+
+test "whatever page 0 holds, no journal leaves a list with fewer pages" (
+  shared: Commits,
+  only_north: Commits,
+  only_south: Commits,
+) {
+  // Each commit adds a page, and generated ones seldom leave south the larger.
+  belongs = mix_folders(shared, only_north, only_south + List.filled(each(2, 0), (2, Stop.at_end)))
+  var pages = io.read("south/pages")
+  is_torn = each(true, false)
+  if is_torn {
+    pages[100] ^= 1
   } else {
-    var complaint = ""
-    save_number("south", 7) catch Damaged(damage) { complaint = damage.what }
-    expect complaint.starts_with("its journal doesn't belong with these pages")
-    expect io.read("south/pages") == pages and io.read("south/journal") == journal
+    pages[..page.page_bytes].copy_from(io.read("north/pages")[..page.page_bytes])
   }
+
+  Fs.files["south/pages"] = pages
+  if open("north", :reading).page_count < pages.size / page.page_bytes {
+    expect_journal_refused()
+  } else if belongs and is_torn {
+    expect_journal_finished()
+  } else {
+    // Nothing need show that the journal is a stranger's.
+    _ = open("south", :writing).commit([]) catch Damaged(_) { Traffic {} }
+  }
+
+  expect io.read("south/pages").size >= pages.size
 }
 
 test "a run of commits that outgrows the journal's heading still knows each of its own" {
