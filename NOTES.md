@@ -47,6 +47,7 @@
     sample larger than was asked.
 16. A refused top-up changes nothing, and uses up no random numbers.
 17. An empty column between tabs never lets a number slide into another's place.
+18. No command leaves a list with fewer pages than it had.
 
 ## Other rules
 
@@ -95,7 +96,7 @@
 - Beside a journal that doesn't belong, every command that opens the list exits with 4, prints
   nothing on standard output, and changes neither file.
 - A journal doesn't take the permissions of `pages`. To keep a list private, protect its folder.
-- The file of pages never shrinks. Freed pages are used again.
+- Freed pages are used again.
 - A command reports damage only in the pages that it needs. `check` reads them all.
 - A folder from before the ledger is read whole by every command, until its first change or new
   sample saves a ledger.

@@ -125,9 +125,11 @@ and `fielddraw DIR apply < /dev/null` is enough for that.
 Page 0 has a digest of the page 0 before it, going back to a random number that `init` chose. A
 journal knows each page 0 that its own file could have, and beside any other it's refused as damage
 (src/lineage.stet). That covers an old journal, another list's, and one from a copy that has had
-different changes. Remove it, and the list is as it was.
+different changes. A journal for a list with fewer pages than `pages` has is refused too, even if
+page 0 is damaged. Remove it, and the list is as it was.
 
-**The limit.** A journal is believed where the file's page 0 can't show whose it is:
+**The limit.** A journal for a list with at least as many pages as `pages` has is believed where the
+file's page 0 can't show whose it is:
 
 - That page is one that it was written for, as in a copy whose pages have had no changes of their
   own, or just the same ones. Two lists that earlier builds made with one seed and the same changes
@@ -139,8 +141,8 @@ different changes. Remove it, and the list is as it was.
 
 In the last two cases the ledger still refuses any page that's read and doesn't fit the journal, so
 run `check` on a folder that may have been mixed, before you change it. See that its counts are your
-list's, too: a journal that holds the whole of another list passes, and the next change keeps only
-that list.
+list's, too: a journal that holds the whole of another list, with as many pages or more, passes, and
+the next change keeps only that list.
 
 Ten million fields with scattered ids take 450 MB, and about 17 s to load. A change of weight then
 reads about 26 pages and writes 12, and a sample of one reads about 16 and writes 6, each once to
@@ -224,6 +226,8 @@ only tested, and so is that a survey picks no field for another district.
 - The rule for whose a journal is accepts every page 0 that its own file could have, however many
   commits in a row were unfinished. It accepts no other, unless an earlier build left the first of
   those. That commands follow this rule is only tested.
+- Whatever its journal says, a list isn't opened with fewer pages than its file has. That a command
+  then leaves it with no fewer is only tested.
 - A store's files are only reached through its open folder, and never by their paths.
 
 ## What's only tested, or checked at run time
@@ -253,4 +257,4 @@ only tested, and so is that a survey picks no field for another district.
   is read, so a draw can print the old odds. Nothing can tell that a whole folder is an old copy.
 - That a journal is believed just beside its own pages, by mixing the files of two lists, of a list
   and its copy, and of each two moments of a list's history. That a list's own is always finished,
-  by generated runs of kills, power cuts, disk errors and full disks.
+  even beside a torn page 0, by generated runs of kills, power cuts, disk errors and full disks.

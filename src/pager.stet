@@ -105,7 +105,7 @@ pub fn open(folder: Path, access: store.Access, room: Int = page_words) -> Pager
     Lineage { latest }
   }
 
-  // A power cut can tear the file's page 0, and then the journal has to be believed.
+  // A power cut can tear the file's page 0, and then it can't show whose the journal is.
   var replaced_catalog: List<Int>? = none
   if opened.read_replaced(0) is some(replaced) {
     in_file = header.read(replaced)
@@ -115,6 +115,9 @@ pub fn open(folder: Path, access: store.Access, room: Int = page_words) -> Pager
 
     replaced_catalog = replaced[in_file.size..]
   }
+
+  // A list never shrinks, and its file only grows once a journal has the new pages.
+  if opened.page_count() < opened.found_count { fail stray_journal() }
 
   // Another list's journal may expect a longer file, so it has to be ruled out first.
   opened.check_size()

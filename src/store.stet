@@ -21,6 +21,8 @@ pub type Store {
   folder: io.Folder,
   lock: io.Lock,
   file: io.File,
+  // How many whole pages the file had when it was opened.
+  pub readonly found_count: Int,
   // How many pages the file had when it was last synced.
   pub readonly settled_count: Int,
   // Pages that are committed, and may not have reached the file.
@@ -42,6 +44,11 @@ pub fn create(path: Path, first_page: [Int]) {
 // Waits for its turn. Readers share the folder, and a writer has it alone until the Store is
 // dropped.
 pub fn open(path: Path, access: Access) -> Store {
+  claim if succeeds {
+    io.File.size returned _
+      and every io.File.size(_) returned size { size / page_bytes == result.found_count }
+  }
+
   folder = open_folder(path, access) catch io.Error { reason: :missing | :not_folder, .. } {
     fail FolderError.has_no_list
   }
@@ -54,7 +61,8 @@ pub fn open(path: Path, access: Access) -> Store {
     :writing => folder.open_to_write("pages", create: false, durable: false)
   }
 
-  var store = Store { folder, lock, settled_count: file.size() / page_bytes, file, journal: Map() }
+  found_count = file.size() / page_bytes
+  var store = Store { folder, lock, file, found_count, settled_count: found_count, journal: Map() }
   if store.folder.exists("journal") { store.read_journal() }
   store
 }
@@ -93,9 +101,7 @@ pub fn Store.has_journal(self) -> Bool { not @journal.is_empty() }
 
 // Fails if the file has fewer pages than the journal relies on.
 pub fn Store.check_size(self) {
-  if @file.size() / page_bytes < @settled_count {
-    fail Damaged { what: "the file of pages is cut short" }
-  }
+  if @found_count < @settled_count { fail Damaged { what: "the file of pages is cut short" } }
 }
 
 // Returns the page's number, its words and its checksum.
