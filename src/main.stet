@@ -103,6 +103,10 @@ claim never uses files except [
   read_lines,
 ]
 
+// Only these two change a file in place, and so in every folder that has a hard link to it.
+claim never uses io.File.write_at except [store.Store.settle]
+claim never uses io.File.resize except [store.Store.settle]
+
 claim never uses Stdout except [io.with_stdout, cli.read, cli.report]
 
 data Outcome { output: Text, traffic: Traffic, warning: Text? = none }

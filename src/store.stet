@@ -4,6 +4,7 @@
 // `journal`, which appears whole or not at all, and that is the moment when it takes effect. It
 // then copies them into `pages`, and removes the journal. If it's stopped on the way, readers
 // prefer the journal's pages to the file's, and the next commit takes them into its own journal.
+import file_details
 import io
 import ./page { Damaged, Page, page_bytes, page_words }
 
@@ -184,6 +185,13 @@ spec fn is_written(number: Int) -> Bool {
   any io.File.write_at(_, at, _) returned _ { at == number * page_bytes }
 }
 
+// When it was last looked at, the file had no other name.
+spec fn is_unshared(file: io.File) -> Bool {
+  last file_details.metadata_of<io.File>(seen) returned found
+    and seen.name == file.name
+    and found.links <= 1
+}
+
 // Copies the journal's pages into the file.
 fn Store.settle(edit self) {
   // Each write is of one of the journal's pages, to its own place in the file.
@@ -200,6 +208,10 @@ fn Store.settle(edit self) {
 
   claim before io.File.sync(file) { file.name == (old @file).name }
   claim before io.File.write_at(_, _, _) { io.File.sync never called }
+
+  // No other folder's list is changed.
+  claim before io.File.write_at(file, _, _) { is_unshared(file) }
+  claim before io.File.resize(file, _) { is_unshared(file) }
 
   // Nothing that's been written or settled is cut off, and nothing else touches the file.
   claim before io.File.resize(_, size) {

@@ -128,6 +128,47 @@ test "a commit goes to the folder that was opened, even if another has taken its
   expect new.read(0) == [7] and moved.read(0) == [2]
 }
 
+fn files_in(folder: Str) -> List<(Text, List<u8>)> {
+  io.list_names("./{folder}").map(name => (name, io.read("./{folder}/{name}")))
+}
+
+// Does what `cp -al` does, and returns the copy's files.
+fn link_to_backup() -> List<(Text, List<u8>)> {
+  io.make_folders("backup")
+  for name in io.list_names("list") { file_details.make_hard_link("list/{name}", "backup/{name}") }
+  files_in("backup")
+}
+
+type Step = open | commit | settle
+
+test "whenever a folder is copied by hard links, no later step changes either folder" {
+  create("list", [0])
+  if each(false, true) { FileControl.remove_in.answer_next(:failed(:denied)) }
+  commit_version(1)
+
+  var copied = List<(Text, List<u8>)>()
+  match each(Step.all) {
+    :open => {
+      copied = link_to_backup()
+      commit_version(2) catch _ {}
+    }
+    :commit => {
+      var store = open("list", :writing)
+      copied = link_to_backup()
+      store.commit(version_pages(2)) catch _ {}
+    }
+    :settle => {
+      var store = open("list", :writing)
+      store.journal = version_pages(2)
+      store.save_journal()
+      copied = link_to_backup()
+      store.settle() catch _ {}
+    }
+  }
+
+  expect files_in("backup") == copied and files_in("list") == copied
+}
+
 test "a list that's made in a folder that was never synced survives a power cut" {
   io.make_folders("list", durable: false)
   create("list", [0])
