@@ -48,6 +48,8 @@
 16. A refused top-up changes nothing, and uses up no random numbers.
 17. An empty column between tabs never lets a number slide into another's place.
 18. No command leaves a list with fewer pages than it had.
+19. No command changes the list in another folder, within the limit on hard links that README.md
+    gives.
 
 ## Other rules
 
@@ -87,7 +89,10 @@
   empty column is reported ahead of an earlier one that the list would refuse.
 - Commands that change the list take turns, and wait for as long as that takes.
 - A command keeps to the folder that it opened, even if that's renamed. The folder may be a link,
-  but the files in it may not.
+  but the files in it may not be symbolic links.
+- A hard link to `pages` is reported after a wrong command line, batch line or plan, and ahead of
+  anything that's wrong with the request, the pages or the journal. One that's made just after a
+  change's journal is saved leaves the change there, with a warning, as a full disk does.
 - A change has succeeded once its journal is saved. If the pages then can't be written, as on a full
   disk, the command warns and exits with 0, and the next change finishes the work. That needs room
   for a second copy of the journal, and until then every command reads the whole journal.

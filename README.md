@@ -99,6 +99,24 @@ again. From then on the sample answers to its new count or plan alone.
 A top-up is refused if the sample hasn't been drawn, would shrink, came from the other command or
 had `--repeats` the other way, or if too few fields are left for the missing picks.
 
+### A backup
+
+Copy the whole folder to a new place, under the list's lock. Corrections then wait for the copy,
+where a plain `cp -r` can catch one halfway and give a damaged backup.
+
+    $ flock -s farm cp -r farm backup
+
+A copy by hard links, as from `cp -al`, is no backup, since both folders have the same file. While
+`pages` has more than one hard link, `set`, `remove`, `apply`, `draw` and `survey` exit with 3 and
+change nothing, even for a sample that has been drawn. `picks` and the other commands that only read
+still work. To part the two folders, give one of them a file of its own:
+
+    $ flock backup sh -c 'cp -p backup/pages backup/new && sync backup/new && mv backup/new backup/pages'
+
+Then run `check` on both, if an earlier build may have changed either. A change looks for links up
+to the moment when it starts to write `pages`, so a link that's made during those writes shares the
+rest of them.
+
 ## How it works
 
 Weights from 2^(k-1) to 2^k - 1 make up class k. Each class is an array of records with no holes
@@ -228,6 +246,8 @@ only tested, and so is that a survey picks no field for another district.
   those. That commands follow this rule is only tested.
 - Whatever its journal says, a list isn't opened with fewer pages than its file has. That a command
   then leaves it with no fewer is only tested.
+- `pages` is only written or cut in place after it has been seen to have no other hard link. That a
+  command is refused for one, and saves no journal, is only tested.
 - A store's files are only reached through its open folder, and never by their paths.
 
 ## What's only tested, or checked at run time

@@ -3,6 +3,7 @@
 // Each run is one transaction. Its output is gathered first, and printed only once the transaction
 // is committed and the lock is released, so a slow reader holds nobody up.
 import cli
+import file_details
 import io
 import system
 import ./audit
@@ -19,7 +20,7 @@ import ./reports
 import ./samples {
   AlreadyDrawn, NoSuchSample, TooFewInDistrict, TooManyPicks, WouldShrink, max_picks_with_repeats,
 }
-import ./store { FolderError, Traffic }
+import ./store { FolderError, HardLinked, Traffic }
 import ./survey
 import ./pager
 
@@ -84,6 +85,7 @@ claim never uses store.Store.read_replaced except [pager.open]
 
 // A store's files are only reached through its open folder. Its path may come to name another one.
 claim never uses files except [
+  file_details.metadata_of,
   io.Folder.open_or_create,
   io.Folder.open_to_edit,
   io.Folder.open_to_read,
@@ -287,6 +289,7 @@ fn main() -> u8 {
       AlreadyDrawn(drawn) => complain(refused, already_drawn(drawn))
       WouldShrink(shrink) => complain(refused, would_shrink(shrink))
       Damaged(damage) => complain(damaged, "{name} is damaged: {damage.what}")
+      HardLinked(linked) => complain(io_failed, "{linked}")
       io.Error(error) => complain(io_failed, "{error.unquoted()}")
     }
   }

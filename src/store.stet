@@ -15,6 +15,16 @@ const heading_number = -1
 pub type Access = reading | writing
 pub type FolderError = has_no_list | has_list
 
+// The file has another name, perhaps in a folder with a lock and a journal of its own.
+pub data HardLinked { name: Text }
+
+pub HardLinked is Shown {
+  fn text(self) -> Text {
+    "{@name} has more than one hard link, so a change would reach another folder too;"
+      + " replace it with a copy"
+  }
+}
+
 // How many pages were read from the files, and how many were committed.
 pub data Traffic { pages_read: Int = 0, pages_written: Int = 0 }
 
@@ -62,6 +72,7 @@ pub fn open(path: Path, access: Access) -> Store {
     :writing => folder.open_to_write("pages", create: false, durable: false)
   }
 
+  if access is :writing { check_unshared(file) }
   found_count = file.size() / page_bytes
   var store = Store { folder, lock, file, found_count, settled_count: found_count, journal: Map() }
   if store.folder.exists("journal") { store.read_journal() }
@@ -73,6 +84,11 @@ fn open_folder(path: Path, access: Access) -> io.Folder {
     :reading => io.Folder.open_to_read(path)
     :writing => io.Folder.open_to_edit(path)
   }
+}
+
+// A link can be made without the lock, so each step of a change looks again.
+fn check_unshared(file: io.File) {
+  if file_details.metadata_of(file).links > 1 { fail HardLinked { name: file.name } }
 }
 
 fn Store.read_journal(edit self) {
@@ -156,8 +172,9 @@ pub fn Store.commit(edit self, take changes: Map<Int, Page>, note: [Int] = []) {
     last Store.save_journal(saved) returned _ and identical(saved.journal, store.journal)
   }
 
-  claim never uses files except [Store.save_journal, Store.settle]
+  claim never uses files except [file_details.metadata_of, Store.save_journal, Store.settle]
 
+  check_unshared(@file)
   for number, words in take changes { @journal[number] = words }
   @note = note
   @traffic.pages_written += @journal.size
@@ -221,12 +238,15 @@ fn Store.settle(edit self) {
   }
 
   claim never uses files except [
+    file_details.metadata_of,
     io.File.size,
     io.File.resize,
     io.File.write_at,
     io.File.sync,
     io.Folder.remove,
   ]
+
+  check_unshared(@file)
 
   // Space that a file gained before a failed sync can stay lost until it's cut off.
   settled_bytes = @settled_count * page_bytes

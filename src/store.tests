@@ -150,19 +150,19 @@ test "whenever a folder is copied by hard links, no later step changes either fo
   match each(Step.all) {
     :open => {
       copied = link_to_backup()
-      commit_version(2) catch _ {}
+      expect commit_version(2) fails HardLinked { .. }
     }
     :commit => {
       var store = open("list", :writing)
       copied = link_to_backup()
-      store.commit(version_pages(2)) catch _ {}
+      expect store.commit(version_pages(2)) fails HardLinked { .. }
     }
     :settle => {
       var store = open("list", :writing)
       store.journal = version_pages(2)
       store.save_journal()
       copied = link_to_backup()
-      store.settle() catch _ {}
+      expect store.settle() fails HardLinked { .. }
     }
   }
 
