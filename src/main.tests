@@ -348,6 +348,27 @@ test "the generator goes on from where the last sample left it" with scenarios {
     == apart.lines().map(line => line.split('\t').get(2))
 }
 
+test "surveys with one plan, and their top-ups, get fresh random numbers" with scenarios {
+  scenarios.run(main, autostart: false, () => {
+    for list in ["farm", "twin"] {
+      _ = run_command("{list} init --seed 1")
+      _ = run_command("{list} apply", input: "set 3 50 5\nset 7 40 5\nset 9 25 5\nset 12 10 5\n")
+    }
+
+    var apart = List<Int>()
+    for number in 1..=3 {
+      _ = farm("survey {number} --repeats", input: "5 3\n")
+      apart += picked_in(farm("survey {number} --repeats --top-up", input: "5 8\n"))
+    }
+
+    expect apart.size == 24 and apart == picked_in(run_command("twin draw 1 24 --repeats").stdout)
+  })
+}
+
+fn picked_in(output: Str) -> List<Int> {
+  output.lines().filter_map(line => line.split('\t').get(2)?.to_int())
+}
+
 test "a sample of more than a million repeats is refused, and uses nothing up" with scenarios {
   with_farm(() => {
     before = pages_of_farm()
