@@ -50,6 +50,7 @@
 18. No command leaves a list with fewer pages than it had.
 19. No command changes the list in another folder, within the limit on hard links that README.md
     gives.
+20. Every draw, survey and top-up carries on from the random numbers where the last one stopped.
 
 ## Other rules
 

@@ -255,8 +255,8 @@ only tested, and so is that a survey picks no field for another district.
 - Kills, power cuts and disk errors at each file operation, and commands that run at once, on a
   simulated machine: a change is whole or absent, and an announced pick stands. That includes
   moves, surveys and top-ups. A script also kills the real program.
-- That a `draw` saves the generator's new state with its picks, so that the next sample gets fresh
-  random numbers. A survey does so too, but no proof or test would notice if it didn't.
+- That every draw, survey and top-up carries on from the random numbers where the last one stopped.
+  Generated runs of them have to give just the picks that one unbroken generator does.
 - Reading commands, batches and plans, that a batch that's refused or cut short saves nothing, the
   printed tables with their districts, `list`, `districts`, `check`, `--stats`, `picks` with no
   number, and the count in a survey's warning.

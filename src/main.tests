@@ -1,5 +1,6 @@
 // These tests run the real main on a simulated machine.
 import file_details
+import random
 import sim
 import server/scenarios {
   CommandResult, check_all_or_nothing, check_concurrent, run_command, start_command,
@@ -1482,6 +1483,72 @@ test "surveys agree with a plain map of weights and districts" (actions: Distric
       == survey_heading
         + model.surveys.values().map(sample => sample.output.trim_prefix(survey_heading)).join("")
     expect farm("check").contains("\n{model.fields.size}\t")
+  })
+}
+
+// A command that draws a sample or tops it up, by so many picks from each of two districts.
+data Growth { is_survey: Bool, repeats: Bool, number: OneOrTwo, more: [FewMore; 2] }
+
+type OneOrTwo = Int where 1 <= it <= 2
+type FewMore = Int where 0 <= it <= 2
+type Growths = List<Growth> where it.size <= 8
+
+// Draws from fields that all weigh 7. So a pick takes three rolls: for the one class, for a member,
+// and to accept it, which can't fail.
+fn add_even_picks(
+  edit picks: List<Int>,
+  edit generator: random.Rng,
+  urn: List<Int>,
+  count: Int,
+  repeats: Bool,
+) {
+  for _ in 0..count {
+    var left = copy urn
+    for id in picks {
+      if not repeats and left.find(id) is some(at) { _ = left.swap_remove(at) }
+    }
+
+    _ = generator.below(7 * left.size)
+    picks.push(left[generator.below(left.size)])
+    _ = generator.below(7)
+  }
+}
+
+test "all the samples and top-ups take their random numbers from one unbroken run" (
+  growths: Growths,
+) with scenarios {
+  // Every kind of sample is drawn and then topped up, whatever is generated in between.
+  every_kind = List.filled_by(4, at => Growth {
+    is_survey: at < 2,
+    repeats: at % 2 == 0,
+    number: 1,
+    more: [2, 1],
+  })
+
+  scenarios.run(main, autostart: false, () => {
+    ids = List.filled_by(60, id => id)
+    _ = farm("init --seed 1")
+    _ = farm("apply", input: ids.map(id => "set {id} 7 {id % 2}\n").join(""))
+    var generator = random.new(1), samples = Map<Int, List<Int>>()
+    for Growth { is_survey, repeats, number, more } in every_kind
+        + growths
+        + every_kind
+        + every_kind {
+      sample = 4 * number + 2 * Int(is_survey) + Int(repeats)
+      flags = "{if repeats { " --repeats" } else { "" }}"
+        + if samples.has(sample) { " --top-up" } else { "" }
+      var picks = samples.get(sample) else List<Int>(), plan = ""
+      for district, count in more {
+        urn = ids.filter(id => not is_survey or id % 2 == district)
+        add_even_picks(edit picks, edit generator, urn, count, repeats)
+        wanted = picks.count(id => id % 2 == district)
+        if wanted > 0 { plan.add("{district} {wanted}\n") }
+      }
+
+      command = if is_survey { "survey {sample}" } else { "draw {sample} {picks.size}" }
+      expect picked_in(run_command("farm {command}{flags}", input: plan).stdout) == picks
+      if not picks.is_empty() { samples[sample] = picks }
+    }
   })
 }
 
