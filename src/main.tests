@@ -115,6 +115,20 @@ test "what can't be done is refused, and changes nothing" with scenarios {
   })
 }
 
+test "a number with a sign is a wrong command line" with scenarios {
+  with_farm(() => {
+    before = pages_of_farm()
+    for wrong in ["set 7 +40", "set 7 +4", "set 7 -0"] {
+      expect run_command("farm {wrong}")
+        == failure(2, "WEIGHT must be digits alone, for a whole number below 2^63 (see --help)")
+    }
+
+    expect run_command("farm draw 1 00") == failure(2, "COUNT must be at least 1 (see --help)")
+    expect pages_of_farm() == before
+    expect farm("set 007 04000") == "" and farm("get 7") == "4000\n"
+  })
+}
+
 test "a batch is made in order, from a file or standard input" with scenarios {
   with_farm(() => {
     scenarios.write_file(
