@@ -129,6 +129,46 @@ test "a number with a sign is a wrong command line" with scenarios {
   })
 }
 
+// Each place on the command line that takes a number.
+const number_places: List<Text> = [
+  "init --seed N", "init --seed=N", "set N 1", "set 7 N", "set 7 1 N", "set -- 7 N", "remove N",
+  "draw N 1", "draw 1 N", "survey N plan", "picks N", "get N",
+]
+
+table Mark | text: Str {
+  nothing  | ""
+  zero     | "0"
+  plus     | "+"
+  minus    | "-"
+  point    | "."
+  low_line | "_"
+  hex      | "0x"
+  exponent | "e"
+}
+
+type SmallDigit = Int where 0 <= it <= 3
+
+test "every number on the command line is digits alone" (digit: SmallDigit, inner: Mark?)
+    with scenarios {
+  word = "{each(Mark.all).text}{digit}" + if inner is some(mark) { "{mark.text}1" } else { "" }
+  with_districted_farm(() => {
+    for place in number_places {
+      result = run_command("farm {place.replace("N", word)}")
+      if word.bytes.all(byte => byte.is_digit()) {
+        plain = "{word.to_int() else panic("it's digits")}"
+        twin = run_command("twin {place.replace("N", plain)}")
+        expect result == CommandResult { ..twin, stderr: twin.stderr.replace("twin", "farm") }
+      } else {
+        expect result.exit_code == 2 and result.stdout == ""
+      }
+    }
+
+    for report in ["list --districts", "picks"] {
+      expect farm(report) == run_command("twin {report}").stdout
+    }
+  })
+}
+
 test "a batch is made in order, from a file or standard input" with scenarios {
   with_farm(() => {
     scenarios.write_file(
