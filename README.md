@@ -28,8 +28,10 @@ Build it with `stet release -o out/fielddraw`, and put `out` on your PATH.
 | `classes`, `districts` | Prints each class's size and total, or each district's |
 | `check` | Reads every page, and verifies the classes, the districts, the totals and the indexes |
 
-Fields, weights, districts and samples are whole numbers below 2^63, and so is the total weight. A
-draw's odds are the field's weight over the total of the fields that were still eligible: without
+Fields, weights, districts and samples are whole numbers below 2^63, and so is the total weight.
+Every number is written as digits alone, with no sign, and may have leading zeros.
+
+A draw's odds are the field's weight over the total of the fields that were still eligible: without
 `--repeats`, a sample doesn't pick a field twice. They are the odds of that one draw, and not the
 chance of being somewhere in the sample. A sample with `--repeats` may be drawn or topped up to at
 most 1000000 picks. `--stats` says how many pages a command read and wrote.

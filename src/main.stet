@@ -33,21 +33,22 @@ data Options {
 
 type Command =
   | init(Init)  // make an empty list
-  | set(field: Whole, weight: Whole, district: District?)  // add a field, reweigh it or move it
-  | remove(field: Whole)  // take a field off the list
+  | set(field: Digits, weight: Digits, district: Digits?)  // add a field, reweigh it or move it
+  | remove(field: Digits)  // take a field off the list
   | apply(file: cli.FileOrDash?)  // make all the corrections in a file or standard input, or none
-  | draw(sample: Whole, count: Count, Draw)  // draw a numbered sample, unless it has been drawn
+  // draw a numbered sample, unless it has been drawn
+  | draw(sample: Digits, count: CountDigits, Draw)
   // draw one by a plan of districts and counts
-  | survey(sample: Whole, file: cli.FileOrDash?, Draw)
-  | picks(sample: Whole?, Columns)  // print one sample's picks, or every sample's
-  | get(field: Whole, Columns)  // print a field's weight
+  | survey(sample: Digits, file: cli.FileOrDash?, Draw)
+  | picks(sample: Digits?, Columns)  // print one sample's picks, or every sample's
+  | get(field: Digits, Columns)  // print a field's weight
   | list(Columns)  // print every field
   | classes  // print each weight class's size and total
   | districts  // print each district's size and total
   | check  // read every page, and verify the classes, the districts, the totals and the indexes
 
 data Init {
-  seed: Whole?,  // start the generator from this number, and not from a random one
+  seed: Digits?,  // start the generator from this number, and not from a random one
 }
 
 data Draw {
@@ -60,6 +61,22 @@ data Columns {
 }
 
 Options is cli.Cli { folder as "DIR", command as "COMMAND" }
+Init is cli.Cli { seed as "--seed N" }
+
+// A number on the command line, which is read as one in a batch is. An Int would accept a sign.
+data Digits { value: Whole }
+
+type CountDigits = Digits where it.value >= 1, "must be at least 1"
+
+Digits is Shown {
+  fn text(self) -> Text { "{@value}" }
+}
+
+Digits is FromText {
+  misfit = "must be digits alone, for a whole number below 2^63"
+
+  fn read(text: Str) -> Digits? { Digits { value: try lines.whole(text) } }
+}
 
 // Nothing is printed until whatever was drawn is in a durable journal.
 claim before io.with_stdout(_) {
@@ -178,13 +195,14 @@ fn run(folder: Path, command: Command) -> Outcome {
     :init(Init { seed }) => {
       survey.create(
         folder,
-        if seed is some(given) { u64(given) } else { Random.bytes(8).load_le64(0) },
+        if seed is some(given) { u64(given.value) } else { Random.bytes(8).load_le64(0) },
       )
       Outcome { output: "", traffic: Traffic { pages_written: 1 } }
     }
-    :set(id, weight, district) =>
-      change(folder, (edit list) => list.set(Field { id, weight }, district))
-    :remove(id) => change(folder, (edit list) => list.remove(id))
+    :set(id, weight, district) => change(folder, (edit list) => {
+      list.set(Field { id: id.value, weight: weight.value }, district?.value)
+    })
+    :remove(id) => change(folder, (edit list) => list.remove(id.value))
     :apply(file) => {
       // The input is read before the lock is taken, since it may be piped from a reader of this
       // list.
@@ -192,10 +210,10 @@ fn run(folder: Path, command: Command) -> Outcome {
       change(folder, (edit list) => corrections.apply(edit list, batch))
     }
     :draw(number, count, Draw { repeats, top_up }) =>
-      draw(folder, number, Request { count, allows_repeats: repeats }, top_up)
-    :survey(number, file, how) => draw_survey(folder, number, read_plan(file?.path()), how)
+      draw(folder, number.value, Request { count: count.value, allows_repeats: repeats }, top_up)
+    :survey(number, file, how) => draw_survey(folder, number.value, read_plan(file?.path()), how)
     :picks(sought, columns) => look(folder, (edit list) => {
-      found: List<samples.Sample> = match sought {
+      found: List<samples.Sample> = match sought?.value {
         some(number) => [samples.find(edit list.survey, number) else fail NoSuchSample { number }]
         none => samples.all(edit list.survey)
       }
@@ -203,7 +221,7 @@ fn run(folder: Path, command: Command) -> Outcome {
       if not columns.districts { return reports.pick_table(found) }
       reports.pick_table_with_districts(found)
     })
-    :get(id, columns) => look(folder, (edit list) => {
+    :get(Digits { value: id }, columns) => look(folder, (edit list) => {
       weight = list.survey.weight_of(id) else fail NoSuchField { id }
       if not columns.districts { return "{weight}\n" }
       "{weight}\t{reports.district_name(list.district_of(id))}\n"

@@ -123,7 +123,7 @@ test "a number with a sign is a wrong command line" with scenarios {
         == failure(2, "WEIGHT must be digits alone, for a whole number below 2^63 (see --help)")
     }
 
-    expect run_command("farm draw 1 00") == failure(2, "COUNT must be at least 1 (see --help)")
+    expect run_command("farm draw 1 00") == failure(2, "COUNT: must be at least 1 (see --help)")
     expect pages_of_farm() == before
     expect farm("set 007 04000") == "" and farm("get 7") == "4000\n"
   })
