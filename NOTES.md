@@ -2,9 +2,7 @@
 
 ## Open questions about the spec
 
-- **May a top-up read a few pages for each pick that the sample already has?** Here it may. It has
-  to print them all, and its odds depend on what they weigh now and where they are. The other way is
-  for each correction to update the samples that have its field, which would raise rule 6's counts.
+None.
 
 ## Rules that must always hold
 
