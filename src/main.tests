@@ -665,6 +665,31 @@ test "a top-up renumbers no pick, and doesn't pick one again in its new district
   })
 }
 
+test "a list at the largest total is surveyed, corrected and topped up, but not by a draw"
+    with scenarios {
+  scenarios.run(main, autostart: false, () => {
+    _ = farm("init --seed 1")
+    batch = "set 1 1 5\nset 2 2 5\nset 3 3 20\nset 4 4\nset 5 0 5\nset 6 9223372036854775797 9\n"
+    expect farm("apply", input: batch) == ""
+    expect run_command("farm set 5 1")
+      == failure(1, "the total weight would be above 9223372036854775807")
+    expect farm("classes")
+      == "weights\tfields\ttotal\n0-0\t1\t0\n1-1\t1\t1\n2-3\t2\t5\n4-7\t1\t4\n"
+        + "4611686018427387904-9223372036854775807\t1\t9223372036854775797\n"
+
+    first = survey_heading + "1\t1\t3\t3/3\t20\n"
+    expect run_command("farm survey 1", input: "20 1\n")
+      == CommandResult { stdout: first, stderr: left_out(1) }
+    expect farm("apply", input: "remove 6\nset 3 900 5\nremove 2\n") == ""
+    expect run_command("farm survey 1 --top-up", input: "5 1\n20 1\n")
+      == CommandResult { stdout: first + "1\t2\t1\t1/1\t5\n", stderr: left_out(1) }
+    expect run_command("farm draw 1 3 --top-up") == failure(
+      1,
+      "sample 1 was already drawn by a survey's plan, with a count of 2 and without --repeats",
+    )
+  })
+}
+
 fn shrinks(number: Int, count: Int, district: Int) -> CommandResult {
   failure(
     1,
