@@ -8,13 +8,13 @@ import ./survey { Survey }
 
 pub data Summary { fields: Int, total: Int, samples: Int, pages: Int }
 
-pub fn check(edit list: Districts) -> Summary {
-  list.survey.pages.verify()
-  check_page_use(edit list.survey)
-  fields = check_fields(edit list.survey)
-  check_districts(edit list)
+pub fn check(edit districts: Districts) -> Summary {
+  districts.survey.pages.verify()
+  check_page_use(edit districts.survey)
+  fields = check_fields(edit districts.survey)
+  check_districts(edit districts)
 
-  edit survey = list.survey
+  edit survey = districts.survey
   Summary {
     fields,
     total: survey.catalog.totals.sum(),
@@ -90,11 +90,11 @@ fn check_ordinals(edit survey: Survey) -> List<(Int, Int)> {
   named
 }
 
-fn check_districts(edit list: Districts) {
+fn check_districts(edit districts: Districts) {
   var members = List<(Field, Ordinal, Place)>(), cell_count = 0
-  for (ordinal, district) in check_ordinals(edit list.survey) {
-    list.current = ordinal
-    with Tables = edit list {
+  for (ordinal, district) in check_ordinals(edit districts.survey) {
+    districts.current = ordinal
+    with Tables = edit districts {
       check_classes(" in district {district}", (field, place) => {
         members.push((field, ordinal, place))
 
@@ -104,11 +104,11 @@ fn check_districts(edit list: Districts) {
     }
   }
 
-  listed = if members.is_empty() { [] } else { list.survey.all_fields() }
+  listed = if members.is_empty() { [] } else { districts.survey.all_fields() }
   members.sort_by_int(((field, _, _)) => field.id)
   for (field, ordinal, place) in members {
-    list.current = ordinal
-    indexed = with Tables = edit list { Tables.place_of(field.id) }
+    districts.current = ordinal
+    indexed = with Tables = edit districts { Tables.place_of(field.id) }
     if indexed != place {
       fail Damaged { what: "the districts' index is wrong about field {field.id}" }
     }
@@ -118,12 +118,12 @@ fn check_districts(edit list: Districts) {
     }
   }
 
-  if list.survey.entries(:homes).size != members.size
-      or list.survey.entries(:cells).size != cell_count {
+  if districts.survey.entries(:homes).size != members.size
+      or districts.survey.entries(:cells).size != cell_count {
     fail Damaged { what: "the districts have a record that belongs to no field" }
   }
 
-  if list.survey.catalog.eligible_in_districts
+  if districts.survey.catalog.eligible_in_districts
       != members.count(((field, _, _)) => field.weight > 0) {
     fail Damaged { what: "the districts have the wrong count of eligible fields" }
   }

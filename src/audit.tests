@@ -79,9 +79,9 @@ table DistrictMistake | message: Str {
 
 test "each broken rule of the districts is found" {
   make_list()
-  var list = Districts { survey: open() }
-  for id in 0..10 { list.set(Field { id, weight: id }, 50 - id % 2) }
-  _ = list.survey.commit()
+  var districts = Districts { survey: open() }
+  for id in 0..10 { districts.set(Field { id, weight: id }, 50 - id % 2) }
+  _ = districts.survey.commit()
   expect audit().fields == 20
 
   mistake = each(DistrictMistake.all)

@@ -25,17 +25,17 @@ pub fn parse_line(number: Int, bytes: [u8], is_ended: Bool) -> Line? {
 }
 
 // Makes the corrections in order. After a failure, the survey mustn't be committed.
-pub fn apply(edit list: Districts, batch: [Line]) {
+pub fn apply(edit districts: Districts, batch: [Line]) {
   for line in batch {
     match line.correction {
-      :set(field, district) => list.set(field, district) catch e {
+      :set(field, district) => districts.set(field, district) catch e {
         match e {
           TooHeavy(heavy) => fail BadLine { number: line.number, problem: :too_heavy(heavy) }
           OverCapacity(_) => fail BadLine { number: line.number, problem: :over_capacity }
           else => fail e
         }
       }
-      :remove(id) => list.remove(id) catch NoSuchField(e) {
+      :remove(id) => districts.remove(id) catch NoSuchField(e) {
         fail BadLine { number: line.number, problem: :no_such_field(e) }
       }
     }

@@ -70,10 +70,10 @@ pub data Districts {
   survey: Survey,
   // The district whose tables it provides.
   current: Ordinal = 0,
-  // The lists that the trees stand for: the current district's, and the others' by ordinal. Proofs
-  // hold whatever these begin as.
-  list: ProofOnly<PlainTables> = proof_only(PlainTables.new()),
-  lists: ProofOnly<SpecMap<Int, PlainTables>> = proof_only(SpecMap()),
+  // The plain lists that the trees stand for: the current district's, and the others' by ordinal.
+  // Only proofs see them, and they hold whatever these begin as.
+  current_plain: ProofOnly<PlainTables> = proof_only(PlainTables.new()),
+  other_plains: ProofOnly<SpecMap<Int, PlainTables>> = proof_only(SpecMap()),
 }
 
 pub fn open(folder: Path, access: Access, room: Int = page_words) -> Districts {
@@ -143,7 +143,7 @@ fn Districts.home_of(edit self, id: Whole) -> Home? {
 fn Districts.write_home(edit self, id: Whole, place: Place?) {
   spec applies = (old @survey).is_stored()
     and (old self).has_others()
-    and is_in_no_other(old @lists, old @current, id)
+    and is_in_no_other(old @other_plains, old @current, id)
   claim @stays_faithful(old self)
   claim if succeeds and @survey.pages.is_faithful and applies {
     @survey.is_stored()
@@ -183,7 +183,7 @@ pub Districts is Tables {
   fn total(edit self, class: Class) -> Whole {
     claim @is_only_read(old self)
     claim if succeeds and @survey.pages.is_faithful and (old self).is_stored() {
-      @is_stored() and result == @list.totals[class]
+      @is_stored() and result == @current_plain.totals[class]
     }
 
     @read_cell(:total(class)) else 0
@@ -192,17 +192,18 @@ pub Districts is Tables {
   fn put_total(edit self, class: Class, total: Whole) {
     claim @stays_faithful(old self)
     claim if succeeds and @survey.pages.is_faithful and (old self).is_stored() {
-      @follows(old self) and identical(@list, with_total((old @list), class, total))
+      @follows(old self)
+        and identical(@current_plain, with_total((old @current_plain), class, total))
     }
 
     @write_cell(:total(class), unless_zero(total))
-    @list = proof_only(with_total(@list, class, total))
+    @current_plain = proof_only(with_total(@current_plain, class, total))
   }
 
   fn member_count(edit self, class: Class) -> Whole {
     claim @is_only_read(old self)
     claim if succeeds and @survey.pages.is_faithful and (old self).is_stored() {
-      @is_stored() and result == @list.members[class].size
+      @is_stored() and result == @current_plain.members[class].size
     }
 
     @read_cell(:count(class)) else 0
@@ -213,8 +214,8 @@ pub Districts is Tables {
     claim if @survey.pages.is_faithful and (old self).is_stored() { @is_stored() }
     claim if succeeds and @survey.pages.is_faithful and (old self).is_stored() {
       @is_stored()
-        and (place.slot >= @list.members[place.class].size
-          or @list.members[place.class].get(place.slot) == result)
+        and (place.slot >= @current_plain.members[place.class].size
+          or @current_plain.members[place.class].get(place.slot) == result)
     }
 
     id = @read_cell(:id(place.class, place.slot))
@@ -225,18 +226,20 @@ pub Districts is Tables {
   fn put_member(edit self, place: Place, field: Field) {
     claim @stays_faithful(old self)
     claim if succeeds and @survey.pages.is_faithful and (old self).is_stored() {
-      @follows(old self) and identical(@list, with_member((old @list), place, field))
+      @follows(old self)
+        and identical(@current_plain, with_member((old @current_plain), place, field))
     }
 
     @write_cell(:id(place.class, place.slot), field.id)
     @write_cell(:weight(place.class, place.slot), field.weight)
-    @list = proof_only(with_member(@list, place, field))
+    @current_plain = proof_only(with_member(@current_plain, place, field))
   }
 
   fn push_member(edit self, class: Class, field: Field) {
     claim @stays_faithful(old self)
     claim if succeeds and @survey.pages.is_faithful and (old self).is_stored() {
-      @follows(old self) and identical(@list, with_last((old @list), class, field))
+      @follows(old self)
+        and identical(@current_plain, with_last((old @current_plain), class, field))
     }
 
     slot = @member_count(class)
@@ -244,13 +247,13 @@ pub Districts is Tables {
     @write_cell(:weight(class, slot), field.weight)
     @write_cell(:count(class), slot + 1)
     if class > 0 { @survey.catalog.eligible_in_districts += 1 }
-    @list = proof_only(with_last(@list, class, field))
+    @current_plain = proof_only(with_last(@current_plain, class, field))
   }
 
   fn drop_last_member(edit self, class: Class) {
     claim @stays_faithful(old self)
     claim if succeeds and @survey.pages.is_faithful and (old self).is_stored() {
-      @follows(old self) and identical(@list, without_last((old @list), class))
+      @follows(old self) and identical(@current_plain, without_last((old @current_plain), class))
     }
 
     slot = @member_count(class) - 1
@@ -258,13 +261,13 @@ pub Districts is Tables {
     @write_cell(:weight(class, slot), none)
     @write_cell(:count(class), unless_zero(slot))
     if class > 0 { @survey.catalog.eligible_in_districts -= 1 }
-    @list = proof_only(without_last(@list, class))
+    @current_plain = proof_only(without_last(@current_plain, class))
   }
 
   fn place_of(edit self, id: Whole) -> Place? {
     claim @is_only_read(old self)
     claim if succeeds and @survey.pages.is_faithful and (old self).is_stored() {
-      @is_stored() and result == @list.places.get(id)
+      @is_stored() and result == @current_plain.places.get(id)
     }
 
     home = try @home_of(id)
@@ -276,13 +279,13 @@ pub Districts is Tables {
     claim if succeeds
         and @survey.pages.is_faithful
         and (old self).is_stored()
-        and is_in_no_other(old @lists, old @current, id)
-        and (old @list).places.size < max_plain_size {
-      @follows(old self) and identical(@list, with_place((old @list), id, place))
+        and is_in_no_other(old @other_plains, old @current, id)
+        and (old @current_plain).places.size < max_plain_size {
+      @follows(old self) and identical(@current_plain, with_place((old @current_plain), id, place))
     }
 
     @write_home(id, place)
-    @list = proof_only(with_place(@list, id, place))
+    @current_plain = proof_only(with_place(@current_plain, id, place))
   }
 
   fn remove_place(edit self, id: Whole) {
@@ -290,12 +293,12 @@ pub Districts is Tables {
     claim if succeeds
         and @survey.pages.is_faithful
         and (old self).is_stored()
-        and is_in_no_other(old @lists, old @current, id) {
-      @follows(old self) and identical(@list, without_place((old @list), id))
+        and is_in_no_other(old @other_plains, old @current, id) {
+      @follows(old self) and identical(@current_plain, without_place((old @current_plain), id))
     }
 
     @write_home(id, none)
-    @list = proof_only(without_place(@list, id))
+    @current_plain = proof_only(without_place(@current_plain, id))
   }
 }
 
@@ -309,7 +312,7 @@ pub fn Districts.set(edit self, field: Field, district: District?) {
   claim if succeeds and @survey.pages.is_faithful and applies { @is_sound() }
   claim if succeeds and @survey.pages.is_faithful and applies { @keeps_others(old self, field.id) }
   claim if succeeds and @survey.pages.is_faithful and applies {
-    @survey.list.listed_weight(field.id) == field.weight
+    @survey.plain.listed_weight(field.id) == field.weight
       and @listed_district(field.id)
         == if district is some(named) { named } else { (old self).listed_district(field.id) }
   }
@@ -351,7 +354,7 @@ pub fn Districts.remove(edit self, id: Whole) {
   claim if succeeds and @survey.pages.is_faithful and applies { @is_sound() }
   claim if succeeds and @survey.pages.is_faithful and applies { @keeps_others(old self, id) }
   claim if succeeds and @survey.pages.is_faithful and applies {
-    @survey.list.listed_weight(id) is none and @listed_district(id) is none
+    @survey.plain.listed_weight(id) is none and @listed_district(id) is none
   }
 
   @survey.remove(id)
@@ -386,11 +389,11 @@ fn Districts.ordinal_for(edit self, district: District) -> Ordinal {
 
 fn Districts.turn_to(edit self, ordinal: Ordinal) {
   claim @current == ordinal and identical(@survey, old @survey)
-  claim every other: Ordinal { identical(@list_of(other), (old self).list_of(other)) }
+  claim every other: Ordinal { identical(@plain_of(other), (old self).plain_of(other)) }
   claim if (old self).is_stored() { @is_stored() }
 
-  @lists = proof_only(@lists.with_entry(@current, @list))
-  @list = proof_only(list_in(@lists, ordinal))
+  @other_plains = proof_only(@other_plains.with_entry(@current, @current_plain))
+  @current_plain = proof_only(plain_in(@other_plains, ordinal))
   @current = ordinal
 }
 
@@ -406,7 +409,7 @@ fn Districts.join(edit self, ordinal: Ordinal, field: Field) {
 
   @turn_to(ordinal)
   proof if @is_stored() { has_own_fields(self) }
-  spec before = @list
+  spec before = @current_plain
   @put_in_current(field)
   proof if before.is_arranged()
       and before.places.size < 4_000_000_000
@@ -418,12 +421,13 @@ fn Districts.join(edit self, ordinal: Ordinal, field: Field) {
 }
 
 fn Districts.put_in_current(edit self, field: Field) {
-  spec applies =
-    (old self).can_change(old @current) and is_in_no_other(old @lists, old @current, field.id)
+  spec applies = (old self).can_change(old @current)
+    and is_in_no_other(old @other_plains, old @current, field.id)
   claim @stays_faithful(old self)
   claim if succeeds and @survey.pages.is_faithful and applies { @follows(old self) }
   claim if succeeds and @survey.pages.is_faithful and applies {
-    identical(@list, after_put(old @list, field)) and has_room_for(old @list, field)
+    identical(@current_plain, after_put(old @current_plain, field))
+      and has_room_for(old @current_plain, field)
   }
 
   proof if applies { has_own_fields(self) }
@@ -444,11 +448,12 @@ fn Districts.remove_from_current(edit self, id: Whole) {
   spec applies = (old self).can_change(old @current)
   claim @stays_faithful(old self)
   claim if succeeds and @survey.pages.is_faithful and applies { @follows(old self) }
-  claim if succeeds and @survey.pages.is_faithful and applies { @list.is_arranged() }
-  claim if succeeds and @survey.pages.is_faithful and applies { not @list.places.has(id) }
+  claim if succeeds and @survey.pages.is_faithful and applies { @current_plain.is_arranged() }
+  claim if succeeds and @survey.pages.is_faithful and applies { not @current_plain.places.has(id) }
   claim if succeeds and @survey.pages.is_faithful and applies {
     every other: Whole {
-      other == id or @list.listed_weight(other) == (old @list).listed_weight(other)
+      other == id
+        or @current_plain.listed_weight(other) == (old @current_plain).listed_weight(other)
     }
   }
 
@@ -528,22 +533,24 @@ fn Districts.narrow(edit self, take ids: Set<Whole>, wanted: [District]) -> Set<
 // Adds to `inside` those of the fields that the current district has. `counts` are its classes'.
 fn Districts.note_members(edit self, counts: Totals, ids: Set<Whole>, edit inside: Set<Whole>) {
   spec applies = (old self).is_stored()
-    and (old @list).is_arranged()
-    and every class in 0..class_count { counts[class] == (old @list).members[class].size }
+    and (old @current_plain).is_arranged()
+    and every class in 0..class_count { counts[class] == (old @current_plain).members[class].size }
   claim @is_only_read(old self)
   claim if @survey.pages.is_faithful and (old self).is_stored() { @is_stored() }
   claim every id in old inside { inside.has(id) }
   claim if succeeds and @survey.pages.is_faithful and applies {
-    every id in ids { inside.has(id) or not @list.places.has(id) }
+    every id in ids { inside.has(id) or not @current_plain.places.has(id) }
   }
 
   for class, count in counts {
-    invariant if @survey.pages.is_faithful and applies { has_noted(@list, class, 0, ids, inside) }
+    invariant if @survey.pages.is_faithful and applies {
+      has_noted(@current_plain, class, 0, ids, inside)
+    }
 
     for slot in 0..count {
       invariant if @survey.pages.is_faithful and (old self).is_stored() { @is_stored() }
       invariant if @survey.pages.is_faithful and applies {
-        has_noted(@list, class, slot, ids, inside)
+        has_noted(@current_plain, class, slot, ids, inside)
       }
 
       id = @member(Place { class, slot }).id
@@ -585,8 +592,8 @@ fn Districts.sizes_of(edit self, ordinal: Ordinal) -> Sizes {
   claim if succeeds
       and @survey.pages.is_faithful
       and (old self).is_stored()
-      and (old self).list_of(ordinal).is_arranged() {
-    result.are_of(@list)
+      and (old self).plain_of(ordinal).is_arranged() {
+    result.are_of(@current_plain)
   }
 
   @turn_to(ordinal)
@@ -594,9 +601,10 @@ fn Districts.sizes_of(edit self, ordinal: Ordinal) -> Sizes {
   var sizes = Sizes {}
   for class in 0..class_count {
     invariant if @survey.pages.is_faithful and turned.is_stored() { @is_stored() }
-    invariant if @survey.pages.is_faithful and turned.is_stored() and @list.is_arranged() {
+    invariant if @survey.pages.is_faithful and turned.is_stored() and @current_plain.is_arranged() {
       every done in 0..class {
-        sizes.counts[done] == @list.members[done].size and sizes.totals[done] == @list.totals[done]
+        sizes.counts[done] == @current_plain.members[done].size
+          and sizes.totals[done] == @current_plain.totals[done]
       }
     }
 
@@ -638,70 +646,70 @@ pub fn Districts.left_out(self) -> Whole {
   @survey.catalog.members[1..].sum(rows => rows.count) - @survey.catalog.eligible_in_districts
 }
 
-// One district that's lent to a draw. `was` is how the list began, and `fields` is the district's.
-pub type Lent {
-  pub readonly list: Districts,
+// One district that's lent to a draw. `was` is how they all began, and `plain` is this one's list.
+pub type LentDistrict {
+  pub readonly districts: Districts,
   is_named: Bool,
   sizes: Sizes,
   pub readonly was: ProofOnly<Districts>,
-  pub readonly fields: ProofOnly<PlainTables>,
+  pub readonly plain: ProofOnly<PlainTables>,
 }
-  claim @list.is_only_turned(@was)
-  claim if @list.survey.pages.is_faithful and @was.is_sound() {
-    @sizes.are_of(@fields)
-      and identical(@fields, if @is_named { @list.list } else { PlainTables.new() })
+  claim @districts.is_only_turned(@was)
+  claim if @districts.survey.pages.is_faithful and @was.is_sound() {
+    @sizes.are_of(@plain)
+      and identical(@plain, if @is_named { @districts.current_plain } else { PlainTables.new() })
   }
 
 // A district that was never named has no members.
-pub fn Lent.new(take list: Districts, district: District) -> Lent {
+pub fn LentDistrict.new(take districts: Districts, district: District) -> LentDistrict {
   claim if succeeds {
-    identical(result.was, list) and identical(result.fields, list.fields_in(district))
+    identical(result.was, districts) and identical(result.plain, districts.fields_in(district))
   }
 
-  spec was = list
-  named = list.survey.look_up(:ordinals, district)
-  sizes = if named is some(ordinal) { list.sizes_of(ordinal) } else { Sizes {} }
-  Lent {
-    list,
+  spec was = districts
+  named = districts.survey.look_up(:ordinals, district)
+  sizes = if named is some(ordinal) { districts.sizes_of(ordinal) } else { Sizes {} }
+  LentDistrict {
+    districts,
     is_named: named is not none,
     sizes,
     was: proof_only(was),
-    fields: proof_only(was.fields_in(district)),
+    plain: proof_only(was.fields_in(district)),
   }
 }
 
-pub fn Lent.give_back(take self) -> Districts { take @list }
+pub fn LentDistrict.give_back(take self) -> Districts { take @districts }
 
 // Each answer is the district's, as the claims about a draw's odds suppose.
-pub Lent is Members {
+pub LentDistrict is Members {
   fn class_totals(self) -> Totals {
-    claim if @list.survey.pages.is_faithful and @was.is_sound() { result == @fields.totals }
+    claim if @districts.survey.pages.is_faithful and @was.is_sound() { result == @plain.totals }
 
     @sizes.totals
   }
 
   fn member_count(self, class: Class) -> Whole {
-    claim if @list.survey.pages.is_faithful and @was.is_sound() {
-      result == @fields.members[class].size
+    claim if @districts.survey.pages.is_faithful and @was.is_sound() {
+      result == @plain.members[class].size
     }
 
     @sizes.counts[class]
   }
 
   fn member(edit self, place: Place) -> Field {
-    claim if succeeds and @list.survey.pages.is_faithful and @was.is_sound() {
-      @fields.members[place.class].get(place.slot) == result
+    claim if succeeds and @districts.survey.pages.is_faithful and @was.is_sound() {
+      @plain.members[place.class].get(place.slot) == result
     }
 
     if place.slot >= @sizes.counts[place.class] { panic("a draw only asks for a class's members") }
-    @list.member(place)
+    @districts.member(place)
   }
 
   fn place_of(edit self, id: Whole) -> Place? {
-    claim if succeeds and @list.survey.pages.is_faithful and @was.is_sound() {
-      result == @fields.places.get(id)
+    claim if succeeds and @districts.survey.pages.is_faithful and @was.is_sound() {
+      result == @plain.places.get(id)
     }
 
-    if @is_named { @list.place_of(id) } else { none }
+    if @is_named { @districts.place_of(id) } else { none }
   }
 }

@@ -199,40 +199,42 @@ fn run(folder: Path, command: Command) -> Outcome {
       )
       Outcome { output: "", traffic: Traffic { pages_written: 1 } }
     }
-    :set(id, weight, district) => change(folder, (edit list) => {
-      list.set(Field { id: id.value, weight: weight.value }, district?.value)
+    :set(id, weight, district) => change(folder, (edit districts) => {
+      districts.set(Field { id: id.value, weight: weight.value }, district?.value)
     })
-    :remove(id) => change(folder, (edit list) => list.remove(id.value))
+    :remove(id) => change(folder, (edit districts) => districts.remove(id.value))
     :apply(file) => {
       // The input is read before the lock is taken, since it may be piped from a reader of this
       // list.
       batch = read_corrections(file?.path())
-      change(folder, (edit list) => corrections.apply(edit list, batch))
+      change(folder, (edit districts) => corrections.apply(edit districts, batch))
     }
     :draw(number, count, Draw { repeats, top_up }) =>
       draw(folder, number.value, Request { count: count.value, allows_repeats: repeats }, top_up)
     :survey(number, file, how) => draw_survey(folder, number.value, read_plan(file?.path()), how)
-    :picks(sought, columns) => look(folder, (edit list) => {
+    :picks(sought, columns) => look(folder, (edit districts) => {
       found: List<samples.Sample> = match sought?.value {
-        some(number) => [samples.find(edit list.survey, number) else fail NoSuchSample { number }]
-        none => samples.all(edit list.survey)
+        some(number) => [
+          samples.find(edit districts.survey, number) else fail NoSuchSample { number },
+        ]
+        none => samples.all(edit districts.survey)
       }
 
       if not columns.districts { return reports.pick_table(found) }
       reports.pick_table_with_districts(found)
     })
-    :get(Digits { value: id }, columns) => look(folder, (edit list) => {
-      weight = list.survey.weight_of(id) else fail NoSuchField { id }
+    :get(Digits { value: id }, columns) => look(folder, (edit districts) => {
+      weight = districts.survey.weight_of(id) else fail NoSuchField { id }
       if not columns.districts { return "{weight}\n" }
-      "{weight}\t{reports.district_name(list.district_of(id))}\n"
+      "{weight}\t{reports.district_name(districts.district_of(id))}\n"
     })
-    :list(columns) => look(folder, (edit list) => {
-      if not columns.districts { return reports.field_table(list.survey.all_fields()) }
-      reports.field_table_with_districts(list.all_fields())
+    :list(columns) => look(folder, (edit districts) => {
+      if not columns.districts { return reports.field_table(districts.survey.all_fields()) }
+      reports.field_table_with_districts(districts.all_fields())
     })
-    :classes => look(folder, (edit list) => reports.class_table(list.survey.catalog))
-    :districts => look(folder, (edit list) => reports.district_table(list.tallies()))
-    :check => look(folder, (edit list) => reports.summary_table(audit.check(edit list)))
+    :classes => look(folder, (edit districts) => reports.class_table(districts.survey.catalog))
+    :districts => look(folder, (edit districts) => reports.district_table(districts.tallies()))
+    :check => look(folder, (edit districts) => reports.summary_table(audit.check(edit districts)))
   }
 }
 

@@ -13,13 +13,13 @@ part proofs/sample_log
 import random
 import ./catalog { Catalog }
 import ./classes { Whole }
-import ./districts { District, Districts }
+import ./districts { District, Districts, LentDistrict, stays_sound }
 import ./draws { Dice, Members, Pick, Request, TooFewFields }
 import ./fields { Field }
 import ./page { Damaged }
 import ./plans { Plan, Quota, count_in }
 import ./store { Traffic }
-import ./survey { Lent, Survey }
+import ./survey { LentList, Survey }
 
 // The picks that one command drew. A survey's are in the order of its plan, which counts just
 // these. A draw from the whole list has an empty plan.
@@ -331,7 +331,7 @@ pub fn find_or_draw(
       and if committed.pages.is_faithful and survey.is_stored() {
         committed.is_stored()
           and adds_round(committed.catalog, survey.catalog, number, round)
-          and identical(committed.list, survey.list)
+          and identical(committed.plain, survey.plain)
       }
   }
 
@@ -346,7 +346,7 @@ pub fn find_or_draw(
 
   missing = Request { ..request, count: request.count - had }
   barred = sample.barred()
-  var generator = Generator { state: survey.catalog.generator }, lent = Lent(survey)
+  var generator = Generator { state: survey.catalog.generator }, lent = LentList(survey)
   picks = with Members = edit lent, Dice = edit generator { draws.draw_sample(missing, barred) }
   round = Round { request: missing, picks }
 
@@ -380,7 +380,7 @@ pub data Surveyed { sample: Sample, traffic: Traffic, left_out: Whole = 0 }
 // Returns the sample of this number. If there's none yet, it draws one by the plan and commits it.
 // A top-up does that for the picks that a saved sample is missing.
 pub fn find_or_survey(
-  take list: Districts,
+  take districts: Districts,
   number: Whole,
   plan: Plan,
   allows_repeats: Bool,
@@ -425,16 +425,16 @@ pub fn find_or_survey(
     last find returned saved and drawn == quotas_of(saved) and asked == plan
   }
 
-  claim before districts.Lent.new(lender, district) {
+  claim before LentDistrict.new(lender, district) {
     last plans.missing_from returned missing
       and missing.get(draws.draw_sample.calls.size)?.district == district
-      and if lender.survey.pages.is_faithful and list.is_sound() {
-        lender.is_sound() and identical(lender.fields_in(district), list.fields_in(district))
+      and if lender.survey.pages.is_faithful and districts.is_sound() {
+        lender.is_sound() and identical(lender.fields_in(district), districts.fields_in(district))
       }
   }
 
   claim before draws.draw_sample(request) {
-    districts.Lent.new.calls.size == draws.draw_sample.calls.size + 1
+    LentDistrict.new.calls.size == draws.draw_sample.calls.size + 1
       and last plans.missing_from returned missing
       and missing.get(draws.draw_sample.calls.size)?.count == request.count
       and request.allows_repeats == allows_repeats
@@ -443,13 +443,13 @@ pub fn find_or_survey(
   // Without repeats, each district's draw is barred from just the earlier picks that it has now.
   claim before draws.draw_sample(_, barred) {
     last find returned saved
-      and last districts.Lent.new(lender, district) returned _
-      and if lender.survey.pages.is_faithful and list.is_sound() {
+      and last LentDistrict.new(lender, district) returned _
+      and if lender.survey.pages.is_faithful and districts.is_sound() {
         every id: Whole {
           barred.has(id)
             == (not allows_repeats
               and has_picked(saved, id)
-              and list.listed_district(id) == district)
+              and districts.listed_district(id) == district)
         }
       }
   }
@@ -478,18 +478,18 @@ pub fn find_or_survey(
   // The commit saves that round. The fields stay as they were, and so does every earlier pick.
   claim before Survey.commit(committed) {
     last record(_, _, round) returned _
-      and if committed.pages.is_faithful and list.is_sound() {
+      and if committed.pages.is_faithful and districts.is_sound() {
         committed.is_stored()
-          and adds_round(committed.catalog, list.survey.catalog, number, round)
-          and identical(committed.list, list.survey.list)
-          and identical(committed.catalog.lookups, list.survey.catalog.lookups)
+          and adds_round(committed.catalog, districts.survey.catalog, number, round)
+          and identical(committed.plain, districts.survey.plain)
+          and identical(committed.catalog.lookups, districts.survey.catalog.lookups)
       }
   }
 
-  spec was = list
+  spec was = districts
   prove if was.is_sound() { was.survey.is_stored() }
 
-  found = find(edit list.survey, number)
+  found = find(edit districts.survey, number)
   may_grow = is_top_up or found is none
   var sample = so_far(found, number, is_survey: true, allows_repeats, is_top_up)
   missing = plans.missing_from(sample.quotas(), plan) catch excess {
@@ -498,7 +498,7 @@ pub fn find_or_survey(
   }
 
   if missing.is_empty() {
-    return Surveyed { sample, traffic: list.survey.pages.traffic() }
+    return Surveyed { sample, traffic: districts.survey.pages.traffic() }
   }
 
   if not may_grow { fail sample.already_drawn() }
@@ -509,29 +509,29 @@ pub fn find_or_survey(
   // An earlier pick is barred where it is now, which may not be where it was drawn from.
   growing = missing.map(quota => quota.district)
   picked = sample.barred()
-  proof if list.survey.pages.is_faithful and was.is_sound() { districts.stays_sound(was, list) }
-  groups = list.find_in(growing, picked)
-  var generator = Generator { state: list.survey.catalog.generator }, picks = List<Pick>()
+  proof if districts.survey.pages.is_faithful and was.is_sound() { stays_sound(was, districts) }
+  groups = districts.find_in(growing, picked)
+  var generator = Generator { state: districts.survey.catalog.generator }, picks = List<Pick>()
   for done, quota in missing {
-    invariant list.is_only_turned(was)
-    invariant if list.survey.pages.is_faithful and was.is_sound() {
+    invariant districts.is_only_turned(was)
+    invariant if districts.survey.pages.is_faithful and was.is_sound() {
       every district in growing {
         was.has_just(district, picked, groups.get(district) else Set())
       }
     }
 
-    invariant districts.Lent.new.calls.size == done
+    invariant LentDistrict.new.calls.size == done
     invariant draws.draw_sample.calls.size == done and picks == drawn_so_far()
 
-    proof if list.survey.pages.is_faithful and was.is_sound() { districts.stays_sound(was, list) }
+    proof if districts.survey.pages.is_faithful and was.is_sound() { stays_sound(was, districts) }
     barred = groups.get(quota.district) else Set()
-    prove if list.survey.pages.is_faithful and was.is_sound() {
+    prove if districts.survey.pages.is_faithful and was.is_sound() {
       was.has_just(quota.district, picked, barred)
     } by {
       prove growing[done] == quota.district
     }
 
-    var lent = districts.Lent(list, quota.district)
+    var lent = LentDistrict(districts, quota.district)
     drawn = with Members = edit lent, Dice = edit generator {
       draws.draw_sample(
         Request { count: quota.count, allows_repeats },
@@ -542,20 +542,20 @@ pub fn find_or_survey(
     }
 
     picks.append(drawn)
-    list = lent.give_back()
+    districts = lent.give_back()
   }
 
   round = Round { request: Request { count: picks.size, allows_repeats }, picks, plan: missing }
-  left_out = list.left_out()
-  proof if list.survey.pages.is_faithful and was.is_sound() { districts.stays_sound(was, list) }
+  left_out = districts.left_out()
+  proof if districts.survey.pages.is_faithful and was.is_sound() { stays_sound(was, districts) }
 
   // Every district's picks and the generator's next state go into the same transaction.
-  list.survey.catalog.generator = generator.state
-  prove if list.survey.pages.is_faithful and was.is_sound() { list.survey.is_stored() }
+  districts.survey.catalog.generator = generator.state
+  prove if districts.survey.pages.is_faithful and was.is_sound() { districts.survey.is_stored() }
 
-  record(edit list.survey, number, round)
+  record(edit districts.survey, number, round)
   sample.rounds.push(round)
-  Surveyed { sample, traffic: list.survey.commit(), left_out }
+  Surveyed { sample, traffic: districts.survey.commit(), left_out }
 }
 
 // The sample of this number has one more round, after any that it had. Every other is as it was.
@@ -577,7 +577,7 @@ fn record(edit survey: Survey, number: Whole, round: Round) {
   spec was = old survey.catalog
   spec applies = (old survey).is_stored() and round.request.count == round.picks.size
   claim old survey.pages.is_faithful or not survey.pages.is_faithful
-  claim identical(survey.list, old survey.list)
+  claim identical(survey.plain, old survey.plain)
   claim identical(survey.catalog.generator, old survey.catalog.generator)
   claim if succeeds and survey.pages.is_faithful and applies {
     survey.is_stored() and adds_round(survey.catalog, was, number, round)

@@ -15,8 +15,9 @@ import ./tree
 pub data Survey {
   pages: Pager,
   catalog: Catalog,
-  // The list that the pages stand for. Proofs hold whatever it begins as.
-  list: ProofOnly<PlainTables> = proof_only(PlainTables.new()),
+  // The plain list that the pages stand for, which only proofs see. They hold whatever it begins
+  // as.
+  plain: ProofOnly<PlainTables> = proof_only(PlainTables.new()),
 }
 
 pub fn create(folder: Path, seed: u64) {
@@ -27,7 +28,7 @@ pub fn open(folder: Path, access: Access, room: Int = page_words) -> Survey {
   // A new store is sound, and the claims below keep it so.
   claim if succeeds and room >= 3 and result.pages.is_blank() and result.catalog.is_blank() {
     result.is_sound()
-      and result.list.places.is_empty()
+      and result.plain.places.is_empty()
       and every lookup: Lookup { result.held(lookup).is_empty() }
   }
 
@@ -56,14 +57,14 @@ fn unpacked(number: Int) -> Place {
   Place { class: number % class_count, slot: number / class_count }
 }
 
-// Each structure is laid out in pages of its own, and the classes and the index hold just `list`.
+// Each structure is laid out in pages of its own, and the classes and the index hold just `plain`.
 pub spec fn Survey.is_stored(self) -> Bool {
   opaque
 
-  @pages.is_sound() and @catalog.is_in(@pages.used, @pages.room) and holds_list(@catalog, @list)
+  @pages.is_sound() and @catalog.is_in(@pages.used, @pages.room) and holds_plain(@catalog, @plain)
 }
 
-pub spec fn Survey.is_sound(self) -> Bool { @is_stored() and @list.is_sound() }
+pub spec fn Survey.is_sound(self) -> Bool { @is_stored() and @plain.is_sound() }
 
 // It's still stored after a step that has left the samples, the generator and the districts alone.
 pub spec fn Survey.follows(self, was: Survey) -> Bool {
@@ -76,35 +77,35 @@ pub spec fn Survey.follows(self, was: Survey) -> Bool {
 }
 
 pub spec fn Survey.is_only_read(self, was: Survey) -> Bool {
-  identical(@list, was.list)
+  identical(@plain, was.plain)
     and identical(@catalog, was.catalog)
     and (was.pages.is_faithful or not @pages.is_faithful)
 }
 
-// Each operation keeps the pages in step with `list`.
+// Each operation keeps the pages in step with `plain`.
 pub Survey is Tables {
   fn class_totals(self) -> Totals {
-    claim if @is_stored() { result == @list.totals }
+    claim if @is_stored() { result == @plain.totals }
 
     @catalog.totals
   }
 
   fn total(self, class: Class) -> Whole {
-    claim if @is_stored() { result == @list.totals[class] }
+    claim if @is_stored() { result == @plain.totals[class] }
 
     @catalog.totals[class]
   }
 
   fn put_total(edit self, class: Class, total: Whole) {
     claim if (old self).is_stored() { @follows(old self) }
-    claim identical(@list, with_total(old @list, class, total)) and identical(@pages, old @pages)
+    claim identical(@plain, with_total(old @plain, class, total)) and identical(@pages, old @pages)
 
     @catalog.totals[class] = total
-    @list = proof_only(with_total(@list, class, total))
+    @plain = proof_only(with_total(@plain, class, total))
   }
 
   fn member_count(self, class: Class) -> Whole {
-    claim if @is_stored() { result == @list.members[class].size }
+    claim if @is_stored() { result == @plain.members[class].size }
 
     @catalog.members[class].count
   }
@@ -112,7 +113,7 @@ pub Survey is Tables {
   fn member(edit self, place: Place) -> Field {
     claim @is_only_read(old self)
     claim if @pages.is_faithful and (old self).is_stored() {
-      @is_stored() and if succeeds { @list.members[place.class].get(place.slot) == result }
+      @is_stored() and if succeeds { @plain.members[place.class].get(place.slot) == result }
     }
 
     row = @catalog.members[place.class].get(edit @pages, place.slot)
@@ -123,12 +124,12 @@ pub Survey is Tables {
     claim old @pages.is_faithful or not @pages.is_faithful
     claim if succeeds and @pages.is_faithful and (old self).is_stored() {
       @follows(old self)
-        and place.slot < (old @list).members[place.class].size
-        and identical(@list, with_member(old @list, place, field))
+        and place.slot < (old @plain).members[place.class].size
+        and identical(@plain, with_member(old @plain, place, field))
     }
 
     @catalog.members[place.class].put(edit @pages, place.slot, [field.id, field.weight])
-    @list = proof_only(with_member(@list, place, field))
+    @plain = proof_only(with_member(@plain, place, field))
     proof if @pages.is_faithful and (old self).is_stored() {
       changes_one(old self, self, :members(place.class))
     }
@@ -139,12 +140,12 @@ pub Survey is Tables {
     claim if succeeds
         and @pages.is_faithful
         and (old self).is_stored()
-        and (old @list).members[class].size < max_plain_size {
-      @follows(old self) and identical(@list, with_last(old @list, class, field))
+        and (old @plain).members[class].size < max_plain_size {
+      @follows(old self) and identical(@plain, with_last(old @plain, class, field))
     }
 
     @catalog.members[class].push(edit @pages, [field.id, field.weight])
-    @list = proof_only(with_last(@list, class, field))
+    @plain = proof_only(with_last(@plain, class, field))
     proof if @pages.is_faithful and (old self).is_stored() {
       changes_one(old self, self, :members(class))
     }
@@ -153,11 +154,11 @@ pub Survey is Tables {
   fn drop_last_member(edit self, class: Class) {
     claim old @pages.is_faithful or not @pages.is_faithful
     claim if succeeds and @pages.is_faithful and (old self).is_stored() {
-      @follows(old self) and identical(@list, without_last(old @list, class))
+      @follows(old self) and identical(@plain, without_last(old @plain, class))
     }
 
     @catalog.members[class].drop_last(edit @pages)
-    @list = proof_only(without_last(@list, class))
+    @plain = proof_only(without_last(@plain, class))
     proof if @pages.is_faithful and (old self).is_stored() {
       changes_one(old self, self, :members(class))
     }
@@ -166,7 +167,7 @@ pub Survey is Tables {
   fn place_of(edit self, id: Whole) -> Place? {
     claim @is_only_read(old self)
     claim if succeeds and @pages.is_faithful and (old self).is_stored() {
-      @is_stored() and result == @list.places.get(id)
+      @is_stored() and result == @plain.places.get(id)
     }
 
     unpacked(try @catalog.index.get(edit @pages, id))
@@ -177,23 +178,23 @@ pub Survey is Tables {
     claim if succeeds
         and @pages.is_faithful
         and (old self).is_stored()
-        and (old @list).places.size < max_plain_size {
-      @follows(old self) and identical(@list, with_place(old @list, id, place))
+        and (old @plain).places.size < max_plain_size {
+      @follows(old self) and identical(@plain, with_place(old @plain, id, place))
     }
 
     @catalog.index.put(edit @pages, id, packed(place))
-    @list = proof_only(with_place(@list, id, place))
+    @plain = proof_only(with_place(@plain, id, place))
     proof if @pages.is_faithful and (old self).is_stored() { changes_one(old self, self, :index) }
   }
 
   fn remove_place(edit self, id: Whole) {
     claim old @pages.is_faithful or not @pages.is_faithful
     claim if succeeds and @pages.is_faithful and (old self).is_stored() {
-      @follows(old self) and identical(@list, without_place(old @list, id))
+      @follows(old self) and identical(@plain, without_place(old @plain, id))
     }
 
     @catalog.index.remove(edit @pages, id)
-    @list = proof_only(without_place(@list, id))
+    @plain = proof_only(without_place(@plain, id))
     proof if @pages.is_faithful and (old self).is_stored() { changes_one(old self, self, :index) }
   }
 }
@@ -201,22 +202,22 @@ pub Survey is Tables {
 // A plain list has a limit that the pages don't, so the claims below stop there.
 pub spec fn Survey.is_correctable(self) -> Bool {
   @is_sound()
-    and @list.places.size < 4_000_000_000
-    and every class in 0..class_count { @list.members[class].size < 4_000_000_000 }
+    and @plain.places.size < 4_000_000_000
+    and every class in 0..class_count { @plain.members[class].size < 4_000_000_000 }
 }
 
 pub fn Survey.set(edit self, field: Field) {
   spec applies = (old self).is_correctable()
   claim old @pages.is_faithful or not @pages.is_faithful
   claim if succeeds and @pages.is_faithful and applies { @follows(old self) }
-  claim if succeeds and @pages.is_faithful and applies { @list.is_sound() }
+  claim if succeeds and @pages.is_faithful and applies { @plain.is_sound() }
   claim if succeeds and @pages.is_faithful and applies {
-    @list.listed_weight(field.id) == field.weight
+    @plain.listed_weight(field.id) == field.weight
   }
 
   claim if succeeds and @pages.is_faithful and applies {
     every other: Whole {
-      other == field.id or @list.listed_weight(other) == (old @list).listed_weight(other)
+      other == field.id or @plain.listed_weight(other) == (old @plain).listed_weight(other)
     }
   }
 
@@ -227,11 +228,11 @@ pub fn Survey.remove(edit self, id: Whole) {
   spec applies = (old self).is_correctable()
   claim old @pages.is_faithful or not @pages.is_faithful
   claim if succeeds and @pages.is_faithful and applies { @follows(old self) }
-  claim if succeeds and @pages.is_faithful and applies { @list.is_sound() }
-  claim if succeeds and @pages.is_faithful and applies { @list.listed_weight(id) is none }
+  claim if succeeds and @pages.is_faithful and applies { @plain.is_sound() }
+  claim if succeeds and @pages.is_faithful and applies { @plain.listed_weight(id) is none }
   claim if succeeds and @pages.is_faithful and applies {
     every other: Whole {
-      other == id or @list.listed_weight(other) == (old @list).listed_weight(other)
+      other == id or @plain.listed_weight(other) == (old @plain).listed_weight(other)
     }
   }
 
@@ -240,38 +241,40 @@ pub fn Survey.remove(edit self, id: Whole) {
 
 pub fn Survey.weight_of(edit self, id: Whole) -> Whole? {
   claim if succeeds and @pages.is_faithful and (old self).is_sound() {
-    result == (old @list).listed_weight(id)
+    result == (old @plain).listed_weight(id)
   }
 
   with Tables = edit self { fields.weight_of(id) }
 }
 
 // A survey that's lent to a draw. `was` is how it began.
-pub type Lent { pub readonly survey: Survey, pub readonly was: ProofOnly<Survey> }
+pub type LentList { pub readonly survey: Survey, pub readonly was: ProofOnly<Survey> }
   claim @survey.is_only_read(@was)
   claim if @survey.pages.is_faithful and @was.is_stored() { @survey.is_stored() }
 
-pub fn Lent.new(take survey: Survey) -> Lent { Lent { was: proof_only(survey), survey } }
+pub fn LentList.new(take survey: Survey) -> LentList {
+  LentList { was: proof_only(survey), survey }
+}
 
-pub fn Lent.give_back(take self) -> Survey { take @survey }
+pub fn LentList.give_back(take self) -> Survey { take @survey }
 
 // Each answer is the list's, as the claims about a draw's odds suppose.
-pub Lent is Members {
+pub LentList is Members {
   fn class_totals(self) -> Totals {
-    claim if @survey.is_stored() { result == @was.list.totals }
+    claim if @survey.is_stored() { result == @was.plain.totals }
 
     @survey.class_totals()
   }
 
   fn member_count(self, class: Class) -> Whole {
-    claim if @survey.is_stored() { result == @was.list.members[class].size }
+    claim if @survey.is_stored() { result == @was.plain.members[class].size }
 
     @survey.member_count(class)
   }
 
   fn member(edit self, place: Place) -> Field {
     claim if succeeds and @survey.pages.is_faithful and @was.is_stored() {
-      @was.list.members[place.class].get(place.slot) == result
+      @was.plain.members[place.class].get(place.slot) == result
     }
 
     @survey.member(place)
@@ -279,7 +282,7 @@ pub Lent is Members {
 
   fn place_of(edit self, id: Whole) -> Place? {
     claim if succeeds and @survey.pages.is_faithful and @was.is_stored() {
-      result == @was.list.places.get(id)
+      result == @was.plain.places.get(id)
     }
 
     @survey.place_of(id)
@@ -321,7 +324,7 @@ pub spec fn Survey.held(self, lookup: Lookup) -> SpecMap<Int, Int> {
 // It's still stored after a step that has changed only this lookup.
 pub spec fn Survey.differs_only_in(self, was: Survey, lookup: Lookup) -> Bool {
   @is_stored()
-    and identical(@list, was.list)
+    and identical(@plain, was.plain)
     and identical(@catalog, Catalog { ..was.catalog, lookups: @catalog.lookups })
     and every other: Lookup { other == lookup or identical(@held(other), was.held(other)) }
 }

@@ -4,35 +4,37 @@ part of districts
 pub spec fn Districts.fields_in(self, district: District) -> PlainTables {
   number = @survey.held(:ordinals).get(district) else return PlainTables.new()
   ordinal = Ordinal.of(number) else return PlainTables.new()
-  @list_of(ordinal)
+  @plain_of(ordinal)
 }
 
 // It has only been read, though another district may be the current one.
 pub spec fn Districts.is_only_turned(self, was: Districts) -> Bool {
   @survey.is_only_read(was.survey)
-    and (every ordinal: Ordinal { identical(@list_of(ordinal), was.list_of(ordinal)) })
+    and (every ordinal: Ordinal { identical(@plain_of(ordinal), was.plain_of(ordinal)) })
     and if @survey.pages.is_faithful and was.is_stored() { @is_stored() }
 }
 
-pub proof fn stays_sound(was: Districts, list: Districts) {
-  require was.is_sound(), list.is_only_turned(was), list.survey.pages.is_faithful
-  claim list.is_sound() and list.survey.is_stored()
-  claim every district: District { identical(list.fields_in(district), was.fields_in(district)) }
+pub proof fn stays_sound(was: Districts, districts: Districts) {
+  require was.is_sound(), districts.is_only_turned(was), districts.survey.pages.is_faithful
+  claim districts.is_sound() and districts.survey.is_stored()
+  claim every district: District {
+    identical(districts.fields_in(district), was.fields_in(district))
+  }
 }
 
-spec fn Sizes.are_of(self, list: PlainTables) -> Bool {
-  @totals == list.totals
-    and every class in 0..class_count { @counts[class] == list.members[class].size }
+spec fn Sizes.are_of(self, plain: PlainTables) -> Bool {
+  @totals == plain.totals
+    and every class in 0..class_count { @counts[class] == plain.members[class].size }
 }
 
-pub proof fn has_just_its_fields(list: Districts, district: District) {
-  require list.is_sound()
+pub proof fn has_just_its_fields(districts: Districts, district: District) {
+  require districts.is_sound()
 
-  spec own = list.fields_in(district)
+  spec own = districts.fields_in(district)
   claim every id: Whole {
     own.listed_weight(id)
-      == if list.listed_district(id) == district {
-        list.survey.list.listed_weight(id)
+      == if districts.listed_district(id) == district {
+        districts.survey.plain.listed_weight(id)
       } else {
         none
       }
@@ -40,9 +42,12 @@ pub proof fn has_just_its_fields(list: Districts, district: District) {
 
   claim own.is_sound()
 
-  has_one_home(list)
-  prove every id: Whole { own.places.has(id) == (list.listed_district(id) == district) }
-  part_is_sound(own, list.survey.list)
+  has_one_home(districts)
+  prove every id: Whole {
+    own.places.has(id) == (districts.listed_district(id) == district)
+  }
+
+  part_is_sound(own, districts.survey.plain)
 }
 
 // No sum of a district's weights can overflow, since the whole list's doesn't.
@@ -102,14 +107,14 @@ pub spec fn Districts.notes_all(
 
 // It has all of the fields that come before this slot of this class.
 spec fn has_noted(
-  list: PlainTables,
+  plain: PlainTables,
   class: Int,
   slot: Int,
   ids: Set<Whole>,
   noted: Set<Whole>,
 ) -> Bool {
   every id in ids {
-    if list.places.get(id) is some(place)
+    if plain.places.get(id) is some(place)
         and (place.class < class or (place.class == class and place.slot < slot)) {
       noted.has(id)
     }
@@ -125,15 +130,15 @@ pub spec fn Districts.groups(self, ids: [Whole], groups: Map<District, Set<Whole
   }
 }
 
-proof fn knows_its_members(list: Districts, district: District) {
-  require list.is_sound()
+proof fn knows_its_members(districts: Districts, district: District) {
+  require districts.is_sound()
   claim every id: Whole {
-    list.fields_in(district).places.has(id) == (list.listed_district(id) == district)
+    districts.fields_in(district).places.has(id) == (districts.listed_district(id) == district)
   }
 
-  claim list.is_stored() and list.fields_in(district).is_arranged()
-  claim list.survey.held(:ordinals).get(district) is none
-    or Ordinal.of(list.survey.held(:ordinals).get(district) else 0) is not none
+  claim districts.is_stored() and districts.fields_in(district).is_arranged()
+  claim districts.survey.held(:ordinals).get(district) is none
+    or Ordinal.of(districts.survey.held(:ordinals).get(district) else 0) is not none
 
-  has_one_home(list)
+  has_one_home(districts)
 }

@@ -2,7 +2,7 @@
 part of districts
 
 type Entries = SpecMap<Int, Int>
-type Lists = SpecMap<Int, PlainTables>
+type Plains = SpecMap<Int, PlainTables>
 
 spec fn cell_in(cells: Entries, ordinal: Ordinal, cell: Cell) -> Int? {
   opaque
@@ -16,18 +16,18 @@ spec fn home_in(homes: Entries, id: Whole) -> Home? {
   unpacked(try PackedHome.of(try homes.get(id)))
 }
 
-spec fn list_in(lists: Lists, ordinal: Ordinal) -> PlainTables {
+spec fn plain_in(plains: Plains, ordinal: Ordinal) -> PlainTables {
   opaque
 
-  lists.get(ordinal) else PlainTables.new()
+  plains.get(ordinal) else PlainTables.new()
 }
 
-spec fn has_members(cells: Entries, ordinal: Ordinal, list: PlainTables) -> Bool {
+spec fn has_members(cells: Entries, ordinal: Ordinal, plain: PlainTables) -> Bool {
   every class in 0..class_count {
-    list.members[class].size <= slot_count
-      and (cell_in(cells, ordinal, :count(class)) else 0) == list.members[class].size
-      and (cell_in(cells, ordinal, :total(class)) else 0) == list.totals[class]
-      and every slot, field in list.members[class] {
+    plain.members[class].size <= slot_count
+      and (cell_in(cells, ordinal, :count(class)) else 0) == plain.members[class].size
+      and (cell_in(cells, ordinal, :total(class)) else 0) == plain.totals[class]
+      and every slot, field in plain.members[class] {
         cell_in(cells, ordinal, :id(class, slot)) == field.id
           and cell_in(cells, ordinal, :weight(class, slot)) == field.weight
       }
@@ -39,40 +39,40 @@ spec fn place_in(homes: Entries, ordinal: Ordinal, id: Whole) -> Place? {
   if home.ordinal == ordinal { Place { class: home.class, slot: home.slot } } else { none }
 }
 
-spec fn has_places(homes: Entries, ordinal: Ordinal, list: PlainTables) -> Bool {
-  every id: Whole { list.places.get(id) == place_in(homes, ordinal, id) }
+spec fn has_places(homes: Entries, ordinal: Ordinal, plain: PlainTables) -> Bool {
+  every id: Whole { plain.places.get(id) == place_in(homes, ordinal, id) }
 }
 
-spec fn holds_others(cells: Entries, homes: Entries, lists: Lists, current: Ordinal) -> Bool {
+spec fn holds_others(cells: Entries, homes: Entries, plains: Plains, current: Ordinal) -> Bool {
   opaque
 
   every ordinal: Ordinal {
     ordinal == current
-      or (has_members(cells, ordinal, list_in(lists, ordinal))
-        and has_places(homes, ordinal, list_in(lists, ordinal)))
+      or (has_members(cells, ordinal, plain_in(plains, ordinal))
+        and has_places(homes, ordinal, plain_in(plains, ordinal)))
   }
 }
 
 spec fn Districts.has_others(self) -> Bool {
-  holds_others(@survey.held(:cells), @survey.held(:homes), @lists, @current)
+  holds_others(@survey.held(:cells), @survey.held(:homes), @other_plains, @current)
 }
 
-// The trees hold just `list` for the current district, and `lists` for the others.
+// The trees hold just `current_plain` for the current district, and `other_plains` for the others.
 pub spec fn Districts.is_stored(self) -> Bool {
   opaque
 
   @survey.is_stored()
-    and has_members(@survey.held(:cells), @current, @list)
-    and has_places(@survey.held(:homes), @current, @list)
+    and has_members(@survey.held(:cells), @current, @current_plain)
+    and has_places(@survey.held(:homes), @current, @current_plain)
     and @has_others()
 }
 
 // No district but the current one has the field.
-spec fn is_in_no_other(lists: Lists, current: Ordinal, id: Whole) -> Bool {
+spec fn is_in_no_other(plains: Plains, current: Ordinal, id: Whole) -> Bool {
   opaque
 
   every ordinal: Ordinal {
-    ordinal == current or not list_in(lists, ordinal).places.has(id)
+    ordinal == current or not plain_in(plains, ordinal).places.has(id)
   }
 }
 
@@ -83,8 +83,8 @@ spec fn Districts.cell_at(self, cell: Cell) -> Int? {
 spec fn Districts.home_at(self, id: Whole) -> Home? { home_in(@survey.held(:homes), id) }
 spec fn Districts.ordinal_at(self, id: Whole) -> Ordinal? { (try @home_at(id)).ordinal }
 
-spec fn Districts.list_of(self, ordinal: Ordinal) -> PlainTables {
-  if ordinal == @current { @list } else { list_in(@lists, ordinal) }
+spec fn Districts.plain_of(self, ordinal: Ordinal) -> PlainTables {
+  if ordinal == @current { @current_plain } else { plain_in(@other_plains, ordinal) }
 }
 
 spec fn Districts.stays_faithful(self, was: Districts) -> Bool {
@@ -93,14 +93,14 @@ spec fn Districts.stays_faithful(self, was: Districts) -> Bool {
 
 spec fn Districts.is_only_read(self, was: Districts) -> Bool {
   @survey.is_only_read(was.survey)
-    and identical(@list, was.list)
-    and identical(@lists, was.lists)
+    and identical(@current_plain, was.current_plain)
+    and identical(@other_plains, was.other_plains)
     and @current == was.current
 }
 
 // A step has left the whole list and the ordinals alone.
 spec fn Districts.keeps_survey(self, was: Districts) -> Bool {
-  identical(@survey.list, was.survey.list)
+  identical(@survey.plain, was.survey.plain)
     and @keeps_samples(was)
     and @survey.catalog.district_count == was.survey.catalog.district_count
     and identical(@survey.held(:ordinals), was.survey.held(:ordinals))
@@ -110,81 +110,85 @@ spec fn Districts.keeps_survey(self, was: Districts) -> Bool {
 spec fn Districts.follows(self, was: Districts) -> Bool { @is_stored() and @keeps_survey(was) }
 
 spec fn Districts.weight_in(self, ordinal: Ordinal, id: Whole) -> Whole? {
-  @list_of(ordinal).listed_weight(id)
+  @plain_of(ordinal).listed_weight(id)
 }
 
 spec fn Districts.can_change(self, ordinal: Ordinal) -> Bool {
-  @is_stored() and @list_of(ordinal).is_arranged() and @list_of(ordinal).places.size < 4_000_000_000
+  @is_stored()
+    and @plain_of(ordinal).is_arranged()
+    and @plain_of(ordinal).places.size < 4_000_000_000
 }
 
-proof fn has_own_fields(list: Districts) {
-  require list.is_stored()
+proof fn has_own_fields(districts: Districts) {
+  require districts.is_stored()
   claim every id: Whole {
-    if (list.ordinal_at(id) else list.current) == list.current {
-      is_in_no_other(list.lists, list.current, id)
+    if (districts.ordinal_at(id) else districts.current) == districts.current {
+      is_in_no_other(districts.other_plains, districts.current, id)
     }
   }
 
   claim every id: Whole {
-    if list.list.places.has(id) { is_in_no_other(list.lists, list.current, id) }
+    if districts.current_plain.places.has(id) {
+      is_in_no_other(districts.other_plains, districts.current, id)
+    }
   }
 }
 
 // The steps of fields.put, on a plain list. It's too long to follow on the trees all at once.
-spec fn plus(list: PlainTables, class: Class, change: Int) -> PlainTables {
-  with_total(list, class, Whole.of(list.totals[class] + change) else 0)
+spec fn plus(plain: PlainTables, class: Class, change: Int) -> PlainTables {
+  with_total(plain, class, Whole.of(plain.totals[class] + change) else 0)
 }
 
-spec fn member_at(list: PlainTables, place: Place) -> Field {
-  list.members[place.class].get(place.slot) else Field { id: 0, weight: 0 }
+spec fn member_at(plain: PlainTables, place: Place) -> Field {
+  plain.members[place.class].get(place.slot) else Field { id: 0, weight: 0 }
 }
 
-spec fn after_vacating(list: PlainTables, hole: Place) -> PlainTables {
-  var next = plus(list, hole.class, -member_at(list, hole).weight)
-  last = Place { class: hole.class, slot: Whole.of(list.members[hole.class].size - 1) else 0 }
+spec fn after_vacating(plain: PlainTables, hole: Place) -> PlainTables {
+  var next = plus(plain, hole.class, -member_at(plain, hole).weight)
+  last = Place { class: hole.class, slot: Whole.of(plain.members[hole.class].size - 1) else 0 }
   if hole != last {
-    moved = member_at(list, last)
+    moved = member_at(plain, last)
     next = with_place(with_member(next, hole, moved), moved.id, hole)
   }
 
   without_last(next, hole.class)
 }
 
-spec fn after_put(list: PlainTables, field: Field) -> PlainTables {
+spec fn after_put(plain: PlainTables, field: Field) -> PlainTables {
   class = classes.class_of(field.weight)
-  var next = list
-  if list.places.get(field.id) is some(at) {
+  var next = plain
+  if plain.places.get(field.id) is some(at) {
     if at.class == class {
-      return plus(with_member(list, at, field), class, field.weight - member_at(list, at).weight)
+      return plus(with_member(plain, at, field), class, field.weight - member_at(plain, at).weight)
     }
 
-    next = after_vacating(list, at)
+    next = after_vacating(plain, at)
   }
 
   next = with_place(next, field.id, Place { class, slot: next.members[class].size })
   plus(with_last(next, class, field), class, field.weight)
 }
 
-spec fn has_room_for(list: PlainTables, field: Field) -> Bool {
+spec fn has_room_for(plain: PlainTables, field: Field) -> Bool {
   class = classes.class_of(field.weight)
-  freed = if list.places.get(field.id) is some(at) and at.class == class {
-    member_at(list, at).weight
+  freed = if plain.places.get(field.id) is some(at) and at.class == class {
+    member_at(plain, at).weight
   } else {
     0
   }
 
-  list.totals[class] - freed + field.weight <= Int.max_value()
-    and list.members[class].size <= slot_count
+  plain.totals[class] - freed + field.weight <= Int.max_value()
+    and plain.members[class].size <= slot_count
 }
 
-proof fn puts_one(list: PlainTables, field: Field) {
-  require list.is_arranged(), list.places.size < 4_000_000_000, has_room_for(list, field)
+proof fn puts_one(plain: PlainTables, field: Field) {
+  require plain.is_arranged(), plain.places.size < 4_000_000_000, has_room_for(plain, field)
 
-  spec next = after_put(list, field)
+  spec next = after_put(plain, field)
   claim next.is_arranged()
   claim next.listed_weight(field.id) == field.weight
   claim every other: Whole {
-    other == field.id or next.listed_weight(other) == list.listed_weight(other)
+    other == field.id or next.listed_weight(other) == plain.listed_weight(other)
   }
 }
 
@@ -198,13 +202,13 @@ spec fn Districts.changes_one(
 ) -> Bool {
   @is_stored()
     and @keeps_survey(was)
-    and @list_of(ordinal).is_arranged()
+    and @plain_of(ordinal).is_arranged()
     and @weight_in(ordinal, id) == weight
     and (every other: Whole {
       other == id or @weight_in(ordinal, other) == was.weight_in(ordinal, other)
     })
     and every other: Ordinal {
-      other == ordinal or identical(@list_of(other), was.list_of(other))
+      other == ordinal or identical(@plain_of(other), was.plain_of(other))
     }
 }
 
@@ -226,7 +230,7 @@ spec fn Districts.only_adds_names(self, was: Districts) -> Bool {
   @survey.is_stored()
     and has_ordinals(@survey)
     and @keeps_fields(was)
-    and identical(@survey.list, was.survey.list)
+    and identical(@survey.plain, was.survey.plain)
     and every ordinal, district in was.survey.held(:districts) {
       @survey.held(:districts).get(ordinal) == district
     }
@@ -250,14 +254,14 @@ spec fn Districts.keeps_samples(self, was: Districts) -> Bool {
 spec fn Districts.agrees_on(self, id: Whole) -> Bool {
   ordinal = @ordinal_at(id) else return true
   @survey.held(:districts).has(ordinal)
-    and @weight_in(ordinal, id) == @survey.list.listed_weight(id)
+    and @weight_in(ordinal, id) == @survey.plain.listed_weight(id)
 }
 
 spec fn Districts.is_arranged(self) -> Bool {
   @is_stored()
-    and @survey.list.is_sound()
+    and @survey.plain.is_sound()
     and has_ordinals(@survey)
-    and every ordinal: Ordinal { @list_of(ordinal).is_arranged() }
+    and every ordinal: Ordinal { @plain_of(ordinal).is_arranged() }
 }
 
 // Each list is in its classes, and has only fields of the whole list, with the same weights.
@@ -271,7 +275,7 @@ pub spec fn Districts.is_sound(self) -> Bool {
 pub spec fn Districts.is_correctable(self) -> Bool {
   @is_sound()
     and @survey.is_correctable()
-    and every ordinal: Ordinal { @list_of(ordinal).places.size < 4_000_000_000 }
+    and every ordinal: Ordinal { @plain_of(ordinal).places.size < 4_000_000_000 }
 }
 
 pub spec fn Districts.listed_district(self, id: Whole) -> Int? {
@@ -285,17 +289,17 @@ spec fn Districts.keeps_others(self, was: Districts, id: Whole) -> Bool {
 
   @keeps_samples(was) and every other: Whole {
     other == id
-      or (@survey.list.listed_weight(other) == was.survey.list.listed_weight(other)
+      or (@survey.plain.listed_weight(other) == was.survey.plain.listed_weight(other)
         and @listed_district(other) == was.listed_district(other))
   }
 }
 
 // A field's home names the one list that has it.
-proof fn has_one_home(list: Districts) {
-  require list.is_stored()
+proof fn has_one_home(districts: Districts) {
+  require districts.is_stored()
   claim every ordinal: Ordinal {
     every id: Whole {
-      list.list_of(ordinal).places.has(id) == (list.ordinal_at(id) == ordinal)
+      districts.plain_of(ordinal).places.has(id) == (districts.ordinal_at(id) == ordinal)
     }
   }
 }
@@ -309,54 +313,58 @@ spec fn Districts.is_midway(self, start: Districts, id: Whole) -> Bool {
     and every other: Whole { other == id or @agrees_on(other) }
 }
 
-proof fn is_done(start: Districts, list: Districts, id: Whole) {
-  require list.is_midway(start, id)
-  claim list.is_stored()
-    and list.survey.is_stored()
-    and has_ordinals(list.survey)
-    and list.keeps_others(start, id)
-  claim every ordinal: Ordinal { list.list_of(ordinal).is_arranged() }
-  claim if list.agrees_on(id) { list.is_sound() }
+proof fn is_done(start: Districts, districts: Districts, id: Whole) {
+  require districts.is_midway(start, id)
+  claim districts.is_stored()
+    and districts.survey.is_stored()
+    and has_ordinals(districts.survey)
+    and districts.keeps_others(start, id)
+  claim every ordinal: Ordinal { districts.plain_of(ordinal).is_arranged() }
+  claim if districts.agrees_on(id) { districts.is_sound() }
 }
 
-proof fn begins_change(start: Districts, list: Districts, id: Whole) {
-  require start.is_sound(), list.survey.follows(start.survey), list.survey.list.is_sound()
-  require identical(list, Districts { ..start, survey: list.survey })
+proof fn begins_change(start: Districts, districts: Districts, id: Whole) {
+  require start.is_sound(),
+    districts.survey.follows(start.survey),
+    districts.survey.plain.is_sound()
+  require identical(districts, Districts { ..start, survey: districts.survey })
   require every other: Whole {
-    other == id or list.survey.list.listed_weight(other) == start.survey.list.listed_weight(other)
+    other == id
+      or districts.survey.plain.listed_weight(other) == start.survey.plain.listed_weight(other)
   }
 
-  claim list.is_midway(start, id) and list.keeps_fields(start) and start.agrees_on(id)
+  claim districts.is_midway(start, id) and districts.keeps_fields(start) and start.agrees_on(id)
 }
 
-proof fn names_one(start: Districts, was: Districts, list: Districts, id: Whole) {
-  require was.is_midway(start, id), list.only_adds_names(was)
-  claim list.is_midway(start, id)
+proof fn names_one(start: Districts, was: Districts, districts: Districts, id: Whole) {
+  require was.is_midway(start, id), districts.only_adds_names(was)
+  claim districts.is_midway(start, id)
 }
 
 proof fn goes_on(
   start: Districts,
   was: Districts,
-  list: Districts,
+  districts: Districts,
   ordinal: Ordinal,
   id: Whole,
   weight: Whole?,
 ) {
-  require was.is_midway(start, id), list.changes_one(was, ordinal, id, weight)
+  require was.is_midway(start, id), districts.changes_one(was, ordinal, id, weight)
   require (was.ordinal_at(id) else ordinal) == ordinal
-  claim list.is_midway(start, id)
-  claim list.ordinal_at(id) == if weight is none { none } else { ordinal }
+  claim districts.is_midway(start, id)
+  claim districts.ordinal_at(id) == if weight is none { none } else { ordinal }
 
   has_one_home(was)
-  has_one_home(list)
+  has_one_home(districts)
   prove every other: Whole {
-    was.list_of(ordinal).places.has(other) == (was.weight_in(ordinal, other) is not none)
-      and list.list_of(ordinal).places.has(other) == (list.weight_in(ordinal, other) is not none)
+    was.plain_of(ordinal).places.has(other) == (was.weight_in(ordinal, other) is not none)
+      and districts.plain_of(ordinal).places.has(other)
+        == (districts.weight_in(ordinal, other) is not none)
   }
 
   prove every other: Whole {
-    other == id or list.ordinal_at(other) == was.ordinal_at(other)
+    other == id or districts.ordinal_at(other) == was.ordinal_at(other)
   }
 
-  prove every other: Whole { other == id or list.agrees_on(other) }
+  prove every other: Whole { other == id or districts.agrees_on(other) }
 }
