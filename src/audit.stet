@@ -4,28 +4,28 @@ import ./districts { Districts, Ordinal }
 import ./fields { Field, Place, Tables }
 import ./page { Damaged }
 import ./samples
-import ./survey { Survey }
+import ./stored_list { StoredList }
 
 pub data Summary { fields: Int, total: Int, samples: Int, pages: Int }
 
 pub fn check(edit districts: Districts) -> Summary {
-  districts.survey.pages.verify()
-  check_page_use(edit districts.survey)
-  fields = check_fields(edit districts.survey)
+  districts.list.pages.verify()
+  check_page_use(edit districts.list)
+  fields = check_fields(edit districts.list)
   check_districts(edit districts)
 
-  edit survey = districts.survey
+  edit list = districts.list
   Summary {
     fields,
-    total: survey.catalog.totals.sum(),
-    samples: check_samples(edit survey),
-    pages: survey.pages.page_count,
+    total: list.catalog.totals.sum(),
+    samples: check_samples(edit list),
+    pages: list.pages.page_count,
   }
 }
 
-fn check_page_use(edit survey: Survey) {
-  catalog = survey.catalog
-  edit pages = survey.pages
+fn check_page_use(edit list: StoredList) {
+  catalog = list.catalog
+  edit pages = list.pages
   var numbers = pages.free_pages() + pages.ledger_pages()
   numbers.append(catalog.index.page_numbers(edit pages))
   numbers.append(catalog.log.page_numbers(edit pages))
@@ -58,20 +58,20 @@ fn check_classes(within: Str, visit: fn(Field, Place)) {
 }
 
 // Returns the number of fields.
-fn check_fields(edit survey: Survey) -> Int {
+fn check_fields(edit list: StoredList) -> Int {
   var places = List<(Int, Place)>()
-  with Tables = edit survey {
+  with Tables = edit list {
     check_classes("", (field, place) => places.push((field.id, place)))
   }
 
   // In this order, each page of the index is read only once.
   places.sort_by_int(((id, _)) => id)
   for (id, place) in places {
-    indexed = with Tables = edit survey { Tables.place_of(id) }
+    indexed = with Tables = edit list { Tables.place_of(id) }
     if indexed != place { fail Damaged { what: "the index is wrong about field {id}" } }
   }
 
-  if survey.catalog.index.entries(edit survey.pages).size != places.size {
+  if list.catalog.index.entries(edit list.pages).size != places.size {
     fail Damaged { what: "the index has a field that no class has" }
   }
 
@@ -79,11 +79,11 @@ fn check_fields(edit survey: Survey) -> Int {
 }
 
 // Returns each ordinal with its district, in the order of the ordinals.
-fn check_ordinals(edit survey: Survey) -> List<(Int, Int)> {
-  named = survey.entries(:districts)
-  if named.map(((ordinal, _)) => ordinal) != List.filled_by(survey.catalog.district_count, at => at)
+fn check_ordinals(edit list: StoredList) -> List<(Int, Int)> {
+  named = list.entries(:districts)
+  if named.map(((ordinal, _)) => ordinal) != List.filled_by(list.catalog.district_count, at => at)
       or named.map(((ordinal, district)) => (district, ordinal)).sorted()
-        != survey.entries(:ordinals) {
+        != list.entries(:ordinals) {
     fail Damaged { what: "its lists of districts disagree" }
   }
 
@@ -92,7 +92,7 @@ fn check_ordinals(edit survey: Survey) -> List<(Int, Int)> {
 
 fn check_districts(edit districts: Districts) {
   var members = List<(Field, Ordinal, Place)>(), cell_count = 0
-  for (ordinal, district) in check_ordinals(edit districts.survey) {
+  for (ordinal, district) in check_ordinals(edit districts.list) {
     districts.current = ordinal
     with Tables = edit districts {
       check_classes(" in district {district}", (field, place) => {
@@ -104,7 +104,7 @@ fn check_districts(edit districts: Districts) {
     }
   }
 
-  listed = if members.is_empty() { [] } else { districts.survey.all_fields() }
+  listed = if members.is_empty() { [] } else { districts.list.all_fields() }
   members.sort_by_int(((field, _, _)) => field.id)
   for (field, ordinal, place) in members {
     districts.current = ordinal
@@ -118,22 +118,22 @@ fn check_districts(edit districts: Districts) {
     }
   }
 
-  if districts.survey.entries(:homes).size != members.size
-      or districts.survey.entries(:cells).size != cell_count {
+  if districts.list.entries(:homes).size != members.size
+      or districts.list.entries(:cells).size != cell_count {
     fail Damaged { what: "the districts have a record that belongs to no field" }
   }
 
-  if districts.survey.catalog.eligible_in_districts
+  if districts.list.catalog.eligible_in_districts
       != members.count(((field, _, _)) => field.weight > 0) {
     fail Damaged { what: "the districts have the wrong count of eligible fields" }
   }
 }
 
 // Returns the number of samples.
-fn check_samples(edit survey: Survey) -> Int {
-  logged = samples.all(edit survey)
+fn check_samples(edit list: StoredList) -> Int {
+  logged = samples.all(edit list)
   for sample in logged {
-    if samples.find(edit survey, sample.number) != sample { fail samples.misplaced(sample.number) }
+    if samples.find(edit list, sample.number) != sample { fail samples.misplaced(sample.number) }
   }
 
   logged.size

@@ -7,16 +7,16 @@ with Fs, Disk, FileInfo, FileControl = FakeDisk.new()
 
 const small_room = 6
 
-fn open() -> Survey { survey.open("list", :writing, small_room) }
+fn open() -> StoredList { stored_list.open("list", :writing, small_room) }
 
 fn audit() -> Summary {
-  var opened = Districts { survey: open() }
+  var opened = Districts { list: open() }
   check(edit opened)
 }
 
 // Field n weighs n, and sample 1 has four picks.
 fn make_list() {
-  survey.create("list", 1)
+  stored_list.create("list", 1)
   var opened = open()
   for id in 0..20 { opened.set(Field { id, weight: id }) }
   _ = samples.find_or_draw(opened, 1, Request { count: 4, allows_repeats: false })
@@ -79,13 +79,13 @@ table DistrictMistake | message: Str {
 
 test "each broken rule of the districts is found" {
   make_list()
-  var districts = Districts { survey: open() }
+  var districts = Districts { list: open() }
   for id in 0..10 { districts.set(Field { id, weight: id }, 50 - id % 2) }
-  _ = districts.survey.commit()
+  _ = districts.list.commit()
   expect audit().fields == 20
 
   mistake = each(DistrictMistake.all)
-  var opened = Districts { survey: open(), current: 0 }
+  var opened = Districts { list: open(), current: 0 }
   match mistake {
     :wrong_class => with Tables = edit opened {
       Tables.put_member(Place { class: 3, slot: 0 }, Field { id: 4, weight: 8 })
@@ -97,18 +97,18 @@ test "each broken rule of the districts is found" {
       opened.current = 1
       with Tables = edit opened { Tables.push_member(0, Field { id: 0, weight: 0 }) }
     }
-    :old_weight => opened.survey.set(Field { id: 4, weight: 5 })
-    :not_listed => opened.survey.remove(4)
+    :old_weight => opened.list.set(Field { id: 4, weight: 5 })
+    :not_listed => opened.list.remove(4)
     :stray_home => with Tables = edit opened { Tables.put_place(15, Place { class: 3, slot: 1 }) }
     :stray_member => with Tables = edit opened {
       Tables.put_member(Place { class: 3, slot: 2 }, Field { id: 5, weight: 5 })
     }
-    :wrong_eligible => opened.survey.catalog.eligible_in_districts += 1
-    :wrong_name => opened.survey.enter(:districts, 0, 51)
-    :wrong_count => opened.survey.catalog.district_count -= 1
+    :wrong_eligible => opened.list.catalog.eligible_in_districts += 1
+    :wrong_name => opened.list.enter(:districts, 0, 51)
+    :wrong_count => opened.list.catalog.district_count -= 1
   }
 
-  _ = opened.survey.commit()
+  _ = opened.list.commit()
   expect audit() fails Damaged { what: mistake.message }
 }
 

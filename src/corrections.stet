@@ -24,7 +24,7 @@ pub fn parse_line(number: Int, bytes: [u8], is_ended: Bool) -> Line? {
   Line { number, correction: parse(words) else fail BadLine { number, problem: :unreadable } }
 }
 
-// Makes the corrections in order. After a failure, the survey mustn't be committed.
+// Makes the corrections in order. After a failure, the list mustn't be committed.
 pub fn apply(edit districts: Districts, batch: [Line]) {
   for line in batch {
     match line.correction {

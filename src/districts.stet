@@ -1,4 +1,4 @@
-// A survey's list with its districts, open for one transaction.
+// The stored list with its districts, open for one transaction.
 //
 // Each district has a list of its own, with a second copy of its fields. It's kept in classes by
 // the rules in fields.stet, so it can be drawn from just as the whole list can. Most of those
@@ -17,8 +17,8 @@ import ./fields { Field, Place, Tables, Totals }
 import ./page { Damaged, page_words }
 import ./plain_tables { PlainTables }
 import ./store { Access }
-import ./survey {
-  Survey, max_plain_size, with_last, with_member, with_place, with_total, without_last,
+import ./stored_list {
+  StoredList, max_plain_size, with_last, with_member, with_place, with_total, without_last,
   without_place,
 }
 
@@ -67,7 +67,7 @@ fn unpacked(number: PackedHome) -> Home {
 }
 
 pub data Districts {
-  survey: Survey,
+  list: StoredList,
   // The district whose tables it provides.
   current: Ordinal = 0,
   // The plain lists that the trees stand for: the current district's, and the others' by ordinal.
@@ -80,30 +80,30 @@ pub fn open(folder: Path, access: Access, room: Int = page_words) -> Districts {
   // A new store is sound, and the claims below keep it so.
   claim if succeeds
       and room >= 3
-      and result.survey.pages.is_blank()
-      and result.survey.catalog.is_blank() {
+      and result.list.pages.is_blank()
+      and result.list.catalog.is_blank() {
     result.is_sound()
   }
 
-  Districts { survey: survey.open(folder, access, room) }
+  Districts { list: stored_list.open(folder, access, room) }
 }
 
 fn Districts.read_cell(edit self, cell: Cell) -> Int? {
   claim @is_only_read(old self)
-  claim if @survey.pages.is_faithful and (old @survey).is_stored() {
-    @survey.is_stored() and if succeeds { result == (old self).cell_at(cell) }
+  claim if @list.pages.is_faithful and (old @list).is_stored() {
+    @list.is_stored() and if succeeds { result == (old self).cell_at(cell) }
   }
 
-  @survey.look_up(:cells, key_of(@current, cell))
+  @list.look_up(:cells, key_of(@current, cell))
 }
 
 fn Districts.write_cell(edit self, cell: Cell, value: Int?) {
-  spec applies = (old @survey).is_stored() and (old self).has_others()
+  spec applies = (old @list).is_stored() and (old self).has_others()
   claim @stays_faithful(old self)
-  claim if succeeds and @survey.pages.is_faithful and applies {
-    @survey.is_stored()
-      and @keeps_survey(old self)
-      and identical(@survey.held(:homes), (old @survey).held(:homes))
+  claim if succeeds and @list.pages.is_faithful and applies {
+    @list.is_stored()
+      and @keeps_list(old self)
+      and identical(@list.held(:homes), (old @list).held(:homes))
       and @has_others()
       and every other: Cell {
         @cell_at(other) == if other == cell { value } else { (old self).cell_at(other) }
@@ -111,20 +111,16 @@ fn Districts.write_cell(edit self, cell: Cell, value: Int?) {
   }
 
   key = key_of(@current, cell)
-  if value is some(number) {
-    @survey.enter(:cells, key, number)
-  } else {
-    @survey.erase(:cells, key)
-  }
+  if value is some(number) { @list.enter(:cells, key, number) } else { @list.erase(:cells, key) }
 
-  prove if @survey.pages.is_faithful and applies {
+  prove if @list.pages.is_faithful and applies {
     every ordinal: Ordinal {
       every other: Cell {
-        cell_in(@survey.held(:cells), ordinal, other)
+        cell_in(@list.held(:cells), ordinal, other)
           == if ordinal == @current and other == cell {
             value
           } else {
-            cell_in((old @survey).held(:cells), ordinal, other)
+            cell_in((old @list).held(:cells), ordinal, other)
           }
       }
     }
@@ -133,41 +129,41 @@ fn Districts.write_cell(edit self, cell: Cell, value: Int?) {
 
 fn Districts.home_of(edit self, id: Whole) -> Home? {
   claim @is_only_read(old self)
-  claim if succeeds and @survey.pages.is_faithful and (old @survey).is_stored() {
-    @survey.is_stored() and result == (old self).home_at(id)
+  claim if succeeds and @list.pages.is_faithful and (old @list).is_stored() {
+    @list.is_stored() and result == (old self).home_at(id)
   }
 
-  unpacked(try @survey.look_up(:homes, id))
+  unpacked(try @list.look_up(:homes, id))
 }
 
 fn Districts.write_home(edit self, id: Whole, place: Place?) {
-  spec applies = (old @survey).is_stored()
+  spec applies = (old @list).is_stored()
     and (old self).has_others()
     and is_in_no_other(old @other_plains, old @current, id)
   claim @stays_faithful(old self)
-  claim if succeeds and @survey.pages.is_faithful and applies {
-    @survey.is_stored()
-      and @keeps_survey(old self)
-      and identical(@survey.held(:cells), (old @survey).held(:cells))
+  claim if succeeds and @list.pages.is_faithful and applies {
+    @list.is_stored()
+      and @keeps_list(old self)
+      and identical(@list.held(:cells), (old @list).held(:cells))
       and @has_others()
       and every other: Whole {
-        place_in(@survey.held(:homes), @current, other)
-          == if other == id { place } else { place_in((old @survey).held(:homes), @current, other) }
+        place_in(@list.held(:homes), @current, other)
+          == if other == id { place } else { place_in((old @list).held(:homes), @current, other) }
       }
   }
 
   if place is some(at) {
-    @survey.enter(:homes, id, packed(Home { ordinal: @current, class: at.class, slot: at.slot }))
+    @list.enter(:homes, id, packed(Home { ordinal: @current, class: at.class, slot: at.slot }))
   } else {
-    @survey.erase(:homes, id)
+    @list.erase(:homes, id)
   }
 
-  prove if @survey.pages.is_faithful and applies {
+  prove if @list.pages.is_faithful and applies {
     every other: Whole { other == id or @home_at(other) == (old self).home_at(other) }
   }
 
-  prove if @survey.pages.is_faithful and applies {
-    place_in(@survey.held(:homes), @current, id) == place
+  prove if @list.pages.is_faithful and applies {
+    place_in(@list.held(:homes), @current, id) == place
       and (@ordinal_at(id) else @current) == @current
   }
 }
@@ -182,7 +178,7 @@ pub Districts is Tables {
 
   fn total(edit self, class: Class) -> Whole {
     claim @is_only_read(old self)
-    claim if succeeds and @survey.pages.is_faithful and (old self).is_stored() {
+    claim if succeeds and @list.pages.is_faithful and (old self).is_stored() {
       @is_stored() and result == @current_plain.totals[class]
     }
 
@@ -191,7 +187,7 @@ pub Districts is Tables {
 
   fn put_total(edit self, class: Class, total: Whole) {
     claim @stays_faithful(old self)
-    claim if succeeds and @survey.pages.is_faithful and (old self).is_stored() {
+    claim if succeeds and @list.pages.is_faithful and (old self).is_stored() {
       @follows(old self)
         and identical(@current_plain, with_total((old @current_plain), class, total))
     }
@@ -202,7 +198,7 @@ pub Districts is Tables {
 
   fn member_count(edit self, class: Class) -> Whole {
     claim @is_only_read(old self)
-    claim if succeeds and @survey.pages.is_faithful and (old self).is_stored() {
+    claim if succeeds and @list.pages.is_faithful and (old self).is_stored() {
       @is_stored() and result == @current_plain.members[class].size
     }
 
@@ -211,8 +207,8 @@ pub Districts is Tables {
 
   fn member(edit self, place: Place) -> Field {
     claim @is_only_read(old self)
-    claim if @survey.pages.is_faithful and (old self).is_stored() { @is_stored() }
-    claim if succeeds and @survey.pages.is_faithful and (old self).is_stored() {
+    claim if @list.pages.is_faithful and (old self).is_stored() { @is_stored() }
+    claim if succeeds and @list.pages.is_faithful and (old self).is_stored() {
       @is_stored()
         and (place.slot >= @current_plain.members[place.class].size
           or @current_plain.members[place.class].get(place.slot) == result)
@@ -225,7 +221,7 @@ pub Districts is Tables {
 
   fn put_member(edit self, place: Place, field: Field) {
     claim @stays_faithful(old self)
-    claim if succeeds and @survey.pages.is_faithful and (old self).is_stored() {
+    claim if succeeds and @list.pages.is_faithful and (old self).is_stored() {
       @follows(old self)
         and identical(@current_plain, with_member((old @current_plain), place, field))
     }
@@ -237,7 +233,7 @@ pub Districts is Tables {
 
   fn push_member(edit self, class: Class, field: Field) {
     claim @stays_faithful(old self)
-    claim if succeeds and @survey.pages.is_faithful and (old self).is_stored() {
+    claim if succeeds and @list.pages.is_faithful and (old self).is_stored() {
       @follows(old self)
         and identical(@current_plain, with_last((old @current_plain), class, field))
     }
@@ -246,13 +242,13 @@ pub Districts is Tables {
     @write_cell(:id(class, slot), field.id)
     @write_cell(:weight(class, slot), field.weight)
     @write_cell(:count(class), slot + 1)
-    if class > 0 { @survey.catalog.eligible_in_districts += 1 }
+    if class > 0 { @list.catalog.eligible_in_districts += 1 }
     @current_plain = proof_only(with_last(@current_plain, class, field))
   }
 
   fn drop_last_member(edit self, class: Class) {
     claim @stays_faithful(old self)
-    claim if succeeds and @survey.pages.is_faithful and (old self).is_stored() {
+    claim if succeeds and @list.pages.is_faithful and (old self).is_stored() {
       @follows(old self) and identical(@current_plain, without_last((old @current_plain), class))
     }
 
@@ -260,13 +256,13 @@ pub Districts is Tables {
     @write_cell(:id(class, slot), none)
     @write_cell(:weight(class, slot), none)
     @write_cell(:count(class), unless_zero(slot))
-    if class > 0 { @survey.catalog.eligible_in_districts -= 1 }
+    if class > 0 { @list.catalog.eligible_in_districts -= 1 }
     @current_plain = proof_only(without_last(@current_plain, class))
   }
 
   fn place_of(edit self, id: Whole) -> Place? {
     claim @is_only_read(old self)
-    claim if succeeds and @survey.pages.is_faithful and (old self).is_stored() {
+    claim if succeeds and @list.pages.is_faithful and (old self).is_stored() {
       @is_stored() and result == @current_plain.places.get(id)
     }
 
@@ -277,7 +273,7 @@ pub Districts is Tables {
   fn put_place(edit self, id: Whole, place: Place) {
     claim @stays_faithful(old self)
     claim if succeeds
-        and @survey.pages.is_faithful
+        and @list.pages.is_faithful
         and (old self).is_stored()
         and is_in_no_other(old @other_plains, old @current, id)
         and (old @current_plain).places.size < max_plain_size {
@@ -291,7 +287,7 @@ pub Districts is Tables {
   fn remove_place(edit self, id: Whole) {
     claim @stays_faithful(old self)
     claim if succeeds
-        and @survey.pages.is_faithful
+        and @list.pages.is_faithful
         and (old self).is_stored()
         and is_in_no_other(old @other_plains, old @current, id) {
       @follows(old self) and identical(@current_plain, without_place((old @current_plain), id))
@@ -305,28 +301,28 @@ pub Districts is Tables {
 fn lost_member() -> Damaged { Damaged { what: "a district has lost one of its fields" } }
 
 // Adds a field, or changes its weight. With no district, it stays where it is. After a failure, the
-// survey mustn't be committed.
+// list mustn't be committed.
 pub fn Districts.set(edit self, field: Field, district: District?) {
   spec applies = (old self).is_correctable()
   claim @stays_faithful(old self)
-  claim if succeeds and @survey.pages.is_faithful and applies { @is_sound() }
-  claim if succeeds and @survey.pages.is_faithful and applies { @keeps_others(old self, field.id) }
-  claim if succeeds and @survey.pages.is_faithful and applies {
-    @survey.plain.listed_weight(field.id) == field.weight
+  claim if succeeds and @list.pages.is_faithful and applies { @is_sound() }
+  claim if succeeds and @list.pages.is_faithful and applies { @keeps_others(old self, field.id) }
+  claim if succeeds and @list.pages.is_faithful and applies {
+    @list.plain.listed_weight(field.id) == field.weight
       and @listed_district(field.id)
         == if district is some(named) { named } else { (old self).listed_district(field.id) }
   }
 
-  @survey.set(field)
+  @list.set(field)
   home = @home_of(field.id)
-  proof if @survey.pages.is_faithful and applies {
+  proof if @list.pages.is_faithful and applies {
     begins_change(old self, self, field.id)
     is_done(old self, self, field.id)
   }
 
   spec listed = self
   ordinal = if district is some(named) { @ordinal_for(named) } else { (home else return).ordinal }
-  proof if @survey.pages.is_faithful and applies {
+  proof if @list.pages.is_faithful and applies {
     names_one(old self, listed, self, field.id)
     is_done(old self, self, field.id)
   }
@@ -334,7 +330,7 @@ pub fn Districts.set(edit self, field: Field, district: District?) {
   if home is some(had) and had.ordinal != ordinal {
     spec before = self
     @leave(had.ordinal, field.id)
-    proof if @survey.pages.is_faithful and applies {
+    proof if @list.pages.is_faithful and applies {
       goes_on(old self, before, self, had.ordinal, field.id, none)
       is_done(old self, self, field.id)
     }
@@ -342,7 +338,7 @@ pub fn Districts.set(edit self, field: Field, district: District?) {
 
   spec apart = self
   @join(ordinal, field)
-  proof if @survey.pages.is_faithful and applies {
+  proof if @list.pages.is_faithful and applies {
     goes_on(old self, apart, self, ordinal, field.id, field.weight)
     is_done(old self, self, field.id)
   }
@@ -351,20 +347,20 @@ pub fn Districts.set(edit self, field: Field, district: District?) {
 pub fn Districts.remove(edit self, id: Whole) {
   spec applies = (old self).is_correctable()
   claim @stays_faithful(old self)
-  claim if succeeds and @survey.pages.is_faithful and applies { @is_sound() }
-  claim if succeeds and @survey.pages.is_faithful and applies { @keeps_others(old self, id) }
-  claim if succeeds and @survey.pages.is_faithful and applies {
-    @survey.plain.listed_weight(id) is none and @listed_district(id) is none
+  claim if succeeds and @list.pages.is_faithful and applies { @is_sound() }
+  claim if succeeds and @list.pages.is_faithful and applies { @keeps_others(old self, id) }
+  claim if succeeds and @list.pages.is_faithful and applies {
+    @list.plain.listed_weight(id) is none and @listed_district(id) is none
   }
 
-  @survey.remove(id)
+  @list.remove(id)
   home = @home_of(id)
-  proof if @survey.pages.is_faithful and applies { begins_change(old self, self, id) }
+  proof if @list.pages.is_faithful and applies { begins_change(old self, self, id) }
 
   spec before = self
   ordinal = (home else return).ordinal
   @leave(ordinal, id)
-  proof if @survey.pages.is_faithful and applies {
+  proof if @list.pages.is_faithful and applies {
     goes_on(old self, before, self, ordinal, id, none)
   }
 }
@@ -373,22 +369,22 @@ pub fn Districts.remove(edit self, id: Whole) {
 fn Districts.ordinal_for(edit self, district: District) -> Ordinal {
   claim @stays_faithful(old self)
   claim if succeeds
-      and @survey.pages.is_faithful
-      and (old @survey).is_stored()
-      and has_ordinals(old @survey) {
-    @only_adds_names(old self) and @survey.held(:districts).get(result) == district
+      and @list.pages.is_faithful
+      and (old @list).is_stored()
+      and has_ordinals(old @list) {
+    @only_adds_names(old self) and @list.held(:districts).get(result) == district
   }
 
-  if @survey.look_up(:ordinals, district) is some(known) { return known }
-  ordinal = Ordinal.of(@survey.catalog.district_count) else fail OverCapacity {}
-  @survey.catalog.district_count += 1
-  @survey.enter(:ordinals, district, ordinal)
-  @survey.enter(:districts, ordinal, district)
+  if @list.look_up(:ordinals, district) is some(known) { return known }
+  ordinal = Ordinal.of(@list.catalog.district_count) else fail OverCapacity {}
+  @list.catalog.district_count += 1
+  @list.enter(:ordinals, district, ordinal)
+  @list.enter(:districts, ordinal, district)
   ordinal
 }
 
 fn Districts.turn_to(edit self, ordinal: Ordinal) {
-  claim @current == ordinal and identical(@survey, old @survey)
+  claim @current == ordinal and identical(@list, old @list)
   claim every other: Ordinal { identical(@plain_of(other), (old self).plain_of(other)) }
   claim if (old self).is_stored() { @is_stored() }
 
@@ -401,7 +397,7 @@ fn Districts.turn_to(edit self, ordinal: Ordinal) {
 fn Districts.join(edit self, ordinal: Ordinal, field: Field) {
   claim @stays_faithful(old self)
   claim if succeeds
-      and @survey.pages.is_faithful
+      and @list.pages.is_faithful
       and (old self).can_change(ordinal)
       and ((old self).ordinal_at(field.id) else ordinal) == ordinal {
     @changes_one(old self, ordinal, field.id, field.weight)
@@ -424,8 +420,8 @@ fn Districts.put_in_current(edit self, field: Field) {
   spec applies = (old self).can_change(old @current)
     and is_in_no_other(old @other_plains, old @current, field.id)
   claim @stays_faithful(old self)
-  claim if succeeds and @survey.pages.is_faithful and applies { @follows(old self) }
-  claim if succeeds and @survey.pages.is_faithful and applies {
+  claim if succeeds and @list.pages.is_faithful and applies { @follows(old self) }
+  claim if succeeds and @list.pages.is_faithful and applies {
     identical(@current_plain, after_put(old @current_plain, field))
       and has_room_for(old @current_plain, field)
   }
@@ -436,7 +432,7 @@ fn Districts.put_in_current(edit self, field: Field) {
 
 fn Districts.leave(edit self, ordinal: Ordinal, id: Whole) {
   claim @stays_faithful(old self)
-  claim if succeeds and @survey.pages.is_faithful and (old self).can_change(ordinal) {
+  claim if succeeds and @list.pages.is_faithful and (old self).can_change(ordinal) {
     @changes_one(old self, ordinal, id, none)
   }
 
@@ -447,10 +443,10 @@ fn Districts.leave(edit self, ordinal: Ordinal, id: Whole) {
 fn Districts.remove_from_current(edit self, id: Whole) {
   spec applies = (old self).can_change(old @current)
   claim @stays_faithful(old self)
-  claim if succeeds and @survey.pages.is_faithful and applies { @follows(old self) }
-  claim if succeeds and @survey.pages.is_faithful and applies { @current_plain.is_arranged() }
-  claim if succeeds and @survey.pages.is_faithful and applies { not @current_plain.places.has(id) }
-  claim if succeeds and @survey.pages.is_faithful and applies {
+  claim if succeeds and @list.pages.is_faithful and applies { @follows(old self) }
+  claim if succeeds and @list.pages.is_faithful and applies { @current_plain.is_arranged() }
+  claim if succeeds and @list.pages.is_faithful and applies { not @current_plain.places.has(id) }
+  claim if succeeds and @list.pages.is_faithful and applies {
     every other: Whole {
       other == id
         or @current_plain.listed_weight(other) == (old @current_plain).listed_weight(other)
@@ -463,12 +459,12 @@ fn Districts.remove_from_current(edit self, id: Whole) {
 
 pub fn Districts.district_of(edit self, id: Whole) -> District? {
   claim @is_only_read(old self)
-  claim if succeeds and @survey.pages.is_faithful and (old self).is_stored() {
+  claim if succeeds and @list.pages.is_faithful and (old self).is_stored() {
     @is_stored() and result == (old self).listed_district(id)
   }
 
   home = try @home_of(id)
-  @survey.look_up(:districts, home.ordinal)
+  @list.look_up(:districts, home.ordinal)
     else fail Damaged { what: "the district of field {id} has no number" }
 }
 
@@ -480,14 +476,14 @@ pub fn Districts.find_in(
   ids: Set<Whole>,
 ) -> Map<District, Set<Whole>> {
   claim if succeeds { @is_only_turned(old self) }
-  claim if succeeds and @survey.pages.is_faithful and (old self).is_sound() {
+  claim if succeeds and @list.pages.is_faithful and (old self).is_sound() {
     every district in wanted {
       (old self).has_just(district, ids, result.get(district) else Set())
     }
   }
 
   nearby = @narrow(ids, wanted)
-  proof if @survey.pages.is_faithful and (old self).is_sound() { stays_sound(old self, self) }
+  proof if @list.pages.is_faithful and (old self).is_sound() { stays_sound(old self, self) }
   @group(nearby)
 }
 
@@ -501,7 +497,7 @@ fn Districts.narrow(edit self, take ids: Set<Whole>, wanted: [District]) -> Set<
     @is_only_turned(old self) and every id in result { ids.has(id) }
   }
 
-  claim if succeeds and @survey.pages.is_faithful and (old self).is_sound() {
+  claim if succeeds and @list.pages.is_faithful and (old self).is_sound() {
     every district in wanted { (old self).notes_all(district, ids, result) }
   }
 
@@ -511,16 +507,16 @@ fn Districts.narrow(edit self, take ids: Set<Whole>, wanted: [District]) -> Set<
   var allowance = (ids.size - wanted.size) * members_per_page, inside = Set<Whole>()
   for done, district in wanted {
     invariant @is_only_turned(was)
-    invariant if @survey.pages.is_faithful and was.is_sound() {
+    invariant if @list.pages.is_faithful and was.is_sound() {
       every earlier in wanted[..done] { was.notes_all(earlier, ids, inside) }
     }
 
-    proof if @survey.pages.is_faithful and was.is_sound() {
+    proof if @list.pages.is_faithful and was.is_sound() {
       stays_sound(was, self)
       knows_its_members(was, district)
     }
 
-    ordinal = @survey.look_up(:ordinals, district) else continue
+    ordinal = @list.look_up(:ordinals, district) else continue
     counts = @sizes_of(ordinal).counts
     allowance -= counts.sum()
     if allowance < 0 { return ids }
@@ -536,20 +532,20 @@ fn Districts.note_members(edit self, counts: Totals, ids: Set<Whole>, edit insid
     and (old @current_plain).is_arranged()
     and every class in 0..class_count { counts[class] == (old @current_plain).members[class].size }
   claim @is_only_read(old self)
-  claim if @survey.pages.is_faithful and (old self).is_stored() { @is_stored() }
+  claim if @list.pages.is_faithful and (old self).is_stored() { @is_stored() }
   claim every id in old inside { inside.has(id) }
-  claim if succeeds and @survey.pages.is_faithful and applies {
+  claim if succeeds and @list.pages.is_faithful and applies {
     every id in ids { inside.has(id) or not @current_plain.places.has(id) }
   }
 
   for class, count in counts {
-    invariant if @survey.pages.is_faithful and applies {
+    invariant if @list.pages.is_faithful and applies {
       has_noted(@current_plain, class, 0, ids, inside)
     }
 
     for slot in 0..count {
-      invariant if @survey.pages.is_faithful and (old self).is_stored() { @is_stored() }
-      invariant if @survey.pages.is_faithful and applies {
+      invariant if @list.pages.is_faithful and (old self).is_stored() { @is_stored() }
+      invariant if @list.pages.is_faithful and applies {
         has_noted(@current_plain, class, slot, ids, inside)
       }
 
@@ -562,14 +558,14 @@ fn Districts.note_members(edit self, counts: Totals, ids: Set<Whole>, edit insid
 // Sorts these fields by the districts that they're in now, and keeps their order within each.
 fn Districts.group(edit self, ids: Set<Whole>) -> Map<District, Set<Whole>> {
   claim if succeeds { @is_only_turned(old self) }
-  claim if succeeds and @survey.pages.is_faithful and (old self).is_stored() {
+  claim if succeeds and @list.pages.is_faithful and (old self).is_stored() {
     (old self).groups(ids.keys(), result)
   }
 
   var groups = Map<District, Set<Whole>>()
   keys = ids.keys()
   for done, id in keys {
-    invariant if @survey.pages.is_faithful and (old self).is_stored() {
+    invariant if @list.pages.is_faithful and (old self).is_stored() {
       @is_stored() and (old self).groups(keys[..done], groups)
     }
 
@@ -581,7 +577,7 @@ fn Districts.group(edit self, ids: Set<Whole>) -> Map<District, Set<Whole>> {
 
 // Returns every field with its district, in the order of their ids.
 pub fn Districts.all_fields(edit self) -> List<(Field, District?)> {
-  @survey.all_fields().map(field => (field, @district_of(field.id)))
+  @list.all_fields().map(field => (field, @district_of(field.id)))
 }
 
 // Each class's count of members, and its total.
@@ -590,7 +586,7 @@ data Sizes { counts: Totals = [0; class_count], totals: Totals = [0; class_count
 fn Districts.sizes_of(edit self, ordinal: Ordinal) -> Sizes {
   claim if succeeds { @is_only_turned(old self) and @current == ordinal }
   claim if succeeds
-      and @survey.pages.is_faithful
+      and @list.pages.is_faithful
       and (old self).is_stored()
       and (old self).plain_of(ordinal).is_arranged() {
     result.are_of(@current_plain)
@@ -600,8 +596,8 @@ fn Districts.sizes_of(edit self, ordinal: Ordinal) -> Sizes {
   spec turned = self
   var sizes = Sizes {}
   for class in 0..class_count {
-    invariant if @survey.pages.is_faithful and turned.is_stored() { @is_stored() }
-    invariant if @survey.pages.is_faithful and turned.is_stored() and @current_plain.is_arranged() {
+    invariant if @list.pages.is_faithful and turned.is_stored() { @is_stored() }
+    invariant if @list.pages.is_faithful and turned.is_stored() and @current_plain.is_arranged() {
       every done in 0..class {
         sizes.counts[done] == @current_plain.members[done].size
           and sizes.totals[done] == @current_plain.totals[done]
@@ -626,9 +622,9 @@ fn Sizes.tally(self, district: District?) -> Tally {
 // leaves out the empty ones.
 pub fn Districts.tallies(edit self) -> List<Tally> {
   var tallies = List<Tally>()
-  var rest = Sizes { totals: @survey.catalog.totals }
-  for class, rows in @survey.catalog.members { rest.counts[class] = rows.count }
-  for (district, ordinal) in @survey.entries(:ordinals) {
+  var rest = Sizes { totals: @list.catalog.totals }
+  for class, rows in @list.catalog.members { rest.counts[class] = rows.count }
+  for (district, ordinal) in @list.entries(:ordinals) {
     sizes = @sizes_of(ordinal)
     tallies.push(sizes.tally(district))
     for class in 0..class_count {
@@ -643,7 +639,7 @@ pub fn Districts.tallies(edit self) -> List<Tally> {
 
 // How many fields weigh more than 0 and have no district.
 pub fn Districts.left_out(self) -> Whole {
-  @survey.catalog.members[1..].sum(rows => rows.count) - @survey.catalog.eligible_in_districts
+  @list.catalog.members[1..].sum(rows => rows.count) - @list.catalog.eligible_in_districts
 }
 
 // One district that's lent to a draw. `was` is how they all began, and `plain` is this one's list.
@@ -655,7 +651,7 @@ pub type LentDistrict {
   pub readonly plain: ProofOnly<PlainTables>,
 }
   claim @districts.is_only_turned(@was)
-  claim if @districts.survey.pages.is_faithful and @was.is_sound() {
+  claim if @districts.list.pages.is_faithful and @was.is_sound() {
     @sizes.are_of(@plain)
       and identical(@plain, if @is_named { @districts.current_plain } else { PlainTables.new() })
   }
@@ -667,7 +663,7 @@ pub fn LentDistrict.new(take districts: Districts, district: District) -> LentDi
   }
 
   spec was = districts
-  named = districts.survey.look_up(:ordinals, district)
+  named = districts.list.look_up(:ordinals, district)
   sizes = if named is some(ordinal) { districts.sizes_of(ordinal) } else { Sizes {} }
   LentDistrict {
     districts,
@@ -683,13 +679,13 @@ pub fn LentDistrict.give_back(take self) -> Districts { take @districts }
 // Each answer is the district's, as the claims about a draw's odds suppose.
 pub LentDistrict is Members {
   fn class_totals(self) -> Totals {
-    claim if @districts.survey.pages.is_faithful and @was.is_sound() { result == @plain.totals }
+    claim if @districts.list.pages.is_faithful and @was.is_sound() { result == @plain.totals }
 
     @sizes.totals
   }
 
   fn member_count(self, class: Class) -> Whole {
-    claim if @districts.survey.pages.is_faithful and @was.is_sound() {
+    claim if @districts.list.pages.is_faithful and @was.is_sound() {
       result == @plain.members[class].size
     }
 
@@ -697,7 +693,7 @@ pub LentDistrict is Members {
   }
 
   fn member(edit self, place: Place) -> Field {
-    claim if succeeds and @districts.survey.pages.is_faithful and @was.is_sound() {
+    claim if succeeds and @districts.list.pages.is_faithful and @was.is_sound() {
       @plain.members[place.class].get(place.slot) == result
     }
 
@@ -706,7 +702,7 @@ pub LentDistrict is Members {
   }
 
   fn place_of(edit self, id: Whole) -> Place? {
-    claim if succeeds and @districts.survey.pages.is_faithful and @was.is_sound() {
+    claim if succeeds and @districts.list.pages.is_faithful and @was.is_sound() {
       result == @plain.places.get(id)
     }
 

@@ -10,7 +10,7 @@ const small_room = 6
 fn reopen() -> Districts { open("list", :writing, small_room) }
 
 fn blank() -> Districts {
-  survey.create("list", 0)
+  stored_list.create("list", 0)
   reopen()
 }
 
@@ -36,12 +36,12 @@ fn expect_same(edit districts: Districts, plain: [PlainTables]) {
     }
   }
 
-  expect districts.survey.catalog.eligible_in_districts
+  expect districts.list.catalog.eligible_in_districts
     == plain.sum(tables => tables.places.size - tables.members[0].size)
 }
 
 test "each district matches a plain list, as fields come, move and go" (seed: u8) {
-  survey.create("list", 0)
+  stored_list.create("list", 0)
   var rng = random.new(seed), plain = List.filled_by(4, _ => PlainTables.new())
   for round in 0..3 {
     var districts = reopen()
@@ -49,7 +49,7 @@ test "each district matches a plain list, as fields come, move and go" (seed: u8
       field = Field { id: rng.below(id_count), weight: rng.below(8) }
       had = plain.find_where(tables => tables.places.has(field.id))
       named = if rng.below(3) == 0 { none } else { some(rng.below(4)) }
-      is_removed = districts.survey.weight_of(field.id) is not none and rng.below(3) < round
+      is_removed = districts.list.weight_of(field.id) is not none and rng.below(3) < round
       has = if is_removed { none } else { named else had }
       if had is some(at) and has != at { plain_tables.remove(edit plain[at], field.id) }
       if has is some(at) { plain_tables.set(edit plain[at], field) }
@@ -61,7 +61,7 @@ test "each district matches a plain list, as fields come, move and go" (seed: u8
     }
 
     expect_same(edit districts, plain)
-    _ = districts.survey.commit()
+    _ = districts.list.commit()
   }
 }
 
@@ -83,12 +83,12 @@ test "a district that's emptied keeps nothing but its ordinal" {
   var districts = blank()
   for id in 0..id_count { districts.set(Field { id, weight: id }, id % 3) }
   for id in 0..id_count { districts.remove(id) }
-  expect districts.survey.entries(each(Lookup.homes, :cells)) == []
+  expect districts.list.entries(each(Lookup.homes, :cells)) == []
 }
 
 test "the last district that there's room for works, and one more is refused" {
   var districts = blank()
-  districts.survey.catalog.district_count = capacity - 1
+  districts.list.catalog.district_count = capacity - 1
   districts.set(Field { id: 1, weight: Int.max_value() }, 7)
   expect districts.district_of(1) == 7 and districts.total(63) == Int.max_value()
   expect districts.set(Field { id: 2, weight: 0 }, 8) fails OverCapacity {}

@@ -15,14 +15,14 @@ import ./fields { Field, NoSuchField, TooHeavy }
 import ./ledger
 import ./lines { BadLine, Problem }
 import ./page { Damaged }
+import ./pager
 import ./plans { EmptyPlan, Plan, PlanReader }
 import ./reports
 import ./samples {
   AlreadyDrawn, NoSuchSample, TooFewInDistrict, TooManyPicks, WouldShrink, max_picks_with_repeats,
 }
 import ./store { FolderError, HardLinked, Traffic }
-import ./survey
-import ./pager
+import ./stored_list { StoredList }
 
 // Keeps a list of fields, and draws from it with chances proportional to their weights.
 data Options {
@@ -87,8 +87,8 @@ claim before io.with_stdout(_) {
 claim before draws.draw_sample(request) { not request.allows_repeats or request.count <= 1_000_000 }
 
 // The whole list is never corrected without its districts.
-claim never uses survey.Survey.set except [Districts.set]
-claim never uses survey.Survey.remove except [Districts.remove]
+claim never uses StoredList.set except [Districts.set]
+claim never uses StoredList.remove except [Districts.remove]
 
 // A page is only read by way of the ledger, apart from page 0 and a store that has no ledger yet.
 claim never uses store.Store.read_with_checksum except [
@@ -133,18 +133,18 @@ data Outcome { output: Text, traffic: Traffic, warning: Text? = none }
 fn look<E>(folder: Path, work: fn(edit Districts) -> Text fails E) -> Outcome {
   var opened = districts.open(folder, :reading)
   output = work(edit opened)
-  Outcome { output, traffic: opened.survey.pages.traffic() }
+  Outcome { output, traffic: opened.list.pages.traffic() }
 }
 
 fn change<E>(folder: Path, work: fn(edit Districts) fails E) -> Outcome {
   var opened = districts.open(folder, :writing)
   work(edit opened)
-  Outcome { output: "", traffic: opened.survey.commit() }
+  Outcome { output: "", traffic: opened.list.commit() }
 }
 
 fn draw(folder: Path, number: Whole, request: Request, is_top_up: Bool) -> Outcome {
   (sample, traffic) =
-    samples.find_or_draw(survey.open(folder, :writing), number, request, is_top_up)
+    samples.find_or_draw(stored_list.open(folder, :writing), number, request, is_top_up)
   Outcome { output: reports.pick_table([sample]), traffic }
 }
 
@@ -193,7 +193,7 @@ fn read_plan(path: Path?) -> Plan {
 fn run(folder: Path, command: Command) -> Outcome {
   match command {
     :init(Init { seed }) => {
-      survey.create(
+      stored_list.create(
         folder,
         if seed is some(given) { u64(given.value) } else { Random.bytes(8).load_le64(0) },
       )
@@ -215,24 +215,24 @@ fn run(folder: Path, command: Command) -> Outcome {
     :picks(sought, columns) => look(folder, (edit districts) => {
       found: List<samples.Sample> = match sought?.value {
         some(number) => [
-          samples.find(edit districts.survey, number) else fail NoSuchSample { number },
+          samples.find(edit districts.list, number) else fail NoSuchSample { number },
         ]
-        none => samples.all(edit districts.survey)
+        none => samples.all(edit districts.list)
       }
 
       if not columns.districts { return reports.pick_table(found) }
       reports.pick_table_with_districts(found)
     })
     :get(Digits { value: id }, columns) => look(folder, (edit districts) => {
-      weight = districts.survey.weight_of(id) else fail NoSuchField { id }
+      weight = districts.list.weight_of(id) else fail NoSuchField { id }
       if not columns.districts { return "{weight}\n" }
       "{weight}\t{reports.district_name(districts.district_of(id))}\n"
     })
     :list(columns) => look(folder, (edit districts) => {
-      if not columns.districts { return reports.field_table(districts.survey.all_fields()) }
+      if not columns.districts { return reports.field_table(districts.list.all_fields()) }
       reports.field_table_with_districts(districts.all_fields())
     })
-    :classes => look(folder, (edit districts) => reports.class_table(districts.survey.catalog))
+    :classes => look(folder, (edit districts) => reports.class_table(districts.list.catalog))
     :districts => look(folder, (edit districts) => reports.district_table(districts.tallies()))
     :check => look(folder, (edit districts) => reports.summary_table(audit.check(edit districts)))
   }

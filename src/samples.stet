@@ -19,7 +19,7 @@ import ./fields { Field }
 import ./page { Damaged }
 import ./plans { Plan, Quota, count_in }
 import ./store { Traffic }
-import ./survey { LentList, Survey }
+import ./stored_list { LentList, StoredList }
 
 // The picks that one command drew. A survey's are in the order of its plan, which counts just
 // these. A draw from the whole list has an empty plan.
@@ -111,52 +111,52 @@ pub spec fn is_saved(catalog: Catalog, sample: Sample) -> Bool {
   has_rounds(catalog, sample.number, sample.rounds)
 }
 
-pub fn find(edit survey: Survey, number: Whole) -> Sample? {
-  claim survey.is_only_read(old survey)
+pub fn find(edit list: StoredList, number: Whole) -> Sample? {
+  claim list.is_only_read(old list)
   claim if succeeds and result is some(sample) {
     sample.number == number and not sample.rounds.is_empty()
   }
 
-  claim if succeeds and survey.pages.is_faithful and (old survey).is_stored() {
-    survey.is_stored()
-      and (result is none) == not survey.catalog.sample_starts.values.has(number)
+  claim if succeeds and list.pages.is_faithful and (old list).is_stored() {
+    list.is_stored()
+      and (result is none) == not list.catalog.sample_starts.values.has(number)
       and every sample: Sample {
-        if sample.number == number and is_saved(survey.catalog, sample) { result == sample }
+        if sample.number == number and is_saved(list.catalog, sample) { result == sample }
       }
   }
 
-  latest = try survey.catalog.sample_starts.get(edit survey.pages, number)
-  spec log = survey.catalog.log.items
+  latest = try list.catalog.sample_starts.get(edit list.pages, number)
+  spec log = list.catalog.log.items
   var start = latest, later = List<Round>()
   loop {
-    invariant if survey.pages.is_faithful and (old survey).is_stored() {
-      survey.catalog.sample_starts.values.get(number) == latest
+    invariant if list.pages.is_faithful and (old list).is_stored() {
+      list.catalog.sample_starts.values.get(number) == latest
     }
 
-    invariant if survey.pages.is_faithful and (old survey).is_stored() {
-      survey.is_stored() and every rounds: List<Round> {
+    invariant if list.pages.is_faithful and (old list).is_stored() {
+      list.is_stored() and every rounds: List<Round> {
         if are_at(log, latest, number, rounds) { is_partly_read(log, start, number, rounds, later) }
       }
     }
 
-    earlier = read_link(edit survey, start) else break
-    later.push(read_round(edit survey, start + 1, number))
+    earlier = read_link(edit list, start) else break
+    later.push(read_round(edit list, start + 1, number))
     start = earlier
   }
 
-  later.push(read_round(edit survey, start, number))
+  later.push(read_round(edit list, start, number))
   later.reverse()
 
   Sample { number, rounds: later }
 }
 
 // Returns every sample, in the order that they were first drawn.
-pub fn all(edit survey: Survey) -> List<Sample> {
+pub fn all(edit list: StoredList) -> List<Sample> {
   var found = List<Sample>(), positions = Map<Whole, Int>(), start = 0
-  while start < survey.catalog.log.count {
-    if read_link(edit survey, start) is not none { start += 1 }
-    [number, _, _] = survey.catalog.log.get(edit survey.pages, start)
-    round = read_round(edit survey, start, number)
+  while start < list.catalog.log.count {
+    if read_link(edit list, start) is not none { start += 1 }
+    [number, _, _] = list.catalog.log.get(edit list.pages, start)
+    round = read_round(edit list, start, number)
     start += 1 + round.picks.size + round.plan.size
     at = positions.get_or_insert(number, found.size)
     if at == found.size { found.push(Sample { number }) }
@@ -167,15 +167,15 @@ pub fn all(edit survey: Survey) -> List<Sample> {
 }
 
 // If a top-up's round begins here, returns where the round before it does.
-fn read_link(edit survey: Survey, start: Int) -> Int? {
-  claim survey.is_only_read(old survey)
-  claim if succeeds and survey.pages.is_faithful and (old survey).is_stored() {
-    survey.is_stored()
-      and survey.catalog.log.items.get(start) is some(row)
+fn read_link(edit list: StoredList, start: Int) -> Int? {
+  claim list.is_only_read(old list)
+  claim if succeeds and list.pages.is_faithful and (old list).is_stored() {
+    list.is_stored()
+      and list.catalog.log.items.get(start) is some(row)
       and result == if row[1] == 0 { some(row[2]) } else { none }
   }
 
-  [number, count, earlier] = survey.catalog.log.get(edit survey.pages, start)
+  [number, count, earlier] = list.catalog.log.get(edit list.pages, start)
   if count != 0 { return none }
   if earlier >= start { fail misplaced(number) }
   earlier
@@ -185,58 +185,56 @@ pub fn misplaced(number: Int) -> Damaged {
   Damaged { what: "the index is wrong about sample {number}" }
 }
 
-fn read_round(edit survey: Survey, start: Int, number: Whole) -> Round {
-  claim survey.is_only_read(old survey)
-  claim if succeeds and survey.pages.is_faithful and (old survey).is_stored() {
-    survey.is_stored() and every round: Round {
-      if is_at(survey.catalog.log.items, start, number, round) { result == round }
+fn read_round(edit list: StoredList, start: Int, number: Whole) -> Round {
+  claim list.is_only_read(old list)
+  claim if succeeds and list.pages.is_faithful and (old list).is_stored() {
+    list.is_stored() and every round: Round {
+      if is_at(list.catalog.log.items, start, number, round) { result == round }
     }
   }
 
-  [owner, count, kind] = survey.catalog.log.get(edit survey.pages, start)
+  [owner, count, kind] = list.catalog.log.get(edit list.pages, start)
   if owner != number { fail misplaced(number) }
 
   var picks = List<Pick>()
   for position in start + 1..start + 1 + count {
-    invariant if survey.pages.is_faithful and (old survey).is_stored() {
-      survey.is_stored()
-        and survey.catalog.log.items.get(start) == [number, count, kind]
+    invariant if list.pages.is_faithful and (old list).is_stored() {
+      list.is_stored()
+        and list.catalog.log.items.get(start) == [number, count, kind]
         and every at, pick in picks {
-          survey.catalog.log.items.get(start + 1 + at)
+          list.catalog.log.items.get(start + 1 + at)
             == [pick.field.id, pick.field.weight, pick.total]
         }
     }
 
-    [id, weight, total] = survey.catalog.log.get(edit survey.pages, position)
+    [id, weight, total] = list.catalog.log.get(edit list.pages, position)
     picks.push(Pick { field: Field { id, weight }, total })
   }
 
-  plan = read_plan(edit survey, start + 1 + count, kind / 2)
+  plan = read_plan(edit list, start + 1 + count, kind / 2)
   Round { request: Request { count, allows_repeats: kind % 2 == 1 }, picks, plan }
 }
 
-fn read_plan(edit survey: Survey, start: Int, size: Int) -> Plan {
-  claim survey.is_only_read(old survey)
-  claim if succeeds and survey.pages.is_faithful and (old survey).is_stored() {
-    survey.is_stored() and every saved: Plan {
-      if saved.size == size and is_plan_at(survey.catalog.log.items, start, saved) {
-        result == saved
-      }
+fn read_plan(edit list: StoredList, start: Int, size: Int) -> Plan {
+  claim list.is_only_read(old list)
+  claim if succeeds and list.pages.is_faithful and (old list).is_stored() {
+    list.is_stored() and every saved: Plan {
+      if saved.size == size and is_plan_at(list.catalog.log.items, start, saved) { result == saved }
     }
   }
 
   var plan = Plan()
   for done in 0..size {
     invariant plan.size == done
-    invariant if survey.pages.is_faithful and (old survey).is_stored() {
-      survey.is_stored() and every at, quota in plan {
-        survey.catalog.log.items.get(start + at) is some(row)
+    invariant if list.pages.is_faithful and (old list).is_stored() {
+      list.is_stored() and every at, quota in plan {
+        list.catalog.log.items.get(start + at) is some(row)
           and row[0] == quota.district
           and row[1] == quota.count
       }
     }
 
-    [district, count, _] = survey.catalog.log.get(edit survey.pages, start + done)
+    [district, count, _] = list.catalog.log.get(edit list.pages, start + done)
     plan.push(Quota { district, count })
   }
 
@@ -263,7 +261,7 @@ fn so_far(
 // Returns the sample of this number. If there's none yet, it draws one and commits it. A top-up
 // does that for the picks that a saved sample is missing.
 pub fn find_or_draw(
-  take survey: Survey,
+  take list: StoredList,
   number: Whole,
   request: Request,
   is_top_up: Bool = false,
@@ -305,18 +303,18 @@ pub fn find_or_draw(
       or fails WouldShrink
       or fails TooManyPicks
       or fails TooFewFields {
-    Survey.commit never called
+    StoredList.commit never called
   }
 
   // The answer is what was found, with any picks that were drawn and then committed after it.
-  claim Survey.commit.calls.size <= 1
+  claim StoredList.commit.calls.size <= 1
   claim if succeeds {
     last find returned saved
-      and ((saved == result.0 and Survey.commit never called)
+      and ((saved == result.0 and StoredList.commit never called)
         or (last record(_, _, round) returned _
           and result.0.number == number
           and result.0.rounds == rounds_of(saved) + [round]
-          and Survey.commit returned _))
+          and StoredList.commit returned _))
   }
 
   claim before record(_, owner, round) {
@@ -326,27 +324,27 @@ pub fn find_or_draw(
   }
 
   // The commit saves that round. The list stays as it was, and so does every earlier pick.
-  claim before Survey.commit(committed) {
+  claim before StoredList.commit(committed) {
     last record(_, _, round) returned _
-      and if committed.pages.is_faithful and survey.is_stored() {
+      and if committed.pages.is_faithful and list.is_stored() {
         committed.is_stored()
-          and adds_round(committed.catalog, survey.catalog, number, round)
-          and identical(committed.plain, survey.plain)
+          and adds_round(committed.catalog, list.catalog, number, round)
+          and identical(committed.plain, list.plain)
       }
   }
 
-  found = find(edit survey, number)
+  found = find(edit list, number)
   may_grow = is_top_up or found is none
   var sample = so_far(found, number, is_survey: false, request.allows_repeats, is_top_up)
   had = sample.count()
-  if had == request.count { return (sample, survey.pages.traffic()) }
+  if had == request.count { return (sample, list.pages.traffic()) }
   if not may_grow { fail sample.already_drawn() }
   if had > request.count { fail WouldShrink { number, count: had } }
   if request.allows_repeats and request.count > max_picks_with_repeats { fail TooManyPicks {} }
 
   missing = Request { ..request, count: request.count - had }
   barred = sample.barred()
-  var generator = Generator { state: survey.catalog.generator }, lent = LentList(survey)
+  var generator = Generator { state: list.catalog.generator }, lent = LentList(list)
   picks = with Members = edit lent, Dice = edit generator { draws.draw_sample(missing, barred) }
   round = Round { request: missing, picks }
 
@@ -416,7 +414,7 @@ pub fn find_or_survey(
       or fails WouldShrink
       or fails TooManyPicks
       or fails TooFewInDistrict {
-    Survey.commit never called
+    StoredList.commit never called
   }
 
   // What's missing is drawn in the plan's order, each district for its own count and from its own
@@ -428,7 +426,7 @@ pub fn find_or_survey(
   claim before LentDistrict.new(lender, district) {
     last plans.missing_from returned missing
       and missing.get(draws.draw_sample.calls.size)?.district == district
-      and if lender.survey.pages.is_faithful and districts.is_sound() {
+      and if lender.list.pages.is_faithful and districts.is_sound() {
         lender.is_sound() and identical(lender.fields_in(district), districts.fields_in(district))
       }
   }
@@ -444,7 +442,7 @@ pub fn find_or_survey(
   claim before draws.draw_sample(_, barred) {
     last find returned saved
       and last LentDistrict.new(lender, district) returned _
-      and if lender.survey.pages.is_faithful and districts.is_sound() {
+      and if lender.list.pages.is_faithful and districts.is_sound() {
         every id: Whole {
           barred.has(id)
             == (not allows_repeats
@@ -465,31 +463,31 @@ pub fn find_or_survey(
   }
 
   // The answer is what was found, with any picks that were drawn and then committed after it.
-  claim Survey.commit.calls.size <= 1
+  claim StoredList.commit.calls.size <= 1
   claim if succeeds {
     last find returned saved
-      and ((saved == result.sample and Survey.commit never called)
+      and ((saved == result.sample and StoredList.commit never called)
         or (last record(_, _, round) returned _
           and result.sample.number == number
           and result.sample.rounds == rounds_of(saved) + [round]
-          and Survey.commit returned _))
+          and StoredList.commit returned _))
   }
 
   // The commit saves that round. The fields stay as they were, and so does every earlier pick.
-  claim before Survey.commit(committed) {
+  claim before StoredList.commit(committed) {
     last record(_, _, round) returned _
       and if committed.pages.is_faithful and districts.is_sound() {
         committed.is_stored()
-          and adds_round(committed.catalog, districts.survey.catalog, number, round)
-          and identical(committed.plain, districts.survey.plain)
-          and identical(committed.catalog.lookups, districts.survey.catalog.lookups)
+          and adds_round(committed.catalog, districts.list.catalog, number, round)
+          and identical(committed.plain, districts.list.plain)
+          and identical(committed.catalog.lookups, districts.list.catalog.lookups)
       }
   }
 
   spec was = districts
-  prove if was.is_sound() { was.survey.is_stored() }
+  prove if was.is_sound() { was.list.is_stored() }
 
-  found = find(edit districts.survey, number)
+  found = find(edit districts.list, number)
   may_grow = is_top_up or found is none
   var sample = so_far(found, number, is_survey: true, allows_repeats, is_top_up)
   missing = plans.missing_from(sample.quotas(), plan) catch excess {
@@ -498,7 +496,7 @@ pub fn find_or_survey(
   }
 
   if missing.is_empty() {
-    return Surveyed { sample, traffic: districts.survey.pages.traffic() }
+    return Surveyed { sample, traffic: districts.list.pages.traffic() }
   }
 
   if not may_grow { fail sample.already_drawn() }
@@ -509,12 +507,12 @@ pub fn find_or_survey(
   // An earlier pick is barred where it is now, which may not be where it was drawn from.
   growing = missing.map(quota => quota.district)
   picked = sample.barred()
-  proof if districts.survey.pages.is_faithful and was.is_sound() { stays_sound(was, districts) }
+  proof if districts.list.pages.is_faithful and was.is_sound() { stays_sound(was, districts) }
   groups = districts.find_in(growing, picked)
-  var generator = Generator { state: districts.survey.catalog.generator }, picks = List<Pick>()
+  var generator = Generator { state: districts.list.catalog.generator }, picks = List<Pick>()
   for done, quota in missing {
     invariant districts.is_only_turned(was)
-    invariant if districts.survey.pages.is_faithful and was.is_sound() {
+    invariant if districts.list.pages.is_faithful and was.is_sound() {
       every district in growing {
         was.has_just(district, picked, groups.get(district) else Set())
       }
@@ -523,9 +521,9 @@ pub fn find_or_survey(
     invariant LentDistrict.new.calls.size == done
     invariant draws.draw_sample.calls.size == done and picks == drawn_so_far()
 
-    proof if districts.survey.pages.is_faithful and was.is_sound() { stays_sound(was, districts) }
+    proof if districts.list.pages.is_faithful and was.is_sound() { stays_sound(was, districts) }
     barred = groups.get(quota.district) else Set()
-    prove if districts.survey.pages.is_faithful and was.is_sound() {
+    prove if districts.list.pages.is_faithful and was.is_sound() {
       was.has_just(quota.district, picked, barred)
     } by {
       prove growing[done] == quota.district
@@ -547,15 +545,15 @@ pub fn find_or_survey(
 
   round = Round { request: Request { count: picks.size, allows_repeats }, picks, plan: missing }
   left_out = districts.left_out()
-  proof if districts.survey.pages.is_faithful and was.is_sound() { stays_sound(was, districts) }
+  proof if districts.list.pages.is_faithful and was.is_sound() { stays_sound(was, districts) }
 
   // Every district's picks and the generator's next state go into the same transaction.
-  districts.survey.catalog.generator = generator.state
-  prove if districts.survey.pages.is_faithful and was.is_sound() { districts.survey.is_stored() }
+  districts.list.catalog.generator = generator.state
+  prove if districts.list.pages.is_faithful and was.is_sound() { districts.list.is_stored() }
 
-  record(edit districts.survey, number, round)
+  record(edit districts.list, number, round)
   sample.rounds.push(round)
-  Surveyed { sample, traffic: districts.survey.commit(), left_out }
+  Surveyed { sample, traffic: districts.list.commit(), left_out }
 }
 
 // The sample of this number has one more round, after any that it had. Every other is as it was.
@@ -573,67 +571,66 @@ spec fn adds_round(catalog: Catalog, was: Catalog, number: Whole, round: Round) 
 }
 
 // Adds a round to the sample of this number, which may be new.
-fn record(edit survey: Survey, number: Whole, round: Round) {
-  spec was = old survey.catalog
-  spec applies = (old survey).is_stored() and round.request.count == round.picks.size
-  claim old survey.pages.is_faithful or not survey.pages.is_faithful
-  claim identical(survey.plain, old survey.plain)
-  claim identical(survey.catalog.generator, old survey.catalog.generator)
-  claim if succeeds and survey.pages.is_faithful and applies {
-    survey.is_stored() and adds_round(survey.catalog, was, number, round)
+fn record(edit list: StoredList, number: Whole, round: Round) {
+  spec was = old list.catalog
+  spec applies = (old list).is_stored() and round.request.count == round.picks.size
+  claim old list.pages.is_faithful or not list.pages.is_faithful
+  claim identical(list.plain, old list.plain)
+  claim identical(list.catalog.generator, old list.catalog.generator)
+  claim if succeeds and list.pages.is_faithful and applies {
+    list.is_stored() and adds_round(list.catalog, was, number, round)
   }
 
-  earlier = survey.catalog.sample_starts.get(edit survey.pages, number)
-  survey.start_sample(number)
-  if earlier is some(start) { survey.log([number, 0, start]) }
-  record_round(edit survey, number, round)
-  proof if survey.pages.is_faithful and applies { links_round(survey.catalog, was, number, round) }
+  earlier = list.catalog.sample_starts.get(edit list.pages, number)
+  list.start_sample(number)
+  if earlier is some(start) { list.log([number, 0, start]) }
+  record_round(edit list, number, round)
+  proof if list.pages.is_faithful and applies { links_round(list.catalog, was, number, round) }
 }
 
-fn record_round(edit survey: Survey, number: Whole, round: Round) {
-  spec log = old survey.catalog.log.items
-  claim old survey.pages.is_faithful or not survey.pages.is_faithful
+fn record_round(edit list: StoredList, number: Whole, round: Round) {
+  spec log = old list.catalog.log.items
+  claim old list.pages.is_faithful or not list.pages.is_faithful
   claim if succeeds
-      and survey.pages.is_faithful
-      and (old survey).is_stored()
+      and list.pages.is_faithful
+      and (old list).is_stored()
       and round.request.count == round.picks.size {
-    survey.is_stored()
-      and log.is_prefix_of(survey.catalog.log.items)
-      and is_at(survey.catalog.log.items, log.size, number, round)
+    list.is_stored()
+      and log.is_prefix_of(list.catalog.log.items)
+      and is_at(list.catalog.log.items, log.size, number, round)
   }
 
-  survey.log([number, round.picks.size, round.kind()])
+  list.log([number, round.picks.size, round.kind()])
   for done, pick in round.picks {
-    invariant if survey.pages.is_faithful and (old survey).is_stored() {
-      survey.is_stored()
-        and survey.catalog.log.items
+    invariant if list.pages.is_faithful and (old list).is_stored() {
+      list.is_stored()
+        and list.catalog.log.items
           == log
             + [[number, round.picks.size, round.kind()]]
             + round.picks[..done].map(made => [made.field.id, made.field.weight, made.total])
     }
 
-    survey.log([pick.field.id, pick.field.weight, pick.total])
+    list.log([pick.field.id, pick.field.weight, pick.total])
   }
 
-  record_plan(edit survey, round.plan)
+  record_plan(edit list, round.plan)
 }
 
-fn record_plan(edit survey: Survey, plan: Plan) {
-  spec log = old survey.catalog.log.items
-  claim old survey.pages.is_faithful or not survey.pages.is_faithful
-  claim if succeeds and survey.pages.is_faithful and (old survey).is_stored() {
-    survey.is_stored()
-      and log.is_prefix_of(survey.catalog.log.items)
-      and is_plan_at(survey.catalog.log.items, log.size, plan)
+fn record_plan(edit list: StoredList, plan: Plan) {
+  spec log = old list.catalog.log.items
+  claim old list.pages.is_faithful or not list.pages.is_faithful
+  claim if succeeds and list.pages.is_faithful and (old list).is_stored() {
+    list.is_stored()
+      and log.is_prefix_of(list.catalog.log.items)
+      and is_plan_at(list.catalog.log.items, log.size, plan)
   }
 
   for done, quota in plan {
-    invariant if survey.pages.is_faithful and (old survey).is_stored() {
-      survey.is_stored()
-        and survey.catalog.log.items
-          == log + plan[..done].map(made => [made.district, made.count, 0])
+    invariant if list.pages.is_faithful and (old list).is_stored() {
+      list.is_stored()
+        and list.catalog.log.items == log + plan[..done].map(made => [made.district, made.count, 0])
     }
 
-    survey.log([quota.district, quota.count, 0])
+    list.log([quota.district, quota.count, 0])
   }
 }

@@ -28,12 +28,16 @@ test "a larger sample that an earlier build saved is still found"
   request = Request { count: 1_000_001, allows_repeats: true }
   pick = Pick { field: Field { id: 7, weight: 40 }, total: 40 }
   round = Round { request, picks: List.filled(request.count, pick) }
-  survey.create("list", 1)
-  var opened = survey.open("list", :writing)
+  stored_list.create("list", 1)
+  var opened = stored_list.open("list", :writing)
   record(edit opened, 50, round)
   _ = opened.commit()
-  expect find_or_draw(survey.open("list", :writing), 50, request, is_top_up: each(false, true)).0
-    == Sample { number: 50, rounds: [round] }
+  expect find_or_draw(
+    stored_list.open("list", :writing),
+    50,
+    request,
+    is_top_up: each(false, true),
+  ).0 == Sample { number: 50, rounds: [round] }
 }
 
 type SmallNumber = Int where 0 <= it <= 2
@@ -43,8 +47,8 @@ type SmallPlan = Plan where it.size <= 2
 test "each sample reads back with its own rounds, in the place of its first" (
   rounds: List<(SmallNumber, Picks, SmallPlan, Bool)>,
 ) with Fs, Disk, FileInfo, FileControl = FakeDisk.new() {
-  survey.create("list", 1)
-  var opened = survey.open("list", :writing, 6), expected = List<Sample>()
+  stored_list.create("list", 1)
+  var opened = stored_list.open("list", :writing, 6), expected = List<Sample>()
   for (number, picks, plan, allows_repeats) in rounds {
     round = Round { request: Request { count: picks.size, allows_repeats }, picks, plan }
     record(edit opened, number, round)
@@ -56,7 +60,7 @@ test "each sample reads back with its own rounds, in the place of its first" (
   }
 
   _ = opened.commit()
-  var reopened = survey.open("list", :reading, 6)
+  var reopened = stored_list.open("list", :reading, 6)
   expect all(edit reopened) == expected
   for number in 0..=2 {
     expect find(edit reopened, number) == expected.first_where(sample => sample.number == number)
@@ -70,8 +74,8 @@ test "a link to itself, or to another sample's round, is damage"
     picks: [Pick { field: Field { id: 7, weight: 40 }, total: 40 }],
   }
 
-  survey.create("list", 1)
-  var opened = survey.open("list", :writing)
+  stored_list.create("list", 1)
+  var opened = stored_list.open("list", :writing)
   record(edit opened, 1, round)
   opened.start_sample(2)
   opened.log([2, 0, each(0, 2)])

@@ -2,21 +2,21 @@
 part of districts
 
 pub spec fn Districts.fields_in(self, district: District) -> PlainTables {
-  number = @survey.held(:ordinals).get(district) else return PlainTables.new()
+  number = @list.held(:ordinals).get(district) else return PlainTables.new()
   ordinal = Ordinal.of(number) else return PlainTables.new()
   @plain_of(ordinal)
 }
 
 // It has only been read, though another district may be the current one.
 pub spec fn Districts.is_only_turned(self, was: Districts) -> Bool {
-  @survey.is_only_read(was.survey)
+  @list.is_only_read(was.list)
     and (every ordinal: Ordinal { identical(@plain_of(ordinal), was.plain_of(ordinal)) })
-    and if @survey.pages.is_faithful and was.is_stored() { @is_stored() }
+    and if @list.pages.is_faithful and was.is_stored() { @is_stored() }
 }
 
 pub proof fn stays_sound(was: Districts, districts: Districts) {
-  require was.is_sound(), districts.is_only_turned(was), districts.survey.pages.is_faithful
-  claim districts.is_sound() and districts.survey.is_stored()
+  require was.is_sound(), districts.is_only_turned(was), districts.list.pages.is_faithful
+  claim districts.is_sound() and districts.list.is_stored()
   claim every district: District {
     identical(districts.fields_in(district), was.fields_in(district))
   }
@@ -34,7 +34,7 @@ pub proof fn has_just_its_fields(districts: Districts, district: District) {
   claim every id: Whole {
     own.listed_weight(id)
       == if districts.listed_district(id) == district {
-        districts.survey.plain.listed_weight(id)
+        districts.list.plain.listed_weight(id)
       } else {
         none
       }
@@ -47,7 +47,7 @@ pub proof fn has_just_its_fields(districts: Districts, district: District) {
     own.places.has(id) == (districts.listed_district(id) == district)
   }
 
-  part_is_sound(own, districts.survey.plain)
+  part_is_sound(own, districts.list.plain)
 }
 
 // No sum of a district's weights can overflow, since the whole list's doesn't.
@@ -137,8 +137,8 @@ proof fn knows_its_members(districts: Districts, district: District) {
   }
 
   claim districts.is_stored() and districts.fields_in(district).is_arranged()
-  claim districts.survey.held(:ordinals).get(district) is none
-    or Ordinal.of(districts.survey.held(:ordinals).get(district) else 0) is not none
+  claim districts.list.held(:ordinals).get(district) is none
+    or Ordinal.of(districts.list.held(:ordinals).get(district) else 0) is not none
 
   has_one_home(districts)
 }

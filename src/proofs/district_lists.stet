@@ -54,16 +54,16 @@ spec fn holds_others(cells: Entries, homes: Entries, plains: Plains, current: Or
 }
 
 spec fn Districts.has_others(self) -> Bool {
-  holds_others(@survey.held(:cells), @survey.held(:homes), @other_plains, @current)
+  holds_others(@list.held(:cells), @list.held(:homes), @other_plains, @current)
 }
 
 // The trees hold just `current_plain` for the current district, and `other_plains` for the others.
 pub spec fn Districts.is_stored(self) -> Bool {
   opaque
 
-  @survey.is_stored()
-    and has_members(@survey.held(:cells), @current, @current_plain)
-    and has_places(@survey.held(:homes), @current, @current_plain)
+  @list.is_stored()
+    and has_members(@list.held(:cells), @current, @current_plain)
+    and has_places(@list.held(:homes), @current, @current_plain)
     and @has_others()
 }
 
@@ -76,11 +76,9 @@ spec fn is_in_no_other(plains: Plains, current: Ordinal, id: Whole) -> Bool {
   }
 }
 
-spec fn Districts.cell_at(self, cell: Cell) -> Int? {
-  cell_in(@survey.held(:cells), @current, cell)
-}
+spec fn Districts.cell_at(self, cell: Cell) -> Int? { cell_in(@list.held(:cells), @current, cell) }
 
-spec fn Districts.home_at(self, id: Whole) -> Home? { home_in(@survey.held(:homes), id) }
+spec fn Districts.home_at(self, id: Whole) -> Home? { home_in(@list.held(:homes), id) }
 spec fn Districts.ordinal_at(self, id: Whole) -> Ordinal? { (try @home_at(id)).ordinal }
 
 spec fn Districts.plain_of(self, ordinal: Ordinal) -> PlainTables {
@@ -88,26 +86,26 @@ spec fn Districts.plain_of(self, ordinal: Ordinal) -> PlainTables {
 }
 
 spec fn Districts.stays_faithful(self, was: Districts) -> Bool {
-  was.survey.pages.is_faithful or not @survey.pages.is_faithful
+  was.list.pages.is_faithful or not @list.pages.is_faithful
 }
 
 spec fn Districts.is_only_read(self, was: Districts) -> Bool {
-  @survey.is_only_read(was.survey)
+  @list.is_only_read(was.list)
     and identical(@current_plain, was.current_plain)
     and identical(@other_plains, was.other_plains)
     and @current == was.current
 }
 
 // A step has left the whole list and the ordinals alone.
-spec fn Districts.keeps_survey(self, was: Districts) -> Bool {
-  identical(@survey.plain, was.survey.plain)
+spec fn Districts.keeps_list(self, was: Districts) -> Bool {
+  identical(@list.plain, was.list.plain)
     and @keeps_samples(was)
-    and @survey.catalog.district_count == was.survey.catalog.district_count
-    and identical(@survey.held(:ordinals), was.survey.held(:ordinals))
-    and identical(@survey.held(:districts), was.survey.held(:districts))
+    and @list.catalog.district_count == was.list.catalog.district_count
+    and identical(@list.held(:ordinals), was.list.held(:ordinals))
+    and identical(@list.held(:districts), was.list.held(:districts))
 }
 
-spec fn Districts.follows(self, was: Districts) -> Bool { @is_stored() and @keeps_survey(was) }
+spec fn Districts.follows(self, was: Districts) -> Bool { @is_stored() and @keeps_list(was) }
 
 spec fn Districts.weight_in(self, ordinal: Ordinal, id: Whole) -> Whole? {
   @plain_of(ordinal).listed_weight(id)
@@ -201,7 +199,7 @@ spec fn Districts.changes_one(
   weight: Whole?,
 ) -> Bool {
   @is_stored()
-    and @keeps_survey(was)
+    and @keeps_list(was)
     and @plain_of(ordinal).is_arranged()
     and @weight_in(ordinal, id) == weight
     and (every other: Whole {
@@ -222,45 +220,44 @@ spec fn pair_off(ordinals: Entries, districts: Entries, count: Int) -> Bool {
     and every ordinal, district in districts { district >= 0 and ordinals.get(district) == ordinal }
 }
 
-spec fn has_ordinals(survey: Survey) -> Bool {
-  pair_off(survey.held(:ordinals), survey.held(:districts), survey.catalog.district_count)
+spec fn has_ordinals(list: StoredList) -> Bool {
+  pair_off(list.held(:ordinals), list.held(:districts), list.catalog.district_count)
 }
 
 spec fn Districts.only_adds_names(self, was: Districts) -> Bool {
-  @survey.is_stored()
-    and has_ordinals(@survey)
+  @list.is_stored()
+    and has_ordinals(@list)
     and @keeps_fields(was)
-    and identical(@survey.plain, was.survey.plain)
-    and every ordinal, district in was.survey.held(:districts) {
-      @survey.held(:districts).get(ordinal) == district
+    and identical(@list.plain, was.list.plain)
+    and every ordinal, district in was.list.held(:districts) {
+      @list.held(:districts).get(ordinal) == district
     }
 }
 
 // The districts' lists, the samples and the generator are as they were.
 spec fn Districts.keeps_fields(self, was: Districts) -> Bool {
-  identical(self, Districts { ..was, survey: @survey })
-    and identical(@survey.held(:cells), was.survey.held(:cells))
-    and identical(@survey.held(:homes), was.survey.held(:homes))
+  identical(self, Districts { ..was, list: @list })
+    and identical(@list.held(:cells), was.list.held(:cells))
+    and identical(@list.held(:homes), was.list.held(:homes))
     and @keeps_samples(was)
 }
 
 spec fn Districts.keeps_samples(self, was: Districts) -> Bool {
-  identical(@survey.catalog.log, was.survey.catalog.log)
-    and identical(@survey.catalog.sample_starts, was.survey.catalog.sample_starts)
-    and identical(@survey.catalog.generator, was.survey.catalog.generator)
+  identical(@list.catalog.log, was.list.catalog.log)
+    and identical(@list.catalog.sample_starts, was.list.catalog.sample_starts)
+    and identical(@list.catalog.generator, was.list.catalog.generator)
 }
 
 // The field is in no district, or in one that has a name and gives it its listed weight.
 spec fn Districts.agrees_on(self, id: Whole) -> Bool {
   ordinal = @ordinal_at(id) else return true
-  @survey.held(:districts).has(ordinal)
-    and @weight_in(ordinal, id) == @survey.plain.listed_weight(id)
+  @list.held(:districts).has(ordinal) and @weight_in(ordinal, id) == @list.plain.listed_weight(id)
 }
 
 spec fn Districts.is_arranged(self) -> Bool {
   @is_stored()
-    and @survey.plain.is_sound()
-    and has_ordinals(@survey)
+    and @list.plain.is_sound()
+    and has_ordinals(@list)
     and every ordinal: Ordinal { @plain_of(ordinal).is_arranged() }
 }
 
@@ -274,12 +271,12 @@ pub spec fn Districts.is_sound(self) -> Bool {
 // A plain list has a limit that the trees don't, so the claims about corrections stop there.
 pub spec fn Districts.is_correctable(self) -> Bool {
   @is_sound()
-    and @survey.is_correctable()
+    and @list.is_correctable()
     and every ordinal: Ordinal { @plain_of(ordinal).places.size < 4_000_000_000 }
 }
 
 pub spec fn Districts.listed_district(self, id: Whole) -> Int? {
-  @survey.held(:districts).get(try @ordinal_at(id))
+  @list.held(:districts).get(try @ordinal_at(id))
 }
 
 // Every other field has the weight and the district that it had, and the samples and the generator
@@ -289,7 +286,7 @@ spec fn Districts.keeps_others(self, was: Districts, id: Whole) -> Bool {
 
   @keeps_samples(was) and every other: Whole {
     other == id
-      or (@survey.plain.listed_weight(other) == was.survey.plain.listed_weight(other)
+      or (@list.plain.listed_weight(other) == was.list.plain.listed_weight(other)
         and @listed_district(other) == was.listed_district(other))
   }
 }
@@ -316,21 +313,19 @@ spec fn Districts.is_midway(self, start: Districts, id: Whole) -> Bool {
 proof fn is_done(start: Districts, districts: Districts, id: Whole) {
   require districts.is_midway(start, id)
   claim districts.is_stored()
-    and districts.survey.is_stored()
-    and has_ordinals(districts.survey)
+    and districts.list.is_stored()
+    and has_ordinals(districts.list)
     and districts.keeps_others(start, id)
   claim every ordinal: Ordinal { districts.plain_of(ordinal).is_arranged() }
   claim if districts.agrees_on(id) { districts.is_sound() }
 }
 
 proof fn begins_change(start: Districts, districts: Districts, id: Whole) {
-  require start.is_sound(),
-    districts.survey.follows(start.survey),
-    districts.survey.plain.is_sound()
-  require identical(districts, Districts { ..start, survey: districts.survey })
+  require start.is_sound(), districts.list.follows(start.list), districts.list.plain.is_sound()
+  require identical(districts, Districts { ..start, list: districts.list })
   require every other: Whole {
     other == id
-      or districts.survey.plain.listed_weight(other) == start.survey.plain.listed_weight(other)
+      or districts.list.plain.listed_weight(other) == start.list.plain.listed_weight(other)
   }
 
   claim districts.is_midway(start, id) and districts.keeps_fields(start) and start.agrees_on(id)

@@ -6,12 +6,11 @@ with Fs, Disk, FileInfo, FileControl = FakeDisk.new()
 
 const small_room = 6
 
-fn expect_same(edit survey: Survey, plain: PlainTables, ids: Int) {
-  expect survey.class_totals() == plain.totals
-  for id in 0..ids { expect survey.place_of(id) == plain.places.get(id) }
+fn expect_same(edit list: StoredList, plain: PlainTables, ids: Int) {
+  expect list.class_totals() == plain.totals
+  for id in 0..ids { expect list.place_of(id) == plain.places.get(id) }
   for class, members in plain.members {
-    stored =
-      List.filled_by(survey.member_count(class), slot => survey.member(Place { class, slot }))
+    stored = List.filled_by(list.member_count(class), slot => list.member(Place { class, slot }))
     expect stored == members
   }
 }
@@ -20,21 +19,21 @@ test "the paged tables match the plain ones that the proofs are about" (seed: u8
   create("list", 0)
   var rng = random.new(seed), plain = PlainTables.new()
   for round in 0..4 {
-    var survey = open("list", :writing, small_room)
-    expect_same(edit survey, plain, 60)
+    var list = open("list", :writing, small_room)
+    expect_same(edit list, plain, 60)
     for _ in 0..80 {
       field = Field { id: rng.below(60), weight: rng.below(16) }
       if plain.places.has(field.id) and rng.below(4) < round {
-        survey.remove(field.id)
+        list.remove(field.id)
         plain_tables.remove(edit plain, field.id)
       } else {
-        survey.set(field)
+        list.set(field)
         plain_tables.set(edit plain, field)
       }
     }
 
-    expect_same(edit survey, plain, 60)
-    _ = survey.commit()
+    expect_same(edit list, plain, 60)
+    _ = list.commit()
   }
 }
 

@@ -1,5 +1,5 @@
-// How a survey's pages stand for a plain list, and what each operation does to that list.
-part of survey
+// How the stored list's pages stand for a plain list, and what each operation does to that.
+part of stored_list
 
 // The most that a Map can hold.
 pub const max_plain_size = (1 << 32) - 1
@@ -58,14 +58,14 @@ pub spec fn without_place(plain: PlainTables, id: Whole) -> PlainTables {
   next
 }
 
-pub proof fn changes_one(was: Survey, survey: Survey, part: Part) {
-  require was.catalog.is_in(was.pages.used, was.pages.room), survey.pages.room == was.pages.room
-  require survey.catalog.is_changed_in(
-    survey.pages.used, was.catalog, was.pages.used, was.pages.room, part,
+pub proof fn changes_one(was: StoredList, list: StoredList, part: Part) {
+  require was.catalog.is_in(was.pages.used, was.pages.room), list.pages.room == was.pages.room
+  require list.catalog.is_changed_in(
+    list.pages.used, was.catalog, was.pages.used, was.pages.room, part,
   )
-  claim survey.catalog.is_in(survey.pages.used, survey.pages.room)
+  claim list.catalog.is_in(list.pages.used, list.pages.room)
 
   catalog.others_stay_in(
-    was.catalog, was.pages.used, survey.catalog, survey.pages.used, was.pages.room, part,
+    was.catalog, was.pages.used, list.catalog, list.pages.used, was.pages.room, part,
   )
 }

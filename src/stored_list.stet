@@ -1,5 +1,6 @@
-// A survey's list, open for one transaction. It provides the tables that fields.stet works on.
-part proofs/survey_list
+// The whole list as its pages hold it, open for one transaction. It provides the tables that
+// fields.stet works on.
+part proofs/plain_list
 
 import random
 import ./catalog { Catalog, Lookup, Part }
@@ -12,7 +13,7 @@ import ./plain_tables { PlainTables }
 import ./store { Access, Traffic }
 import ./tree
 
-pub data Survey {
+pub data StoredList {
   pages: Pager,
   catalog: Catalog,
   // The plain list that the pages stand for, which only proofs see. They hold whatever it begins
@@ -24,7 +25,7 @@ pub fn create(folder: Path, seed: u64) {
   pager.create(folder, Catalog { generator: random.new(seed) }.words())
 }
 
-pub fn open(folder: Path, access: Access, room: Int = page_words) -> Survey {
+pub fn open(folder: Path, access: Access, room: Int = page_words) -> StoredList {
   // A new store is sound, and the claims below keep it so.
   claim if succeeds and room >= 3 and result.pages.is_blank() and result.catalog.is_blank() {
     result.is_sound()
@@ -33,7 +34,7 @@ pub fn open(folder: Path, access: Access, room: Int = page_words) -> Survey {
   }
 
   pages = pager.open(folder, access, room)
-  opened = Survey { catalog: Catalog.from_words(pages.catalog), pages }
+  opened = StoredList { catalog: Catalog.from_words(pages.catalog), pages }
 
   // The pager can't always tell whose an earlier build's journal is.
   if opened.pages.replaced_catalog is some(words)
@@ -48,7 +49,7 @@ pub fn open(folder: Path, access: Access, room: Int = page_words) -> Survey {
   opened
 }
 
-pub fn Survey.commit(take self) -> Traffic { @pages.commit(@catalog.words()) }
+pub fn StoredList.commit(take self) -> Traffic { @pages.commit(@catalog.words()) }
 
 // The index keeps a place as one number.
 fn packed(place: Place) -> Int { place.slot * class_count + place.class }
@@ -58,16 +59,16 @@ fn unpacked(number: Int) -> Place {
 }
 
 // Each structure is laid out in pages of its own, and the classes and the index hold just `plain`.
-pub spec fn Survey.is_stored(self) -> Bool {
+pub spec fn StoredList.is_stored(self) -> Bool {
   opaque
 
   @pages.is_sound() and @catalog.is_in(@pages.used, @pages.room) and holds_plain(@catalog, @plain)
 }
 
-pub spec fn Survey.is_sound(self) -> Bool { @is_stored() and @plain.is_sound() }
+pub spec fn StoredList.is_sound(self) -> Bool { @is_stored() and @plain.is_sound() }
 
 // It's still stored after a step that has left the samples, the generator and the districts alone.
-pub spec fn Survey.follows(self, was: Survey) -> Bool {
+pub spec fn StoredList.follows(self, was: StoredList) -> Bool {
   @is_stored()
     and identical(@catalog.log, was.catalog.log)
     and identical(@catalog.sample_starts, was.catalog.sample_starts)
@@ -76,14 +77,14 @@ pub spec fn Survey.follows(self, was: Survey) -> Bool {
     and @catalog.district_count == was.catalog.district_count
 }
 
-pub spec fn Survey.is_only_read(self, was: Survey) -> Bool {
+pub spec fn StoredList.is_only_read(self, was: StoredList) -> Bool {
   identical(@plain, was.plain)
     and identical(@catalog, was.catalog)
     and (was.pages.is_faithful or not @pages.is_faithful)
 }
 
 // Each operation keeps the pages in step with `plain`.
-pub Survey is Tables {
+pub StoredList is Tables {
   fn class_totals(self) -> Totals {
     claim if @is_stored() { result == @plain.totals }
 
@@ -200,13 +201,13 @@ pub Survey is Tables {
 }
 
 // A plain list has a limit that the pages don't, so the claims below stop there.
-pub spec fn Survey.is_correctable(self) -> Bool {
+pub spec fn StoredList.is_correctable(self) -> Bool {
   @is_sound()
     and @plain.places.size < 4_000_000_000
     and every class in 0..class_count { @plain.members[class].size < 4_000_000_000 }
 }
 
-pub fn Survey.set(edit self, field: Field) {
+pub fn StoredList.set(edit self, field: Field) {
   spec applies = (old self).is_correctable()
   claim old @pages.is_faithful or not @pages.is_faithful
   claim if succeeds and @pages.is_faithful and applies { @follows(old self) }
@@ -224,7 +225,7 @@ pub fn Survey.set(edit self, field: Field) {
   with Tables = edit self { fields.set(field) }
 }
 
-pub fn Survey.remove(edit self, id: Whole) {
+pub fn StoredList.remove(edit self, id: Whole) {
   spec applies = (old self).is_correctable()
   claim old @pages.is_faithful or not @pages.is_faithful
   claim if succeeds and @pages.is_faithful and applies { @follows(old self) }
@@ -239,7 +240,7 @@ pub fn Survey.remove(edit self, id: Whole) {
   with Tables = edit self { fields.remove(id) }
 }
 
-pub fn Survey.weight_of(edit self, id: Whole) -> Whole? {
+pub fn StoredList.weight_of(edit self, id: Whole) -> Whole? {
   claim if succeeds and @pages.is_faithful and (old self).is_sound() {
     result == (old @plain).listed_weight(id)
   }
@@ -247,50 +248,50 @@ pub fn Survey.weight_of(edit self, id: Whole) -> Whole? {
   with Tables = edit self { fields.weight_of(id) }
 }
 
-// A survey that's lent to a draw. `was` is how it began.
-pub type LentList { pub readonly survey: Survey, pub readonly was: ProofOnly<Survey> }
-  claim @survey.is_only_read(@was)
-  claim if @survey.pages.is_faithful and @was.is_stored() { @survey.is_stored() }
+// The whole list, while it's lent to a draw. `was` is how it began.
+pub type LentList { pub readonly list: StoredList, pub readonly was: ProofOnly<StoredList> }
+  claim @list.is_only_read(@was)
+  claim if @list.pages.is_faithful and @was.is_stored() { @list.is_stored() }
 
-pub fn LentList.new(take survey: Survey) -> LentList {
-  LentList { was: proof_only(survey), survey }
+pub fn LentList.new(take list: StoredList) -> LentList {
+  LentList { was: proof_only(list), list: list }
 }
 
-pub fn LentList.give_back(take self) -> Survey { take @survey }
+pub fn LentList.give_back(take self) -> StoredList { take @list }
 
 // Each answer is the list's, as the claims about a draw's odds suppose.
 pub LentList is Members {
   fn class_totals(self) -> Totals {
-    claim if @survey.is_stored() { result == @was.plain.totals }
+    claim if @list.is_stored() { result == @was.plain.totals }
 
-    @survey.class_totals()
+    @list.class_totals()
   }
 
   fn member_count(self, class: Class) -> Whole {
-    claim if @survey.is_stored() { result == @was.plain.members[class].size }
+    claim if @list.is_stored() { result == @was.plain.members[class].size }
 
-    @survey.member_count(class)
+    @list.member_count(class)
   }
 
   fn member(edit self, place: Place) -> Field {
-    claim if succeeds and @survey.pages.is_faithful and @was.is_stored() {
+    claim if succeeds and @list.pages.is_faithful and @was.is_stored() {
       @was.plain.members[place.class].get(place.slot) == result
     }
 
-    @survey.member(place)
+    @list.member(place)
   }
 
   fn place_of(edit self, id: Whole) -> Place? {
-    claim if succeeds and @survey.pages.is_faithful and @was.is_stored() {
+    claim if succeeds and @list.pages.is_faithful and @was.is_stored() {
       result == @was.plain.places.get(id)
     }
 
-    @survey.place_of(id)
+    @list.place_of(id)
   }
 }
 
 // Notes that the log's next row begins this sample's latest round.
-pub fn Survey.start_sample(edit self, number: Whole) {
+pub fn StoredList.start_sample(edit self, number: Whole) {
   claim old @pages.is_faithful or not @pages.is_faithful
   claim if succeeds and @pages.is_faithful and (old self).is_stored() {
     @is_stored()
@@ -307,7 +308,7 @@ pub fn Survey.start_sample(edit self, number: Whole) {
   }
 }
 
-pub fn Survey.log(edit self, row: [Int; 3]) {
+pub fn StoredList.log(edit self, row: [Int; 3]) {
   claim old @pages.is_faithful or not @pages.is_faithful
   claim if succeeds and @pages.is_faithful and (old self).is_stored() {
     @is_stored() and @catalog.log.items == old @catalog.log.items + [row]
@@ -317,19 +318,19 @@ pub fn Survey.log(edit self, row: [Int; 3]) {
   proof if @pages.is_faithful and (old self).is_stored() { changes_one(old self, self, :log) }
 }
 
-pub spec fn Survey.held(self, lookup: Lookup) -> SpecMap<Int, Int> {
+pub spec fn StoredList.held(self, lookup: Lookup) -> SpecMap<Int, Int> {
   @catalog.lookups[Int(lookup)].values
 }
 
 // It's still stored after a step that has changed only this lookup.
-pub spec fn Survey.differs_only_in(self, was: Survey, lookup: Lookup) -> Bool {
+pub spec fn StoredList.differs_only_in(self, was: StoredList, lookup: Lookup) -> Bool {
   @is_stored()
     and identical(@plain, was.plain)
     and identical(@catalog, Catalog { ..was.catalog, lookups: @catalog.lookups })
     and every other: Lookup { other == lookup or identical(@held(other), was.held(other)) }
 }
 
-pub fn Survey.look_up(edit self, lookup: Lookup, key: Int) -> Int? {
+pub fn StoredList.look_up(edit self, lookup: Lookup, key: Int) -> Int? {
   claim @is_only_read(old self)
   claim if @pages.is_faithful and (old self).is_stored() {
     @is_stored() and if succeeds { result == @held(lookup).get(key) }
@@ -338,7 +339,7 @@ pub fn Survey.look_up(edit self, lookup: Lookup, key: Int) -> Int? {
   @catalog.lookups[Int(lookup)].get(edit @pages, key)
 }
 
-pub fn Survey.enter(edit self, lookup: Lookup, key: Int, value: Int) {
+pub fn StoredList.enter(edit self, lookup: Lookup, key: Int, value: Int) {
   claim old @pages.is_faithful or not @pages.is_faithful
   claim if succeeds and @pages.is_faithful and (old self).is_stored() {
     @differs_only_in(old self, lookup)
@@ -351,7 +352,7 @@ pub fn Survey.enter(edit self, lookup: Lookup, key: Int, value: Int) {
   }
 }
 
-pub fn Survey.erase(edit self, lookup: Lookup, key: Int) {
+pub fn StoredList.erase(edit self, lookup: Lookup, key: Int) {
   claim old @pages.is_faithful or not @pages.is_faithful
   claim if succeeds and @pages.is_faithful and (old self).is_stored() {
     @differs_only_in(old self, lookup)
@@ -365,13 +366,13 @@ pub fn Survey.erase(edit self, lookup: Lookup, key: Int) {
 }
 
 // Returns every key with its value, in rising order.
-pub fn Survey.entries(edit self, lookup: Lookup) -> List<(Int, Int)> {
+pub fn StoredList.entries(edit self, lookup: Lookup) -> List<(Int, Int)> {
   @catalog.lookups[Int(lookup)].entries(edit @pages)
 }
 
 // Returns every field, in the order of their ids. It reads each class straight through, which is
 // far fewer pages than following the index would be.
-pub fn Survey.all_fields(edit self) -> List<Field> {
+pub fn StoredList.all_fields(edit self) -> List<Field> {
   var all = List<Field>()
   for class in 0..class_count {
     for slot in 0..@member_count(class) { all.push(@member(Place { class, slot })) }
