@@ -93,7 +93,7 @@ fn check_ordinals(edit list: StoredList) -> List<(Int, Int)> {
 fn check_districts(edit districts: Districts) {
   var members = List<(Field, Ordinal, Place)>(), cell_count = 0
   for (ordinal, district) in check_ordinals(edit districts.list) {
-    districts.current = ordinal
+    districts.turn_to(ordinal)
     with Tables = edit districts {
       check_classes(" in district {district}", (field, place) => {
         members.push((field, ordinal, place))
@@ -107,7 +107,7 @@ fn check_districts(edit districts: Districts) {
   listed = if members.is_empty() { [] } else { districts.list.all_fields() }
   members.sort_by_int(((field, _, _)) => field.id)
   for (field, ordinal, place) in members {
-    districts.current = ordinal
+    districts.turn_to(ordinal)
     indexed = with Tables = edit districts { Tables.place_of(field.id) }
     if indexed != place {
       fail Damaged { what: "the districts' index is wrong about field {field.id}" }

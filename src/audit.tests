@@ -8,9 +8,10 @@ with Fs, Disk, FileInfo, FileControl = FakeDisk.new()
 const small_room = 6
 
 fn open() -> StoredList { stored_list.open("list", :writing, small_room) }
+fn open_districts() -> Districts { districts.open("list", :writing, small_room) }
 
 fn audit() -> Summary {
-  var opened = Districts { list: open() }
+  var opened = open_districts()
   check(edit opened)
 }
 
@@ -79,13 +80,14 @@ table DistrictMistake | message: Str {
 
 test "each broken rule of the districts is found" {
   make_list()
-  var districts = Districts { list: open() }
+  var districts = open_districts()
   for id in 0..10 { districts.set(Field { id, weight: id }, 50 - id % 2) }
   _ = districts.list.commit()
   expect audit().fields == 20
 
   mistake = each(DistrictMistake.all)
-  var opened = Districts { list: open(), current: 0 }
+  var opened = open_districts()
+  opened.turn_to(0)
   match mistake {
     :wrong_class => with Tables = edit opened {
       Tables.put_member(Place { class: 3, slot: 0 }, Field { id: 4, weight: 8 })
@@ -94,7 +96,7 @@ test "each broken rule of the districts is found" {
     :idle_total => with Tables = edit opened { Tables.put_total(9, 300) }
     :wrong_place => with Tables = edit opened { Tables.put_place(4, Place { class: 3, slot: 1 }) }
     :in_two => {
-      opened.current = 1
+      opened.turn_to(1)
       with Tables = edit opened { Tables.push_member(0, Field { id: 0, weight: 0 }) }
     }
     :old_weight => opened.list.set(Field { id: 4, weight: 5 })

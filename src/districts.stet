@@ -66,9 +66,9 @@ fn unpacked(number: PackedHome) -> Home {
   }
 }
 
-pub data Districts {
-  list: StoredList,
-  // The district whose tables it provides.
+pub type Districts {
+  pub list: StoredList,
+  // The district whose tables it provides. Only `turn_to` changes it.
   current: Ordinal = 0,
   // The plain lists that the trees stand for: the current district's, and the others' by ordinal.
   // Only proofs see them, and they hold whatever these begin as.
@@ -383,7 +383,8 @@ fn Districts.ordinal_for(edit self, district: District) -> Ordinal {
   ordinal
 }
 
-fn Districts.turn_to(edit self, ordinal: Ordinal) {
+// Makes it provide this district's tables, and keeps the proofs' plain lists in step.
+pub fn Districts.turn_to(edit self, ordinal: Ordinal) {
   claim @current == ordinal and identical(@list, old @list)
   claim every other: Ordinal { identical(@plain_of(other), (old self).plain_of(other)) }
   claim if (old self).is_stored() { @is_stored() }

@@ -20,7 +20,7 @@ const id_count = 30
 // `plain` has the list of each of `some_districts`.
 fn expect_same(edit districts: Districts, plain: [PlainTables]) {
   for at, tables in plain {
-    districts.current = districts.ordinal_for(some_districts[at])
+    districts.turn_to(districts.ordinal_for(some_districts[at]))
     expect districts.class_totals() == tables.totals
     for class, members in tables.members {
       expect members
