@@ -3,7 +3,7 @@ import ./classes { class_count, class_of }
 import ./districts { Districts, Ordinal }
 import ./fields { Field, Place, Tables }
 import ./page { Damaged }
-import ./samples
+import ./sample_log
 import ./stored_list { StoredList }
 
 pub data Summary { fields: Int, total: Int, samples: Int, pages: Int }
@@ -131,9 +131,11 @@ fn check_districts(edit districts: Districts) {
 
 // Returns the number of samples.
 fn check_samples(edit list: StoredList) -> Int {
-  logged = samples.all(edit list)
+  logged = sample_log.all(edit list)
   for sample in logged {
-    if samples.find(edit list, sample.number) != sample { fail samples.misplaced(sample.number) }
+    if sample_log.find(edit list, sample.number) != sample {
+      fail sample_log.misplaced(sample.number)
+    }
   }
 
   logged.size

@@ -2,6 +2,7 @@ import io
 import system { FakeDisk }
 import ./draws { Request }
 import ./page { page_bytes }
+import ./samples
 
 with Fs, Disk, FileInfo, FileControl = FakeDisk.new()
 

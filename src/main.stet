@@ -18,6 +18,7 @@ import ./page { Damaged }
 import ./pager
 import ./plans { EmptyPlan, Plan, PlanReader }
 import ./reports
+import ./sample_log
 import ./samples {
   AlreadyDrawn, NoSuchSample, TooFewInDistrict, TooManyPicks, WouldShrink, max_picks_with_repeats,
 }
@@ -215,9 +216,9 @@ fn run(folder: Path, command: Command) -> Outcome {
     :picks(sought, columns) => look(folder, (edit districts) => {
       found: List<samples.Sample> = match sought?.value {
         some(number) => [
-          samples.find(edit districts.list, number) else fail NoSuchSample { number },
+          sample_log.find(edit districts.list, number) else fail NoSuchSample { number },
         ]
-        none => samples.all(edit districts.list)
+        none => sample_log.all(edit districts.list)
       }
 
       if not columns.districts { return reports.pick_table(found) }

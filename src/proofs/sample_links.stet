@@ -1,5 +1,5 @@
 // Why a sample's links lead back through just its own rounds, however the log grows.
-part of samples
+part of sample_log
 
 // `later` has the last of the rounds, from the latest back, and the one before those is at `start`.
 spec fn is_partly_read(
