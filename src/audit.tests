@@ -1,8 +1,7 @@
 import io
 import system { FakeDisk }
-import ./draws { Request }
 import ./page { page_bytes }
-import ./samples
+import ./samples { Order }
 
 with Fs, Disk, FileInfo, FileControl = FakeDisk.new()
 
@@ -19,9 +18,9 @@ fn audit() -> Summary {
 // Field n weighs n, and sample 1 has four picks.
 fn make_list() {
   stored_list.create("list", 1)
-  var opened = open()
-  for id in 0..20 { opened.set(Field { id, weight: id }) }
-  _ = samples.find_or_draw(opened, 1, Request { count: 4, allows_repeats: false })
+  var opened = open_districts()
+  for id in 0..20 { opened.list.set(Field { id, weight: id }) }
+  _ = samples.find_or_draw(opened, Order { number: 1, wanted: :count(4), allows_repeats: false })
 }
 
 test "a sound store passes" {

@@ -10,7 +10,7 @@ import ./audit
 import ./classes { Whole }
 import ./corrections
 import ./districts { District, Districts, OverCapacity }
-import ./draws { Count, Request, TooFewFields }
+import ./draws { TooFewFields }
 import ./fields { Field, NoSuchField, TooHeavy }
 import ./ledger
 import ./lines { BadLine, Problem }
@@ -20,7 +20,8 @@ import ./plans { EmptyPlan, Plan, PlanReader }
 import ./reports
 import ./sample_log
 import ./samples {
-  AlreadyDrawn, NoSuchSample, TooFewInDistrict, TooManyPicks, WouldShrink, max_picks_with_repeats,
+  AlreadyDrawn, NoSuchSample, Order, TooFewInDistrict, TooManyPicks, Wanted, WouldShrink,
+  max_picks_with_repeats,
 }
 import ./store { FolderError, HardLinked, Traffic }
 import ./stored_list { StoredList }
@@ -143,22 +144,19 @@ fn change<E>(folder: Path, work: fn(edit Districts) fails E) -> Outcome {
   Outcome { output: "", traffic: opened.list.commit() }
 }
 
-fn draw(folder: Path, number: Whole, request: Request, is_top_up: Bool) -> Outcome {
-  (sample, traffic) =
-    samples.find_or_draw(stored_list.open(folder, :writing), number, request, is_top_up)
-  Outcome { output: reports.pick_table([sample]), traffic }
-}
-
-fn draw_survey(folder: Path, number: Whole, plan: Plan, how: Draw) -> Outcome {
-  opened = districts.open(folder, :writing)
-  done = samples.find_or_survey(opened, number, plan, how.repeats, how.top_up)
+fn draw(folder: Path, number: Whole, take wanted: Wanted, how: Draw) -> Outcome {
+  order = Order { number, wanted, allows_repeats: how.repeats, is_top_up: how.top_up }
+  answer = samples.find_or_draw(districts.open(folder, :writing), order)
   Outcome {
-    output: reports.pick_table_with_districts([done.sample]),
-    traffic: done.traffic,
-    warning: if done.left_out == 0 {
+    output: match order.wanted {
+      :count(_) => reports.pick_table([answer.sample])
+      :plan(_) => reports.pick_table_with_districts([answer.sample])
+    },
+    traffic: answer.traffic,
+    warning: if answer.left_out == 0 {
       none
     } else {
-      "eligible fields with no district were left out: {done.left_out}"
+      "eligible fields with no district were left out: {answer.left_out}"
     },
   }
 }
@@ -210,9 +208,8 @@ fn run(folder: Path, command: Command) -> Outcome {
       batch = read_corrections(file?.path())
       change(folder, (edit districts) => corrections.apply(edit districts, batch))
     }
-    :draw(number, count, Draw { repeats, top_up }) =>
-      draw(folder, number.value, Request { count: count.value, allows_repeats: repeats }, top_up)
-    :survey(number, file, how) => draw_survey(folder, number.value, read_plan(file?.path()), how)
+    :draw(number, count, how) => draw(folder, number.value, :count(count.value), how)
+    :survey(number, file, how) => draw(folder, number.value, :plan(read_plan(file?.path())), how)
     :picks(sought, columns) => look(folder, (edit districts) => {
       found: List<samples.Sample> = match sought?.value {
         some(number) => [

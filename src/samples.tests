@@ -33,10 +33,13 @@ test "a larger sample that an earlier build saved is still found"
   var opened = stored_list.open("list", :writing)
   record(edit opened, 50, round)
   _ = opened.commit()
-  expect find_or_draw(
-    stored_list.open("list", :writing),
-    50,
-    request,
+  order = Order {
+    number: 50,
+    wanted: :count(request.count),
+    allows_repeats: true,
     is_top_up: each(false, true),
-  ).0 == Sample { number: 50, rounds: [round] }
+  }
+
+  expect find_or_draw(districts.open("list", :writing), order).sample
+    == Sample { number: 50, rounds: [round] }
 }
