@@ -5,6 +5,7 @@ import sim
 import server/scenarios {
   CommandResult, check_all_or_nothing, check_concurrent, run_command, start_command,
 }
+import ./page { page_bytes }
 
 // Runs a command on the list in the folder `farm`, expects it to succeed, and returns its output.
 fn farm(command: Str, input: Str = "") -> Text {
@@ -17,13 +18,52 @@ fn failure(exit_code: Int, message: Str) -> CommandResult {
   CommandResult { exit_code, stderr: "fielddraw: {message}\n" }
 }
 
-// Runs a test's commands on a machine whose list has three fields.
-fn with_farm(scene: fn()) {
-  scenarios.run(main, autostart: false, () => {
-    for command in ["init --seed 1", "set 7 40", "set 3 50", "set 12 10"] {
-      expect farm(command) == ""
-    }
+// Runs a test's commands on a machine that has no list.
+fn with_machine(scene: fn()) { scenarios.run(main, autostart: false, scene: scene) }
 
+fn init(folder: Str) {
+  expect run_command("{folder} init --seed 1") == CommandResult {}
+}
+
+fn make_list(folder: Str, batch: Str) {
+  init(folder)
+  expect run_command("{folder} apply", input: batch) == CommandResult {}
+}
+
+fn make_three_fields(folder: Str) {
+  init(folder)
+  for field in ["7 40", "3 50", "12 10"] {
+    expect run_command("{folder} set {field}") == CommandResult {}
+  }
+}
+
+// The list is as `init` left it.
+fn with_blank_farm(scene: fn()) {
+  with_machine(() => {
+    init("farm")
+    scene()
+  })
+}
+
+// The list has three fields, and no districts.
+fn with_farm(scene: fn()) {
+  with_machine(() => {
+    make_three_fields("farm")
+    scene()
+  })
+}
+
+fn with_farm_of(batch: Str, scene: fn()) {
+  with_machine(() => {
+    make_list("farm", batch)
+    scene()
+  })
+}
+
+// The folder `twin` has a second list with the same seed and fields, to compare `farm` with.
+fn with_twins(batch: Str, scene: fn()) {
+  with_farm_of(batch, () => {
+    make_list("twin", batch)
     scene()
   })
 }
@@ -63,8 +103,7 @@ const spring_batch = "set 3 50 20\nset 7 40 5\nset 12 10 5\nset 9 0 20\nset 15 8
   + "set 12 11 20\nset 3 0\nset 7 44\nremove 15\nset 15 6\n"
 
 test "every field counts in one line of the districts" with scenarios {
-  scenarios.run(main, autostart: false, () => {
-    _ = farm("init --seed 1")
+  with_blank_farm(() => {
     expect farm("districts") == district_heading
     _ = farm("apply", input: spring_batch)
     expect farm("districts") == district_heading + "5\t1\t1\t44\n20\t3\t1\t11\nnone\t1\t1\t6\n"
@@ -90,7 +129,7 @@ test "a folder can be named in any of the usual ways" with scenarios {
 
 test "what can't be done is refused, and changes nothing" with scenarios {
   with_farm(() => {
-    before = scenarios.read_file_bytes("farm/pages")
+    before = pages_of_farm()
     expect run_command("farm init") == failure(1, "farm already has a list")
     expect run_command("barn list") == failure(1, "barn has no list; make one with init")
     expect run_command("farm get 4") == failure(1, "there's no field 4")
@@ -111,7 +150,7 @@ test "what can't be done is refused, and changes nothing" with scenarios {
       expect run_command("farm {wrong}").exit_code == 2
     }
 
-    expect scenarios.read_file_bytes("farm/pages") == before
+    expect pages_of_farm() == before
   })
 }
 
@@ -297,8 +336,7 @@ fn empty_column(line: Int) -> CommandResult {
 }
 
 test "an empty cell is refused, and tabs around a line's words aren't" with scenarios {
-  scenarios.run(main, autostart: false, () => {
-    _ = farm("init --seed 1")
+  with_blank_farm(() => {
     batch = "set\t3\t50\t5\nset 7\t40\t5\t\t\r\n\t\t\t\n#\t\tthe east\n\t\tset\t9 \t 25\t5\n"
       + "set  15  8  5\nset\t12\t10\t5\nset\t12\t10\t\n"
     expect farm("apply", input: batch) == ""
@@ -383,10 +421,7 @@ test "a sample never changes, whatever happens to the list" with scenarios {
 test "the generator goes on from where the last sample left it" with scenarios {
   var together = "", apart = ""
   with_farm(() => {
-    for command in ["init --seed 1", "set 7 40", "set 3 50", "set 12 10"] {
-      _ = run_command("twin {command}")
-    }
-
+    make_three_fields("twin")
     together = run_command("twin draw 1 20 --repeats").stdout
     apart = farm("draw 1 9 --repeats")
 
@@ -398,18 +433,12 @@ test "the generator goes on from where the last sample left it" with scenarios {
     apart += farm("draw 2 11 --repeats").trim_prefix(heading)
   })
 
-  expect together.lines().size == 21
-  expect together.lines().map(line => line.split('\t').get(2))
-    == apart.lines().map(line => line.split('\t').get(2))
+  expect together.lines().size == 21 and apart.lines().size == 21
+  expect picked_in(together).size == 20 and picked_in(together) == picked_in(apart)
 }
 
 test "surveys with one plan, and their top-ups, get fresh random numbers" with scenarios {
-  scenarios.run(main, autostart: false, () => {
-    for list in ["farm", "twin"] {
-      _ = run_command("{list} init --seed 1")
-      _ = run_command("{list} apply", input: "set 3 50 5\nset 7 40 5\nset 9 25 5\nset 12 10 5\n")
-    }
-
+  with_twins("set 3 50 5\nset 7 40 5\nset 9 25 5\nset 12 10 5\n", () => {
     var apart = List<Int>()
     for number in 1..=3 {
       _ = farm("survey {number} --repeats", input: "5 3\n")
@@ -420,6 +449,7 @@ test "surveys with one plan, and their top-ups, get fresh random numbers" with s
   })
 }
 
+// Returns the field of each pick in a table.
 fn picked_in(output: Str) -> List<Int> {
   output.lines().filter_map(line => line.split('\t').get(2)?.to_int())
 }
@@ -471,12 +501,7 @@ test "a sample that's topped up at once is the one that a larger count would hav
     with scenarios {
   flag = each("", " --repeats")
   batch = List.filled_by(30, id => "set {id} {1 + id * id % 13}\n").join("")
-  scenarios.run(main, autostart: false, () => {
-    for list in ["farm", "twin"] {
-      _ = run_command("{list} init --seed 1")
-      _ = run_command("{list} apply", input: batch)
-    }
-
+  with_twins(batch, () => {
     _ = farm("draw 1 5{flag}")
     for count in [6, 7, 20] { _ = farm("draw 1 {count} --top-up{flag}") }
     expect farm("draw 1 30 --top-up{flag}") == run_command("twin draw 1 30{flag}").stdout
@@ -512,13 +537,7 @@ test "a draw's top-up that's refused changes nothing" with scenarios {
 
 const survey_heading = "sample\tdraw\tfield\todds\tdistrict\n"
 
-fn with_spring_farm(scene: fn()) {
-  scenarios.run(main, autostart: false, () => {
-    _ = farm("init --seed 1")
-    _ = farm("apply", input: spring_batch)
-    scene()
-  })
-}
+fn with_spring_farm(scene: fn()) { with_farm_of(spring_batch, scene) }
 
 fn left_out(count: Int) -> Text {
   "fielddraw: warning: eligible fields with no district were left out: {count}\n"
@@ -617,12 +636,8 @@ fn too_few_left(district: Int, left: Int) -> CommandResult {
 }
 
 test "a survey and a draw are topped up, and keep their places among the samples" with scenarios {
-  scenarios.run(main, autostart: false, () => {
-    _ = farm("init --seed 1")
-    _ = farm(
-      "apply",
-      input: "set 3 50 5\nset 7 40 5\nset 9 25 20\nset 15 8 20\nset 12 10 31\nset 21 0 31\n",
-    )
+  batch = "set 3 50 5\nset 7 40 5\nset 9 25 20\nset 15 8 20\nset 12 10 31\nset 21 0 31\n"
+  with_farm_of(batch, () => {
     drawn = "8\t1\t7\t40/133\n8\t2\t9\t25/93\n8\t3\t12\t10/68\n8\t4\t3\t50/58\n"
     expect farm("draw 8 4") == heading + drawn
     expect farm("survey 2", input: "5 1\n") == survey_heading + "2\t1\t3\t50/90\t5\n"
@@ -667,8 +682,7 @@ test "a top-up renumbers no pick, and doesn't pick one again in its new district
 
 test "a list at the largest total is surveyed, corrected and topped up, but not by a draw"
     with scenarios {
-  scenarios.run(main, autostart: false, () => {
-    _ = farm("init --seed 1")
+  with_blank_farm(() => {
     batch = "set 1 1 5\nset 2 2 5\nset 3 3 20\nset 4 4\nset 5 0 5\nset 6 9223372036854775797 9\n"
     expect farm("apply", input: batch) == ""
     expect run_command("farm set 5 1")
@@ -742,7 +756,7 @@ test "damage to any page is reported, and nothing is drawn from it" with scenari
     good = pages_of_farm()
     for number in 0..7 {
       var bad = copy good
-      bad[4096 * number + 8] ^= 1
+      bad[page_bytes * number + 8] ^= 1
       scenarios.write_file("farm/pages", bad)
       damage = failure(4, "farm is damaged: page {number} of farm/pages fails its checksum")
       expect run_command("farm check") == damage
@@ -759,16 +773,14 @@ fn pages_of_farm() -> List<u8> {
 
 // Returns the file as it would be if the disk had lost the writes to one page.
 fn with_old_page(now: [u8], before: [u8], number: Int) -> List<u8> {
-  (start, end) = (4096 * number, 4096 * (number + 1))
+  (start, end) = (page_bytes * number, page_bytes * (number + 1))
   concat([now[..start], before[start..end], now[end..]])
 }
 
 const out_of_date = "farm is damaged: its pages aren't all from the same commit"
 
 test "a removed field isn't drawn from a page that's out of date" with scenarios {
-  scenarios.run(main, autostart: false, () => {
-    _ = farm("init --seed 1")
-    _ = farm("apply", input: "set 1 40\nset 2 50\nset 3 10\n")
+  with_farm_of("set 1 40\nset 2 50\nset 3 10\n", () => {
     before = pages_of_farm()
     _ = farm("remove 1")
     scenarios.write_file("farm/pages", with_old_page(pages_of_farm(), before, 2))
@@ -789,7 +801,7 @@ test "with any page out of date, a command reports damage or does just what it s
     ] {
       scenarios.write_file("farm/pages", now)
       right = run_command("farm {command}")
-      for number in 0..before.size / 4096 {
+      for number in 0..before.size / page_bytes {
         stale = with_old_page(now, before, number)
         if stale == now { continue }
         scenarios.write_file("farm/pages", stale)
@@ -808,12 +820,12 @@ test "with any page out of date, a command reports damage or does just what it s
 // Returns the journal that a commit leaves, if it's stopped on its way from one file to the other.
 fn journal_between(before: [u8], after: [u8]) -> List<u8> {
   var changed = List<u8>()
-  for start in 0..after.size by 4096 {
-    bytes = after[start..start + 4096]
-    if start == 0 or before.slice(start, start + 4096) != bytes { changed.extend(bytes) }
+  for start in 0..after.size by page_bytes {
+    bytes = after[start..start + page_bytes]
+    if start == 0 or before.slice(start, start + page_bytes) != bytes { changed.extend(bytes) }
   }
 
-  page.encode(-1, [before.size / 4096, changed.size / 4096]) + changed
+  page.encode(-1, [before.size / page_bytes, changed.size / page_bytes]) + changed
 }
 
 const other_journal = "farm is damaged: its journal doesn't belong with these pages"
@@ -823,8 +835,7 @@ const old_journal =
 
 // A backup comes to be like this if it's made while there's a journal, and is later copied over.
 test "an old journal doesn't undo what was done after it" with scenarios {
-  scenarios.run(main, autostart: false, () => {
-    _ = farm("init --seed 1")
+  with_blank_farm(() => {
     blank = pages_of_farm()
     _ = farm("apply", input: "set 7 40\nset 3 50\nset 12 10\n")
     journal = journal_between(blank, pages_of_farm())
@@ -843,8 +854,8 @@ test "an old journal doesn't undo what was done after it" with scenarios {
 
 test "another list's journal doesn't replace this one's fields and picks" with scenarios {
   (journal_format, pages_format) = (each(2..=6), each(2..=6))
-  scenarios.run(main, autostart: false, () => {
-    for command in ["init --seed 1", "set 3 50", "set 3 51"] { _ = farm(command) }
+  with_blank_farm(() => {
+    for command in ["set 3 50", "set 3 51"] { _ = farm(command) }
     before = pages_of_farm()
     _ = farm("set 3 52")
     journal = pager.in_format(journal_format, journal_between(before, pages_of_farm()))
@@ -876,8 +887,8 @@ test "an earlier build's journal is refused if it would undo a draw, or change t
     with scenarios {
   format = each(2, 3)
   (seed, last_change) = each((1, "draw 2 1"), (2, "set 3 51"))
-  scenarios.run(main, autostart: false, () => {
-    for command in ["init --seed 1", "set 3 50", "draw 1 1", "set 3 51"] { _ = farm(command) }
+  with_blank_farm(() => {
+    for command in ["set 3 50", "draw 1 1", "set 3 51"] { _ = farm(command) }
     before = pages_of_farm()
     _ = farm("set 3 52")
     journal = journal_between(before, pages_of_farm())
@@ -892,15 +903,13 @@ test "an earlier build's journal is refused if it would undo a draw, or change t
 
 test "a smaller list's journal is refused beside a damaged page 0, and the list's own mends it"
     with scenarios {
-  scenarios.run(main, autostart: false, () => {
-    _ = farm("init --seed 1")
+  with_blank_farm(() => {
     blank = pages_of_farm()
     _ = farm("apply", input: "set 8 100\n")
     stranger = journal_between(blank, pages_of_farm())
 
     scenarios.remove_file("farm/pages")
-    _ = farm("init --seed 1")
-    _ = farm("apply", input: List.filled_by(3000, id => "set {id} {1 + id}\n").join(""))
+    make_list("farm", List.filled_by(3000, id => "set {id} {1 + id}\n").join(""))
     before = pages_of_farm()
     announced = farm("draw 1 1")
     var pages = pages_of_farm()
@@ -936,7 +945,7 @@ test "a file of pages that's cut short beside its own journal is damaged" with s
     before = pages_of_farm()
     _ = farm("set 7 41")
     scenarios.write_file("farm/journal", journal_between(before, pages_of_farm()))
-    scenarios.write_file("farm/pages", before[..before.size - 4096])
+    scenarios.write_file("farm/pages", before[..before.size - page_bytes])
     expect run_command("farm list") == failure(4, "farm is damaged: the file of pages is cut short")
   })
 }
@@ -951,7 +960,7 @@ fn saved_file(format: Int, name: Str) -> [u8] {
 }
 
 fn with_saved_farm(format: Int, scene: fn()) {
-  scenarios.run(main, autostart: false, () => {
+  with_machine(() => {
     for name in ["pages", "journal"] {
       scenarios.write_file("farm/{name}", saved_file(format, name))
     }
@@ -1002,7 +1011,7 @@ test "an earlier build's sample is topped up in its old place" with scenarios {
     whole = farm("draw 7 500 --top-up")
     expect whole.starts_with(sample) and farm("picks") == whole + before.trim_prefix(sample)
 
-    ids = Set.of(whole.lines()[1..].filter_map(line => line.split('\t').get(2)?.to_int()))
+    ids = Set.of(picked_in(whole))
     expect ids.size == 500
     expect farm("check").contains("\n600\t30995\t")
   })
@@ -1030,9 +1039,9 @@ test "a page that was out of date before there was a ledger isn't entered in one
   with_saved_farm(1, () => {
     // Only the journal has the latest version of page 15, which ends the log.
     journal = saved_file(1, "journal")
-    (_, heading_words) = page.decode(journal[..4096]) else panic("the journal has a heading")
+    (_, heading_words) = page.decode(journal[..page_bytes]) else panic("the journal has a heading")
     var kept = page.encode(-1, [heading_words[0], heading_words[1] - 1])
-    for saved in journal[4096..].chunks(4096) {
+    for saved in journal[page_bytes..].chunks(page_bytes) {
       if page.decode(saved)?.0 != 15 { kept.extend(saved) }
     }
 
@@ -1058,8 +1067,7 @@ test "even in a small list, districts don't treble the pages" with scenarios {
 }
 
 test "a command counts the pages of a journal that was left" with scenarios {
-  scenarios.run(main, autostart: false, () => {
-    _ = farm("init --seed 1")
+  with_blank_farm(() => {
     blank = pages_of_farm()
     _ = farm("apply", input: "set 1 1\nset 2 2\nset 3 4\nset 4 8\nset 5 16\n")
     scenarios.write_file("farm/journal", journal_between(blank, pages_of_farm()))
@@ -1101,19 +1109,12 @@ test "whatever fails, an earlier build's folder gains its ledger whole or not at
 }
 
 test "whatever fails, a list is made whole or not at all" with scenarios {
-  scenarios.run(
-    main,
-    autostart: false,
-    () => check_all_or_nothing("farm init --seed 1", reads: state),
-  )
+  with_machine(() => check_all_or_nothing("farm init --seed 1", reads: state))
 }
 
 test "whatever fails, the picks and the generator are saved together" with scenarios {
   with_farm(() => {
-    for command in ["init --seed 1", "set 7 40", "set 3 50", "set 12 10"] {
-      _ = run_command("twin {command}")
-    }
-
+    make_three_fields("twin")
     undisturbed = ["1", "2"].map(number => run_command("twin draw {number} 12 --repeats").stdout)
 
     simulate(() => _ = run_command("farm draw 1 12 --repeats"))
@@ -1157,12 +1158,7 @@ test "two commands at once act as if one ran after the other" (
 const districted_batch = "set 7 40 5\nset 3 50 5\nset 12 10 20\nset 15 12 20\n"
 
 fn with_districted_farm(scene: fn()) {
-  scenarios.run(main, autostart: false, () => {
-    for list in ["farm", "twin"] {
-      expect run_command("{list} init --seed 1") == CommandResult {}
-      expect run_command("{list} apply", input: districted_batch) == CommandResult {}
-    }
-
+  with_twins(districted_batch, () => {
     scenarios.write_file("plan", "20 2\n5 1\n")
     scene()
   })
@@ -1314,11 +1310,11 @@ test "a survey reports a page that's out of date, or does just what it should" w
     now = pages_of_farm()
     right = run_command("farm survey 2 plan --repeats")
     expect right.exit_code == 0
-    for number in 0..before.size / 4096 {
+    for number in 0..before.size / page_bytes {
       scenarios.write_file("farm/pages", with_old_page(now, before, number))
       result = run_command("farm survey 2 plan --repeats")
       if number == 0 and now.size > before.size {
-        counts = "it has {now.size / 4096} pages, and should have {before.size / 4096}"
+        counts = "it has {now.size / page_bytes} pages, and should have {before.size / page_bytes}"
         expect result == failure(4, "farm is damaged: {counts}")
       } else if result != right {
         expect result == failure(4, out_of_date)
@@ -1328,9 +1324,7 @@ test "a survey reports a page that's out of date, or does just what it should" w
 }
 
 test "only one of two inits at once makes the list" with scenarios {
-  scenarios.run(main, autostart: false, () => {
-    check_concurrent("farm init --seed 1", "farm init --seed 2")
-  })
+  with_machine(() => check_concurrent("farm init --seed 1", "farm init --seed 2"))
 }
 
 type Id = Int where 0 <= it <= 4
@@ -1359,7 +1353,7 @@ fn Announced.left_of(self, weights: Map<Int, Int>) -> Map<Int, Int> {
 // Takes the next pick's field from the output. It has to be eligible, and its line is worked out.
 fn Announced.add_pick(edit self, output: Str, number: Int, weights: Map<Int, Int>, ending: Str) {
   (eligible, draw) = (@left_of(weights), @ids.size + 1)
-  id = output.lines()[draw].split('\t').get(2)?.to_int() else panic("a pick has a field")
+  id = picked_in(output).get(draw - 1) else panic("a pick has a field")
   weight = eligible.get(id) else panic("field {id} isn't eligible")
   @output.add("{number}\t{draw}\t{id}\t{weight}/{eligible.values().sum()}{ending}")
   @ids.push(id)
@@ -1520,11 +1514,9 @@ fn Model.expect_survey(edit self, number: Int, plan: [(Int, Int)], repeats: Bool
 
 test "surveys agree with a plain map of weights and districts" (actions: DistrictActions)
     with scenarios {
-  scenarios.run(main, autostart: false, () => {
-    _ = farm("init --seed 1")
+  with_farm_of(List.filled_by(9, id => "set {id} {1 + id} {id % 3}\n").join(""), () => {
     var model = Model {}
     for id in 0..9 { model.fields[id] = (1 + id, id % 3) }
-    _ = farm("apply", input: List.filled_by(9, id => "set {id} {1 + id} {id % 3}\n").join(""))
 
     // This one has no generated number, so there's always a survey to replace a pick of.
     model.expect_survey(9, [(0, 1), (2, 2)], false, false)
@@ -1604,10 +1596,8 @@ test "all the samples and top-ups take their random numbers from one unbroken ru
     more: [2, 1],
   })
 
-  scenarios.run(main, autostart: false, () => {
-    ids = List.filled_by(60, id => id)
-    _ = farm("init --seed 1")
-    _ = farm("apply", input: ids.map(id => "set {id} 7 {id % 2}\n").join(""))
+  ids = List.filled_by(60, id => id)
+  with_farm_of(ids.map(id => "set {id} 7 {id % 2}\n").join(""), () => {
     var generator = random.new(1), samples = Map<Int, List<Int>>()
     for Growth { is_survey, repeats, number, more } in every_kind
         + growths
@@ -1633,9 +1623,8 @@ test "all the samples and top-ups take their random numbers from one unbroken ru
 
 test "districts make no difference to a draw" with scenarios {
   with_spring_farm(() => {
-    _ = run_command("twin init --seed 1")
     plain = spring_batch.lines().map(line => line.words().list().first_items(3).join(" ") + "\n")
-    _ = run_command("twin apply", input: plain.join(""))
+    make_list("twin", plain.join(""))
     expect farm("draw 1 30 --repeats") == run_command("twin draw 1 30 --repeats").stdout
   })
 }
@@ -1644,7 +1633,6 @@ type FewActions = List<Action> where it.size <= 4
 
 // Returns the file of pages as it was at first, and after each commit that changed it.
 fn history_of(actions: [Action]) -> List<List<u8>> {
-  _ = farm("init --seed 1")
   var history: List<List<u8>> = [pages_of_farm()]
   for command in ["set 1 9"] + actions.map(action => action.command()) {
     _ = run_command("farm {command}")
@@ -1659,7 +1647,7 @@ test "with files from two moments, a command reports damage or acts as at the la
   actions: FewActions,
   next: Action,
 ) with scenarios {
-  scenarios.run(main, autostart: false, () => {
+  with_blank_farm(() => {
     history = history_of(actions)
     for command in ["list", "picks", next.command()] {
       right = history.map(pages => {
