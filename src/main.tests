@@ -1,72 +1,22 @@
 // These tests run the real main on a simulated machine.
 import file_details
+import io
 import random
-import sim
 import server/scenarios {
   CommandResult, check_all_or_nothing, check_concurrent, run_command, start_command,
 }
 import ./page { page_bytes }
-
-// Runs a command on the list in the folder `farm`, expects it to succeed, and returns its output.
-fn farm(command: Str, input: Str = "") -> Text {
-  result = run_command("farm {command}", input: input)
-  expect result.stderr == "" and result.exit_code == 0
-  result.stdout
+import ./commands/helpers/actions { Action, Id, SampleNumber, SmallCount, Weight }
+import ./commands/helpers/answers {
+  bare_cr, cut_short, district_heading, failure, heading, left_out, old_journal, other_journal,
+  out_of_date, picked_in, shrinks, survey_heading, too_few, too_few_left,
 }
-
-fn failure(exit_code: Int, message: Str) -> CommandResult {
-  CommandResult { exit_code, stderr: "fielddraw: {message}\n" }
+import ./commands/helpers/farms {
+  DistrictChange, district_state, farm, make_list, make_three_fields, saved_file, spring_batch,
+  state, top_ups, with_blank_farm, with_districted_farm, with_farm, with_farm_of, with_machine,
+  with_saved_farm, with_spring_farm, with_started_samples, with_twins,
 }
-
-// Runs a test's commands on a machine that has no list.
-fn with_machine(scene: fn()) { scenarios.run(main, autostart: false, scene: scene) }
-
-fn init(folder: Str) {
-  expect run_command("{folder} init --seed 1") == CommandResult {}
-}
-
-fn make_list(folder: Str, batch: Str) {
-  init(folder)
-  expect run_command("{folder} apply", input: batch) == CommandResult {}
-}
-
-fn make_three_fields(folder: Str) {
-  init(folder)
-  for field in ["7 40", "3 50", "12 10"] {
-    expect run_command("{folder} set {field}") == CommandResult {}
-  }
-}
-
-// The list is as `init` left it.
-fn with_blank_farm(scene: fn()) {
-  with_machine(() => {
-    init("farm")
-    scene()
-  })
-}
-
-// The list has three fields, and no districts.
-fn with_farm(scene: fn()) {
-  with_machine(() => {
-    make_three_fields("farm")
-    scene()
-  })
-}
-
-fn with_farm_of(batch: Str, scene: fn()) {
-  with_machine(() => {
-    make_list("farm", batch)
-    scene()
-  })
-}
-
-// The folder `twin` has a second list with the same seed and fields, to compare `farm` with.
-fn with_twins(batch: Str, scene: fn()) {
-  with_farm_of(batch, () => {
-    make_list("twin", batch)
-    scene()
-  })
-}
+import ./commands/helpers/files { journal_between, pages_of_farm, with_old_page }
 
 test "fields are added, changed, removed and listed" with scenarios {
   with_farm(() => {
@@ -95,12 +45,6 @@ test "a field stays in its district until it's moved or removed" with scenarios 
     expect farm("classes") == "weights\tfields\ttotal\n0-0\t1\t0\n8-15\t1\t10\n32-63\t2\t95\n"
   })
 }
-
-const district_heading = "district\tfields\teligible\ttotal\n"
-
-// Field 7 ends up alone in district 5, fields 3, 9 and 12 in district 20, and field 15 in none.
-const spring_batch = "set 3 50 20\nset 7 40 5\nset 12 10 5\nset 9 0 20\nset 15 8 5\n"
-  + "set 12 11 20\nset 3 0\nset 7 44\nremove 15\nset 15 6\n"
 
 test "every field counts in one line of the districts" with scenarios {
   with_blank_farm(() => {
@@ -225,10 +169,7 @@ test "a batch with a bad line changes nothing" with scenarios {
   (line, message) = each(
     ("remove 4", "there's no field 4"),
     ("set 4 9223372036854775807", "the total weight would be above 9223372036854775807"),
-    (
-      "set 4",
-      "expected `set FIELD WEIGHT [DISTRICT]` or `remove FIELD`, with whole numbers below 2^63",
-    ),
+    ("set 4", unreadable_line),
   )
   with_farm(() => {
     before = farm("list")
@@ -242,13 +183,8 @@ test "a comment that ends with a bare CR doesn't hide the lines after it" with s
   with_farm(() => {
     batch = "# Remeasured\rset 7 44\rremove 3\r"
     expect run_command("farm apply", input: batch) == cut_short(1)
-    expect run_command("farm apply", input: batch + "\n")
-      == failure(1, "line 1: a line has to end with LF or CR LF, and not with CR alone")
+    expect run_command("farm apply", input: batch + "\n") == failure(1, "line 1: {bare_cr}")
   })
-}
-
-fn cut_short(line: Int) -> CommandResult {
-  failure(1, "line {line}: it has no line ending (LF or CR LF), and may have been cut short")
 }
 
 test "a batch that's cut short is refused" with scenarios {
@@ -265,7 +201,7 @@ test "a batch that's cut short is refused" with scenarios {
 test "an unreadable line is reported before a later one that's cut short" with scenarios {
   with_farm(() => {
     expect run_command("farm apply", input: "set 3\nset 7 4")
-      == failure(1, "line 1: {describe(:unreadable)}")
+      == failure(1, "line 1: {unreadable_line}")
   })
 }
 
@@ -389,8 +325,6 @@ test "a row's words are read in their own columns, or it's refused" (row: Row) w
   })
 }
 
-const heading = "sample\tdraw\tfield\todds\n"
-
 test "a sample lists each draw's odds, among the fields that were still eligible" with scenarios {
   with_farm(() => {
     expect farm("set 9 0") == ""
@@ -447,11 +381,6 @@ test "surveys with one plan, and their top-ups, get fresh random numbers" with s
 
     expect apart.size == 24 and apart == picked_in(run_command("twin draw 1 24 --repeats").stdout)
   })
-}
-
-// Returns the field of each pick in a table.
-fn picked_in(output: Str) -> List<Int> {
-  output.lines().filter_map(line => line.split('\t').get(2)?.to_int())
 }
 
 test "a sample of more than a million repeats is refused, and uses nothing up" with scenarios {
@@ -535,18 +464,6 @@ test "a draw's top-up that's refused changes nothing" with scenarios {
   })
 }
 
-const survey_heading = "sample\tdraw\tfield\todds\tdistrict\n"
-
-fn with_spring_farm(scene: fn()) { with_farm_of(spring_batch, scene) }
-
-fn left_out(count: Int) -> Text {
-  "fielddraw: warning: eligible fields with no district were left out: {count}\n"
-}
-
-fn too_few(district: Int, eligible: Int) -> CommandResult {
-  failure(1, "too few fields in district {district} weigh more than 0: there are {eligible}")
-}
-
 test "a survey draws district by district, and no later move changes it" with scenarios {
   with_spring_farm(() => {
     expect run_command("farm survey 1", input: "31 1\n5 1\n20 2\n") == too_few(20, 1)
@@ -594,11 +511,11 @@ test "a survey that's refused changes nothing" with scenarios {
       ("--repeats", "5 500000\n20 500001\n", too_many),
       ("--repeats", "5 {most}\n20 {most}\n31 3\n", too_many),
       ("", "", failure(1, "the plan is empty; each line should be `DISTRICT COUNT`")),
-      ("", "5 1\n20 0\n", failure(1, "line 2: {describe(:unreadable_quota)}")),
+      ("", "5 1\n20 0\n", failure(1, "line 2: {unreadable_quota}")),
       ("", "5 1\n\n5 1\n", failure(1, "line 3: district 5 is already in the plan")),
       ("", "5 1\n20 1", cut_short(2)),
       ("", "5 1\n# the nor", cut_short(2)),
-      ("", "# 5 1\r20 1\n", failure(1, "line 1: {describe(:bare_cr)}")),
+      ("", "# 5 1\r20 1\n", failure(1, "line 1: {bare_cr}")),
     ] {
       expect run_command("farm survey 1 {flag}".trim(), input: plan) == refusal
     }
@@ -626,13 +543,6 @@ test "a sample's number answers only to the request that drew it" with scenarios
     expect run_command("farm survey 2", input: "5 1\n")
       == failure(1, "sample 2 was already drawn, with a count of 1 and without --repeats")
   })
-}
-
-fn too_few_left(district: Int, left: Int) -> CommandResult {
-  failure(
-    1,
-    "too few fields in district {district} are left for the missing picks: there are {left}",
-  )
 }
 
 test "a survey and a draw are topped up, and keep their places among the samples" with scenarios {
@@ -704,13 +614,6 @@ test "a list at the largest total is surveyed, corrected and topped up, but not 
   })
 }
 
-fn shrinks(number: Int, count: Int, district: Int) -> CommandResult {
-  failure(
-    1,
-    "a top-up can't drop picks, and sample {number} has a count of {count} in district {district}",
-  )
-}
-
 test "a survey's top-up that's refused changes nothing" with scenarios {
   most = Int.max_value()
   too_many = failure(1, "a sample with --repeats may have at most 1000000 picks")
@@ -767,18 +670,6 @@ test "damage to any page is reported, and nothing is drawn from it" with scenari
   })
 }
 
-fn pages_of_farm() -> List<u8> {
-  scenarios.read_file_bytes("farm/pages") else panic("the list has a file")
-}
-
-// Returns the file as it would be if the disk had lost the writes to one page.
-fn with_old_page(now: [u8], before: [u8], number: Int) -> List<u8> {
-  (start, end) = (page_bytes * number, page_bytes * (number + 1))
-  concat([now[..start], before[start..end], now[end..]])
-}
-
-const out_of_date = "farm is damaged: its pages aren't all from the same commit"
-
 test "a removed field isn't drawn from a page that's out of date" with scenarios {
   with_farm_of("set 1 40\nset 2 50\nset 3 10\n", () => {
     before = pages_of_farm()
@@ -816,22 +707,6 @@ test "with any page out of date, a command reports damage or does just what it s
     }
   })
 }
-
-// Returns the journal that a commit leaves, if it's stopped on its way from one file to the other.
-fn journal_between(before: [u8], after: [u8]) -> List<u8> {
-  var changed = List<u8>()
-  for start in 0..after.size by page_bytes {
-    bytes = after[start..start + page_bytes]
-    if start == 0 or before.slice(start, start + page_bytes) != bytes { changed.extend(bytes) }
-  }
-
-  page.encode(-1, [before.size / page_bytes, changed.size / page_bytes]) + changed
-}
-
-const other_journal = "farm is damaged: its journal doesn't belong with these pages"
-
-const old_journal =
-  "{other_journal}: it's older than its file of pages, or from another list or copy"
 
 // A backup comes to be like this if it's made while there's a journal, and is later copied over.
 test "an old journal doesn't undo what was done after it" with scenarios {
@@ -947,25 +822,6 @@ test "a file of pages that's cut short beside its own journal is damaged" with s
     scenarios.write_file("farm/journal", journal_between(before, pages_of_farm()))
     scenarios.write_file("farm/pages", before[..before.size - page_bytes])
     expect run_command("farm list") == failure(4, "farm is damaged: the file of pages is cut short")
-  })
-}
-
-// Folders that earlier builds wrote, with what those builds printed. See saved_folders/make.sh.
-const saved_folders = embed "saved_folders/"
-
-fn saved_file(format: Int, name: Str) -> [u8] {
-  (_, bytes) = saved_folders.first_where(((path, _)) => path == "format_{format}/{name}")
-    else panic("the saved folder has this file")
-  bytes
-}
-
-fn with_saved_farm(format: Int, scene: fn()) {
-  with_machine(() => {
-    for name in ["pages", "journal"] {
-      scenarios.write_file("farm/{name}", saved_file(format, name))
-    }
-
-    scene()
   })
 }
 
@@ -1085,9 +941,6 @@ test "a reader that goes away ends the tool with 141" with scenarios {
   })
 }
 
-// Commands that print all that's stored, apart from the generator's state.
-const state: List<Text> = ["farm list", "farm classes", "farm picks", "farm check"]
-
 table Change | arguments: Str    | input: Str {
   reweigh    | "farm set 7 41"   | ""
   move       | "farm set 7 1000" | ""
@@ -1154,30 +1007,6 @@ test "two commands at once act as if one ran after the other" (
   with_farm(() => check_concurrent(first.arguments, second.arguments, reads: state))
 }
 
-// District 5 has fields 3 and 7, and district 20 has 12 and 15.
-const districted_batch = "set 7 40 5\nset 3 50 5\nset 12 10 20\nset 15 12 20\n"
-
-fn with_districted_farm(scene: fn()) {
-  with_twins(districted_batch, () => {
-    scenarios.write_file("plan", "20 2\n5 1\n")
-    scene()
-  })
-}
-
-const district_state: List<Text> = [
-  "farm list --districts",
-  "farm districts",
-  "farm picks --districts",
-  "farm check",
-]
-
-table DistrictChange | arguments: Str {
-  move               | "farm set 7 11 20"
-  new_district       | "farm set 12 10 6"
-  remove             | "farm remove 3"
-  survey             | "farm survey 1 plan"
-}
-
 test "whatever fails, a move or a survey is made whole or not at all" with scenarios {
   change = each(DistrictChange.all)
   with_districted_farm(() => check_all_or_nothing(change.arguments, reads: district_state))
@@ -1218,20 +1047,6 @@ test "whatever fails, a survey's announced picks stand after their fields have m
     if announced != "" { expect farm("survey 1 plan") == announced }
   })
 }
-
-// Samples 1 and 2 each have one pick, in both lists. The plan's survey has three.
-fn with_started_samples(scene: fn()) {
-  with_districted_farm(() => {
-    for list in ["farm", "twin"] {
-      expect run_command("{list} draw 1 1").exit_code == 0
-      expect run_command("{list} survey 2", input: "20 1\n").exit_code == 0
-    }
-
-    scene()
-  })
-}
-
-const top_ups: [Str; 2] = ["draw 1 3 --top-up", "survey 2 plan --top-up"]
 
 fn hard_linked(folder: Str) -> CommandResult {
   failure(
@@ -1327,17 +1142,6 @@ test "only one of two inits at once makes the list" with scenarios {
   with_machine(() => check_concurrent("farm init --seed 1", "farm init --seed 2"))
 }
 
-type Id = Int where 0 <= it <= 4
-type Weight = Int where 0 <= it <= 20
-type SampleNumber = Int where 1 <= it <= 3
-type SmallCount = Int where 1 <= it <= 4
-
-type Action =
-  | set(Id, Weight)
-  | remove(Id)
-  | draw(SampleNumber, SmallCount, repeats: Bool)
-  | top_up(SampleNumber, SmallCount, repeats: Bool)
-
 type Actions = List<Action> where it.size <= 16
 
 // A sample as it has been announced. Only a survey has counts for its districts.
@@ -1406,16 +1210,6 @@ test "the tool agrees with a plain map of weights" (actions: Actions) with scena
       == heading + drawn.values().map(sample => sample.output.trim_prefix(heading)).join("")
     expect farm("check").contains("\n{weights.size}\t{weights.values().sum()}\t{drawn.size}\t")
   })
-}
-
-fn Action.command(self) -> Text {
-  match self {
-    :set(id, weight) => "set {id} {weight}"
-    :remove(id) => "remove {id}"
-    :draw(number, count, repeats) =>
-      "draw {number} {count}{if repeats { " --repeats" } else { "" }}"
-    :top_up(number, count, repeats) => Action.draw(number, count, repeats).command() + " --top-up"
-  }
 }
 
 type SmallDistrict = Int where 0 <= it <= 2
@@ -1674,3 +1468,9 @@ test "with files from two moments, a command reports damage or acts as at the la
     }
   })
 }
+
+const unreadable_line =
+  "expected `set FIELD WEIGHT [DISTRICT]` or `remove FIELD`, with whole numbers below 2^63"
+
+const unreadable_quota =
+  "expected `DISTRICT COUNT`, with whole numbers below 2^63 and a count of at least 1"
