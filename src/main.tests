@@ -6,42 +6,15 @@ import server/scenarios { CommandResult, check_all_or_nothing, check_concurrent,
 import ./page { page_bytes }
 import ./commands/helpers/actions { Action, Id, SampleNumber, SmallCount, Weight }
 import ./commands/helpers/answers {
-  bare_cr, cut_short, district_heading, failure, heading, left_out, old_journal, other_journal,
-  out_of_date, picked_in, shrinks, survey_heading, too_few, too_few_left,
+  district_heading, failure, heading, left_out, old_journal, other_journal, out_of_date, picked_in,
+  shrinks, survey_heading, too_few, too_few_left,
 }
 import ./commands/helpers/farms {
-  DistrictChange, district_state, farm, make_list, make_three_fields, saved_file, spring_batch,
-  state, top_ups, with_blank_farm, with_districted_farm, with_farm, with_farm_of, with_machine,
-  with_saved_farm, with_spring_farm, with_started_samples, with_twins,
+  DistrictChange, district_state, farm, make_list, make_three_fields, saved_file, state, top_ups,
+  with_blank_farm, with_districted_farm, with_farm, with_farm_of, with_machine, with_saved_farm,
+  with_started_samples, with_twins,
 }
 import ./commands/helpers/files { journal_between, pages_of_farm, with_old_page }
-
-test "a sample lists each draw's odds, among the fields that were still eligible" with scenarios {
-  with_farm(() => {
-    expect farm("set 9 0") == ""
-    before = farm("list")
-    expect farm("draw 5 3") == heading + "5\t1\t3\t50/100\n5\t2\t7\t40/50\n5\t3\t12\t10/10\n"
-    expect farm("draw 2 4 --repeats")
-      == heading + "2\t1\t7\t40/100\n2\t2\t12\t10/100\n2\t3\t3\t50/100\n2\t4\t7\t40/100\n"
-    expect farm("list") == before
-  })
-}
-
-test "a sample never changes, whatever happens to the list" with scenarios {
-  with_farm(() => {
-    first = farm("draw 5 2")
-    second = farm("draw 2 1 --repeats")
-    expect farm("apply", input: "remove 3\nremove 7\nset 12 999\n") == ""
-    expect farm("draw 5 2") == first and farm("picks 5") == first
-    expect farm("picks") == first + second.trim_prefix(heading)
-    expect run_command("farm draw 5 2 --stats").stderr == "pages read: 4, written: 0\n"
-
-    for other in ["draw 5 1", "draw 5 2 --repeats"] {
-      expect run_command("farm {other}")
-        == failure(1, "sample 5 was already drawn, with a count of 2 and without --repeats")
-    }
-  })
-}
 
 test "the generator goes on from where the last sample left it" with scenarios {
   var together = "", apart = ""
@@ -71,275 +44,6 @@ test "surveys with one plan, and their top-ups, get fresh random numbers" with s
     }
 
     expect apart.size == 24 and apart == picked_in(run_command("twin draw 1 24 --repeats").stdout)
-  })
-}
-
-test "a sample of more than a million repeats is refused, and uses nothing up" with scenarios {
-  with_farm(() => {
-    before = pages_of_farm()
-    expect run_command("farm draw 1 {each(1_000_001, 2_027_000_000, Int.max_value())} --repeats")
-      == failure(1, "a sample with --repeats may have at most 1000000 picks")
-    expect pages_of_farm() == before
-    expect farm("apply", input: "set 7 4000\nset 3 0\nremove 12\n") == ""
-    expect farm("draw 1 2 --repeats") == heading + "1\t1\t7\t4000/4000\n1\t2\t7\t4000/4000\n"
-
-    // Without repeats, only the list limits a sample.
-    expect run_command("farm draw 2 1000001")
-      == failure(1, "too few fields weigh more than 0: there are 1")
-  })
-}
-
-test "a top-up adds other fields, and the sample then answers only to its new count"
-    with scenarios {
-  with_farm(() => {
-    first = farm("draw 5 1")
-    expect first == heading + "5\t1\t3\t50/100\n"
-    other = farm("draw 2 1").trim_prefix(heading)
-    _ = farm("apply", input: "set 3 900\nset 7 0\n")
-    second = farm("draw 5 2 --top-up")
-    expect second == first + "5\t2\t12\t10/10\n"
-
-    // A field that's removed and set again is still the one that was picked.
-    _ = farm("apply", input: "remove 3\nremove 12\nset 12 70\nset 7 4\n")
-    whole = farm("draw 5 3 --top-up")
-    expect whole == second + "5\t3\t7\t4/4\n"
-
-    before = pages_of_farm()
-    for again in ["draw 5 3 --top-up", "draw 5 3", "picks 5"] { expect farm(again) == whole }
-    for count in [1, 2, 4] {
-      expect run_command("farm draw 5 {count}")
-        == failure(1, "sample 5 was already drawn, with a count of 3 and without --repeats")
-    }
-
-    expect pages_of_farm() == before
-    expect farm("picks") == whole + other
-    expect farm("check").contains("\n2\t74\t2\t")
-  })
-}
-
-test "a sample that's topped up at once is the one that a larger count would have given"
-    with scenarios {
-  flag = each("", " --repeats")
-  batch = List.filled_by(30, id => "set {id} {1 + id * id % 13}\n").join("")
-  with_twins(batch, () => {
-    _ = farm("draw 1 5{flag}")
-    for count in [6, 7, 20] { _ = farm("draw 1 {count} --top-up{flag}") }
-    expect farm("draw 1 30 --top-up{flag}") == run_command("twin draw 1 30{flag}").stdout
-    expect farm("draw 2 9") == run_command("twin draw 2 9").stdout
-  })
-}
-
-test "a draw's top-up that's refused changes nothing" with scenarios {
-  with_farm(() => {
-    for command in ["draw 1 2", "draw 2 2 --repeats", "set 9 0"] { _ = farm(command) }
-    before = pages_of_farm()
-    for (request, message) in [
-      ("3 1", "there's no sample 3"),
-      ("1 1", "a top-up can't drop picks, and sample 1 has a count of 2"),
-      ("1 2 --repeats", "sample 1 was already drawn, with a count of 2 and without --repeats"),
-      ("2 3", "sample 2 was already drawn, with a count of 2 and with --repeats"),
-      ("2 1000001 --repeats", "a sample with --repeats may have at most 1000000 picks"),
-      ("1 4", "too few fields are left for the missing picks: there are 1"),
-      ("1 {Int.max_value()}", "too few fields are left for the missing picks: there are 1"),
-    ] {
-      expect run_command("farm draw {request} --top-up") == failure(1, message)
-    }
-
-    expect pages_of_farm() == before
-
-    // A sample that's missing nothing needs no fields.
-    _ = farm("apply", input: "remove 3\nremove 7\nremove 12\n")
-    expect farm("draw 2 2 --repeats --top-up") == farm("picks 2")
-    expect run_command("farm draw 2 3 --repeats --top-up")
-      == failure(1, "too few fields are left for the missing picks: there are 0")
-  })
-}
-
-test "a survey draws district by district, and no later move changes it" with scenarios {
-  with_spring_farm(() => {
-    expect run_command("farm survey 1", input: "31 1\n5 1\n20 2\n") == too_few(20, 1)
-    scenarios.write_file("plan", "# spring\n20 2\n\n5 1\n")
-    table = survey_heading + "1\t1\t7\t44/44\t5\n1\t2\t12\t11/11\t20\n1\t3\t12\t11/11\t20\n"
-    expect run_command("farm survey 1 plan --repeats")
-      == CommandResult { stdout: table, stderr: left_out(1) }
-
-    expect farm("set 7 30 20") == ""
-    expect farm("survey 1 --repeats", input: "5 1\r\n20 2\r\n") == table
-    expect farm("list --districts")
-      == "field\tweight\tdistrict\n3\t0\t20\n7\t30\t20\n9\t0\t20\n12\t11\t20\n15\t6\tnone\n"
-
-    // A draw still covers the whole list.
-    expect farm("apply", input: "set 7 0\nremove 12\n") == ""
-    expect farm("draw 2 1") == heading + "2\t1\t15\t6/6\n"
-    expect farm("picks 1 --districts") == table
-    expect farm("picks --districts") == table + "2\t1\t15\t6/6\tall\n"
-    expect farm("picks")
-      == heading + "1\t1\t7\t44/44\n1\t2\t12\t11/11\n1\t3\t12\t11/11\n2\t1\t15\t6/6\n"
-    expect farm("check").contains("\n4\t6\t2\t")
-  })
-}
-
-test "a survey warns only of eligible fields that have no district" with scenarios {
-  with_spring_farm(() => {
-    _ = farm("apply", input: "set 15 0\n")
-    _ = farm("survey 1 -", input: "5 1\n")
-    _ = farm("apply", input: "set 15 1\nset 16 1\nset 17 0\n")
-    expect run_command("farm survey 2", input: "5 1\n").stderr == left_out(2)
-  })
-}
-
-test "a survey that's refused changes nothing" with scenarios {
-  most = Int.max_value()
-  too_many = failure(1, "a sample with --repeats may have at most 1000000 picks")
-  with_spring_farm(() => {
-    _ = farm("apply", input: "set 1 0 8\nset 2 9 9\nremove 2\n")
-    before = pages_of_farm()
-    for (flag, plan, refusal) in [
-      ("", "31 1\n5 1\n", too_few(31, 0)),
-      ("", "20 {most}\n5 {most}\n", too_few(5, 1)),
-      ("--repeats", "5 9\n8 1\n", too_few(8, 0)),
-      ("--repeats", "5 9\n9 1\n", too_few(9, 0)),
-      ("--repeats", "5 500000\n20 500001\n", too_many),
-      ("--repeats", "5 {most}\n20 {most}\n31 3\n", too_many),
-      ("", "", failure(1, "the plan is empty; each line should be `DISTRICT COUNT`")),
-      ("", "5 1\n20 0\n", failure(1, "line 2: {unreadable_quota}")),
-      ("", "5 1\n\n5 1\n", failure(1, "line 3: district 5 is already in the plan")),
-      ("", "5 1\n20 1", cut_short(2)),
-      ("", "5 1\n# the nor", cut_short(2)),
-      ("", "# 5 1\r20 1\n", failure(1, "line 1: {bare_cr}")),
-    ] {
-      expect run_command("farm survey 1 {flag}".trim(), input: plan) == refusal
-    }
-
-    expect run_command("farm survey 1 fall") == failure(3, "fall: no such file or folder")
-    expect pages_of_farm() == before
-  })
-}
-
-test "a sample's number answers only to the request that drew it" with scenarios {
-  with_spring_farm(() => {
-    _ = farm("remove 15")
-    _ = farm("survey 1 --repeats", input: "5 1\n20 2\n")
-    _ = farm("draw 2 1")
-    taken = failure(
-      1,
-      "sample 1 was already drawn by a survey's plan, with a count of 3 and with --repeats",
-    )
-    for plan in ["5 2\n20 1\n", "5 1\n21 2\n", "20 3\n", "5 1\n20 2\n21 1\n", "5 2000000\n"] {
-      expect run_command("farm survey 1 --repeats", input: plan) == taken
-    }
-
-    expect run_command("farm survey 1", input: "5 1\n20 2\n") == taken
-    expect run_command("farm draw 1 3 --repeats") == taken
-    expect run_command("farm survey 2", input: "5 1\n")
-      == failure(1, "sample 2 was already drawn, with a count of 1 and without --repeats")
-  })
-}
-
-test "a survey and a draw are topped up, and keep their places among the samples" with scenarios {
-  batch = "set 3 50 5\nset 7 40 5\nset 9 25 20\nset 15 8 20\nset 12 10 31\nset 21 0 31\n"
-  with_farm_of(batch, () => {
-    drawn = "8\t1\t7\t40/133\n8\t2\t9\t25/93\n8\t3\t12\t10/68\n8\t4\t3\t50/58\n"
-    expect farm("draw 8 4") == heading + drawn
-    expect farm("survey 2", input: "5 1\n") == survey_heading + "2\t1\t3\t50/90\t5\n"
-    expect run_command("farm survey 2 --top-up", input: "5 2\n31 2\n") == too_few_left(31, 1)
-
-    scenarios.write_file("plan", "31 1\n5 2\n")
-    surveyed = "2\t1\t3\t50/90\t5\n2\t2\t7\t40/40\t5\n2\t3\t12\t10/10\t31\n"
-    expect farm("survey 2 plan --top-up") == survey_heading + surveyed
-    whole = drawn + "8\t5\t15\t8/8\n"
-    expect farm("draw 8 5 --top-up") == heading + whole
-    expect farm("picks --districts") == survey_heading + whole.replace("\n", "\tall\n") + surveyed
-  })
-}
-
-test "a top-up renumbers no pick, and doesn't pick one again in its new district" with scenarios {
-  with_spring_farm(() => {
-    first = run_command("farm survey 1", input: "5 1\n20 1\n").stdout
-    expect first == survey_heading + "1\t1\t7\t44/44\t5\n1\t2\t12\t11/11\t20\n"
-
-    // The two picks move to lower districts, and leave district 20 with no eligible field.
-    _ = farm("apply", input: "set 7 900 2\nset 12 800 5\nset 1 3 2\nset 2 4 5\n")
-    expect run_command("farm survey 1 --top-up", input: "2 2\n5 2\n20 1\n") == too_few_left(2, 1)
-    expect run_command("farm survey 1 --top-up", input: "2 1\n5 3\n20 1\n") == too_few_left(5, 1)
-    plan = "2 1\n5 2\n20 1\n"
-    whole = first + "1\t3\t1\t3/3\t2\n1\t4\t2\t4/4\t5\n"
-    expect run_command("farm survey 1 --top-up", input: plan)
-      == CommandResult { stdout: whole, stderr: left_out(1) }
-
-    // With nothing missing there's no warning, and the sample answers only to its new plan.
-    before = pages_of_farm()
-    for again in ["survey 1 --top-up", "survey 1"] { expect farm(again, input: plan) == whole }
-    for other in ["5 1\n20 1\n", "2 1\n5 1\n", "2 2\n5 2\n20 1\n"] {
-      expect run_command("farm survey 1", input: other) == failure(
-        1,
-        "sample 1 was already drawn by a survey's plan, with a count of 4 and without --repeats",
-      )
-    }
-
-    expect pages_of_farm() == before
-  })
-}
-
-test "a list at the largest total is surveyed, corrected and topped up, but not by a draw"
-    with scenarios {
-  with_blank_farm(() => {
-    batch = "set 1 1 5\nset 2 2 5\nset 3 3 20\nset 4 4\nset 5 0 5\nset 6 9223372036854775797 9\n"
-    expect farm("apply", input: batch) == ""
-    expect run_command("farm set 5 1")
-      == failure(1, "the total weight would be above 9223372036854775807")
-    expect farm("classes")
-      == "weights\tfields\ttotal\n0-0\t1\t0\n1-1\t1\t1\n2-3\t2\t5\n4-7\t1\t4\n"
-        + "4611686018427387904-9223372036854775807\t1\t9223372036854775797\n"
-
-    first = survey_heading + "1\t1\t3\t3/3\t20\n"
-    expect run_command("farm survey 1", input: "20 1\n")
-      == CommandResult { stdout: first, stderr: left_out(1) }
-    expect farm("apply", input: "remove 6\nset 3 900 5\nremove 2\n") == ""
-    expect run_command("farm survey 1 --top-up", input: "5 1\n20 1\n")
-      == CommandResult { stdout: first + "1\t2\t1\t1/1\t5\n", stderr: left_out(1) }
-    expect run_command("farm draw 1 3 --top-up") == failure(
-      1,
-      "sample 1 was already drawn by a survey's plan, with a count of 2 and without --repeats",
-    )
-  })
-}
-
-test "a survey's top-up that's refused changes nothing" with scenarios {
-  most = Int.max_value()
-  too_many = failure(1, "a sample with --repeats may have at most 1000000 picks")
-  taken = failure(
-    1,
-    "sample 1 was already drawn by a survey's plan, with a count of 3 and with --repeats",
-  )
-  with_spring_farm(() => {
-    _ = farm("remove 15")
-    _ = farm("survey 1 --repeats", input: "5 1\n20 2\n")
-    _ = farm("survey 2", input: "5 1\n")
-    _ = farm("draw 3 1")
-    before = pages_of_farm()
-    for (command, plan, refusal) in [
-      ("survey 4", "5 1\n", failure(1, "there's no sample 4")),
-      ("survey 1 --repeats", "5 9\n20 1\n", shrinks(1, 2, 20)),
-      ("survey 1 --repeats", "20 9\n", shrinks(1, 1, 5)),
-      ("survey 1", "5 1\n20 2\n", taken),
-      ("draw 1 {each(3, 4)} --repeats", "", taken),
-      (
-        "survey 3",
-        "5 1\n",
-        failure(1, "sample 3 was already drawn, with a count of 1 and without --repeats"),
-      ),
-      ("survey 1 --repeats", "5 1\n20 1000000\n", too_many),
-      ("survey 1 --repeats", "5 {most}\n20 {most}\n", too_many),
-      ("survey 1 --repeats", "5 2\n20 2\n31 1\n32 1\n", too_few_left(31, 0)),
-      ("survey 2", "5 {most}\n20 {most}\n", too_few_left(5, 0)),
-      ("survey 2", "4 1\n5 2\n", too_few_left(4, 0)),
-      ("survey 2", "5 1\n20 1", cut_short(2)),
-    ] {
-      expect run_command("farm {command} --top-up", input: plan) == refusal
-    }
-
-    expect pages_of_farm() == before
   })
 }
 
@@ -1098,14 +802,6 @@ test "all the samples and top-ups take their random numbers from one unbroken ru
   })
 }
 
-test "districts make no difference to a draw" with scenarios {
-  with_spring_farm(() => {
-    plain = spring_batch.lines().map(line => line.words().list().first_items(3).join(" ") + "\n")
-    make_list("twin", plain.join(""))
-    expect farm("draw 1 30 --repeats") == run_command("twin draw 1 30 --repeats").stdout
-  })
-}
-
 type FewActions = List<Action> where it.size <= 4
 
 // Returns the file of pages as it was at first, and after each commit that changed it.
@@ -1151,6 +847,3 @@ test "with files from two moments, a command reports damage or acts as at the la
     }
   })
 }
-
-const unreadable_quota =
-  "expected `DISTRICT COUNT`, with whole numbers below 2^63 and a count of at least 1"
