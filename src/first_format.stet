@@ -4,11 +4,9 @@ import ./ledger { Ledger }
 import ./page
 import ./store { Store }
 
-const digest_at = 3
-
-pub fn open(take store: Store, room: Int, header: [Int]) -> Ledger {
+pub fn open(take store: Store, room: Int, saved_digest: Int) -> Ledger {
   var digest = u64(0)
   adopted = ledger.adopt(store, room, (number, words) => digest +%= page.digest(number, words))
-  if digest != u64.wrap(header[digest_at]) { fail ledger.mixed_commits() }
+  if digest != u64.wrap(saved_digest) { fail ledger.mixed_commits() }
   adopted
 }

@@ -6,7 +6,7 @@
 import io
 import ./first_format
 import ./header
-import ./ledger { Ledger, Stamp, Top }
+import ./ledger { Ledger, Top }
 import ./lineage { Lineage }
 import ./page { Damaged, Page, no_page, page_words }
 import ./store { Traffic }
@@ -97,8 +97,7 @@ pub fn open(folder: Path, access: store.Access, room: Int = page_words) -> Pager
   }
 
   var opened = store.open(folder, access)
-  words = opened.read(0)
-  latest = header.read(words)
+  latest = header.read(opened.read(0))
   versions = if opened.has_journal() {
     lineage.of_journal(latest, opened.note)
   } else {
@@ -113,7 +112,7 @@ pub fn open(folder: Path, access: store.Access, room: Int = page_words) -> Pager
       fail stray_journal(is_older: in_file.commit_count > latest.commit_count)
     }
 
-    replaced_catalog = replaced[in_file.size..]
+    replaced_catalog = in_file.catalog
   }
 
   // A list never shrinks, and its file only grows once a journal has the new pages.
@@ -121,26 +120,23 @@ pub fn open(folder: Path, access: store.Access, room: Int = page_words) -> Pager
 
   // Another list's journal may expect a longer file, so it has to be ruled out first.
   opened.check_size()
-  (page_count, first_free) = (latest.page_count, words[2])
+  page_count = latest.page_count
   if page_count != opened.page_count() {
     fail Damaged { what: "it has {opened.page_count()} pages, and should have {page_count}" }
   }
 
-  checked = if latest.format == 1 {
-    first_format.open(opened, room, words)
-  } else {
-    top = Top { root: Stamp { number: words[3], digest: words[4] }, height: words[5] }
-    ledger.open(opened, room, top)
+  checked = match latest.seal {
+    :ledger(top) => ledger.open(opened, room, top)
+    :digest(digest) => first_format.open(opened, room, digest)
   }
 
-  catalog = words[latest.size..]
   Pager {
     ledger: checked,
     room,
-    catalog,
+    catalog: latest.catalog,
     replaced_catalog,
     page_count,
-    first_free,
+    first_free: latest.first_free,
     lineage: versions,
   }
 }
