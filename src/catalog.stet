@@ -40,12 +40,6 @@ pub spec fn Catalog.is_blank(self) -> Bool {
     and every tree in @lookups { tree.root == no_page and tree.height == 0 }
 }
 
-// The log only grows, and the generator only moves when it does.
-pub fn Catalog.can_follow(self, earlier: Catalog) -> Bool {
-  @log.count > earlier.log.count
-    or (@log.count == earlier.log.count and @generator.stand_in() == earlier.generator.stand_in())
-}
-
 pub fn Catalog.words(self) -> List<Int> {
   (a, b, c, d) = @generator.stand_in()
   var words = [a, b, c, d].map(bits => Int.wrap(bits))

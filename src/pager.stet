@@ -19,11 +19,9 @@ pub type Pager {
   // How many words a page may be filled with. Tests lower it, to get deep trees from little data.
   pub readonly room: Int,
   pub readonly catalog: List<Int>,
-  // The catalog in the file's own page 0, if a journal replaces that.
-  pub readonly replaced_catalog: List<Int>?,
   pub readonly page_count: Int,
   first_free: Int,
-  lineage: Lineage,
+  pub readonly lineage: Lineage,
   cached: Map<Int, Page> = Map(),
   changed: Map<Int, Page> = Map(),
 
@@ -97,28 +95,10 @@ pub fn open(folder: Path, access: store.Access, room: Int = page_words) -> Pager
   }
 
   var opened = store.open(folder, access)
-  latest = header.read(opened.read(0))
-  versions = if opened.has_journal() {
-    lineage.of_journal(latest, opened.note)
-  } else {
-    Lineage { latest }
-  }
+  versions = lineage.open(edit opened)
+  latest = versions.latest
 
-  // A power cut can tear the file's page 0, and then it can't show whose the journal is.
-  var replaced_catalog: List<Int>? = none
-  if opened.read_replaced(0) is some(replaced) {
-    in_file = header.read(replaced)
-    if not versions.admits(in_file, opened.settled_count) {
-      fail stray_journal(is_older: in_file.commit_count > latest.commit_count)
-    }
-
-    replaced_catalog = in_file.catalog
-  }
-
-  // A list never shrinks, and its file only grows once a journal has the new pages.
-  if opened.page_count() < opened.found_count { fail stray_journal() }
-
-  // Another list's journal may expect a longer file, so it has to be ruled out first.
+  // Another list's journal may expect a longer file, so that had to be ruled out first.
   opened.check_size()
   page_count = latest.page_count
   if page_count != opened.page_count() {
@@ -134,21 +114,10 @@ pub fn open(folder: Path, access: store.Access, room: Int = page_words) -> Pager
     ledger: checked,
     room,
     catalog: latest.catalog,
-    replaced_catalog,
     page_count,
     first_free: latest.first_free,
     lineage: versions,
   }
-}
-
-pub fn stray_journal(is_older: Bool = false) -> Damaged {
-  why = if is_older {
-    ": it's older than its file of pages, or from another list or copy"
-  } else {
-    ""
-  }
-
-  Damaged { what: "its journal doesn't belong with these pages{why}" }
 }
 
 pub fn Pager.traffic(self) -> Traffic { @ledger.traffic() }

@@ -35,13 +35,7 @@ pub fn open(folder: Path, access: Access, room: Int = page_words) -> StoredList 
 
   pages = pager.open(folder, access, room)
   opened = StoredList { catalog: Catalog.from_words(pages.catalog), pages }
-
-  // The pager can't always tell whose an earlier build's journal is.
-  if opened.pages.replaced_catalog is some(words)
-      and not opened.catalog.can_follow(Catalog.from_words(words)) {
-    fail pager.stray_journal()
-  }
-
+  opened.pages.lineage.check_catalog(opened.catalog)
   proof if room >= 3 and opened.catalog.is_blank() {
     catalog.starts_in(opened.catalog, opened.pages.used, room)
   }
