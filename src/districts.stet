@@ -99,7 +99,7 @@ fn Districts.read_cell(edit self, cell: Cell) -> Int? {
 
 fn Districts.write_cell(edit self, cell: Cell, value: Int?) {
   spec applies = (old @list).is_stored() and (old self).has_others()
-  claim @stays_faithful(old self)
+  claim @list.pages.remembers_misreads(old @list.pages)
   claim if succeeds and @list.pages.is_faithful and applies {
     @list.is_stored()
       and @keeps_list(old self)
@@ -140,7 +140,7 @@ fn Districts.write_home(edit self, id: Whole, place: Place?) {
   spec applies = (old @list).is_stored()
     and (old self).has_others()
     and is_in_no_other(old @other_plains, old @current, id)
-  claim @stays_faithful(old self)
+  claim @list.pages.remembers_misreads(old @list.pages)
   claim if succeeds and @list.pages.is_faithful and applies {
     @list.is_stored()
       and @keeps_list(old self)
@@ -186,7 +186,7 @@ pub Districts is Tables {
   }
 
   fn put_total(edit self, class: Class, total: Whole) {
-    claim @stays_faithful(old self)
+    claim @list.pages.remembers_misreads(old @list.pages)
     claim if succeeds and @list.pages.is_faithful and (old self).is_stored() {
       @follows(old self)
         and identical(@current_plain, with_total((old @current_plain), class, total))
@@ -220,7 +220,7 @@ pub Districts is Tables {
   }
 
   fn put_member(edit self, place: Place, field: Field) {
-    claim @stays_faithful(old self)
+    claim @list.pages.remembers_misreads(old @list.pages)
     claim if succeeds and @list.pages.is_faithful and (old self).is_stored() {
       @follows(old self)
         and identical(@current_plain, with_member((old @current_plain), place, field))
@@ -232,7 +232,7 @@ pub Districts is Tables {
   }
 
   fn push_member(edit self, class: Class, field: Field) {
-    claim @stays_faithful(old self)
+    claim @list.pages.remembers_misreads(old @list.pages)
     claim if succeeds and @list.pages.is_faithful and (old self).is_stored() {
       @follows(old self)
         and identical(@current_plain, with_last((old @current_plain), class, field))
@@ -247,7 +247,7 @@ pub Districts is Tables {
   }
 
   fn drop_last_member(edit self, class: Class) {
-    claim @stays_faithful(old self)
+    claim @list.pages.remembers_misreads(old @list.pages)
     claim if succeeds and @list.pages.is_faithful and (old self).is_stored() {
       @follows(old self) and identical(@current_plain, without_last((old @current_plain), class))
     }
@@ -271,7 +271,7 @@ pub Districts is Tables {
   }
 
   fn put_place(edit self, id: Whole, place: Place) {
-    claim @stays_faithful(old self)
+    claim @list.pages.remembers_misreads(old @list.pages)
     claim if succeeds
         and @list.pages.is_faithful
         and (old self).is_stored()
@@ -285,7 +285,7 @@ pub Districts is Tables {
   }
 
   fn remove_place(edit self, id: Whole) {
-    claim @stays_faithful(old self)
+    claim @list.pages.remembers_misreads(old @list.pages)
     claim if succeeds
         and @list.pages.is_faithful
         and (old self).is_stored()
@@ -304,7 +304,7 @@ fn lost_member() -> Damaged { Damaged { what: "a district has lost one of its fi
 // list mustn't be committed.
 pub fn Districts.set(edit self, field: Field, district: District?) {
   spec applies = (old self).is_correctable()
-  claim @stays_faithful(old self)
+  claim @list.pages.remembers_misreads(old @list.pages)
   claim if succeeds and @list.pages.is_faithful and applies { @is_sound() }
   claim if succeeds and @list.pages.is_faithful and applies { @keeps_others(old self, field.id) }
   claim if succeeds and @list.pages.is_faithful and applies {
@@ -346,7 +346,7 @@ pub fn Districts.set(edit self, field: Field, district: District?) {
 
 pub fn Districts.remove(edit self, id: Whole) {
   spec applies = (old self).is_correctable()
-  claim @stays_faithful(old self)
+  claim @list.pages.remembers_misreads(old @list.pages)
   claim if succeeds and @list.pages.is_faithful and applies { @is_sound() }
   claim if succeeds and @list.pages.is_faithful and applies { @keeps_others(old self, id) }
   claim if succeeds and @list.pages.is_faithful and applies {
@@ -367,7 +367,7 @@ pub fn Districts.remove(edit self, id: Whole) {
 
 // Gives the district an ordinal, if it has none yet.
 fn Districts.ordinal_for(edit self, district: District) -> Ordinal {
-  claim @stays_faithful(old self)
+  claim @list.pages.remembers_misreads(old @list.pages)
   claim if succeeds
       and @list.pages.is_faithful
       and (old @list).is_stored()
@@ -396,7 +396,7 @@ pub fn Districts.turn_to(edit self, ordinal: Ordinal) {
 
 // The field may be in this district already, but not in another.
 fn Districts.join(edit self, ordinal: Ordinal, field: Field) {
-  claim @stays_faithful(old self)
+  claim @list.pages.remembers_misreads(old @list.pages)
   claim if succeeds
       and @list.pages.is_faithful
       and (old self).can_change(ordinal)
@@ -420,7 +420,7 @@ fn Districts.join(edit self, ordinal: Ordinal, field: Field) {
 fn Districts.put_in_current(edit self, field: Field) {
   spec applies = (old self).can_change(old @current)
     and is_in_no_other(old @other_plains, old @current, field.id)
-  claim @stays_faithful(old self)
+  claim @list.pages.remembers_misreads(old @list.pages)
   claim if succeeds and @list.pages.is_faithful and applies { @follows(old self) }
   claim if succeeds and @list.pages.is_faithful and applies {
     identical(@current_plain, after_put(old @current_plain, field))
@@ -432,7 +432,7 @@ fn Districts.put_in_current(edit self, field: Field) {
 }
 
 fn Districts.leave(edit self, ordinal: Ordinal, id: Whole) {
-  claim @stays_faithful(old self)
+  claim @list.pages.remembers_misreads(old @list.pages)
   claim if succeeds and @list.pages.is_faithful and (old self).can_change(ordinal) {
     @changes_one(old self, ordinal, id, none)
   }
@@ -443,7 +443,7 @@ fn Districts.leave(edit self, ordinal: Ordinal, id: Whole) {
 
 fn Districts.remove_from_current(edit self, id: Whole) {
   spec applies = (old self).can_change(old @current)
-  claim @stays_faithful(old self)
+  claim @list.pages.remembers_misreads(old @list.pages)
   claim if succeeds and @list.pages.is_faithful and applies { @follows(old self) }
   claim if succeeds and @list.pages.is_faithful and applies { @current_plain.is_arranged() }
   claim if succeeds and @list.pages.is_faithful and applies { not @current_plain.places.has(id) }

@@ -59,6 +59,13 @@ pub spec fn Pager.is_sound(self) -> Bool {
     }
 }
 
+// Once a fetched page has disagreed with `saved`, `is_faithful` stays false. Nearly every claim
+// about pages supposes that it's true when the call ends. So each step that may fetch a page claims
+// this too, which lets its caller conclude that it was true after all the earlier steps.
+pub spec fn Pager.remembers_misreads(self, was: Pager) -> Bool {
+  was.is_faithful or not @is_faithful
+}
+
 pub spec fn differ_only_at(after: Pages, before: Pages, number: Int) -> Bool {
   every other: Int { other == number or after.get(other) == before.get(other) }
 }
@@ -124,7 +131,7 @@ pub fn Pager.traffic(self) -> Traffic { @ledger.traffic() }
 
 // Lends a page to `look`, and returns its answer.
 pub fn Pager.read<R: Owned>(edit self, number: Int, look: fn([Int]) -> R) -> R {
-  claim identical(@used, old @used) and (old @is_faithful or not @is_faithful)
+  claim identical(@used, old @used) and @remembers_misreads(old self)
   claim if @is_faithful and (old self).is_sound() {
     @is_sound()
       and if succeeds and @used.get(number) is some(words) { identical(result, look(words)) }
@@ -146,7 +153,7 @@ pub fn Pager.size_of(edit self, number: Int) -> Int { @read(number, words => wor
 
 // Replaces the page's words from `start` to `end`. It's written at the commit.
 pub fn Pager.splice(edit self, number: Int, start: Int, end: Int, words: [Int]) {
-  claim old @is_faithful or not @is_faithful
+  claim @remembers_misreads(old self)
   claim if succeeds
       and @is_faithful
       and (old self).is_sound()
@@ -189,7 +196,7 @@ fn Pager.fetch(edit self, number: Int) -> Page {
 
 // Puts the words in an unused page, and returns its number.
 pub fn Pager.allocate(edit self, take words: Page) -> Int {
-  claim old @is_faithful or not @is_faithful
+  claim @remembers_misreads(old self)
   claim if succeeds and @is_faithful and (old self).is_sound() {
     @is_sound()
       and differ_only_at(@used, old @used, result)
@@ -213,7 +220,7 @@ pub fn Pager.allocate(edit self, take words: Page) -> Int {
 }
 
 pub fn Pager.free(edit self, number: Int) {
-  claim old @is_faithful or not @is_faithful
+  claim @remembers_misreads(old self)
   claim if succeeds and @is_faithful and (old self).is_sound() and (old @used).has(number) {
     @is_sound() and differ_only_at(@used, old @used, number) and not @used.has(number)
   }

@@ -82,7 +82,7 @@ fn Rows.span(self, pages: Pager) -> Int {
 // Returns the row's page, and where in that its words begin.
 fn Rows.locate(self, edit pages: Pager, position: Int) -> (Int, Int) {
   require 0 <= position < @count
-  claim identical(pages.used, old pages.used) and (old pages.is_faithful or not pages.is_faithful)
+  claim identical(pages.used, old pages.used) and pages.remembers_misreads(old pages)
   claim if pages.is_faithful and @is_sound(old pages) {
     pages.is_sound()
       and if succeeds {
@@ -116,7 +116,7 @@ fn Rows.locate(self, edit pages: Pager, position: Int) -> (Int, Int) {
 }
 
 pub fn Rows.get(self, edit pages: Pager, position: Int) -> [Int; width] {
-  claim identical(pages.used, old pages.used) and (old pages.is_faithful or not pages.is_faithful)
+  claim identical(pages.used, old pages.used) and pages.remembers_misreads(old pages)
   claim if pages.is_faithful and @is_sound(old pages) {
     pages.is_sound() and if succeeds { @items.get(position) == result }
   }
@@ -130,7 +130,7 @@ pub fn Rows.get(self, edit pages: Pager, position: Int) -> [Int; width] {
 }
 
 pub fn Rows.put(edit self, edit pages: Pager, position: Int, row: [Int; width]) {
-  claim old pages.is_faithful or not pages.is_faithful
+  claim pages.remembers_misreads(old pages)
   claim if succeeds and pages.is_faithful and (old self).is_sound(old pages) {
     @follows(pages, old self, old pages)
       and 0 <= position < (old @items).size
@@ -147,7 +147,7 @@ pub fn Rows.put(edit self, edit pages: Pager, position: Int, row: [Int; width]) 
 }
 
 pub fn Rows.push(edit self, edit pages: Pager, row: [Int; width]) {
-  claim old pages.is_faithful or not pages.is_faithful
+  claim pages.remembers_misreads(old pages)
   claim if succeeds and pages.is_faithful and (old self).is_sound(old pages) {
     @follows(pages, old self, old pages) and @items == old @items + [row]
   }
@@ -156,7 +156,7 @@ pub fn Rows.push(edit self, edit pages: Pager, row: [Int; width]) {
   @make_room(edit pages)
   var number = @root, span = @span(pages)
   while span > @per_leaf(pages) {
-    invariant old pages.is_faithful or not pages.is_faithful
+    invariant pages.remembers_misreads(old pages)
     invariant if pages.is_faithful and (old self).is_sound(old pages) {
       @is_growing(pages, position, number, span)
         and spares_others(pages.used, old pages.used, @nodes, old @nodes)
@@ -176,7 +176,7 @@ pub fn Rows.push(edit self, edit pages: Pager, row: [Int; width]) {
 
 // Counts one more row, and adds a level if the root has no room for it.
 fn Rows.make_room(edit self, edit pages: Pager) {
-  claim old pages.is_faithful or not pages.is_faithful
+  claim pages.remembers_misreads(old pages)
   claim if succeeds { @count == old @count + 1 and @items == old @items }
   claim if succeeds and pages.is_faithful and (old self).is_sound(old pages) {
     @is_growing(pages, old @count, @root, span_at(pages.room, width, @height))
@@ -198,7 +198,7 @@ fn Rows.make_room(edit self, edit pages: Pager) {
 
 // Returns the child that a new last row goes below, which may have to be added.
 fn Rows.grow_directory(edit self, edit pages: Pager, position: Int, number: Int, span: Int) -> Int {
-  claim old pages.is_faithful or not pages.is_faithful
+  claim pages.remembers_misreads(old pages)
   claim @count == old @count and @items == old @items
   claim if succeeds
       and pages.is_faithful
@@ -249,7 +249,7 @@ fn Rows.grow_directory(edit self, edit pages: Pager, position: Int, number: Int,
 // Removes the last row, and frees the pages that held nothing else.
 pub fn Rows.drop_last(edit self, edit pages: Pager) {
   require @count > 0
-  claim old pages.is_faithful or not pages.is_faithful
+  claim pages.remembers_misreads(old pages)
   claim if succeeds and pages.is_faithful and (old self).is_sound(old pages) {
     @follows(pages, old self, old pages) and @items + [(old @items)[old @count - 1]] == old @items
   }
@@ -258,7 +258,7 @@ pub fn Rows.drop_last(edit self, edit pages: Pager) {
   var number = @root, span = old_span
   proof if @is_sound(pages) { starts_shrinking(self, pages.used, pages.room) }
   while span > @per_leaf(pages) {
-    invariant old pages.is_faithful or not pages.is_faithful
+    invariant pages.remembers_misreads(old pages)
     invariant identical(self, Rows { ..old self, nodes: @nodes })
     invariant if pages.is_faithful and (old self).is_sound(old pages) {
       @is_shrinking(pages, position, number, span)
@@ -299,7 +299,7 @@ fn Rows.shrink_directory(
   number: Int,
   span: Int,
 ) -> Int {
-  claim old pages.is_faithful or not pages.is_faithful
+  claim pages.remembers_misreads(old pages)
   claim identical(self, Rows { ..old self, nodes: @nodes })
   claim if succeeds
       and pages.is_faithful
@@ -345,7 +345,7 @@ fn Rows.free_page(edit self, edit pages: Pager, number: Int) {
 }
 
 fn lengthen(edit pages: Pager, number: Int, words: [Int]) {
-  claim old pages.is_faithful or not pages.is_faithful
+  claim pages.remembers_misreads(old pages)
   claim if succeeds
       and pages.is_faithful
       and (old pages).is_sound()
@@ -362,7 +362,7 @@ fn lengthen(edit pages: Pager, number: Int, words: [Int]) {
 
 // Cuts words off the end of a page, and frees it if they were all that it had.
 fn Rows.shorten(edit self, edit pages: Pager, number: Int, word_count: Int) {
-  claim old pages.is_faithful or not pages.is_faithful
+  claim pages.remembers_misreads(old pages)
   claim identical(self, Rows { ..old self, nodes: @nodes })
   claim if succeeds
       and pages.is_faithful

@@ -204,7 +204,7 @@ pub spec fn adds_round(catalog: Catalog, was: Catalog, number: Whole, round: Rou
 pub fn record(edit list: StoredList, number: Whole, round: Round) {
   spec was = old list.catalog
   spec applies = (old list).is_stored() and round.request.count == round.picks.size
-  claim old list.pages.is_faithful or not list.pages.is_faithful
+  claim list.pages.remembers_misreads(old list.pages)
   claim identical(list.plain, old list.plain)
   claim identical(list.catalog.generator, old list.catalog.generator)
   claim if succeeds and list.pages.is_faithful and applies {
@@ -220,7 +220,7 @@ pub fn record(edit list: StoredList, number: Whole, round: Round) {
 
 fn record_round(edit list: StoredList, number: Whole, round: Round) {
   spec log = old list.catalog.log.items
-  claim old list.pages.is_faithful or not list.pages.is_faithful
+  claim list.pages.remembers_misreads(old list.pages)
   claim if succeeds
       and list.pages.is_faithful
       and (old list).is_stored()
@@ -248,7 +248,7 @@ fn record_round(edit list: StoredList, number: Whole, round: Round) {
 
 fn record_plan(edit list: StoredList, plan: Plan) {
   spec log = old list.catalog.log.items
-  claim old list.pages.is_faithful or not list.pages.is_faithful
+  claim list.pages.remembers_misreads(old list.pages)
   claim if succeeds and list.pages.is_faithful and (old list).is_stored() {
     list.is_stored()
       and log.is_prefix_of(list.catalog.log.items)

@@ -74,7 +74,7 @@ pub spec fn StoredList.follows(self, was: StoredList) -> Bool {
 pub spec fn StoredList.is_only_read(self, was: StoredList) -> Bool {
   identical(@plain, was.plain)
     and identical(@catalog, was.catalog)
-    and (was.pages.is_faithful or not @pages.is_faithful)
+    and @pages.remembers_misreads(was.pages)
 }
 
 // Each operation keeps the pages in step with `plain`.
@@ -116,7 +116,7 @@ pub StoredList is Tables {
   }
 
   fn put_member(edit self, place: Place, field: Field) {
-    claim old @pages.is_faithful or not @pages.is_faithful
+    claim @pages.remembers_misreads(old @pages)
     claim if succeeds and @pages.is_faithful and (old self).is_stored() {
       @follows(old self)
         and place.slot < (old @plain).members[place.class].size
@@ -131,7 +131,7 @@ pub StoredList is Tables {
   }
 
   fn push_member(edit self, class: Class, field: Field) {
-    claim old @pages.is_faithful or not @pages.is_faithful
+    claim @pages.remembers_misreads(old @pages)
     claim if succeeds
         and @pages.is_faithful
         and (old self).is_stored()
@@ -147,7 +147,7 @@ pub StoredList is Tables {
   }
 
   fn drop_last_member(edit self, class: Class) {
-    claim old @pages.is_faithful or not @pages.is_faithful
+    claim @pages.remembers_misreads(old @pages)
     claim if succeeds and @pages.is_faithful and (old self).is_stored() {
       @follows(old self) and identical(@plain, without_last(old @plain, class))
     }
@@ -169,7 +169,7 @@ pub StoredList is Tables {
   }
 
   fn put_place(edit self, id: Whole, place: Place) {
-    claim old @pages.is_faithful or not @pages.is_faithful
+    claim @pages.remembers_misreads(old @pages)
     claim if succeeds
         and @pages.is_faithful
         and (old self).is_stored()
@@ -183,7 +183,7 @@ pub StoredList is Tables {
   }
 
   fn remove_place(edit self, id: Whole) {
-    claim old @pages.is_faithful or not @pages.is_faithful
+    claim @pages.remembers_misreads(old @pages)
     claim if succeeds and @pages.is_faithful and (old self).is_stored() {
       @follows(old self) and identical(@plain, without_place(old @plain, id))
     }
@@ -203,7 +203,7 @@ pub spec fn StoredList.is_correctable(self) -> Bool {
 
 pub fn StoredList.set(edit self, field: Field) {
   spec applies = (old self).is_correctable()
-  claim old @pages.is_faithful or not @pages.is_faithful
+  claim @pages.remembers_misreads(old @pages)
   claim if succeeds and @pages.is_faithful and applies { @follows(old self) }
   claim if succeeds and @pages.is_faithful and applies { @plain.is_sound() }
   claim if succeeds and @pages.is_faithful and applies {
@@ -221,7 +221,7 @@ pub fn StoredList.set(edit self, field: Field) {
 
 pub fn StoredList.remove(edit self, id: Whole) {
   spec applies = (old self).is_correctable()
-  claim old @pages.is_faithful or not @pages.is_faithful
+  claim @pages.remembers_misreads(old @pages)
   claim if succeeds and @pages.is_faithful and applies { @follows(old self) }
   claim if succeeds and @pages.is_faithful and applies { @plain.is_sound() }
   claim if succeeds and @pages.is_faithful and applies { @plain.listed_weight(id) is none }
@@ -286,7 +286,7 @@ pub LentList is Members {
 
 // Notes that the log's next row begins this sample's latest round.
 pub fn StoredList.start_sample(edit self, number: Whole) {
-  claim old @pages.is_faithful or not @pages.is_faithful
+  claim @pages.remembers_misreads(old @pages)
   claim if succeeds and @pages.is_faithful and (old self).is_stored() {
     @is_stored()
       and @catalog.log.items.size == @catalog.log.count
@@ -303,7 +303,7 @@ pub fn StoredList.start_sample(edit self, number: Whole) {
 }
 
 pub fn StoredList.log(edit self, row: [Int; 3]) {
-  claim old @pages.is_faithful or not @pages.is_faithful
+  claim @pages.remembers_misreads(old @pages)
   claim if succeeds and @pages.is_faithful and (old self).is_stored() {
     @is_stored() and @catalog.log.items == old @catalog.log.items + [row]
   }
@@ -334,7 +334,7 @@ pub fn StoredList.look_up(edit self, lookup: Lookup, key: Int) -> Int? {
 }
 
 pub fn StoredList.enter(edit self, lookup: Lookup, key: Int, value: Int) {
-  claim old @pages.is_faithful or not @pages.is_faithful
+  claim @pages.remembers_misreads(old @pages)
   claim if succeeds and @pages.is_faithful and (old self).is_stored() {
     @differs_only_in(old self, lookup)
       and identical(@held(lookup), (old self).held(lookup).with_entry(key, value))
@@ -347,7 +347,7 @@ pub fn StoredList.enter(edit self, lookup: Lookup, key: Int, value: Int) {
 }
 
 pub fn StoredList.erase(edit self, lookup: Lookup, key: Int) {
-  claim old @pages.is_faithful or not @pages.is_faithful
+  claim @pages.remembers_misreads(old @pages)
   claim if succeeds and @pages.is_faithful and (old self).is_stored() {
     @differs_only_in(old self, lookup)
       and tree.lacks_only(@held(lookup), (old self).held(lookup), key)

@@ -75,7 +75,7 @@ fn way_in(branch: [Int], key: Int) -> Way {
 }
 
 fn Tree.way_to(self, edit pages: Pager, branch: Int, key: Int) -> Way {
-  claim identical(pages.used, old pages.used) and (old pages.is_faithful or not pages.is_faithful)
+  claim identical(pages.used, old pages.used) and pages.remembers_misreads(old pages)
   claim if succeeds
       and pages.is_faithful
       and @is_sound(old pages)
@@ -99,7 +99,7 @@ fn Tree.way_to(self, edit pages: Pager, branch: Int, key: Int) -> Way {
 }
 
 pub fn Tree.get(self, edit pages: Pager, key: Int) -> Int? {
-  claim identical(pages.used, old pages.used) and (old pages.is_faithful or not pages.is_faithful)
+  claim identical(pages.used, old pages.used) and pages.remembers_misreads(old pages)
   claim if pages.is_faithful and @is_sound(old pages) {
     pages.is_sound() and if succeeds { result == @values.get(key) }
   }
@@ -119,7 +119,7 @@ pub fn Tree.get(self, edit pages: Pager, key: Int) -> Int? {
 }
 
 pub fn Tree.put(edit self, edit pages: Pager, key: Int, value: Int) {
-  claim old pages.is_faithful or not pages.is_faithful
+  claim pages.remembers_misreads(old pages)
   claim if succeeds and pages.is_faithful and (old self).is_sound(old pages) {
     @is_sound(pages)
       and spares_others(pages.used, old pages.used, @nodes, old @nodes)
@@ -160,7 +160,7 @@ fn Tree.put_below(
   spec was_sound = (old self).is_sound(old pages)
     and (old self).covers(number, key)
     and (old self).level_of(number) == height
-  claim old pages.is_faithful or not pages.is_faithful
+  claim pages.remembers_misreads(old pages)
   claim @root == old @root and @height == old @height
   claim if succeeds and pages.is_faithful and was_sound {
     pages.is_sound()
@@ -203,7 +203,7 @@ fn Tree.put_in_leaf(edit self, edit pages: Pager, number: Int, key: Int, value: 
   spec was_sound = (old self).is_sound(old pages)
     and (old self).covers(number, key)
     and (old self).level_of(number) == 0
-  claim old pages.is_faithful or not pages.is_faithful
+  claim pages.remembers_misreads(old pages)
   claim identical(self, Tree { ..old self, values: (old @values).with_entry(key, value) })
   claim if succeeds and pages.is_faithful and was_sound {
     pages.is_sound()
@@ -243,7 +243,7 @@ fn Tree.split_if_full(
     and old pages.room >= 2
     and (old @nodes).has(number)
     and (old self).is_laid_out(old pages.used, (old self).level_of(number))
-  claim old pages.is_faithful or not pages.is_faithful
+  claim pages.remembers_misreads(old pages)
   claim identical(self, Tree { ..old self, nodes: @nodes })
   claim if succeeds and pages.is_faithful and was_sound {
     pages.is_sound()
@@ -286,7 +286,7 @@ pub spec fn lacks_only(after: SpecMap<Int, Int>, before: SpecMap<Int, Int>, key:
 
 // Does nothing if the key isn't there.
 pub fn Tree.remove(edit self, edit pages: Pager, key: Int) {
-  claim old pages.is_faithful or not pages.is_faithful
+  claim pages.remembers_misreads(old pages)
   claim if succeeds and pages.is_faithful and (old self).is_sound(old pages) {
     @is_sound(pages)
       and spares_others(pages.used, old pages.used, @nodes, old @nodes)
@@ -326,7 +326,7 @@ fn Tree.remove_below(edit self, edit pages: Pager, number: Int, height: Int, key
   spec was_sound = (old self).is_sound(old pages)
     and (old self).covers(number, key)
     and (old self).level_of(number) == height
-  claim old pages.is_faithful or not pages.is_faithful
+  claim pages.remembers_misreads(old pages)
   claim @root == old @root and @height == old @height
   claim if succeeds and pages.is_faithful and was_sound {
     pages.is_sound()
@@ -371,7 +371,7 @@ fn Tree.remove_below(edit self, edit pages: Pager, number: Int, height: Int, key
 
 // Frees the node if that's its only pair, and then returns true.
 fn Tree.remove_pair(edit self, edit pages: Pager, number: Int, at: Int) -> Bool {
-  claim old pages.is_faithful or not pages.is_faithful
+  claim pages.remembers_misreads(old pages)
   claim if succeeds {
     identical(self, Tree {
       ..old self,

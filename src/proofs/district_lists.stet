@@ -85,10 +85,6 @@ spec fn Districts.plain_of(self, ordinal: Ordinal) -> PlainTables {
   if ordinal == @current { @current_plain } else { plain_in(@other_plains, ordinal) }
 }
 
-spec fn Districts.stays_faithful(self, was: Districts) -> Bool {
-  was.list.pages.is_faithful or not @list.pages.is_faithful
-}
-
 spec fn Districts.is_only_read(self, was: Districts) -> Bool {
   @list.is_only_read(was.list)
     and identical(@current_plain, was.current_plain)
