@@ -18,8 +18,8 @@ import ./page { Damaged, page_words }
 import ./plain_tables { PlainTables }
 import ./store { Access }
 import ./stored_list {
-  StoredList, max_plain_size, with_last, with_member, with_place, with_total, without_last,
-  without_place,
+  StoredList, max_plain_size, proved_size_limit, with_last, with_member, with_place, with_total,
+  without_last, without_place,
 }
 
 pub type District = Whole
@@ -317,14 +317,14 @@ pub fn Districts.set(edit self, field: Field, district: District?) {
   home = @home_of(field.id)
   proof if @list.pages.is_faithful and applies {
     begins_change(old self, self, field.id)
-    is_done(old self, self, field.id)
+    recalls_midway(old self, self, field.id)
   }
 
   spec listed = self
   ordinal = if district is some(named) { @ordinal_for(named) } else { (home else return).ordinal }
   proof if @list.pages.is_faithful and applies {
     names_one(old self, listed, self, field.id)
-    is_done(old self, self, field.id)
+    recalls_midway(old self, self, field.id)
   }
 
   if home is some(had) and had.ordinal != ordinal {
@@ -332,7 +332,7 @@ pub fn Districts.set(edit self, field: Field, district: District?) {
     @leave(had.ordinal, field.id)
     proof if @list.pages.is_faithful and applies {
       goes_on(old self, before, self, had.ordinal, field.id, none)
-      is_done(old self, self, field.id)
+      recalls_midway(old self, self, field.id)
     }
   }
 
@@ -340,7 +340,7 @@ pub fn Districts.set(edit self, field: Field, district: District?) {
   @join(ordinal, field)
   proof if @list.pages.is_faithful and applies {
     goes_on(old self, apart, self, ordinal, field.id, field.weight)
-    is_done(old self, self, field.id)
+    recalls_midway(old self, self, field.id)
   }
 }
 
@@ -401,7 +401,7 @@ fn Districts.join(edit self, ordinal: Ordinal, field: Field) {
       and @list.pages.is_faithful
       and (old self).can_change(ordinal)
       and ((old self).ordinal_at(field.id) else ordinal) == ordinal {
-    @changes_one(old self, ordinal, field.id, field.weight)
+    @changes_one_field(old self, ordinal, field.id, field.weight)
   }
 
   @turn_to(ordinal)
@@ -409,7 +409,7 @@ fn Districts.join(edit self, ordinal: Ordinal, field: Field) {
   spec before = @current_plain
   @put_in_current(field)
   proof if before.is_arranged()
-      and before.places.size < 4_000_000_000
+      and before.places.size < proved_size_limit
       and has_room_for(before, field) {
     puts_one(before, field)
   }
@@ -434,7 +434,7 @@ fn Districts.put_in_current(edit self, field: Field) {
 fn Districts.leave(edit self, ordinal: Ordinal, id: Whole) {
   claim @list.pages.remembers_misreads(old @list.pages)
   claim if succeeds and @list.pages.is_faithful and (old self).can_change(ordinal) {
-    @changes_one(old self, ordinal, id, none)
+    @changes_one_field(old self, ordinal, id, none)
   }
 
   @turn_to(ordinal)

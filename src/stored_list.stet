@@ -126,7 +126,7 @@ pub StoredList is Tables {
     @catalog.members[place.class].put(edit @pages, place.slot, [field.id, field.weight])
     @plain = proof_only(with_member(@plain, place, field))
     proof if @pages.is_faithful and (old self).is_stored() {
-      changes_one(old self, self, :members(place.class))
+      spares_other_parts(old self, self, :members(place.class))
     }
   }
 
@@ -142,7 +142,7 @@ pub StoredList is Tables {
     @catalog.members[class].push(edit @pages, [field.id, field.weight])
     @plain = proof_only(with_last(@plain, class, field))
     proof if @pages.is_faithful and (old self).is_stored() {
-      changes_one(old self, self, :members(class))
+      spares_other_parts(old self, self, :members(class))
     }
   }
 
@@ -155,7 +155,7 @@ pub StoredList is Tables {
     @catalog.members[class].drop_last(edit @pages)
     @plain = proof_only(without_last(@plain, class))
     proof if @pages.is_faithful and (old self).is_stored() {
-      changes_one(old self, self, :members(class))
+      spares_other_parts(old self, self, :members(class))
     }
   }
 
@@ -179,7 +179,9 @@ pub StoredList is Tables {
 
     @catalog.index.put(edit @pages, id, packed(place))
     @plain = proof_only(with_place(@plain, id, place))
-    proof if @pages.is_faithful and (old self).is_stored() { changes_one(old self, self, :index) }
+    proof if @pages.is_faithful and (old self).is_stored() {
+      spares_other_parts(old self, self, :index)
+    }
   }
 
   fn remove_place(edit self, id: Whole) {
@@ -190,15 +192,17 @@ pub StoredList is Tables {
 
     @catalog.index.remove(edit @pages, id)
     @plain = proof_only(without_place(@plain, id))
-    proof if @pages.is_faithful and (old self).is_stored() { changes_one(old self, self, :index) }
+    proof if @pages.is_faithful and (old self).is_stored() {
+      spares_other_parts(old self, self, :index)
+    }
   }
 }
 
 // A plain list has a limit that the pages don't, so the claims below stop there.
 pub spec fn StoredList.is_correctable(self) -> Bool {
   @is_sound()
-    and @plain.places.size < 4_000_000_000
-    and every class in 0..class_count { @plain.members[class].size < 4_000_000_000 }
+    and @plain.places.size < proved_size_limit
+    and every class in 0..class_count { @plain.members[class].size < proved_size_limit }
 }
 
 pub fn StoredList.set(edit self, field: Field) {
@@ -298,7 +302,7 @@ pub fn StoredList.start_sample(edit self, number: Whole) {
 
   @catalog.sample_starts.put(edit @pages, number, @catalog.log.count)
   proof if @pages.is_faithful and (old self).is_stored() {
-    changes_one(old self, self, :sample_starts)
+    spares_other_parts(old self, self, :sample_starts)
   }
 }
 
@@ -309,7 +313,9 @@ pub fn StoredList.log(edit self, row: [Int; 3]) {
   }
 
   @catalog.log.push(edit @pages, row)
-  proof if @pages.is_faithful and (old self).is_stored() { changes_one(old self, self, :log) }
+  proof if @pages.is_faithful and (old self).is_stored() {
+    spares_other_parts(old self, self, :log)
+  }
 }
 
 pub spec fn StoredList.held(self, lookup: Lookup) -> SpecMap<Int, Int> {
@@ -342,7 +348,7 @@ pub fn StoredList.enter(edit self, lookup: Lookup, key: Int, value: Int) {
 
   @catalog.lookups[Int(lookup)].put(edit @pages, key, value)
   proof if @pages.is_faithful and (old self).is_stored() {
-    changes_one(old self, self, :lookup(lookup))
+    spares_other_parts(old self, self, :lookup(lookup))
   }
 }
 
@@ -355,7 +361,7 @@ pub fn StoredList.erase(edit self, lookup: Lookup, key: Int) {
 
   @catalog.lookups[Int(lookup)].remove(edit @pages, key)
   proof if @pages.is_faithful and (old self).is_stored() {
-    changes_one(old self, self, :lookup(lookup))
+    spares_other_parts(old self, self, :lookup(lookup))
   }
 }
 

@@ -110,7 +110,7 @@ spec fn Districts.weight_in(self, ordinal: Ordinal, id: Whole) -> Whole? {
 spec fn Districts.can_change(self, ordinal: Ordinal) -> Bool {
   @is_stored()
     and @plain_of(ordinal).is_arranged()
-    and @plain_of(ordinal).places.size < 4_000_000_000
+    and @plain_of(ordinal).places.size < proved_size_limit
 }
 
 proof fn has_own_fields(districts: Districts) {
@@ -176,7 +176,7 @@ spec fn has_room_for(plain: PlainTables, field: Field) -> Bool {
 }
 
 proof fn puts_one(plain: PlainTables, field: Field) {
-  require plain.is_arranged(), plain.places.size < 4_000_000_000, has_room_for(plain, field)
+  require plain.is_arranged(), plain.places.size < proved_size_limit, has_room_for(plain, field)
 
   spec next = after_put(plain, field)
   claim next.is_arranged()
@@ -187,7 +187,7 @@ proof fn puts_one(plain: PlainTables, field: Field) {
 }
 
 // One field has been given this weight in the district, or has left it. Nothing else has changed.
-spec fn Districts.changes_one(
+spec fn Districts.changes_one_field(
   self,
   was: Districts,
   ordinal: Ordinal,
@@ -268,7 +268,7 @@ pub spec fn Districts.is_sound(self) -> Bool {
 pub spec fn Districts.is_correctable(self) -> Bool {
   @is_sound()
     and @list.is_correctable()
-    and every ordinal: Ordinal { @plain_of(ordinal).places.size < 4_000_000_000 }
+    and every ordinal: Ordinal { @plain_of(ordinal).places.size < proved_size_limit }
 }
 
 pub spec fn Districts.listed_district(self, id: Whole) -> Int? {
@@ -306,7 +306,9 @@ spec fn Districts.is_midway(self, start: Districts, id: Whole) -> Bool {
     and every other: Whole { other == id or @agrees_on(other) }
 }
 
-proof fn is_done(start: Districts, districts: Districts, id: Whole) {
+// `is_midway` is opaque, to keep the proofs quick. This gives what the next step needs of it, and
+// that everything is sound again once the corrected field agrees too.
+proof fn recalls_midway(start: Districts, districts: Districts, id: Whole) {
   require districts.is_midway(start, id)
   claim districts.is_stored()
     and districts.list.is_stored()
@@ -316,6 +318,7 @@ proof fn is_done(start: Districts, districts: Districts, id: Whole) {
   claim if districts.agrees_on(id) { districts.is_sound() }
 }
 
+// Correcting the whole list leaves just that field out of step with the districts.
 proof fn begins_change(start: Districts, districts: Districts, id: Whole) {
   require start.is_sound(), districts.list.follows(start.list), districts.list.plain.is_sound()
   require identical(districts, Districts { ..start, list: districts.list })
@@ -327,11 +330,13 @@ proof fn begins_change(start: Districts, districts: Districts, id: Whole) {
   claim districts.is_midway(start, id) and districts.keeps_fields(start) and start.agrees_on(id)
 }
 
+// Giving a district its ordinal puts no other field out of step.
 proof fn names_one(start: Districts, was: Districts, districts: Districts, id: Whole) {
   require was.is_midway(start, id), districts.only_adds_names(was)
   claim districts.is_midway(start, id)
 }
 
+// Nor does putting the field in a district or taking it out, and its home then says which it was.
 proof fn goes_on(
   start: Districts,
   was: Districts,
@@ -340,7 +345,7 @@ proof fn goes_on(
   id: Whole,
   weight: Whole?,
 ) {
-  require was.is_midway(start, id), districts.changes_one(was, ordinal, id, weight)
+  require was.is_midway(start, id), districts.changes_one_field(was, ordinal, id, weight)
   require (was.ordinal_at(id) else ordinal) == ordinal
   claim districts.is_midway(start, id)
   claim districts.ordinal_at(id) == if weight is none { none } else { ordinal }

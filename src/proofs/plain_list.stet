@@ -1,8 +1,14 @@
 // How the stored list's pages stand for a plain list, and what each operation does to that.
 part of stored_list
 
-// The most that a Map can hold.
+// The most that a Map can hold. The plain list's index is one, though the pages have no such limit.
 pub const max_plain_size = (1 << 32) - 1
+
+// The claims about corrections cover lists with fewer fields than this. It's the round number that
+// README.md gives, and only has to leave a plain list room for one more field.
+pub const proved_size_limit = 4_000_000_000
+
+claim proved_size_limit <= max_plain_size
 
 spec fn holds_plain(catalog: Catalog, plain: PlainTables) -> Bool {
   catalog.totals == plain.totals
@@ -58,7 +64,8 @@ pub spec fn without_place(plain: PlainTables, id: Whole) -> PlainTables {
   next
 }
 
-pub proof fn changes_one(was: StoredList, list: StoredList, part: Part) {
+// After a change to one structure, all the others are still laid out in pages of their own.
+pub proof fn spares_other_parts(was: StoredList, list: StoredList, part: Part) {
   require was.catalog.is_in(was.pages.used, was.pages.room), list.pages.room == was.pages.room
   require list.catalog.is_changed_in(
     list.pages.used, was.catalog, was.pages.used, was.pages.room, part,
