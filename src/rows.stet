@@ -277,17 +277,24 @@ pub fn Rows.drop_last(edit self, edit pages: Pager) {
     ends_shrinking(was, before, self, pages.used, position, number, span)
   }
 
-  spec (tall, tall_pages) = (self, pages.used)
-  if @count == 0 {
-    @root = no_page
-  } else if @span(pages) < old_span {
-    only_child = last_child(edit pages, @root)
-    @free_page(edit pages, @root)
-    @root = only_child
-    @height = proof_only(max(@height, 1) - 1)
-    proof if pages.is_faithful and (old self).is_sound(old pages) {
-      loses_root(tall, tall_pages, self, pages.used, pages.room)
-    }
+  if @count == 0 { @root = no_page } else if @span(pages) < old_span { @drop_root(edit pages) }
+}
+
+// Replaces the root with its only child.
+fn Rows.drop_root(edit self, edit pages: Pager) {
+  spec applies = (old pages).is_sound()
+    and (old self).is_shrunk(old pages.used, old pages.room)
+    and is_height(old pages.room, width, old @count, old @height - 1)
+    and old @count > 0
+  claim pages.remembers_misreads(old pages)
+  claim if succeeds and pages.is_faithful and applies { @follows(pages, old self, old pages) }
+
+  only_child = last_child(edit pages, @root)
+  @free_page(edit pages, @root)
+  @root = only_child
+  @height = proof_only(max(@height, 1) - 1)
+  proof if pages.is_faithful and applies {
+    loses_root(old self, old pages.used, self, pages.used, pages.room)
   }
 }
 
