@@ -259,7 +259,6 @@ pub fn Rows.drop_last(edit self, edit pages: Pager) {
   proof if @is_sound(pages) { starts_shrinking(self, pages.used, pages.room) }
   while span > @per_leaf(pages) {
     invariant pages.remembers_misreads(old pages)
-    invariant identical(self, Rows { ..old self, nodes: @nodes })
     invariant if pages.is_faithful and (old self).is_sound(old pages) {
       @is_shrinking(pages, position, number, span)
         and spares_others(pages.used, old pages.used, @nodes, old @nodes)
@@ -317,10 +316,6 @@ fn Rows.shrink_directory(
   }
 
   spec was_shrinking = @is_shrinking(pages, position, number, span) and span > pages.room / width
-  proof if was_shrinking {
-    counts_children(self, pages.used, pages.room, position, number, span, position, position + 1)
-  }
-
   child = last_child(edit pages, number)
   if position % (span / pages.room) == 0 {
     @shorten(edit pages, number, 1)

@@ -114,7 +114,6 @@ pub fn Tree.get(self, edit pages: Pager, key: Int) -> Int? {
     number = @way_to(edit pages, number, key).child
   }
 
-  proof if pages.is_faithful and @is_sound(old pages) { node_fits(self, pages.used, number) }
   pages.read(number, leaf => find(leaf, key).map(at => leaf[at + 1]))
 }
 

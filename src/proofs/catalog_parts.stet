@@ -56,6 +56,7 @@ pub spec fn Catalog.is_in(self, pages: Pages, room: Int) -> Bool {
     and @shares_no_page()
 }
 
+// An array or a tree depends on nothing but its own pages.
 proof fn part_stays_in(catalog: Catalog, part: Part, before: Pages, after: Pages, room: Int) {
   require catalog.is_in(before, room)
   claim every number: Int { not catalog.owns(part, number) or before.has(number) }
@@ -64,18 +65,6 @@ proof fn part_stays_in(catalog: Catalog, part: Part, before: Pages, after: Pages
   } {
     catalog.has_in(part, after, room)
   }
-
-  if part is :members(class) { rows.stays_in(catalog.members[class], before, after, room) }
-  if part is :index { tree.stays_in(catalog.index, before, after) }
-
-  // The log is another array.
-  if part is :log { rows.stays_in(catalog.log, before, after, room) }
-
-  // Its index is another tree.
-  if part is :sample_starts { tree.stays_in(catalog.sample_starts, before, after) }
-
-  // So is each of the districts' lookups.
-  if part is :lookup(lookup) { tree.stays_in(catalog.lookups[Int(lookup)], before, after) }
 }
 
 pub spec fn Catalog.is_changed_in(

@@ -213,13 +213,3 @@ proof fn replaces_row<width>(
     rows.items == was.items.with_item_at(position, row)
   claim rows.is_in(after, room)
 }
-
-// An array depends on nothing but its own pages.
-pub proof fn stays_in<width>(rows: Rows<width>, before: Pages, after: Pages, room: Int) {
-  require rows.is_in(before, room)
-  claim every number, _ in rows.nodes { before.has(number) }
-  claim rows.count == rows.items.size
-  claim if every number, _ in rows.nodes { after.get(number) == before.get(number) } {
-    rows.is_in(after, room)
-  }
-}

@@ -372,12 +372,3 @@ proof fn ends_putting(
 
   claim tree.is_in(after)
 }
-
-// A tree depends on nothing but its own pages.
-pub proof fn stays_in(tree: Tree, before: Pages, after: Pages) {
-  require tree.is_in(before)
-  claim every number, _ in tree.nodes { before.has(number) }
-  claim if every number, _ in tree.nodes { after.get(number) == before.get(number) } {
-    tree.is_in(after)
-  }
-}
