@@ -2,18 +2,7 @@
 # Runs the commands for districts on half a million fields, and counts the pages that each touches.
 set -e
 set -u
-
-die() { echo "$*"; exit 1; }
-
-# Runs a command, and expects it to read at most $1 pages and write at most $2.
-expect_pages() {
-  most_read=$1
-  most_written=$2
-  shift 2
-  "$PROGRAM" farm "$@" --stats > out 2> stats
-  awk -F '[:,]' -v r="$most_read" -v w="$most_written" '{ exit !(NF == 4 && $2 <= r && $4 <= w) }' stats \
-    || die "$*: $(cat stats)"
-}
+. "$(dirname "$0")/helpers.sh"
 
 # Half of the fields are in district 0, a tenth are alone in theirs, and the rest share 300.
 awk 'BEGIN {
@@ -62,29 +51,15 @@ awk 'NR > 1 { count[$3]++; total[$3] += $2 }
 # to the last field.
 cut -f 1,3 expected | sort -r > plan
 "$PROGRAM" farm survey 100 plan > drawn
-awk -F '[\t/]' '
-  FNR == 1 { next }
-  NR == FNR { weight[$1] = $2; home[$1] = $3; total[$3] += $2; next }
-  $2 != FNR - 1 || $4 != weight[$3] || $6 != home[$3] || $5 != total[$6] || $6 < last {
-    print "wrong pick: " $0
-    exit 1
-  }
-  { total[$6] -= $4; delete weight[$3]; last = $6 }
-  END { for (d in total) if (total[d] != 0) exit 1 }
-' listed drawn
+expect_all_drawn listed drawn
+sed 1d drawn | cut -f 5 | sort -n -c  # The districts come in rising order.
 "$PROGRAM" farm picks 100 --districts | cmp - drawn
 
 # So it is when a survey of half of the fields is topped up to all of them.
 awk '{ print $1, int(($2 + 1) / 2) }' plan | "$PROGRAM" farm survey 101 > out
 "$PROGRAM" farm survey 101 plan --top-up > drawn
 head -c "$(wc -c < out)" drawn | cmp - out
-awk -F '[\t/]' '
-  FNR == 1 { next }
-  NR == FNR { weight[$1] = $2; home[$1] = $3; total[$3] += $2; next }
-  $2 != FNR - 1 || $4 != weight[$3] || $6 != home[$3] || $5 != total[$6] { exit 1 }
-  { total[$6] -= $4; delete weight[$3] }
-  END { for (d in total) if (total[d] != 0) exit 1 }
-' listed drawn
+expect_all_drawn listed drawn
 "$PROGRAM" farm check > out
 
 # The pages of districts that are emptied are used again.

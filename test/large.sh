@@ -2,18 +2,7 @@
 # Runs every command on a list of a million fields, and counts the pages that each one touches.
 set -e
 set -u
-
-die() { echo "$*"; exit 1; }
-
-# Runs a command, and expects it to read at most $1 pages and write at most $2.
-expect_pages() {
-  most_read=$1
-  most_written=$2
-  shift 2
-  "$PROGRAM" farm "$@" --stats > out 2> stats
-  awk -F '[:,]' -v r="$most_read" -v w="$most_written" '{ exit !(NF == 4 && $2 <= r && $4 <= w) }' stats \
-    || die "$*: $(cat stats)"
-}
+. "$(dirname "$0")/helpers.sh"
 
 # The ids come out of order, and the weights are spread over 20 classes.
 awk 'BEGIN {
@@ -38,27 +27,18 @@ done
 
 # Each pick's odds are its listed weight over the total of the fields that hadn't been picked yet,
 # all the way to the last field.
-expect_all_drawn() {
-  awk -F '[\t/]' '
-    FNR == 1 { next }
-    NR == FNR { weight[$1] = $2; total += $2; next }
-    $4 != weight[$3] || $5 != total { print "wrong odds: " $0; exit 1 }
-    { total -= $4; delete weight[$3] }
-    END { exit total != 0 }
-  ' listed drawn
-  "$PROGRAM" farm picks "$1" | cmp - drawn
-}
-
 "$PROGRAM" farm list > listed
 "$PROGRAM" farm draw 100 1000000 > drawn
-expect_all_drawn 100
+expect_all_drawn listed drawn
+"$PROGRAM" farm picks 100 | cmp - drawn
 
 # A top-up writes no more than a draw of one does, and reads a few pages for each earlier pick.
 "$PROGRAM" farm draw 101 1000 > out
 for n in $(seq 1 25); do expect_pages 2500 8 draw 101 $((1000 + n)) --top-up; done
 "$PROGRAM" farm draw 101 999999 --top-up > out
 "$PROGRAM" farm draw 101 1000000 --top-up > drawn
-expect_all_drawn 101
+expect_all_drawn listed drawn
+"$PROGRAM" farm picks 101 | cmp - drawn
 
 # With repeats it may reach a million picks, and it reads little more than the sample itself.
 "$PROGRAM" farm draw 102 999999 --repeats > out
