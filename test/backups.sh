@@ -7,17 +7,29 @@ awk 'BEGIN { for (i = 1; i <= 200000; i++) print "set", i, 1 + i * 7919 % 5000 }
 "$PROGRAM" farm init --seed 7
 "$PROGRAM" farm apply fields
 
-# Sets 40 fields, and prints each command's exit code and any output.
+run_size=40
+new_weight=9999  # No field weighs this much at first.
+
+# Usage: correct FOLDER FIRST
+# Gives the new weight to a run of fields from FIRST up, one command each, and prints their exit
+# codes and any output.
 correct() {
-  for field in $(seq "$2" $(($2 + 39))); do
+  folder=$1
+  first=$2
+  for field in $(seq "$first" $((first + run_size - 1))); do
     code=0
-    "$PROGRAM" "$1" set "$field" 9999 2> /dev/null || code=$?
+    "$PROGRAM" "$folder" set "$field" $new_weight 2> /dev/null || code=$?
     echo $code
   done
 }
 
+# Usage: count_corrected FOLDER FIRST
+# Prints how many fields of that run have the new weight.
 count_corrected() {
-  "$PROGRAM" "$1" list | awk -v from="$2" '$2 == 9999 && $1 >= from && $1 < from + 40' | wc -l
+  folder=$1
+  first=$2
+  "$PROGRAM" "$folder" list | awk -v first="$first" -v size=$run_size -v weight=$new_weight \
+    '$2 == weight && $1 >= first && $1 < first + size' | wc -l
 }
 
 # Each copy that's taken under the lock is sound, while corrections run.
@@ -43,8 +55,8 @@ correct farm 100 > farm_codes &
 correct backup 200 > backup_codes
 wait
 [ "$(sort -u farm_codes backup_codes)" = 0 ]
-[ "$(count_corrected farm 100)" -eq 40 ]
+[ "$(count_corrected farm 100)" -eq $run_size ]
 [ "$(count_corrected farm 200)" -eq 0 ]
 [ "$(count_corrected backup 100)" -eq 0 ]
-[ "$(count_corrected backup 200)" -eq 40 ]
+[ "$(count_corrected backup 200)" -eq $run_size ]
 for list in farm backup; do "$PROGRAM" $list check > /dev/null; done

@@ -9,21 +9,28 @@ for list in farm twin; do
   "$PROGRAM" $list apply fields
 done
 
-for sample in $(seq 1 30); do
-  "$PROGRAM" twin draw "$sample" 20000 > expected
+# Usage: kill_and_rerun MILLISECONDS 'REPRINT' COMMAND...
+# Kills the command after that long, and runs it again. REPRINT is a command that prints the whole
+# sample only if it has been saved.
+kill_and_rerun() {
+  delay=$(printf '0.%03d' "$1")
+  reprint=$2
+  shift 2
+  "$PROGRAM" twin "$@" > expected
   : > announced
-  "$PROGRAM" farm draw "$sample" 20000 > announced &
-  sleep "$(printf '0.%03d' "$sample")"
+  "$PROGRAM" farm "$@" > announced &
+  sleep "$delay"
   kill -9 $! 2> /dev/null || true  # It may have finished.
   wait $! 2> /dev/null || true
 
-  # Whatever was announced has been saved.
-  if [ -s announced ]; then
-    "$PROGRAM" farm picks "$sample" | cmp - expected
-    head -c "$(wc -c < announced)" expected | cmp - announced
-  fi
+  # Whatever was announced is right, and has been saved.
+  head -c "$(wc -c < announced)" expected | cmp - announced
+  if [ -s announced ]; then "$PROGRAM" farm $reprint | cmp - expected; fi
+  "$PROGRAM" farm "$@" | cmp - expected
+}
 
-  "$PROGRAM" farm draw "$sample" 20000 | cmp - expected
+for sample in $(seq 1 30); do
+  kill_and_rerun "$sample" "picks $sample" draw "$sample" 20000
   for list in farm twin; do "$PROGRAM" $list set "$sample" 100000; done
 done
 
@@ -32,18 +39,7 @@ awk '{ print $0, $2 % 100 }' fields > districted
 awk 'BEGIN { for (district = 0; district < 100; district++) print district, 200 }' > plan
 for list in farm twin; do "$PROGRAM" $list apply districted; done
 for sample in $(seq 31 50); do
-  "$PROGRAM" twin survey "$sample" plan > expected
-  : > announced
-  "$PROGRAM" farm survey "$sample" plan > announced &
-  sleep "$(printf '0.%03d' $((2 * (sample - 30))))"
-  kill -9 $! 2> /dev/null || true
-  wait $! 2> /dev/null || true
-  if [ -s announced ]; then
-    "$PROGRAM" farm picks "$sample" --districts | cmp - expected
-    head -c "$(wc -c < announced)" expected | cmp - announced
-  fi
-
-  "$PROGRAM" farm survey "$sample" plan | cmp - expected
+  kill_and_rerun $((2 * (sample - 30))) "picks $sample --districts" survey "$sample" plan
   for list in farm twin; do "$PROGRAM" $list set "$sample" 100000 7; done
 done
 
@@ -51,15 +47,7 @@ done
 for more in $(seq 1 20); do
   awk -v more="$more" '{ print $1, $2 + more }' plan > larger
   if [ $((more % 2)) -eq 0 ]; then set -- survey 31 larger; else set -- draw 1 $((20000 + more)); fi
-  "$PROGRAM" twin "$@" --top-up > expected
-  : > announced
-  "$PROGRAM" farm "$@" --top-up > announced &
-  sleep "$(printf '0.%03d' "$more")"
-  kill -9 $! 2> /dev/null || true
-  wait $! 2> /dev/null || true
-  head -c "$(wc -c < announced)" expected | cmp - announced
-  if [ -s announced ]; then "$PROGRAM" farm "$@" | cmp - expected; fi
-  "$PROGRAM" farm "$@" --top-up | cmp - expected
+  kill_and_rerun "$more" "$*" "$@" --top-up
 done
 
 "$PROGRAM" twin check > expected
