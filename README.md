@@ -1,282 +1,215 @@
 # fielddraw
 
-Keeps a crop survey's list of fields in a folder, and draws fields from it with chances proportional
-to their weights. A draw or a correction touches only a few 4 KB pages, however long the list is.
+fielddraw chooses the fields that a crop survey visits. It keeps the list of fields in a folder,
+where you can correct it at any time. Each field has a weight, such as its area, and is drawn with a
+chance in proportion to that. Every pick is saved before it's printed with its odds, so a crash
+can't change it. A draw or a correction touches only a few 4 KB pages, however long the list is.
 
-## Running it
+Read [the limits](#limits-to-watch-for) before you rely on it.
 
-Build it with `stet release -o out/fielddraw`, and put `out` on your PATH.
+## A first survey
+
+Build it with `stet release -o out/fielddraw`, and put `out` on your PATH. Then, in an empty folder,
+make a list called `farm` and load five fields. Each line gives a field's number, its weight and its
+district. The seed makes your picks match these, so leave it out for a real survey.
 
     $ fielddraw farm init --seed 1
-    $ fielddraw farm set 7 40
-    $ printf 'set 3 50\nset 12 10\n' | fielddraw farm apply
-    $ fielddraw farm draw 2027 2
-    sample	draw	field	odds
-    2027	1	3	50/100
-    2027	2	7	40/50
+    $ printf 'set 3 50 5\nset 7 40 5\nset 21 30 5\nset 9 25 20\nset 15 8 20\n' > fields.txt
+    $ fielddraw farm apply fields.txt
+    $ fielddraw farm districts
+    district	fields	eligible	total
+    5	3	3	120
+    20	2	2	33
+
+A plan says how many fields to draw from each district. This one asks for two from district 5 and
+one from district 20, and saves them as sample 2027. Running it again prints the same picks.
+
+    $ printf '5 2\n20 1\n' | fielddraw farm survey 2027
+    sample	draw	field	odds	district
+    2027	1	7	40/120	5
+    2027	2	3	50/80	5
+    2027	3	15	8/33	20
+
+The odds are the field's weight over the total of its district's eligible fields. Those are the ones
+that weigh more than 0 and, unless you give `--repeats`, that this sample hasn't picked yet.
+
+If a farmer in district 20 refuses the visit, ask for the same sample with a larger plan and
+`--top-up`. The earlier picks stay, and just the missing one is drawn, from the list as it is now.
+
+    $ printf '5 2\n20 2\n' | fielddraw farm survey 2027 --top-up
+    sample	draw	field	odds	district
+    2027	1	7	40/120	5
+    2027	2	3	50/80	5
+    2027	3	15	8/33	20
+    2027	4	9	25/25	20
+
+## The commands
 
 | `fielddraw DIR …` | What it does |
 |-|-|
-| `init [--seed N]` | Makes an empty list. With no seed, the generator starts from a random one |
-| `set FIELD WEIGHT [DISTRICT]` | Adds a field, or changes its weight or its district. A field of weight 0 is never drawn |
-| `remove FIELD` | Takes a field off the list |
-| `apply [FILE]` | Makes all the `set` and `remove` lines of a file or standard input, or none |
-| `draw SAMPLE COUNT [--repeats] [--top-up]` | Draws the sample of that number. If it has been drawn, prints it again |
-| `survey SAMPLE [FILE] [--repeats] [--top-up]` | The same, district by district, by the plan in a file or standard input |
-| `picks [SAMPLE] [--districts]` | Prints one sample, or all of them |
-| `get FIELD [--districts]`, `list [--districts]` | Prints a weight, or every field |
-| `classes`, `districts` | Prints each class's size and total, or each district's |
-| `check` | Reads every page, and verifies the classes, the districts, the totals and the indexes |
+| `init [--seed N]` | Makes an empty list. With no seed, the generator starts from a random one. |
+| `set FIELD WEIGHT [DISTRICT]` | Adds or changes a field. With no district, a listed field stays where it is. |
+| `remove FIELD` | Takes a field off the list. |
+| `apply [FILE]` | Makes all the `set` and `remove` lines of a file or standard input, or none. |
+| `survey SAMPLE [FILE] [--repeats] [--top-up]` | Draws a sample by the `DISTRICT COUNT` lines of a file or standard input. |
+| `draw SAMPLE COUNT [--repeats] [--top-up]` | Draws a sample from the whole list, whatever the districts. |
+| `picks [SAMPLE] [--districts]` | Prints one sample, or all of them. |
+| `get FIELD [--districts]`, `list [--districts]` | Prints one field's weight, or every field's. |
+| `classes`, `districts` | Prints the size and total of each weight class, or of each district. |
+| `check` | Reads every page, and verifies the classes, the districts, the totals and the indexes. |
 
-Fields, weights, districts and samples are whole numbers below 2^63, and so is the total weight.
-Every number is written as digits alone, with no sign, and may have leading zeros.
+`--districts` adds a column for the district, and `--stats` says how many pages a command read and
+wrote. Numbers are written as digits alone. In a batch of corrections or a plan, words are parted by
+spaces or a tab, every line has to end with LF or CR LF, and `#` begins a comment line.
 
-A draw's odds are the field's weight over the total of the fields that were still eligible: without
-`--repeats`, a sample doesn't pick a field twice. They are the odds of that one draw, and not the
-chance of being somewhere in the sample. A sample with `--repeats` may be drawn or topped up to at
-most 1000000 picks. `--stats` says how many pages a command read and wrote.
-
-Every line of a batch has to end with LF or CR LF, even a last one that's a comment or only spaces.
-Otherwise the batch may have been cut short, and is refused. There's no end marker, so a cut exactly
-between two lines can't be noticed, and the lines before it are made.
-
-A line's words are parted by spaces or tabs. A line with more than one tab between two words is
-refused, even with spaces among the tabs, since that's a spreadsheet's empty cell. Tabs before the
-first word or after the last are fine. Spaces can't show a missing or a split number, so
-`set 8 1 200` is weight 1 in district 200, and never 1200.
+A survey warns if it left out eligible fields that have no district, and is refused whole if a
+district has too few. A top-up's plan has to name every district that the sample has, with at least
+its present count, and may add others. It's safe to run a top-up twice.
 
 The exit code is 1 if the request was refused, 2 for a wrong command line, 3 if a file or the output
-failed, and 4 if the store is damaged. After a kill or a 3, the change was made whole or not at all,
-so just run the `draw` or the `survey` again to get its picks.
+failed, and 4 if the list is damaged. After a kill or a 3, the change was made whole or not at all,
+so run the `draw` or the `survey` again to get its picks.
 
-### A survey
+To take a backup, copy the whole folder to a new place under the list's lock:
 
-A field is in one district or in none. Without DISTRICT, `set` leaves a listed field where it is.
+    flock -s farm cp -r farm backup
 
-    $ printf 'set 3 50 5\nset 7 40 5\nset 9 25 20\nset 15 8 20\n' | fielddraw farm apply
-    $ fielddraw farm districts
-    district	fields	eligible	total
-    5	2	2	90
-    20	2	2	33
-    none	1	1	10
-    $ printf '20 1\n5 2\n' | fielddraw farm survey 2028
-    fielddraw: warning: eligible fields with no district were left out: 1
-    sample	draw	field	odds	district
-    2028	1	7	40/90	5
-    2028	2	3	50/50	5
-    2028	3	15	8/33	20
+## Limits to watch for
 
-Each line of a plan is `DISTRICT COUNT`, with tabs, comments, blank lines and endings as in a batch.
-The districts are drawn in rising order, and a pick's odds are out of its own district's eligible
-total. If a district has too few eligible fields, the whole survey is refused. `survey` and `draw`
-share their sample numbers, and the same plan in any order prints the saved sample again.
+**Samples**
 
-`--districts` adds a last column with the district, or `none`. For `picks` it's the district that
-the pick was drawn from at the time, or `all` for a `draw`, which still covers the whole list.
+- The odds are those of one draw, and not the chance of being somewhere in the sample.
+- A survey that's killed can lose its warning, since printing it again doesn't warn. The `none` line
+  of `districts` still shows the fields that have no district.
+- Anyone who has the seed or the files can foresee the picks.
 
-### A top-up
+**Input**
 
-When a farmer refuses a visit, ask for the same sample with its new size and `--top-up`. Just the
-missing picks are drawn, and without `--repeats` they're other fields.
+- A batch or a plan that's cut in the middle of a line is refused. A cut exactly between two lines
+  can't be noticed, and the lines before it are carried out.
+- An empty column between tabs is refused, but spaces can't show a missing or a split number. So
+  `set 8 1 200` is weight 1 in district 200, and never 1200.
 
-    $ fielddraw farm draw 2027 3 --top-up
-    sample	draw	field	odds
-    2027	1	3	50/100
-    2027	2	7	40/50
-    2027	3	9	25/43
-    $ fielddraw farm set 21 30 5
-    $ printf '20 1\n5 3\n' | fielddraw farm survey 2028 --top-up
-    fielddraw: warning: eligible fields with no district were left out: 1
-    sample	draw	field	odds	district
-    2028	1	7	40/90	5
-    2028	2	3	50/50	5
-    2028	3	15	8/33	20
-    2028	4	21	30/30	5
+**Size and waiting**
 
-The earlier picks keep their lines, and the new ones come after them, with odds from the list as it
-is now. A plan has to name every district that the sample has, with at least its present count, and
-may add others. If nothing is missing, the sample is only printed, so it's safe to run a top-up
-again. From then on the sample answers to its new count or plan alone.
+- Every number has to be below 2^63, and so does the total weight. A sample with `--repeats` may be
+  drawn or topped up to at most 1000000 picks. A list can name 250000000 districts in its life, and
+  a district can have that many fields in each weight class.
+- Readers that overlap can keep a change waiting for as long as they go on. A `draw` or a `survey`
+  waits too, even if it only prints a saved sample.
+- A command holds its changes and its output in memory. Loading ten million fields takes about 17 s,
+  800 MB of memory and 450 MB of disk, and about three times the disk with districts.
+- `districts` and `check` take about 10 s for each million districts. A top-up reads its whole
+  sample, and without `--repeats` takes about 5 s after a million picks.
 
-A top-up is refused if the sample hasn't been drawn, would shrink, came from the other command or
-had `--repeats` the other way, or if too few fields are left for the missing picks.
+**Backups**
 
-### A backup
+- A restored backup draws a later sample afresh, and may give other picks than were announced.
+  Nothing can tell that a whole folder is an old copy.
+- A `cp -r` without the lock can catch a correction halfway, and give a damaged backup.
+- A copy by hard links, as from `cp -al`, is no backup. While the file `pages` has another hard
+  link, `set`, `remove`, `apply`, `draw` and `survey` exit with 3 and change nothing. But a link
+  that's made while a change is writing `pages` shares the rest of those writes. Part the folders as
+  below, and run `check` on both if an earlier build may have changed either.
 
-Copy the whole folder to a new place, under the list's lock. Corrections then wait for the copy,
-where a plain `cp -r` can catch one halfway and give a damaged backup.
+      flock backup sh -c 'cp -p backup/pages backup/new && sync backup/new && mv backup/new backup/pages'
 
-    $ flock -s farm cp -r farm backup
+**Damage**
 
-A copy by hard links, as from `cp -al`, is no backup, since both folders have the same file. While
-`pages` has more than one hard link, `set`, `remove`, `apply`, `draw` and `survey` exit with 3 and
-change nothing, even for a sample that has been drawn. `picks` and the other commands that only read
-still work. To part the two folders, give one of them a file of its own:
-
-    $ flock backup sh -c 'cp -p backup/pages backup/new && sync backup/new && mv backup/new backup/pages'
-
-Then run `check` on both, if an earlier build may have changed either. A change looks for links up
-to the moment when it starts to write `pages`, so a link that's made during those writes shares the
-rest of them.
-
-## How it works
-
-Weights from 2^(k-1) to 2^k - 1 make up class k. Each class is an array of records with no holes
-(src/rows.stet): when a field leaves, the class's last record takes its place (src/fields.stet). A
-B+ tree says where each field is (src/tree.stet). A draw picks a class by its total, and then tries
-random members of it, each of which is accepted more than half of the time (src/draws.stet). The
-picks, the generator's state and any other changed pages are committed by one journal
-(src/store.stet), and only then is anything printed.
-
-Each district has a second copy of its fields, in classes of its own, which are corrected and drawn
-from by the same code (src/districts.stet). All the districts share four trees, so a small one takes
-no page of its own. The trees' keys have room for 250000000 districts in a list's life, and for as
-many fields in each class of a district.
-
-A top-up adds its picks to the end of the log of samples, with a link to the sample's earlier ones
-(src/samples.stet). Without `--repeats` it first finds the fields that were picked, to leave them
-out. A survey's does that by reading the districts that grow, if that takes fewer pages than looking
-up each pick.
-
-A ledger keeps a digest of every page's checksum, so that a page that's intact but out of date is
-refused as damage (src/ledger.stet). A folder from before the ledger gains one at its next change,
-and `fielddraw DIR apply < /dev/null` is enough for that.
-
-Page 0 has a digest of the page 0 before it, going back to a random number that `init` chose. A
-journal knows each page 0 that its own file could have, and beside any other it's refused as damage
-(src/lineage.stet). That covers an old journal, another list's, and one from a copy that has had
-different changes. A journal for a list with fewer pages than `pages` has is refused too, even if
-page 0 is damaged. Remove it, and the list is as it was.
-
-**The limit.** A journal for a list with at least as many pages as `pages` has is believed where the
-file's page 0 can't show whose it is:
-
-- That page is one that it was written for, as in a copy whose pages have had no changes of their
-  own, or just the same ones. Two lists that earlier builds made with one seed and the same changes
-  count as copies.
-- The file's page 0 fails its checksum, as it may after a power cut.
-- An earlier build wrote that page 0, and one also wrote the journal, or left a journal that this
-  one took over. It's then refused only if the formats, the generators, or the counts of commits,
-  pages or picks rule it out.
-
-In the last two cases the ledger still refuses any page that's read and doesn't fit the journal, so
-run `check` on a folder that may have been mixed, before you change it. See that its counts are your
-list's, too: a journal that holds the whole of another list, with as many pages or more, passes, and
-the next change keeps only that list.
-
-Ten million fields with scattered ids take 450 MB, and about 17 s to load. A change of weight then
-reads about 26 pages and writes 12, and a sample of one reads about 16 and writes 6, each once to
-the journal and once in place. About half of those are the ledger's. A command holds its changes and
-its output in memory, which was about 800 MB for that load.
-
-Five million fields with scattered ids, in 3000 uneven districts, take 600 MB and about 45 s to
-load. Without districts they take 200 MB and about 10 s. These are the pages that 100 commands of
-each kind touched there:
-
-| | Read, on average | At most | Written, on average | At most |
-|-|-:|-:|-:|-:|
-| A change of weight, in a list without districts | 22 | 24 | 10 | 11 |
-| A change of weight | 45 | 53 | 23 | 28 |
-| A move to another district, with a new weight | 51 | 57 | 25 | 30 |
-| A removal | 39 | 43 | 20 | 23 |
-| A draw of one, in a list without districts | 11 | 18 | 5 | 6 |
-| A survey of one | 22 | 29 | 6 | 7 |
-
-A survey of ten from each district reads about 14,600 pages and writes 200, in 0.1 s. With ten
-million fields, half in one district and the rest in one each, a correction read at most 74 pages
-and wrote 30. `districts` and `check` take about 10 s for each million districts.
-
-Topping that survey up 3000 times, a field at a time, took 9 ms each and 300 KB in all. A top-up
-read 335 pages on average, of which over 200 are the sample itself, and wrote 7. One of a `draw`
-without `--repeats` reads about two pages for each earlier pick, and takes 5 s after a million.
+- After a kill or on a full disk, the folder may have a file `journal` with the latest changes. It's
+  part of the list. Removing a damaged journal undoes what it held, even an announced pick.
+- Remove a journal only if it's reported as not belonging with the pages, and then run `check`.
+- Another list's journal isn't always noticed, if that list has at least as many pages. It's
+  believed if the first page of `pages` is damaged, or is one that it was written for, as in a copy
+  with no different changes of its own. Lists that earlier builds made with one seed and the same
+  changes count as copies. It may also be believed if earlier builds wrote both that page and the
+  journal, or one that the journal took over. The next change can then keep only the other list. So
+  if folders may have been mixed, run `check` first, and see that its counts are your list's.
+- If a disk loses the writes to both the first page and the root of the checksums, the list looks as
+  it did before, and a draw can print the old odds. `check` finds that.
+- The checksums have 32 bits, so they guard against accidents and not against tampering.
 
 ## What's proved
 
-The proofs cover the parts below, each within one command. They suppose that the store begins sound,
-as a blank one is proved to be, and that each page that's read is the one that was saved
-(`is_faithful` in src/pager.stet). Unless a rule speaks of a refusal, it says what's true when a
-step succeeds. It's only tested that steps do succeed, that the next command reads back what this
-one did, and that the answers are printed rightly. The longer proofs are in src/proofs/.
+The proofs hold within one command. They suppose that the list begins sound, as a new one is proved
+to be, and that each page that's read is the one that was saved. Unless a rule speaks of a refusal,
+it says what's true when a step succeeds.
 
-**The list.** The rules for corrections cover lists of under four billion fields.
+**Corrections,** in lists of under four billion fields:
 
-- Each weight belongs to exactly one class.
-- The arrays and trees in the pages act as plain lists and maps do. None is given a page that's in
-  use, or changes another's pages.
 - Setting or removing a field does what was asked, and changes no other field, no sample and not the
-  generator. Every field stays in its one class, with the index right and the class totals exact.
-- A correction leaves its field in the district that it names, or else where it was, and moves no
-  other field. Each district has just its own fields, each once, with their listed weights and exact
-  class totals.
+  generator. Every field stays in the one class that its weight calls for, with exact totals.
+- A field ends up in the district that was named, or else stays where it was. Each district has just
+  its own fields, each once, with their listed weights and exact totals.
 - Leaving aside the limits on districts, a correction is refused only for a total that's too large
   or a field that isn't there. This is proved of the same code run on plain lists, and not on pages.
+- The arrays and trees in the pages act as plain lists and maps do, and never share a page.
 
-**The samples.**
+**Samples:**
 
-- A saved sample is always found by its number, with just the picks, odds and plan that were saved,
-  top-ups included. It's never drawn again, and only a top-up adds to it.
-- The picks that were drawn are the ones that are saved and returned, after any earlier ones. Saving
-  them changes no earlier pick and no field.
-- A sample ends with just the count that was asked for, in each district, so a top-up that's run
-  again adds nothing. A survey saves all its districts in one commit.
-- A refused draw, survey or top-up saves nothing.
-- Without `--repeats`, a top-up leaves out just the fields that the sample has picked, in whichever
-  districts they are now.
-- No sample with `--repeats` is drawn or topped up to more than 1000000 picks, in all its districts
-  together. No smaller one is refused for that.
+- A saved sample is always found by its number, with just the picks, odds and plan that were saved.
+  It's never drawn again, and only a top-up adds to it.
+- The picks that were drawn are saved in one commit and returned, after any earlier ones. Saving
+  them changes no earlier pick and no field. A refused draw, survey or top-up saves nothing.
+- A sample ends with just the count that was asked for, in each district. Without `--repeats`, a
+  top-up leaves out just the fields that the sample has picked, wherever they are now.
+- No sample with `--repeats` grows past 1000000 picks, and no smaller one is refused for that.
 
-**The odds.** These are proved of a draw from any sound list, with uniform random numbers. The whole
-list and each district are proved to be such lists. That a command hands the draw the right one is
-only tested, and so is that a survey picks no field for another district.
+**The odds,** given uniform random numbers. These are proved of a draw from any sound list, and the
+whole list and each district are proved to be such lists.
 
-- Each pick is an eligible field, and its odds are its weight over the total of the fields that are
-  still eligible. Without `--repeats` no field is picked twice, even by a top-up.
-- Those odds are its exact chance. What's proved is that the random numbers that lead to a field are
-  just its weight's share of them. The short step from that count to a chance is argued at the top
-  of src/odds.stet.
+- Each pick is an eligible field, and its odds are its weight over the eligible total. Without
+  `--repeats` no field is picked twice.
+- The random numbers that lead to a field are just its weight's share of them. The short step from
+  that count to an exact chance is argued at the top of src/odds.stet.
 - A draw is refused for too few fields just when there are too few, unless a read fails first.
 
-**The order of a commit.**
+**Saving:**
 
-- No new pick is printed until a journal has been saved.
-- The journal has every page that the store was given, and any that an earlier commit left. Only
-  after it's saved are those pages written to `pages`, each in its own place. It's removed only
-  after they have all been written and synced. The journal's bytes, and that the store is given all
-  of a command's changes, are only tested.
-- The rule for whose a journal is accepts every page 0 that its own file could have, however many
-  commits in a row were unfinished. It accepts no other, unless an earlier build left the first of
-  those. That commands follow this rule is only tested.
-- Whatever its journal says, a list isn't opened with fewer pages than its file has. That a command
-  then leaves it with no fewer is only tested.
-- `pages` is only written or cut in place after it has been seen to have no other hard link. That a
-  command is refused for one, and saves no journal, is only tested.
-- A store's files are only reached through its open folder, and never by their paths.
+- No new pick is printed until a journal has been saved. The journal has every page that it was
+  given, and any that an earlier one left. Only then are they written to `pages`, and the journal is
+  removed only after they have all been synced.
+- The rule for whose a journal is accepts every first page that its own file could have. It accepts
+  no other, unless an earlier build began the run of unfinished commits. No journal makes a list
+  open with fewer pages than its file has.
+- `pages` is only changed in place after it has been seen to have no other hard link, and a list's
+  files are only reached through its open folder.
 
-## What's only tested, or checked at run time
+## What's only tested
 
-- Kills, power cuts and disk errors at each file operation, and commands that run at once, on a
-  simulated machine: a change is whole or absent, and an announced pick stands. That includes
-  moves, surveys and top-ups. A script also kills the real program.
-- That every draw, survey and top-up carries on from the random numbers where the last one stopped.
-  Generated runs of them have to give just the picks that one unbroken generator does.
-- Reading commands, batches and plans, that a batch that's refused or cut short saves nothing, the
-  printed tables with their districts, `list`, `districts`, `check`, `--stats`, `picks` with no
-  number, and the count in a survey's warning.
-- That a sample's number answers only to its own request, and which top-ups are allowed. The proved
-  rules on repeats rely on this, since a top-up mustn't change `--repeats`.
-- The district and the count that a survey's refusal gives.
-- The generator, xoshiro256**, only by its frequencies, with totals up to 2^63 - 1. The exact odds
-  suppose uniform numbers. It isn't cryptographic, so anyone who has the seed or the files can
-  foresee the picks.
-- How few pages a command touches, on a million fields and on half a million in 50,000 districts,
-  and that freed pages are used again.
-- That a folder of each earlier format keeps its list, its picks and its generator. A new format
-  should add its own folder to src/saved_folders/.
-- Each page is checked whenever it's read, against its own checksum and against the ledger. The
-  ledger itself is only tested, by putting old pages back, and so is how it finds room for its own
-  pages. The checksums have 32 bits, so they guard against accidents, and not against tampering. If
-  both page 0 and the ledger's root are put back, the store looks as it did then until a newer page
-  is read, so a draw can print the old odds. Nothing can tell that a whole folder is an old copy.
-- That a journal is believed just beside its own pages, by mixing the files of two lists, of a list
-  and its copy, and of each two moments of a list's history. That a list's own is always finished,
-  even beside a torn page 0, by generated runs of kills, power cuts, disk errors and full disks.
+- It's only tested that steps do succeed, that a commit is given all of a command's changes and
+  writes the right bytes, and that the next command reads them back.
+- Reading commands, batches and plans is only tested, and so is all that's printed, including the
+  reports, the warnings and the numbers in refusals. So is that a refused batch saves nothing.
+- Tests check that a command hands the draw the right list, so that no field is picked for another
+  district. They also check which requests a saved sample answers to and which top-ups are allowed,
+  which the proved rules on repeats rely on.
+- The generator, xoshiro256**, is tested by its frequencies. Tests also check that each sample and
+  top-up carries on from the random numbers where the last one stopped.
+- Kills, power cuts, disk errors and commands that run at once are tried on a simulated machine,
+  where a change has to be whole or absent and an announced pick has to stand. A script also kills
+  the real program.
+- Each page is checked as it's read, for damage and for being out of date. That check is only
+  tested. So is that commands follow the rules on journals and hard links, and never leave a list
+  with fewer pages.
+- Scripts count the pages that commands touch, on up to a million fields, and see that freed pages
+  are used again. Tests open a folder of each earlier format.
+
+## Finding your way in the code
+
+Weights from 2^(k-1) to 2^k - 1 make up class k. A draw picks a class by its total, and then tries
+random members of it until one is accepted. Most files in src/ begin by saying how they work.
+
+| For | Read |
+|-|-|
+| The command line and its messages | main.stet |
+| Correcting the list and its districts | fields.stet, stored_list.stet, districts.stet |
+| Drawing samples, and keeping them | samples.stet, draws.stet, sample_log.stet |
+| Arrays and trees in pages | rows.stet, tree.stet, pager.stet |
+| Commits, checksums and whose a journal is | store.stet, ledger.stet, lineage.stet |
+| The formats of the first page | header.stet, catalog.stet |
+
+The longer proofs are in src/proofs/, and the tests of whole commands are in src/commands/, with a
+file for each subject. A new format should add its own folder to src/saved_folders/. NOTES.md has
+the rules that must always hold, and the finer ones that this page leaves out. To check a change,
+run `stet prove --thorough` and `stet test --thorough --scripts`.
